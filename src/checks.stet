@@ -1,0 +1,123 @@
+// Judges one check: whether a reading passes, and what it takes to recover from one that didn't.
+import json { Json }
+
+pub type Number = Decimal(6)
+
+// What was measured, or the answer to a yes-or-no check.
+pub type Value = number(Number) | answer(Bool)
+pub Value is Json { tag = :untagged }
+
+// Both ends are included.
+pub data Range { min: Number? = none, max: Number? = none }
+  where min is not none or max is not none, "needs a min or a max",
+    not (min is some(low) and max is some(high) and low > high), "has its min above its max"
+
+// When a failed reading also rules the food unusable.
+pub type Spoilage = never_spoils | on_failure | outside(Range)
+pub Spoilage is Json { never_spoils as "never" }
+
+// A check with no range asks a question, and passes on a yes.
+pub data Limits { range: Range?, spoilage: Spoilage }
+
+pub type Outcome = pass | failure | spoiling_failure
+
+pub type Level = critical | standard | advisory
+
+// `has_spoiled_food` stays set until the check passes, even if a later failure is milder.
+pub data Failure { value: Value, has_spoiled_food: Bool }
+
+pub type Status =
+  | skipped
+  | passed
+  | failed(Failure)
+  | corrected(Failure)  // The corrective action is done, and the recheck isn't.
+
+pub fn Range.has(self, number: Number) -> Bool {
+  claim result
+    == not ((@min is some(low) and number < low) or (@max is some(high) and number > high))
+
+  (@min else number) <= number <= (@max else number)
+}
+
+pub fn Range.covers(self, inner: Range) -> Bool {
+  (@min is none or (inner.min is some(low) and @has(low)))
+    and (@max is none or (inner.max is some(high) and @has(high)))
+}
+
+// Whether the value is the kind that the check asks for.
+pub fn Limits.fits(self, value: Value) -> Bool { (value is :number(_)) == (@range is not none) }
+
+pub fn Limits.judge(self, value: Value) -> Outcome {
+  claim (result == :pass) == match value {
+    :number(number) => @range is some(range) and range.has(number)
+    :answer(is_yes) => @range is none and is_yes
+  }
+
+  claim if result != :pass and @spoilage is :on_failure { result == :spoiling_failure }
+  claim if @spoilage is :never_spoils { result != :spoiling_failure }
+  claim if result != :pass and @spoilage is :outside(safe) and value is :number(number) {
+    (result == :failure) == safe.has(number)
+  }
+
+  passes = match (@range, value) {
+    (some(range), :number(number)) => range.has(number)
+    (none, :answer(is_yes)) => is_yes
+    else => false
+  }
+
+  if passes { return :pass }
+
+  is_food_safe = match @spoilage {
+    :never_spoils => true
+    :on_failure => false
+    :outside(safe) => value is :number(number) and safe.has(number)
+  }
+
+  if is_food_safe { :failure } else { :spoiling_failure }
+}
+
+// The failure that still stands, if any.
+pub fn Status.failure(self) -> Failure? {
+  match self {
+    :skipped | :passed => none
+    :failed(failure) | :corrected(failure) => failure
+  }
+}
+
+pub fn Status.is_spoiling(self) -> Bool { @failure() is some(failure) and failure.has_spoiled_food }
+
+// A bad reading always counts. A good one can't undo a failure before the corrective action, and a
+// recheck can't stand in for a first reading.
+pub fn Status.after_reading(self, value: Value, outcome: Outcome, is_recheck: Bool) -> Status {
+  if outcome != :pass {
+    return :failed(Failure {
+      value,
+      has_spoiled_food: outcome == :spoiling_failure or @is_spoiling(),
+    })
+  }
+
+  match self {
+    :skipped => if is_recheck { :skipped } else { :passed }
+    :failed(_) => self
+    :passed | :corrected(_) => :passed
+  }
+}
+
+// The action only answers a failure that came before it.
+pub fn Status.after_required_action(self) -> Status {
+  if self is :failed(failure) { :corrected(failure) } else { self }
+}
+
+// Whether a check takes its subject out of service.
+pub table stops_service(level: Level, status: Status) -> Bool {
+  _         | :passed  => false
+  :advisory | _        => false
+  :standard | :skipped => false
+  _         | _        => true
+}
+
+claim every status: Status { stops_service(:critical, status) == (status is not :passed) }
+
+claim every status: Status {
+  stops_service(:standard, status) == (status.failure() is not none)
+}

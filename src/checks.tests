@@ -1,0 +1,59 @@
+const fridge = Limits { range: Range { min: 33, max: 41 }, spoilage: :outside(Range { max: 45 }) }
+const question = Limits { range: none, spoilage: :on_failure }
+
+test "both ends of a range pass" {
+  expect fridge.judge(:number(33)) == :pass
+  expect fridge.judge(:number(41)) == :pass
+  expect fridge.judge(:number(32.999999)) == :failure
+  expect fridge.judge(:number(41.000001)) == :failure
+}
+
+test "food spoils only outside its own range" {
+  expect fridge.judge(:number(45)) == :failure
+  expect fridge.judge(:number(45.000001)) == :spoiling_failure
+}
+
+test "a question passes on a yes" {
+  expect question.judge(:answer(true)) == :pass
+  expect question.judge(:answer(false)) == :spoiling_failure
+}
+
+test "the wrong kind of value never passes" {
+  expect not fridge.fits(:answer(true)) and fridge.judge(:answer(true)) != :pass
+  expect not question.fits(:number(1)) and question.judge(:number(1)) != :pass
+}
+
+test "a range covers the ranges inside it" {
+  expect Range { max: 45 }.covers(Range { min: 33, max: 45 })
+  expect not Range { max: 40 }.covers(Range { min: 33, max: 41 })
+  expect not Range { min: 30, max: 45 }.covers(Range { max: 41 })
+  expect not Range { max: 45 }.covers(Range { min: 33 })
+}
+
+fn Status.after(self, degrees: Number, is_recheck: Bool = true) -> Status {
+  @after_reading(:number(degrees), fridge.judge(:number(degrees)), is_recheck)
+}
+
+test "a recheck counts only after the corrective action" {
+  warm = Status.skipped.after(43, is_recheck: false)
+  expect warm.after(38, is_recheck: each(true, false)) == warm
+  expect stops_service(:critical, warm.after_required_action())
+  expect warm.after_required_action().after(38) == :passed
+  expect Status.skipped.after(38) == :skipped
+}
+
+test "a failed recheck needs the action again" {
+  expect Status.skipped.after(43).after_required_action().after(42).after(38) is :failed(_)
+}
+
+test "an action before the failure doesn't answer it" {
+  expect Status.passed.after_required_action().after(43).after(38) is :failed(_)
+}
+
+test "a milder failure doesn't make a unit safe for food" {
+  expect Status.skipped.after(50).after_required_action().after(43).is_spoiling()
+}
+
+test "an advisory check never stops service" (status: Status) {
+  expect not stops_service(:advisory, status)
+}
