@@ -1,0 +1,38 @@
+// The chain's rules, as it writes them. Everything refers to everything else by name.
+import json { Json }
+import ./checks { Level, Range, Spoilage }
+
+// Names are printed in reports, where a line break could forge a line.
+pub type Name = Text where is_name(it), "can't be blank or hold a control character"
+
+fn is_name(text: Str) -> Bool {
+  not text.is_blank() and not text.chars.any(c => c < ' ' or c.is_unsafe_to_print())
+}
+
+pub data Rules {
+  equipment: List<Equipment> = [],
+  stations: List<Station> = [],
+  ingredients: List<Ingredient> = [],
+  dishes: List<Dish>,
+  essential: List<Name> = [],  // The restaurant can't open without these.
+  checks: List<Check>,
+}
+
+pub Rules is Json
+
+// `needs` names equipment, stations or ingredients. `backups` are in order of preference.
+pub data Equipment { name: Name, needs: List<Name> = [], backups: List<Name> = [] }
+pub data Station { name: Name, needs: List<Name> = [] }
+pub data Ingredient { name: Name, stored_in: Name? = none }
+pub data Dish { name: Name, needs: List<Name> }
+
+// Whatever is left out takes its strictest meaning.
+pub data Check {
+  name: Name,
+  of: Name? = none,  // With none, it's a check of the whole restaurant.
+  level: Level = :critical,
+  range: Range? = none,  // With none, it's a yes-or-no check.
+  unit: Name? = none,
+  action: Name,  // The corrective action that a failure requires.
+  spoils_food: Spoilage? = none,  // With none, any failure does, unless the check is advisory.
+}

@@ -1,0 +1,95 @@
+import json
+import ./samples
+
+// Links rules that have these members, and one dish.
+fn link_with(members: Str, checks: Str = "") -> Kitchen {
+  dishes = `"dishes": [{"name": "Tea", "needs": []}]`
+  Kitchen.link(json.decode_strict<Rules>("\{{members}, {dishes}, \"checks\": [{checks}]}"))
+}
+
+const fridge = `"equipment": [{"name": "fridge"}]`
+
+fn Kitchen.names(self, ids: [ItemId]) -> List<Text> { ids.map(id => @items[id].name) }
+
+test "every item comes after all that it may need" {
+  kitchen = Kitchen.link(samples.rules())
+  for id: ItemId, item in kitchen.items {
+    expect (item.needs.flat_map(need => need) + item.storage).all(needed => needed < id)
+  }
+}
+
+test "a need lists the usual unit and then its backups, but not theirs" {
+  kitchen = link_with(`
+    "essential": ["a"],
+    "equipment": [{"name": "a", "backups": ["b"]}, {"name": "b", "backups": ["c"]}, {"name": "c"}]
+    `)
+  expect kitchen.items[kitchen.restaurant].needs.map(need => kitchen.names(need)) == [["a", "b"]]
+}
+
+test "a check is as strict as it can be unless it says otherwise" {
+  kitchen = link_with(fridge, `{"name": "c", "action": "x"}`)
+  check = kitchen.checks[0]
+  expect check.subject == kitchen.restaurant and check.level == :critical
+  expect check.limits.spoilage == :on_failure
+}
+
+test "a name has to be defined, and only once" {
+  expect link_with(`"essential": ["sink"]`) fails RulesError.unknown_item("sink")
+  expect link_with(`"stations": [{"name": "a", "needs": ["b"]}]`) fails RulesError.unknown_item("b")
+  expect link_with(fridge, `{"name": "c", "of": "b", "action": "x"}`) fails RulesError.unknown_item(
+    "b"
+  )
+  expect link_with(
+    `"stations": [{"name": "a"}], "ingredients": [{"name": "a"}]`
+  ) fails RulesError.repeated_name("a")
+  expect link_with(
+    fridge,
+    `{"name": "c", "action": "x"}, {"name": "c", "action": "y"}`,
+  ) fails RulesError.repeated_name("c")
+}
+
+test "the menu has dishes, each with a name of its own" {
+  tea = chain.Dish { name: "Tea", needs: [] }
+  expect Kitchen.link(Rules { dishes: [], checks: [] }) fails RulesError.no_dishes
+  expect Kitchen.link(Rules { dishes: [tea, tea], checks: [] }) fails RulesError.repeated_name(
+    "Tea"
+  )
+}
+
+test "only equipment stores food or is a backup" {
+  expect link_with(
+    `"ingredients": [{"name": "a", "stored_in": "a"}]`
+  ) fails RulesError.not_equipment("a")
+  expect link_with(
+    `"equipment": [{"name": "a", "backups": ["b"]}], "stations": [{"name": "b"}]`
+  ) fails RulesError.not_equipment("b")
+}
+
+test "needs can't go in a circle" {
+  expect link_with(`"stations": [{"name": "a", "needs": ["a"]}]`) fails RulesError.circular(["a"])
+  expect link_with(
+    `"stations": [{"name": "a", "needs": ["b"]}, {"name": "b", "needs": ["a"]}]`
+  ) fails RulesError.circular(_)
+}
+
+test "only a reading that stops service can spoil food" {
+  expect link_with(
+    fridge,
+    `{"name": "c", "action": "x", "level": "advisory", "spoils_food": "on_failure"}`,
+  ) fails RulesError.advisory_spoils_food("c")
+  narrow = `
+    {"name": "c", "action": "x", "range": {"max": 41}, "spoils_food": {"outside": {"max": 40}}}
+    `
+  expect link_with(fridge, narrow) fails RulesError.passing_spoils_food("c")
+}
+
+test "bad names, bad ranges and misspelled fields aren't read" {
+  check = each(
+    `{"name": " ", "action": "x"}`,
+    `{"name": "a\nb", "action": "x"}`,
+    `{"name": "c", "action": "x", "range": {}}`,
+    `{"name": "c", "action": "x", "range": {"min": 2, "max": 1}}`,
+    `{"name": "c", "action": "x", "rnage": {"min": 2}}`,
+  )
+  expect link_with(fridge, check) fails json.Error { .. }
+}
