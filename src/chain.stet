@@ -33,6 +33,6 @@ pub data Check {
   level: Level = :critical,
   range: Range? = none,  // With none, it's a yes-or-no check.
   unit: Name? = none,
-  action: Name,  // The corrective action that a failure requires.
+  action: Name,                   // The corrective action that a failure requires.
   spoils_food: Spoilage? = none,  // With none, any failure does, unless the check is advisory.
 }

@@ -1,7 +1,23 @@
 // The sample restaurant that the tests share.
 import json
 import ./chain { Rules }
+import ./checks { Number }
+import ./journal { Action, Entry, Reading }
 
 pub const rules_json: [u8] = embed "../examples/rules.json"
 
 pub fn rules() -> Rules { json.decode_strict<Rules>(rules_json) }
+
+pub fn reading(check: Str, value: Number) -> Entry {
+  :reading(Reading { check, value: :number(value) })
+}
+
+pub fn recheck(check: Str, value: Number) -> Entry {
+  :recheck(Reading { check, value: :number(value) })
+}
+
+pub fn answer(check: Str, is_yes: Bool) -> Entry {
+  :reading(Reading { check, value: :answer(is_yes) })
+}
+
+pub fn action(check: Str, did: Str) -> Entry { :action(Action { check, did }) }
