@@ -1,4 +1,4 @@
-import ./samples { action, answer, reading, recheck }
+import ./samples { action, answer, discard, move, reading, recheck, restock }
 
 fn resolved(log: [Entry]) -> List<Event> { resolve(Kitchen.link(samples.rules()), log) }
 
@@ -28,4 +28,14 @@ test "a mistake is reported with its entry's number" {
     entry: 1,
     mistake: :needs_number("hot water"),
   }
+}
+
+test "only an ingredient is discarded, and it only goes into approved storage" {
+  expect resolved([discard("grill")]) fails LogError {
+    entry: 1,
+    mistake: :unknown_ingredient("grill"),
+  }
+
+  entry = each(move("lettuce", "freezer"), restock("lettuce", "freezer"))
+  expect resolved([entry]) fails LogError { entry: 1, mistake: :not_approved("lettuce", "freezer") }
 }

@@ -2,7 +2,7 @@
 import json
 import ./chain { Rules }
 import ./checks { Number }
-import ./journal { Action, Entry, Reading }
+import ./journal { Action, Discard, Entry, Placement, Reading }
 
 pub const rules_json: [u8] = embed "../examples/rules.json"
 
@@ -21,3 +21,10 @@ pub fn answer(check: Str, is_yes: Bool) -> Entry {
 }
 
 pub fn action(check: Str, did: Str) -> Entry { :action(Action { check, did }) }
+pub fn discard(ingredient: Str) -> Entry { :discard(Discard { ingredient }) }
+
+pub fn restock(ingredient: Str, into: Str? = none) -> Entry {
+  :replace(Placement { ingredient, into })
+}
+
+pub fn move(ingredient: Str, into: Str? = none) -> Entry { :move(Placement { ingredient, into }) }
