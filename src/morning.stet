@@ -1,5 +1,5 @@
 // Replays the morning's events, to find where each check stands and which food is usable.
-import ./checks { Status, Value }
+import ./checks { Outcome, Status, Value }
 import ./journal { Event }
 import ./kitchen { CheckId, ItemId, Kitchen }
 
@@ -23,9 +23,88 @@ pub fn Morning.start(kitchen: Kitchen) -> Morning {
   }
 }
 
+spec fn outcome_of(kitchen: Kitchen, event: Event, check: CheckId) -> Outcome? {
+  :reading(read, value, _) = event else return none
+  rule = try kitchen.checks.get(Int(check))
+  if read == check { rule.limits.judge(value) } else { none }
+}
+
+spec fn is_pass(kitchen: Kitchen, event: Event, check: CheckId) -> Bool {
+  outcome_of(kitchen, event, check) == :pass
+}
+
+spec fn is_failure(kitchen: Kitchen, event: Event, check: CheckId) -> Bool {
+  outcome_of(kitchen, event, check) is some(outcome) and outcome != :pass
+}
+
+spec fn is_required_action(kitchen: Kitchen, event: Event, check: CheckId) -> Bool {
+  event is :action(corrected, did)
+    and corrected == check
+    and kitchen.checks.get(Int(check)) is some(rule)
+    and did == rule.action
+}
+
+spec fn is_replacement(event: Event, item: ItemId) -> Bool {
+  event is :replace(replaced, _) and replaced == item
+}
+
+spec fn status_of(morning: Morning, check: CheckId) -> Status {
+  morning.statuses.items.get(Int(check)) else :skipped
+}
+
+spec fn is_unusable(morning: Morning, item: ItemId) -> Bool {
+  morning.stocks.items.get(Int(item)) is some(some(stock)) and stock.ruling is not none
+}
+
+// Every failure is followed by the required action.
+spec fn was_corrected(kitchen: Kitchen, events: [Event], check: CheckId) -> Bool {
+  every failed_at in 0..events.size {
+    if is_failure(kitchen, events[failed_at], check) {
+      any acted_at in failed_at + 1..events.size {
+        is_required_action(kitchen, events[acted_at], check)
+      }
+    }
+  }
+}
+
+// Every failure is followed by the required action, and that by a passing reading.
+spec fn was_rechecked(kitchen: Kitchen, events: [Event], check: CheckId) -> Bool {
+  every failed_at in 0..events.size {
+    if is_failure(kitchen, events[failed_at], check) {
+      any acted_at in failed_at + 1..events.size {
+        is_required_action(kitchen, events[acted_at], check)
+          and any passed_at in acted_at + 1..events.size {
+            is_pass(kitchen, events[passed_at], check)
+          }
+      }
+    }
+  }
+}
+
 pub fn replay(kitchen: Kitchen, events: [Event]) -> Morning {
+  // A check that nobody did never counts as passed.
+  claim every check: CheckId {
+    if status_of(result, check) == :passed {
+      any event in events { is_pass(kitchen, event, check) }
+    }
+  }
+
+  // A failure stands until the required action is done, and a recheck after that passes.
+  claim every check: CheckId {
+    if status_of(result, check) is :passed | :skipped { was_rechecked(kitchen, events, check) }
+  }
+
   var morning = Morning.start(kitchen)
-  for event in events { morning.record(kitchen, event) }
+  for done, event in events {
+    invariant every check: CheckId {
+      if status_of(morning, check) is :corrected(_) {
+        was_corrected(kitchen, events[..done], check)
+      }
+    }
+
+    morning.record(kitchen, event)
+  }
+
   morning
 }
 
@@ -42,6 +121,38 @@ pub fn Morning.spoiling_check(self, kitchen: Kitchen, place: ItemId?) -> CheckId
 }
 
 pub fn Morning.record(edit self, kitchen: Kitchen, event: Event) {
+  // Each step of a check's recovery takes the event that it's named for.
+  claim every check: CheckId {
+    match status_of(self, check) {
+      :failed(_) => is_failure(kitchen, event, check) or status_of(old self, check) is :failed(_)
+      :corrected(_) => not is_failure(kitchen, event, check)
+        and (status_of(old self, check) is :corrected(_)
+          or is_required_action(kitchen, event, check))
+      :passed => not is_failure(kitchen, event, check)
+        and status_of(old self, check) is not :failed(_)
+        and (status_of(old self, check) == :passed or is_pass(kitchen, event, check))
+      :skipped =>
+        not is_failure(kitchen, event, check) and status_of(old self, check) is :skipped | :passed
+    }
+  }
+
+  // Nothing but fresh stock clears food that was ruled unusable.
+  claim every item: ItemId {
+    if is_unusable(old self, item) and not is_replacement(event, item) { is_unusable(self, item) }
+  }
+
+  // Food is ruled unusable by a discard, or by a spoiling reading of it or of the unit it's in.
+  claim if event is :discard(item) { is_unusable(self, item) }
+  claim if event is :reading(check, _, _)
+      and outcome_of(kitchen, event, check) == :spoiling_failure {
+    every index, slot in (old @stocks).items {
+      subject = kitchen.checks[check].subject
+      if slot is some(stock) and (index == Int(subject) or stock.place == subject) {
+        @stocks.items.get(index) is some(some(now)) and now.ruling is not none
+      }
+    }
+  }
+
   match event {
     :reading(check, value, is_recheck) => @take_reading(kitchen, check, value, is_recheck)
     :action(check, did) => if did == kitchen.checks[check].action {
