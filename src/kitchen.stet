@@ -33,6 +33,11 @@ pub type Kitchen {
   item_ids: Map<Text, ItemId>,
   check_ids: Map<Text, CheckId>,
 }
+  where every index, item in items {
+    every need in item.needs {
+      every needed in need { Int(needed) < index }
+    }
+  }
 
 pub type RulesError =
   | no_dishes

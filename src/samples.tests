@@ -28,3 +28,14 @@ pub fn restock(ingredient: Str, into: Str? = none) -> Entry {
 }
 
 pub fn move(ingredient: Str, into: Str? = none) -> Entry { :move(Placement { ingredient, into }) }
+
+// A log in which every check passes, apart from these, which it leaves out.
+pub fn all_but(left_out: [Str]) -> List<Entry> {
+  rules().checks.filter(check => not left_out.has(check.name)).map(check => match check.range {
+    some(range) => reading(check.name, range.min else range.max else panic("a range has an end"))
+    none => answer(check.name, true)
+  })
+}
+
+// A log in which every check passes at first, and then these things happen.
+pub fn then(later: [Entry]) -> List<Entry> { all_but([]) + later }

@@ -1,0 +1,135 @@
+// Follows failures through the kitchen's links, to find what's in service and what can be served.
+import ./checks { stops_service }
+import ./kitchen { CheckId, ItemId, Kitchen, Need }
+import ./morning { Morning }
+
+// What takes an item out of service in the first place.
+pub type Fault = check(CheckId) | unusable_food(ItemId)
+
+pub type Service {
+  pub readonly faults: SideTable<ItemId, List<Fault>>,  // Each item's own, not those it inherits.
+  pub readonly in_service: SideTable<ItemId, Bool>,
+  pub readonly is_available: List<Bool>,  // For each dish, in the menu's order.
+}
+
+spec fn is_stopped_by(kitchen: Kitchen, morning: Morning, check: Int, item: Int) -> Bool {
+  kitchen.checks.get(check) is some(rule)
+    and morning.statuses.items.get(check) is some(status)
+    and Int(rule.subject) == item
+    and stops_service(rule.level, status)
+}
+
+// Whether the check is a critical one of this unit, and was skipped.
+spec fn is_unchecked(kitchen: Kitchen, morning: Morning, check: Int, unit: ItemId) -> Bool {
+  kitchen.checks.get(check) is some(rule)
+    and rule.subject == unit
+    and rule.level == :critical
+    and morning.statuses.items.get(check) == :skipped
+}
+
+spec fn has_bad_stock(kitchen: Kitchen, morning: Morning, item: Int) -> Bool {
+  some(some(stock)) = morning.stocks.items.get(item) else return false
+  stock.ruling is not none or any unit in stock.earlier_places {
+    any check in 0..kitchen.checks.size { is_unchecked(kitchen, morning, check, unit) }
+  }
+}
+
+spec fn has_fault(kitchen: Kitchen, morning: Morning, item: Int) -> Bool {
+  has_bad_stock(kitchen, morning, item)
+    or any check in 0..kitchen.checks.size { is_stopped_by(kitchen, morning, check, item) }
+}
+
+spec fn are_met(needs: [Need], in_service: [Bool]) -> Bool {
+  every need in needs {
+    any choice in need { in_service.get(Int(choice)) == true }
+  }
+}
+
+spec fn is_stored_well(morning: Morning, item: Int, in_service: [Bool]) -> Bool {
+  some(some(stock)) = morning.stocks.items.get(item) else return true
+  unit = stock.place else return true
+  in_service.get(Int(unit)) == true
+}
+
+spec fn is_ready(kitchen: Kitchen, morning: Morning, item: Int, in_service: [Bool]) -> Bool {
+  not has_fault(kitchen, morning, item)
+    and is_stored_well(morning, item, in_service)
+    and kitchen.items.get(item) is some(rule)
+    and are_met(rule.needs, in_service)
+}
+
+pub fn assess(kitchen: Kitchen, morning: Morning) -> Service {
+  claim result.in_service.items.size == kitchen.items.size
+  claim result.is_available.size == kitchen.dishes.size
+
+  // An item is in service exactly when it has no fault, and all that it needs is in service.
+  claim every item, is_in_service in result.in_service.items {
+    is_in_service == is_ready(kitchen, morning, item, result.in_service.items)
+  }
+
+  // A dish is available exactly when the restaurant and all that the dish needs are in service.
+  claim every index, dish in kitchen.dishes {
+    result.is_available[index]
+      == (result.in_service[kitchen.restaurant] and are_met(dish.needs, result.in_service.items))
+  }
+
+  faults = find_faults(kitchen, morning)
+  var in_service = SideTable<ItemId, Bool>.new()
+  for id: ItemId, item in kitchen.items {
+    invariant in_service.items.size == Int(id)
+    invariant every done in 0..Int(id) {
+      if morning.stocks.items.get(done) is some(some(stock)) and stock.place is some(unit) {
+        Int(unit) < done
+      }
+    }
+
+    invariant every done in 0..Int(id) {
+      in_service.items[done] == is_ready(kitchen, morning, done, in_service.items)
+    }
+
+    is_stored = if morning.place(id) is some(unit) { in_service[unit] } else { true }
+    in_service.push(faults[id].is_empty() and is_stored and meets_all(item.needs, in_service))
+  }
+
+  can_open = in_service[kitchen.restaurant]
+  is_available = kitchen.dishes.map(dish => can_open and meets_all(dish.needs, in_service))
+  Service { faults, in_service, is_available }
+}
+
+fn meets_all(needs: [Need], in_service: SideTable<ItemId, Bool>) -> Bool {
+  claim result == are_met(needs, in_service.items)
+
+  needs.all(need => need.any(choice => in_service[choice]))
+}
+
+fn find_faults(kitchen: Kitchen, morning: Morning) -> SideTable<ItemId, List<Fault>> {
+  claim result.items.size == kitchen.items.size
+  claim every index, own in result.items {
+    own.is_empty() == not has_fault(kitchen, morning, index)
+  }
+
+  var faults = SideTable<ItemId, List<Fault>>.new()
+  for id: ItemId, _ in kitchen.items { faults.push(stock_faults(kitchen, morning, id)) }
+  for id: CheckId, check in kitchen.checks {
+    if stops_service(check.level, morning.statuses[id]) { faults[check.subject].push(:check(id)) }
+  }
+
+  faults
+}
+
+fn stock_faults(kitchen: Kitchen, morning: Morning, item: ItemId) -> List<Fault> {
+  claim result.is_empty() == not has_bad_stock(kitchen, morning, Int(item))
+
+  stock = morning.stocks[item] else return []
+  var faults = List<Fault>()
+  if stock.ruling is not none { faults.push(:unusable_food(item)) }
+  if stock.earlier_places.is_empty() { return faults }
+
+  // Moving food doesn't get around a skipped check of the unit that it was in.
+  for id: CheckId, check in kitchen.checks {
+    is_unchecked = check.level == :critical and morning.statuses[id] == :skipped
+    if is_unchecked and stock.earlier_places.has(check.subject) { faults.push(:check(id)) }
+  }
+
+  faults
+}
