@@ -67,6 +67,18 @@ pub fn Kitchen.find_item(self, name: Str) -> ItemId? { @item_ids.get(name) }
 pub fn Kitchen.find_check(self, name: Str) -> CheckId? { @check_ids.get(name) }
 
 pub fn Kitchen.link(rules: Rules) -> Kitchen {
+  // The menu is the chain's, and no two of its dishes share a name.
+  claim if succeeds {
+    result.dishes.size == rules.dishes.size > 0
+      and every index, dish in rules.dishes { result.dishes[index].name == dish.name }
+  }
+
+  claim if succeeds {
+    every later in 0..rules.dishes.size {
+      every earlier in 0..later { rules.dishes[earlier].name != rules.dishes[later].name }
+    }
+  }
+
   if rules.dishes.is_empty() { fail RulesError.no_dishes }
   refuse_repeats(rules.dishes.map(dish => dish.name))
   refuse_repeats(rules.checks.map(check => check.name))
@@ -107,6 +119,12 @@ pub fn Kitchen.link(rules: Rules) -> Kitchen {
 }
 
 fn refuse_repeats(names: [Name]) {
+  claim if succeeds {
+    every later in 0..names.size {
+      every earlier in 0..later { names[earlier] != names[later] }
+    }
+  }
+
   var seen = Set<Text>()
   for name in names {
     if seen.has(name) { fail RulesError.repeated_name(name) }
