@@ -6,9 +6,10 @@ import io
 import json
 import system
 import ./chain { Rules }
+import ./decision { Decision, Verdict }
 import ./journal { Entry, LogError }
 import ./kitchen { RulesError }
-import ./opening { Decision, Verdict }
+import ./opening
 import ./report
 
 const program = "ready-to-open"
@@ -39,27 +40,29 @@ fn load<T: json.Json + Owned>(file: cli.File) -> T {
   json.decode_strict<T>(contents) catch e { fail BadInput { message: "{file}: {e}" } }
 }
 
-fn decide_from_files(options: Options) -> Decision {
+fn decide_from_files(options: Options) -> (Rules, Decision) {
   rules = load<Rules>(options.rules)
   log = load<List<Entry>>(options.log)
-  opening.decide(rules, log) catch e {
+  decision = opening.decide(rules, log) catch e {
     fail match e {
       RulesError(mistake) => BadInput { message: "{options.rules}: {mistake}" }
       LogError(mistake) => BadInput { message: "{options.log}: {mistake}" }
     }
   }
+
+  (rules, decision)
 }
 
 fn main() -> u8 {
   options = cli.read<Options>(program) catch e { return cli.report(e) }
-  decision = decide_from_files(options) catch e {
+  (rules, decision) = decide_from_files(options) catch e {
     return io.report(bad_input, "ready-to-open: {system.unquoted_line(e.message)}")
   }
 
   output = if options.as_json {
     json.pretty(json.encode(decision)) + "\n"
   } else {
-    report.write(decision)
+    report.write(rules, decision)
   }
 
   io.write_stdout(output) catch e {

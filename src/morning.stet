@@ -1,4 +1,5 @@
 // Replays the morning's events, to find where each check stands and which food is usable.
+import json { Json }
 import ./checks { Outcome, Status, Value }
 import ./journal { Event }
 import ./kitchen { CheckId, ItemId, Kitchen }
@@ -9,9 +10,16 @@ pub type Ruling = discarded | spoiled(CheckId)
 // All that the restaurant has of one ingredient.
 pub data Stock { place: ItemId?, earlier_places: List<ItemId> = [], ruling: Ruling? = none }
 
+// An entry that didn't count, which the manager may believe did. Entries are numbered from 1.
+pub data Ignored { entry: Int, why: WhyIgnored }
+pub Ignored is Json
+
+pub type WhyIgnored = no_action_yet | no_first_reading | wrong_action | nothing_to_correct
+
 pub type Morning {
   pub readonly statuses: SideTable<CheckId, Status>,
   pub readonly stocks: SideTable<ItemId, Stock?>,  // Only ingredients have one.
+  pub readonly ignored: List<Ignored> = [],
 }
 
 pub fn Morning.start(kitchen: Kitchen) -> Morning {
@@ -102,10 +110,28 @@ pub fn replay(kitchen: Kitchen, events: [Event]) -> Morning {
       }
     }
 
+    if morning.why_ignored(kitchen, event) is some(why) {
+      morning.ignored.push(Ignored { entry: done + 1, why })
+    }
+
     morning.record(kitchen, event)
   }
 
   morning
+}
+
+fn Morning.why_ignored(self, kitchen: Kitchen, event: Event) -> WhyIgnored? {
+  match event {
+    :reading(check, value, is_recheck)
+      if kitchen.checks[check].limits.judge(value) == :pass => match @statuses[check] {
+        :failed(_) => :no_action_yet
+        :skipped if is_recheck => :no_first_reading
+        else => none
+      }
+    :action(check, did) if did != kitchen.checks[check].action => :wrong_action
+    :action(check, _) if @statuses[check] is not :failed(_) => :nothing_to_correct
+    else => none
+  }
 }
 
 pub fn Morning.ruling(self, item: ItemId) -> Ruling? { (try @stocks[item]).ruling }

@@ -1,21 +1,10 @@
 // The library's entry point: turns the chain's rules and the morning's log into a decision.
-import json { Json }
 import ./chain { Rules }
+import ./decision { CheckResult, CheckStatus, Decision, Listing, UnusableFood, Verdict }
 import ./journal { Entry }
-import ./kitchen { Kitchen }
-import ./morning { replay }
+import ./kitchen { CheckId, ItemId, Kitchen }
+import ./morning { Morning, replay }
 import ./service { assess }
-
-pub data Decision {
-  verdict: Verdict,
-  dishes: List<Listing>,  // In the menu's order.
-}
-
-pub Decision is Json
-
-pub type Verdict = open_fully | reduced_menu | stay_closed
-pub type Availability = available | blocked
-pub data Listing { name: Text, status: Availability }
 
 // Fails with a RulesError or a LogError if the input makes no sense.
 pub fn decide(rules: Rules, log: [Entry]) -> Decision {
@@ -40,10 +29,47 @@ pub fn decide(rules: Rules, log: [Entry]) -> Decision {
     status: if service.is_available[index] { :available } else { :blocked },
   })
 
-  Decision { verdict: verdict_on(service.is_available), dishes }
+  Decision {
+    verdict: verdict_on(service.is_available),
+    dishes,
+    checks: check_results(kitchen, morning),
+    unusable_food: unusable_food(kitchen, morning),
+    ignored: morning.ignored,
+  }
 }
 
 fn verdict_on(is_available: [Bool]) -> Verdict {
   if not is_available.has(true) { return :stay_closed }
   if is_available.has(false) { :reduced_menu } else { :open_fully }
+}
+
+fn check_results(kitchen: Kitchen, morning: Morning) -> List<CheckResult> {
+  var results = List<CheckResult>()
+  for id: CheckId, check in kitchen.checks {
+    status: CheckStatus = match morning.statuses[id] {
+      :passed => :passed
+      :skipped => :skipped
+      :failed(_) => :failed
+      :corrected(_) => :awaiting_recheck
+    }
+
+    results.push(CheckResult {
+      name: check.name,
+      status,
+      failed_with: morning.statuses[id].failure()?.value,
+    })
+  }
+
+  results
+}
+
+fn unusable_food(kitchen: Kitchen, morning: Morning) -> List<UnusableFood> {
+  var food = List<UnusableFood>()
+  for id: ItemId, item in kitchen.items {
+    ruling = morning.ruling(id) else continue
+    spoiled_by: Text? = if ruling is :spoiled(check) { kitchen.checks[check].name } else { none }
+    food.push(UnusableFood { ingredient: item.name, spoiled_by })
+  }
+
+  food
 }

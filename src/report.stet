@@ -1,18 +1,80 @@
 // Writes a decision for the manager to read.
-import ./opening { Decision, Verdict }
+import ./chain { Check, Rules }
+import ./checks { Number, Value }
+import ./decision { CheckResult, Decision, UnusableFood, Verdict }
+import ./morning { WhyIgnored }
 
-pub table headline(verdict: Verdict) -> Str {
+table headline(verdict: Verdict) -> Str {
   :open_fully   => "OPEN FULLY"
   :reduced_menu => "OPEN WITH A REDUCED MENU"
   :stay_closed  => "STAY CLOSED"
 }
 
-pub fn write(decision: Decision) -> Text {
+table explain(why: WhyIgnored) -> Str {
+  :no_action_yet      => "a recheck counts only after the corrective action"
+  :no_first_reading   => "there's no reading to recheck, so log it as a reading"
+  :wrong_action       => "it isn't the action that the check requires"
+  :nothing_to_correct => "the check wasn't waiting for its action"
+}
+
+// `rules` are those that the decision came from.
+pub fn write(rules: Rules, decision: Decision) -> Text {
+  checks = Map.of(rules.checks, check => (check.name, check))
   available = decision.dishes.filter(dish => dish.status == :available)
   blocked = decision.dishes.filter(dish => dish.status == :blocked)
   "{headline(decision.verdict)}: {available.size} of {dishes(decision.dishes.size)} available\n"
     + section("Available", available.map(dish => dish.name))
     + section("Blocked", blocked.map(dish => dish.name))
+    + section(
+      "Checks not passed",
+      decision.checks.filter_map(result => check_line(checks[result.name], result)),
+    )
+    + section("Unusable food", decision.unusable_food.map(food_line))
+    + section(
+      "Entries that didn't count",
+      decision.ignored.map(it => "entry {it.entry}: {explain(it.why)}"),
+    )
+}
+
+fn check_line(check: Check, result: CheckResult) -> Text? {
+  state = match result.status {
+    :passed => return none
+    :skipped => "skipped"
+    :failed => "failed"
+    :awaiting_recheck => "awaiting a recheck"
+  }
+
+  line = "{check.name} ({check.level.name}): {state}"
+  value = result.failed_with else return line
+  "{line}; was {value_text(check, value)}, must be {target(check)}"
+}
+
+fn food_line(food: UnusableFood) -> Text {
+  check = food.spoiled_by else return "{food.ingredient}: discarded"
+  "{food.ingredient}: ruled out by \"{check}\""
+}
+
+fn value_text(check: Check, value: Value) -> Text {
+  match value {
+    :number(number) => with_unit(check, number)
+    :answer(is_yes) => if is_yes { "yes" } else { "no" }
+  }
+}
+
+// What a reading has to be, to pass.
+fn target(check: Check) -> Text {
+  range = check.range else return "yes"
+  match (range.min, range.max) {
+    (some(low), some(high)) => "{low.text().without_trailing_zeros()} to {with_unit(check, high)}"
+    (some(low), none) => "at least {with_unit(check, low)}"
+    (none, some(high)) => "at most {with_unit(check, high)}"
+    (none, none) => panic("a range has an end")
+  }
+}
+
+fn with_unit(check: Check, number: Number) -> Text {
+  digits = number.text().without_trailing_zeros()
+  if check.unit is some(unit) { "{digits} {unit}" } else { digits }
 }
 
 fn dishes(count: Int) -> Text { count.with_noun("dish", "dishes") }

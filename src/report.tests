@@ -1,0 +1,30 @@
+import ./journal { Entry }
+import ./opening
+import ./samples { all_but, answer, discard, reading, recheck, then }
+
+fn lines_for(log: [Entry]) -> List<Text> {
+  rules = samples.rules()
+  write(rules, opening.decide(rules, log)).lines().map(line => "{line.trim()}")
+}
+
+test "a check that didn't pass says what it was and what it must be" {
+  (entry, line) = each(
+    (
+      reading("hot water", 70.25),
+      "hot water (critical): failed; was 70.25 °F, must be at least 100 °F",
+    ),
+    (
+      reading("freezer temperature", 10),
+      "freezer temperature (critical): failed; was 10 °F, must be at most 0 °F",
+    ),
+    (answer("sign is lit", false), "sign is lit (advisory): failed; was no, must be yes"),
+    (discard("buns"), "buns: discarded"),
+  )
+  expect lines_for(then([entry])).has(line)
+}
+
+test "a skipped check is reported even if it stops nothing" {
+  lines = lines_for(all_but(["boards are clean"]) + [recheck("hot water", 120)])
+  expect lines[0] == "OPEN FULLY: 6 of 6 dishes available"
+  expect lines.has("boards are clean (standard): skipped")
+}
