@@ -8,6 +8,8 @@ pub data Decision {
   dishes: List<Listing>,      // In the menu's order.
   checks: List<CheckResult>,  // In the rules' order.
   unusable_food: List<UnusableFood>,
+  impacts: List<Impact>,
+  backups: List<Backup>,  // The available dishes rely on these.
   ignored: List<Ignored>,
 }
 
@@ -16,10 +18,23 @@ pub Decision is Json
 pub type Verdict = open_fully | reduced_menu | stay_closed
 
 pub type Availability = available | blocked
-pub data Listing { name: Text, status: Availability }
+
+// A blocked dish has at least one reason, and an available one has none.
+pub data Listing { name: Text, status: Availability, reasons: List<Reason> }
+
+// A check that didn't pass, or an ingredient that was ruled unusable.
+pub type Cause = check(Text) | unusable_food(Text)
+
+// `path` leads from what the dish needs directly, down to where the cause is.
+pub data Reason { cause: Cause, path: List<Text> }
 
 pub type CheckStatus = passed | skipped | failed | awaiting_recheck
 pub data CheckResult { name: Text, status: CheckStatus, failed_with: Value? }
 
 // `spoiled_by` is a check, or none if the manager discarded the food.
 pub data UnusableFood { ingredient: Text, spoiled_by: Text? }
+
+// What one cause takes out of service, and the dishes that it helps to block.
+pub data Impact { cause: Cause, stops: List<Text>, blocks: List<Text> }
+
+pub data Backup { use: Text, in_place_of: Text }

@@ -63,6 +63,7 @@ pub RulesError is Shown {
   }
 }
 
+pub fn Kitchen.names(self, ids: [ItemId]) -> List<Text> { ids.map(id => @items[id].name) }
 pub fn Kitchen.find_item(self, name: Str) -> ItemId? { @item_ids.get(name) }
 pub fn Kitchen.find_check(self, name: Str) -> CheckId? { @check_ids.get(name) }
 

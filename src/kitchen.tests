@@ -9,8 +9,6 @@ fn link_with(members: Str, checks: Str = "") -> Kitchen {
 
 const fridge = `"equipment": [{"name": "fridge"}]`
 
-fn Kitchen.names(self, ids: [ItemId]) -> List<Text> { ids.map(id => @items[id].name) }
-
 test "every item comes after all that it may need" {
   kitchen = Kitchen.link(samples.rules())
   for id: ItemId, item in kitchen.items {

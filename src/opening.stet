@@ -1,10 +1,13 @@
 // The library's entry point: turns the chain's rules and the morning's log into a decision.
 import ./chain { Rules }
-import ./decision { CheckResult, CheckStatus, Decision, Listing, UnusableFood, Verdict }
+import ./decision {
+  Backup, Cause, CheckResult, CheckStatus, Decision, Impact, Listing, Reason, UnusableFood, Verdict,
+}
 import ./journal { Entry }
 import ./kitchen { CheckId, ItemId, Kitchen }
 import ./morning { Morning, replay }
-import ./service { assess }
+import ./service { Fault, assess }
+import ./tracing { Trace }
 
 // Fails with a RulesError or a LogError if the input makes no sense.
 pub fn decide(rules: Rules, log: [Entry]) -> Decision {
@@ -24,9 +27,12 @@ pub fn decide(rules: Rules, log: [Entry]) -> Decision {
   kitchen = Kitchen.link(rules)
   morning = replay(kitchen, journal.resolve(kitchen, log))
   service = assess(kitchen, morning)
+  traces = tracing.trace_faults(kitchen, morning, service)
+  reasons = reasons_by_dish(kitchen, traces)
   dishes = List.filled_by(kitchen.dishes.size, index => Listing {
     name: kitchen.dishes[index].name,
     status: if service.is_available[index] { :available } else { :blocked },
+    reasons: reasons[index],
   })
 
   Decision {
@@ -34,6 +40,15 @@ pub fn decide(rules: Rules, log: [Entry]) -> Decision {
     dishes,
     checks: check_results(kitchen, morning),
     unusable_food: unusable_food(kitchen, morning),
+    impacts: traces.map(found => Impact {
+      cause: cause_of(kitchen, found.fault),
+      stops: kitchen.names(found.stops),
+      blocks: found.blocks.map(route => kitchen.dishes[route.dish].name),
+    }),
+    backups: tracing.backups_in_use(kitchen, morning, service).map(((usual, backup)) => Backup {
+      use: kitchen.items[backup].name,
+      in_place_of: kitchen.items[usual].name,
+    }),
     ignored: morning.ignored,
   }
 }
@@ -72,4 +87,23 @@ fn unusable_food(kitchen: Kitchen, morning: Morning) -> List<UnusableFood> {
   }
 
   food
+}
+
+fn cause_of(kitchen: Kitchen, fault: Fault) -> Cause {
+  match fault {
+    :check(check) => :check(kitchen.checks[check].name)
+    :unusable_food(food) => :unusable_food(kitchen.items[food].name)
+  }
+}
+
+fn reasons_by_dish(kitchen: Kitchen, traces: [Trace]) -> List<List<Reason>> {
+  var reasons = List.filled(kitchen.dishes.size, List<Reason>())
+  for found in traces {
+    cause = cause_of(kitchen, found.fault)
+    for route in found.blocks {
+      reasons[route.dish].push(Reason { cause, path: kitchen.names(route.path) })
+    }
+  }
+
+  reasons
 }

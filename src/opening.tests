@@ -49,3 +49,42 @@ test "the manager is told of each entry that didn't count" {
   expect decided(log).ignored.map(ignored => (ignored.entry, ignored.why))
     == [(1, :no_first_reading), (2, :nothing_to_correct), (4, :wrong_action), (5, :no_action_yet)]
 }
+
+fn reasons_for(dish: Str, log: [Entry]) -> List<Reason> {
+  listing =
+    decided(log).dishes.first_where(listing => listing.name == dish) else panic("it's listed")
+  listing.reasons
+}
+
+test "a blocked dish is traced to each of its causes" {
+  expect reasons_for("Side salad", then([reading("walk-in temperature", 50)])) == [
+    Reason { cause: :check("walk-in temperature"), path: ["lettuce", "walk-in"] },
+    Reason { cause: :unusable_food("lettuce"), path: ["lettuce"] },
+  ]
+  expect reasons_for("Soda", then([reading("hot water", 70)])) == [
+    Reason { cause: :check("hot water"), path: ["the restaurant", "hand sink", "water heater"] },
+  ]
+}
+
+test "a failure that a backup covers goes no further" {
+  decision = decided(then([reading("fryer temperature", 200)]))
+  expect decision.verdict == :open_fully
+  expect decision.impacts
+    == [Impact { cause: :check("fryer temperature"), stops: ["fryer"], blocks: [] }]
+  expect decision.backups == [Backup { use: "spare fryer", in_place_of: "fryer" }]
+}
+
+test "a failed backup shares the blame" {
+  log = then([reading("fryer temperature", 200), reading("spare fryer temperature", 200)])
+  expect reasons_for("Fries", log).map(reason => reason.path).sorted()
+    == [["fry station", "fryer"], ["fry station", "spare fryer"]]
+  expect decided(log).backups == []
+}
+
+test "a backup that no available dish needs isn't called for" {
+  expect decided(then([
+    reading("fryer temperature", 200),
+    discard("buns"),
+    discard("potatoes"),
+  ])).backups == []
+}

@@ -1,7 +1,7 @@
 // Writes a decision for the manager to read.
 import ./chain { Check, Rules }
 import ./checks { Number, Value }
-import ./decision { CheckResult, Decision, UnusableFood, Verdict }
+import ./decision { Cause, CheckResult, Decision, Impact, Listing, UnusableFood, Verdict }
 import ./morning { WhyIgnored }
 
 table headline(verdict: Verdict) -> Str {
@@ -24,16 +24,38 @@ pub fn write(rules: Rules, decision: Decision) -> Text {
   blocked = decision.dishes.filter(dish => dish.status == :blocked)
   "{headline(decision.verdict)}: {available.size} of {dishes(decision.dishes.size)} available\n"
     + section("Available", available.map(dish => dish.name))
-    + section("Blocked", blocked.map(dish => dish.name))
+    + section(
+      "Backups to use",
+      decision.backups.map(it => "{it.use}, in place of {it.in_place_of}"),
+    )
+    + section("Blocked", blocked.flat_map(blocked_lines))
     + section(
       "Checks not passed",
       decision.checks.filter_map(result => check_line(checks[result.name], result)),
     )
     + section("Unusable food", decision.unusable_food.map(food_line))
+    + section("What each failure affects", decision.impacts.flat_map(impact_lines))
     + section(
       "Entries that didn't count",
       decision.ignored.map(it => "entry {it.entry}: {explain(it.why)}"),
     )
+}
+
+fn blocked_lines(dish: Listing) -> List<Text> {
+  [dish.name]
+    + dish.reasons.map(reason => "  {reason.path.join(" > ")}: {cause_text(reason.cause)}")
+}
+
+fn impact_lines(impact: Impact) -> List<Text> {
+  blocks = if impact.blocks.is_empty() { "no dishes" } else { impact.blocks.join(", ") }
+  [cause_text(impact.cause), "  stops {impact.stops.join(", ")}", "  blocks {blocks}"]
+}
+
+fn cause_text(cause: Cause) -> Text {
+  match cause {
+    :check(name) => "\"{name}\" hasn't passed"
+    :unusable_food(name) => "the stock of {name} is unusable"
+  }
 }
 
 fn check_line(check: Check, result: CheckResult) -> Text? {

@@ -1,0 +1,106 @@
+// Explains a Service: what each fault affects, and which backups the menu relies on.
+import ./kitchen { ItemId, Kitchen, Need }
+import ./morning { Morning }
+import ./service { Fault, Service }
+
+// The needs that nothing in service meets. They're the only links that a fault travels along.
+pub data Gaps { of_items: SideTable<ItemId, List<Need>>, of_dishes: List<List<Need>> }
+
+pub data Trace { fault: Fault, stops: List<ItemId>, blocks: List<Route> }
+
+// `path` leads from what the dish needs directly, down to the item that has the fault.
+pub data Route { dish: Size, path: List<ItemId> }
+
+fn item_needs(kitchen: Kitchen, morning: Morning, item: ItemId) -> List<Need> {
+  var needs = copy kitchen.items[item].needs
+  if morning.place(item) is some(unit) { needs.push([unit]) }
+  needs
+}
+
+fn dish_needs(kitchen: Kitchen, dish: Size) -> List<Need> {
+  var needs = copy kitchen.dishes[dish].needs
+  needs.push([kitchen.restaurant])
+  needs
+}
+
+fn unmet(take needs: List<Need>, service: Service) -> List<Need> {
+  needs.retain(need => not need.any(choice => service.in_service[choice]))
+  needs
+}
+
+pub fn find_gaps(kitchen: Kitchen, morning: Morning, service: Service) -> Gaps {
+  var of_items = SideTable<ItemId, List<Need>>.new()
+  for id: ItemId, _ in kitchen.items {
+    of_items.push(unmet(item_needs(kitchen, morning, id), service))
+  }
+
+  of_dishes = List.filled_by(kitchen.dishes.size, dish => unmet(dish_needs(kitchen, dish), service))
+  Gaps { of_items, of_dishes }
+}
+
+pub fn trace_faults(kitchen: Kitchen, morning: Morning, service: Service) -> List<Trace> {
+  gaps = find_gaps(kitchen, morning, service)
+  faults = Set.of(service.faults.items.flat_map(own => own))
+  faults.map(fault => follow(fault, service, gaps))
+}
+
+// How a fault got to an item.
+type Reach = unreached | origin | through(ItemId)
+
+fn follow(fault: Fault, service: Service, gaps: Gaps) -> Trace {
+  var reach = SideTable<ItemId, Reach>.new(), stops = List<ItemId>()
+  for index, unmet_needs in gaps.of_items.items {
+    id = ItemId(index)
+    reach.push(
+      if service.faults[id].has(fault) { :origin } else { first_reached(unmet_needs, reach) }
+    )
+    if reach[id] != :unreached { stops.push(id) }
+  }
+
+  var blocks = List<Route>()
+  for dish, unmet_needs in gaps.of_dishes {
+    var path = List<ItemId>(), step = first_reached(unmet_needs, reach)
+    while step is :through(item) {
+      path.push(item)
+      step = reach[item]
+    }
+
+    if not path.is_empty() { blocks.push(Route { dish, path }) }
+  }
+
+  Trace { fault, stops, blocks }
+}
+
+fn first_reached(needs: [Need], reach: SideTable<ItemId, Reach>) -> Reach {
+  for need in needs {
+    for choice in need {
+      if reach[choice] != :unreached { return :through(choice) }
+    }
+  }
+
+  :unreached
+}
+
+// Returns each unit that's out, with the backup that the available dishes use in its place.
+pub fn backups_in_use(
+  kitchen: Kitchen,
+  morning: Morning,
+  service: Service,
+) -> List<(ItemId, ItemId)> {
+  var pending = List<Need>()
+  for dish, is_available in service.is_available {
+    if is_available { pending.append(dish_needs(kitchen, dish)) }
+  }
+
+  var used = Set<ItemId>(), backups = Set<(ItemId, ItemId)>()
+  while pending.pop() is some(need) {
+    chosen = need.first_where(choice => service.in_service[choice])
+      else panic("whatever is in service has its needs met")
+    if chosen != need[0] { backups.add((need[0], chosen)) }
+    if used.has(chosen) { continue }
+    used.add(chosen)
+    pending.append(item_needs(kitchen, morning, chosen))
+  }
+
+  backups.keys().sorted()
+}
