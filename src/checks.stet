@@ -76,6 +76,14 @@ pub fn Limits.judge(self, value: Value) -> Outcome {
   if is_food_safe { :failure } else { :spoiling_failure }
 }
 
+// Some value that passes, for asking what would follow if the check did.
+pub fn Limits.passing_value(self) -> Value {
+  claim @judge(result) == :pass
+
+  range = @range else return :answer(true)
+  :number(range.min else range.max else panic("a range has an end"))
+}
+
 // The failure that still stands, if any.
 pub fn Status.failure(self) -> Failure? {
   match self {

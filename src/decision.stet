@@ -1,11 +1,13 @@
 // What the library returns. It refers to everything by the name that the chain gave it.
 import json { Json }
 import ./checks { Value }
+import ./journal { Action, Placement }
 import ./morning { Ignored }
 
 pub data Decision {
   verdict: Verdict,
   dishes: List<Listing>,      // In the menu's order.
+  fixes: List<Fix>,           // In the order to do them.
   checks: List<CheckResult>,  // In the rules' order.
   unusable_food: List<UnusableFood>,
   impacts: List<Impact>,
@@ -38,3 +40,18 @@ pub data UnusableFood { ingredient: Text, spoiled_by: Text? }
 pub data Impact { cause: Cause, stops: List<Text>, blocks: List<Text> }
 
 pub data Backup { use: Text, in_place_of: Text }
+
+// `restores` and `verdict` hold once the earlier fixes are done too, if each reading passes.
+pub data Fix { steps: List<Step>, restores: List<Text>, verdict: Verdict }
+
+// Something to do, and then to log as the entry of the same name.
+pub type Step =
+  | reading(Measure)
+  | action(Action)
+  | recheck(Measure)
+  | replace(Placement)
+  | move(Placement)
+
+pub Step is Json { tag = :member("type") }
+
+pub data Measure { check: Text }

@@ -1,9 +1,11 @@
 // The library's entry point: turns the chain's rules and the morning's log into a decision.
-import ./chain { Rules }
+import ./chain { Name, Rules }
 import ./decision {
-  Backup, Cause, CheckResult, CheckStatus, Decision, Impact, Listing, Reason, UnusableFood, Verdict,
+  Backup, Cause, CheckResult, CheckStatus, Decision, Fix, Measure, Step, Impact, Listing, Reason,
+  UnusableFood, Verdict,
 }
-import ./journal { Entry }
+import ./fixes
+import ./journal { Action, Entry, Event, Placement }
 import ./kitchen { CheckId, ItemId, Kitchen }
 import ./morning { Morning, replay }
 import ./service { Fault, assess }
@@ -38,6 +40,11 @@ pub fn decide(rules: Rules, log: [Entry]) -> Decision {
   Decision {
     verdict: verdict_on(service.is_available),
     dishes,
+    fixes: fixes.plan(kitchen, morning).map(planned => Fix {
+      steps: planned.events.map(event => step_of(kitchen, event)),
+      restores: planned.restores.map(dish => kitchen.dishes[dish].name),
+      verdict: verdict_on(planned.is_available),
+    }),
     checks: check_results(kitchen, morning),
     unusable_food: unusable_food(kitchen, morning),
     impacts: traces.map(found => Impact {
@@ -106,4 +113,20 @@ fn reasons_by_dish(kitchen: Kitchen, traces: [Trace]) -> List<List<Reason>> {
   }
 
   reasons
+}
+
+fn step_of(kitchen: Kitchen, event: Event) -> Step {
+  match event {
+    :reading(check, _, false) => :reading(Measure { check: kitchen.checks[check].name })
+    :reading(check, _, true) => :recheck(Measure { check: kitchen.checks[check].name })
+    :action(check, did) => :action(Action { check: kitchen.checks[check].name, did })
+    :replace(food, place) => :replace(placement(kitchen, food, place))
+    :move(food, place) => :move(placement(kitchen, food, place))
+    :discard(_) => panic("no fix rules food unusable")
+  }
+}
+
+fn placement(kitchen: Kitchen, food: ItemId, place: ItemId?) -> Placement {
+  into: Name? = if place is some(unit) { kitchen.items[unit].name } else { none }
+  Placement { ingredient: kitchen.items[food].name, into }
 }

@@ -1,7 +1,10 @@
 // Writes a decision for the manager to read.
-import ./chain { Check, Rules }
+import ./chain { Check, Name, Rules }
 import ./checks { Number, Value }
-import ./decision { Cause, CheckResult, Decision, Impact, Listing, UnusableFood, Verdict }
+import ./decision {
+  Cause, CheckResult, Decision, Fix, Impact, Listing, Step, UnusableFood, Verdict,
+}
+import ./journal { Placement }
 import ./morning { WhyIgnored }
 
 table headline(verdict: Verdict) -> Str {
@@ -29,6 +32,7 @@ pub fn write(rules: Rules, decision: Decision) -> Text {
       decision.backups.map(it => "{it.use}, in place of {it.in_place_of}"),
     )
     + section("Blocked", blocked.flat_map(blocked_lines))
+    + section("Fixes, best first", fix_lines(checks, decision.fixes))
     + section(
       "Checks not passed",
       decision.checks.filter_map(result => check_line(checks[result.name], result)),
@@ -44,6 +48,32 @@ pub fn write(rules: Rules, decision: Decision) -> Text {
 fn blocked_lines(dish: Listing) -> List<Text> {
   [dish.name]
     + dish.reasons.map(reason => "  {reason.path.join(" > ")}: {cause_text(reason.cause)}")
+}
+
+fn fix_lines(checks: Map<Name, Check>, fixes: [Fix]) -> List<Text> {
+  var lines = List<Text>()
+  for index, fix in fixes {
+    lines.push("{index + 1}. Restores {dishes(fix.restores.size)}: {fix.restores.join(", ")}")
+    for step in fix.steps { lines.push("   - {step_text(checks, step)}") }
+    lines.push("   Then: {headline(fix.verdict)}")
+  }
+
+  lines
+}
+
+fn step_text(checks: Map<Name, Check>, step: Step) -> Text {
+  match step {
+    :reading(measure) => "check \"{measure.check}\", which must be {target(checks[measure.check])}"
+    :recheck(measure) =>
+      "recheck \"{measure.check}\", which must be {target(checks[measure.check])}"
+    :action(action) => "{action.did}, for \"{action.check}\""
+    :replace(food) => "replace {food.ingredient} with fresh stock{destination(food, "in")}"
+    :move(food) => "move {food.ingredient}{destination(food, "to")}"
+  }
+}
+
+fn destination(food: Placement, preposition: Str) -> Text {
+  if food.into is some(unit) { " {preposition} {unit}" } else { "" }
 }
 
 fn impact_lines(impact: Impact) -> List<Text> {

@@ -28,3 +28,12 @@ test "a skipped check is reported even if it stops nothing" {
   expect lines[0] == "OPEN FULLY: 6 of 6 dishes available"
   expect lines.has("boards are clean (standard): skipped")
 }
+
+test "a fix says what to do, and what comes of it" {
+  expect lines_for(then([reading("grill temperature", 300)])).join("\n").contains("""
+    1. Restores 2 dishes: Burger, Chicken salad
+    - relight the grill, for "grill temperature"
+    - recheck "grill temperature", which must be at least 375 °F
+    Then: OPEN FULLY
+    """)
+}

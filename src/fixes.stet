@@ -1,0 +1,184 @@
+// Plans the work that brings the blocked dishes back, with the most rewarding fix first.
+//
+// No fix's effect is estimated. Its steps are recorded on a copy of the morning, as if each reading
+// passed, and the menu is assessed again.
+import ./checks { stops_service }
+import ./journal { Event }
+import ./kitchen { CheckId, ItemId, Kitchen, Need }
+import ./morning { Morning, Ruling }
+import ./service { Fault, Service, assess }
+import ./tracing
+
+// `is_available` is the menu after this fix and all those before it.
+pub data Planned { events: List<Event>, restores: List<Size>, is_available: List<Bool> }
+
+// One thing that went wrong, as the manager would count it.
+type Problem =
+  | check(CheckId)    // It has to pass, and any food that it spoiled has to be replaced.
+  | spoiled(CheckId)  // Only the food has to be replaced.
+  | discarded(ItemId)
+
+type Job = solve(List<Problem>)
+
+// A job that's been carried out on a copy of the morning.
+type Trial { morning: Morning, events: List<Event> = [] }
+
+data Scored { trial: Trial, service: Service, restores: List<Size>, problem_count: Int }
+
+pub fn plan(kitchen: Kitchen, start: Morning) -> List<Planned> {
+  var morning = start, service = assess(kitchen, start), fixes = List<Planned>()
+  while service.is_available.has(false) {
+    best = best_fix(kitchen, morning, service)
+    fixes.push(Planned {
+      events: best.trial.events,
+      restores: best.restores,
+      is_available: best.service.is_available,
+    })
+
+    morning = best.trial.morning
+    service = best.service
+  }
+
+  fixes
+}
+
+// The best fix restores the most dishes for each problem that it solves.
+fn best_fix(kitchen: Kitchen, morning: Morning, service: Service) -> Scored {
+  var best: Scored? = none
+  for job in jobs(kitchen, morning, service) {
+    scored = score(kitchen, morning, service, job)
+    if scored.restores.is_empty() { continue }
+    if best is some(leader) and not scored.beats(leader) { continue }
+    best = scored
+  }
+
+  best else panic("solving all of a dish's problems restores it")
+}
+
+fn Scored.beats(self, other: Scored) -> Bool {
+  lead = @restores.size * other.problem_count - other.restores.size * @problem_count
+  lead > 0 or (lead == 0 and @trial.effort() < other.trial.effort())
+}
+
+// A corrective action may not work, so it weighs more than any number of other steps.
+fn Trial.effort(self) -> (Int, Int) {
+  (@events.count(event => event is :action(_, _)), @events.size)
+}
+
+fn score(kitchen: Kitchen, morning: Morning, before: Service, job: Job) -> Scored {
+  var trial = Trial { morning }
+  problem_count = match job {
+    :solve(problems) => {
+      trial.solve(kitchen, problems)
+      problems.size
+    }
+  }
+
+  service = assess(kitchen, trial.morning)
+  var restores = List<Size>()
+  for dish, is_available in service.is_available {
+    if is_available and not before.is_available[dish] { restores.push(dish) }
+  }
+
+  Scored { trial, service, restores, problem_count }
+}
+
+// Each problem by itself, and then each blocked dish's problems together, as some dishes need more
+// than one solved before anything comes back.
+fn jobs(kitchen: Kitchen, morning: Morning, service: Service) -> Set<Job> {
+  gaps = tracing.find_gaps(kitchen, morning, service)
+  var found = Set<Job>(), to_restore = SideTable<ItemId, Set<Problem>>.new()
+  for index, faults in service.faults.items {
+    var problems = problems_behind(gaps.of_items.items[index], to_restore)
+    for fault in faults {
+      problem = problem_of(kitchen, morning, fault)
+      found.add(:solve([problem]))
+      problems.add(problem)
+    }
+
+    to_restore.push(problems)
+  }
+
+  for needs in gaps.of_dishes {
+    if not needs.is_empty() { found.add(:solve(problems_behind(needs, to_restore).keys())) }
+  }
+
+  found
+}
+
+// Where a need has backups, this takes the unit with the fewest problems.
+fn problems_behind(needs: [Need], to_restore: SideTable<ItemId, Set<Problem>>) -> Set<Problem> {
+  var problems = Set<Problem>()
+  for need in needs {
+    easiest = need.min_by(choice => to_restore[choice].size) else panic("a need names an item")
+    problems.add_all(to_restore[easiest])
+  }
+
+  problems
+}
+
+fn problem_of(kitchen: Kitchen, morning: Morning, fault: Fault) -> Problem {
+  food = match fault {
+    :check(check) => return :check(check)
+    :unusable_food(food) => food
+  }
+
+  some(:spoiled(check)) = morning.ruling(food) else return :discarded(food)
+  subject = kitchen.checks[check].subject
+  is_in_the_way = subject == food or subject == morning.place(food)
+  if is_in_the_way and morning.statuses[check] != :passed { :check(check) } else { :spoiled(check) }
+}
+
+fn Problem.covers(self, food: ItemId, ruling: Ruling) -> Bool {
+  match self {
+    :check(check) | :spoiled(check) => ruling == :spoiled(check)
+    :discarded(discarded) => discarded == food
+  }
+}
+
+// Equipment is seen to first, so that fresh stock goes into working storage, and food is checked
+// last, so that it's the fresh stock that's checked.
+fn Trial.solve(edit self, kitchen: Kitchen, problems: [Problem]) {
+  var food_checks = List<CheckId>()
+  for problem in problems {
+    :check(id) = problem else continue
+    check = kitchen.checks[id]
+    if @morning.statuses[id] is :failed(_) { @record(kitchen, :action(id, check.action)) }
+    if kitchen.items[check.subject].kind == :ingredient {
+      food_checks.push(id)
+    } else {
+      @pass(kitchen, id)
+    }
+  }
+
+  for food: ItemId, _ in kitchen.items {
+    ruling = @morning.ruling(food) else continue
+    if not problems.any(problem => problem.covers(food, ruling)) { continue }
+    place = @morning.place(food)
+    if @morning.spoiling_check(kitchen, place) is none { @restock(kitchen, food, place) }
+  }
+
+  for id in food_checks { @pass(kitchen, id) }
+}
+
+fn Trial.restock(edit self, kitchen: Kitchen, food: ItemId, place: ItemId?) {
+  @record(kitchen, :replace(food, place))
+  for id: CheckId, check in kitchen.checks {
+    if check.subject != food or @morning.statuses[id] != :skipped { continue }
+    if stops_service(check.level, :skipped) { @pass(kitchen, id) }
+  }
+}
+
+fn Trial.pass(edit self, kitchen: Kitchen, check: CheckId) {
+  status = @morning.statuses[check]
+  if status == :passed { return }
+  @record(
+    kitchen,
+    :reading(check, kitchen.checks[check].limits.passing_value(), status != :skipped),
+  )
+}
+
+fn Trial.record(edit self, kitchen: Kitchen, take event: Event) {
+  @morning.record(kitchen, event)
+  @events.push(event)
+}

@@ -1,0 +1,66 @@
+import ./decision { Step }
+import ./journal { Entry }
+import ./opening
+import ./samples { action, all_but, answer, discard, move, reading, recheck, then }
+
+const walk_in = "walk-in temperature"
+
+fn brief(step: Step) -> Text {
+  match step {
+    :reading(measure) => "read {measure.check}"
+    :recheck(measure) => "recheck {measure.check}"
+    :action(action) => action.did
+    :replace(food) => "new {food.ingredient} in {food.into else "store"}"
+    :move(food) => "move {food.ingredient} to {food.into else "store"}"
+  }
+}
+
+// Each fix, as the number of dishes that it restores and its steps.
+fn planned(log: [Entry]) -> List<Text> {
+  opening.decide(samples.rules(), log).fixes
+    .map(fix => "{fix.restores.size}: {fix.steps.map(brief).join(", ")}")
+}
+
+test "a full menu needs no fixes, even if a backup is in use" {
+  expect planned(then([reading("fryer temperature", 200)])) == []
+}
+
+test "the fix that restores the most comes first" {
+  expect planned(then([discard("potatoes"), discard("lettuce")]))
+    == ["2: new lettuce in walk-in", "1: new potatoes in freezer"]
+}
+
+test "a repair comes with replacing the food that spoiled" {
+  expect planned(then([reading("freezer temperature", 40)])) == [
+    "2: defrost the coil, recheck freezer temperature, new patties in freezer, new potatoes in freezer",
+  ]
+}
+
+test "work that's already done isn't asked for again" {
+  corrected = then([reading("hot water", 70), action("hot water", "relight the heater")])
+  expect planned(corrected) == ["6: recheck hot water"]
+  repaired =
+    then([reading(walk_in, 50), action(walk_in, "reset the compressor"), recheck(walk_in, 38)])
+  expect planned(repaired)
+    == ["3: new chicken in walk-in, read chicken is in date, new lettuce in walk-in"]
+}
+
+test "problems are solved together when neither helps alone" {
+  expect planned(all_but(["hot water", "sink runs"])) == ["6: read hot water, read sink runs"]
+}
+
+test "of a unit and its backup, only one needs fixing" {
+  expect planned(all_but(["spare fryer temperature", "fryer temperature"]))
+    == ["2: read fryer temperature"]
+}
+
+test "food is rechecked after it's replaced" {
+  expect planned(then([answer("chicken is in date", false)]))
+    == ["2: throw out the batch, new chicken in walk-in, recheck chicken is in date"]
+}
+
+test "food that has left a broken unit doesn't wait for its repair" {
+  moved = then([reading(walk_in, 50), move("lettuce", "reach-in"), move("chicken", "reach-in")])
+  expect planned(moved)
+    == ["3: new chicken in reach-in, read chicken is in date, new lettuce in reach-in"]
+}
