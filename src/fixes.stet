@@ -18,7 +18,9 @@ type Problem =
   | spoiled(CheckId)  // Only the food has to be replaced.
   | discarded(ItemId)
 
-type Job = solve(List<Problem>)
+type Job =
+  | solve(List<Problem>)
+  | relocate(from: ItemId, to: ItemId)  // Food leaves a unit that's out, for one that's in service.
 
 // A job that's been carried out on a copy of the morning.
 type Trial { morning: Morning, events: List<Event> = [] }
@@ -72,6 +74,10 @@ fn score(kitchen: Kitchen, morning: Morning, before: Service, job: Job) -> Score
       trial.solve(kitchen, problems)
       problems.size
     }
+    :relocate(from, to) => {
+      trial.relocate(kitchen, from, to)
+      1
+    }
   }
 
   service = assess(kitchen, trial.morning)
@@ -83,8 +89,8 @@ fn score(kitchen: Kitchen, morning: Morning, before: Service, job: Job) -> Score
   Scored { trial, service, restores, problem_count }
 }
 
-// Each problem by itself, and then each blocked dish's problems together, as some dishes need more
-// than one solved before anything comes back.
+// Each problem by itself, each blocked dish's problems together, as some dishes need more than one
+// solved before anything comes back, and each way to use backup storage.
 fn jobs(kitchen: Kitchen, morning: Morning, service: Service) -> Set<Job> {
   gaps = tracing.find_gaps(kitchen, morning, service)
   var found = Set<Job>(), to_restore = SideTable<ItemId, Set<Problem>>.new()
@@ -101,6 +107,14 @@ fn jobs(kitchen: Kitchen, morning: Morning, service: Service) -> Set<Job> {
 
   for needs in gaps.of_dishes {
     if not needs.is_empty() { found.add(:solve(problems_behind(needs, to_restore).keys())) }
+  }
+
+  for food: ItemId, item in kitchen.items {
+    from = morning.place(food) else continue
+    if service.in_service[from] { continue }
+    for to in item.storage {
+      if service.in_service[to] { found.add(:relocate(from, to)) }
+    }
   }
 
   found
@@ -159,6 +173,17 @@ fn Trial.solve(edit self, kitchen: Kitchen, problems: [Problem]) {
   }
 
   for id in food_checks { @pass(kitchen, id) }
+}
+
+fn Trial.relocate(edit self, kitchen: Kitchen, from: ItemId, to: ItemId) {
+  for food: ItemId, item in kitchen.items {
+    if @morning.place(food) != from or not item.storage.has(to) { continue }
+    if @morning.ruling(food) is none {
+      @record(kitchen, :move(food, to))
+    } else {
+      @restock(kitchen, food, to)
+    }
+  }
 }
 
 fn Trial.restock(edit self, kitchen: Kitchen, food: ItemId, place: ItemId?) {

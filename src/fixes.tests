@@ -64,3 +64,24 @@ test "food that has left a broken unit doesn't wait for its repair" {
   expect planned(moved)
     == ["3: new chicken in reach-in, read chicken is in date, new lettuce in reach-in"]
 }
+
+test "usable food is moved to a backup, and unusable food is replaced there" {
+  expect planned(then([reading(walk_in, 43)]))
+    == ["3: move chicken to reach-in, move lettuce to reach-in"]
+  expect planned(then([reading(walk_in, 50)]))
+    == ["3: new chicken in reach-in, read chicken is in date, new lettuce in reach-in"]
+}
+
+test "food isn't sent to a backup that nobody checked" {
+  expect planned(all_but(["reach-in temperature"]) + [reading(walk_in, 43)])
+    == ["3: reset the compressor, recheck walk-in temperature"]
+}
+
+test "moving food is no answer to a skipped check" {
+  expect planned(all_but([walk_in])) == ["3: read walk-in temperature"]
+}
+
+test "food goes home when its backup fails" {
+  expect planned(then([move("lettuce", "reach-in"), reading("reach-in temperature", 43)]))
+    == ["2: move lettuce to walk-in"]
+}
