@@ -1,7 +1,8 @@
+import ./model { Model, good_value }
 import ./decision { Step }
-import ./journal { Entry }
+import ./journal { Entry, Reading }
 import ./opening
-import ./samples { action, all_but, answer, discard, move, reading, recheck, then }
+import ./samples { action, all_but, answer, discard, move, reading, recheck, restock, then }
 
 const walk_in = "walk-in temperature"
 
@@ -84,4 +85,49 @@ test "moving food is no answer to a skipped check" {
 test "food goes home when its backup fails" {
   expect planned(then([move("lettuce", "reach-in"), reading("reach-in temperature", 43)]))
     == ["2: move lettuce to walk-in"]
+}
+
+fn passing(model: Model, name: Str) -> Reading {
+  check = model.rules.checks.first_where(check => check.name == name) else panic("it's a check")
+  Reading { check: name, value: good_value(check) }
+}
+
+fn as_entry(model: Model, step: Step) -> Entry {
+  match step {
+    :reading(measure) => :reading(passing(model, measure.check))
+    :recheck(measure) => :recheck(passing(model, measure.check))
+    :action(action) => :action(action)
+    :replace(food) => :replace(food)
+    :move(food) => :move(food)
+  }
+}
+
+test "logging each fix restores what it promised, and the last restores the menu" (seed: u32) {
+  var model = Model.random(seed)
+  first = opening.decide(model.rules, model.log)
+  for fix in first.fixes {
+    before = model.available()
+    model.log += fix.steps.map(step => as_entry(model, step))
+    expect not fix.restores.is_empty()
+    expect model.available() == (before + fix.restores).sorted()
+    now = opening.decide(model.rules, model.log)
+    expect now.verdict == fix.verdict and now.ignored == first.ignored
+  }
+
+  expect model.available().size == model.rules.dishes.size
+}
+
+test "no one repair or replacement restores more than the first fix" (seed: u32) {
+  model = Model.random(seed)
+  best = opening.decide(model.rules, model.log).fixes.first() else return
+  repairs = model.rules.checks.map(check => {
+    entries: List<Entry> = [action(check.name, check.action), :reading(passing(model, check.name))]
+    entries
+  })
+
+  replacements = model.rules.ingredients.map(food => List.filled(1, restock(food.name)))
+  for entries in repairs + replacements {
+    after = Model { ..model, log: model.log + entries }
+    expect after.available().size <= model.available().size + best.restores.size
+  }
 }

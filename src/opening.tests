@@ -1,3 +1,4 @@
+import ./model { Model }
 import ./samples { action, all_but, answer, discard, reading, recheck, then }
 
 fn decided(log: [Entry]) -> Decision { decide(samples.rules(), log) }
@@ -87,4 +88,37 @@ test "a backup that no available dish needs isn't called for" {
     discard("buns"),
     discard("potatoes"),
   ])).backups == []
+}
+
+fn available_in(decision: Decision) -> List<Text> {
+  decision.dishes.filter(dish => dish.status == :available).map(dish => dish.name)
+}
+
+test "the decision matches a plain model" (seed: u32) {
+  model = Model.random(seed)
+  decision = decide(model.rules, model.log)
+  expect available_in(decision) == model.available()
+  expect decision.checks.map(check => check.status == :passed)
+    == model.rules.checks.map(check => model.is_passed(check, model.log.size))
+  expect decision.unusable_food.map(food => food.ingredient).sorted()
+    == model.rules.ingredients.filter(food => model.is_unusable(food)).map(food => "{food.name}")
+  for backup in decision.backups {
+    expect model.backups(backup.in_place_of).has(backup.use)
+    expect model.works(backup.use) and not model.works(backup.in_place_of)
+  }
+}
+
+test "every blocked dish has a reason, which leads through items that are out" (seed: u32) {
+  model = Model.random(seed)
+  decision = decide(model.rules, model.log)
+  for index, dish in decision.dishes {
+    expect dish.reasons.is_empty() == (dish.status == :available)
+    expect dish.reasons.map(reason => reason.cause)
+      == decision.impacts.filter(impact => impact.blocks.has(dish.name)).map(impact => impact.cause)
+    for reason in dish.reasons {
+      needs = model.rules.dishes[index].needs.flat_map(name => [name] + model.backups(name))
+      expect reason.path[0] == "the restaurant" or needs.has(reason.path[0])
+      expect reason.path.all(name => name == "the restaurant" or not model.works(name))
+    }
+  }
 }

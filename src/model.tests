@@ -1,0 +1,233 @@
+// A slow and plain model of the rules, and random restaurants to try it on. It works by name, looks
+// back through the log for each answer, and calls none of the library's logic.
+import random
+import ./chain { Check, Dish, Equipment, Ingredient, Name, Rules, Station }
+import ./checks { Level, Number, Range, Spoilage, Value }
+import ./journal { Action, Discard, Entry, Placement, Reading }
+
+pub data Model { rules: Rules, log: List<Entry> }
+
+// Every range below is 0 to 10, and food is safe up to 20 where that's given.
+pub fn good_value(check: Check) -> Value {
+  if check.range is none { :answer(true) } else { :number(10) }
+}
+
+fn Model.value_at(self, at: Int, check: Check) -> Value? {
+  (:reading(reading) | :recheck(reading)) = @log[at] else return none
+  if reading.check == check.name { reading.value } else { none }
+}
+
+fn Model.is_good(self, at: Int, check: Check) -> Bool {
+  match @value_at(at, check) {
+    some(:number(number)) => 0 <= number <= 10
+    some(:answer(is_yes)) => is_yes
+    none => false
+  }
+}
+
+fn Model.is_bad(self, at: Int, check: Check) -> Bool {
+  @value_at(at, check) is not none and not @is_good(at, check)
+}
+
+fn Model.spoils(self, at: Int, check: Check) -> Bool {
+  @is_bad(at, check) and check.level != :advisory and match check.spoils_food {
+    none | some(:on_failure) => true
+    some(:never_spoils) => false
+    some(:outside(_)) => @value_at(at, check) is some(:number(number)) and number > 20
+  }
+}
+
+fn any_in(from: Int, to: Int, holds: fn(Int) -> Bool) -> Bool {
+  for at in from..to {
+    if holds(at) { return true }
+  }
+
+  false
+}
+
+// Whether a failure stands after the first `end` entries.
+fn Model.is_failing(self, check: Check, end: Int) -> Bool {
+  required = Entry.action(Action { check: check.name, did: check.action })
+  any_in(
+    0,
+    end,
+    bad => @is_bad(bad, check) and not any_in(bad, end, acted => {
+      @log[acted] == required and any_in(acted, end, good => @is_good(good, check))
+    }),
+  )
+}
+
+fn Model.replaces(self, at: Int, food: Str?) -> Bool {
+  @log[at] is :replace(placement) and food == placement.ingredient
+}
+
+pub fn Model.is_passed(self, check: Check, end: Int) -> Bool {
+  not @is_failing(check, end) and any_in(0, end, at => {
+    @is_good(at, check)
+      and (@log[at] is :reading(_) or @is_failing(check, at))
+      and not any_in(at, end, later => @replaces(later, check.of))
+  })
+}
+
+fn Model.is_skipped(self, check: Check, end: Int) -> Bool {
+  not @is_passed(check, end) and not @is_failing(check, end)
+}
+
+fn Model.puts(self, at: Int, food: Ingredient) -> Placement? {
+  (:replace(placement) | :move(placement)) = @log[at] else return none
+  if placement.ingredient == food.name { placement } else { none }
+}
+
+fn Model.place(self, food: Ingredient, end: Int) -> Name? {
+  for at in reverse 0..end {
+    if @puts(at, food) is some(placement) { return placement.into else food.stored_in }
+  }
+
+  food.stored_in
+}
+
+// The entry that brought today's stock, if it wasn't there overnight.
+fn Model.arrival(self, food: Ingredient) -> Int? {
+  for at in reverse 0..@log.size {
+    if @replaces(at, food.name) { return at }
+  }
+
+  none
+}
+
+fn Model.has_been_in(self, food: Ingredient, unit: Name?, end: Int) -> Bool {
+  start = if @arrival(food) is some(at) { at + 1 } else { 0 }
+  unit is not none and any_in(start, end + 1, at => @place(food, at) == unit)
+}
+
+pub fn Model.is_unusable(self, food: Ingredient) -> Bool {
+  any_in(@arrival(food) else 0, @log.size, at => {
+    @log[at] == :discard(Discard { ingredient: food.name })
+      or @rules.checks.any(check => check.of is not none and @rules_out(check, food, at))
+  })
+}
+
+fn Model.rules_out(self, check: Check, food: Ingredient, at: Int) -> Bool {
+  if @puts(at, food) is not none {
+    return check.of == @place(food, at + 1) and any_in(0, at, warm => {
+      @spoils(warm, check) and not any_in(warm + 1, at + 1, end => @is_passed(check, end))
+    })
+  }
+
+  @spoils(at, check)
+    and (check.of == food.name
+      or check.of == @place(food, at)
+      or (@is_skipped(check, at) and @has_been_in(food, check.of, at)))
+}
+
+fn Model.clears_checks(self, subject: Str?) -> Bool {
+  @rules.checks.all(
+    check => check.of != subject or match check.level {
+      :critical => @is_passed(check, @log.size)
+      :standard => not @is_failing(check, @log.size)
+      :advisory => true
+    }
+  )
+}
+
+pub fn Model.backups(self, name: Str) -> List<Name> {
+  unit = @rules.equipment.first_where(unit => unit.name == name) else return []
+  unit.backups
+}
+
+fn Model.has_all(self, needs: [Name]) -> Bool {
+  needs.all(name => @works(name) or @backups(name).any(backup => @works(backup)))
+}
+
+pub fn Model.works(self, name: Str) -> Bool {
+  @clears_checks(name)
+    and @rules.equipment.all(unit => unit.name != name or @has_all(unit.needs))
+    and @rules.stations.all(station => station.name != name or @has_all(station.needs))
+    and @rules.ingredients.all(food => food.name != name or @can_use(food))
+}
+
+fn Model.can_use(self, food: Ingredient) -> Bool {
+  end = @log.size
+  if @place(food, end) is some(unit) and not @works(unit) { return false }
+  not @is_unusable(food) and not @rules.checks.any(check => {
+    check.level == :critical and @is_skipped(check, end) and @has_been_in(food, check.of, end)
+  })
+}
+
+pub fn Model.available(self) -> List<Text> {
+  if not @clears_checks(none) or not @has_all(@rules.essential) { return [] }
+  @rules.dishes.filter(dish => @has_all(dish.needs)).map(dish => "{dish.name}")
+}
+
+fn pick<T: Copy + Owned>(edit rng: random.Rng, choices: [T]) -> T {
+  choices[rng.below(choices.size)]
+}
+
+fn some_of(edit rng: random.Rng, names: [Name], one_in: Int) -> List<Name> {
+  names.filter(_ => rng.below(one_in) == 0)
+}
+
+// The units back each other up in any direction, and only need the utilities, so there's no circle.
+fn random_rules(edit rng: random.Rng) -> Rules {
+  utilities: List<Name> = ["power", "generator"]
+  units: List<Name> = ["a", "b", "c"]
+  foods: List<Name> = ["egg", "ham", "rye"]
+  stations: List<Name> = ["line", "pass"]
+  all = utilities + units + foods + stations
+  Rules {
+    equipment: units.map(name => Equipment {
+      name,
+      needs: some_of(edit rng, utilities, 4),
+      backups: some_of(edit rng, units, 2),
+    }) + utilities.map(name => Equipment { name, backups: some_of(edit rng, utilities, 2) }),
+    stations: stations.map(name => Station { name, needs: some_of(edit rng, units + foods, 4) }),
+    ingredients: foods.map(name => Ingredient { name, stored_in: units.get(rng.below(4)) }),
+    dishes: List.filled_by(5, n => Dish { name: "dish {n}", needs: some_of(edit rng, all, 5) }),
+    essential: some_of(edit rng, all, 20),
+    checks: List.filled_by(
+      1 + rng.below(7),
+      n => random_check(edit rng, "check {n}", all + units + units),
+    ),
+  }
+}
+
+fn random_check(edit rng: random.Rng, name: Name, subjects: [Name]) -> Check {
+  of: Name? = subjects.get(rng.below(subjects.size + 1))
+  level = pick<Level>(edit rng, [:critical, :critical, :critical, :standard, :advisory])
+  range: Range? = if rng.below(3) == 0 { none } else { Range { min: 0, max: 10 } }
+  var spoilages: List<Spoilage?> = [none, :never_spoils]
+  if level != :advisory { spoilages.push(:on_failure) }
+  if level != :advisory and range is not none { spoilages.grow_by(3, :outside(Range { max: 20 })) }
+  Check { name, of, level, range, action: "mend", spoils_food: pick(edit rng, spoilages) }
+}
+
+fn Model.random_entry(self, edit rng: random.Rng) -> Entry {
+  check = pick(edit rng, @rules.checks)
+  number = pick<Number>(edit rng, [0, 5, 10, 10, -1, 11, 20, 21, 21])
+  value: Value = if check.range is none { :answer(rng.below(2) == 0) } else { :number(number) }
+  food = pick(edit rng, @rules.ingredients)
+  units: List<Name> = if food.stored_in is some(unit) { [unit] + @backups(unit) } else { [] }
+  placement = Placement { ingredient: food.name, into: units.get(rng.below(units.size + 1)) }
+  match rng.below(16) {
+    0..=3 => :reading(Reading { check: check.name, value })
+    4..=6 => :recheck(Reading { check: check.name, value })
+    7..=9 => :action(Action { check: check.name, did: "mend" })
+    10 => :action(Action { check: check.name, did: "ignore" })
+    11 => :discard(Discard { ingredient: food.name })
+    12 | 13 => :replace(placement)
+    else => :move(placement)
+  }
+}
+
+pub fn Model.random(seed: Int) -> Model {
+  var rng = random.new(seed)
+  var model = Model { rules: random_rules(edit rng), log: [] }
+  for check in model.rules.checks {
+    if rng.below(2) == 0 {
+      model.log.push(:reading(Reading { check: check.name, value: good_value(check) }))
+    }
+  }
+
+  for _ in 0..rng.below(25) { model.log.push(model.random_entry(edit rng)) }
+  model
+}
