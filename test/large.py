@@ -1,0 +1,49 @@
+#!/usr/bin/env python3
+"""Runs the built program on a restaurant far larger than a real one, on its worst mornings."""
+import json
+import os
+import random
+import subprocess
+import sys
+import time
+
+size = int(sys.argv[1]) if len(sys.argv) > 1 else 100
+rng = random.Random(1)
+units = [f"unit {n}" for n in range(size)]
+stations = [f"station {n}" for n in range(size // 4)]
+foods = [f"food {n}" for n in range(size * 3)]
+dishes = [f"dish {n}" for n in range(size * 3)]
+rules = {
+    "equipment": [{"name": name, "backups": rng.sample(units, 2)} for name in units],
+    "stations": [{"name": name, "needs": rng.sample(units, 3)} for name in stations],
+    "ingredients": [{"name": name, "stored_in": rng.choice(units)} for name in foods],
+    "dishes": [{"name": name, "needs": rng.sample(stations, 2) + rng.sample(foods, 6)} for name in dishes],
+    "checks": [{"name": name, "of": name, "action": "mend"} for name in units + stations + foods],
+}
+with open("rules.json", "w") as file:
+    json.dump(rules, file)
+
+
+def morning(failure_rate):
+    return [
+        {"type": "reading", "check": check["name"], "value": rng.random() >= failure_rate}
+        for check in rules["checks"]
+    ]
+
+
+for title, log, exit_code in [
+    ("all passed", morning(0), 0),
+    ("some failed", morning(0.05), 3),
+    ("all failed", morning(1), 4),
+    ("all skipped", [], 4),
+]:
+    with open("log.json", "w") as file:
+        json.dump(log, file)
+    start = time.monotonic()
+    run = subprocess.run([os.environ["PROGRAM"], "--json", "rules.json", "log.json"], capture_output=True)
+    print(f"{title}: {time.monotonic() - start:.2f} s")
+    assert run.returncode == exit_code, run.stderr
+    decision = json.loads(run.stdout)
+    assert [dish["name"] for dish in decision["dishes"]] == dishes
+    blocked = [dish["name"] for dish in decision["dishes"] if dish["status"] == "blocked"]
+    assert sorted(name for fix in decision["fixes"] for name in fix["restores"]) == sorted(blocked)
