@@ -94,8 +94,15 @@ fn available_in(decision: Decision) -> List<Text> {
   decision.dishes.filter(dish => dish.status == :available).map(dish => dish.name)
 }
 
-test "the decision matches a plain model" (seed: u32) {
-  model = Model.random(seed)
+test "the decision matches a plain model" (seed: u32) { compare_with(Model.random(seed)) }
+
+// Few random mornings move food around a failing unit, so it takes thousands to try those rules.
+test "the decision matches a plain model on many mornings" {
+  set_time_limit(120s)
+  for seed in 0..20_000 { compare_with(Model.random(seed)) }
+}
+
+fn compare_with(model: Model) {
   decision = decide(model.rules, model.log)
   expect available_in(decision) == model.available()
   expect decision.checks.map(check => check.status == :passed)
