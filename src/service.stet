@@ -102,6 +102,7 @@ pub fn assess(kitchen: Kitchen, morning: Morning) -> Service {
       }
     }
 
+    // An item only needs earlier ones, so its answer is final once it's pushed.
     invariant every done in 0..Int(id) {
       in_service.items[done] == is_ready(kitchen, morning, done, in_service.items)
     }
