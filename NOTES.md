@@ -16,3 +16,16 @@ SPEC.md is silent on these. Each line ends with what the program does today.
 5. A dish is offered exactly when all that it needs is in service. Only an approved backup that's in service itself can stand in.
 6. We never open while something essential is out, and "open fully" means every dish.
 7. A suggested fix restores the dishes that it promises.
+
+## Other rules
+- A failed reading always counts, even as a recheck that came too early, and the action is then needed again.
+- A second `reading` of a failed check is treated as a recheck. A passing `recheck` of a check that was never read doesn't count.
+- A unit that has spoiled food spoils whatever is put into it, until that check passes.
+- A check's first reading also judges food that has already left the unit, and that food is blocked for as long as a critical check of the unit is skipped.
+- Fresh stock has to pass its own checks again. Replacing it doesn't answer a check that failed.
+- A backup's own backups aren't approved for the first unit. A backup with no checks is in service.
+- Opening on a backup with every dish available is opening fully.
+- Between fixes that restore as much, the one with fewer corrective actions comes first, and then the one with fewer steps.
+- Rules are refused if the menu is empty, a name is unknown or defined twice, needs go in a circle, an advisory check spoils food, or a passing reading would spoil food.
+- A log is refused whole if an entry has an unknown name or the wrong kind of value, or puts food into storage that isn't approved for it.
+- Equipment, stations and ingredients share one set of names. Dishes and checks each have their own. Names and actions must match exactly.

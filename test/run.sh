@@ -6,6 +6,6 @@ examples=$(dirname "$0")/../examples
 code=0
 "$PROGRAM" "$examples/rules.json" "$examples/morning.json" > out || code=$?
 test "$code" = 3
-grep -q '^OPEN WITH A REDUCED MENU: 3 of 6 dishes available$' out
+diff "$examples/report.txt" out
 
 "$PROGRAM" --help | grep -q usage
