@@ -201,33 +201,111 @@ fn random_check(edit rng: random.Rng, name: Name, subjects: [Name]) -> Check {
   Check { name, of, level, range, action: "mend", spoils_food: pick(edit rng, spoilages) }
 }
 
+fn Model.random_placement(self, edit rng: random.Rng) -> Placement {
+  food = pick(edit rng, @rules.ingredients)
+  units: List<Name> = if food.stored_in is some(unit) { [unit] + @backups(unit) } else { [] }
+  Placement { ingredient: food.name, into: units.get(rng.below(units.size + 1)) }
+}
+
 fn Model.random_entry(self, edit rng: random.Rng) -> Entry {
   check = pick(edit rng, @rules.checks)
   number = pick<Number>(edit rng, [0, 5, 10, 10, -1, 11, 20, 21, 21])
   value: Value = if check.range is none { :answer(rng.below(2) == 0) } else { :number(number) }
-  food = pick(edit rng, @rules.ingredients)
-  units: List<Name> = if food.stored_in is some(unit) { [unit] + @backups(unit) } else { [] }
-  placement = Placement { ingredient: food.name, into: units.get(rng.below(units.size + 1)) }
+  placement = @random_placement(edit rng)
   match rng.below(16) {
     0..=3 => :reading(Reading { check: check.name, value })
     4..=6 => :recheck(Reading { check: check.name, value })
     7..=9 => :action(Action { check: check.name, did: "mend" })
     10 => :action(Action { check: check.name, did: "ignore" })
-    11 => :discard(Discard { ingredient: food.name })
+    11 => :discard(Discard { ingredient: placement.ingredient })
     12 | 13 => :replace(placement)
     else => :move(placement)
+  }
+}
+
+fn Model.pass_some_checks(edit self, edit rng: random.Rng) {
+  for check in @rules.checks {
+    if rng.below(2) == 0 {
+      @log.push(:reading(Reading { check: check.name, value: good_value(check) }))
+    }
   }
 }
 
 pub fn Model.random(seed: Int) -> Model {
   var rng = random.new(seed)
   var model = Model { rules: random_rules(edit rng), log: [] }
-  for check in model.rules.checks {
-    if rng.below(2) == 0 {
-      model.log.push(:reading(Reading { check: check.name, value: good_value(check) }))
+  model.pass_some_checks(edit rng)
+  for _ in 0..rng.below(25) { model.log.push(model.random_entry(edit rng)) }
+  model
+}
+
+// A morning that's spent moving food between units, before and after they're checked.
+pub fn Model.moving_food(seed: Int) -> Model {
+  var rng = random.new(seed)
+  var model = Model { rules: random_rules(edit rng), log: [] }
+  units: List<Name> = ["a", "b", "c"]
+  for edit food in model.rules.ingredients { food.stored_in = pick(edit rng, units) }
+  for edit unit in model.rules.equipment {
+    if units.has(unit.name) { unit.backups = units.filter(other => other != unit.name) }
+  }
+
+  foods = model.rules.ingredients.map(food => food.name)
+  model.rules.checks = units.map(unit => random_check(edit rng, "{unit} is cold", [unit]))
+  model.rules.checks.push(random_check(edit rng, "one more", units + foods))
+  model.pass_some_checks(edit rng)
+  for _ in 0..2 + rng.below(10) {
+    if rng.below(3) != 0 { model.log.push(:move(model.random_placement(edit rng))) }
+    model.log.push(model.random_entry(edit rng))
+  }
+
+  model
+}
+
+// Visits this many mornings of each kind, and the same ones on every run.
+pub fn many_mornings<E>(count: Int, visit: fn(Model) fails E) {
+  for seed in 0..count {
+    visit(Model.random(seed))
+    visit(Model.moving_food(seed))
+  }
+}
+
+type MovedFoodRule = put_into_spoiling_unit | judged_after_leaving | left_in_time | left_unchecked
+
+// The rule on moved food that settles this food's fate by itself, if one does.
+fn Model.deciding_rule(self, food: Ingredient) -> MovedFoodRule? {
+  end = @log.size
+  var rulings = List<MovedFoodRule?>(), has_left_in_time = false
+  for at in (@arrival(food) else 0)..end {
+    if @log[at] == :discard(Discard { ingredient: food.name }) { return none }
+    for check in @rules.checks {
+      has_left = @has_been_in(food, check.of, at) and @place(food, at) != check.of
+      if not @rules_out(check, food, at) {
+        if has_left and @spoils(at, check) { has_left_in_time = true }
+      } else if @puts(at, food) is not none {
+        rulings.push_unique(:put_into_spoiling_unit)
+      } else {
+        rulings.push_unique(if has_left { :judged_after_leaving } else { none })
+      }
     }
   }
 
-  for _ in 0..rng.below(25) { model.log.push(model.random_entry(edit rng)) }
-  model
+  if not rulings.is_empty() {
+    return if rulings.size == 1 { rulings[0] } else { none }
+  }
+
+  if @place(food, end) is some(unit) and @works(unit) and not @can_use(food) {
+    return :left_unchecked
+  }
+
+  if has_left_in_time { :left_in_time } else { none }
+}
+
+test "a hundred mornings of moving food turn on each of its rules several times" {
+  var reached = List<MovedFoodRule>()
+  for seed in 0..100 {
+    model = Model.moving_food(seed)
+    reached += model.rules.ingredients.filter_map(food => model.deciding_rule(food))
+  }
+
+  for rule in MovedFoodRule.all { expect reached.count(found => found == rule) >= 3 }
 }

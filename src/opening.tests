@@ -1,4 +1,4 @@
-import ./model { Model }
+import ./model { Model, many_mornings }
 import ./samples { action, all_but, answer, discard, reading, recheck, then }
 
 fn decided(log: [Entry]) -> Decision { decide(samples.rules(), log) }
@@ -94,12 +94,14 @@ fn available_in(decision: Decision) -> List<Text> {
   decision.dishes.filter(dish => dish.status == :available).map(dish => dish.name)
 }
 
-test "the decision matches a plain model" (seed: u32) { compare_with(Model.random(seed)) }
+test "the decision matches a plain model" (seed: u32) {
+  compare_with(Model.random(seed))
+  compare_with(Model.moving_food(seed))
+}
 
-// Few random mornings move food around a failing unit, so it takes thousands to try those rules.
 test "the decision matches a plain model on many mornings" {
   set_time_limit(120s)
-  for seed in 0..20_000 { compare_with(Model.random(seed)) }
+  many_mornings(20_000, compare_with)
 }
 
 fn compare_with(model: Model) {
