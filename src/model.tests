@@ -78,7 +78,7 @@ fn Model.puts(self, at: Int, food: Ingredient) -> Placement? {
   if placement.ingredient == food.name { placement } else { none }
 }
 
-fn Model.place(self, food: Ingredient, end: Int) -> Name? {
+pub fn Model.place(self, food: Ingredient, end: Int) -> Name? {
   for at in reverse 0..end {
     if @puts(at, food) is some(placement) { return placement.into else food.stored_in }
   }
@@ -120,14 +120,16 @@ fn Model.rules_out(self, check: Check, food: Ingredient, at: Int) -> Bool {
       or (@is_skipped(check, at) and @has_been_in(food, check.of, at)))
 }
 
+pub fn Model.is_cleared(self, check: Check) -> Bool {
+  match check.level {
+    :critical => @is_passed(check, @log.size)
+    :standard => not @is_failing(check, @log.size)
+    :advisory => true
+  }
+}
+
 fn Model.clears_checks(self, subject: Str?) -> Bool {
-  @rules.checks.all(
-    check => check.of != subject or match check.level {
-      :critical => @is_passed(check, @log.size)
-      :standard => not @is_failing(check, @log.size)
-      :advisory => true
-    }
-  )
+  @rules.checks.all(check => check.of != subject or @is_cleared(check))
 }
 
 pub fn Model.backups(self, name: Str) -> List<Name> {
@@ -146,12 +148,15 @@ pub fn Model.works(self, name: Str) -> Bool {
     and @rules.ingredients.all(food => food.name != name or @can_use(food))
 }
 
-fn Model.can_use(self, food: Ingredient) -> Bool {
+// Whether the food has been in a unit that nobody did this critical check of.
+pub fn Model.waits_for(self, food: Ingredient, check: Check) -> Bool {
   end = @log.size
-  if @place(food, end) is some(unit) and not @works(unit) { return false }
-  not @is_unusable(food) and not @rules.checks.any(check => {
-    check.level == :critical and @is_skipped(check, end) and @has_been_in(food, check.of, end)
-  })
+  check.level == :critical and @is_skipped(check, end) and @has_been_in(food, check.of, end)
+}
+
+fn Model.can_use(self, food: Ingredient) -> Bool {
+  if @place(food, @log.size) is some(unit) and not @works(unit) { return false }
+  not @is_unusable(food) and not @rules.checks.any(check => @waits_for(food, check))
 }
 
 pub fn Model.available(self) -> List<Text> {
