@@ -1,4 +1,4 @@
-import ./model { Model, good_value }
+import ./model { Model, every_short_morning, good_value, many_mornings, mornings }
 import ./decision { Step }
 import ./journal { Entry, Reading }
 import ./opening
@@ -103,7 +103,21 @@ fn as_entry(model: Model, step: Step) -> Entry {
 }
 
 test "logging each fix restores what it promised, and the last restores the menu" (seed: u32) {
-  var model = Model.random(seed)
+  for model in mornings(seed) { follow_plan(model) }
+}
+
+test "the plan works on many mornings" {
+  set_time_limit(120s)
+  many_mornings(10_000, follow_plan)
+}
+
+test "the plan works on every short morning" {
+  set_time_limit(120s)
+  every_short_morning(follow_plan)
+}
+
+fn follow_plan(start: Model) {
+  var model = copy start
   first = opening.decide(model.rules, model.log)
   for fix in first.fixes {
     before = model.available()
@@ -118,7 +132,15 @@ test "logging each fix restores what it promised, and the last restores the menu
 }
 
 test "no one repair or replacement restores more than the first fix" (seed: u32) {
-  model = Model.random(seed)
+  for model in mornings(seed) { expect_best_first(model) }
+}
+
+test "no one repair or replacement beats the first fix on many mornings" {
+  set_time_limit(120s)
+  many_mornings(5000, expect_best_first)
+}
+
+fn expect_best_first(model: Model) {
   best = opening.decide(model.rules, model.log).fixes.first() else return
   repairs = model.rules.checks.map(check => {
     entries: List<Entry> = [action(check.name, check.action), :reading(passing(model, check.name))]

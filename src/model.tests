@@ -4,6 +4,7 @@ import random
 import ./chain { Check, Dish, Equipment, Ingredient, Name, Rules, Station }
 import ./checks { Level, Number, Range, Spoilage, Value }
 import ./journal { Action, Discard, Entry, Placement, Reading }
+import ./samples { action, answer, discard, move, reading, recheck, restock }
 
 pub data Model { rules: Rules, log: List<Entry> }
 
@@ -236,16 +237,16 @@ fn Model.pass_some_checks(edit self, edit rng: random.Rng) {
   }
 }
 
-pub fn Model.random(seed: Int) -> Model {
+fn Model.random(seed: Int, make_rules: fn(edit random.Rng) -> Rules) -> Model {
   var rng = random.new(seed)
-  var model = Model { rules: random_rules(edit rng), log: [] }
+  var model = Model { rules: make_rules(edit rng), log: [] }
   model.pass_some_checks(edit rng)
   for _ in 0..rng.below(25) { model.log.push(model.random_entry(edit rng)) }
   model
 }
 
 // A morning that's spent moving food between units, before and after they're checked.
-pub fn Model.moving_food(seed: Int) -> Model {
+fn Model.moving_food(seed: Int) -> Model {
   var rng = random.new(seed)
   var model = Model { rules: random_rules(edit rng), log: [] }
   units: List<Name> = ["a", "b", "c"]
@@ -266,11 +267,75 @@ pub fn Model.moving_food(seed: Int) -> Model {
   model
 }
 
+// A restaurant in which anything may need anything that was made before it, as a fryer needs oil.
+fn tangled_rules(edit rng: random.Rng) -> Rules {
+  var rules = Rules { dishes: [], checks: [] }, all = List<Name>()
+  for n in 0..1 + rng.below(9) {
+    name: Name = "item {n}"
+    needs = some_of(edit rng, all, 3)
+    units = rules.equipment.map(unit => unit.name)
+    match rng.below(5) {
+      0 | 1 if n > 0 =>
+        rules.equipment.push(Equipment { name, needs, backups: some_of(edit rng, units, 2) })
+      2 if n > 0 => rules.stations.push(Station { name, needs })
+      else => rules.ingredients.push(Ingredient { name, stored_in: units.last() })
+    }
+
+    all.push(name)
+  }
+
+  rng.shuffle(edit rules.equipment)
+  for edit unit in rules.equipment { rng.shuffle(edit unit.backups) }
+  rules.dishes = List.filled_by(4, n => Dish { name: "dish {n}", needs: some_of(edit rng, all, 3) })
+  rules.essential = some_of(edit rng, all, 10)
+  rules.checks = List.filled_by(1 + rng.below(9), n => random_check(edit rng, "check {n}", all))
+  rules
+}
+
+// One morning of each kind.
+pub fn mornings(seed: Int) -> List<Model> {
+  [Model.random(seed, random_rules), Model.random(seed, tangled_rules), Model.moving_food(seed)]
+}
+
 // Visits this many mornings of each kind, and the same ones on every run.
 pub fn many_mornings<E>(count: Int, visit: fn(Model) fails E) {
   for seed in 0..count {
-    visit(Model.random(seed))
-    visit(Model.moving_food(seed))
+    for model in mornings(seed) { visit(model) }
+  }
+}
+
+// Visits every log of up to four entries, for one food, its refrigerator and a backup.
+pub fn every_short_morning<E>(visit: fn(Model) fails E) {
+  var rules = Rules {
+    equipment: [Equipment { name: "a", backups: ["b"] }, Equipment { name: "b" }],
+    ingredients: [Ingredient { name: "egg", stored_in: "a" }],
+    dishes: [Dish { name: "dish 0", needs: ["egg"] }, Dish { name: "dish 1", needs: ["a"] }],
+    checks: [Check { name: "egg", of: "egg", action: "mend" }],
+  }
+
+  var entries: List<Entry> = [
+    answer("egg", true),
+    answer("egg", false),
+    action("egg", "mend"),
+    discard("egg"),
+  ]
+  for unit in ["a", "b"] {
+    rules.checks.push(Check {
+      name: unit,
+      of: unit,
+      range: Range { min: 0, max: 10 },
+      action: "mend",
+      spoils_food: :outside(Range { max: 20 }),
+    })
+
+    entries += [reading(unit, 10), recheck(unit, 10), reading(unit, 11), reading(unit, 21)]
+    entries += [action(unit, "mend"), move("egg", unit), restock("egg", unit)]
+  }
+
+  var pending: List<List<Entry>> = [[]]
+  while pending.pop() is some(log) {
+    visit(Model { rules, log })
+    if log.size < 4 { pending += entries.map(entry => log + [entry]) }
   }
 }
 

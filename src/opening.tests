@@ -1,4 +1,4 @@
-import ./model { Model, many_mornings }
+import ./model { Model, every_short_morning, many_mornings, mornings }
 import ./samples { action, all_but, answer, discard, reading, recheck, then }
 
 fn decided(log: [Entry]) -> Decision { decide(samples.rules(), log) }
@@ -95,13 +95,17 @@ fn available_in(decision: Decision) -> List<Text> {
 }
 
 test "the decision matches a plain model" (seed: u32) {
-  compare_with(Model.random(seed))
-  compare_with(Model.moving_food(seed))
+  for model in mornings(seed) { compare_with(model) }
 }
 
 test "the decision matches a plain model on many mornings" {
   set_time_limit(120s)
   many_mornings(20_000, compare_with)
+}
+
+test "the decision matches a plain model on every short morning" {
+  set_time_limit(120s)
+  every_short_morning(compare_with)
 }
 
 fn compare_with(model: Model) {
@@ -118,7 +122,10 @@ fn compare_with(model: Model) {
 }
 
 test "every blocked dish has a reason, which leads through items that are out" (seed: u32) {
-  model = Model.random(seed)
+  for model in mornings(seed) { expect_reasons(model) }
+}
+
+fn expect_reasons(model: Model) {
   decision = decide(model.rules, model.log)
   for index, dish in decision.dishes {
     expect dish.reasons.is_empty() == (dish.status == :available)

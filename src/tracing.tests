@@ -1,7 +1,7 @@
 // Works out every reason, impact and backup from the plain model, so that a missing one is noticed.
 import ./chain { Dish, Name }
 import ./decision { Backup, Cause, Impact }
-import ./model { Model, many_mornings }
+import ./model { Model, many_mornings, mornings }
 import ./opening
 
 const restaurant = "the restaurant"
@@ -122,8 +122,7 @@ fn compare_with(model: Model) {
 }
 
 test "the reasons, impacts and backups are just those of a plain model" (seed: u32) {
-  compare_with(Model.random(seed))
-  compare_with(Model.moving_food(seed))
+  for model in mornings(seed) { compare_with(model) }
 }
 
 test "the reasons, impacts and backups are just those of a plain model, on many mornings" {
