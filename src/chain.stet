@@ -1,6 +1,6 @@
 // The chain's rules, as it writes them. Everything refers to everything else by name.
 import json { Json }
-import ./checks { Level, Range, Spoilage }
+import ./checks { Level, Limits, Range, Spoilage }
 
 // Names are printed in reports, where a line break could forge a line.
 pub type Name = Text where is_name(it), "can't be blank or hold a control character"
@@ -35,4 +35,34 @@ pub data Check {
   unit: Name? = none,
   action: Name,                   // The corrective action that a failure requires.
   spoils_food: Spoilage? = none,  // With none, any failure does, unless the check is advisory.
+}
+
+// What the rules say about a name. Claims use these, and the code uses the links in a Kitchen.
+
+pub spec fn Rules.item_count(self) -> Int { @equipment.size + @stations.size + @ingredients.size }
+
+pub spec fn Rules.is_ingredient(self, name: Str) -> Bool {
+  any food in @ingredients { food.name == name }
+}
+
+pub spec fn Rules.usual_storage(self, name: Str) -> Name? {
+  (try @ingredients.first_where(food => food.name == name)).stored_in
+}
+
+pub spec fn Rules.needs_of(self, name: Str) -> [Name] {
+  if @equipment.first_where(unit => unit.name == name) is some(unit) { return unit.needs }
+  if @stations.first_where(station => station.name == name) is some(station) {
+    return station.needs
+  }
+
+  []
+}
+
+pub spec fn Rules.backups_of(self, name: Str) -> [Name] {
+  if @equipment.first_where(unit => unit.name == name) is some(unit) { unit.backups } else { [] }
+}
+
+pub spec fn Check.limits(self) -> Limits {
+  by_default: Spoilage = if @level == :advisory { :never_spoils } else { :on_failure }
+  Limits { range: @range, spoilage: @spoils_food else by_default }
 }

@@ -26,6 +26,7 @@ pub data Check {
 
 // An item comes after all that it needs, so one pass can follow a failure to its end.
 pub type Kitchen {
+  pub readonly rules: ProofOnly<Rules>,  // What it was linked from.
   pub readonly items: List<Item>,
   pub readonly restaurant: ItemId,  // It needs whatever is essential.
   pub readonly dishes: List<Dish>,
@@ -38,6 +39,75 @@ pub type Kitchen {
       every needed in need { Int(needed) < index }
     }
   }
+  claim are_numbered(@items, @restaurant, @item_ids)
+  claim Int(@restaurant) == @rules.item_count()
+  claim every food in @rules.ingredients { @item_ids.has(food.name) }
+  claim every index in 0..Int(@restaurant) { is_linked_item(@rules, @item_ids, @items[index]) }
+  // The restaurant needs just the essentials.
+  claim @items[@restaurant].kind == :restaurant and @items[@restaurant].storage.is_empty()
+  claim are_linked(@rules, @item_ids, @items[@restaurant].needs, @rules.essential)
+  // Each dish keeps its name and its needs.
+  claim @dishes.size == @rules.dishes.size
+  claim every index, dish in @dishes {
+    dish.name == @rules.dishes[index].name
+      and are_linked(@rules, @item_ids, dish.needs, @rules.dishes[index].needs)
+  }
+  // Each check keeps all that the chain said of it, and is found by its name alone.
+  claim @checks.size == @rules.checks.size
+  claim every index, check in @checks {
+    is_linked_check(@item_ids, @restaurant, check, @rules.checks[index])
+  }
+  claim every index, check in @checks {
+    @check_ids.get(check.name) is some(id) and Int(id) == index
+  }
+  claim every name, id in @check_ids { Int(id) < @checks.size and @checks[id].name == name }
+
+// The restaurant is last. Each other item is found by its own name, and by no other.
+spec fn are_numbered(items: [Item], restaurant: ItemId, ids: Map<Text, ItemId>) -> Bool {
+  items.size == Int(restaurant) + 1
+    and (every index in 0..Int(restaurant) {
+      ids.get(items[index].name) is some(id) and Int(id) == index
+    })
+    and every name, id in ids { id < restaurant and items[Int(id)].name == name }
+}
+
+// The need is the item that's named, and then just the backups that the chain approved for it.
+spec fn is_linked(rules: Rules, ids: Map<Text, ItemId>, need: [ItemId], name: Str) -> Bool {
+  backups = rules.backups_of(name)
+  need.size == 1 + backups.size and every at, choice in need {
+    ids.get(if at == 0 { name } else { backups[at - 1] }) == choice
+  }
+}
+
+spec fn are_linked(rules: Rules, ids: Map<Text, ItemId>, needs: [Need], names: [Name]) -> Bool {
+  needs.size == names.size and every at, need in needs { is_linked(rules, ids, need, names[at]) }
+}
+
+spec fn is_linked_item(rules: Rules, ids: Map<Text, ItemId>, item: Item) -> Bool {
+  (item.kind == :ingredient) == rules.is_ingredient(item.name)
+    and are_linked(rules, ids, item.needs, rules.needs_of(item.name))
+    and match rules.usual_storage(item.name) {
+      some(unit) => is_linked(rules, ids, item.storage, unit)
+      none => item.storage.is_empty()
+    }
+}
+
+spec fn is_linked_check(
+  ids: Map<Text, ItemId>,
+  restaurant: ItemId,
+  check: Check,
+  written: chain.Check,
+) -> Bool {
+  check.name == written.name
+    and check.level == written.level
+    and check.limits == written.limits()
+    and check.unit == written.unit
+    and check.action == written.action
+    and match written.of {
+      some(name) => ids.get(name) == check.subject
+      none => check.subject == restaurant
+    }
+}
 
 pub type RulesError =
   | no_dishes
@@ -68,6 +138,9 @@ pub fn Kitchen.find_item(self, name: Str) -> ItemId? { @item_ids.get(name) }
 pub fn Kitchen.find_check(self, name: Str) -> CheckId? { @check_ids.get(name) }
 
 pub fn Kitchen.link(rules: Rules) -> Kitchen {
+  // With Kitchen's own claims, this says that no rule is lost or changed.
+  claim if succeeds { identical(result.rules, rules) }
+
   // The menu is the chain's, and no two of its dishes share a name.
   claim if succeeds {
     result.dishes.size == rules.dishes.size > 0
@@ -82,31 +155,18 @@ pub fn Kitchen.link(rules: Rules) -> Kitchen {
 
   if rules.dishes.is_empty() { fail RulesError.no_dishes }
   refuse_repeats(rules.dishes.map(dish => dish.name))
-  refuse_repeats(rules.checks.map(check => check.name))
+  check_ids = number_checks(rules.checks)
 
   declared = declare(rules)
   order = dependency_order(declared)
-  var item_ids = Map<Text, ItemId>()
-  for position, name in order { item_ids[name] = ItemId(position) }
-
-  var items = order.map(name => {
-    item = declared[name]
-    Item {
-      name,
-      kind: item.kind,
-      needs: link_needs(declared, item_ids, item.needs),
-      storage: link_needs(declared, item_ids, item.stored_in).flat_map(need => need),
-    }
-  })
-
+  item_ids = number_items(declared, order)
+  var items = order.map(name => link_item(declared, item_ids, name))
   restaurant = ItemId(items.size)
   essential = link_needs(declared, item_ids, rules.essential)
   items.push(Item { name: "the restaurant", kind: :restaurant, needs: essential, storage: [] })
 
-  var check_ids = Map<Text, CheckId>()
-  for position, check in rules.checks { check_ids[check.name] = CheckId(position) }
-
   Kitchen {
+    rules: proof_only(rules),
     items,
     restaurant,
     dishes: rules.dishes.map(dish => Dish {
@@ -117,6 +177,21 @@ pub fn Kitchen.link(rules: Rules) -> Kitchen {
     item_ids,
     check_ids,
   }
+}
+
+fn number_checks(checks: [chain.Check]) -> Map<Text, CheckId> {
+  claim if succeeds {
+    (every position, check in checks { result.get(check.name) is some(id) and Int(id) == position })
+      and every name, id in result { Int(id) < checks.size and checks[Int(id)].name == name }
+  }
+
+  var ids = Map<Text, CheckId>()
+  for position, check in checks {
+    if ids.has(check.name) { fail RulesError.repeated_name(check.name) }
+    ids[check.name] = CheckId(position)
+  }
+
+  ids
 }
 
 fn refuse_repeats(names: [Name]) {
@@ -141,9 +216,31 @@ data Declared {
   stored_in: List<Name> = [],  // It has at most one.
 }
 
+spec fn is_declared(rules: Rules, name: Str, item: Declared) -> Bool {
+  (item.kind == :ingredient) == rules.is_ingredient(name)
+    and item.needs == rules.needs_of(name)
+    and item.backups == rules.backups_of(name)
+    and item.stored_in.first() == rules.usual_storage(name)
+}
+
+spec fn are_declared(rules: Rules, declared: Map<Text, Declared>) -> Bool {
+  every name, item in declared { is_declared(rules, name, item) }
+}
+
 fn declare(rules: Rules) -> Map<Text, Declared> {
+  claim if succeeds {
+    are_declared(rules, result) and result.size == rules.item_count()
+  }
+
+  claim if succeeds {
+    every food in rules.ingredients { result.has(food.name) }
+  }
+
   var declared = Map<Text, Declared>()
-  for unit in rules.equipment {
+  for at, unit in rules.equipment {
+    invariant declared.size == at and has_equipment(declared, rules.equipment[..at])
+    invariant every name, _ in declared { is_defined(rules, name) }
+
     add(edit declared, unit.name, Declared {
       kind: :equipment,
       needs: unit.needs,
@@ -151,11 +248,21 @@ fn declare(rules: Rules) -> Map<Text, Declared> {
     })
   }
 
-  for station in rules.stations {
+  for at, station in rules.stations {
+    invariant declared.size == rules.equipment.size + at
+    invariant has_equipment(declared, rules.equipment)
+      and has_stations(declared, rules.stations[..at])
+    invariant every name, _ in declared { is_defined(rules, name) }
+
     add(edit declared, station.name, Declared { kind: :station, needs: station.needs })
   }
 
-  for food in rules.ingredients {
+  for at, food in rules.ingredients {
+    invariant declared.size == rules.equipment.size + rules.stations.size + at
+    invariant has_equipment(declared, rules.equipment) and has_stations(declared, rules.stations)
+    invariant has_ingredients(declared, rules.ingredients[..at])
+    invariant every name, _ in declared { is_defined(rules, name) }
+
     stored_in: List<Name> = if food.stored_in is some(unit) { [unit] } else { [] }
     add(edit declared, food.name, Declared { kind: :ingredient, stored_in })
   }
@@ -167,7 +274,53 @@ fn declare(rules: Rules) -> Map<Text, Declared> {
     }
   }
 
+  prove every name, item in declared { is_declared(rules, name, item) } by {
+    has_one_definition(rules, declared, name, item)
+  }
+
   declared
+}
+
+spec fn is_defined(rules: Rules, name: Str) -> Bool {
+  rules.is_ingredient(name)
+    or (any unit in rules.equipment { unit.name == name })
+    or any station in rules.stations { station.name == name }
+}
+
+spec fn has_equipment(declared: Map<Text, Declared>, units: [chain.Equipment]) -> Bool {
+  every unit in units {
+    declared.get(unit.name)
+      == Declared { kind: :equipment, needs: unit.needs, backups: unit.backups }
+  }
+}
+
+spec fn has_stations(declared: Map<Text, Declared>, stations: [chain.Station]) -> Bool {
+  every station in stations {
+    declared.get(station.name) == Declared { kind: :station, needs: station.needs }
+  }
+}
+
+spec fn has_ingredients(declared: Map<Text, Declared>, foods: [chain.Ingredient]) -> Bool {
+  every food in foods {
+    declared.get(food.name) is some(item)
+      and item.kind == :ingredient
+      and item.needs.is_empty()
+      and item.backups.is_empty()
+      and item.stored_in.first() == food.stored_in
+  }
+}
+
+// Every definition has its entry, so all the definitions of one name agree.
+proof fn has_one_definition(
+  rules: Rules,
+  declared: Map<Text, Declared>,
+  name: Str,
+  item: Declared,
+) {
+  require has_equipment(declared, rules.equipment), has_stations(declared, rules.stations)
+  require has_ingredients(declared, rules.ingredients)
+  require is_defined(rules, name), declared.get(name) == item
+  claim is_declared(rules, name, item)
 }
 
 fn add(edit declared: Map<Text, Declared>, name: Str, take item: Declared) {
@@ -195,11 +348,59 @@ fn dependency_order(declared: Map<Text, Declared>) -> List<Text> {
   }
 }
 
+fn number_items(declared: Map<Text, Declared>, order: [Text]) -> Map<Text, ItemId> {
+  claim order.size == declared.size and every name, _ in declared { result.has(name) }
+  claim every position, name in order { result.get(name) is some(id) and Int(id) == position }
+  claim every name, id in result { order.get(Int(id)) == name }
+
+  var ids = Map<Text, ItemId>()
+  for position, name in order {
+    if ids.has(name) { panic("the order has no item twice") }
+    ids[name] = ItemId(position)
+  }
+
+  // The graph library makes no claims, so what we need of its order is tested.
+  if order.size != declared.size or not declared.all((name, _) => ids.has(name)) {
+    panic("the order has just the declared items")
+  }
+
+  ids
+}
+
+fn link_item(declared: Map<Text, Declared>, ids: Map<Text, ItemId>, name: Str) -> Item {
+  claim if succeeds { result.name == name }
+  claim every rules: Rules {
+    if succeeds and are_declared(rules, declared) { is_linked_item(rules, ids, result) }
+  }
+
+  item = declared[name]
+  Item {
+    name,
+    kind: item.kind,
+    needs: link_needs(declared, ids, item.needs),
+    storage: if item.stored_in.first() is some(unit) { link_need(declared, ids, unit) } else { [] },
+  }
+}
+
 fn link_needs(declared: Map<Text, Declared>, ids: Map<Text, ItemId>, names: [Name]) -> List<Need> {
-  names.map(name => with_backups(declared, name).map(choice => ids[choice]))
+  claim every rules: Rules {
+    if succeeds and are_declared(rules, declared) { are_linked(rules, ids, result, names) }
+  }
+
+  names.map(name => link_need(declared, ids, name))
+}
+
+fn link_need(declared: Map<Text, Declared>, ids: Map<Text, ItemId>, name: Name) -> Need {
+  claim every rules: Rules {
+    if succeeds and are_declared(rules, declared) { is_linked(rules, ids, result, name) }
+  }
+
+  with_backups(declared, name).map(choice => ids[choice])
 }
 
 fn link_check(check: chain.Check, ids: Map<Text, ItemId>, restaurant: ItemId) -> Check {
+  claim if succeeds { is_linked_check(ids, restaurant, result, check) }
+
   is_advisory = check.level == :advisory
   spoilage = check.spoils_food else (if is_advisory { :never_spoils } else { :on_failure })
   if is_advisory and spoilage != :never_spoils { fail RulesError.advisory_spoils_food(check.name) }
