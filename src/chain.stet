@@ -62,6 +62,11 @@ pub spec fn Rules.backups_of(self, name: Str) -> [Name] {
   if @equipment.first_where(unit => unit.name == name) is some(unit) { unit.backups } else { [] }
 }
 
+// Whether `choice` may be used where `usual` is asked for.
+pub spec fn Rules.approves(self, usual: Str, choice: Str) -> Bool {
+  choice == usual or any backup in @backups_of(usual) { backup == choice }
+}
+
 pub spec fn Check.limits(self) -> Limits {
   by_default: Spoilage = if @level == :advisory { :never_spoils } else { :on_failure }
   Limits { range: @range, spoilage: @spoils_food else by_default }

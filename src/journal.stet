@@ -1,8 +1,8 @@
 // The morning's log: what the manager measured and did, in the order that it happened.
 import json { Json }
-import ./chain { Name }
+import ./chain { Name, Rules }
 import ./checks { Value }
-import ./kitchen { CheckId, ItemId, Kitchen }
+import ./kitchen { CheckId, ItemId, Kitchen, has_just_the_approved }
 
 pub type Entry =
   | reading(Reading)
@@ -53,8 +53,56 @@ pub LogError is Shown {
   }
 }
 
+spec fn makes_sense(rules: Rules, entry: Entry) -> Bool {
+  match entry {
+    :reading(reading) | :recheck(reading) => any check in rules.checks {
+      check.name == reading.check and (check.range is none) == (reading.value is :answer(_))
+    }
+    :action(action) => any check in rules.checks { check.name == action.check }
+    :discard(discard) => rules.is_ingredient(discard.ingredient)
+    :replace(food) | :move(food) => is_approved(rules, food)
+  }
+}
+
+spec fn is_approved(rules: Rules, food: Placement) -> Bool {
+  rules.is_ingredient(food.ingredient)
+    and if food.into is some(unit) {
+      rules.usual_storage(food.ingredient) is some(usual) and rules.approves(usual, unit)
+    } else {
+      true
+    }
+}
+
+// Whether the event says just what the entry does.
+pub spec fn Event.stands_for(self, kitchen: Kitchen, entry: Entry) -> Bool {
+  match (self, entry) {
+    (:reading(check, value, false), :reading(reading))
+      | (:reading(check, value, true), :recheck(reading)) =>
+        kitchen.find_check(reading.check) == check and value == reading.value
+    (:action(check, did), :action(action)) =>
+      kitchen.find_check(action.check) == check and did == action.did
+    (:discard(item), :discard(discard)) => kitchen.is_ingredient(item, discard.ingredient)
+    (:replace(item, place), :replace(food)) | (:move(item, place), :move(food)) =>
+      kitchen.is_ingredient(item, food.ingredient)
+        and kitchen.is_place(place, food.destination(kitchen.rules))
+    else => false
+  }
+}
+
+pub spec fn Placement.destination(self, rules: Rules) -> Name? {
+  @into else rules.usual_storage(@ingredient)
+}
+
+// Every entry is kept, in its order, and none is added.
+pub spec fn is_resolved(kitchen: Kitchen, log: [Entry], events: [Event]) -> Bool {
+  events.size == log.size and every at, event in events { event.stands_for(kitchen, log[at]) }
+}
+
 // One mistake refuses the whole log, since the entry that's left out could be a failure.
 pub fn resolve(kitchen: Kitchen, log: [Entry]) -> List<Event> {
+  claim succeeds == every entry in log { makes_sense(kitchen.rules, entry) }
+  claim if succeeds { is_resolved(kitchen, log, result) }
+
   var events = List<Event>()
   for index, entry in log {
     event = resolve_entry(kitchen, entry) catch mistake {
@@ -68,6 +116,9 @@ pub fn resolve(kitchen: Kitchen, log: [Entry]) -> List<Event> {
 }
 
 fn resolve_entry(kitchen: Kitchen, entry: Entry) -> Event {
+  claim succeeds == makes_sense(kitchen.rules, entry)
+  claim if succeeds { result.stands_for(kitchen, entry) }
+
   match entry {
     :reading(reading) => resolve_reading(kitchen, reading, is_recheck: false)
     :recheck(reading) => resolve_reading(kitchen, reading, is_recheck: true)
@@ -95,13 +146,23 @@ fn find_check(kitchen: Kitchen, name: Str) -> CheckId {
 }
 
 fn find_ingredient(kitchen: Kitchen, name: Str) -> ItemId {
+  claim succeeds == kitchen.rules.is_ingredient(name)
+  claim if succeeds { kitchen.is_ingredient(result, name) }
+
   if kitchen.find_item(name) is some(id) and kitchen.items[id].kind == :ingredient { return id }
   fail Mistake.unknown_ingredient(name)
 }
 
 fn find_place(kitchen: Kitchen, food: Placement) -> ItemId? {
+  claim succeeds == is_approved(kitchen.rules, food)
+  claim if succeeds { kitchen.is_place(result, food.destination(kitchen.rules)) }
+
   storage = kitchen.items[find_ingredient(kitchen, food.ingredient)].storage
   name = food.into else return storage.first()
+  proof if kitchen.rules.usual_storage(food.ingredient) is some(usual) {
+    has_just_the_approved(kitchen, storage, usual, name)
+  }
+
   if kitchen.find_item(name) is some(unit) and storage.has(unit) { return unit }
   fail Mistake.not_approved(food.ingredient, name)
 }

@@ -137,6 +137,29 @@ pub fn Kitchen.names(self, ids: [ItemId]) -> List<Text> { ids.map(id => @items[i
 pub fn Kitchen.find_item(self, name: Str) -> ItemId? { @item_ids.get(name) }
 pub fn Kitchen.find_check(self, name: Str) -> CheckId? { @check_ids.get(name) }
 
+pub spec fn Kitchen.is_ingredient(self, id: ItemId, name: Str) -> Bool {
+  @item_ids.get(name) == id and @rules.is_ingredient(name)
+}
+
+pub spec fn Kitchen.is_place(self, id: ItemId?, name: Name?) -> Bool {
+  if name is some(unit) { id is not none and @item_ids.get(unit) == id } else { id is none }
+}
+
+pub spec fn Kitchen.links(self, need: [ItemId], usual: Str) -> Bool {
+  is_linked(@rules, @item_ids, need, usual)
+}
+
+pub proof fn has_just_the_approved(kitchen: Kitchen, need: [ItemId], usual: Str, choice: Str) {
+  require kitchen.links(need, usual)
+  claim kitchen.rules.approves(usual, choice)
+    == (kitchen.find_item(choice) is some(id) and need.has(id))
+
+  prove kitchen.find_item(usual) == need[0]
+  prove every at, backup in kitchen.rules.backups_of(usual) {
+    kitchen.find_item(backup) == need[at + 1]
+  }
+}
+
 pub fn Kitchen.link(rules: Rules) -> Kitchen {
   // With Kitchen's own claims, this says that no rule is lost or changed.
   claim if succeeds { identical(result.rules, rules) }
