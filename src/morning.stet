@@ -64,6 +64,98 @@ spec fn is_unusable(morning: Morning, item: ItemId) -> Bool {
   morning.stocks.items.get(Int(item)) is some(some(stock)) and stock.ruling is not none
 }
 
+spec fn has_stock(morning: Morning, item: ItemId) -> Bool {
+  morning.stocks.items.get(Int(item)) is some(some(_))
+}
+
+spec fn place_of(morning: Morning, item: ItemId) -> ItemId? {
+  if morning.stocks.items.get(Int(item)) is some(some(stock)) { stock.place } else { none }
+}
+
+spec fn has_left(morning: Morning, item: ItemId, unit: ItemId) -> Bool {
+  morning.stocks.items.get(Int(item)) is some(some(stock)) and stock.earlier_places.has(unit)
+}
+
+spec fn is_next_status(
+  kitchen: Kitchen,
+  check: CheckId,
+  before: Status,
+  event: Event,
+  after: Status,
+) -> Bool {
+  passes = is_pass(kitchen, event, check)
+  is_restocked =
+    kitchen.checks.get(Int(check)) is some(rule) and is_replacement(event, rule.subject)
+  if is_failure(kitchen, event, check) {
+    spoils = outcome_of(kitchen, event, check) == :spoiling_failure
+    return after is :failed(_) and after.is_spoiling() == (spoils or before.is_spoiling())
+  }
+
+  after == match before {
+    :skipped if passes and event is :reading(_, _, false) => Status.passed
+    :passed if is_restocked => :skipped
+    :failed(failure) if is_required_action(kitchen, event, check) => :corrected(failure)
+    :corrected(_) if passes => :passed
+    else => before
+  }
+}
+
+spec fn is_spoiling_unit(kitchen: Kitchen, morning: Morning, place: ItemId?) -> Bool {
+  any index, check in kitchen.checks {
+    check.subject == place
+      and morning.statuses.items.get(index) is some(status)
+      and status.is_spoiling()
+  }
+}
+
+spec fn rules_out(kitchen: Kitchen, before: Morning, event: Event, item: ItemId) -> Bool {
+  match event {
+    :reading(check, _, _) => outcome_of(kitchen, event, check) == :spoiling_failure
+      and has_stock(before, item)
+      and kitchen.checks.get(Int(check)) is some(rule)
+      and (item == rule.subject
+        or place_of(before, item) == rule.subject
+        or (status_of(before, check) == :skipped and has_left(before, item, rule.subject)))
+    :action(_, _) => false
+    :discard(food) => food == item
+    :replace(food, place) | :move(food, place) =>
+      food == item and is_spoiling_unit(kitchen, before, place)
+  }
+}
+
+spec fn checks_follow(kitchen: Kitchen, before: Morning, event: Event, after: Morning) -> Bool {
+  every check: CheckId {
+    is_next_status(kitchen, check, status_of(before, check), event, status_of(after, check))
+  }
+}
+
+spec fn places_follow(before: Morning, event: Event, after: Morning) -> Bool {
+  every item: ItemId {
+    has_stock(after, item) == (has_stock(before, item) or is_replacement(event, item))
+      and place_of(after, item) == match event {
+        :replace(food, place) | :move(food, place) if food == item => place
+        else => place_of(before, item)
+      }
+  }
+}
+
+spec fn earlier_places_follow(before: Morning, event: Event, after: Morning) -> Bool {
+  every item: ItemId {
+    every unit: ItemId {
+      leaves = event is :move(food, _) and food == item and place_of(before, item) == unit
+      has_left(after, item, unit)
+        == (leaves or (has_left(before, item, unit) and not is_replacement(event, item)))
+    }
+  }
+}
+
+spec fn rulings_follow(kitchen: Kitchen, before: Morning, event: Event, after: Morning) -> Bool {
+  every item: ItemId {
+    stays_unusable = is_unusable(before, item) and not is_replacement(event, item)
+    is_unusable(after, item) == (stays_unusable or rules_out(kitchen, before, event, item))
+  }
+}
+
 // Every failure is followed by the required action.
 spec fn was_corrected(kitchen: Kitchen, events: [Event], check: CheckId) -> Bool {
   every failed_at in 0..events.size {
@@ -139,6 +231,8 @@ pub fn Morning.place(self, item: ItemId) -> ItemId? { (try @stocks[item]).place 
 
 // A check that says this unit spoils any food that's put into it.
 pub fn Morning.spoiling_check(self, kitchen: Kitchen, place: ItemId?) -> CheckId? {
+  claim (result is not none) == is_spoiling_unit(kitchen, self, place)
+
   for id: CheckId, check in kitchen.checks {
     if check.subject == place and @statuses[id].is_spoiling() { return id }
   }
@@ -178,6 +272,16 @@ pub fn Morning.record(edit self, kitchen: Kitchen, event: Event) {
       }
     }
   }
+
+  // A check passes whenever it has earned that, and no event changes a check that it isn't about.
+  claim checks_follow(kitchen, old self, event, self)
+
+  // Food is where it was last put, and remembers each unit that it has left until it's replaced.
+  claim places_follow(old self, event, self)
+  claim earlier_places_follow(old self, event, self)
+
+  // Food is ruled unusable whenever there's cause, and sound food never is.
+  claim rulings_follow(kitchen, old self, event, self)
 
   match event {
     :reading(check, value, is_recheck) => @take_reading(kitchen, check, value, is_recheck)
