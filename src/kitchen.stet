@@ -137,6 +137,11 @@ pub fn Kitchen.names(self, ids: [ItemId]) -> List<Text> { ids.map(id => @items[i
 pub fn Kitchen.find_item(self, name: Str) -> ItemId? { @item_ids.get(name) }
 pub fn Kitchen.find_check(self, name: Str) -> CheckId? { @check_ids.get(name) }
 
+// The chain's name for an item. It has none for the restaurant.
+pub spec fn Kitchen.name_of(self, id: ItemId) -> Str? {
+  if id < @restaurant { @items[id].name } else { none }
+}
+
 pub spec fn Kitchen.is_ingredient(self, id: ItemId, name: Str) -> Bool {
   @item_ids.get(name) == id and @rules.is_ingredient(name)
 }

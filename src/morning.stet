@@ -1,8 +1,12 @@
 // Replays the morning's events, to find where each check stands and which food is usable.
 import json { Json }
+import ./chain { Name }
 import ./checks { Outcome, Status, Value }
-import ./journal { Event }
+import ./history
+import ./journal { Entry, Event, is_resolved }
 import ./kitchen { CheckId, ItemId, Kitchen }
+
+part proofs/morning
 
 // Why food is unusable.
 pub type Ruling = discarded | spoiled(CheckId)
@@ -181,6 +185,46 @@ spec fn was_rechecked(kitchen: Kitchen, events: [Event], check: CheckId) -> Bool
   }
 }
 
+pub spec fn is_status_in_log(status: Status, check: chain.Check, log: [Entry]) -> Bool {
+  (status == :passed) == history.has_passed(check, log)
+    and (status == :skipped) == history.is_skipped(check, log)
+    and (status is not :failed(_)) == history.is_corrected(check, log)
+    and status.is_spoiling() == history.is_spoiling(check, log)
+}
+
+pub spec fn Morning.checks_agree(self, kitchen: Kitchen, log: [Entry]) -> Bool {
+  every index, check in kitchen.rules.checks {
+    is_status_in_log(status_of(self, CheckId(index)), check, log)
+  }
+}
+
+spec fn is_stock_in_log(
+  kitchen: Kitchen,
+  morning: Morning,
+  item: ItemId,
+  food: Str,
+  log: [Entry],
+) -> Bool {
+  if not kitchen.rules.is_ingredient(food) { return not has_stock(morning, item) }
+  has_stock(morning, item)
+    and is_unusable(morning, item) == history.is_unusable(kitchen.rules, food, log)
+    and kitchen.is_place(place_of(morning, item), history.place(kitchen.rules, food, log))
+    and every unit: ItemId {
+      has_left(morning, item, unit)
+        == (kitchen.name_of(unit) is some(name)
+          and history.has_left(kitchen.rules, food, name, log))
+    }
+}
+
+pub spec fn Morning.stocks_agree(self, kitchen: Kitchen, log: [Entry]) -> Bool {
+  every item: ItemId {
+    match kitchen.name_of(item) {
+      some(name) => is_stock_in_log(kitchen, self, item, name, log)
+      none => not has_stock(self, item)
+    }
+  }
+}
+
 pub fn replay(kitchen: Kitchen, events: [Event]) -> Morning {
   // A check that nobody did never counts as passed.
   claim every check: CheckId {
@@ -194,6 +238,13 @@ pub fn replay(kitchen: Kitchen, events: [Event]) -> Morning {
     if status_of(result, check) is :passed | :skipped { was_rechecked(kitchen, events, check) }
   }
 
+  // Over a whole log, a check has passed, and food is unusable, exactly when the entries say so.
+  claim every log: List<Entry> {
+    if is_resolved(kitchen, log, events) {
+      result.checks_agree(kitchen, log) and result.stocks_agree(kitchen, log)
+    }
+  }
+
   var morning = Morning.start(kitchen)
   for done, event in events {
     invariant every check: CheckId {
@@ -202,11 +253,21 @@ pub fn replay(kitchen: Kitchen, events: [Event]) -> Morning {
       }
     }
 
+    invariant every log: List<Entry> {
+      if is_resolved(kitchen, log, events) { agrees(kitchen, morning, log[..done]) }
+    }
+
+    spec before = morning
     if morning.why_ignored(kitchen, event) is some(why) {
       morning.ignored.push(Ignored { entry: done + 1, why })
     }
 
     morning.record(kitchen, event)
+    prove every log: List<Entry> {
+      if is_resolved(kitchen, log, events) { agrees(kitchen, morning, log[..done + 1]) }
+    } by {
+      keeps_agreeing(kitchen, before, event, morning, log, done)
+    }
   }
 
   morning

@@ -1,0 +1,130 @@
+// What a log means, for claims to use. Each answer is found by name, by looking back through the
+// entries, so it shares no state or links with the code. None of this is built into the program.
+import ./chain { Check, Name, Rules }
+import ./checks { Outcome }
+import ./journal { Entry }
+
+part proofs/history
+
+pub spec fn outcome(check: Check, entry: Entry) -> Outcome? {
+  (:reading(reading) | :recheck(reading)) = entry else return none
+  if reading.check == check.name { check.limits().judge(reading.value) } else { none }
+}
+
+pub spec fn is_pass(check: Check, entry: Entry) -> Bool { outcome(check, entry) == :pass }
+
+pub spec fn is_failure(check: Check, entry: Entry) -> Bool {
+  outcome(check, entry) is some(:failure | :spoiling_failure)
+}
+
+pub spec fn spoils(check: Check, entry: Entry) -> Bool {
+  outcome(check, entry) == :spoiling_failure
+}
+
+pub spec fn is_required_action(check: Check, entry: Entry) -> Bool {
+  entry is :action(action) and action.check == check.name and action.did == check.action
+}
+
+pub spec fn replaces(food: Str?, entry: Entry) -> Bool {
+  entry is :replace(placement) and food == placement.ingredient
+}
+
+pub spec fn moves(food: Str, entry: Entry) -> Bool {
+  entry is :move(placement) and food == placement.ingredient
+}
+
+pub spec fn is_replaced_after(food: Str?, log: [Entry], at: Int) -> Bool {
+  any later, entry in log { later > at and replaces(food, entry) }
+}
+
+// Every failure is followed by the required action.
+pub spec fn is_corrected(check: Check, log: [Entry]) -> Bool {
+  every failed_at in 0..log.size {
+    if is_failure(check, log[failed_at]) {
+      any acted_at in failed_at + 1..log.size { is_required_action(check, log[acted_at]) }
+    }
+  }
+}
+
+// Every failure is followed by the required action, and that by a passing reading.
+pub spec fn is_rechecked(check: Check, log: [Entry]) -> Bool {
+  every failed_at in 0..log.size {
+    if is_failure(check, log[failed_at]) {
+      any acted_at in failed_at + 1..log.size {
+        is_required_action(check, log[acted_at])
+          and any passed_at in acted_at + 1..log.size { is_pass(check, log[passed_at]) }
+      }
+    }
+  }
+}
+
+// A recheck counts only if there was a failure to answer, and a reading of old stock not at all.
+pub spec fn has_good_reading(check: Check, log: [Entry]) -> Bool {
+  any at, entry in log {
+    is_pass(check, entry)
+      and (entry is :reading(_) or not is_rechecked(check, log[..at]))
+      and not is_replaced_after(check.of, log, at)
+  }
+}
+
+pub spec fn has_passed(check: Check, log: [Entry]) -> Bool {
+  is_rechecked(check, log) and has_good_reading(check, log)
+}
+
+pub spec fn is_skipped(check: Check, log: [Entry]) -> Bool {
+  is_rechecked(check, log) and not has_good_reading(check, log)
+}
+
+// A reading spoiled food, and the check has been failing ever since.
+pub spec fn is_spoiling(check: Check, log: [Entry]) -> Bool {
+  any at, entry in log {
+    spoils(check, entry) and every end in at + 1..=log.size { not is_rechecked(check, log[..end]) }
+  }
+}
+
+// Where the food was last put, or else where it's usually stored.
+pub spec fn place(rules: Rules, food: Str, log: [Entry]) -> Name? {
+  match log.last() {
+    none => rules.usual_storage(food)
+    some(:replace(put) | :move(put)) if put.ingredient == food => put.destination(rules)
+    else => place(rules, food, log[..log.size - 1])
+  }
+}
+
+// Whether the present stock was ever moved out of the unit.
+pub spec fn has_left(rules: Rules, food: Str, unit: Str, log: [Entry]) -> Bool {
+  any at, entry in log {
+    moves(food, entry)
+      and place(rules, food, log[..at]) == unit
+      and not is_replaced_after(food, log, at)
+  }
+}
+
+// Whether the entry, coming after those `before`, makes the food unusable.
+pub spec fn rules_out(rules: Rules, food: Str, before: [Entry], entry: Entry) -> Bool {
+  match entry {
+    :discard(discard) => discard.ingredient == food
+    :reading(_) | :recheck(_) => any check in rules.checks {
+      spoils(check, entry) and speaks_for(rules, check, food, before)
+    }
+    :replace(put) | :move(put) => put.ingredient == food and any check in rules.checks {
+      check.of is not none and check.of == put.destination(rules) and is_spoiling(check, before)
+    }
+    :action(_) => false
+  }
+}
+
+// A reading speaks for its own food and the food in its unit, and a first one for what has left.
+pub spec fn speaks_for(rules: Rules, check: Check, food: Str, before: [Entry]) -> Bool {
+  subject = check.of else return false
+  subject == food
+    or place(rules, food, before) == subject
+    or (is_skipped(check, before) and has_left(rules, food, subject, before))
+}
+
+// Some entry ruled the food out, and no later one replaced it.
+pub spec fn is_unusable(rules: Rules, food: Str, log: [Entry]) -> Bool {
+  any at, entry in log {
+    rules_out(rules, food, log[..at], entry) and not is_replaced_after(food, log, at)
+  }
+}

@@ -1,0 +1,147 @@
+// Why a morning that agrees with a log so far still does after the next entry.
+part of morning
+
+spec fn agrees(kitchen: Kitchen, morning: Morning, log: [Entry]) -> Bool {
+  morning.checks_agree(kitchen, log) and morning.stocks_agree(kitchen, log)
+}
+
+proof fn keeps_agreeing(
+  kitchen: Kitchen,
+  before: Morning,
+  event: Event,
+  after: Morning,
+  log: [Entry],
+  at: Int,
+) {
+  require 0 <= at < log.size, event.stands_for(kitchen, log[at]), agrees(kitchen, before, log[..at])
+  require checks_follow(kitchen, before, event, after),
+    rulings_follow(kitchen, before, event, after)
+  require places_follow(before, event, after), earlier_places_follow(before, event, after)
+  claim agrees(kitchen, after, log[..at + 1])
+
+  prove every index, check in kitchen.rules.checks {
+    is_status_in_log(status_of(after, CheckId(index)), check, log[..at + 1])
+  } by {
+    id = CheckId(index)
+    status_keeps_agreeing(kitchen, id, status_of(before, id), event, status_of(after, id), log, at)
+  }
+
+  prove every item: ItemId {
+    if kitchen.name_of(item) is some(name) {
+      is_stock_in_log(kitchen, after, item, name, log[..at + 1])
+    }
+  } by {
+    stock_keeps_agreeing(kitchen, item, kitchen.items[item].name, before, event, after, log, at)
+  }
+}
+
+proof fn means_the_same_to_a_check(kitchen: Kitchen, id: CheckId, event: Event, entry: Entry) {
+  require Int(id) < kitchen.checks.size, event.stands_for(kitchen, entry)
+
+  spec check = kitchen.rules.checks[Int(id)]
+  claim outcome_of(kitchen, event, id) == history.outcome(check, entry)
+  claim is_required_action(kitchen, event, id) == history.is_required_action(check, entry)
+  claim is_replacement(event, kitchen.checks[id].subject) == history.replaces(check.of, entry)
+  claim (event is :reading(_, _, false)) == (entry is :reading(_))
+}
+
+proof fn status_keeps_agreeing(
+  kitchen: Kitchen,
+  id: CheckId,
+  before: Status,
+  event: Event,
+  after: Status,
+  log: [Entry],
+  at: Int,
+) {
+  require 0 <= at < log.size, event.stands_for(kitchen, log[at]), Int(id) < kitchen.checks.size
+  require is_status_in_log(before, kitchen.rules.checks[Int(id)], log[..at])
+  require is_next_status(kitchen, id, before, event, after)
+  claim is_status_in_log(after, kitchen.rules.checks[Int(id)], log[..at + 1])
+
+  check = kitchen.rules.checks[Int(id)]
+  means_the_same_to_a_check(kitchen, id, event, log[at])
+  history.step_corrected(check, log, at)
+  history.step_rechecked(check, log, at)
+  history.step_good_reading(check, log, at)
+  history.step_spoiling(check, log, at)
+}
+
+proof fn rules_out_the_same(
+  kitchen: Kitchen,
+  item: ItemId,
+  food: Str,
+  before: Morning,
+  event: Event,
+  log: [Entry],
+  entry: Entry,
+) {
+  require event.stands_for(kitchen, entry),
+    agrees(kitchen, before, log),
+    kitchen.is_ingredient(item, food)
+  claim rules_out(kitchen, before, event, item)
+    == history.rules_out(kitchen.rules, food, log, entry)
+
+  prove kitchen.name_of(item) == food
+  prove is_stock_in_log(kitchen, before, item, food, log)
+
+  if event is :reading(id, _, _) {
+    check = kitchen.rules.checks[Int(id)]
+    subject = kitchen.checks[id].subject
+    means_the_same_to_a_check(kitchen, id, event, entry)
+    prove every index, other in kitchen.rules.checks {
+      if history.spoils(other, entry) { index == Int(id) }
+    } by {
+      means_the_same_to_a_check(kitchen, CheckId(index), event, entry)
+    }
+
+    prove kitchen.name_of(subject) == check.of
+    prove history.speaks_for(kitchen.rules, check, food, log)
+      == (item == subject
+        or place_of(before, item) == subject
+        or (status_of(before, id) == :skipped and has_left(before, item, subject)))
+  }
+
+  if event is :replace(_, place) | :move(_, place) and entry is :replace(put) | :move(put) {
+    prove every index, check in kitchen.rules.checks {
+      (kitchen.checks[index].subject == place)
+          == (check.of is not none and check.of == put.destination(kitchen.rules))
+        and status_of(before, CheckId(index)).is_spoiling() == history.is_spoiling(check, log)
+    }
+  }
+}
+
+proof fn stock_keeps_agreeing(
+  kitchen: Kitchen,
+  item: ItemId,
+  food: Str,
+  before: Morning,
+  event: Event,
+  after: Morning,
+  log: [Entry],
+  at: Int,
+) {
+  require 0 <= at < log.size, event.stands_for(kitchen, log[at]), agrees(kitchen, before, log[..at])
+  require kitchen.name_of(item) == food, rulings_follow(kitchen, before, event, after)
+  require places_follow(before, event, after), earlier_places_follow(before, event, after)
+  claim is_stock_in_log(kitchen, after, item, food, log[..at + 1])
+
+  prove is_stock_in_log(kitchen, before, item, food, log[..at])
+  prove is_replacement(event, item) == history.replaces(food, log[at])
+  prove (event is :move(moved, _) and moved == item) == history.moves(food, log[at])
+
+  if kitchen.rules.is_ingredient(food) {
+    rules_out_the_same(kitchen, item, food, before, event, log[..at], log[at])
+    history.step_unusable(kitchen.rules, food, log, at)
+    history.step_place(kitchen.rules, food, log, at)
+    prove every unit: ItemId {
+      has_left(after, item, unit)
+        == (kitchen.name_of(unit) is some(name)
+          and history.has_left(kitchen.rules, food, name, log[..at + 1]))
+    } by {
+      if kitchen.name_of(unit) is some(name) {
+        history.step_left(kitchen.rules, food, name, log, at)
+      }
+    }
+  }
+}
