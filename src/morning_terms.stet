@@ -1,0 +1,192 @@
+// The terms that the claims on `replay` and `record` are written in.
+part of morning
+
+spec fn outcome_of(kitchen: Kitchen, event: Event, check: CheckId) -> Outcome? {
+  :reading(read, value, _) = event else return none
+  rule = try kitchen.checks.get(Int(check))
+  if read == check { rule.limits.judge(value) } else { none }
+}
+
+spec fn is_pass(kitchen: Kitchen, event: Event, check: CheckId) -> Bool {
+  outcome_of(kitchen, event, check) == :pass
+}
+
+spec fn is_failure(kitchen: Kitchen, event: Event, check: CheckId) -> Bool {
+  outcome_of(kitchen, event, check) is some(outcome) and outcome != :pass
+}
+
+spec fn is_required_action(kitchen: Kitchen, event: Event, check: CheckId) -> Bool {
+  event is :action(corrected, did)
+    and corrected == check
+    and kitchen.checks.get(Int(check)) is some(rule)
+    and did == rule.action
+}
+
+spec fn is_replacement(event: Event, item: ItemId) -> Bool {
+  event is :replace(replaced, _) and replaced == item
+}
+
+spec fn status_of(morning: Morning, check: CheckId) -> Status {
+  morning.statuses.items.get(Int(check)) else :skipped
+}
+
+spec fn is_unusable(morning: Morning, item: ItemId) -> Bool {
+  morning.stocks.items.get(Int(item)) is some(some(stock)) and stock.ruling is not none
+}
+
+spec fn has_stock(morning: Morning, item: ItemId) -> Bool {
+  morning.stocks.items.get(Int(item)) is some(some(_))
+}
+
+spec fn place_of(morning: Morning, item: ItemId) -> ItemId? {
+  if morning.stocks.items.get(Int(item)) is some(some(stock)) { stock.place } else { none }
+}
+
+spec fn has_left(morning: Morning, item: ItemId, unit: ItemId) -> Bool {
+  morning.stocks.items.get(Int(item)) is some(some(stock)) and stock.earlier_places.has(unit)
+}
+
+spec fn is_next_status(
+  kitchen: Kitchen,
+  check: CheckId,
+  before: Status,
+  event: Event,
+  after: Status,
+) -> Bool {
+  passes = is_pass(kitchen, event, check)
+  is_restocked =
+    kitchen.checks.get(Int(check)) is some(rule) and is_replacement(event, rule.subject)
+  if is_failure(kitchen, event, check) {
+    spoils = outcome_of(kitchen, event, check) == :spoiling_failure
+    return after is :failed(_) and after.is_spoiling() == (spoils or before.is_spoiling())
+  }
+
+  after == match before {
+    :skipped if passes and event is :reading(_, _, false) => Status.passed
+    :passed if is_restocked => :skipped
+    :failed(failure) if is_required_action(kitchen, event, check) => :corrected(failure)
+    :corrected(_) if passes => :passed
+    else => before
+  }
+}
+
+spec fn is_spoiling_unit(kitchen: Kitchen, morning: Morning, place: ItemId?) -> Bool {
+  any index, check in kitchen.checks {
+    check.subject == place
+      and morning.statuses.items.get(index) is some(status)
+      and status.is_spoiling()
+  }
+}
+
+spec fn rules_out(kitchen: Kitchen, before: Morning, event: Event, item: ItemId) -> Bool {
+  match event {
+    :reading(check, _, _) => outcome_of(kitchen, event, check) == :spoiling_failure
+      and has_stock(before, item)
+      and kitchen.checks.get(Int(check)) is some(rule)
+      and (item == rule.subject
+        or place_of(before, item) == rule.subject
+        or (status_of(before, check) == :skipped and has_left(before, item, rule.subject)))
+    :action(_, _) => false
+    :discard(food) => food == item
+    :replace(food, place) | :move(food, place) =>
+      food == item and is_spoiling_unit(kitchen, before, place)
+  }
+}
+
+spec fn checks_follow(kitchen: Kitchen, before: Morning, event: Event, after: Morning) -> Bool {
+  every check: CheckId {
+    is_next_status(kitchen, check, status_of(before, check), event, status_of(after, check))
+  }
+}
+
+spec fn places_follow(before: Morning, event: Event, after: Morning) -> Bool {
+  every item: ItemId {
+    has_stock(after, item) == (has_stock(before, item) or is_replacement(event, item))
+      and place_of(after, item) == match event {
+        :replace(food, place) | :move(food, place) if food == item => place
+        else => place_of(before, item)
+      }
+  }
+}
+
+spec fn earlier_places_follow(before: Morning, event: Event, after: Morning) -> Bool {
+  every item: ItemId {
+    every unit: ItemId {
+      leaves = event is :move(food, _) and food == item and place_of(before, item) == unit
+      has_left(after, item, unit)
+        == (leaves or (has_left(before, item, unit) and not is_replacement(event, item)))
+    }
+  }
+}
+
+spec fn rulings_follow(kitchen: Kitchen, before: Morning, event: Event, after: Morning) -> Bool {
+  every item: ItemId {
+    stays_unusable = is_unusable(before, item) and not is_replacement(event, item)
+    is_unusable(after, item) == (stays_unusable or rules_out(kitchen, before, event, item))
+  }
+}
+
+// Every failure is followed by the required action.
+spec fn was_corrected(kitchen: Kitchen, events: [Event], check: CheckId) -> Bool {
+  every failed_at in 0..events.size {
+    if is_failure(kitchen, events[failed_at], check) {
+      any acted_at in failed_at + 1..events.size {
+        is_required_action(kitchen, events[acted_at], check)
+      }
+    }
+  }
+}
+
+// Every failure is followed by the required action, and that by a passing reading.
+spec fn was_rechecked(kitchen: Kitchen, events: [Event], check: CheckId) -> Bool {
+  every failed_at in 0..events.size {
+    if is_failure(kitchen, events[failed_at], check) {
+      any acted_at in failed_at + 1..events.size {
+        is_required_action(kitchen, events[acted_at], check)
+          and any passed_at in acted_at + 1..events.size {
+            is_pass(kitchen, events[passed_at], check)
+          }
+      }
+    }
+  }
+}
+
+pub spec fn is_status_in_log(status: Status, check: chain.Check, log: [Entry]) -> Bool {
+  (status == :passed) == history.has_passed(check, log)
+    and (status == :skipped) == history.is_skipped(check, log)
+    and (status is not :failed(_)) == history.is_corrected(check, log)
+    and status.is_spoiling() == history.is_spoiling(check, log)
+}
+
+pub spec fn Morning.checks_agree(self, kitchen: Kitchen, log: [Entry]) -> Bool {
+  every index, check in kitchen.rules.checks {
+    is_status_in_log(status_of(self, CheckId(index)), check, log)
+  }
+}
+
+spec fn is_stock_in_log(
+  kitchen: Kitchen,
+  morning: Morning,
+  item: ItemId,
+  food: Str,
+  log: [Entry],
+) -> Bool {
+  if not kitchen.rules.is_ingredient(food) { return not has_stock(morning, item) }
+  has_stock(morning, item)
+    and is_unusable(morning, item) == history.is_unusable(kitchen.rules, food, log)
+    and kitchen.is_place(place_of(morning, item), history.place(kitchen.rules, food, log))
+    and every unit: ItemId {
+      has_left(morning, item, unit)
+        == (kitchen.name_of(unit) is some(name)
+          and history.has_left(kitchen.rules, food, name, log))
+    }
+}
+
+pub spec fn Morning.stocks_agree(self, kitchen: Kitchen, log: [Entry]) -> Bool {
+  every item: ItemId {
+    match kitchen.name_of(item) {
+      some(name) => is_stock_in_log(kitchen, self, item, name, log)
+      none => not has_stock(self, item)
+    }
+  }
+}
