@@ -50,9 +50,7 @@ pub fn replay(kitchen: Kitchen, events: [Event]) -> Morning {
 
   // Over a whole log, a check has passed, and food is unusable, exactly when the entries say so.
   claim every log: List<Entry> {
-    if is_resolved(kitchen, log, events) {
-      result.checks_agree(kitchen, log) and result.stocks_agree(kitchen, log)
-    }
+    if is_resolved(kitchen, log, events) { result.agrees_with(kitchen, log) }
   }
 
   var morning = Morning.start(kitchen)
@@ -63,8 +61,15 @@ pub fn replay(kitchen: Kitchen, events: [Event]) -> Morning {
       }
     }
 
+    // The prover can find this one by itself, but not reliably.
+    invariant every check: CheckId {
+      if status_of(morning, check) is :passed | :skipped {
+        was_rechecked(kitchen, events[..done], check)
+      }
+    }
+
     invariant every log: List<Entry> {
-      if is_resolved(kitchen, log, events) { agrees(kitchen, morning, log[..done]) }
+      if is_resolved(kitchen, log, events) { morning.agrees_with(kitchen, log[..done]) }
     }
 
     spec before = morning
@@ -74,7 +79,7 @@ pub fn replay(kitchen: Kitchen, events: [Event]) -> Morning {
 
     morning.record(kitchen, event)
     prove every log: List<Entry> {
-      if is_resolved(kitchen, log, events) { agrees(kitchen, morning, log[..done + 1]) }
+      if is_resolved(kitchen, log, events) { morning.agrees_with(kitchen, log[..done + 1]) }
     } by {
       keeps_agreeing(kitchen, before, event, morning, log, done)
     }

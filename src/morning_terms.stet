@@ -94,7 +94,7 @@ spec fn rules_out(kitchen: Kitchen, before: Morning, event: Event, item: ItemId)
 }
 
 spec fn checks_follow(kitchen: Kitchen, before: Morning, event: Event, after: Morning) -> Bool {
-  every check: CheckId {
+  after.statuses.items.size == before.statuses.items.size and every check: CheckId {
     is_next_status(kitchen, check, status_of(before, check), event, status_of(after, check))
   }
 }
@@ -158,8 +158,8 @@ pub spec fn is_status_in_log(status: Status, check: chain.Check, log: [Entry]) -
     and status.is_spoiling() == history.is_spoiling(check, log)
 }
 
-pub spec fn Morning.checks_agree(self, kitchen: Kitchen, log: [Entry]) -> Bool {
-  every index, check in kitchen.rules.checks {
+spec fn Morning.checks_agree(self, kitchen: Kitchen, log: [Entry]) -> Bool {
+  @statuses.items.size == kitchen.checks.size and every index, check in kitchen.rules.checks {
     is_status_in_log(status_of(self, CheckId(index)), check, log)
   }
 }
@@ -182,11 +182,16 @@ spec fn is_stock_in_log(
     }
 }
 
-pub spec fn Morning.stocks_agree(self, kitchen: Kitchen, log: [Entry]) -> Bool {
+spec fn Morning.stocks_agree(self, kitchen: Kitchen, log: [Entry]) -> Bool {
   every item: ItemId {
     match kitchen.name_of(item) {
       some(name) => is_stock_in_log(kitchen, self, item, name, log)
       none => not has_stock(self, item)
     }
   }
+}
+
+// Each check and each stock of food stands just as the log's entries say.
+pub spec fn Morning.agrees_with(self, kitchen: Kitchen, log: [Entry]) -> Bool {
+  @checks_agree(kitchen, log) and @stocks_agree(kitchen, log)
 }

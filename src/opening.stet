@@ -8,6 +8,7 @@ import ./fixes
 import ./journal { Action, Entry, Event, Placement }
 import ./kitchen { CheckId, ItemId, Kitchen }
 import ./morning { Morning, replay }
+import ./readiness
 import ./service { Fault, assess }
 import ./tracing { Trace }
 
@@ -24,6 +25,13 @@ pub fn decide(rules: Rules, log: [Entry]) -> Decision {
   claim if succeeds {
     (result.verdict == :open_fully) == result.dishes.all(dish => dish.status == :available)
       and (result.verdict == :stay_closed) == result.dishes.all(dish => dish.status == :blocked)
+  }
+
+  // A dish is offered exactly when the restaurant, the essentials and its own needs are in order.
+  claim if succeeds {
+    every index, dish in rules.dishes {
+      (result.dishes[index].status == :available) == readiness.can_serve(rules, log, dish)
+    }
   }
 
   kitchen = Kitchen.link(rules)

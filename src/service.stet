@@ -1,7 +1,13 @@
 // Follows failures through the kitchen's links, to find what's in service and what can be served.
+import ./chain { Name }
 import ./checks { stops_service }
+import ./history
+import ./journal { Entry }
 import ./kitchen { CheckId, ItemId, Kitchen, Need }
-import ./morning { Morning }
+import ./morning { Morning, is_status_in_log }
+import ./readiness
+
+part proofs/service
 
 // What takes an item out of service in the first place.
 pub type Fault = check(CheckId) | unusable_food(ItemId)
@@ -92,6 +98,15 @@ pub fn assess(kitchen: Kitchen, morning: Morning) -> Service {
     are_met(kitchen.items[kitchen.restaurant].needs, result.in_service.items)
   }
 
+  // Following the links gives the menu that following the chain's own names would.
+  claim every log: List<Entry> {
+    every index, dish in kitchen.rules.dishes {
+      if morning.agrees_with(kitchen, log) {
+        result.is_available[index] == readiness.can_serve(kitchen.rules, log, dish)
+      }
+    }
+  }
+
   faults = find_faults(kitchen, morning)
   var in_service = SideTable<ItemId, Bool>.new()
   for id: ItemId, item in kitchen.items {
@@ -113,6 +128,16 @@ pub fn assess(kitchen: Kitchen, morning: Morning) -> Service {
 
   can_open = in_service[kitchen.restaurant]
   is_available = kitchen.dishes.map(dish => can_open and meets_all(dish.needs, in_service))
+  prove every log: List<Entry> {
+    every index, dish in kitchen.rules.dishes {
+      if morning.agrees_with(kitchen, log) {
+        is_available[index] == readiness.can_serve(kitchen.rules, log, dish)
+      }
+    }
+  } by {
+    serves_by_name(kitchen, morning, log, in_service.items, index)
+  }
+
   Service { faults, in_service, is_available }
 }
 

@@ -1,10 +1,6 @@
 // Why a morning that agrees with a log so far still does after the next entry.
 part of morning
 
-spec fn agrees(kitchen: Kitchen, morning: Morning, log: [Entry]) -> Bool {
-  morning.checks_agree(kitchen, log) and morning.stocks_agree(kitchen, log)
-}
-
 proof fn keeps_agreeing(
   kitchen: Kitchen,
   before: Morning,
@@ -13,11 +9,13 @@ proof fn keeps_agreeing(
   log: [Entry],
   at: Int,
 ) {
-  require 0 <= at < log.size, event.stands_for(kitchen, log[at]), agrees(kitchen, before, log[..at])
+  require 0 <= at < log.size,
+    event.stands_for(kitchen, log[at]),
+    before.agrees_with(kitchen, log[..at])
   require checks_follow(kitchen, before, event, after),
     rulings_follow(kitchen, before, event, after)
   require places_follow(before, event, after), earlier_places_follow(before, event, after)
-  claim agrees(kitchen, after, log[..at + 1])
+  claim after.agrees_with(kitchen, log[..at + 1])
 
   prove every index, check in kitchen.rules.checks {
     is_status_in_log(status_of(after, CheckId(index)), check, log[..at + 1])
@@ -77,7 +75,7 @@ proof fn rules_out_the_same(
   entry: Entry,
 ) {
   require event.stands_for(kitchen, entry),
-    agrees(kitchen, before, log),
+    before.agrees_with(kitchen, log),
     kitchen.is_ingredient(item, food)
   claim rules_out(kitchen, before, event, item)
     == history.rules_out(kitchen.rules, food, log, entry)
@@ -121,7 +119,9 @@ proof fn stock_keeps_agreeing(
   log: [Entry],
   at: Int,
 ) {
-  require 0 <= at < log.size, event.stands_for(kitchen, log[at]), agrees(kitchen, before, log[..at])
+  require 0 <= at < log.size,
+    event.stands_for(kitchen, log[at]),
+    before.agrees_with(kitchen, log[..at])
   require kitchen.name_of(item) == food, rulings_follow(kitchen, before, event, after)
   require places_follow(before, event, after), earlier_places_follow(before, event, after)
   claim is_stock_in_log(kitchen, after, item, food, log[..at + 1])

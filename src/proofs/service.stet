@@ -1,0 +1,188 @@
+// Why following a kitchen's links gives the same menu as following the chain's names.
+part of service
+
+proof fn stops_by_name(kitchen: Kitchen, morning: Morning, log: [Entry], item: ItemId) {
+  require morning.agrees_with(kitchen, log), item <= kitchen.restaurant
+  claim readiness.clears_checks(kitchen.rules, log, kitchen.name_of(item))
+    == not any check in 0..kitchen.checks.size { is_stopped_by(kitchen, morning, check, Int(item)) }
+
+  prove every index, check in kitchen.rules.checks {
+    (kitchen.checks[index].subject == item) == (check.of == kitchen.name_of(item))
+      and is_status_in_log(morning.statuses.items[index], check, log)
+  }
+}
+
+proof fn faults_by_name(kitchen: Kitchen, morning: Morning, log: [Entry], item: ItemId, name: Str) {
+  require morning.agrees_with(kitchen, log), kitchen.name_of(item) == name
+  claim readiness.is_sound(kitchen.rules, log, name) == not has_fault(kitchen, morning, Int(item))
+
+  stops_by_name(kitchen, morning, log, item)
+  if morning.stocks.items.get(Int(item)) is some(some(stock)) {
+    prove every index, check in kitchen.rules.checks {
+      subject = kitchen.checks[index].subject
+      kitchen.name_of(subject) == check.of
+        and is_unchecked(kitchen, morning, index, subject)
+          == (check.level == :critical and history.is_skipped(check, log))
+        and stock.earlier_places.has(subject)
+          == (check.of is some(unit) and history.has_left(kitchen.rules, name, unit, log))
+    }
+
+    prove has_bad_stock(kitchen, morning, Int(item))
+      == (stock.ruling is not none or readiness.has_left_unchecked(kitchen.rules, log, name))
+  }
+}
+
+spec fn agrees_below(
+  kitchen: Kitchen,
+  log: [Entry],
+  in_service: [Bool],
+  end: Int,
+  depth: Int,
+) -> Bool {
+  every index, item in kitchen.items {
+    index >= end or in_service.get(index) == readiness.works(kitchen.rules, log, item.name, depth)
+  }
+}
+
+proof fn need_by_name(
+  kitchen: Kitchen,
+  log: [Entry],
+  in_service: [Bool],
+  need: [ItemId],
+  name: Str,
+  end: Int,
+  depth: Int,
+) {
+  require kitchen.links(need, name), agrees_below(kitchen, log, in_service, end, depth)
+  require every choice in need { Int(choice) < end }
+  claim (any choice in need { in_service.get(Int(choice)) == true })
+    == (readiness.works(kitchen.rules, log, name, depth)
+      or any backup in kitchen.rules.backups_of(name) {
+        readiness.works(kitchen.rules, log, backup, depth)
+      })
+
+  prove in_service.get(Int(need[0])) == readiness.works(kitchen.rules, log, name, depth)
+  prove every at, backup in kitchen.rules.backups_of(name) {
+    in_service.get(Int(need[at + 1])) == readiness.works(kitchen.rules, log, backup, depth)
+  }
+}
+
+proof fn needs_by_name(
+  kitchen: Kitchen,
+  log: [Entry],
+  in_service: [Bool],
+  needs: [Need],
+  names: [Name],
+  end: Int,
+  depth: Int,
+) {
+  require needs.size == names.size, every at, need in needs { kitchen.links(need, names[at]) }
+  require agrees_below(kitchen, log, in_service, end, depth)
+  require every need in needs {
+    every choice in need { Int(choice) < end }
+  }
+
+  claim are_met(needs, in_service) == readiness.are_met(kitchen.rules, log, names, depth)
+
+  prove every at, name in names {
+    (any choice in needs[at] { in_service.get(Int(choice)) == true })
+      == (readiness.works(kitchen.rules, log, name, depth)
+        or any backup in kitchen.rules.backups_of(name) {
+          readiness.works(kitchen.rules, log, backup, depth)
+        })
+  } by {
+    need_by_name(kitchen, log, in_service, needs[at], name, end, depth)
+  }
+}
+
+spec fn is_settled(kitchen: Kitchen, morning: Morning, in_service: [Bool]) -> Bool {
+  in_service.size == kitchen.items.size and every item, is_in_service in in_service {
+    is_in_service == is_ready(kitchen, morning, item, in_service)
+      and if morning.stocks.items.get(item) is some(some(stock)) and stock.place is some(unit) {
+        Int(unit) < item
+      } else {
+        true
+      }
+  }
+}
+
+// An item only needs earlier ones, so a chain from it is no longer than its position allows.
+proof fn works_by_name(
+  kitchen: Kitchen,
+  morning: Morning,
+  log: [Entry],
+  in_service: [Bool],
+  index: Size,
+  depth: Int,
+) {
+  require morning.agrees_with(kitchen, log), is_settled(kitchen, morning, in_service)
+  require index < Int(kitchen.restaurant), index < depth
+  decreases index
+  claim in_service[index] == readiness.works(kitchen.rules, log, kitchen.items[index].name, depth)
+
+  item = kitchen.items[index]
+  prove every earlier in 0..index {
+    in_service[earlier]
+      == readiness.works(kitchen.rules, log, kitchen.items[earlier].name, depth - 1)
+  } by {
+    works_by_name(kitchen, morning, log, in_service, earlier, depth - 1)
+  }
+
+  faults_by_name(kitchen, morning, log, ItemId(index), item.name)
+  needs_by_name(
+    kitchen,
+    log,
+    in_service,
+    item.needs,
+    kitchen.rules.needs_of(item.name),
+    index,
+    depth - 1,
+  )
+  prove is_stored_well(morning, index, in_service)
+    == match history.place(kitchen.rules, item.name, log) {
+      some(unit) if kitchen.rules.is_ingredient(item.name) =>
+        readiness.works(kitchen.rules, log, unit, depth - 1)
+      else => true
+    }
+}
+
+proof fn serves_by_name(
+  kitchen: Kitchen,
+  morning: Morning,
+  log: [Entry],
+  in_service: [Bool],
+  dish: Size,
+) {
+  require morning.agrees_with(kitchen, log),
+    is_settled(kitchen, morning, in_service),
+    dish < kitchen.dishes.size
+  claim readiness.can_serve(kitchen.rules, log, kitchen.rules.dishes[dish])
+    == (in_service[Int(kitchen.restaurant)] and are_met(kitchen.dishes[dish].needs, in_service))
+
+  count = Int(kitchen.restaurant)
+  prove every index in 0..count {
+    in_service[index] == readiness.works(kitchen.rules, log, kitchen.items[index].name, count)
+  } by {
+    works_by_name(kitchen, morning, log, in_service, index, count)
+  }
+
+  stops_by_name(kitchen, morning, log, kitchen.restaurant)
+  needs_by_name(
+    kitchen,
+    log,
+    in_service,
+    kitchen.items[count].needs,
+    kitchen.rules.essential,
+    count,
+    count,
+  )
+  needs_by_name(
+    kitchen,
+    log,
+    in_service,
+    kitchen.dishes[dish].needs,
+    kitchen.rules.dishes[dish].needs,
+    count,
+    count,
+  )
+}

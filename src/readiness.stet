@@ -1,0 +1,61 @@
+// What can be served, worked out by name from the rules and the log alone, for claims to use.
+// None of this is built into the program.
+import ./chain { Dish, Name, Rules }
+import ./history
+import ./journal { Entry }
+
+// The subject is an item's name, or none for the whole restaurant.
+pub spec fn clears_checks(rules: Rules, log: [Entry], subject: Str?) -> Bool {
+  every check in rules.checks {
+    check.of != subject or match check.level {
+      :critical => history.has_passed(check, log)
+      :standard => history.is_rechecked(check, log)
+      :advisory => true
+    }
+  }
+}
+
+pub spec fn has_left_unchecked(rules: Rules, log: [Entry], food: Str) -> Bool {
+  any check in rules.checks {
+    check.level == :critical
+      and history.is_skipped(check, log)
+      and check.of is some(unit)
+      and history.has_left(rules, food, unit, log)
+  }
+}
+
+pub spec fn is_sound(rules: Rules, log: [Entry], name: Str) -> Bool {
+  is_bad_food = rules.is_ingredient(name)
+    and (history.is_unusable(rules, name, log) or has_left_unchecked(rules, log, name))
+  clears_checks(rules, log, name) and not is_bad_food
+}
+
+// An item works if it's sound, and its storage and its needs work, by a chain of `depth` at most.
+pub spec fn works(rules: Rules, log: [Entry], name: Str, depth: Int) -> Bool {
+  decreases depth
+
+  if depth <= 0 { return false }
+  is_stored_well = match history.place(rules, name, log) {
+    some(unit) if rules.is_ingredient(name) => works(rules, log, unit, depth - 1)
+    else => true
+  }
+
+  is_sound(rules, log, name) and is_stored_well and every need in rules.needs_of(name) {
+    works(rules, log, need, depth - 1)
+      or any backup in rules.backups_of(need) { works(rules, log, backup, depth - 1) }
+  }
+}
+
+pub spec fn are_met(rules: Rules, log: [Entry], needs: [Name], depth: Int) -> Bool {
+  every need in needs {
+    works(rules, log, need, depth)
+      or any backup in rules.backups_of(need) { works(rules, log, backup, depth) }
+  }
+}
+
+pub spec fn can_serve(rules: Rules, log: [Entry], dish: Dish) -> Bool {
+  depth = rules.item_count()  // Needs don't go in a circle, so no chain is longer.
+  clears_checks(rules, log, none)
+    and are_met(rules, log, rules.essential, depth)
+    and are_met(rules, log, dish.needs, depth)
+}
