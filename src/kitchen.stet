@@ -41,7 +41,9 @@ pub type Kitchen {
   }
   claim are_numbered(@items, @restaurant, @item_ids)
   claim Int(@restaurant) == @rules.item_count()
-  claim every food in @rules.ingredients { @item_ids.has(food.name) }
+  claim every food in @rules.ingredients {
+    @item_ids.has(food.name) and @rules.backups_of(food.name).is_empty()
+  }
   claim every index in 0..Int(@restaurant) { is_linked_item(@rules, @item_ids, @items[index]) }
   // The restaurant needs just the essentials.
   claim @items[@restaurant].kind == :restaurant and @items[@restaurant].storage.is_empty()
@@ -248,6 +250,7 @@ spec fn is_declared(rules: Rules, name: Str, item: Declared) -> Bool {
   (item.kind == :ingredient) == rules.is_ingredient(name)
     and item.needs == rules.needs_of(name)
     and item.backups == rules.backups_of(name)
+    and (item.kind == :equipment or item.backups.is_empty())
     and item.stored_in.first() == rules.usual_storage(name)
 }
 

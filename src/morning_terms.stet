@@ -30,7 +30,7 @@ spec fn status_of(morning: Morning, check: CheckId) -> Status {
   morning.statuses.items.get(Int(check)) else :skipped
 }
 
-spec fn is_unusable(morning: Morning, item: ItemId) -> Bool {
+pub spec fn is_unusable(morning: Morning, item: ItemId) -> Bool {
   morning.stocks.items.get(Int(item)) is some(some(stock)) and stock.ruling is not none
 }
 

@@ -5,12 +5,31 @@ import ./decision {
   UnusableFood, Verdict,
 }
 import ./fixes
+import ./harms
+import ./history
 import ./journal { Action, Entry, Event, Placement }
 import ./kitchen { CheckId, ItemId, Kitchen }
-import ./morning { Morning, replay }
+import ./morning { Morning, is_unusable, replay, unusable_by_name }
 import ./readiness
 import ./service { Fault, assess }
 import ./tracing { Trace }
+
+spec fn lists_checks(results: [CheckResult], rules: Rules, log: [Entry]) -> Bool {
+  results.size == rules.checks.size and every index, check in rules.checks {
+    status = results[index].status
+    results[index].name == check.name
+      and (status == :passed) == history.has_passed(check, log)
+      and (status == :skipped) == history.is_skipped(check, log)
+      and (status == :failed) == not history.is_corrected(check, log)
+  }
+}
+
+spec fn lists_unusable_food(listed: [UnusableFood], rules: Rules, log: [Entry]) -> Bool {
+  every name: Text {
+    (any food in listed { food.ingredient == name })
+      == (rules.is_ingredient(name) and history.is_unusable(rules, name, log))
+  }
+}
 
 // Fails with a RulesError or a LogError if the input makes no sense.
 pub fn decide(rules: Rules, log: [Entry]) -> Decision {
@@ -34,9 +53,39 @@ pub fn decide(rules: Rules, log: [Entry]) -> Decision {
     }
   }
 
+  // Each check's result is what the log says, and so is the list of unusable food.
+  claim if succeeds { lists_checks(result.checks, rules, log) }
+  claim if succeeds { lists_unusable_food(result.unusable_food, rules, log) }
+
+  // No dish is offered on a skipped critical check, or on a recheck that came before the action.
+  claim if succeeds {
+    every index, dish in rules.dishes {
+      if result.dishes[index].status == :available {
+        not harms.is_unsafe(rules, log, none)
+          and not harms.has_unsafe_need(rules, log, rules.essential)
+          and not harms.has_unsafe_need(rules, log, dish.needs)
+      }
+    }
+  }
+
+  // No dish is made from food that was ruled unusable, whatever has been repaired since.
+  claim if succeeds {
+    every index, dish in rules.dishes {
+      every need in dish.needs {
+        if harms.is_condemned(rules, log, need) { result.dishes[index].status == :blocked }
+      }
+    }
+  }
+
+  // A restaurant that passes every check opens fully.
+  claim if succeeds and harms.is_good_morning(rules, log) { result.verdict == :open_fully }
+
   kitchen = Kitchen.link(rules)
   morning = replay(kitchen, journal.resolve(kitchen, log))
   service = assess(kitchen, morning)
+  proof if harms.is_good_morning(rules, log) { harms.good_morning_is_sound(rules, log) }
+  proof harms.what_is_served_is_safe(rules, log)
+
   traces = tracing.trace_faults(kitchen, morning, service)
   reasons = reasons_by_dish(kitchen, traces)
   dishes = List.filled_by(kitchen.dishes.size, index => Listing {
@@ -74,6 +123,10 @@ fn verdict_on(is_available: [Bool]) -> Verdict {
 }
 
 fn check_results(kitchen: Kitchen, morning: Morning) -> List<CheckResult> {
+  claim every log: List<Entry> {
+    if morning.agrees_with(kitchen, log) { lists_checks(result, kitchen.rules, log) }
+  }
+
   var results = List<CheckResult>()
   for id: CheckId, check in kitchen.checks {
     status: CheckStatus = match morning.statuses[id] {
@@ -94,11 +147,33 @@ fn check_results(kitchen: Kitchen, morning: Morning) -> List<CheckResult> {
 }
 
 fn unusable_food(kitchen: Kitchen, morning: Morning) -> List<UnusableFood> {
+  claim every log: List<Entry> {
+    if morning.agrees_with(kitchen, log) { lists_unusable_food(result, kitchen.rules, log) }
+  }
+
   var food = List<UnusableFood>()
   for id: ItemId, item in kitchen.items {
+    invariant is_unusable(morning, kitchen.restaurant) or every name: Text {
+      (any listed in food { listed.ingredient == name })
+        == (kitchen.find_item(name) is some(found)
+          and Int(found) < Int(id)
+          and is_unusable(morning, found))
+    }
+
     ruling = morning.ruling(id) else continue
     spoiled_by: Text? = if ruling is :spoiled(check) { kitchen.checks[check].name } else { none }
     food.push(UnusableFood { ingredient: item.name, spoiled_by })
+  }
+
+  prove every log: List<Entry> {
+    every name: Text {
+      if morning.agrees_with(kitchen, log) {
+        (any listed in food { listed.ingredient == name })
+          == (kitchen.rules.is_ingredient(name) and history.is_unusable(kitchen.rules, name, log))
+      }
+    }
+  } by {
+    unusable_by_name(kitchen, morning, log, name)
   }
 
   food

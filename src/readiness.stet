@@ -59,3 +59,7 @@ pub spec fn can_serve(rules: Rules, log: [Entry], dish: Dish) -> Bool {
     and are_met(rules, log, rules.essential, depth)
     and are_met(rules, log, dish.needs, depth)
 }
+
+pub spec fn is_all_sound(rules: Rules, log: [Entry]) -> Bool {
+  clears_checks(rules, log, none) and every name: Text { is_sound(rules, log, name) }
+}

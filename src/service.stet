@@ -107,6 +107,13 @@ pub fn assess(kitchen: Kitchen, morning: Morning) -> Service {
     }
   }
 
+  // If nothing is wrong with any item, no dish is blocked.
+  claim every log: List<Entry> {
+    if morning.agrees_with(kitchen, log) and readiness.is_all_sound(kitchen.rules, log) {
+      not result.is_available.has(false)
+    }
+  }
+
   faults = find_faults(kitchen, morning)
   var in_service = SideTable<ItemId, Bool>.new()
   for id: ItemId, item in kitchen.items {
@@ -136,6 +143,14 @@ pub fn assess(kitchen: Kitchen, morning: Morning) -> Service {
     }
   } by {
     serves_by_name(kitchen, morning, log, in_service.items, index)
+  }
+
+  prove every log: List<Entry> {
+    if morning.agrees_with(kitchen, log) and readiness.is_all_sound(kitchen.rules, log) {
+      not in_service.items.has(false)
+    }
+  } by {
+    all_sound_is_in_service(kitchen, morning, log, in_service.items)
   }
 
   Service { faults, in_service, is_available }

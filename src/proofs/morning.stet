@@ -145,3 +145,13 @@ proof fn stock_keeps_agreeing(
     }
   }
 }
+
+pub proof fn unusable_by_name(kitchen: Kitchen, morning: Morning, log: [Entry], name: Str) {
+  require morning.agrees_with(kitchen, log)
+  claim (kitchen.find_item(name) is some(item) and is_unusable(morning, item))
+    == (kitchen.rules.is_ingredient(name) and history.is_unusable(kitchen.rules, name, log))
+
+  if kitchen.find_item(name) is some(item) {
+    prove is_stock_in_log(kitchen, morning, item, name, log)
+  }
+}

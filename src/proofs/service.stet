@@ -186,3 +186,43 @@ proof fn serves_by_name(
     count,
   )
 }
+
+proof fn all_sound_is_in_service(
+  kitchen: Kitchen,
+  morning: Morning,
+  log: [Entry],
+  in_service: [Bool],
+) {
+  require morning.agrees_with(kitchen, log), is_settled(kitchen, morning, in_service)
+  require readiness.is_all_sound(kitchen.rules, log)
+  claim every is_in_service in in_service { is_in_service }
+
+  prove every index, item in kitchen.items { not has_fault(kitchen, morning, index) } by {
+    stops_by_name(kitchen, morning, log, kitchen.restaurant)
+    if index < Int(kitchen.restaurant) {
+      faults_by_name(kitchen, morning, log, ItemId(index), item.name)
+    }
+  }
+
+  faultless_is_in_service(kitchen, morning, in_service, kitchen.items.size)
+}
+
+proof fn faultless_is_in_service(
+  kitchen: Kitchen,
+  morning: Morning,
+  in_service: [Bool],
+  end: Size,
+) {
+  require is_settled(kitchen, morning, in_service), end <= kitchen.items.size
+  require every index in 0..end { not has_fault(kitchen, morning, index) }
+  claim every index in 0..end { in_service[index] }
+
+  if end > 0 {
+    faultless_is_in_service(kitchen, morning, in_service, end - 1)
+    prove every need in kitchen.items[end - 1].needs {
+      need.size > 0 and in_service.get(Int(need[0])) == true
+    }
+
+    prove is_ready(kitchen, morning, end - 1, in_service)
+  }
+}
