@@ -4,7 +4,7 @@
 // passed, and the menu is assessed again.
 import ./checks { stops_service }
 import ./journal { Event }
-import ./kitchen { CheckId, ItemId, Kitchen, Need }
+import ./kitchen { CheckId, ItemId, Kitchen, Need, are_before }
 import ./morning { Morning, Ruling }
 import ./service { Fault, Service, assess }
 import ./tracing
@@ -25,11 +25,27 @@ type Job =
 // A job that's been carried out on a copy of the morning.
 type Trial { morning: Morning, events: List<Event> = [] }
 
-data Scored { trial: Trial, service: Service, restores: List<Size>, problem_count: Int }
+data Scored { trial: Trial, service: Service, restores: List<Size>, problem_count: Size }
+
+spec fn Problem.fits(self, kitchen: Kitchen) -> Bool {
+  not (self is :check(check) and Int(check) >= kitchen.checks.size)
+}
+
+spec fn Job.fits(self, kitchen: Kitchen, service: Service) -> Bool {
+  match self {
+    :solve(problems) => every problem in problems { problem.fits(kitchen) }
+    :relocate(from, _) => service.in_service.items.get(Int(from)) == false
+  }
+}
 
 pub fn plan(kitchen: Kitchen, start: Morning) -> List<Planned> {
+  proved require start.fits(kitchen)
+  claim never panics except [best_fix]
+
   var morning = start, service = assess(kitchen, start), fixes = List<Planned>()
   while service.is_available.has(false) {
+    invariant morning.fits(kitchen), service.fits(kitchen)
+
     best = best_fix(kitchen, morning, service)
     fixes.push(Planned {
       events: best.trial.events,
@@ -46,6 +62,9 @@ pub fn plan(kitchen: Kitchen, start: Morning) -> List<Planned> {
 
 // The best fix restores the most dishes for each problem that it solves.
 fn best_fix(kitchen: Kitchen, morning: Morning, service: Service) -> Scored {
+  proved require morning.fits(kitchen), service.fits(kitchen)
+  claim result.trial.morning.fits(kitchen), result.service.fits(kitchen)
+
   var best: Scored? = none
   for job in jobs(kitchen, morning, service) {
     scored = score(kitchen, morning, service, job)
@@ -58,7 +77,7 @@ fn best_fix(kitchen: Kitchen, morning: Morning, service: Service) -> Scored {
 }
 
 fn Scored.beats(self, other: Scored) -> Bool {
-  lead = @restores.size * other.problem_count - other.restores.size * @problem_count
+  lead: i128 = @restores.size * other.problem_count - other.restores.size * @problem_count
   lead > 0 or (lead == 0 and @trial.effort() < other.trial.effort())
 }
 
@@ -68,6 +87,9 @@ fn Trial.effort(self) -> (Int, Int) {
 }
 
 fn score(kitchen: Kitchen, morning: Morning, before: Service, job: Job) -> Scored {
+  proved require morning.fits(kitchen), before.fits(kitchen), job.fits(kitchen, before)
+  claim result.trial.morning.fits(kitchen), result.service.fits(kitchen)
+
   var trial = Trial { morning }
   problem_count = match job {
     :solve(problems) => {
@@ -92,11 +114,22 @@ fn score(kitchen: Kitchen, morning: Morning, before: Service, job: Job) -> Score
 // Each problem by itself, each blocked dish's problems together, as some dishes need more than one
 // solved before anything comes back, and each way to use backup storage.
 fn jobs(kitchen: Kitchen, morning: Morning, service: Service) -> Set<Job> {
+  proved require morning.fits(kitchen), service.fits(kitchen)
+  claim every job in result { job.fits(kitchen, service) }
+
   gaps = tracing.find_gaps(kitchen, morning, service)
   var found = Set<Job>(), to_restore = SideTable<ItemId, Set<Problem>>.new()
   for index, faults in service.faults.items {
+    invariant every job in found { job.fits(kitchen, service) }
+    invariant every own in to_restore.items {
+      every problem in own { problem.fits(kitchen) }
+    }
+
     var problems = problems_behind(gaps.of_items.items[index], to_restore)
     for fault in faults {
+      invariant every job in found { job.fits(kitchen, service) }
+      invariant every problem in problems { problem.fits(kitchen) }
+
       problem = problem_of(kitchen, morning, fault)
       found.add(:solve([problem]))
       problems.add(problem)
@@ -106,6 +139,8 @@ fn jobs(kitchen: Kitchen, morning: Morning, service: Service) -> Set<Job> {
   }
 
   for needs in gaps.of_dishes {
+    invariant every job in found { job.fits(kitchen, service) }
+
     if not needs.is_empty() { found.add(:solve(problems_behind(needs, to_restore).keys())) }
   }
 
@@ -122,6 +157,11 @@ fn jobs(kitchen: Kitchen, morning: Morning, service: Service) -> Set<Job> {
 
 // Where a need has backups, this takes the unit with the fewest problems.
 fn problems_behind(needs: [Need], to_restore: SideTable<ItemId, Set<Problem>>) -> Set<Problem> {
+  proved require are_before(needs, to_restore.items.size)
+  claim every problem in result {
+    any own in to_restore.items { own.has(problem) }
+  }
+
   var problems = Set<Problem>()
   for need in needs {
     easiest = need.min_by(choice => to_restore[choice].size) else panic("a need names an item")
@@ -132,6 +172,9 @@ fn problems_behind(needs: [Need], to_restore: SideTable<ItemId, Set<Problem>>) -
 }
 
 fn problem_of(kitchen: Kitchen, morning: Morning, fault: Fault) -> Problem {
+  proved require morning.fits(kitchen), fault.fits(kitchen)
+  claim result.fits(kitchen)
+
   food = match fault {
     :check(check) => return :check(check)
     :unusable_food(food) => food
@@ -153,6 +196,9 @@ fn Problem.covers(self, food: ItemId, ruling: Ruling) -> Bool {
 // Equipment is seen to first, so that fresh stock goes into working storage, and food is checked
 // last, so that it's the fresh stock that's checked.
 fn Trial.solve(edit self, kitchen: Kitchen, problems: [Problem]) {
+  proved require @morning.fits(kitchen), every problem in problems { problem.fits(kitchen) }
+  claim @morning.fits(kitchen)
+
   var food_checks = List<CheckId>()
   for problem in problems {
     :check(id) = problem else continue
@@ -176,6 +222,9 @@ fn Trial.solve(edit self, kitchen: Kitchen, problems: [Problem]) {
 }
 
 fn Trial.relocate(edit self, kitchen: Kitchen, from: ItemId, to: ItemId) {
+  proved require @morning.fits(kitchen)
+  claim @morning.fits(kitchen)
+
   for food: ItemId, item in kitchen.items {
     if @morning.place(food) != from or not item.storage.has(to) { continue }
     if @morning.ruling(food) is none {
@@ -187,6 +236,9 @@ fn Trial.relocate(edit self, kitchen: Kitchen, from: ItemId, to: ItemId) {
 }
 
 fn Trial.restock(edit self, kitchen: Kitchen, food: ItemId, place: ItemId?) {
+  proved require @morning.fits(kitchen), kitchen.can_keep(food, place)
+  claim @morning.fits(kitchen)
+
   @record(kitchen, :replace(food, place))
   for id: CheckId, check in kitchen.checks {
     if check.subject != food or @morning.statuses[id] != :skipped { continue }
@@ -195,6 +247,9 @@ fn Trial.restock(edit self, kitchen: Kitchen, food: ItemId, place: ItemId?) {
 }
 
 fn Trial.pass(edit self, kitchen: Kitchen, check: CheckId) {
+  proved require @morning.fits(kitchen), Int(check) < kitchen.checks.size
+  claim @morning.fits(kitchen)
+
   status = @morning.statuses[check]
   if status == :passed { return }
   @record(
@@ -204,6 +259,9 @@ fn Trial.pass(edit self, kitchen: Kitchen, check: CheckId) {
 }
 
 fn Trial.record(edit self, kitchen: Kitchen, take event: Event) {
+  proved require @morning.fits(kitchen), event.fits(kitchen)
+  claim @morning.fits(kitchen)
+
   @morning.record(kitchen, event)
   @events.push(event)
 }

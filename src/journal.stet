@@ -89,6 +89,15 @@ pub spec fn Event.stands_for(self, kitchen: Kitchen, entry: Entry) -> Bool {
   }
 }
 
+// Each id is one of this kitchen's, and food only goes into its own storage.
+pub spec fn Event.fits(self, kitchen: Kitchen) -> Bool {
+  match self {
+    :reading(check, _, _) | :action(check, _) => Int(check) < kitchen.checks.size
+    :discard(food) => kitchen.can_keep(food, none)
+    :replace(food, place) | :move(food, place) => kitchen.can_keep(food, place)
+  }
+}
+
 pub spec fn Placement.destination(self, rules: Rules) -> Name? {
   @into else rules.usual_storage(@ingredient)
 }
@@ -102,6 +111,9 @@ pub spec fn is_resolved(kitchen: Kitchen, log: [Entry], events: [Event]) -> Bool
 pub fn resolve(kitchen: Kitchen, log: [Entry]) -> List<Event> {
   claim succeeds == every entry in log { makes_sense(kitchen.rules, entry) }
   claim if succeeds { is_resolved(kitchen, log, result) }
+  claim if succeeds {
+    every event in result { event.fits(kitchen) }
+  }
 
   var events = List<Event>()
   for index, entry in log {
@@ -117,7 +129,7 @@ pub fn resolve(kitchen: Kitchen, log: [Entry]) -> List<Event> {
 
 fn resolve_entry(kitchen: Kitchen, entry: Entry) -> Event {
   claim succeeds == makes_sense(kitchen.rules, entry)
-  claim if succeeds { result.stands_for(kitchen, entry) }
+  claim if succeeds { result.stands_for(kitchen, entry) and result.fits(kitchen) }
 
   match entry {
     :reading(reading) => resolve_reading(kitchen, reading, is_recheck: false)

@@ -35,7 +35,7 @@ pub type Kitchen {
   check_ids: Map<Text, CheckId>,
 }
   where every index, item in items {
-    every need in item.needs {
+    (every unit in item.storage { Int(unit) < index }) and every need in item.needs {
       every needed in need { Int(needed) < index }
     }
   }
@@ -54,6 +54,8 @@ pub type Kitchen {
     dish.name == @rules.dishes[index].name
       and are_linked(@rules, @item_ids, dish.needs, @rules.dishes[index].needs)
   }
+  claim every index, item in @items { are_before(item.needs, index) }
+  claim every dish in @dishes { are_before(dish.needs, @items.size) }
   // Each check keeps all that the chain said of it, and is found by its name alone.
   claim @checks.size == @rules.checks.size
   claim every index, check in @checks {
@@ -150,6 +152,18 @@ pub spec fn Kitchen.is_ingredient(self, id: ItemId, name: Str) -> Bool {
 
 pub spec fn Kitchen.is_place(self, id: ItemId?, name: Name?) -> Bool {
   if name is some(unit) { id is not none and @item_ids.get(unit) == id } else { id is none }
+}
+
+pub spec fn Kitchen.can_keep(self, food: ItemId, place: ItemId?) -> Bool {
+  item = @items.get(Int(food)) else return false
+  item.kind == :ingredient and if place is some(unit) { item.storage.has(unit) } else { true }
+}
+
+// Each need has an item, and all of its items come before this position.
+pub spec fn are_before(needs: [Need], end: Int) -> Bool {
+  every need in needs {
+    need.size > 0 and every choice in need { Int(choice) < end }
+  }
 }
 
 pub spec fn Kitchen.links(self, need: [ItemId], usual: Str) -> Bool {

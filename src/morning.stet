@@ -36,6 +36,9 @@ pub fn Morning.start(kitchen: Kitchen) -> Morning {
 }
 
 pub fn replay(kitchen: Kitchen, events: [Event]) -> Morning {
+  proved require every event in events { event.fits(kitchen) }
+  claim result.fits(kitchen)
+
   // A check that nobody did never counts as passed.
   claim every check: CheckId {
     if status_of(result, check) == :passed {
@@ -102,8 +105,8 @@ fn Morning.why_ignored(self, kitchen: Kitchen, event: Event) -> WhyIgnored? {
   }
 }
 
-pub fn Morning.ruling(self, item: ItemId) -> Ruling? { (try @stocks[item]).ruling }
-pub fn Morning.place(self, item: ItemId) -> ItemId? { (try @stocks[item]).place }
+pub inline fn Morning.ruling(self, item: ItemId) -> Ruling? { (try @stocks[item]).ruling }
+pub inline fn Morning.place(self, item: ItemId) -> ItemId? { (try @stocks[item]).place }
 
 // A check that says this unit spoils any food that's put into it.
 pub fn Morning.spoiling_check(self, kitchen: Kitchen, place: ItemId?) -> CheckId? {
@@ -117,6 +120,10 @@ pub fn Morning.spoiling_check(self, kitchen: Kitchen, place: ItemId?) -> CheckId
 }
 
 pub fn Morning.record(edit self, kitchen: Kitchen, event: Event) {
+  proved require @fits(kitchen), event.fits(kitchen)
+  claim never panics
+  claim @fits(kitchen)
+
   // Each step of a check's recovery takes the event that it's named for.
   claim every check: CheckId {
     match status_of(self, check) {

@@ -195,3 +195,16 @@ spec fn Morning.stocks_agree(self, kitchen: Kitchen, log: [Entry]) -> Bool {
 pub spec fn Morning.agrees_with(self, kitchen: Kitchen, log: [Entry]) -> Bool {
   @checks_agree(kitchen, log) and @stocks_agree(kitchen, log)
 }
+
+// It has a status for each check and a stock for each ingredient, in that food's own storage.
+pub spec fn Morning.fits(self, kitchen: Kitchen) -> Bool {
+  @statuses.items.size == kitchen.checks.size
+    and @stocks.items.size == kitchen.items.size
+    and every index, slot in @stocks.items {
+      match slot {
+        some(stock) => kitchen.can_keep(ItemId(index), stock.place)
+          and not (stock.ruling is some(:spoiled(check)) and Int(check) >= kitchen.checks.size)
+        none => kitchen.items[index].kind != :ingredient
+      }
+    }
+}

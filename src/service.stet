@@ -3,7 +3,7 @@ import ./chain { Name }
 import ./checks { stops_service }
 import ./history
 import ./journal { Entry }
-import ./kitchen { CheckId, ItemId, Kitchen, Need }
+import ./kitchen { CheckId, ItemId, Kitchen, Need, are_before }
 import ./morning { Morning, is_status_in_log }
 import ./readiness
 
@@ -64,7 +64,30 @@ spec fn is_ready(kitchen: Kitchen, morning: Morning, item: Int, in_service: [Boo
     and are_met(rule.needs, in_service)
 }
 
+pub spec fn Fault.fits(self, kitchen: Kitchen) -> Bool {
+  match self {
+    :check(check) => Int(check) < kitchen.checks.size
+    :unusable_food(food) => Int(food) < kitchen.items.size
+  }
+}
+
+spec fn all_fit(faults: [List<Fault>], kitchen: Kitchen) -> Bool {
+  every own in faults {
+    every fault in own { fault.fits(kitchen) }
+  }
+}
+
+pub spec fn Service.fits(self, kitchen: Kitchen) -> Bool {
+  @in_service.items.size == kitchen.items.size
+    and @is_available.size == kitchen.dishes.size
+    and @faults.items.size == kitchen.items.size
+    and all_fit(@faults.items, kitchen)
+}
+
 pub fn assess(kitchen: Kitchen, morning: Morning) -> Service {
+  proved require morning.fits(kitchen)
+  claim never panics
+  claim result.fits(kitchen)
   claim result.in_service.items.size == kitchen.items.size
   claim result.is_available.size == kitchen.dishes.size
 
@@ -157,12 +180,15 @@ pub fn assess(kitchen: Kitchen, morning: Morning) -> Service {
 }
 
 fn meets_all(needs: [Need], in_service: SideTable<ItemId, Bool>) -> Bool {
+  proved require are_before(needs, in_service.items.size)
   claim result == are_met(needs, in_service.items)
 
   needs.all(need => need.any(choice => in_service[choice]))
 }
 
 fn find_faults(kitchen: Kitchen, morning: Morning) -> SideTable<ItemId, List<Fault>> {
+  proved require morning.fits(kitchen)
+  claim all_fit(result.items, kitchen)
   claim result.items.size == kitchen.items.size
   claim every index, own in result.items {
     own.is_empty() == not has_fault(kitchen, morning, index)
@@ -178,6 +204,8 @@ fn find_faults(kitchen: Kitchen, morning: Morning) -> SideTable<ItemId, List<Fau
 }
 
 fn stock_faults(kitchen: Kitchen, morning: Morning, item: ItemId) -> List<Fault> {
+  proved require morning.fits(kitchen), Int(item) < kitchen.items.size
+  claim every fault in result { fault.fits(kitchen) }
   claim result.is_empty() == not has_bad_stock(kitchen, morning, Int(item))
 
   stock = morning.stocks[item] else return []

@@ -1,5 +1,5 @@
 // Explains a Service: what each fault affects, and which backups the menu relies on.
-import ./kitchen { ItemId, Kitchen, Need }
+import ./kitchen { ItemId, Kitchen, Need, are_before }
 import ./morning { Morning }
 import ./service { Fault, Service }
 
@@ -12,23 +12,38 @@ pub data Trace { fault: Fault, stops: List<ItemId>, blocks: List<Route> }
 pub data Route { dish: Size, path: List<ItemId> }
 
 fn item_needs(kitchen: Kitchen, morning: Morning, item: ItemId) -> List<Need> {
+  proved require morning.fits(kitchen), Int(item) < kitchen.items.size
+  claim are_before(result, Int(item))
+
   var needs = copy kitchen.items[item].needs
   if morning.place(item) is some(unit) { needs.push([unit]) }
   needs
 }
 
 fn dish_needs(kitchen: Kitchen, dish: Size) -> List<Need> {
+  proved require dish < kitchen.dishes.size
+  claim are_before(result, kitchen.items.size)
+
   var needs = copy kitchen.dishes[dish].needs
   needs.push([kitchen.restaurant])
   needs
 }
 
 fn unmet(take needs: List<Need>, service: Service) -> List<Need> {
+  proved require are_before(needs, service.in_service.items.size)
+  claim every need in result { (old needs).has(need) }
+
   needs.retain(need => not need.any(choice => service.in_service[choice]))
   needs
 }
 
 pub fn find_gaps(kitchen: Kitchen, morning: Morning, service: Service) -> Gaps {
+  proved require morning.fits(kitchen), service.fits(kitchen)
+  claim result.of_items.items.size == kitchen.items.size
+  claim result.of_dishes.size == kitchen.dishes.size
+  claim every index, needs in result.of_items.items { are_before(needs, index) }
+  claim every needs in result.of_dishes { are_before(needs, kitchen.items.size) }
+
   var of_items = SideTable<ItemId, List<Need>>.new()
   for id: ItemId, _ in kitchen.items {
     of_items.push(unmet(item_needs(kitchen, morning, id), service))
@@ -39,6 +54,8 @@ pub fn find_gaps(kitchen: Kitchen, morning: Morning, service: Service) -> Gaps {
 }
 
 pub fn trace_faults(kitchen: Kitchen, morning: Morning, service: Service) -> List<Trace> {
+  proved require morning.fits(kitchen), service.fits(kitchen)
+
   gaps = find_gaps(kitchen, morning, service)
   faults = Set.of(service.faults.items.flat_map(own => own))
   faults.map(fault => follow(fault, service, gaps))
@@ -87,6 +104,8 @@ pub fn backups_in_use(
   morning: Morning,
   service: Service,
 ) -> List<(ItemId, ItemId)> {
+  proved require morning.fits(kitchen), service.fits(kitchen)
+
   var pending = List<Need>()
   for dish, is_available in service.is_available {
     if is_available { pending.append(dish_needs(kitchen, dish)) }
