@@ -2,12 +2,14 @@
 //
 // No fix's effect is estimated. Its steps are recorded on a copy of the morning, as if each reading
 // passed, and the menu is assessed again.
-import ./checks { stops_service }
+import ./checks { Status, stops_service }
 import ./journal { Event }
 import ./kitchen { CheckId, ItemId, Kitchen, Need, are_before }
-import ./morning { Morning, Ruling }
-import ./service { Fault, Service, assess }
+import ./morning { Morning, Ruling, is_spoiling_unit, place_of, status_of }
+import ./service { Fault, Service, assess, has_fault, is_ready, ready_items_are_in_service }
 import ./tracing
+
+part proofs/fixes
 
 // `is_available` is the menu after this fix and all those before it.
 pub data Planned { events: List<Event>, restores: List<Size>, is_available: List<Bool> }
@@ -38,15 +40,30 @@ spec fn Job.fits(self, kitchen: Kitchen, service: Service) -> Bool {
   }
 }
 
+spec fn has_all(menu: [Bool], earlier: [Bool]) -> Bool {
+  menu.size == earlier.size
+    and every dish, was_available in earlier { menu[dish] or not was_available }
+}
+
+// No dish is lost, and `restores` has just the dishes that come back.
+spec fn is_gain(earlier: [Bool], restores: [Size], menu: [Bool]) -> Bool {
+  has_all(menu, earlier) and every dish: Size {
+    restores.has(dish) == (dish < menu.size and menu[dish] and not earlier[dish])
+  }
+}
+
 pub fn plan(kitchen: Kitchen, start: Morning) -> List<Planned> {
   proved require start.fits(kitchen)
   claim never panics except [best_fix]
+  claim terminates
 
   var morning = start, service = assess(kitchen, start), fixes = List<Planned>()
   while service.is_available.has(false) {
-    invariant morning.fits(kitchen), service.fits(kitchen)
+    invariant service.is_of(kitchen, morning)
+    decreases service.is_available.count(is_available => not is_available)
 
     best = best_fix(kitchen, morning, service)
+    proof fewer_are_blocked(service.is_available, best.service.is_available, best.restores[0])
     fixes.push(Planned {
       events: best.trial.events,
       restores: best.restores,
@@ -62,8 +79,10 @@ pub fn plan(kitchen: Kitchen, start: Morning) -> List<Planned> {
 
 // The best fix restores the most dishes for each problem that it solves.
 fn best_fix(kitchen: Kitchen, morning: Morning, service: Service) -> Scored {
-  proved require morning.fits(kitchen), service.fits(kitchen)
-  claim result.trial.morning.fits(kitchen), result.service.fits(kitchen)
+  proved require service.is_of(kitchen, morning)
+  claim result.service.is_of(kitchen, result.trial.morning)
+  claim is_gain(service.is_available, result.restores, result.service.is_available)
+  claim not result.restores.is_empty()
 
   var best: Scored? = none
   for job in jobs(kitchen, morning, service) {
@@ -87,8 +106,9 @@ fn Trial.effort(self) -> (Int, Int) {
 }
 
 fn score(kitchen: Kitchen, morning: Morning, before: Service, job: Job) -> Scored {
-  proved require morning.fits(kitchen), before.fits(kitchen), job.fits(kitchen, before)
-  claim result.trial.morning.fits(kitchen), result.service.fits(kitchen)
+  proved require before.is_of(kitchen, morning), job.fits(kitchen, before)
+  claim result.service.is_of(kitchen, result.trial.morning)
+  claim is_gain(before.is_available, result.restores, result.service.is_available)
 
   var trial = Trial { morning }
   problem_count = match job {
@@ -103,6 +123,7 @@ fn score(kitchen: Kitchen, morning: Morning, before: Service, job: Job) -> Score
   }
 
   service = assess(kitchen, trial.morning)
+  proof loses_nothing(kitchen, morning, before, trial.morning, service)
   var restores = List<Size>()
   for dish, is_available in service.is_available {
     if is_available and not before.is_available[dish] { restores.push(dish) }
@@ -114,7 +135,7 @@ fn score(kitchen: Kitchen, morning: Morning, before: Service, job: Job) -> Score
 // Each problem by itself, each blocked dish's problems together, as some dishes need more than one
 // solved before anything comes back, and each way to use backup storage.
 fn jobs(kitchen: Kitchen, morning: Morning, service: Service) -> Set<Job> {
-  proved require morning.fits(kitchen), service.fits(kitchen)
+  proved require service.is_of(kitchen, morning)
   claim every job in result { job.fits(kitchen, service) }
 
   gaps = tracing.find_gaps(kitchen, morning, service)
@@ -197,7 +218,8 @@ fn Problem.covers(self, food: ItemId, ruling: Ruling) -> Bool {
 // last, so that it's the fresh stock that's checked.
 fn Trial.solve(edit self, kitchen: Kitchen, problems: [Problem]) {
   proved require @morning.fits(kitchen), every problem in problems { problem.fits(kitchen) }
-  claim @morning.fits(kitchen)
+  claim @morning.fits(kitchen), checks_are_no_worse(kitchen, old @morning, @morning)
+  claim every item: ItemId { stock_is_no_worse(old @morning, @morning, item) }
 
   var food_checks = List<CheckId>()
   for problem in problems {
@@ -223,7 +245,10 @@ fn Trial.solve(edit self, kitchen: Kitchen, problems: [Problem]) {
 
 fn Trial.relocate(edit self, kitchen: Kitchen, from: ItemId, to: ItemId) {
   proved require @morning.fits(kitchen)
-  claim @morning.fits(kitchen)
+  claim @morning.fits(kitchen), checks_are_no_worse(kitchen, old @morning, @morning)
+  claim every item: ItemId {
+    place_of(old @morning, item) == from or is_untouched(old @morning, @morning, Int(item))
+  }
 
   for food: ItemId, item in kitchen.items {
     if @morning.place(food) != from or not item.storage.has(to) { continue }
@@ -237,10 +262,24 @@ fn Trial.relocate(edit self, kitchen: Kitchen, from: ItemId, to: ItemId) {
 
 fn Trial.restock(edit self, kitchen: Kitchen, food: ItemId, place: ItemId?) {
   proved require @morning.fits(kitchen), kitchen.can_keep(food, place)
-  claim @morning.fits(kitchen)
+  claim @morning.fits(kitchen), checks_are_no_worse(kitchen, old @morning, @morning)
+  claim every item: ItemId {
+    item == food or is_untouched(old @morning, @morning, Int(item))
+  }
+
+  claim is_fresh(@morning, food, place) or is_spoiling_unit(kitchen, old @morning, place)
 
   @record(kitchen, :replace(food, place))
+  spec restocked = @morning.stocks.items
   for id: CheckId, check in kitchen.checks {
+    invariant @morning.fits(kitchen), @morning.stocks.items == restocked
+    invariant every index, rule in kitchen.checks {
+      was = status_of(old @morning, CheckId(index))
+      redone: Status = if index < Int(id) and rule.level == :critical { :passed } else { :skipped }
+      status_of(@morning, CheckId(index))
+        == if rule.subject == food and was is :passed | :skipped { redone } else { was }
+    }
+
     if check.subject != food or @morning.statuses[id] != :skipped { continue }
     if stops_service(check.level, :skipped) { @pass(kitchen, id) }
   }
@@ -248,7 +287,12 @@ fn Trial.restock(edit self, kitchen: Kitchen, food: ItemId, place: ItemId?) {
 
 fn Trial.pass(edit self, kitchen: Kitchen, check: CheckId) {
   proved require @morning.fits(kitchen), Int(check) < kitchen.checks.size
-  claim @morning.fits(kitchen)
+  claim @morning.fits(kitchen), checks_are_no_worse(kitchen, old @morning, @morning)
+  claim @morning.stocks.items == (old @morning).stocks.items
+  claim status_of(@morning, check) == :passed or status_of(old @morning, check) is :failed(_)
+  claim every other: CheckId {
+    other == check or status_of(@morning, other) == status_of(old @morning, other)
+  }
 
   status = @morning.statuses[check]
   if status == :passed { return }

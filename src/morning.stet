@@ -166,6 +166,15 @@ pub fn Morning.record(edit self, kitchen: Kitchen, event: Event) {
   // Food is ruled unusable whenever there's cause, and sound food never is.
   claim rulings_follow(kitchen, old self, event, self)
 
+  // An event leaves alone the food that it isn't about.
+  claim every item in 0..kitchen.items.size {
+    @stocks.items[item] == (old @stocks).items[item] or match event {
+      :reading(check, _, _) => outcome_of(kitchen, event, check) == :spoiling_failure
+      :action(_, _) => false
+      :discard(food) | :replace(food, _) | :move(food, _) => Int(food) == item
+    }
+  }
+
   match event {
     :reading(check, value, is_recheck) => @take_reading(kitchen, check, value, is_recheck)
     :action(check, did) => if did == kitchen.checks[check].action {

@@ -26,7 +26,7 @@ spec fn is_replacement(event: Event, item: ItemId) -> Bool {
   event is :replace(replaced, _) and replaced == item
 }
 
-spec fn status_of(morning: Morning, check: CheckId) -> Status {
+pub spec fn status_of(morning: Morning, check: CheckId) -> Status {
   morning.statuses.items.get(Int(check)) else :skipped
 }
 
@@ -38,11 +38,11 @@ spec fn has_stock(morning: Morning, item: ItemId) -> Bool {
   morning.stocks.items.get(Int(item)) is some(some(_))
 }
 
-spec fn place_of(morning: Morning, item: ItemId) -> ItemId? {
+pub spec fn place_of(morning: Morning, item: ItemId) -> ItemId? {
   if morning.stocks.items.get(Int(item)) is some(some(stock)) { stock.place } else { none }
 }
 
-spec fn has_left(morning: Morning, item: ItemId, unit: ItemId) -> Bool {
+pub spec fn has_left(morning: Morning, item: ItemId, unit: ItemId) -> Bool {
   morning.stocks.items.get(Int(item)) is some(some(stock)) and stock.earlier_places.has(unit)
 }
 
@@ -70,7 +70,7 @@ spec fn is_next_status(
   }
 }
 
-spec fn is_spoiling_unit(kitchen: Kitchen, morning: Morning, place: ItemId?) -> Bool {
+pub spec fn is_spoiling_unit(kitchen: Kitchen, morning: Morning, place: ItemId?) -> Bool {
   any index, check in kitchen.checks {
     check.subject == place
       and morning.statuses.items.get(index) is some(status)
@@ -93,7 +93,7 @@ spec fn rules_out(kitchen: Kitchen, before: Morning, event: Event, item: ItemId)
   }
 }
 
-spec fn checks_follow(kitchen: Kitchen, before: Morning, event: Event, after: Morning) -> Bool {
+pub spec fn checks_follow(kitchen: Kitchen, before: Morning, event: Event, after: Morning) -> Bool {
   after.statuses.items.size == before.statuses.items.size and every check: CheckId {
     is_next_status(kitchen, check, status_of(before, check), event, status_of(after, check))
   }

@@ -40,12 +40,12 @@ spec fn has_bad_stock(kitchen: Kitchen, morning: Morning, item: Int) -> Bool {
   }
 }
 
-spec fn has_fault(kitchen: Kitchen, morning: Morning, item: Int) -> Bool {
+pub spec fn has_fault(kitchen: Kitchen, morning: Morning, item: Int) -> Bool {
   has_bad_stock(kitchen, morning, item)
     or any check in 0..kitchen.checks.size { is_stopped_by(kitchen, morning, check, item) }
 }
 
-spec fn are_met(needs: [Need], in_service: [Bool]) -> Bool {
+pub spec fn are_met(needs: [Need], in_service: [Bool]) -> Bool {
   every need in needs {
     any choice in need { in_service.get(Int(choice)) == true }
   }
@@ -57,7 +57,7 @@ spec fn is_stored_well(morning: Morning, item: Int, in_service: [Bool]) -> Bool 
   in_service.get(Int(unit)) == true
 }
 
-spec fn is_ready(kitchen: Kitchen, morning: Morning, item: Int, in_service: [Bool]) -> Bool {
+pub spec fn is_ready(kitchen: Kitchen, morning: Morning, item: Int, in_service: [Bool]) -> Bool {
   not has_fault(kitchen, morning, item)
     and is_stored_well(morning, item, in_service)
     and kitchen.items.get(item) is some(rule)
@@ -84,10 +84,21 @@ pub spec fn Service.fits(self, kitchen: Kitchen) -> Bool {
     and all_fit(@faults.items, kitchen)
 }
 
+// Whether it's what `assess` gives for this morning.
+pub spec fn Service.is_of(self, kitchen: Kitchen, morning: Morning) -> Bool {
+  morning.fits(kitchen)
+    and @fits(kitchen)
+    and is_settled(kitchen, morning, @in_service.items)
+    and every index, dish in kitchen.dishes {
+      @is_available[index]
+        == (@in_service.items[Int(kitchen.restaurant)] and are_met(dish.needs, @in_service.items))
+    }
+}
+
 pub fn assess(kitchen: Kitchen, morning: Morning) -> Service {
   proved require morning.fits(kitchen)
   claim never panics
-  claim result.fits(kitchen)
+  claim result.is_of(kitchen, morning)
   claim result.in_service.items.size == kitchen.items.size
   claim result.is_available.size == kitchen.dishes.size
 

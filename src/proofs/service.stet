@@ -95,7 +95,7 @@ proof fn needs_by_name(
   }
 }
 
-spec fn is_settled(kitchen: Kitchen, morning: Morning, in_service: [Bool]) -> Bool {
+pub spec fn is_settled(kitchen: Kitchen, morning: Morning, in_service: [Bool]) -> Bool {
   in_service.size == kitchen.items.size and every item, is_in_service in in_service {
     is_in_service == is_ready(kitchen, morning, item, in_service)
       and if morning.stocks.items.get(item) is some(some(stock)) and stock.place is some(unit) {
@@ -224,5 +224,27 @@ proof fn faultless_is_in_service(
     }
 
     prove is_ready(kitchen, morning, end - 1, in_service)
+  }
+}
+
+// If each of some items is ready as long as the others are, then they're all in service.
+pub proof fn ready_items_are_in_service(
+  kitchen: Kitchen,
+  morning: Morning,
+  in_service: [Bool],
+  chosen: [Bool],
+  end: Size,
+) {
+  require is_settled(kitchen, morning, in_service),
+    end <= chosen.size,
+    chosen.size == in_service.size
+  require every index, is_chosen in chosen {
+    not is_chosen or is_ready(kitchen, morning, index, chosen)
+  }
+
+  claim every index in 0..end { in_service[index] or not chosen[index] }
+
+  if end > 0 {
+    ready_items_are_in_service(kitchen, morning, in_service, chosen, end - 1)
   }
 }

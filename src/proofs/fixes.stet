@@ -1,0 +1,78 @@
+// Why no job takes anything out of service.
+part of fixes
+
+spec fn is_clear(kitchen: Kitchen, morning: Morning, check: CheckId) -> Bool {
+  rule = kitchen.checks.get(Int(check)) else return true
+  not stops_service(rule.level, status_of(morning, check))
+}
+
+spec fn checks_are_no_worse(kitchen: Kitchen, before: Morning, after: Morning) -> Bool {
+  every check: CheckId {
+    (was, now) = (status_of(before, check), status_of(after, check))
+    now == was
+      or (now is :corrected(_) and not (was is :skipped | :passed))
+      or now == :passed
+      or (now == :skipped and is_clear(kitchen, after, check))
+  }
+}
+
+spec fn is_untouched(before: Morning, after: Morning, item: Int) -> Bool {
+  after.stocks.items.get(item) == before.stocks.items.get(item)
+}
+
+spec fn is_fresh(morning: Morning, item: ItemId, place: ItemId?) -> Bool {
+  morning.stocks.items.get(Int(item)) is some(some(stock))
+    and stock.place == place
+    and stock.earlier_places.is_empty()
+    and stock.ruling is none
+}
+
+spec fn stock_is_no_worse(before: Morning, after: Morning, item: ItemId) -> Bool {
+  is_untouched(before, after, Int(item)) or is_fresh(after, item, place_of(before, item))
+}
+
+proof fn gains_no_fault(kitchen: Kitchen, before: Morning, after: Morning, item: ItemId) {
+  require before.fits(kitchen), after.fits(kitchen)
+  require checks_are_no_worse(kitchen, before, after), stock_is_no_worse(before, after, item)
+  claim if has_fault(kitchen, after, Int(item)) { has_fault(kitchen, before, Int(item)) }
+
+  prove every index, check in kitchen.checks {
+    (was, now) = (status_of(before, CheckId(index)), status_of(after, CheckId(index)))
+    if stops_service(check.level, now) {
+      stops_service(check.level, was) and (now != :skipped or was == :skipped)
+    }
+  }
+}
+
+proof fn loses_nothing(
+  kitchen: Kitchen,
+  before: Morning,
+  was: Service,
+  after: Morning,
+  now: Service,
+) {
+  require was.is_of(kitchen, before),
+    now.is_of(kitchen, after),
+    checks_are_no_worse(kitchen, before, after)
+  require every index, is_in_service in was.in_service.items {
+    not is_in_service or stock_is_no_worse(before, after, ItemId(index))
+  }
+
+  claim has_all(now.is_available, was.is_available)
+
+  prove every index, is_in_service in was.in_service.items {
+    if is_in_service { is_ready(kitchen, after, index, was.in_service.items) }
+  } by {
+    gains_no_fault(kitchen, before, after, ItemId(index))
+  }
+
+  ready_items_are_in_service(
+    kitchen, after, now.in_service.items, was.in_service.items, kitchen.items.size,
+  )
+}
+
+proof fn fewer_are_blocked(earlier: [Bool], menu: [Bool], restored: Size) {
+  require has_all(menu, earlier), restored < menu.size, menu[restored], not earlier[restored]
+  claim menu.count(is_available => not is_available)
+    < earlier.count(is_available => not is_available)
+}
