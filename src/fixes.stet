@@ -5,11 +5,14 @@
 import ./checks { Status, stops_service }
 import ./journal { Event }
 import ./kitchen { CheckId, ItemId, Kitchen, Need, are_before }
-import ./morning { Morning, Ruling, is_spoiling_unit, place_of, status_of }
-import ./service { Fault, Service, assess, has_fault, is_ready, ready_items_are_in_service }
-import ./tracing
+import ./morning { Morning, Ruling, is_spoiling_unit, is_unusable, place_of, status_of }
+import ./service {
+  Fault, Service, are_met, assess, fault_has_a_cause, has_all, has_fault, holds_back, is_ready,
+  is_served_by, is_stored_well, ready_items_are_in_service,
+}
+import ./tracing { Gaps }
 
-part proofs/fixes
+part proofs/fixes, proofs/restoring
 
 // `is_available` is the menu after this fix and all those before it.
 pub data Planned { events: List<Event>, restores: List<Size>, is_available: List<Bool> }
@@ -40,11 +43,6 @@ spec fn Job.fits(self, kitchen: Kitchen, service: Service) -> Bool {
   }
 }
 
-spec fn has_all(menu: [Bool], earlier: [Bool]) -> Bool {
-  menu.size == earlier.size
-    and every dish, was_available in earlier { menu[dish] or not was_available }
-}
-
 // No dish is lost, and `restores` has just the dishes that come back.
 spec fn is_gain(earlier: [Bool], restores: [Size], menu: [Bool]) -> Bool {
   has_all(menu, earlier) and every dish: Size {
@@ -54,7 +52,7 @@ spec fn is_gain(earlier: [Bool], restores: [Size], menu: [Bool]) -> Bool {
 
 pub fn plan(kitchen: Kitchen, start: Morning) -> List<Planned> {
   proved require start.fits(kitchen)
-  claim never panics except [best_fix]
+  claim never panics
   claim terminates
 
   var morning = start, service = assess(kitchen, start), fixes = List<Planned>()
@@ -79,13 +77,21 @@ pub fn plan(kitchen: Kitchen, start: Morning) -> List<Planned> {
 
 // The best fix restores the most dishes for each problem that it solves.
 fn best_fix(kitchen: Kitchen, morning: Morning, service: Service) -> Scored {
+  proved require service.is_available.has(false)
   proved require service.is_of(kitchen, morning)
   claim result.service.is_of(kitchen, result.trial.morning)
   claim is_gain(service.is_available, result.restores, result.service.is_available)
   claim not result.restores.is_empty()
 
   var best: Scored? = none
-  for job in jobs(kitchen, morning, service) {
+  candidates = jobs(kitchen, morning, service)
+  for job in candidates {
+    invariant best is not none or every dish, is_available in service.is_available {
+      is_available or any left in candidates {
+        _rest.has(left) and left.would_restore(kitchen, morning, dish)
+      }
+    }
+
     scored = score(kitchen, morning, service, job)
     if scored.restores.is_empty() { continue }
     if best is some(leader) and not scored.beats(leader) { continue }
@@ -109,6 +115,9 @@ fn score(kitchen: Kitchen, morning: Morning, before: Service, job: Job) -> Score
   proved require before.is_of(kitchen, morning), job.fits(kitchen, before)
   claim result.service.is_of(kitchen, result.trial.morning)
   claim is_gain(before.is_available, result.restores, result.service.is_available)
+  claim every dish, is_available in result.service.is_available {
+    is_available or not job.would_restore(kitchen, morning, dish)
+  }
 
   var trial = Trial { morning }
   problem_count = match job {
@@ -124,6 +133,10 @@ fn score(kitchen: Kitchen, morning: Morning, before: Service, job: Job) -> Score
 
   service = assess(kitchen, trial.morning)
   proof loses_nothing(kitchen, morning, before, trial.morning, service)
+  proof if job is :solve(problems) {
+    restores_as_expected(kitchen, morning, problems, trial.morning, service)
+  }
+
   var restores = List<Size>()
   for dish, is_available in service.is_available {
     if is_available and not before.is_available[dish] { restores.push(dish) }
@@ -137,17 +150,26 @@ fn score(kitchen: Kitchen, morning: Morning, before: Service, job: Job) -> Score
 fn jobs(kitchen: Kitchen, morning: Morning, service: Service) -> Set<Job> {
   proved require service.is_of(kitchen, morning)
   claim every job in result { job.fits(kitchen, service) }
+  claim every dish, is_available in service.is_available {
+    is_available or any job in result { job.would_restore(kitchen, morning, dish) }
+  }
 
   gaps = tracing.find_gaps(kitchen, morning, service)
   var found = Set<Job>(), to_restore = SideTable<ItemId, Set<Problem>>.new()
   for index, faults in service.faults.items {
+    invariant to_restore.items.size == index, is_complete(kitchen, morning, gaps, to_restore.items)
     invariant every job in found { job.fits(kitchen, service) }
     invariant every own in to_restore.items {
       every problem in own { problem.fits(kitchen) }
     }
 
     var problems = problems_behind(gaps.of_items.items[index], to_restore)
-    for fault in faults {
+    for at, fault in faults {
+      invariant answers(problems, gaps.of_items.items[index], to_restore.items)
+      invariant every done in faults[..at] {
+        any problem in problems { problem.is_for(morning, done) }
+      }
+
       invariant every job in found { job.fits(kitchen, service) }
       invariant every problem in problems { problem.fits(kitchen) }
 
@@ -156,13 +178,22 @@ fn jobs(kitchen: Kitchen, morning: Morning, service: Service) -> Set<Job> {
       problems.add(problem)
     }
 
+    prove solves(kitchen, morning, problems.keys(), ItemId(index))
     to_restore.push(problems)
   }
 
-  for needs in gaps.of_dishes {
+  for dish, needs in gaps.of_dishes {
+    invariant every done in 0..dish {
+      service.is_available[done] or any job in found { job.would_restore(kitchen, morning, done) }
+    }
+
     invariant every job in found { job.fits(kitchen, service) }
 
-    if not needs.is_empty() { found.add(:solve(problems_behind(needs, to_restore).keys())) }
+    prove has_all(service.in_service.items, service.in_service.items)
+    if needs.is_empty() { continue }
+    problems = problems_behind(needs, to_restore)
+    proof finds_a_way_back(kitchen, morning, service, gaps, to_restore.items, problems, dish)
+    found.add(:solve(problems.keys()))
   }
 
   for food: ItemId, item in kitchen.items {
@@ -179,6 +210,7 @@ fn jobs(kitchen: Kitchen, morning: Morning, service: Service) -> Set<Job> {
 // Where a need has backups, this takes the unit with the fewest problems.
 fn problems_behind(needs: [Need], to_restore: SideTable<ItemId, Set<Problem>>) -> Set<Problem> {
   proved require are_before(needs, to_restore.items.size)
+  claim answers(result, needs, to_restore.items)
   claim every problem in result {
     any own in to_restore.items { own.has(problem) }
   }
@@ -194,7 +226,7 @@ fn problems_behind(needs: [Need], to_restore: SideTable<ItemId, Set<Problem>>) -
 
 fn problem_of(kitchen: Kitchen, morning: Morning, fault: Fault) -> Problem {
   proved require morning.fits(kitchen), fault.fits(kitchen)
-  claim result.fits(kitchen)
+  claim result.fits(kitchen), result.is_for(morning, fault)
 
   food = match fault {
     :check(check) => return :check(check)
@@ -220,9 +252,22 @@ fn Trial.solve(edit self, kitchen: Kitchen, problems: [Problem]) {
   proved require @morning.fits(kitchen), every problem in problems { problem.fits(kitchen) }
   claim @morning.fits(kitchen), checks_are_no_worse(kitchen, old @morning, @morning)
   claim every item: ItemId { stock_is_no_worse(old @morning, @morning, item) }
+  claim are_solved(kitchen, old @morning, problems, @morning)
 
   var food_checks = List<CheckId>()
-  for problem in problems {
+  for at, problem in problems {
+    invariant @morning.fits(kitchen), checks_are_no_worse(kitchen, old @morning, @morning)
+    invariant @morning.stocks.items == (old @morning).stocks.items
+    invariant every id in food_checks {
+      Int(id) < kitchen.checks.size
+        and status_of(@morning, id) is not :failed(_)
+        and kitchen.items[kitchen.checks[id].subject].kind == :ingredient
+    }
+
+    invariant every id: CheckId {
+      if problems[..at].has(:check(id)) { food_checks.has(id) or is_clear(kitchen, @morning, id) }
+    }
+
     :check(id) = problem else continue
     check = kitchen.checks[id]
     if @morning.statuses[id] is :failed(_) { @record(kitchen, :action(id, check.action)) }
@@ -233,14 +278,30 @@ fn Trial.solve(edit self, kitchen: Kitchen, problems: [Problem]) {
     }
   }
 
+  spec mended = @morning
   for food: ItemId, _ in kitchen.items {
+    invariant @morning.fits(kitchen), checks_are_no_worse(kitchen, mended, @morning)
+    invariant every item: ItemId { stock_is_no_worse(old @morning, @morning, item) }
+    invariant every item: ItemId {
+      if Int(item) < Int(food) and can_restock(kitchen, old @morning, problems, item) {
+        not is_unusable(@morning, item)
+      }
+    }
+
     ruling = @morning.ruling(food) else continue
     if not problems.any(problem => problem.covers(food, ruling)) { continue }
     place = @morning.place(food)
     if @morning.spoiling_check(kitchen, place) is none { @restock(kitchen, food, place) }
   }
 
-  for id in food_checks { @pass(kitchen, id) }
+  spec restocked = @morning.stocks.items
+  for at, id in food_checks {
+    invariant @morning.fits(kitchen), checks_are_no_worse(kitchen, mended, @morning)
+    invariant @morning.stocks.items == restocked
+    invariant every done in food_checks[..at] { is_clear(kitchen, @morning, done) }
+
+    @pass(kitchen, id)
+  }
 }
 
 fn Trial.relocate(edit self, kitchen: Kitchen, from: ItemId, to: ItemId) {

@@ -35,9 +35,10 @@ pub type Kitchen {
   check_ids: Map<Text, CheckId>,
 }
   where every index, item in items {
-    (every unit in item.storage { Int(unit) < index }) and every need in item.needs {
-      every needed in need { Int(needed) < index }
-    }
+    (every unit in item.storage { Int(unit) < index and items[unit].kind == :equipment })
+      and every need in item.needs {
+        every needed in need { Int(needed) < index }
+      }
   }
   claim are_numbered(@items, @restaurant, @item_ids)
   claim Int(@restaurant) == @rules.item_count()
@@ -105,6 +106,7 @@ spec fn is_linked_check(
   check.name == written.name
     and check.level == written.level
     and check.limits == written.limits()
+    and (check.level != :advisory or check.limits.spoilage == :never_spoils)
     and check.unit == written.unit
     and check.action == written.action
     and match written.of {

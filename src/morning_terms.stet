@@ -196,10 +196,14 @@ pub spec fn Morning.agrees_with(self, kitchen: Kitchen, log: [Entry]) -> Bool {
   @checks_agree(kitchen, log) and @stocks_agree(kitchen, log)
 }
 
-// It has a status for each check and a stock for each ingredient, in that food's own storage.
+// It has a status for each check and a stock for each ingredient, in that food's own storage, and
+// no advisory check is spoiling food.
 pub spec fn Morning.fits(self, kitchen: Kitchen) -> Bool {
   @statuses.items.size == kitchen.checks.size
     and @stocks.items.size == kitchen.items.size
+    and (every index, check in kitchen.checks {
+      check.level != :advisory or not @statuses.items[index].is_spoiling()
+    })
     and every index, slot in @stocks.items {
       match slot {
         some(stock) => kitchen.can_keep(ItemId(index), stock.place)

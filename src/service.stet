@@ -4,7 +4,7 @@ import ./checks { stops_service }
 import ./history
 import ./journal { Entry }
 import ./kitchen { CheckId, ItemId, Kitchen, Need, are_before }
-import ./morning { Morning, is_status_in_log }
+import ./morning { Morning, has_left, is_status_in_log, is_unusable }
 import ./readiness
 
 part proofs/service
@@ -51,7 +51,7 @@ pub spec fn are_met(needs: [Need], in_service: [Bool]) -> Bool {
   }
 }
 
-spec fn is_stored_well(morning: Morning, item: Int, in_service: [Bool]) -> Bool {
+pub spec fn is_stored_well(morning: Morning, item: Int, in_service: [Bool]) -> Bool {
   some(some(stock)) = morning.stocks.items.get(item) else return true
   unit = stock.place else return true
   in_service.get(Int(unit)) == true
@@ -84,14 +84,48 @@ pub spec fn Service.fits(self, kitchen: Kitchen) -> Bool {
     and all_fit(@faults.items, kitchen)
 }
 
+// Both lists say which items are in service, or both which dishes are available.
+pub spec fn has_all(now: [Bool], earlier: [Bool]) -> Bool {
+  now.size == earlier.size and every index, was_in in earlier { now[index] or not was_in }
+}
+
+pub spec fn is_served_by(kitchen: Kitchen, dish: Int, in_service: [Bool]) -> Bool {
+  in_service.get(Int(kitchen.restaurant)) == true
+    and kitchen.dishes.get(dish) is some(rule)
+    and are_met(rule.needs, in_service)
+}
+
+spec fn waits_for(kitchen: Kitchen, morning: Morning, item: ItemId, check: CheckId) -> Bool {
+  rule = kitchen.checks.get(Int(check)) else return false
+  is_unchecked(kitchen, morning, Int(check), rule.subject) and has_left(morning, item, rule.subject)
+}
+
+pub spec fn holds_back(kitchen: Kitchen, morning: Morning, check: CheckId, item: ItemId) -> Bool {
+  is_stopped_by(kitchen, morning, Int(check), Int(item)) or waits_for(kitchen, morning, item, check)
+}
+
+spec fn lists_stock_faults(own: [Fault], kitchen: Kitchen, morning: Morning, item: ItemId) -> Bool {
+  (own.has(:unusable_food(item)) or not is_unusable(morning, item)) and every check: CheckId {
+    own.has(:check(check)) or not waits_for(kitchen, morning, item, check)
+  }
+}
+
+spec fn lists_every_fault(faults: [List<Fault>], kitchen: Kitchen, morning: Morning) -> Bool {
+  faults.size == kitchen.items.size and every index, own in faults {
+    lists_stock_faults(own, kitchen, morning, ItemId(index)) and every check: CheckId {
+      own.has(:check(check)) or not is_stopped_by(kitchen, morning, Int(check), index)
+    }
+  }
+}
+
 // Whether it's what `assess` gives for this morning.
 pub spec fn Service.is_of(self, kitchen: Kitchen, morning: Morning) -> Bool {
   morning.fits(kitchen)
     and @fits(kitchen)
+    and lists_every_fault(@faults.items, kitchen, morning)
     and is_settled(kitchen, morning, @in_service.items)
-    and every index, dish in kitchen.dishes {
-      @is_available[index]
-        == (@in_service.items[Int(kitchen.restaurant)] and are_met(dish.needs, @in_service.items))
+    and every dish, is_available in @is_available {
+      is_available == is_served_by(kitchen, dish, @in_service.items)
     }
 }
 
@@ -200,6 +234,7 @@ fn meets_all(needs: [Need], in_service: SideTable<ItemId, Bool>) -> Bool {
 fn find_faults(kitchen: Kitchen, morning: Morning) -> SideTable<ItemId, List<Fault>> {
   proved require morning.fits(kitchen)
   claim all_fit(result.items, kitchen)
+  claim lists_every_fault(result.items, kitchen, morning)
   claim result.items.size == kitchen.items.size
   claim every index, own in result.items {
     own.is_empty() == not has_fault(kitchen, morning, index)
@@ -208,6 +243,22 @@ fn find_faults(kitchen: Kitchen, morning: Morning) -> SideTable<ItemId, List<Fau
   var faults = SideTable<ItemId, List<Fault>>.new()
   for id: ItemId, _ in kitchen.items { faults.push(stock_faults(kitchen, morning, id)) }
   for id: CheckId, check in kitchen.checks {
+    invariant every index, own in faults.items {
+      lists_stock_faults(own, kitchen, morning, ItemId(index))
+    }
+
+    invariant every index, own in faults.items {
+      every done in 0..Int(id) {
+        own.has(:check(CheckId(done))) or not is_stopped_by(kitchen, morning, done, index)
+      }
+    }
+
+    invariant every index, own in faults.items {
+      own.is_empty()
+        == not (has_bad_stock(kitchen, morning, index)
+          or any done in 0..Int(id) { is_stopped_by(kitchen, morning, done, index) })
+    }
+
     if stops_service(check.level, morning.statuses[id]) { faults[check.subject].push(:check(id)) }
   }
 
@@ -217,6 +268,7 @@ fn find_faults(kitchen: Kitchen, morning: Morning) -> SideTable<ItemId, List<Fau
 fn stock_faults(kitchen: Kitchen, morning: Morning, item: ItemId) -> List<Fault> {
   proved require morning.fits(kitchen), Int(item) < kitchen.items.size
   claim every fault in result { fault.fits(kitchen) }
+  claim lists_stock_faults(result, kitchen, morning, item)
   claim result.is_empty() == not has_bad_stock(kitchen, morning, Int(item))
 
   stock = morning.stocks[item] else return []

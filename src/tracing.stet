@@ -1,7 +1,7 @@
 // Explains a Service: what each fault affects, and which backups the menu relies on.
 import ./kitchen { ItemId, Kitchen, Need, are_before }
 import ./morning { Morning }
-import ./service { Fault, Service }
+import ./service { Fault, Service, are_met, has_all, is_served_by, is_stored_well }
 
 // The needs that nothing in service meets. They're the only links that a fault travels along.
 pub data Gaps { of_items: SideTable<ItemId, List<Need>>, of_dishes: List<List<Need>> }
@@ -14,6 +14,11 @@ pub data Route { dish: Size, path: List<ItemId> }
 fn item_needs(kitchen: Kitchen, morning: Morning, item: ItemId) -> List<Need> {
   proved require morning.fits(kitchen), Int(item) < kitchen.items.size
   claim are_before(result, Int(item))
+  claim every chosen: List<Bool> {
+    if are_met(result, chosen) {
+      are_met(kitchen.items[item].needs, chosen) and is_stored_well(morning, Int(item), chosen)
+    }
+  }
 
   var needs = copy kitchen.items[item].needs
   if morning.place(item) is some(unit) { needs.push([unit]) }
@@ -23,6 +28,9 @@ fn item_needs(kitchen: Kitchen, morning: Morning, item: ItemId) -> List<Need> {
 fn dish_needs(kitchen: Kitchen, dish: Size) -> List<Need> {
   proved require dish < kitchen.dishes.size
   claim are_before(result, kitchen.items.size)
+  claim every chosen: List<Bool> {
+    if are_met(result, chosen) { is_served_by(kitchen, dish, chosen) }
+  }
 
   var needs = copy kitchen.dishes[dish].needs
   needs.push([kitchen.restaurant])
@@ -32,15 +40,51 @@ fn dish_needs(kitchen: Kitchen, dish: Size) -> List<Need> {
 fn unmet(take needs: List<Need>, service: Service) -> List<Need> {
   proved require are_before(needs, service.in_service.items.size)
   claim every need in result { (old needs).has(need) }
+  claim every chosen: List<Bool> {
+    if has_all(chosen, service.in_service.items) and are_met(result, chosen) {
+      are_met(old needs, chosen)
+    }
+  }
 
   needs.retain(need => not need.any(choice => service.in_service[choice]))
   needs
 }
 
+// No gap is missing: if more items come into service and fill these, nothing else is lacking.
+pub spec fn Gaps.are_all_of(self, kitchen: Kitchen, morning: Morning, service: Service) -> Bool {
+  @of_items.items.size == kitchen.items.size
+    and @of_dishes.size == kitchen.dishes.size
+    and (every index, gaps in @of_items.items {
+      are_item_gaps(gaps, kitchen, morning, service, index)
+    })
+    and every dish, gaps in @of_dishes { are_dish_gaps(gaps, kitchen, service, dish) }
+}
+
+spec fn are_item_gaps(
+  gaps: [Need],
+  kitchen: Kitchen,
+  morning: Morning,
+  service: Service,
+  index: Int,
+) -> Bool {
+  kitchen.items.get(index) is some(item) and every chosen: List<Bool> {
+    if has_all(chosen, service.in_service.items) and are_met(gaps, chosen) {
+      are_met(item.needs, chosen) and is_stored_well(morning, index, chosen)
+    }
+  }
+}
+
+spec fn are_dish_gaps(gaps: [Need], kitchen: Kitchen, service: Service, dish: Int) -> Bool {
+  every chosen: List<Bool> {
+    if has_all(chosen, service.in_service.items) and are_met(gaps, chosen) {
+      is_served_by(kitchen, dish, chosen)
+    }
+  }
+}
+
 pub fn find_gaps(kitchen: Kitchen, morning: Morning, service: Service) -> Gaps {
   proved require morning.fits(kitchen), service.fits(kitchen)
-  claim result.of_items.items.size == kitchen.items.size
-  claim result.of_dishes.size == kitchen.dishes.size
+  claim result.are_all_of(kitchen, morning, service)
   claim every index, needs in result.of_items.items { are_before(needs, index) }
   claim every needs in result.of_dishes { are_before(needs, kitchen.items.size) }
 

@@ -248,3 +248,9 @@ pub proof fn ready_items_are_in_service(
     ready_items_are_in_service(kitchen, morning, in_service, chosen, end - 1)
   }
 }
+
+pub proof fn fault_has_a_cause(kitchen: Kitchen, morning: Morning, item: ItemId) {
+  claim has_fault(kitchen, morning, Int(item))
+    == (is_unusable(morning, item)
+      or any check in 0..kitchen.checks.size { holds_back(kitchen, morning, CheckId(check), item) })
+}
