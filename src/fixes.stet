@@ -43,6 +43,20 @@ spec fn Job.fits(self, kitchen: Kitchen, service: Service) -> Bool {
   }
 }
 
+pub spec fn are_steps(events: [Event], kitchen: Kitchen) -> Bool {
+  every event in events { event.fits(kitchen) and event is not :discard(_) }
+}
+
+spec fn Trial.fits(self, kitchen: Kitchen) -> Bool {
+  @morning.fits(kitchen) and are_steps(@events, kitchen)
+}
+
+pub spec fn Planned.fits(self, kitchen: Kitchen) -> Bool {
+  are_steps(@events, kitchen)
+    and @is_available.size == kitchen.dishes.size
+    and every dish in @restores { dish < kitchen.dishes.size }
+}
+
 // No dish is lost, and `restores` has just the dishes that come back.
 spec fn is_gain(earlier: [Bool], restores: [Size], menu: [Bool]) -> Bool {
   has_all(menu, earlier) and every dish: Size {
@@ -54,6 +68,14 @@ pub fn plan(kitchen: Kitchen, start: Morning) -> List<Planned> {
   proved require start.fits(kitchen)
   claim never panics
   claim terminates
+  claim every fix in result { fix.fits(kitchen) and not fix.restores.is_empty() }
+
+  // The plan ends with the full menu.
+  claim not (if result.last() is some(fix) {
+    fix.is_available
+  } else {
+    assess(kitchen, start).is_available
+  }).has(false)
 
   var morning = start, service = assess(kitchen, start), fixes = List<Planned>()
   while service.is_available.has(false) {
@@ -79,7 +101,7 @@ pub fn plan(kitchen: Kitchen, start: Morning) -> List<Planned> {
 fn best_fix(kitchen: Kitchen, morning: Morning, service: Service) -> Scored {
   proved require service.is_available.has(false)
   proved require service.is_of(kitchen, morning)
-  claim result.service.is_of(kitchen, result.trial.morning)
+  claim result.service.is_of(kitchen, result.trial.morning), result.trial.fits(kitchen)
   claim is_gain(service.is_available, result.restores, result.service.is_available)
   claim not result.restores.is_empty()
 
@@ -113,7 +135,7 @@ fn Trial.effort(self) -> (Int, Int) {
 
 fn score(kitchen: Kitchen, morning: Morning, before: Service, job: Job) -> Scored {
   proved require before.is_of(kitchen, morning), job.fits(kitchen, before)
-  claim result.service.is_of(kitchen, result.trial.morning)
+  claim result.service.is_of(kitchen, result.trial.morning), result.trial.fits(kitchen)
   claim is_gain(before.is_available, result.restores, result.service.is_available)
   claim every dish, is_available in result.service.is_available {
     is_available or not job.would_restore(kitchen, morning, dish)
@@ -249,14 +271,14 @@ fn Problem.covers(self, food: ItemId, ruling: Ruling) -> Bool {
 // Equipment is seen to first, so that fresh stock goes into working storage, and food is checked
 // last, so that it's the fresh stock that's checked.
 fn Trial.solve(edit self, kitchen: Kitchen, problems: [Problem]) {
-  proved require @morning.fits(kitchen), every problem in problems { problem.fits(kitchen) }
-  claim @morning.fits(kitchen), checks_are_no_worse(kitchen, old @morning, @morning)
+  proved require @fits(kitchen), every problem in problems { problem.fits(kitchen) }
+  claim @fits(kitchen), checks_are_no_worse(kitchen, old @morning, @morning)
   claim every item: ItemId { stock_is_no_worse(old @morning, @morning, item) }
   claim are_solved(kitchen, old @morning, problems, @morning)
 
   var food_checks = List<CheckId>()
   for at, problem in problems {
-    invariant @morning.fits(kitchen), checks_are_no_worse(kitchen, old @morning, @morning)
+    invariant @fits(kitchen), checks_are_no_worse(kitchen, old @morning, @morning)
     invariant @morning.stocks.items == (old @morning).stocks.items
     invariant every id in food_checks {
       Int(id) < kitchen.checks.size
@@ -280,7 +302,7 @@ fn Trial.solve(edit self, kitchen: Kitchen, problems: [Problem]) {
 
   spec mended = @morning
   for food: ItemId, _ in kitchen.items {
-    invariant @morning.fits(kitchen), checks_are_no_worse(kitchen, mended, @morning)
+    invariant @fits(kitchen), checks_are_no_worse(kitchen, mended, @morning)
     invariant every item: ItemId { stock_is_no_worse(old @morning, @morning, item) }
     invariant every item: ItemId {
       if Int(item) < Int(food) and can_restock(kitchen, old @morning, problems, item) {
@@ -296,7 +318,7 @@ fn Trial.solve(edit self, kitchen: Kitchen, problems: [Problem]) {
 
   spec restocked = @morning.stocks.items
   for at, id in food_checks {
-    invariant @morning.fits(kitchen), checks_are_no_worse(kitchen, mended, @morning)
+    invariant @fits(kitchen), checks_are_no_worse(kitchen, mended, @morning)
     invariant @morning.stocks.items == restocked
     invariant every done in food_checks[..at] { is_clear(kitchen, @morning, done) }
 
@@ -305,8 +327,8 @@ fn Trial.solve(edit self, kitchen: Kitchen, problems: [Problem]) {
 }
 
 fn Trial.relocate(edit self, kitchen: Kitchen, from: ItemId, to: ItemId) {
-  proved require @morning.fits(kitchen)
-  claim @morning.fits(kitchen), checks_are_no_worse(kitchen, old @morning, @morning)
+  proved require @fits(kitchen)
+  claim @fits(kitchen), checks_are_no_worse(kitchen, old @morning, @morning)
   claim every item: ItemId {
     place_of(old @morning, item) == from or is_untouched(old @morning, @morning, Int(item))
   }
@@ -322,8 +344,8 @@ fn Trial.relocate(edit self, kitchen: Kitchen, from: ItemId, to: ItemId) {
 }
 
 fn Trial.restock(edit self, kitchen: Kitchen, food: ItemId, place: ItemId?) {
-  proved require @morning.fits(kitchen), kitchen.can_keep(food, place)
-  claim @morning.fits(kitchen), checks_are_no_worse(kitchen, old @morning, @morning)
+  proved require @fits(kitchen), kitchen.can_keep(food, place)
+  claim @fits(kitchen), checks_are_no_worse(kitchen, old @morning, @morning)
   claim every item: ItemId {
     item == food or is_untouched(old @morning, @morning, Int(item))
   }
@@ -333,7 +355,7 @@ fn Trial.restock(edit self, kitchen: Kitchen, food: ItemId, place: ItemId?) {
   @record(kitchen, :replace(food, place))
   spec restocked = @morning.stocks.items
   for id: CheckId, check in kitchen.checks {
-    invariant @morning.fits(kitchen), @morning.stocks.items == restocked
+    invariant @fits(kitchen), @morning.stocks.items == restocked
     invariant every index, rule in kitchen.checks {
       was = status_of(old @morning, CheckId(index))
       redone: Status = if index < Int(id) and rule.level == :critical { :passed } else { :skipped }
@@ -347,8 +369,8 @@ fn Trial.restock(edit self, kitchen: Kitchen, food: ItemId, place: ItemId?) {
 }
 
 fn Trial.pass(edit self, kitchen: Kitchen, check: CheckId) {
-  proved require @morning.fits(kitchen), Int(check) < kitchen.checks.size
-  claim @morning.fits(kitchen), checks_are_no_worse(kitchen, old @morning, @morning)
+  proved require @fits(kitchen), Int(check) < kitchen.checks.size
+  claim @fits(kitchen), checks_are_no_worse(kitchen, old @morning, @morning)
   claim @morning.stocks.items == (old @morning).stocks.items
   claim status_of(@morning, check) == :passed or status_of(old @morning, check) is :failed(_)
   claim every other: CheckId {
@@ -364,8 +386,8 @@ fn Trial.pass(edit self, kitchen: Kitchen, check: CheckId) {
 }
 
 fn Trial.record(edit self, kitchen: Kitchen, take event: Event) {
-  proved require @morning.fits(kitchen), event.fits(kitchen)
-  claim @morning.fits(kitchen)
+  proved require @fits(kitchen), event.fits(kitchen), event is not :discard(_)
+  claim @fits(kitchen)
 
   @morning.record(kitchen, event)
   @events.push(event)

@@ -12,7 +12,7 @@ pub type Kind = equipment | station | ingredient | restaurant
 pub type Need = List<ItemId>
 
 // `storage` is where an ingredient may be kept. It's empty if it needs no equipment.
-pub data Item { name: Text, kind: Kind, needs: List<Need>, storage: List<ItemId> }
+pub data Item { name: Name, kind: Kind, needs: List<Need>, storage: List<ItemId> }
 pub data Dish { name: Text, needs: List<Need> }
 
 pub data Check {
@@ -50,7 +50,7 @@ pub type Kitchen {
   claim @items[@restaurant].kind == :restaurant and @items[@restaurant].storage.is_empty()
   claim are_linked(@rules, @item_ids, @items[@restaurant].needs, @rules.essential)
   // Each dish keeps its name and its needs.
-  claim @dishes.size == @rules.dishes.size
+  claim @dishes.size == @rules.dishes.size > 0
   claim every index, dish in @dishes {
     dish.name == @rules.dishes[index].name
       and are_linked(@rules, @item_ids, dish.needs, @rules.dishes[index].needs)

@@ -80,6 +80,11 @@ pub fn decide(rules: Rules, log: [Entry]) -> Decision {
   // A restaurant that passes every check opens fully.
   claim if succeeds and harms.is_good_morning(rules, log) { result.verdict == :open_fully }
 
+  // Unless the menu is full already, there's a plan, and it ends with the full menu.
+  claim if succeeds {
+    (result.fixes.last()?.verdict else result.verdict) == :open_fully
+  }
+
   kitchen = Kitchen.link(rules)
   morning = replay(kitchen, journal.resolve(kitchen, log))
   service = assess(kitchen, morning)
@@ -97,11 +102,7 @@ pub fn decide(rules: Rules, log: [Entry]) -> Decision {
   Decision {
     verdict: verdict_on(service.is_available),
     dishes,
-    fixes: fixes.plan(kitchen, morning).map(planned => Fix {
-      steps: planned.events.map(event => step_of(kitchen, event)),
-      restores: planned.restores.map(dish => kitchen.dishes[dish].name),
-      verdict: verdict_on(planned.is_available),
-    }),
+    fixes: planned_fixes(kitchen, morning),
     checks: check_results(kitchen, morning),
     unusable_food: unusable_food(kitchen, morning),
     impacts: traces.map(found => Impact {
@@ -198,7 +199,28 @@ fn reasons_by_dish(kitchen: Kitchen, traces: [Trace]) -> List<List<Reason>> {
   reasons
 }
 
+fn planned_fixes(kitchen: Kitchen, morning: Morning) -> List<Fix> {
+  proved require morning.fits(kitchen)
+
+  // Planning can't cost the manager the verdict.
+  claim never panics
+  claim terminates
+
+  claim match result.last() {
+    some(fix) => fix.verdict == :open_fully
+    none => not assess(kitchen, morning).is_available.has(false)
+  }
+
+  fixes.plan(kitchen, morning).map(planned => Fix {
+    steps: planned.events.map(event => step_of(kitchen, event)),
+    restores: planned.restores.map(dish => kitchen.dishes[dish].name),
+    verdict: verdict_on(planned.is_available),
+  })
+}
+
 fn step_of(kitchen: Kitchen, event: Event) -> Step {
+  proved require event.fits(kitchen), event is not :discard(_)
+
   match event {
     :reading(check, _, false) => :reading(Measure { check: kitchen.checks[check].name })
     :reading(check, _, true) => :recheck(Measure { check: kitchen.checks[check].name })
@@ -210,6 +232,8 @@ fn step_of(kitchen: Kitchen, event: Event) -> Step {
 }
 
 fn placement(kitchen: Kitchen, food: ItemId, place: ItemId?) -> Placement {
+  proved require kitchen.can_keep(food, place)
+
   into: Name? = if place is some(unit) { kitchen.items[unit].name } else { none }
   Placement { ingredient: kitchen.items[food].name, into }
 }
