@@ -4,6 +4,7 @@ import random
 import ./chain { Check, Dish, Equipment, Ingredient, Name, Rules, Station }
 import ./checks { Level, Number, Range, Spoilage, Value }
 import ./journal { Action, Discard, Entry, Placement, Reading }
+import ./morning { WhyIgnored }
 import ./samples { action, answer, discard, move, reading, recheck, restock }
 
 pub data Model { rules: Rules, log: List<Entry> }
@@ -74,6 +75,33 @@ fn Model.is_skipped(self, check: Check, end: Int) -> Bool {
   not @is_passed(check, end) and not @is_failing(check, end)
 }
 
+// The latest bad reading, if its failure still stands.
+pub fn Model.failed_with(self, check: Check) -> Value? {
+  if not @is_failing(check, @log.size) { return none }
+  for at in reverse 0..@log.size {
+    if @is_bad(at, check) { return @value_at(at, check) }
+  }
+
+  none
+}
+
+pub fn Model.why_ignored(self, at: Int) -> WhyIgnored? {
+  for check in @rules.checks {
+    required = Entry.action(Action { check: check.name, did: check.action })
+    awaits_action = any_in(0, at, bad => @is_bad(bad, check) and not @log[bad..at].has(required))
+    if @log[at] is :action(done) and done.check == check.name {
+      if done.did != check.action { return :wrong_action }
+      if not awaits_action { return :nothing_to_correct }
+    }
+
+    if not @is_good(at, check) { continue }
+    if awaits_action { return :no_action_yet }
+    if @log[at] is :recheck(_) and @is_skipped(check, at) { return :no_first_reading }
+  }
+
+  none
+}
+
 fn Model.puts(self, at: Int, food: Ingredient) -> Placement? {
   (:replace(placement) | :move(placement)) = @log[at] else return none
   if placement.ingredient == food.name { placement } else { none }
@@ -106,6 +134,18 @@ pub fn Model.is_unusable(self, food: Ingredient) -> Bool {
     @log[at] == :discard(Discard { ingredient: food.name })
       or @rules.checks.any(check => check.of is not none and @rules_out(check, food, at))
   })
+}
+
+// The check that first ruled out today's stock, unless the manager discarded it before that.
+pub fn Model.spoiled_by(self, food: Ingredient) -> Text? {
+  for at in (@arrival(food) else 0)..@log.size {
+    if @log[at] == :discard(Discard { ingredient: food.name }) { return none }
+    for check in @rules.checks {
+      if check.of is not none and @rules_out(check, food, at) { return check.name }
+    }
+  }
+
+  none
 }
 
 fn Model.rules_out(self, check: Check, food: Ingredient, at: Int) -> Bool {

@@ -1,4 +1,5 @@
 import ./model { Model, every_short_morning, many_mornings, mornings }
+import ./morning { Ignored }
 import ./samples { action, all_but, answer, discard, reading, recheck, then }
 
 fn decided(log: [Entry]) -> Decision { decide(samples.rules(), log) }
@@ -115,6 +116,20 @@ fn compare_with(model: Model) {
     == model.rules.checks.map(check => model.is_passed(check, model.log.size))
   expect decision.unusable_food.map(food => food.ingredient).sorted()
     == model.rules.ingredients.filter(food => model.is_unusable(food)).map(food => "{food.name}")
+  expect decision.checks.map(check => check.failed_with)
+    == model.rules.checks.map(check => model.failed_with(check))
+  for food in model.rules.ingredients {
+    listed =
+      decision.unusable_food.first_where(listed => listed.ingredient == food.name) else continue
+    expect listed.spoiled_by == model.spoiled_by(food)
+  }
+
+  var ignored = List<Ignored>()
+  for at in 0..model.log.size {
+    if model.why_ignored(at) is some(why) { ignored.push(Ignored { entry: at + 1, why }) }
+  }
+
+  expect decision.ignored == ignored
   for backup in decision.backups {
     expect model.backups(backup.in_place_of).has(backup.use)
     expect model.works(backup.use) and not model.works(backup.in_place_of)
