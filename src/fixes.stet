@@ -79,7 +79,6 @@ pub fn plan(kitchen: Kitchen, start: Morning) -> List<Planned> {
 
   var morning = start, service = assess(kitchen, start), fixes = List<Planned>()
   while service.is_available.has(false) {
-    invariant service.is_of(kitchen, morning)
     decreases service.is_available.count(is_available => not is_available)
 
     best = best_fix(kitchen, morning, service)

@@ -178,9 +178,6 @@ pub proof fn has_just_the_approved(kitchen: Kitchen, need: [ItemId], usual: Str,
     == (kitchen.find_item(choice) is some(id) and need.has(id))
 
   prove kitchen.find_item(usual) == need[0]
-  prove every at, backup in kitchen.rules.backups_of(usual) {
-    kitchen.find_item(backup) == need[at + 1]
-  }
 }
 
 pub fn Kitchen.link(rules: Rules) -> Kitchen {

@@ -9,7 +9,7 @@ import ./harms
 import ./history
 import ./journal { Action, Entry, Event, Placement }
 import ./kitchen { CheckId, ItemId, Kitchen }
-import ./morning { Morning, is_unusable, replay, unusable_by_name }
+import ./morning { Morning, is_unusable, replay }
 import ./readiness
 import ./service { Fault, assess }
 import ./tracing { Trace }
@@ -173,8 +173,6 @@ fn unusable_food(kitchen: Kitchen, morning: Morning) -> List<UnusableFood> {
           == (kitchen.rules.is_ingredient(name) and history.is_unusable(kitchen.rules, name, log))
       }
     }
-  } by {
-    unusable_by_name(kitchen, morning, log, name)
   }
 
   food

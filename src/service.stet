@@ -186,11 +186,6 @@ pub fn assess(kitchen: Kitchen, morning: Morning) -> Service {
   var in_service = SideTable<ItemId, Bool>.new()
   for id: ItemId, item in kitchen.items {
     invariant in_service.items.size == Int(id)
-    invariant every done in 0..Int(id) {
-      if morning.stocks.items.get(done) is some(some(stock)) and stock.place is some(unit) {
-        Int(unit) < done
-      }
-    }
 
     // An item only needs earlier ones, so its answer is final once it's pushed.
     invariant every done in 0..Int(id) {
@@ -217,8 +212,6 @@ pub fn assess(kitchen: Kitchen, morning: Morning) -> Service {
     if morning.agrees_with(kitchen, log) and readiness.is_all_sound(kitchen.rules, log) {
       not in_service.items.has(false)
     }
-  } by {
-    all_sound_is_in_service(kitchen, morning, log, in_service.items)
   }
 
   Service { faults, in_service, is_available }

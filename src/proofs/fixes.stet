@@ -31,19 +31,6 @@ spec fn stock_is_no_worse(before: Morning, after: Morning, item: ItemId) -> Bool
   is_untouched(before, after, Int(item)) or is_fresh(after, item, place_of(before, item))
 }
 
-proof fn gains_no_fault(kitchen: Kitchen, before: Morning, after: Morning, item: ItemId) {
-  require before.fits(kitchen), after.fits(kitchen)
-  require checks_are_no_worse(kitchen, before, after), stock_is_no_worse(before, after, item)
-  claim if has_fault(kitchen, after, Int(item)) { has_fault(kitchen, before, Int(item)) }
-
-  prove every index, check in kitchen.checks {
-    (was, now) = (status_of(before, CheckId(index)), status_of(after, CheckId(index)))
-    if stops_service(check.level, now) {
-      stops_service(check.level, was) and (now != :skipped or was == :skipped)
-    }
-  }
-}
-
 proof fn loses_nothing(
   kitchen: Kitchen,
   before: Morning,
@@ -59,12 +46,6 @@ proof fn loses_nothing(
   }
 
   claim has_all(now.is_available, was.is_available)
-
-  prove every index, is_in_service in was.in_service.items {
-    if is_in_service { is_ready(kitchen, after, index, was.in_service.items) }
-  } by {
-    gains_no_fault(kitchen, before, after, ItemId(index))
-  }
 
   ready_items_are_in_service(
     kitchen, after, now.in_service.items, was.in_service.items, kitchen.items.size,

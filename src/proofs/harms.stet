@@ -1,14 +1,6 @@
 // Why the rules for what's in service keep each harm away.
 part of harms
 
-proof fn cleared_is_safe(rules: Rules, log: [Entry], subject: Str?) {
-  claim if readiness.clears_checks(rules, log, subject) { not is_unsafe(rules, log, subject) }
-}
-
-proof fn condemned_is_unusable(rules: Rules, log: [Entry], food: Str) {
-  claim if is_condemned(rules, log, food) { history.is_unusable(rules, food, log) }
-}
-
 proof fn met_needs_are_safe(rules: Rules, log: [Entry], needs: [Name]) {
   require readiness.are_met(rules, log, needs, rules.item_count())
   require every food in rules.ingredients { rules.backups_of(food.name).is_empty() }
@@ -19,9 +11,6 @@ proof fn met_needs_are_safe(rules: Rules, log: [Entry], needs: [Name]) {
     if readiness.works(rules, log, name, rules.item_count()) {
       not is_unsafe(rules, log, name) and not is_condemned(rules, log, name)
     }
-  } by {
-    cleared_is_safe(rules, log, name)
-    condemned_is_unusable(rules, log, name)
   }
 }
 
@@ -35,7 +24,6 @@ pub proof fn what_is_served_is_safe(rules: Rules, log: [Entry]) {
         and every need in dish.needs { not is_condemned(rules, log, need) }
     }
   } by {
-    cleared_is_safe(rules, log, none)
     met_needs_are_safe(rules, log, rules.essential)
     met_needs_are_safe(rules, log, dish.needs)
   }
@@ -44,6 +32,4 @@ pub proof fn what_is_served_is_safe(rules: Rules, log: [Entry]) {
 pub proof fn good_morning_is_sound(rules: Rules, log: [Entry]) {
   require is_good_morning(rules, log)
   claim readiness.is_all_sound(rules, log)
-
-  prove every check in rules.checks { history.has_passed(check, log) }
 }

@@ -59,10 +59,14 @@ proof fn status_keeps_agreeing(
 
   check = kitchen.rules.checks[Int(id)]
   means_the_same_to_a_check(kitchen, id, event, log[at])
-  history.step_corrected(check, log, at)
-  history.step_rechecked(check, log, at)
-  history.step_good_reading(check, log, at)
-  history.step_spoiling(check, log, at)
+
+  // Each of the log's answers takes one step, to match the one that the status took.
+  prove is_status_in_log(after, check, log[..at + 1]) by {
+    history.step_corrected(check, log, at)
+    history.step_rechecked(check, log, at)
+    history.step_good_reading(check, log, at)
+    history.step_spoiling(check, log, at)
+  }
 }
 
 proof fn rules_out_the_same(
@@ -84,20 +88,10 @@ proof fn rules_out_the_same(
   prove is_stock_in_log(kitchen, before, item, food, log)
 
   if event is :reading(id, _, _) {
-    check = kitchen.rules.checks[Int(id)]
-    subject = kitchen.checks[id].subject
     means_the_same_to_a_check(kitchen, id, event, entry)
     prove every index, other in kitchen.rules.checks {
       if history.spoils(other, entry) { index == Int(id) }
-    } by {
-      means_the_same_to_a_check(kitchen, CheckId(index), event, entry)
     }
-
-    prove kitchen.name_of(subject) == check.of
-    prove history.speaks_for(kitchen.rules, check, food, log)
-      == (item == subject
-        or place_of(before, item) == subject
-        or (status_of(before, id) == :skipped and has_left(before, item, subject)))
   }
 
   if event is :replace(_, place) | :move(_, place) and entry is :replace(put) | :move(put) {
@@ -128,12 +122,11 @@ proof fn stock_keeps_agreeing(
 
   prove is_stock_in_log(kitchen, before, item, food, log[..at])
   prove is_replacement(event, item) == history.replaces(food, log[at])
-  prove (event is :move(moved, _) and moved == item) == history.moves(food, log[at])
 
   if kitchen.rules.is_ingredient(food) {
     rules_out_the_same(kitchen, item, food, before, event, log[..at], log[at])
-    history.step_unusable(kitchen.rules, food, log, at)
-    history.step_place(kitchen.rules, food, log, at)
+    history.step_unusable(kitchen.rules, food, log, at)  // This matches `rulings_follow`.
+    history.step_place(kitchen.rules, food, log, at)     // This matches `places_follow`.
     prove every unit: ItemId {
       has_left(after, item, unit)
         == (kitchen.name_of(unit) is some(name)
@@ -143,15 +136,5 @@ proof fn stock_keeps_agreeing(
         history.step_left(kitchen.rules, food, name, log, at)
       }
     }
-  }
-}
-
-pub proof fn unusable_by_name(kitchen: Kitchen, morning: Morning, log: [Entry], name: Str) {
-  require morning.agrees_with(kitchen, log)
-  claim (kitchen.find_item(name) is some(item) and is_unusable(morning, item))
-    == (kitchen.rules.is_ingredient(name) and history.is_unusable(kitchen.rules, name, log))
-
-  if kitchen.find_item(name) is some(item) {
-    prove is_stock_in_log(kitchen, morning, item, name, log)
   }
 }

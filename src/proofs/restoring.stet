@@ -87,8 +87,6 @@ proof fn more_problems_solve_it_too(
 ) {
   require is_within(fewer, more), solves(kitchen, morning, fewer.keys(), item)
   claim solves(kitchen, morning, more.keys(), item)
-
-  prove every problem in fewer.keys() { fewer.has(problem) and more.keys().has(problem) }
 }
 
 proof fn finds_a_way_back(
@@ -124,9 +122,6 @@ proof fn finds_a_way_back(
       prove are_met(gaps.of_items.items[index], chosen)
     }
   }
-
-  prove are_met(gaps.of_dishes[dish], chosen)
-  prove is_way_back(kitchen, morning, problems.keys(), chosen, dish)
 }
 
 // Food can be replaced once nothing is wrong with its storage.
@@ -167,11 +162,7 @@ proof fn solving_restores(
     if is_chosen { is_ready(kitchen, after, index, chosen) }
   } by {
     item = ItemId(index)
-    prove stock_is_no_worse(before, after, item)
-    if place_of(before, item) is some(unit) { prove solves(kitchen, before, problems, unit) }
     prove can_restock(kitchen, before, problems, item)
-    prove every check: CheckId { not holds_back(kitchen, after, check, item) }
-    fault_has_a_cause(kitchen, after, item)
   }
 
   ready_items_are_in_service(kitchen, after, now.in_service.items, chosen, kitchen.items.size)

@@ -5,11 +5,6 @@ proof fn stops_by_name(kitchen: Kitchen, morning: Morning, log: [Entry], item: I
   require morning.agrees_with(kitchen, log), item <= kitchen.restaurant
   claim readiness.clears_checks(kitchen.rules, log, kitchen.name_of(item))
     == not any check in 0..kitchen.checks.size { is_stopped_by(kitchen, morning, check, Int(item)) }
-
-  prove every index, check in kitchen.rules.checks {
-    (kitchen.checks[index].subject == item) == (check.of == kitchen.name_of(item))
-      and is_status_in_log(morning.statuses.items[index], check, log)
-  }
 }
 
 proof fn faults_by_name(kitchen: Kitchen, morning: Morning, log: [Entry], item: ItemId, name: Str) {
@@ -26,9 +21,6 @@ proof fn faults_by_name(kitchen: Kitchen, morning: Morning, log: [Entry], item: 
         and stock.earlier_places.has(subject)
           == (check.of is some(unit) and history.has_left(kitchen.rules, name, unit, log))
     }
-
-    prove has_bad_stock(kitchen, morning, Int(item))
-      == (stock.ruling is not none or readiness.has_left_unchecked(kitchen.rules, log, name))
   }
 }
 
@@ -138,12 +130,6 @@ proof fn works_by_name(
     index,
     depth - 1,
   )
-  prove is_stored_well(morning, index, in_service)
-    == match history.place(kitchen.rules, item.name, log) {
-      some(unit) if kitchen.rules.is_ingredient(item.name) =>
-        readiness.works(kitchen.rules, log, unit, depth - 1)
-      else => true
-    }
 }
 
 proof fn serves_by_name(
@@ -166,7 +152,6 @@ proof fn serves_by_name(
     works_by_name(kitchen, morning, log, in_service, index, count)
   }
 
-  stops_by_name(kitchen, morning, log, kitchen.restaurant)
   needs_by_name(
     kitchen,
     log,
@@ -185,46 +170,6 @@ proof fn serves_by_name(
     count,
     count,
   )
-}
-
-proof fn all_sound_is_in_service(
-  kitchen: Kitchen,
-  morning: Morning,
-  log: [Entry],
-  in_service: [Bool],
-) {
-  require morning.agrees_with(kitchen, log), is_settled(kitchen, morning, in_service)
-  require readiness.is_all_sound(kitchen.rules, log)
-  claim every is_in_service in in_service { is_in_service }
-
-  prove every index, item in kitchen.items { not has_fault(kitchen, morning, index) } by {
-    stops_by_name(kitchen, morning, log, kitchen.restaurant)
-    if index < Int(kitchen.restaurant) {
-      faults_by_name(kitchen, morning, log, ItemId(index), item.name)
-    }
-  }
-
-  faultless_is_in_service(kitchen, morning, in_service, kitchen.items.size)
-}
-
-proof fn faultless_is_in_service(
-  kitchen: Kitchen,
-  morning: Morning,
-  in_service: [Bool],
-  end: Size,
-) {
-  require is_settled(kitchen, morning, in_service), end <= kitchen.items.size
-  require every index in 0..end { not has_fault(kitchen, morning, index) }
-  claim every index in 0..end { in_service[index] }
-
-  if end > 0 {
-    faultless_is_in_service(kitchen, morning, in_service, end - 1)
-    prove every need in kitchen.items[end - 1].needs {
-      need.size > 0 and in_service.get(Int(need[0])) == true
-    }
-
-    prove is_ready(kitchen, morning, end - 1, in_service)
-  }
 }
 
 // If each of some items is ready as long as the others are, then they're all in service.
