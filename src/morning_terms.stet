@@ -78,6 +78,7 @@ pub spec fn is_spoiling_unit(kitchen: Kitchen, morning: Morning, place: ItemId?)
   }
 }
 
+// Whether the event gives cause to rule this food unusable.
 spec fn rules_out(kitchen: Kitchen, before: Morning, event: Event, item: ItemId) -> Bool {
   match event {
     :reading(check, _, _) => outcome_of(kitchen, event, check) == :spoiling_failure
@@ -151,6 +152,7 @@ spec fn was_rechecked(kitchen: Kitchen, events: [Event], check: CheckId) -> Bool
   }
 }
 
+// Whether it's the status that history.stet finds for the check in the log.
 pub spec fn is_status_in_log(status: Status, check: chain.Check, log: [Entry]) -> Bool {
   (status == :passed) == history.has_passed(check, log)
     and (status == :skipped) == history.is_skipped(check, log)
