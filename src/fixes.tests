@@ -1,4 +1,5 @@
 import ./model { Model, every_short_morning, good_value, many_mornings, mornings }
+import ./chain { Dish, Rules }
 import ./decision { Step }
 import ./journal { Entry, Reading }
 import ./opening
@@ -48,6 +49,16 @@ test "work that's already done isn't asked for again" {
 
 test "problems are solved together when neither helps alone" {
   expect planned(all_but(["hot water", "sink runs"])) == ["6: read hot water, read sink runs"]
+}
+
+test "a failed check and the food that it spoiled count as one problem" {
+  var dishes = List.filled_by(3, n => Dish { name: "Burger {n}", needs: ["patties", "buns"] })
+  dishes.push(Dish { name: "Salad", needs: ["lettuce"] })
+  log = then([reading("freezer temperature", 40), discard("buns"), discard("lettuce")])
+
+  // Three dishes for two problems beats one for one, which three for three wouldn't.
+  decision = opening.decide(Rules { ..samples.rules(), dishes }, log)
+  expect decision.fixes.map(fix => fix.restores.size) == [3, 1]
 }
 
 test "of a unit and its backup, only one needs fixing" {
