@@ -7,6 +7,7 @@ SPEC.md is silent on these. Each line ends with what the program does today.
 - Has a backup a capacity? No. It may stand in for several units at once.
 - Does time matter, as in "warm for under two hours"? No. The log has an order but no clock, and food is judged by the readings alone.
 - Does yesterday carry over? No. Food that's still unusable has to be discarded again in today's log.
+- Is food still usable if it left a unit between a safe first reading and a spoiling one? Yes. Only a first reading judges food that has already left.
 
 ## Rules that must always hold
 1. A critical check that nobody did never counts as passed.
@@ -16,6 +17,8 @@ SPEC.md is silent on these. Each line ends with what the program does today.
 5. A dish is offered exactly when all that it needs is in service. Only an approved backup that's in service itself can stand in.
 6. We never open while something essential is out, and "open fully" means every dish.
 7. A suggested fix restores the dishes that it promises.
+8. Sound food is never ruled unusable, and a log of just passing readings, of every check, opens fully.
+9. Planning the fixes never costs the manager the verdict, and the plan ends with the full menu.
 
 ## Other rules
 - A failed reading always counts, even as a recheck that came too early, and the action is then needed again.

@@ -83,15 +83,28 @@ test "a broken kettle stops the tea" {
 ```
 
 ## What's proved and what's tested
-Proved, for every input that gets a decision:
-- A check counts as passed only if the log has a passing reading of it, and nothing is in service until its critical checks have passed.
-- A failure stands until the required action is logged, and a passing reading after that.
-- A discard rules food unusable, as does a spoiling reading of it or of the unit that it's in. Only replacing it clears that, and unusable food is never in service.
-- A dish is available exactly when the restaurant and everything that the dish needs, or a backup for it, is in service. Nothing is available while something essential is out with no backup.
-- Every dish is listed exactly once. The verdict is to open fully exactly when all are available, and to stay closed exactly when none is.
+These are proved of `decide`, from the rules and the log that it's given to the decision that it returns, for every input that gets one:
+- No dish is offered if the restaurant, an essential or one of the dish's needs has a critical check with no passing reading, unless an approved backup stands in. The same goes for a critical or standard check that failed, until the required action is logged and a passing reading after that.
+- No dish is offered that needs food which was discarded or spoiled and hasn't been replaced, whatever was repaired.
+- A check is reported as passed, skipped, failed or awaiting its recheck exactly when the log says so.
+- Food is listed as unusable exactly when an entry ruled it out and no later one replaced it. That includes food that's put into a spoiling unit, and food that left a unit before its first reading. Sound food is never listed.
+- A dish is available exactly when the restaurant and everything that the dish needs, however indirectly, is in service or has an approved backup that is. Food counts only if the unit that it's in is in service, and no unit that it has left has a skipped critical check.
+- Every dish is listed exactly once. The verdict is to open fully exactly when all are available, and to stay closed exactly when none is. A log of just passing readings, of every check, opens fully.
+- If a dish is blocked there's a plan, and its last fix promises the full menu. Planning always ends and never panics, so short of running out of memory it can't cost the manager the verdict.
 
-The first four are proved of the stages inside `decide`, after names have become links. Making those links, including which backups are approved, and passing each stage's answer on are only tested.
+It's also proved that linking keeps every check, need, essential and approved backup and adds none, that every entry of the log is replayed in its order, and that a log is refused only for an unknown name, the wrong kind of value or storage that isn't approved.
 
-Also only tested, by examples and against a plain model on random restaurants: that a good morning does pass, the rules for food that's moved, the traces, and that each fix restores what it promises. The order of the fixes, the report and the command are tested too, but not proved. That each item comes after what it needs is checked on every call.
+To review the claims, read those on `decide` in src/opening.stet. Their terms are in src/harms.stet, src/history.stet and src/readiness.stet, and at the end of src/chain.stet. They share with the code only the judging of a single reading, which has claims of its own in src/checks.stet. The lemmas in src/proofs/ needn't be read.
+
+Only tested, by examples and against a plain model, on thousands of random mornings:
+- That logging a fix's steps restores just the dishes that it promises. The proof only covers the planner's own copy of the morning, where each fix gains a dish and loses none.
+- The reasons and their paths, what each failure stops and blocks, and the backups to use, with none missing or added.
+- The value that a check failed with, what spoiled each food, and the entries that didn't count.
+
+The first and the last are also tried on a restaurant of one food and two units, with every log of up to four entries from a list of 18.
+
+Also only tested: that sound rules are accepted and unsound ones refused, that the code outside the planner doesn't panic, the order of the fixes, reading and writing JSON, the report and the command.
+
+Checked on every call, with a panic if it's false: that the items are sorted with each one once and after what it needs, and that food's storage is equipment.
 
 Planning the fixes takes most of the time, and grows with about the cube of the restaurant's size. With every check failed, 300 dishes and 425 checks took 0.6 s, and twice that many took 4.4 s.

@@ -77,7 +77,7 @@ pub fn decide(rules: Rules, log: [Entry]) -> Decision {
     }
   }
 
-  // A restaurant that passes every check opens fully.
+  // A log of just passing readings, of every check, opens fully.
   claim if succeeds and harms.is_good_morning(rules, log) { result.verdict == :open_fully }
 
   // Unless the menu is full already, there's a plan, and it ends with the full menu.
