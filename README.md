@@ -85,9 +85,9 @@ test "a broken kettle stops the tea" {
 ## What's proved and what's tested
 These are proved of `decide`, from the rules and the log that it's given to the decision that it returns, for every input that gets one:
 - No dish is offered if the restaurant, an essential or one of the dish's needs has a critical check with no passing reading, unless an approved backup stands in. The same goes for a critical or standard check that failed, until the required action is logged and a passing reading after that.
-- No dish is offered that needs food which was discarded or spoiled and hasn't been replaced, whatever was repaired.
+- No dish is offered if its `needs` name food that was discarded or spoiled and hasn't been replaced, whatever was repaired.
 - A check is reported as passed, skipped, failed or awaiting its recheck exactly when the log says so.
-- Food is listed as unusable exactly when an entry ruled it out and no later one replaced it. That includes food that's put into a spoiling unit, and food that left a unit before its first reading. Sound food is never listed.
+- Food is listed as unusable exactly when an entry ruled it out and no later one replaced it. That includes food that's put into a spoiling unit, and food that had already left a unit whose first reading spoils food. Sound food is never listed.
 - A dish is available exactly when the restaurant and everything that the dish needs, however indirectly, is in service or has an approved backup that is. Food counts only if the unit that it's in is in service, and no unit that it has left has a skipped critical check.
 - Every dish is listed exactly once. The verdict is to open fully exactly when all are available, and to stay closed exactly when none is. A log of just passing readings, of every check, opens fully.
 - If a dish is blocked there's a plan, and its last fix promises the full menu. Planning always ends and never panics, so short of running out of memory it can't cost the manager the verdict.
