@@ -62,12 +62,12 @@ It's a list of entries, in the order that they happened. See [examples/morning.j
 The fixes are a plan to follow in order, and it ends with the full menu. Each one restores the most dishes for each problem that it solves, given the ones before. A failed check and the food that it spoiled are one problem. The plan is chosen a fix at a time, so it isn't always the shortest possible.
 
 ## As a library
-`opening.decide(rules, log)` uses no files or clock. Its types are in src/chain.stet, src/journal.stet and src/decision.stet, and all can be read and written as JSON. It fails with a `RulesError` or a `LogError` on input that makes no sense.
+In another Stet project, run `stet add DIR local/ready_to_open`, where DIR is this folder.
+
+`ready_to_open.decide(rules, log)` uses no files or clock. [ready_to_open.stet](ready_to_open.stet) lists its types, and the rules, the log and the decision can be read and written as JSON. It fails with a `RulesError` or a `LogError` on input that makes no sense.
 
 ```stet
-import ./chain { Check, Dish, Equipment, Rules }
-import ./journal { Reading }
-import ./opening
+import local/ready_to_open { Check, Dish, Equipment, Reading, Rules }
 
 test "a broken kettle stops the tea" {
   rules = Rules {
@@ -76,7 +76,8 @@ test "a broken kettle stops the tea" {
     checks: [Check { name: "boils", of: "kettle", action: "change the fuse" }],
   }
 
-  decision = opening.decide(rules, [:reading(Reading { check: "boils", value: :answer(false) })])
+  decision =
+    ready_to_open.decide(rules, [:reading(Reading { check: "boils", value: :answer(false) })])
   expect decision.verdict == :reduced_menu
   expect decision.fixes[0].restores == ["Tea"]
 }

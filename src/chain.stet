@@ -67,7 +67,7 @@ pub spec fn Rules.approves(self, usual: Str, choice: Str) -> Bool {
   choice == usual or any backup in @backups_of(usual) { backup == choice }
 }
 
-pub spec fn Check.limits(self) -> Limits {
+internal spec fn Check.limits(self) -> Limits {
   by_default: Spoilage = if @level == :advisory { :never_spoils } else { :on_failure }
   Limits { range: @range, spoilage: @spoils_food else by_default }
 }

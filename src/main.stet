@@ -5,11 +5,7 @@ import cli
 import io
 import json
 import system
-import ./chain { Rules }
-import ./decision { Decision, Verdict }
-import ./journal { Entry, LogError }
-import ./kitchen { RulesError }
-import ./opening
+import /ready_to_open { Decision, Entry, LogError, Rules, RulesError, Verdict }
 import ./report
 
 const program = "ready-to-open"
@@ -43,7 +39,7 @@ fn load<T: json.Json + Owned>(file: cli.File) -> T {
 fn decide_from_files(options: Options) -> (Rules, Decision) {
   rules = load<Rules>(options.rules)
   log = load<List<Entry>>(options.log)
-  decision = opening.decide(rules, log) catch e {
+  decision = ready_to_open.decide(rules, log) catch e {
     fail match e {
       RulesError(mistake) => BadInput { message: "{options.rules}: {mistake}" }
       LogError(mistake) => BadInput { message: "{options.log}: {mistake}" }

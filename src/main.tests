@@ -33,7 +33,7 @@ test "the exit code gives the verdict" with scenarios {
 test "the JSON is the library's decision" with scenarios {
   with_tool(() => {
     printed = json.decode_strict<Decision>(run_command("--json rules log").stdout)
-    expect printed == opening.decide(samples.rules(), json.decode<List<Entry>>(morning_json))
+    expect printed == ready_to_open.decide(samples.rules(), json.decode<List<Entry>>(morning_json))
   })
 }
 
