@@ -18,10 +18,12 @@ fn brief(step: Step) -> Text {
 }
 
 // Each fix, as the number of dishes that it restores and its steps.
-fn planned(log: [Entry]) -> List<Text> {
-  opening.decide(samples.rules(), log).fixes
+fn planned_for(rules: Rules, log: [Entry]) -> List<Text> {
+  opening.decide(rules, log).fixes
     .map(fix => "{fix.restores.size}: {fix.steps.map(brief).join(", ")}")
 }
+
+fn planned(log: [Entry]) -> List<Text> { planned_for(samples.rules(), log) }
 
 test "a full menu needs no fixes, even if a backup is in use" {
   expect planned(then([reading("fryer temperature", 200)])) == []
@@ -96,6 +98,29 @@ test "moving food is no answer to a skipped check" {
 test "food goes home when its backup fails" {
   expect planned(then([move("lettuce", "reach-in"), reading("reach-in temperature", 43)]))
     == ["2: move lettuce to walk-in"]
+}
+
+test "fresh stock isn't put into a unit that's out" {
+  log = then([
+    reading(walk_in, 50),
+    move("chicken", "reach-in"),
+    reading("reach-in temperature", 44),
+  ])
+  expect planned(log) == [
+    "1: reset the compressor, recheck walk-in temperature, new lettuce in walk-in",
+    "2: new chicken in walk-in, read chicken is in date",
+  ]
+}
+
+test "a batch is thrown out before it's replaced, and not after" {
+  dishes: List<Dish> = [
+    Dish { name: "Salad", needs: ["lettuce"] },
+    Dish { name: "Wings", needs: ["chicken"] },
+  ]
+  log = then([reading(walk_in, 50), answer("chicken is in date", false)])
+  fixes = planned_for(Rules { ..samples.rules(), dishes }, log)
+  expect fixes[0] == "1: new lettuce in reach-in"
+  expect fixes[1].contains("throw out the batch, new chicken")
 }
 
 fn passing(model: Model, name: Str) -> Reading {
