@@ -1,6 +1,6 @@
 import ./model { Model, every_short_morning, good_value, many_mornings, mornings }
 import ./chain { Dish, Rules }
-import ./decision { Step }
+import ./decision { Fix, Step }
 import ./journal { Entry, Reading }
 import ./opening
 import ./samples { action, all_but, answer, discard, move, reading, recheck, restock, then }
@@ -162,9 +162,17 @@ fn follow_plan(start: Model) {
     expect model.available() == (before + fix.restores).sorted()
     now = opening.decide(model.rules, model.log)
     expect now.verdict == fix.verdict and now.ignored == first.ignored
+    expect_no_wasted_food(model, fix)
   }
 
   expect model.available().size == model.rules.dishes.size
+}
+
+// Any food that a fix replaces or moves can be used as soon as that fix is done.
+fn expect_no_wasted_food(after: Model, fix: Fix) {
+  for step in fix.steps {
+    if step is :replace(food) | :move(food) { expect after.works(food.ingredient) }
+  }
 }
 
 test "no one repair or replacement restores more than the first fix" (seed: u32) {
