@@ -132,6 +132,7 @@ fn Trial.effort(self) -> (Int, Int) {
   (@events.count(event => event is :action(_, _)), @events.size)
 }
 
+// Food that would still be out after the job is left alone, as fresh stock could go to waste.
 fn score(kitchen: Kitchen, morning: Morning, before: Service, job: Job) -> Scored {
   proved require before.is_of(kitchen, morning), job.fits(kitchen, before)
   claim result.service.is_of(kitchen, result.trial.morning), result.trial.fits(kitchen)
@@ -140,14 +141,38 @@ fn score(kitchen: Kitchen, morning: Morning, before: Service, job: Job) -> Score
     is_available or not job.would_restore(kitchen, morning, dish)
   }
 
+  whole = attempt(kitchen, morning, before, job, left_alone: [])
+  still_out =
+    whole.trial.events.filter_map(food_placed).filter(food => not whole.service.in_service[food])
+  if still_out.is_empty() { whole } else { attempt(kitchen, morning, before, job, still_out) }
+}
+
+fn food_placed(event: Event) -> ItemId? {
+  if event is :replace(food, _) | :move(food, _) { food } else { none }
+}
+
+fn attempt(
+  kitchen: Kitchen,
+  morning: Morning,
+  before: Service,
+  job: Job,
+  left_alone: [ItemId],
+) -> Scored {
+  proved require before.is_of(kitchen, morning), job.fits(kitchen, before)
+  claim result.service.is_of(kitchen, result.trial.morning), result.trial.fits(kitchen)
+  claim is_gain(before.is_available, result.restores, result.service.is_available)
+  claim if job is :solve(problems) {
+    brings_back(kitchen, morning, problems, left_alone, result.service)
+  }
+
   var trial = Trial { morning }
   problem_count = match job {
     :solve(problems) => {
-      trial.solve(kitchen, problems)
+      trial.solve(kitchen, problems, left_alone)
       problems.size
     }
     :relocate(from, to) => {
-      trial.relocate(kitchen, from, to)
+      trial.relocate(kitchen, from, to, left_alone)
       1
     }
   }
@@ -155,7 +180,7 @@ fn score(kitchen: Kitchen, morning: Morning, before: Service, job: Job) -> Score
   service = assess(kitchen, trial.morning)
   proof loses_nothing(kitchen, morning, before, trial.morning, service)
   proof if job is :solve(problems) {
-    restores_as_expected(kitchen, morning, problems, trial.morning, service)
+    restores_as_expected(kitchen, morning, problems, left_alone, trial.morning, service)
   }
 
   var restores = List<Size>()
@@ -269,11 +294,11 @@ fn Problem.covers(self, food: ItemId, ruling: Ruling) -> Bool {
 
 // Equipment is seen to first, so that fresh stock goes into working storage, and food is checked
 // last, so that it's the fresh stock that's checked.
-fn Trial.solve(edit self, kitchen: Kitchen, problems: [Problem]) {
+fn Trial.solve(edit self, kitchen: Kitchen, problems: [Problem], left_alone: [ItemId]) {
   proved require @fits(kitchen), every problem in problems { problem.fits(kitchen) }
   claim @fits(kitchen), checks_are_no_worse(kitchen, old @morning, @morning)
   claim every item: ItemId { stock_is_no_worse(old @morning, @morning, item) }
-  claim are_solved(kitchen, old @morning, problems, @morning)
+  claim are_solved(kitchen, old @morning, problems, left_alone, @morning)
 
   var food_checks = List<CheckId>()
   for at, problem in problems {
@@ -305,10 +330,11 @@ fn Trial.solve(edit self, kitchen: Kitchen, problems: [Problem]) {
     invariant every item: ItemId { stock_is_no_worse(old @morning, @morning, item) }
     invariant every item: ItemId {
       if Int(item) < Int(food) and can_restock(kitchen, old @morning, problems, item) {
-        not is_unusable(@morning, item)
+        left_alone.has(item) or not is_unusable(@morning, item)
       }
     }
 
+    if left_alone.has(food) { continue }
     ruling = @morning.ruling(food) else continue
     if not problems.any(problem => problem.covers(food, ruling)) { continue }
     place = @morning.place(food)
@@ -325,7 +351,7 @@ fn Trial.solve(edit self, kitchen: Kitchen, problems: [Problem]) {
   }
 }
 
-fn Trial.relocate(edit self, kitchen: Kitchen, from: ItemId, to: ItemId) {
+fn Trial.relocate(edit self, kitchen: Kitchen, from: ItemId, to: ItemId, left_alone: [ItemId]) {
   proved require @fits(kitchen)
   claim @fits(kitchen), checks_are_no_worse(kitchen, old @morning, @morning)
   claim every item: ItemId {
@@ -333,7 +359,7 @@ fn Trial.relocate(edit self, kitchen: Kitchen, from: ItemId, to: ItemId) {
   }
 
   for food: ItemId, item in kitchen.items {
-    if @morning.place(food) != from or not item.storage.has(to) { continue }
+    if left_alone.has(food) or @morning.place(food) != from or not item.storage.has(to) { continue }
     if @morning.ruling(food) is none {
       @record(kitchen, :move(food, to))
     } else {

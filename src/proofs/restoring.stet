@@ -133,30 +133,56 @@ spec fn can_restock(kitchen: Kitchen, morning: Morning, problems: [Problem], ite
   }
 }
 
-spec fn are_solved(kitchen: Kitchen, before: Morning, problems: [Problem], after: Morning) -> Bool {
+spec fn are_solved(
+  kitchen: Kitchen,
+  before: Morning,
+  problems: [Problem],
+  left_alone: [ItemId],
+  after: Morning,
+) -> Bool {
   (every check: CheckId {
     is_clear(kitchen, after, check) or not problems.has(:check(check))
   })
     and every item: ItemId {
-      not (can_restock(kitchen, before, problems, item) and is_unusable(after, item))
+      left_alone.has(item)
+        or not (can_restock(kitchen, before, problems, item) and is_unusable(after, item))
     }
+}
+
+spec fn leaves_out(chosen: [Bool], items: [ItemId]) -> Bool {
+  every item in items { chosen.get(Int(item)) != true }
+}
+
+// Any items that stand together are in service, unless one of them was left alone.
+spec fn brings_back(
+  kitchen: Kitchen,
+  before: Morning,
+  problems: [Problem],
+  left_alone: [ItemId],
+  now: Service,
+) -> Bool {
+  every chosen: List<Bool> {
+    if stand_together(kitchen, before, problems, chosen) and leaves_out(chosen, left_alone) {
+      has_all(now.in_service.items, chosen)
+    }
+  }
 }
 
 proof fn solving_restores(
   kitchen: Kitchen,
   before: Morning,
   problems: [Problem],
+  left_alone: [ItemId],
   chosen: [Bool],
   after: Morning,
   now: Service,
-  dish: Size,
 ) {
-  require before.fits(kitchen),
-    now.is_of(kitchen, after),
-    is_way_back(kitchen, before, problems, chosen, dish)
-  require are_solved(kitchen, before, problems, after), checks_are_no_worse(kitchen, before, after)
+  require before.fits(kitchen), now.is_of(kitchen, after)
+  require stand_together(kitchen, before, problems, chosen), leaves_out(chosen, left_alone)
+  require are_solved(kitchen, before, problems, left_alone, after)
+  require checks_are_no_worse(kitchen, before, after)
   require every item: ItemId { stock_is_no_worse(before, after, item) }
-  claim now.is_available.get(dish) == true
+  claim has_all(now.in_service.items, chosen)
 
   prove every index, is_chosen in chosen {
     if is_chosen { is_ready(kitchen, after, index, chosen) }
@@ -172,21 +198,21 @@ proof fn restores_as_expected(
   kitchen: Kitchen,
   before: Morning,
   problems: List<Problem>,
+  left_alone: [ItemId],
   after: Morning,
   now: Service,
 ) {
   require before.fits(kitchen), now.is_of(kitchen, after)
-  require are_solved(kitchen, before, problems, after), checks_are_no_worse(kitchen, before, after)
+  require are_solved(kitchen, before, problems, left_alone, after)
+  require checks_are_no_worse(kitchen, before, after)
   require every item: ItemId { stock_is_no_worse(before, after, item) }
-  claim every dish, is_available in now.is_available {
-    is_available or not Job.solve(problems).would_restore(kitchen, before, dish)
-  }
+  claim brings_back(kitchen, before, problems, left_alone, now)
 
   prove every chosen: List<Bool> {
-    every dish, is_available in now.is_available {
-      if is_way_back(kitchen, before, problems, chosen, dish) { is_available }
+    if stand_together(kitchen, before, problems, chosen) and leaves_out(chosen, left_alone) {
+      has_all(now.in_service.items, chosen)
     }
   } by {
-    solving_restores(kitchen, before, problems, chosen, after, now, dish)
+    solving_restores(kitchen, before, problems, left_alone, chosen, after, now)
   }
 }
