@@ -68,6 +68,13 @@ test "of a unit and its backup, only one needs fixing" {
     == ["2: read fryer temperature"]
 }
 
+test "a unit isn't repaired when the same fix brings its backup back" {
+  dishes: List<Dish> = [Dish { name: "Platter", needs: ["fryer", "spare fryer", "buns"] }]
+  cold: List<Entry> = [reading("fryer temperature", 200), reading("spare fryer temperature", 200)]
+  expect planned_for(Rules { ..samples.rules(), dishes }, then(cold + [discard("buns")]))
+    == ["1: reset the thermostat, recheck spare fryer temperature, new buns in store"]
+}
+
 test "food is rechecked after it's replaced" {
   expect planned(then([answer("chicken is in date", false)]))
     == ["2: throw out the batch, new chicken in walk-in, recheck chicken is in date"]
