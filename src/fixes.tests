@@ -145,6 +145,10 @@ fn as_entry(model: Model, step: Step) -> Entry {
   }
 }
 
+fn after_steps(model: Model, steps: [Step]) -> Model {
+  Model { ..model, log: model.log + steps.map(step => as_entry(model, step)) }
+}
+
 test "logging each fix restores what it promised, and the last restores the menu" (seed: u32) {
   for model in mornings(seed) { follow_plan(model) }
 }
@@ -164,7 +168,8 @@ fn follow_plan(start: Model) {
   first = opening.decide(model.rules, model.log)
   for fix in first.fixes {
     before = model.available()
-    model.log += fix.steps.map(step => as_entry(model, step))
+    expect_no_needless_check(model, fix)
+    model = after_steps(model, fix.steps)
     expect not fix.restores.is_empty()
     expect model.available() == (before + fix.restores).sorted()
     now = opening.decide(model.rules, model.log)
@@ -179,6 +184,28 @@ fn follow_plan(start: Model) {
 fn expect_no_wasted_food(after: Model, fix: Fix) {
   for step in fix.steps {
     if step is :replace(food) | :move(food) { expect after.works(food.ingredient) }
+  }
+}
+
+fn without_check(steps: [Step], check: Str) -> List<Step> {
+  steps.filter(step => match step {
+    :reading(measure) | :recheck(measure) => measure.check != check
+    :action(action) => action.check != check
+    :replace(_) | :move(_) => true
+  })
+}
+
+fn does_as_well(before: Model, steps: [Step], fix: Fix) -> Bool {
+  menu = after_steps(before, steps).available()
+  (before.available() + fix.restores).all(dish => menu.has(dish))
+}
+
+// Apart from the checks of its fresh stock, a fix only sees to those that some dish waits for.
+fn expect_no_needless_check(before: Model, fix: Fix) {
+  for check in before.rules.checks {
+    if fix.steps.any(step => step is :replace(food) and check.of == food.ingredient) { continue }
+    others = without_check(fix.steps, check.name)
+    expect others == fix.steps or not does_as_well(before, others, fix)
   }
 }
 
