@@ -30,7 +30,7 @@ type Job =
 // A job that's been carried out on a copy of the morning.
 type Trial { morning: Morning, events: List<Event> = [] }
 
-data Scored { trial: Trial, service: Service, restores: List<Size>, problem_count: Size }
+data Scored { job: Job, trial: Trial, service: Service, restores: List<Size> }
 
 spec fn Problem.fits(self, kitchen: Kitchen) -> Bool {
   not (self is :check(check) and Int(check) >= kitchen.checks.size)
@@ -62,6 +62,14 @@ spec fn is_gain(earlier: [Bool], restores: [Size], menu: [Bool]) -> Bool {
   has_all(menu, earlier) and every dish: Size {
     restores.has(dish) == (dish < menu.size and menu[dish] and not earlier[dish])
   }
+}
+
+// Whether it can come next in a plan that has got as far as `before`.
+spec fn Scored.follows(self, kitchen: Kitchen, before: Service) -> Bool {
+  @job.fits(kitchen, before)
+    and @trial.fits(kitchen)
+    and @service.is_of(kitchen, @trial.morning)
+    and is_gain(before.is_available, @restores, @service.is_available)
 }
 
 pub fn plan(kitchen: Kitchen, start: Morning) -> List<Planned> {
@@ -100,8 +108,7 @@ pub fn plan(kitchen: Kitchen, start: Morning) -> List<Planned> {
 fn best_fix(kitchen: Kitchen, morning: Morning, service: Service) -> Scored {
   proved require service.is_available.has(false)
   proved require service.is_of(kitchen, morning)
-  claim result.service.is_of(kitchen, result.trial.morning), result.trial.fits(kitchen)
-  claim is_gain(service.is_available, result.restores, result.service.is_available)
+  claim result.follows(kitchen, service)
   claim not result.restores.is_empty()
 
   var best: Scored? = none
@@ -119,12 +126,41 @@ fn best_fix(kitchen: Kitchen, morning: Morning, service: Service) -> Scored {
     best = scored
   }
 
-  best else panic("solving all of a dish's problems restores it")
+  chosen = best else panic("solving all of a dish's problems restores it")
+  trimmed(kitchen, morning, service, chosen)
+}
+
+// A dish's needs are planned one by one, so the work for one may make that for another needless.
+fn trimmed(kitchen: Kitchen, morning: Morning, before: Service, whole: Scored) -> Scored {
+  proved require before.is_of(kitchen, morning), whole.follows(kitchen, before)
+  claim result.follows(kitchen, before), result.restores.size >= whole.restores.size
+
+  :solve(problems) = whole.job else return whole
+  var best = whole, needed = problems
+  for problem in problems {
+    var others = needed.filter(other => other != problem)
+    if problem is :check(check) { others.push(:spoiled(check)) }  // Its food may still be needed.
+    scored = score(kitchen, morning, before, :solve(others))
+    if not scored.is_easier_than(best) { continue }
+    best = scored
+    needed = others
+  }
+
+  best
+}
+
+fn Job.problem_count(self) -> Size {
+  if self is :solve(problems) { problems.size } else { 1 }
 }
 
 fn Scored.beats(self, other: Scored) -> Bool {
-  lead: i128 = @restores.size * other.problem_count - other.restores.size * @problem_count
+  lead: i128 =
+    @restores.size * other.job.problem_count() - other.restores.size * @job.problem_count()
   lead > 0 or (lead == 0 and @trial.effort() < other.trial.effort())
+}
+
+fn Scored.is_easier_than(self, other: Scored) -> Bool {
+  @restores.size >= other.restores.size and @trial.effort() < other.trial.effort()
 }
 
 // A corrective action may not work, so it weighs more than any number of other steps.
@@ -135,8 +171,7 @@ fn Trial.effort(self) -> (Int, Int) {
 // Food that would still be out after the job is left alone, as fresh stock could go to waste.
 fn score(kitchen: Kitchen, morning: Morning, before: Service, job: Job) -> Scored {
   proved require before.is_of(kitchen, morning), job.fits(kitchen, before)
-  claim result.service.is_of(kitchen, result.trial.morning), result.trial.fits(kitchen)
-  claim is_gain(before.is_available, result.restores, result.service.is_available)
+  claim result.follows(kitchen, before)
   claim every dish, is_available in result.service.is_available {
     is_available or not job.would_restore(kitchen, morning, dish)
   }
@@ -159,22 +194,15 @@ fn attempt(
   left_alone: [ItemId],
 ) -> Scored {
   proved require before.is_of(kitchen, morning), job.fits(kitchen, before)
-  claim result.service.is_of(kitchen, result.trial.morning), result.trial.fits(kitchen)
-  claim is_gain(before.is_available, result.restores, result.service.is_available)
+  claim result.follows(kitchen, before)
   claim if job is :solve(problems) {
     brings_back(kitchen, morning, problems, left_alone, result.service)
   }
 
   var trial = Trial { morning }
-  problem_count = match job {
-    :solve(problems) => {
-      trial.solve(kitchen, problems, left_alone)
-      problems.size
-    }
-    :relocate(from, to) => {
-      trial.relocate(kitchen, from, to, left_alone)
-      1
-    }
+  match job {
+    :solve(problems) => trial.solve(kitchen, problems, left_alone)
+    :relocate(from, to) => trial.relocate(kitchen, from, to, left_alone)
   }
 
   service = assess(kitchen, trial.morning)
@@ -188,7 +216,7 @@ fn attempt(
     if is_available and not before.is_available[dish] { restores.push(dish) }
   }
 
-  Scored { trial, service, restores, problem_count }
+  Scored { job, trial, service, restores }
 }
 
 // Each problem by itself, each blocked dish's problems together, as some dishes need more than one
