@@ -23,9 +23,10 @@ type Problem =
   | spoiled(CheckId)  // Only the food has to be replaced.
   | discarded(ItemId)
 
-type Job =
-  | solve(List<Problem>)
-  | relocate(from: ItemId, to: ItemId)  // Food leaves a unit that's out, for one that's in service.
+// Food leaves a unit that's out, for one that's in service.
+data Relocation { from: ItemId, to: ItemId }
+
+data Job { problems: List<Problem> = [], relocations: List<Relocation> = [] }
 
 // A job that's been carried out on a copy of the morning.
 type Trial { morning: Morning, events: List<Event> = [] }
@@ -36,11 +37,13 @@ spec fn Problem.fits(self, kitchen: Kitchen) -> Bool {
   not (self is :check(check) and Int(check) >= kitchen.checks.size)
 }
 
+spec fn Relocation.fits(self, service: Service) -> Bool {
+  service.in_service.items.get(Int(@from)) == false
+}
+
 spec fn Job.fits(self, kitchen: Kitchen, service: Service) -> Bool {
-  match self {
-    :solve(problems) => every problem in problems { problem.fits(kitchen) }
-    :relocate(from, _) => service.in_service.items.get(Int(from)) == false
-  }
+  (every problem in @problems { problem.fits(kitchen) })
+    and every relocation in @relocations { relocation.fits(service) }
 }
 
 pub spec fn are_steps(events: [Event], kitchen: Kitchen) -> Bool {
@@ -135,27 +138,26 @@ fn trimmed(kitchen: Kitchen, morning: Morning, before: Service, whole: Scored) -
   proved require before.is_of(kitchen, morning), whole.follows(kitchen, before)
   claim result.follows(kitchen, before), result.restores.size >= whole.restores.size
 
-  :solve(problems) = whole.job else return whole
-  var best = whole, needed = problems
-  for problem in problems {
-    var others = needed.filter(other => other != problem)
-    if problem is :check(check) { others.push(:spoiled(check)) }  // Its food may still be needed.
-    scored = score(kitchen, morning, before, :solve(others))
-    if not scored.is_easier_than(best) { continue }
-    best = scored
-    needed = others
+  var best = whole
+  for problem in whole.job.problems {
+    scored = score(kitchen, morning, before, best.job.without(problem))
+    if scored.is_easier_than(best) { best = scored }
   }
 
   best
 }
 
-fn Job.problem_count(self) -> Size {
-  if self is :solve(problems) { problems.size } else { 1 }
+// The food that a check spoiled may be needed even if the check isn't.
+fn Job.without(self, problem: Problem) -> Job {
+  var problems = @problems.filter(other => other != problem)
+  if problem is :check(check) { problems.push(:spoiled(check)) }
+  Job { ..self, problems }
 }
 
+fn Job.size(self) -> Size { @problems.size + @relocations.size }
+
 fn Scored.beats(self, other: Scored) -> Bool {
-  lead: i128 =
-    @restores.size * other.job.problem_count() - other.restores.size * @job.problem_count()
+  lead: i128 = @restores.size * other.job.size() - other.restores.size * @job.size()
   lead > 0 or (lead == 0 and @trial.effort() < other.trial.effort())
 }
 
@@ -177,13 +179,13 @@ fn score(kitchen: Kitchen, morning: Morning, before: Service, job: Job) -> Score
   }
 
   whole = attempt(kitchen, morning, before, job, left_alone: [])
-  still_out =
-    whole.trial.events.filter_map(food_placed).filter(food => not whole.service.in_service[food])
-  if still_out.is_empty() { whole } else { attempt(kitchen, morning, before, job, still_out) }
-}
+  var still_out = List<ItemId>()
+  for event in whole.trial.events {
+    (:replace(food, _) | :move(food, _)) = event else continue
+    if not whole.service.in_service[food] { still_out.push(food) }
+  }
 
-fn food_placed(event: Event) -> ItemId? {
-  if event is :replace(food, _) | :move(food, _) { food } else { none }
+  if still_out.is_empty() { whole } else { attempt(kitchen, morning, before, job, still_out) }
 }
 
 fn attempt(
@@ -195,20 +197,16 @@ fn attempt(
 ) -> Scored {
   proved require before.is_of(kitchen, morning), job.fits(kitchen, before)
   claim result.follows(kitchen, before)
-  claim if job is :solve(problems) {
-    brings_back(kitchen, morning, problems, left_alone, result.service)
+  claim if job.relocations.is_empty() {
+    brings_back(kitchen, morning, job.problems, left_alone, result.service)
   }
 
   var trial = Trial { morning }
-  match job {
-    :solve(problems) => trial.solve(kitchen, problems, left_alone)
-    :relocate(from, to) => trial.relocate(kitchen, from, to, left_alone)
-  }
-
+  trial.carry_out(kitchen, job, left_alone)
   service = assess(kitchen, trial.morning)
   proof loses_nothing(kitchen, morning, before, trial.morning, service)
-  proof if job is :solve(problems) {
-    restores_as_expected(kitchen, morning, problems, left_alone, trial.morning, service)
+  proof if job.relocations.is_empty() {
+    restores_as_expected(kitchen, morning, job.problems, left_alone, trial.morning, service)
   }
 
   var restores = List<Size>()
@@ -248,7 +246,7 @@ fn jobs(kitchen: Kitchen, morning: Morning, service: Service) -> Set<Job> {
       invariant every problem in problems { problem.fits(kitchen) }
 
       problem = problem_of(kitchen, morning, fault)
-      found.add(:solve([problem]))
+      found.add(Job { problems: [problem] })
       problems.add(problem)
     }
 
@@ -267,14 +265,26 @@ fn jobs(kitchen: Kitchen, morning: Morning, service: Service) -> Set<Job> {
     if needs.is_empty() { continue }
     problems = problems_behind(needs, to_restore)
     proof finds_a_way_back(kitchen, morning, service, gaps, to_restore.items, problems, dish)
-    found.add(:solve(problems.keys()))
+    found.add(Job { problems: problems.keys() })
   }
 
+  for relocation in relocations(kitchen, morning, service) {
+    found.add(Job { relocations: [relocation] })
+  }
+
+  found
+}
+
+fn relocations(kitchen: Kitchen, morning: Morning, service: Service) -> Set<Relocation> {
+  proved require service.is_of(kitchen, morning)
+  claim every relocation in result { relocation.fits(service) }
+
+  var found = Set<Relocation>()
   for food: ItemId, item in kitchen.items {
     from = morning.place(food) else continue
     if service.in_service[from] { continue }
     for to in item.storage {
-      if service.in_service[to] { found.add(:relocate(from, to)) }
+      if service.in_service[to] { found.add(Relocation { from, to }) }
     }
   }
 
@@ -322,12 +332,16 @@ fn Problem.covers(self, food: ItemId, ruling: Ruling) -> Bool {
 
 // Equipment is seen to first, so that fresh stock goes into working storage, and food is checked
 // last, so that it's the fresh stock that's checked.
-fn Trial.solve(edit self, kitchen: Kitchen, problems: [Problem], left_alone: [ItemId]) {
-  proved require @fits(kitchen), every problem in problems { problem.fits(kitchen) }
+fn Trial.carry_out(edit self, kitchen: Kitchen, job: Job, left_alone: [ItemId]) {
+  proved require @fits(kitchen), every problem in job.problems { problem.fits(kitchen) }
+  claim never panics
   claim @fits(kitchen), checks_are_no_worse(kitchen, old @morning, @morning)
-  claim every item: ItemId { stock_is_no_worse(old @morning, @morning, item) }
-  claim are_solved(kitchen, old @morning, problems, left_alone, @morning)
+  claim stocks_are_no_worse(old @morning, job, @morning)
+  claim if job.relocations.is_empty() {
+    are_solved(kitchen, old @morning, job.problems, left_alone, @morning)
+  }
 
+  problems = job.problems
   var food_checks = List<CheckId>()
   for at, problem in problems {
     invariant @fits(kitchen), checks_are_no_worse(kitchen, old @morning, @morning)
@@ -353,19 +367,25 @@ fn Trial.solve(edit self, kitchen: Kitchen, problems: [Problem], left_alone: [It
   }
 
   spec mended = @morning
-  for food: ItemId, _ in kitchen.items {
+  for food: ItemId, ingredient in kitchen.items {
     invariant @fits(kitchen), checks_are_no_worse(kitchen, mended, @morning)
-    invariant every item: ItemId { stock_is_no_worse(old @morning, @morning, item) }
-    invariant every item: ItemId {
+    invariant stocks_are_no_worse(old @morning, job, @morning)
+    invariant not job.relocations.is_empty() or every item: ItemId {
       if Int(item) < Int(food) and can_restock(kitchen, old @morning, problems, item) {
         left_alone.has(item) or not is_unusable(@morning, item)
       }
     }
 
     if left_alone.has(food) { continue }
+    place = @morning.place(food)
+    way_out = job.relocations.first_where(it => it.from == place and ingredient.storage.has(it.to))
+    if way_out is some(relocation) {
+      @relocate(kitchen, food, relocation.to)
+      continue
+    }
+
     ruling = @morning.ruling(food) else continue
     if not problems.any(problem => problem.covers(food, ruling)) { continue }
-    place = @morning.place(food)
     if @morning.spoiling_check(kitchen, place) is none { @restock(kitchen, food, place) }
   }
 
@@ -379,20 +399,17 @@ fn Trial.solve(edit self, kitchen: Kitchen, problems: [Problem], left_alone: [It
   }
 }
 
-fn Trial.relocate(edit self, kitchen: Kitchen, from: ItemId, to: ItemId, left_alone: [ItemId]) {
-  proved require @fits(kitchen)
+fn Trial.relocate(edit self, kitchen: Kitchen, food: ItemId, to: ItemId) {
+  proved require @fits(kitchen), kitchen.can_keep(food, to)
   claim @fits(kitchen), checks_are_no_worse(kitchen, old @morning, @morning)
   claim every item: ItemId {
-    place_of(old @morning, item) == from or is_untouched(old @morning, @morning, Int(item))
+    item == food or is_untouched(old @morning, @morning, Int(item))
   }
 
-  for food: ItemId, item in kitchen.items {
-    if left_alone.has(food) or @morning.place(food) != from or not item.storage.has(to) { continue }
-    if @morning.ruling(food) is none {
-      @record(kitchen, :move(food, to))
-    } else {
-      @restock(kitchen, food, to)
-    }
+  if @morning.ruling(food) is none {
+    @record(kitchen, :move(food, to))
+  } else {
+    @restock(kitchen, food, to)
   }
 }
 

@@ -110,6 +110,8 @@ pub inline fn Morning.place(self, item: ItemId) -> ItemId? { (try @stocks[item])
 
 // A check that says this unit spoils any food that's put into it.
 pub fn Morning.spoiling_check(self, kitchen: Kitchen, place: ItemId?) -> CheckId? {
+  proved require @statuses.items.size == kitchen.checks.size
+  claim never panics
   claim (result is not none) == is_spoiling_unit(kitchen, self, place)
 
   for id: CheckId, check in kitchen.checks {
@@ -221,6 +223,8 @@ fn Morning.take_reading(
 }
 
 fn Morning.put(edit self, kitchen: Kitchen, ingredient: ItemId, place: ItemId?) {
+  proved require @statuses.items.size == kitchen.checks.size
+
   spoiling = @spoiling_check(kitchen, place)
   edit stock = @stock(ingredient)
   if stock.place is some(earlier) { stock.earlier_places.push_unique(earlier) }

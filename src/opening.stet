@@ -209,11 +209,18 @@ fn planned_fixes(kitchen: Kitchen, morning: Morning) -> List<Fix> {
     none => not assess(kitchen, morning).is_available.has(false)
   }
 
-  fixes.plan(kitchen, morning).map(planned => Fix {
+  fixes.plan(kitchen, morning).map(planned => fix_of(kitchen, planned))
+}
+
+fn fix_of(kitchen: Kitchen, planned: fixes.Planned) -> Fix {
+  proved require planned.fits(kitchen)
+  claim never panics
+
+  Fix {
     steps: planned.events.map(event => step_of(kitchen, event)),
     restores: planned.restores.map(dish => kitchen.dishes[dish].name),
     verdict: verdict_on(planned.is_available),
-  })
+  }
 }
 
 fn step_of(kitchen: Kitchen, event: Event) -> Step {

@@ -31,6 +31,14 @@ spec fn stock_is_no_worse(before: Morning, after: Morning, item: ItemId) -> Bool
   is_untouched(before, after, Int(item)) or is_fresh(after, item, place_of(before, item))
 }
 
+// That goes for all food, apart from what the job takes out of its unit.
+spec fn stocks_are_no_worse(before: Morning, job: Job, after: Morning) -> Bool {
+  every item: ItemId {
+    stock_is_no_worse(before, after, item)
+      or any relocation in job.relocations { relocation.from == place_of(before, item) }
+  }
+}
+
 proof fn loses_nothing(
   kitchen: Kitchen,
   before: Morning,

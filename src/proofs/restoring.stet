@@ -74,8 +74,8 @@ spec fn is_way_back(
 
 spec fn Job.would_restore(self, kitchen: Kitchen, morning: Morning, dish: Int) -> Bool {
   opaque
-  self is :solve(problems)
-    and any chosen: List<Bool> { is_way_back(kitchen, morning, problems, chosen, dish) }
+  @relocations.is_empty()
+    and any chosen: List<Bool> { is_way_back(kitchen, morning, @problems, chosen, dish) }
 }
 
 proof fn more_problems_solve_it_too(
@@ -103,7 +103,7 @@ proof fn finds_a_way_back(
     dish < kitchen.dishes.size
   require is_complete(kitchen, morning, gaps, to_restore), to_restore.size == kitchen.items.size
   require answers(problems, gaps.of_dishes[dish], to_restore)
-  claim Job.solve(problems.keys()).would_restore(kitchen, morning, dish)
+  claim Job { problems: problems.keys() }.would_restore(kitchen, morning, dish)
 
   in_service = service.in_service.items
   chosen = range_list(0, in_service.size)
