@@ -93,6 +93,15 @@ test "usable food is moved to a backup, and unusable food is replaced there" {
     == ["3: new chicken in reach-in, read chicken is in date, new lettuce in reach-in"]
 }
 
+test "backup storage is suggested for a dish that has another problem too" {
+  rules = samples.rules()
+  only_salad = Rules { ..rules, dishes: rules.dishes.filter(dish => dish.name == "Side salad") }
+  expect planned_for(only_salad, then([reading(walk_in, 43), answer("boards are clean", false)]))
+    == [
+      "1: sanitize the boards, recheck boards are clean, move chicken to reach-in, move lettuce to reach-in",
+    ]
+}
+
 test "food isn't sent to a backup that nobody checked" {
   expect planned(all_but(["reach-in temperature"]) + [reading(walk_in, 43)])
     == ["3: reset the compressor, recheck walk-in temperature"]
