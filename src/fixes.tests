@@ -1,7 +1,7 @@
 import ./model { Model, every_short_morning, good_value, many_mornings, mornings }
-import ./chain { Dish, Rules }
+import ./chain { Dish, Name, Rules }
 import ./decision { Fix, Step }
-import ./journal { Entry, Reading }
+import ./journal { Entry, Placement, Reading }
 import ./opening
 import ./samples { action, all_but, answer, discard, move, reading, recheck, restock, then }
 
@@ -178,6 +178,7 @@ fn follow_plan(start: Model) {
   for fix in first.fixes {
     before = model.available()
     expect_no_needless_check(model, fix)
+    expect_backup_storage_used(model, fix)
     model = after_steps(model, fix.steps)
     expect not fix.restores.is_empty()
     expect model.available() == (before + fix.restores).sorted()
@@ -216,6 +217,35 @@ fn expect_no_needless_check(before: Model, fix: Fix) {
     others = without_check(fix.steps, check.name)
     expect others == fix.steps or not does_as_well(before, others, fix)
   }
+}
+
+// A fix doesn't repair a unit if taking its food to one that works would do as well.
+fn expect_backup_storage_used(before: Model, fix: Fix) {
+  for check in before.rules.checks {
+    broken = check.of else continue
+    if not fix.steps.any(step => step is :action(done) and done.check == check.name) { continue }
+    for backup in before.rules.equipment {
+      if not before.works(backup.name) { continue }
+      others = without_check(fix.steps, check.name)
+      steps = with_food_taken(before, others, broken, backup.name)
+      expect steps == others or not does_as_well(before, steps, fix)
+    }
+  }
+}
+
+fn with_food_taken(before: Model, take steps: List<Step>, from: Name, to: Name) -> List<Step> {
+  for food in before.rules.ingredients {
+    usual = food.stored_in else continue
+    is_approved = to == usual or before.backups(usual).has(to)
+    if not is_approved or before.place(food, before.log.size) != from { continue }
+    placement = Placement { ingredient: food.name, into: to }
+    match steps.find_where(step => step is :replace(fresh) and fresh.ingredient == food.name) {
+      some(at) => steps[at] = :replace(placement)
+      none => steps.push(:move(placement))
+    }
+  }
+
+  steps
 }
 
 test "no one repair or replacement restores more than the first fix" (seed: u32) {
