@@ -130,7 +130,24 @@ fn best_fix(kitchen: Kitchen, morning: Morning, service: Service) -> Scored {
   }
 
   chosen = best else panic("solving all of a dish's problems restores it")
-  trimmed(kitchen, morning, service, chosen)
+  with_backup_storage(kitchen, morning, service, trimmed(kitchen, morning, service, chosen))
+}
+
+// Where the fix mends a unit just for the food in it, taking the food elsewhere may be easier.
+fn with_backup_storage(kitchen: Kitchen, morning: Morning, before: Service, fix: Scored) -> Scored {
+  proved require before.is_of(kitchen, morning), fix.follows(kitchen, before)
+  claim result.follows(kitchen, before), result.restores.size >= fix.restores.size
+
+  var best = fix
+  for relocation in relocations(kitchen, morning, before) {
+    if not best.service.in_service[relocation.from] { continue }
+    var job = copy best.job
+    job.relocations.push(relocation)
+    scored = trimmed(kitchen, morning, before, score(kitchen, morning, before, job))
+    if scored.is_easier_than(best) { best = scored }
+  }
+
+  best
 }
 
 // A dish's needs are planned one by one, so the work for one may make that for another needless.
