@@ -1,5 +1,5 @@
 import ./model { Model, every_short_morning, good_value, many_mornings, mornings }
-import ./chain { Dish, Name, Rules }
+import ./chain { Check, Dish, Name, Rules }
 import ./decision { Fix, Step }
 import ./journal { Entry, Placement, Reading }
 import ./opening
@@ -109,6 +109,13 @@ test "food isn't sent to a backup that nobody checked" {
 
 test "moving food is no answer to a skipped check" {
   expect planned(all_but([walk_in])) == ["3: read walk-in temperature"]
+}
+
+test "usable food isn't thrown out to get around skipped checks" {
+  var rules = samples.rules()
+  rules.checks.push(Check { name: "door seals", of: "reach-in", action: "fit a seal" })
+  expect planned_for(rules, all_but(["reach-in temperature"]) + [move("lettuce", "reach-in")])
+    == ["2: read reach-in temperature, read door seals"]
 }
 
 test "food goes home when its backup fails" {
@@ -264,7 +271,8 @@ fn expect_best_first(model: Model) {
     entries
   })
 
-  replacements = model.rules.ingredients.map(food => List.filled(1, restock(food.name)))
+  unusable = model.rules.ingredients.filter(food => model.is_unusable(food))
+  replacements = unusable.map(food => List.filled(1, restock(food.name)))
   for entries in repairs + replacements {
     after = Model { ..model, log: model.log + entries }
     expect after.available().size <= model.available().size + best.restores.size
