@@ -130,7 +130,8 @@ fn best_fix(kitchen: Kitchen, morning: Morning, service: Service) -> Scored {
   }
 
   chosen = best else panic("solving all of a dish's problems restores it")
-  with_backup_storage(kitchen, morning, service, trimmed(kitchen, morning, service, chosen))
+  lean = trimmed(kitchen, morning, service, chosen, chosen.restores.size)
+  with_backup_storage(kitchen, morning, service, lean)
 }
 
 // Where the fix mends a unit just for the food in it, taking the food elsewhere may be easier.
@@ -143,22 +144,30 @@ fn with_backup_storage(kitchen: Kitchen, morning: Morning, before: Service, fix:
     if not best.service.in_service[relocation.from] { continue }
     var job = copy best.job
     job.relocations.push(relocation)
-    scored = trimmed(kitchen, morning, before, score(kitchen, morning, before, job))
-    if scored.is_easier_than(best) { best = scored }
+    both = score(kitchen, morning, before, job)
+    scored = trimmed(kitchen, morning, before, both, fix.restores.size)
+    if scored.is_easier_than(best, fix.restores.size) { best = scored }
   }
 
   best
 }
 
 // A dish's needs are planned one by one, so the work for one may make that for another needless.
-fn trimmed(kitchen: Kitchen, morning: Morning, before: Service, whole: Scored) -> Scored {
+fn trimmed(
+  kitchen: Kitchen,
+  morning: Morning,
+  before: Service,
+  whole: Scored,
+  dish_count: Size,
+) -> Scored {
   proved require before.is_of(kitchen, morning), whole.follows(kitchen, before)
-  claim result.follows(kitchen, before), result.restores.size >= whole.restores.size
+  claim result.follows(kitchen, before),
+    result.restores.size >= min(whole.restores.size, dish_count)
 
   var best = whole
   for problem in whole.job.problems {
     scored = score(kitchen, morning, before, best.job.without(problem))
-    if scored.is_easier_than(best) { best = scored }
+    if scored.is_easier_than(best, dish_count) { best = scored }
   }
 
   best
@@ -178,8 +187,9 @@ fn Scored.beats(self, other: Scored) -> Bool {
   lead > 0 or (lead == 0 and @trial.effort() < other.trial.effort())
 }
 
-fn Scored.is_easier_than(self, other: Scored) -> Bool {
-  @restores.size >= other.restores.size and @trial.effort() < other.trial.effort()
+// Whether it's an easier way to restore this many dishes.
+fn Scored.is_easier_than(self, other: Scored, dish_count: Size) -> Bool {
+  @restores.size >= dish_count and @trial.effort() < other.trial.effort()
 }
 
 // A corrective action may not work, so it weighs more than any number of other steps.

@@ -1,5 +1,5 @@
 import ./model { Model, every_short_morning, good_value, many_mornings, mornings }
-import ./chain { Check, Dish, Name, Rules }
+import ./chain { Check, Dish, Equipment, Name, Rules }
 import ./decision { Fix, Step }
 import ./journal { Entry, Placement, Reading }
 import ./opening
@@ -100,6 +100,21 @@ test "backup storage is suggested for a dish that has another problem too" {
     == [
       "1: sanitize the boards, recheck boards are clean, move chicken to reach-in, move lettuce to reach-in",
     ]
+}
+
+test "backup storage is suggested even if a later dish needs the repair" {
+  var rules = samples.rules()
+  rules.equipment.push(Equipment { name: "chiller", needs: ["hood"], backups: ["walk-in"] })
+  rules.dishes = List.filled_by(3, n => Dish { name: "Salad {n}", needs: ["lettuce", "buns"] })
+  rules.dishes.push(Dish { name: "Platter", needs: ["chiller", "chicken"] })
+  log = then([
+    reading(walk_in, 43),
+    answer("hood draws", false),
+    discard("buns"),
+    discard("chicken"),
+  ])
+  first = planned_for(rules, log)[0]
+  expect first.starts_with("3: new buns") and first.ends_with("move lettuce to reach-in")
 }
 
 test "food isn't sent to a backup that nobody checked" {
