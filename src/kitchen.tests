@@ -46,6 +46,11 @@ test "a name has to be defined, and only once" {
   ) fails RulesError.repeated_name("c")
 }
 
+test "an item can't pass for the whole restaurant" {
+  list = each("equipment", "stations", "ingredients")
+  expect link_with("\"{list}\": " + `[{"name": "the restaurant"}]`) fails
+}
+
 test "the menu has dishes, each with a name of its own" {
   tea = chain.Dish { name: "Tea", needs: [] }
   expect Kitchen.link(Rules { dishes: [], checks: [] }) fails RulesError.no_dishes
