@@ -49,6 +49,10 @@ pub type Kitchen {
     @item_ids.has(food.name) and @rules.backups_of(food.name).is_empty()
   }
   claim every index in 0..Int(@restaurant) { is_linked_item(@rules, @item_ids, @items[index]) }
+  // A name in a decision means one item, counting the restaurant.
+  claim every later, item in @items {
+    every earlier in 0..later { @items[earlier].name != item.name }
+  }
   // The restaurant needs just the essentials.
   claim @items[@restaurant].kind == :restaurant and @items[@restaurant].storage.is_empty()
   claim are_linked(@rules, @item_ids, @items[@restaurant].needs, @rules.essential)
