@@ -31,6 +31,6 @@ SPEC.md is silent on these. Each line ends with what the program does today.
 - A fix only replaces or moves food that can be used as soon as that fix is done.
 - A fix asks for no repair that its dishes can do without, nor for that of a unit whose food could just as well go to one approved backup that's already in service.
 - Between fixes that restore as much, the one with fewer corrective actions comes first, and then the one with fewer steps.
-- Rules are refused if the menu is empty, a name is unknown or defined twice, needs go in a circle, an advisory check spoils food, or a passing reading would spoil food.
+- Rules are refused if the menu is empty, a name is unknown or defined twice, an item is named "the restaurant", needs go in a circle, an advisory check spoils food, or a passing reading would spoil food.
 - A log is refused whole if an entry has an unknown name or the wrong kind of value, or puts food into storage that isn't approved for it.
 - Equipment, stations and ingredients share one set of names. Dishes and checks each have their own. Names and actions must match exactly.

@@ -5,6 +5,8 @@ import ./checks { Level, Limits }
 
 part kitchen_terms
 
+const restaurant_name = "the restaurant"
+
 pub type ItemId = index of Kitchen.items
 pub type CheckId = index of Kitchen.checks
 
@@ -78,6 +80,7 @@ pub type Kitchen {
 pub type RulesError =
   | no_dishes
   | repeated_name(Text)
+  | reserved_name(Text)
   | unknown_item(Text)
   | not_equipment(Text)
   | circular(List<Text>)
@@ -89,6 +92,7 @@ pub RulesError is Shown {
     match self {
       :no_dishes => "the menu has no dishes"
       :repeated_name(name) => "\"{name}\" is defined twice"
+      :reserved_name(name) => "\"{name}\" can't name an item, as it means the whole restaurant"
       :unknown_item(name) => "no equipment, station or ingredient is named \"{name}\""
       :not_equipment(name) => "\"{name}\" can't store food or be a backup, as it isn't equipment"
       :circular(names) => "these need each other in a circle: {names.join(", ")}"
@@ -124,12 +128,13 @@ pub fn Kitchen.link(rules: Rules) -> Kitchen {
   check_ids = number_checks(rules.checks)
 
   declared = declare(rules)
+  if declared.has(restaurant_name) { fail RulesError.reserved_name(restaurant_name) }
   order = dependency_order(declared)
   item_ids = number_items(declared, order)
   var items = order.map(name => link_item(declared, item_ids, name))
   restaurant = ItemId(items.size)
   essential = link_needs(declared, item_ids, rules.essential)
-  items.push(Item { name: "the restaurant", kind: :restaurant, needs: essential, storage: [] })
+  items.push(Item { name: restaurant_name, kind: :restaurant, needs: essential, storage: [] })
 
   Kitchen {
     rules: proof_only(rules),

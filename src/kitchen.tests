@@ -48,7 +48,9 @@ test "a name has to be defined, and only once" {
 
 test "an item can't pass for the whole restaurant" {
   list = each("equipment", "stations", "ingredients")
-  expect link_with("\"{list}\": " + `[{"name": "the restaurant"}]`) fails
+  expect link_with("\"{list}\": " + `[{"name": "the restaurant"}]`) fails RulesError.reserved_name(
+    _
+  )
 }
 
 test "the menu has dishes, each with a name of its own" {
