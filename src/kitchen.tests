@@ -1,4 +1,5 @@
 import json
+import random
 import ./samples
 
 // Links rules that have these members, and one dish.
@@ -97,4 +98,65 @@ test "bad names, bad ranges and misspelled fields aren't read" {
     `{"name": "c", "action": "x", "rnage": {"min": 2}}`,
   )
   expect link_with(fridge, check) fails json.Error { .. }
+}
+
+// Anything may name anything here, so many of these make no sense.
+fn haphazard_rules(seed: Int) -> Rules {
+  var rng = random.new(seed)
+  var rules = Rules { dishes: [chain.Dish { name: "Tea", needs: any_names(edit rng) }], checks: [] }
+  for n in 0..5 {
+    name: Name = "item {if rng.below(40) == 0 { 0 } else { n }}"
+    needs = any_names(edit rng)
+    match rng.below(5) {
+      0 => rules.stations.push(chain.Station { name, needs })
+      1 => rules.ingredients.push(chain.Ingredient { name, stored_in: needs.first() })
+      else => rules.equipment.push(chain.Equipment { name, needs, backups: any_names(edit rng) })
+    }
+  }
+
+  rules
+}
+
+fn any_names(edit rng: random.Rng) -> List<Name> {
+  names: List<Name> = ["item 0", "item 1", "item 2", "item 3", "item 4", "typo"]
+  names.filter(name => rng.below(if name == "typo" { 60 } else { 10 }) == 0)
+}
+
+fn is_sound(rules: Rules) -> Bool {
+  var needs = Map<Name, List<Name>>()
+  for unit in rules.equipment { needs[unit.name] = unit.needs }
+  for station in rules.stations { needs[station.name] = station.needs }
+  for food in rules.ingredients {
+    needs[food.name] = if food.stored_in is some(unit) { [unit] } else { [] }
+  }
+
+  backups = Map.of(rules.equipment, unit => (unit.name, unit.backups))
+  var standing = Set<Name>()
+  for _ in 0..needs.size {
+    for name, needed in needs {
+      choices = needed + needed.flat_map(usual => backups.get(usual) else [])
+      if choices.all(choice => standing.has(choice)) { standing.add(name) }
+    }
+  }
+
+  units = rules.equipment.flat_map(unit => unit.backups)
+    + rules.ingredients.filter_map(food => food.stored_in)
+  standing.size == rules.equipment.size + rules.stations.size + rules.ingredients.size
+    and units.all(name => backups.has(name))
+    and rules.dishes.all(dish => dish.needs.all(name => standing.has(name)))
+}
+
+test "links are accepted exactly when they're sound" {
+  var accepted = 0
+  for seed in 0..10_000 {
+    rules = haphazard_rules(seed)
+    if is_sound(rules) {
+      _ = Kitchen.link(rules)
+      accepted += 1
+    } else {
+      expect Kitchen.link(rules) fails
+    }
+  }
+
+  expect 1000 < accepted < 9000
 }
