@@ -59,7 +59,7 @@ It's a list of entries, in the order that they happened. See [examples/morning.j
 `into` is the food's usual storage (the default) or one of its backups. A backup for equipment that's *needed* is used automatically. A backup for *storage* is suggested as a fix, and counts once the log puts the food there.
 
 ## Fixes
-The fixes are a plan to follow in order, and it ends with the full menu. Each one restores the most dishes for each problem that it solves, given the ones before. A failed check and the food that it spoiled are one problem. The plan is chosen a fix at a time, so it isn't always the shortest possible.
+The fixes are a plan to follow in order, and it ends with the full menu. Each is picked from these jobs: one problem, all the problems of one dish, or taking one unit's food to a backup. The job that restores the most dishes for each problem wins, given the fixes before it, so a small fix may come before a larger one. A failed check and the food that it spoiled are one problem. The plan is chosen a fix at a time, and other mixes of problems aren't tried, so it isn't always the shortest possible.
 
 ## As a library
 In another Stet project, run `stet add DIR local/ready_to_open`, where DIR is this folder.
@@ -91,21 +91,22 @@ These are proved of `decide`, from the rules and the log that it's given to the 
 - Food is listed as unusable exactly when an entry ruled it out and no later one replaced it. That includes food that's put into a spoiling unit, and food that had already left a unit whose first reading spoils food. Sound food is never listed.
 - A dish is available exactly when the restaurant and everything that the dish needs, however indirectly, is in service or has an approved backup that is. Food counts only if the unit that it's in is in service, and no unit that it has left has a skipped critical check.
 - Every dish is listed exactly once. The verdict is to open fully exactly when all are available, and to stay closed exactly when none is. A log of just passing readings, of every check, opens fully.
-- If a dish is blocked there's a plan, and its last fix promises the full menu. Planning always ends and never panics, so short of running out of memory it can't cost the manager the verdict.
+- If a dish is blocked there's a plan, and its last fix promises the full menu. Planning always ends and never panics, so short of running out of memory or time it can't cost the manager the verdict.
 
-It's also proved that linking keeps every check, need, essential and approved backup and adds none, that every entry of the log is replayed in its order, and that a log is refused only for an unknown name, the wrong kind of value or storage that isn't approved.
+It's also proved that linking keeps every check, need, essential and approved backup and adds none, that no two items share a name, that every entry of the log is replayed in its order, and that a log is refused only for an unknown name, the wrong kind of value or storage that isn't approved.
 
-To review the claims, read those on `decide` in src/opening.stet. Their terms are in src/harms.stet, src/history.stet and src/readiness.stet, and at the end of src/chain.stet. They share with the code only the judging of a single reading, which has claims of its own in src/checks.stet. The lemmas in src/proofs/ needn't be read.
+To review the claims, read those on `decide` in src/opening.stet. Their terms are in src/harms.stet, src/history.stet and src/readiness.stet, at the end of src/chain.stet, and in `Placement.destination` of src/journal.stet. They share with the code only the judging of a single reading, which has claims of its own in src/checks.stet. The lemmas in src/proofs/ needn't be read.
 
 Only tested, by examples and against a plain model, on thousands of random mornings:
 - That logging a fix's steps restores just the dishes that it promises. The proof only covers the planner's own copy of the morning, where each fix gains a dish and loses none.
+- That a fix wastes no food, sees to no check that its dishes can do without, and uses backup storage rather than repair a unit just for its food.
 - The reasons and their paths, what each failure stops and blocks, and the backups to use, with none missing or added.
 - The value that a check failed with, what spoiled each food, and the entries that didn't count.
 
-The first and the last are also tried on a restaurant of one food and two units, with every log of up to four entries from a list of 18.
+All but the reasons are also tried on a restaurant of one food and two units, with every log of up to four entries from a list of 18.
 
 Also only tested: that sound rules are accepted and unsound ones refused, that the code outside the planner doesn't panic, the order of the fixes, reading and writing JSON, the report and the command.
 
 Checked on every call, with a panic if it's false: that the items are sorted with each one once and after what it needs, and that food's storage is equipment.
 
-Planning the fixes takes most of the time, and grows with about the cube of the restaurant's size. With every check failed, 300 dishes and 425 checks took 0.6 s, and twice that many took 4.4 s.
+Planning the fixes takes most of the time, and grows with about the cube of the restaurant's size. With every check failed, 300 dishes and 425 checks took 2 s, and twice that many took 23 s. Sixty dishes took 0.03 s.

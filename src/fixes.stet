@@ -107,7 +107,7 @@ pub fn plan(kitchen: Kitchen, start: Morning) -> List<Planned> {
   fixes
 }
 
-// The best fix restores the most dishes for each problem that it solves.
+// Picks the job that restores the most dishes for each problem, and then makes it easier if it can.
 fn best_fix(kitchen: Kitchen, morning: Morning, service: Service) -> Scored {
   proved require service.is_available.has(false)
   proved require service.is_of(kitchen, morning)
