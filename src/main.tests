@@ -1,6 +1,6 @@
 // These tests run the real main on a simulated machine.
 import server/scenarios { CommandResult, run_command, start_command, write_file }
-import ./samples { answer, then }
+import ./samples { answer, then, with_spoilage }
 
 const morning_json: [u8] = embed "../examples/morning.json"
 
@@ -47,6 +47,19 @@ test "bad input gets no verdict, and the message says where it is" with scenario
     expect run_command("rules typo") == refusal(`typo: entry 1: no ingredient is named "bun"`)
     expect run_command("rules no-value") == refusal(`no-value: "[0].value": is needed`)
     expect run_command("rules").exit_code == 2
+  })
+}
+
+test "a check of a station or of the restaurant can't say that it spoils food" with scenarios {
+  with_tool(() => {
+    name = each("free of pests", "boards are clean")
+    write_file("good", json.encode(then([])))
+    write_file("spoils", json.encode(with_spoilage(samples.rules(), name, :on_failure)))
+    write_file("never", json.encode(with_spoilage(samples.rules(), name, :never_spoils)))
+    expect run_command("spoils good") == refusal(
+      "spoils: the check \"{name}\" can't spoil food, as spoils_food belongs on a check of an ingredient or of equipment"
+    )
+    expect run_command("never good").exit_code == 0
   })
 }
 

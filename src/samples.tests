@@ -1,12 +1,18 @@
 // The sample restaurant that the tests share.
 import json
 import ./chain { Rules }
-import ./checks { Number }
+import ./checks { Number, Spoilage }
 import ./journal { Action, Discard, Entry, Placement, Reading }
 
 pub const rules_json: [u8] = embed "../examples/rules.json"
 
 pub fn rules() -> Rules { json.decode_strict<Rules>(rules_json) }
+
+pub fn with_spoilage(take changed: Rules, name: Str, spoils_food: Spoilage?) -> Rules {
+  edit check = changed.checks.first_where(check => check.name == name) else panic("it's a check")
+  check.spoils_food = spoils_food
+  changed
+}
 
 pub fn reading(check: Str, value: Number) -> Entry {
   :reading(Reading { check, value: :number(value) })
