@@ -41,6 +41,10 @@ pub data Check {
 
 pub spec fn Rules.item_count(self) -> Int { @equipment.size + @stations.size + @ingredients.size }
 
+pub spec fn Rules.is_equipment(self, name: Str) -> Bool {
+  any unit in @equipment { unit.name == name }
+}
+
 pub spec fn Rules.is_ingredient(self, name: Str) -> Bool {
   any food in @ingredients { food.name == name }
 }
@@ -65,6 +69,20 @@ pub spec fn Rules.backups_of(self, name: Str) -> [Name] {
 // Whether `choice` may be used where `usual` is asked for.
 pub spec fn Rules.approves(self, usual: Str, choice: Str) -> Bool {
   choice == usual or any backup in @backups_of(usual) { backup == choice }
+}
+
+// Whether the chain wrote out `spoils_food`, as anything but "never".
+pub spec fn Check.says_it_spoils_food(self) -> Bool {
+  @spoils_food is some(:on_failure | :outside(_))
+}
+
+// Each check that says it spoils food is of something that can be food or keep it.
+pub spec fn Rules.can_honor_spoilage(self) -> Bool {
+  every check in @checks {
+    if check.says_it_spoils_food() {
+      check.of is some(name) and (@is_ingredient(name) or @is_equipment(name))
+    }
+  }
 }
 
 internal spec fn Check.limits(self) -> Limits {

@@ -111,6 +111,8 @@ pub fn Kitchen.link(rules: Rules) -> Kitchen {
   // With Kitchen's own claims, this says that no rule is lost or changed.
   claim if succeeds { identical(result.rules, rules) }
 
+  claim if succeeds { rules.can_honor_spoilage() }
+
   // The menu is the chain's, and no two of its dishes share a name.
   claim if succeeds {
     result.dishes.size == rules.dishes.size > 0

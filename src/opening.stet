@@ -77,6 +77,9 @@ pub fn decide(rules: Rules, log: [Entry]) -> Decision {
     }
   }
 
+  // No check is accepted that says it spoils food, and is of a station or the whole restaurant.
+  claim if succeeds { rules.can_honor_spoilage() }
+
   // A log of just passing readings, of every check, opens fully.
   claim if succeeds and harms.is_good_morning(rules, log) { result.verdict == :open_fully }
 
