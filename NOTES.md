@@ -2,7 +2,7 @@
 
 ## Open questions
 SPEC.md is silent on these. Each line ends with what the program does today.
-- Should `spoils_food` reach further than the check's own subject? It doesn't. On a check of the whole restaurant, a station or a refrigerator's compressor, it's accepted and spoils nothing. Food may also be moved and served while that compressor's check is failed or skipped.
+- Should `spoils_food` reach further than the check's own subject? It doesn't. On a check of a refrigerator's compressor, it's accepted and spoils nothing. Food may also be moved and served while that compressor's check is failed or skipped.
 - Does a failed critical check always close the restaurant? No. It stops what depends on its subject, and closes the restaurant only if that is essential or no dish is left.
 - Is there a smallest menu that's worth opening for? No. One dish is a reduced menu.
 - Has a backup a capacity? No. It may stand in for several units at once.

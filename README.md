@@ -43,7 +43,7 @@ See [examples/rules.json](examples/rules.json). `needs` can name equipment, stat
 - `of` is what's checked. Without it, the check is of the whole restaurant.
 - `range` has a `min`, a `max` or both, which are included, and `unit` is shown beside them. Numbers have up to six decimal places. Without a range, the check passes on `true`.
 - `level` is `critical` (the default), `standard` or `advisory`. A critical check takes its subject out of service unless it has passed, a standard one only if it has failed, and an advisory one never.
-- `spoils_food` says when a failure also rules out the ingredient that's checked, or the food in the unit that's checked: `"on_failure"` (the default, unless the check is advisory), `"never"` or, as in `{"outside": {"max": 45}}`, only outside a wider range.
+- `spoils_food` says when a failure also rules out the ingredient that's checked, or the food in the unit that's checked: `"on_failure"` (the default, unless the check is advisory), `"never"` or, as in `{"outside": {"max": 45}}`, only outside a wider range. On a check of a station or of the whole restaurant, writing anything but `"never"` makes the rules bad input.
 
 ## The morning's log
 It's a list of entries, in the order that they happened. See [examples/morning.json](examples/morning.json). A check with no reading is skipped.

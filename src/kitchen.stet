@@ -84,6 +84,7 @@ pub type RulesError =
   | unknown_item(Text)
   | not_equipment(Text)
   | circular(List<Text>)
+  | misplaced_spoils_food(Text)
   | advisory_spoils_food(Text)
   | passing_spoils_food(Text)
 
@@ -96,6 +97,8 @@ pub RulesError is Shown {
       :unknown_item(name) => "no equipment, station or ingredient is named \"{name}\""
       :not_equipment(name) => "\"{name}\" can't store food or be a backup, as it isn't equipment"
       :circular(names) => "these need each other in a circle: {names.join(", ")}"
+      :misplaced_spoils_food(name) => "the check \"{name}\" can't spoil food, as "
+        + "spoils_food belongs on a check of an ingredient or of equipment"
       :advisory_spoils_food(name) => "the check \"{name}\" is advisory, so it can't spoil food"
       :passing_spoils_food(name) =>
         "the check \"{name}\" needs a range that lies inside its range for spoiling food"
@@ -146,7 +149,7 @@ pub fn Kitchen.link(rules: Rules) -> Kitchen {
       name: dish.name,
       needs: link_needs(declared, item_ids, dish.needs),
     }),
-    checks: rules.checks.map(check => link_check(check, item_ids, restaurant)),
+    checks: rules.checks.map(check => link_check(check, items, item_ids, restaurant)),
     item_ids,
     check_ids,
   }
@@ -318,8 +321,23 @@ fn link_need(declared: Map<Text, Declared>, ids: Map<Text, ItemId>, name: Name) 
   with_backups(declared, name).map(choice => ids[choice])
 }
 
-fn link_check(check: chain.Check, ids: Map<Text, ItemId>, restaurant: ItemId) -> Check {
+fn link_check(
+  check: chain.Check,
+  items: [Item],
+  ids: Map<Text, ItemId>,
+  restaurant: ItemId,
+) -> Check {
   claim if succeeds { is_linked_check(ids, restaurant, result, check) }
+
+  subject = match check.of {
+    some(name) => ids.get(name) else fail RulesError.unknown_item(name)
+    none => restaurant
+  }
+
+  says_it_spoils = check.spoils_food is some(written) and written != :never_spoils
+  if says_it_spoils and items[Int(subject)].kind is :station | :restaurant {
+    fail RulesError.misplaced_spoils_food(check.name)
+  }
 
   is_advisory = check.level == :advisory
   spoilage = check.spoils_food else (if is_advisory { :never_spoils } else { :on_failure })
@@ -330,10 +348,7 @@ fn link_check(check: chain.Check, ids: Map<Text, ItemId>, restaurant: ItemId) ->
 
   Check {
     name: check.name,
-    subject: match check.of {
-      some(name) => ids.get(name) else fail RulesError.unknown_item(name)
-      none => restaurant
-    },
+    subject,
     level: check.level,
     limits: Limits { range: check.range, spoilage },
     unit: check.unit,

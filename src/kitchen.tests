@@ -81,12 +81,26 @@ test "needs can't go in a circle" {
 test "only a reading that stops service can spoil food" {
   expect link_with(
     fridge,
-    `{"name": "c", "action": "x", "level": "advisory", "spoils_food": "on_failure"}`,
+    `{"name": "c", "of": "fridge", "action": "x", "level": "advisory", "spoils_food": "on_failure"}`,
   ) fails RulesError.advisory_spoils_food("c")
   narrow = `
-    {"name": "c", "action": "x", "range": {"max": 41}, "spoils_food": {"outside": {"max": 40}}}
+    {"name": "c", "of": "fridge", "action": "x", "range": {"max": 41},
+     "spoils_food": {"outside": {"max": 40}}}
     `
   expect link_with(fridge, narrow) fails RulesError.passing_spoils_food("c")
+}
+
+test "only a check of an ingredient or of equipment can say that it spoils food" {
+  items = fridge + `, "stations": [{"name": "line"}], "ingredients": [{"name": "egg"}]`
+  spoils_food = each(`"on_failure"`, `{"outside": {"max": 45}}`, `"never"`)
+  of = each(`"fridge"`, `"egg"`, `"line"`, "null")
+  check = `{"name": "c", "action": "x", "range": {"max": 41}, `
+    + "\"of\": {of}, \"spoils_food\": {spoils_food}}"
+  if of is `"fridge"` | `"egg"` or spoils_food == `"never"` {
+    _ = link_with(items, check)
+  } else {
+    expect link_with(items, check) fails RulesError.misplaced_spoils_food("c")
+  }
 }
 
 test "bad names, bad ranges and misspelled fields aren't read" {

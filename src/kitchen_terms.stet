@@ -24,6 +24,7 @@ spec fn are_linked(rules: Rules, ids: Map<Text, ItemId>, needs: [Need], names: [
 
 spec fn is_linked_item(rules: Rules, ids: Map<Text, ItemId>, item: Item) -> Bool {
   (item.kind == :ingredient) == rules.is_ingredient(item.name)
+    and (item.kind == :equipment) == rules.is_equipment(item.name)
     and are_linked(rules, ids, item.needs, rules.needs_of(item.name))
     and match rules.usual_storage(item.name) {
       some(unit) => is_linked(rules, ids, item.storage, unit)
@@ -88,6 +89,7 @@ pub proof fn has_just_the_approved(kitchen: Kitchen, need: [ItemId], usual: Str,
 
 spec fn is_declared(rules: Rules, name: Str, item: Declared) -> Bool {
   (item.kind == :ingredient) == rules.is_ingredient(name)
+    and (item.kind == :equipment) == rules.is_equipment(name)
     and item.needs == rules.needs_of(name)
     and item.backups == rules.backups_of(name)
     and (item.kind == :equipment or item.backups.is_empty())
@@ -100,7 +102,7 @@ spec fn are_declared(rules: Rules, declared: Map<Text, Declared>) -> Bool {
 
 spec fn is_defined(rules: Rules, name: Str) -> Bool {
   rules.is_ingredient(name)
-    or (any unit in rules.equipment { unit.name == name })
+    or rules.is_equipment(name)
     or any station in rules.stations { station.name == name }
 }
 

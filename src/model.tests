@@ -232,18 +232,24 @@ fn random_rules(edit rng: random.Rng) -> Rules {
     essential: some_of(edit rng, all, 20),
     checks: List.filled_by(
       1 + rng.below(7),
-      n => random_check(edit rng, "check {n}", all + units + units),
+      n => random_check(edit rng, "check {n}", all + units + units, stations),
     ),
   }
 }
 
-fn random_check(edit rng: random.Rng, name: Name, subjects: [Name]) -> Check {
+fn random_check(
+  edit rng: random.Rng,
+  name: Name,
+  subjects: [Name],
+  stations: [Name] = [],
+) -> Check {
   of: Name? = subjects.get(rng.below(subjects.size + 1))
   level = pick<Level>(edit rng, [:critical, :critical, :critical, :standard, :advisory])
   range: Range? = if rng.below(3) == 0 { none } else { Range { min: 0, max: 10 } }
   var spoilages: List<Spoilage?> = [none, :never_spoils]
-  if level != :advisory { spoilages.push(:on_failure) }
-  if level != :advisory and range is not none { spoilages.grow_by(3, :outside(Range { max: 20 })) }
+  may_spoil = level != :advisory and of is some(subject) and not stations.has(subject)
+  if may_spoil { spoilages.push(:on_failure) }
+  if may_spoil and range is not none { spoilages.grow_by(3, :outside(Range { max: 20 })) }
   Check { name, of, level, range, action: "mend", spoils_food: pick(edit rng, spoilages) }
 }
 
@@ -328,7 +334,9 @@ fn tangled_rules(edit rng: random.Rng) -> Rules {
   for edit unit in rules.equipment { rng.shuffle(edit unit.backups) }
   rules.dishes = List.filled_by(4, n => Dish { name: "dish {n}", needs: some_of(edit rng, all, 3) })
   rules.essential = some_of(edit rng, all, 10)
-  rules.checks = List.filled_by(1 + rng.below(9), n => random_check(edit rng, "check {n}", all))
+  stations = rules.stations.map(station => station.name)
+  rules.checks =
+    List.filled_by(1 + rng.below(9), n => random_check(edit rng, "check {n}", all, stations))
   rules
 }
 
