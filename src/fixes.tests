@@ -3,25 +3,11 @@ import ./chain { Check, Dish, Equipment, Name, Rules }
 import ./decision { Fix, Step }
 import ./journal { Entry, Placement, Reading }
 import ./opening
-import ./samples { action, all_but, answer, discard, move, reading, recheck, restock, then }
+import ./samples {
+  action, all_but, answer, discard, move, planned_for, reading, recheck, restock, then,
+}
 
 const walk_in = "walk-in temperature"
-
-fn brief(step: Step) -> Text {
-  match step {
-    :reading(measure) => "read {measure.check}"
-    :recheck(measure) => "recheck {measure.check}"
-    :action(action) => action.did
-    :replace(food) => "new {food.ingredient} in {food.into else "store"}"
-    :move(food) => "move {food.ingredient} to {food.into else "store"}"
-  }
-}
-
-// Each fix, as the number of dishes that it restores and its steps.
-fn planned_for(rules: Rules, log: [Entry]) -> List<Text> {
-  opening.decide(rules, log).fixes
-    .map(fix => "{fix.restores.size}: {fix.steps.map(brief).join(", ")}")
-}
 
 fn planned(log: [Entry]) -> List<Text> { planned_for(samples.rules(), log) }
 

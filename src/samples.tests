@@ -2,7 +2,9 @@
 import json
 import ./chain { Rules }
 import ./checks { Number, Spoilage }
+import ./decision { Step }
 import ./journal { Action, Discard, Entry, Placement, Reading }
+import ./opening
 
 pub const rules_json: [u8] = embed "../examples/rules.json"
 
@@ -45,3 +47,19 @@ pub fn all_but(left_out: [Str]) -> List<Entry> {
 
 // A log in which every check passes at first, and then these things happen.
 pub fn then(later: [Entry]) -> List<Entry> { all_but([]) + later }
+
+fn brief(step: Step) -> Text {
+  match step {
+    :reading(measure) => "read {measure.check}"
+    :recheck(measure) => "recheck {measure.check}"
+    :action(action) => action.did
+    :replace(food) => "new {food.ingredient} in {food.into else "store"}"
+    :move(food) => "move {food.ingredient} to {food.into else "store"}"
+  }
+}
+
+// Each fix, as the number of dishes that it restores and its steps.
+pub fn planned_for(chain_rules: Rules, log: [Entry]) -> List<Text> {
+  opening.decide(chain_rules, log).fixes
+    .map(fix => "{fix.restores.size}: {fix.steps.map(brief).join(", ")}")
+}

@@ -1,0 +1,147 @@
+// Checks that say they spoil food, and are of equipment that the food's storage needs.
+import ./chain { Check, Equipment, Name, Rules, Station }
+import ./checks { Range, Spoilage }
+import ./journal { Entry, Reading }
+import ./opening
+import ./samples {
+  action, answer, move, planned_for, reading, recheck, restock, then, with_spoilage,
+}
+
+const ran = "ran all night"
+const hours = "hours without power"
+
+fn with_need(take rules: Rules, name: Str, needed: Name) -> Rules {
+  edit unit = rules.equipment.first_where(unit => unit.name == name) else panic("it's equipment")
+  unit.needs.push(needed)
+  rules
+}
+
+// The sample restaurant, whose walk-in needs a compressor.
+fn with_compressor() -> Rules {
+  var rules = with_need(samples.rules(), "walk-in", "compressor")
+  rules.equipment.push(Equipment { name: "compressor" })
+  rules.checks.push(Check {
+    name: ran,
+    of: "compressor",
+    action: "restart it",
+    spoils_food: :on_failure,
+  })
+
+  rules
+}
+
+// The compressor and the freezer also need the mains, which a generator backs up.
+fn with_mains() -> Rules {
+  var rules = with_need(with_need(with_compressor(), "compressor", "mains"), "freezer", "mains")
+  rules.equipment.push(Equipment { name: "mains", backups: ["generator"] })
+  rules.equipment.push(Equipment { name: "generator" })
+  rules.checks.push(Check {
+    name: hours,
+    of: "mains",
+    range: Range { max: 0 },
+    action: "reset the breaker",
+    spoils_food: :outside(Range { max: 4 }),
+  })
+
+  rules
+}
+
+fn menu(rules: Rules, log: [Entry]) -> List<Text> {
+  opening.decide(rules, log).dishes.filter(dish => dish.status == :available).map(dish => dish.name)
+}
+
+// Each unusable food, and what ruled it out.
+fn unusable(rules: Rules, log: [Entry]) -> List<Text> {
+  opening.decide(rules, log).unusable_food
+    .map(food => "{food.ingredient}: {food.spoiled_by else "discarded"}")
+    .sorted()
+}
+
+fn opens_fully(rules: Rules, log: [Entry]) -> Bool {
+  opening.decide(rules, log).verdict == :open_fully
+}
+
+fn restarted() -> List<Entry> {
+  yes = Entry.recheck(Reading { check: ran, value: :answer(true) })
+  then([answer(ran, false), action(ran, "restart it"), yes])
+}
+
+test "restarting the compressor doesn't clear the food that it spoiled" {
+  rules = with_compressor()
+  expect menu(rules, restarted()) == ["Burger", "Fries", "Soda"]
+  expect unusable(rules, restarted()) == ["chicken: {ran}", "lettuce: {ran}"]
+  expect planned_for(rules, restarted())
+    == ["3: new chicken in walk-in, read chicken is in date, new lettuce in walk-in"]
+  fresh = [restock("chicken"), answer("chicken is in date", true), restock("lettuce")]
+  expect opens_fully(rules, restarted() + fresh)
+}
+
+test "food that the compressor spoiled is replaced, and not moved" {
+  expect planned_for(with_compressor(), then([answer(ran, false)]))
+    == ["3: new chicken in reach-in, read chicken is in date, new lettuce in reach-in"]
+}
+
+test "fresh stock is spoiled while the compressor is, unless it goes elsewhere" {
+  rules = with_compressor()
+  expect unusable(rules, then([answer(ran, false), restock("lettuce", "walk-in")]))
+    == ["chicken: {ran}", "lettuce: {ran}"]
+  expect menu(rules, then([answer(ran, false), restock("lettuce", "reach-in")]))
+    == ["Burger", "Side salad", "Fries", "Soda"]
+}
+
+test "only the compressor's first reading judges food that has left the walk-in" {
+  rules = with_compressor()
+  left_in_time = then([answer(ran, true), move("lettuce", "reach-in"), answer(ran, false)])
+  expect unusable(rules, left_in_time) == ["chicken: {ran}"]
+  expect menu(rules, left_in_time) == ["Burger", "Side salad", "Fries", "Soda"]
+  expect unusable(rules, then([move("lettuce", "reach-in"), answer(ran, false)]))
+    == ["chicken: {ran}", "lettuce: {ran}"]
+}
+
+test "a long power cut spoils food, though the generator keeps its storage in service" {
+  rules = with_mains()
+  expect opens_fully(rules, then([answer(ran, true), reading(hours, 4)]))
+
+  cut = then([answer(ran, true), reading(hours, 4.5)])
+  expect menu(rules, cut) == ["Soda"]
+  expect unusable(rules, cut)
+    == ["chicken", "lettuce", "patties", "potatoes"].map(food => "{food}: {hours}")
+  expect planned_for(rules, cut) == [
+    "5: reset the breaker, recheck hours without power, new patties in freezer, new potatoes in freezer, new chicken in walk-in, read chicken is in date, new lettuce in walk-in",
+  ]
+
+  mended = [action(hours, "reset the breaker"), recheck(hours, 0)]
+  fresh = ["patties", "potatoes", "chicken", "lettuce"].map(food => restock(food))
+  expect opens_fully(rules, cut + mended + fresh + [answer("chicken is in date", true)])
+  expect menu(rules, cut + fresh + mended + [answer("chicken is in date", true)]) == ["Soda"]
+}
+
+test "a compressor's check spoils nothing unless it says so" {
+  rules = with_spoilage(with_compressor(), ran, each<Spoilage?>(none, :never_spoils))
+  expect opens_fully(rules, restarted())
+}
+
+test "a chain of needs may pass through a station" {
+  var rules = with_need(with_compressor(), "freezer", "plant room")
+  rules.stations.push(Station { name: "plant room", needs: ["compressor"] })
+  expect unusable(rules, restarted())
+    == ["chicken", "lettuce", "patties", "potatoes"].map(food => "{food}: {ran}")
+}
+
+test "a backup's check doesn't cover the units that it stands by for" {
+  var rules = with_mains()
+  rules.checks.push(Check {
+    name: "fuel",
+    of: "generator",
+    action: "fill",
+    spoils_food: :on_failure,
+  })
+
+  expect opens_fully(rules, then([answer(ran, true), reading(hours, 0), answer("fuel", false)]))
+}
+
+test "an ingredient's check spoils only that ingredient, even if a unit needs it" {
+  in_date = "chicken is in date"
+  rules = with_spoilage(with_need(samples.rules(), "freezer", "chicken"), in_date, :on_failure)
+  expect unusable(rules, then([answer(in_date, false)])) == ["chicken: {in_date}"]
+}
