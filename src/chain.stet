@@ -89,3 +89,21 @@ internal spec fn Check.limits(self) -> Limits {
   by_default: Spoilage = if @level == :advisory { :never_spoils } else { :on_failure }
   Limits { range: @range, spoilage: @spoils_food else by_default }
 }
+
+// Whether the item is `needed`, or needs it by a chain of `depth` links at most. Backups don't
+// count.
+pub spec fn Rules.relies_on(self, name: Str, needed: Str, depth: Int) -> Bool {
+  decreases depth
+
+  name == needed
+    or (depth > 0 and any need in @needs_of(name) { @relies_on(need, needed, depth - 1) })
+}
+
+// Whether the check judges the food in this unit. Any check judges what's in its own subject.
+pub spec fn Rules.covers(self, check: Check, unit: Str?) -> Bool {
+  subject = check.of else return false
+  name = unit else return false
+  depth = @item_count()  // Needs don't go in a circle, so no chain is longer.
+  name == subject
+    or (check.says_it_spoils_food() and @is_equipment(subject) and @relies_on(name, subject, depth))
+}

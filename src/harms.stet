@@ -41,12 +41,13 @@ pub spec fn has_unsafe_need(rules: Rules, log: [Entry], needs: [Name]) -> Bool {
   }
 }
 
-// The food was discarded, or a reading of it or of its unit spoiled it, and it wasn't replaced.
+// The food was discarded, or spoiled by a reading of it, of its unit or of equipment that its unit
+// relies on, and it wasn't replaced.
 pub spec fn is_condemned(rules: Rules, log: [Entry], food: Str) -> Bool {
   rules.is_ingredient(food) and any at, entry in log {
     unit = history.place(rules, food, log[..at])
     is_spoiled = any check in rules.checks {
-      spoils(check, entry) and check.of is some(subject) and (subject == food or subject == unit)
+      spoils(check, entry) and (check.of == food or rules.covers(check, unit))
     }
 
     is_discarded = entry is :discard(discard) and discard.ingredient == food

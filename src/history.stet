@@ -100,6 +100,13 @@ pub spec fn has_left(rules: Rules, food: Str, unit: Str, log: [Entry]) -> Bool {
   }
 }
 
+// Whether the present stock was ever moved out of a unit that the check covers.
+pub spec fn has_left_covered(rules: Rules, check: Check, food: Str, log: [Entry]) -> Bool {
+  any unit: Text {
+    rules.covers(check, unit) and has_left(rules, food, unit, log)
+  }
+}
+
 // Whether the entry, coming after those `before`, makes the food unusable.
 pub spec fn rules_out(rules: Rules, food: Str, before: [Entry], entry: Entry) -> Bool {
   match entry {
@@ -108,18 +115,18 @@ pub spec fn rules_out(rules: Rules, food: Str, before: [Entry], entry: Entry) ->
       spoils(check, entry) and speaks_for(rules, check, food, before)
     }
     :replace(put) | :move(put) => put.ingredient == food and any check in rules.checks {
-      check.of is not none and check.of == put.destination(rules) and is_spoiling(check, before)
+      rules.covers(check, put.destination(rules)) and is_spoiling(check, before)
     }
     :action(_) => false
   }
 }
 
-// A reading speaks for its own food and the food in its unit, and a first one for what has left.
+// A reading speaks for its own food and the food in each unit that it covers, and a first one for
+// what has left them.
 pub spec fn speaks_for(rules: Rules, check: Check, food: Str, before: [Entry]) -> Bool {
-  subject = check.of else return false
-  subject == food
-    or place(rules, food, before) == subject
-    or (is_skipped(check, before) and has_left(rules, food, subject, before))
+  check.of == food
+    or rules.covers(check, place(rules, food, before))
+    or (is_skipped(check, before) and has_left_covered(rules, check, food, before))
 }
 
 // Some entry ruled the food out, and no later one replaced it.

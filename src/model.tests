@@ -129,6 +129,27 @@ fn Model.has_been_in(self, food: Ingredient, unit: Name?, end: Int) -> Bool {
   unit is not none and any_in(start, end + 1, at => @place(food, at) == unit)
 }
 
+fn Model.relies_on(self, name: Str, needed: Str) -> Bool {
+  needs = @rules.equipment.filter(unit => unit.name == name).flat_map(unit => unit.needs)
+    + @rules.stations.filter(station => station.name == name).flat_map(station => station.needs)
+  needs.any(need => need == needed or @relies_on(need, needed))
+}
+
+// Whether the check judges the food in this unit.
+pub fn Model.covers(self, check: Check, place: Name?) -> Bool {
+  subject = check.of else return false
+  name = place else return false
+  name == subject
+    or (check.spoils_food is some(:on_failure | :outside(_))
+      and @rules.equipment.any(unit => unit.name == subject)
+      and @relies_on(name, subject))
+}
+
+fn Model.has_been_covered(self, food: Ingredient, check: Check, end: Int) -> Bool {
+  start = if @arrival(food) is some(at) { at + 1 } else { 0 }
+  any_in(start, end + 1, at => @covers(check, @place(food, at)))
+}
+
 pub fn Model.is_unusable(self, food: Ingredient) -> Bool {
   any_in(@arrival(food) else 0, @log.size, at => {
     @log[at] == :discard(Discard { ingredient: food.name })
@@ -150,15 +171,15 @@ pub fn Model.spoiled_by(self, food: Ingredient) -> Text? {
 
 fn Model.rules_out(self, check: Check, food: Ingredient, at: Int) -> Bool {
   if @puts(at, food) is not none {
-    return check.of == @place(food, at + 1) and any_in(0, at, warm => {
+    return @covers(check, @place(food, at + 1)) and any_in(0, at, warm => {
       @spoils(warm, check) and not any_in(warm + 1, at + 1, end => @is_passed(check, end))
     })
   }
 
   @spoils(at, check)
     and (check.of == food.name
-      or check.of == @place(food, at)
-      or (@is_skipped(check, at) and @has_been_in(food, check.of, at)))
+      or @covers(check, @place(food, at))
+      or (@is_skipped(check, at) and @has_been_covered(food, check, at)))
 }
 
 pub fn Model.is_cleared(self, check: Check) -> Bool {
@@ -291,19 +312,48 @@ fn Model.random(seed: Int, make_rules: fn(edit random.Rng) -> Rules) -> Model {
   model
 }
 
-// A morning that's spent moving food between units, before and after they're checked.
-fn Model.moving_food(seed: Int) -> Model {
-  var rng = random.new(seed)
-  var model = Model { rules: random_rules(edit rng), log: [] }
+// Any food can go into any unit, and each unit is checked.
+fn shared_storage(edit rng: random.Rng) -> Rules {
+  var rules = random_rules(edit rng)
   units: List<Name> = ["a", "b", "c"]
-  for edit food in model.rules.ingredients { food.stored_in = pick(edit rng, units) }
-  for edit unit in model.rules.equipment {
+  for edit food in rules.ingredients { food.stored_in = pick(edit rng, units) }
+  for edit unit in rules.equipment {
     if units.has(unit.name) { unit.backups = units.filter(other => other != unit.name) }
   }
 
-  foods = model.rules.ingredients.map(food => food.name)
-  model.rules.checks = units.map(unit => random_check(edit rng, "{unit} is cold", [unit]))
-  model.rules.checks.push(random_check(edit rng, "one more", units + foods))
+  foods = rules.ingredients.map(food => food.name)
+  rules.checks = units.map(unit => random_check(edit rng, "{unit} is cold", [unit]))
+  rules.checks.push(random_check(edit rng, "one more", units + foods))
+  rules
+}
+
+// The same, but it's mostly what the units need that's checked, and that often has a backup.
+fn powered_storage(edit rng: random.Rng) -> Rules {
+  var rules = shared_storage(edit rng)
+  units: List<Name> = ["a", "b", "c"]
+  plant: List<Name> = ["compressor", "power"]
+  for edit unit in rules.equipment {
+    if units.has(unit.name) { unit.needs = some_of(edit rng, plant, 2) }
+  }
+
+  rules.equipment.push(Equipment {
+    name: "compressor",
+    needs: some_of(edit rng, ["power"], 2),
+    backups: some_of(edit rng, ["generator"], 2),
+  })
+
+  rules.checks.retain(_ => rng.below(3) == 0)
+  for n in 0..3 {
+    rules.checks.push(random_check(edit rng, "plant {n}", plant + plant + ["generator"]))
+  }
+
+  rules
+}
+
+// A morning that's spent moving food between units, before and after they're checked.
+fn Model.moving_food(seed: Int, make_rules: fn(edit random.Rng) -> Rules) -> Model {
+  var rng = random.new(seed)
+  var model = Model { rules: make_rules(edit rng), log: [] }
   model.pass_some_checks(edit rng)
   for _ in 0..2 + rng.below(10) {
     if rng.below(3) != 0 { model.log.push(:move(model.random_placement(edit rng))) }
@@ -342,7 +392,12 @@ fn tangled_rules(edit rng: random.Rng) -> Rules {
 
 // One morning of each kind.
 pub fn mornings(seed: Int) -> List<Model> {
-  [Model.random(seed, random_rules), Model.random(seed, tangled_rules), Model.moving_food(seed)]
+  [
+    Model.random(seed, random_rules),
+    Model.random(seed, tangled_rules),
+    Model.moving_food(seed, shared_storage),
+    Model.moving_food(seed, powered_storage),
+  ]
 }
 
 // Visits this many mornings of each kind, and the same ones on every run.
@@ -396,7 +451,7 @@ fn Model.deciding_rule(self, food: Ingredient) -> MovedFoodRule? {
   for at in (@arrival(food) else 0)..end {
     if @log[at] == :discard(Discard { ingredient: food.name }) { return none }
     for check in @rules.checks {
-      has_left = @has_been_in(food, check.of, at) and @place(food, at) != check.of
+      has_left = @has_been_covered(food, check, at) and not @covers(check, @place(food, at))
       if not @rules_out(check, food, at) {
         if has_left and @spoils(at, check) { has_left_in_time = true }
       } else if @puts(at, food) is not none {
@@ -421,9 +476,23 @@ fn Model.deciding_rule(self, food: Ingredient) -> MovedFoodRule? {
 test "a hundred mornings of moving food turn on each of its rules several times" {
   var reached = List<MovedFoodRule>()
   for seed in 0..100 {
-    model = Model.moving_food(seed)
+    model = Model.moving_food(seed, shared_storage)
     reached += model.rules.ingredients.filter_map(food => model.deciding_rule(food))
   }
 
   for rule in MovedFoodRule.all { expect reached.count(found => found == rule) >= 3 }
+}
+
+test "a hundred mornings with a compressor often spoil food in a unit that's in service" {
+  var count = 0
+  for seed in 0..100 {
+    model = Model.moving_food(seed, powered_storage)
+    for food in model.rules.ingredients {
+      unit = model.place(food, model.log.size) else continue
+      restocked = Model { ..model, log: model.log + [restock(food.name, unit)] }
+      if model.works(unit) and restocked.is_unusable(food) { count += 1 }
+    }
+  }
+
+  expect count >= 10
 }
