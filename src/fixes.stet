@@ -23,7 +23,7 @@ type Problem =
   | spoiled(CheckId)  // Only the food has to be replaced.
   | discarded(ItemId)
 
-// Food leaves a unit that's out, for one that's in service.
+// Food leaves a unit that can't store it, for one that's in service.
 data Relocation { from: ItemId, to: ItemId }
 
 data Job { problems: List<Problem> = [], relocations: List<Relocation> = [] }
@@ -141,7 +141,7 @@ fn with_backup_storage(kitchen: Kitchen, morning: Morning, before: Service, fix:
 
   var best = fix
   for relocation in relocations(kitchen, morning, before) {
-    if not best.service.in_service[relocation.from] { continue }
+    if not can_store(kitchen, best.trial.morning, best.service, relocation.from) { continue }
     var job = copy best.job
     job.relocations.push(relocation)
     both = score(kitchen, morning, before, job)
@@ -277,6 +277,11 @@ fn jobs(kitchen: Kitchen, morning: Morning, service: Service) -> Set<Job> {
       problems.add(problem)
     }
 
+    // Fresh stock has to wait for these, even if its unit is in service.
+    for check in kitchen.checks_covering(morning.place(ItemId(index))) {
+      if morning.statuses[check].is_spoiling() { problems.add(:check(check)) }
+    }
+
     prove solves(kitchen, morning, problems.keys(), ItemId(index))
     to_restore.push(problems)
   }
@@ -309,13 +314,18 @@ fn relocations(kitchen: Kitchen, morning: Morning, service: Service) -> Set<Relo
   var found = Set<Relocation>()
   for food: ItemId, item in kitchen.items {
     from = morning.place(food) else continue
-    if service.in_service[from] { continue }
+    if can_store(kitchen, morning, service, from) { continue }
     for to in item.storage {
-      if service.in_service[to] { found.add(Relocation { from, to }) }
+      if to != from and service.in_service[to] { found.add(Relocation { from, to }) }
     }
   }
 
   found
+}
+
+// A unit may be in service, thanks to a generator, and still spoil what's put into it.
+fn can_store(kitchen: Kitchen, morning: Morning, service: Service, unit: ItemId) -> Bool {
+  service.in_service[unit] and morning.spoiling_check(kitchen, unit) is none
 }
 
 // Where a need has backups, this takes the unit with the fewest problems.
@@ -345,8 +355,8 @@ fn problem_of(kitchen: Kitchen, morning: Morning, fault: Fault) -> Problem {
   }
 
   some(:spoiled(check)) = morning.ruling(food) else return :discarded(food)
-  subject = kitchen.checks[check].subject
-  is_in_the_way = subject == food or subject == morning.place(food)
+  is_in_the_way =
+    kitchen.checks[check].subject == food or kitchen.checks_covering(morning.place(food)).has(check)
   if is_in_the_way and morning.statuses[check] != :passed { :check(check) } else { :spoiled(check) }
 }
 
@@ -406,7 +416,7 @@ fn Trial.carry_out(edit self, kitchen: Kitchen, job: Job, left_alone: [ItemId]) 
     if left_alone.has(food) { continue }
     place = @morning.place(food)
     way_out = job.relocations.first_where(it => it.from == place and ingredient.storage.has(it.to))
-    if way_out is some(relocation) {
+    if way_out is some(relocation) and @morning.spoiling_check(kitchen, relocation.to) is none {
       @relocate(kitchen, food, relocation.to)
       continue
     }

@@ -227,16 +227,21 @@ fn expect_no_needless_check(before: Model, fix: Fix) {
   }
 }
 
-// A fix doesn't repair a unit if taking its food to one that works would do as well.
+// A fix doesn't repair a unit if taking its food to one that works would do as well. The same goes
+// for a compressor that has only one unit's food to cover.
 fn expect_backup_storage_used(before: Model, fix: Fix) {
   for check in before.rules.checks {
-    broken = check.of else continue
     if not fix.steps.any(step => step is :action(done) and done.check == check.name) { continue }
-    for backup in before.rules.equipment {
-      if not before.works(backup.name) { continue }
-      others = without_check(fix.steps, check.name)
-      steps = with_food_taken(before, others, broken, backup.name)
-      expect steps == others or not does_as_well(before, steps, fix)
+    others = without_check(fix.steps, check.name)
+    places = before.rules.ingredients.filter_map(food => before.place(food, before.log.size))
+    covered = Set.of(places.filter(unit => before.covers(check, unit)))
+    for unit in covered {
+      if check.of != unit and covered.size > 1 { continue }
+      for backup in before.rules.equipment {
+        if not before.works(backup.name) { continue }
+        steps = with_food_taken(before, others, unit, backup.name)
+        expect steps == others or not does_as_well(before, steps, fix)
+      }
     }
   }
 }

@@ -24,6 +24,7 @@ pub data Check {
   subject: ItemId,
   level: Level,
   limits: Limits,
+  covers_dependents: Bool,  // It also judges the food in all that needs its subject.
   unit: Name?,
   action: Name,
 }
@@ -35,6 +36,8 @@ pub type Kitchen {
   pub readonly restaurant: ItemId,  // It needs whatever is essential.
   pub readonly dishes: List<Dish>,
   pub readonly checks: List<Check>,
+  // The checks that judge the food in each item, in the rules' order.
+  pub readonly coverage: SideTable<ItemId, List<CheckId>>,
   item_ids: Map<Text, ItemId>,
   check_ids: Map<Text, CheckId>,
 }
@@ -110,6 +113,10 @@ pub fn Kitchen.names(self, ids: [ItemId]) -> List<Text> { ids.map(id => @items[i
 pub fn Kitchen.find_item(self, name: Str) -> ItemId? { @item_ids.get(name) }
 pub fn Kitchen.find_check(self, name: Str) -> CheckId? { @check_ids.get(name) }
 
+pub fn Kitchen.checks_covering(self, place: ItemId?) -> [CheckId] {
+  if place is some(unit) { @coverage[unit] } else { [] }
+}
+
 pub fn Kitchen.link(rules: Rules) -> Kitchen {
   // With Kitchen's own claims, this says that no rule is lost or changed.
   claim if succeeds { identical(result.rules, rules) }
@@ -140,16 +147,20 @@ pub fn Kitchen.link(rules: Rules) -> Kitchen {
   restaurant = ItemId(items.size)
   essential = link_needs(declared, item_ids, rules.essential)
   items.push(Item { name: restaurant_name, kind: :restaurant, needs: essential, storage: [] })
+  dishes = rules.dishes.map(dish => Dish {
+    name: dish.name,
+    needs: link_needs(declared, item_ids, dish.needs),
+  })
 
+  checks = rules.checks.map(check => link_check(check, items, item_ids, restaurant))
+  coverage = find_coverage(items, checks)
   Kitchen {
     rules: proof_only(rules),
     items,
     restaurant,
-    dishes: rules.dishes.map(dish => Dish {
-      name: dish.name,
-      needs: link_needs(declared, item_ids, dish.needs),
-    }),
-    checks: rules.checks.map(check => link_check(check, items, item_ids, restaurant)),
+    dishes,
+    checks,
+    coverage,
     item_ids,
     check_ids,
   }
@@ -334,8 +345,9 @@ fn link_check(
     none => restaurant
   }
 
+  kind = items[Int(subject)].kind
   says_it_spoils = check.spoils_food is some(written) and written != :never_spoils
-  if says_it_spoils and items[Int(subject)].kind is :station | :restaurant {
+  if says_it_spoils and kind is :station | :restaurant {
     fail RulesError.misplaced_spoils_food(check.name)
   }
 
@@ -351,7 +363,23 @@ fn link_check(
     subject,
     level: check.level,
     limits: Limits { range: check.range, spoilage },
+    covers_dependents: says_it_spoils and kind == :equipment,
     unit: check.unit,
     action: check.action,
   }
+}
+
+// Only the usual item of a need passes its checks on, as the log can't show that a backup took over
+// in time.
+fn find_coverage(items: [Item], checks: [Check]) -> SideTable<ItemId, List<CheckId>> {
+  var coverage = SideTable<ItemId, List<CheckId>>.filled(items, [])
+  for index, check in checks { coverage[check.subject].push(CheckId(index)) }
+  for index, item in items {
+    id = ItemId(index)
+    inherited =
+      item.needs.flat_map(need => coverage[need[0]].filter(it => checks[Int(it)].covers_dependents))
+    coverage[id] = Set.of(coverage[id] + inherited).keys().sorted()
+  }
+
+  coverage
 }

@@ -114,11 +114,7 @@ pub fn Morning.spoiling_check(self, kitchen: Kitchen, place: ItemId?) -> CheckId
   claim never panics
   claim (result is not none) == is_spoiling_unit(kitchen, self, place)
 
-  for id: CheckId, check in kitchen.checks {
-    if check.subject == place and @statuses[id].is_spoiling() { return id }
-  }
-
-  none
+  kitchen.checks_covering(place).first_where(check => @statuses[check].is_spoiling())
 }
 
 pub fn Morning.record(edit self, kitchen: Kitchen, event: Event) {
@@ -196,6 +192,11 @@ fn Morning.stock(self, ingredient: ItemId) -> edit Stock {
   @stocks[ingredient] else panic("an event only names an ingredient as its food")
 }
 
+// Whether it was ever moved out of a unit that the check covers.
+pub fn Stock.has_left_covered(self, kitchen: Kitchen, check: CheckId) -> Bool {
+  @earlier_places.any(unit => kitchen.coverage[unit].has(check))
+}
+
 fn Stock.rule_unusable(edit self, ruling: Ruling) {
   if @ruling is none { @ruling = ruling }
 }
@@ -217,7 +218,8 @@ fn Morning.take_reading(
     edit stock = slot else continue
 
     // A first reading speaks for the whole night, so moving food out ahead of it saves nothing.
-    was_there = stock.place == subject or (is_first and stock.earlier_places.has(subject))
+    was_there = kitchen.checks_covering(stock.place).has(check)
+      or (is_first and stock.has_left_covered(kitchen, check))
     if index == Int(subject) or was_there { stock.rule_unusable(:spoiled(check)) }
   }
 }

@@ -1,10 +1,10 @@
 // Checks that say they spoil food, and are of equipment that the food's storage needs.
-import ./chain { Check, Equipment, Name, Rules, Station }
+import ./chain { Check, Dish, Equipment, Name, Rules, Station }
 import ./checks { Range, Spoilage }
 import ./journal { Entry, Reading }
 import ./opening
 import ./samples {
-  action, answer, move, planned_for, reading, recheck, restock, then, with_spoilage,
+  action, answer, discard, move, planned_for, reading, recheck, restock, then, with_spoilage,
 }
 
 const ran = "ran all night"
@@ -114,6 +114,28 @@ test "a long power cut spoils food, though the generator keeps its storage in se
   fresh = ["patties", "potatoes", "chicken", "lettuce"].map(food => restock(food))
   expect opens_fully(rules, cut + mended + fresh + [answer("chicken is in date", true)])
   expect menu(rules, cut + fresh + mended + [answer("chicken is in date", true)]) == ["Soda"]
+}
+
+test "fresh stock only goes to a backup once that wouldn't spoil it" {
+  rules = with_need(with_mains(), "reach-in", "mains")
+  log = then([answer(ran, false), reading(hours, 0), reading(hours, 4.5)])
+  expect planned_for(rules, log) == [
+    "5: reset the breaker, recheck hours without power, new patties in freezer, new potatoes in freezer, new chicken in reach-in, read chicken is in date, new lettuce in reach-in",
+  ]
+}
+
+test "fresh stock goes to a backup, when its own unit is in service but would spoil it" {
+  rules = Rules { ..with_mains(), dishes: [Dish { name: "Salad", needs: ["lettuce"] }] }
+  expect planned_for(rules, then([answer(ran, true), reading(hours, 4.5)]))
+    == ["1: new chicken in reach-in, read chicken is in date, new lettuce in reach-in"]
+}
+
+test "discarded food waits for the check that would spoil its replacement" {
+  rules = Rules { ..with_mains(), dishes: [Dish { name: "Fries", needs: ["potatoes"] }] }
+  expect planned_for(rules, then([answer(ran, true), discard("potatoes"), reading(hours, 4.5)]))[0]
+    .starts_with(
+      "1: reset the breaker, recheck hours without power, new patties in freezer, new potatoes"
+    )
 }
 
 test "a compressor's check spoils nothing unless it says so" {
