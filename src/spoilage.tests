@@ -1,6 +1,7 @@
 // Checks that say they spoil food, and are of equipment that the food's storage needs.
 import ./chain { Check, Dish, Equipment, Name, Rules, Station }
-import ./checks { Range, Spoilage }
+import ./checks { Level, Range, Spoilage }
+import ./decision { Reason }
 import ./journal { Entry, Reading }
 import ./opening
 import ./samples {
@@ -55,6 +56,12 @@ fn unusable(rules: Rules, log: [Entry]) -> List<Text> {
   opening.decide(rules, log).unusable_food
     .map(food => "{food.ingredient}: {food.spoiled_by else "discarded"}")
     .sorted()
+}
+
+fn salad_reasons(rules: Rules, log: [Entry]) -> List<Reason> {
+  opening.decide(rules, log).dishes
+    .filter(dish => dish.name == "Side salad")
+    .flat_map(dish => dish.reasons)
 }
 
 fn opens_fully(rules: Rules, log: [Entry]) -> Bool {
@@ -136,6 +143,48 @@ test "discarded food waits for the check that would spoil its replacement" {
     .starts_with(
       "1: reset the breaker, recheck hours without power, new patties in freezer, new potatoes"
     )
+}
+
+test "moving food doesn't get around the compressor's skipped check" {
+  rules = with_compressor()
+  moved = then([move("chicken", "reach-in"), move("lettuce", "reach-in")])
+  expect menu(rules, moved) == ["Burger", "Fries", "Soda"]
+  expect unusable(rules, moved) == []
+  expect salad_reasons(rules, moved) == [Reason { cause: :check(ran), path: ["lettuce"] }]
+  expect planned_for(rules, moved) == ["3: read ran all night"]
+  expect opens_fully(rules, moved + [answer(ran, true)])
+  expect unusable(rules, moved + [answer(ran, false)]) == ["chicken: {ran}", "lettuce: {ran}"]
+}
+
+test "a generator doesn't get around the skipped check of the mains" {
+  rules = with_mains()
+  log = then([answer(ran, true)])
+  expect menu(rules, log) == ["Soda"]
+  expect unusable(rules, log) == []
+  expect salad_reasons(rules, log) == [Reason { cause: :check(hours), path: ["lettuce"] }]
+  expect planned_for(rules, log) == ["5: read hours without power"]
+}
+
+test "a skipped check that stops the walk-in is traced through it" {
+  expect salad_reasons(with_compressor(), then([]))
+    == [Reason { cause: :check(ran), path: ["lettuce", "walk-in", "compressor"] }]
+}
+
+test "a skipped check doesn't hold back fresh stock that was never in a covered unit" {
+  expect menu(with_mains(), then([answer(ran, true), restock("lettuce", "reach-in")]))
+    == ["Side salad", "Soda"]
+}
+
+test "a skipped check only follows food if it's critical and says that it spoils food" {
+  var rules = with_compressor()
+  edit check = rules.checks.last_where(check => check.name == ran) else panic("it's a check")
+  (level, spoils_food) = each<(Level, Spoilage?)>(
+    (:critical, none),
+    (:critical, :never_spoils),
+    (:standard, :on_failure),
+  )
+  check = Check { ..check, level, spoils_food }
+  expect opens_fully(rules, then([move("chicken", "reach-in"), move("lettuce", "reach-in")]))
 }
 
 test "a compressor's check spoils nothing unless it says so" {
