@@ -55,6 +55,18 @@ pub spec fn is_condemned(rules: Rules, log: [Entry], food: Str) -> Bool {
   }
 }
 
+// Nobody read a critical check that covers some unit in which the present stock has been.
+pub spec fn is_in_doubt(rules: Rules, log: [Entry], food: Str) -> Bool {
+  rules.is_ingredient(food) and any check in rules.checks {
+    check.level == :critical
+      and (every entry in log { history.outcome(check, entry) is none })
+      and any at in 0..=log.size {
+        rules.covers(check, history.place(rules, food, log[..at]))
+          and not is_replaced_after(food, log, at - 1)
+      }
+  }
+}
+
 // The log has a reading of every check and nothing else, and they all pass.
 pub spec fn is_good_morning(rules: Rules, log: [Entry]) -> Bool {
   (every entry in log { entry is :reading(_) }) and every check in rules.checks {

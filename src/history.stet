@@ -107,6 +107,10 @@ pub spec fn has_left_covered(rules: Rules, check: Check, food: Str, log: [Entry]
   }
 }
 
+pub spec fn has_been_covered(rules: Rules, check: Check, food: Str, log: [Entry]) -> Bool {
+  rules.covers(check, place(rules, food, log)) or has_left_covered(rules, check, food, log)
+}
+
 // Whether the entry, coming after those `before`, makes the food unusable.
 pub spec fn rules_out(rules: Rules, food: Str, before: [Entry], entry: Entry) -> Bool {
   match entry {

@@ -124,11 +124,6 @@ fn Model.arrival(self, food: Ingredient) -> Int? {
   none
 }
 
-fn Model.has_been_in(self, food: Ingredient, unit: Name?, end: Int) -> Bool {
-  start = if @arrival(food) is some(at) { at + 1 } else { 0 }
-  unit is not none and any_in(start, end + 1, at => @place(food, at) == unit)
-}
-
 fn Model.relies_on(self, name: Str, needed: Str) -> Bool {
   needs = @rules.equipment.filter(unit => unit.name == name).flat_map(unit => unit.needs)
     + @rules.stations.filter(station => station.name == name).flat_map(station => station.needs)
@@ -210,10 +205,10 @@ pub fn Model.works(self, name: Str) -> Bool {
     and @rules.ingredients.all(food => food.name != name or @can_use(food))
 }
 
-// Whether the food has been in a unit that nobody did this critical check of.
+// Whether the food has been in a unit that this check covers, and it's critical and skipped.
 pub fn Model.waits_for(self, food: Ingredient, check: Check) -> Bool {
   end = @log.size
-  check.level == :critical and @is_skipped(check, end) and @has_been_in(food, check.of, end)
+  check.level == :critical and @is_skipped(check, end) and @has_been_covered(food, check, end)
 }
 
 fn Model.can_use(self, food: Ingredient) -> Bool {

@@ -77,6 +77,15 @@ pub fn decide(rules: Rules, log: [Entry]) -> Decision {
     }
   }
 
+  // Neither moving food nor a backup gets around a skipped critical check that covers that food.
+  claim if succeeds {
+    every index, dish in rules.dishes {
+      every need in dish.needs {
+        if harms.is_in_doubt(rules, log, need) { result.dishes[index].status == :blocked }
+      }
+    }
+  }
+
   // No check is accepted that says it spoils food, and is of a station or the whole restaurant.
   claim if succeeds { rules.can_honor_spoilage() }
 

@@ -15,18 +15,18 @@ pub spec fn clears_checks(rules: Rules, log: [Entry], subject: Str?) -> Bool {
   }
 }
 
-pub spec fn has_left_unchecked(rules: Rules, log: [Entry], food: Str) -> Bool {
+// A skipped critical check covers the unit that the food is in, or one that it has left.
+pub spec fn awaits_a_check(rules: Rules, log: [Entry], food: Str) -> Bool {
   any check in rules.checks {
     check.level == :critical
       and history.is_skipped(check, log)
-      and check.of is some(unit)
-      and history.has_left(rules, food, unit, log)
+      and history.has_been_covered(rules, check, food, log)
   }
 }
 
 pub spec fn is_sound(rules: Rules, log: [Entry], name: Str) -> Bool {
   is_bad_food = rules.is_ingredient(name)
-    and (history.is_unusable(rules, name, log) or has_left_unchecked(rules, log, name))
+    and (history.is_unusable(rules, name, log) or awaits_a_check(rules, log, name))
   clears_checks(rules, log, name) and not is_bad_food
 }
 
