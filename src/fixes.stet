@@ -323,9 +323,11 @@ fn relocations(kitchen: Kitchen, morning: Morning, service: Service) -> Set<Relo
   found
 }
 
-// A unit may be in service, thanks to a generator, and still spoil what's put into it.
+// A unit may be in service, thanks to a generator, and still spoil or hold back what's put into it.
 fn can_store(kitchen: Kitchen, morning: Morning, service: Service, unit: ItemId) -> Bool {
-  service.in_service[unit] and morning.spoiling_check(kitchen, unit) is none
+  service.in_service[unit] and not kitchen.coverage[unit].any(check => {
+    morning.statuses[check].is_spoiling() or morning.is_unchecked(kitchen, check)
+  })
 }
 
 // Where a need has backups, this takes the unit with the fewest problems.

@@ -108,6 +108,11 @@ fn Morning.why_ignored(self, kitchen: Kitchen, event: Event) -> WhyIgnored? {
 pub inline fn Morning.ruling(self, item: ItemId) -> Ruling? { (try @stocks[item]).ruling }
 pub inline fn Morning.place(self, item: ItemId) -> ItemId? { (try @stocks[item]).place }
 
+// Whether the check is critical, and was skipped.
+pub fn Morning.is_unchecked(self, kitchen: Kitchen, check: CheckId) -> Bool {
+  kitchen.checks[check].level == :critical and @statuses[check] == :skipped
+}
+
 // A check that says this unit spoils any food that's put into it.
 pub fn Morning.spoiling_check(self, kitchen: Kitchen, place: ItemId?) -> CheckId? {
   proved require @statuses.items.size == kitchen.checks.size

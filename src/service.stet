@@ -156,12 +156,18 @@ fn stock_faults(kitchen: Kitchen, morning: Morning, item: ItemId) -> List<Fault>
   stock = morning.stocks[item] else return []
   var faults = List<Fault>()
   if stock.ruling is not none { faults.push(:unusable_food(item)) }
-  if stock.earlier_places.is_empty() { return faults }
 
-  // Moving food doesn't get around a skipped check of the unit that it was in.
-  for id: CheckId, check in kitchen.checks {
-    is_unchecked = check.level == :critical and morning.statuses[id] == :skipped
-    if is_unchecked and stock.earlier_places.has(check.subject) { faults.push(:check(id)) }
+  // A backup may keep the unit in service, but it doesn't get around a skipped check.
+  for id in kitchen.checks_covering(stock.place) {
+    if morning.is_unchecked(kitchen, id) { faults.push(:check(id)) }
+  }
+
+  // Nor does moving the food.
+  if stock.earlier_places.is_empty() { return faults }
+  for id: CheckId, _ in kitchen.checks {
+    if morning.is_unchecked(kitchen, id) and stock.has_left_covered(kitchen, id) {
+      faults.push_unique(:check(id))
+    }
   }
 
   faults

@@ -173,6 +173,10 @@ test "a skipped check that stops the walk-in is traced through it" {
 test "a skipped check doesn't hold back fresh stock that was never in a covered unit" {
   expect menu(with_mains(), then([answer(ran, true), restock("lettuce", "reach-in")]))
     == ["Side salad", "Soda"]
+
+  rules = Rules { ..with_mains(), dishes: [Dish { name: "Salad", needs: ["lettuce"] }] }
+  expect planned_for(rules, then([answer(ran, true), discard("lettuce")]))
+    == ["1: new lettuce in reach-in"]
 }
 
 test "a skipped check only follows food if it's critical and says that it spoils food" {

@@ -102,19 +102,22 @@ pub fn trace_faults(kitchen: Kitchen, morning: Morning, service: Service) -> Lis
 
   gaps = find_gaps(kitchen, morning, service)
   faults = Set.of(service.faults.items.flat_map(own => own))
-  faults.map(fault => follow(fault, service, gaps))
+  faults.map(fault => follow(kitchen, morning, fault, service, gaps))
 }
 
 // How a fault got to an item.
 type Reach = unreached | origin | through(ItemId)
 
-fn follow(fault: Fault, service: Service, gaps: Gaps) -> Trace {
+fn follow(kitchen: Kitchen, morning: Morning, fault: Fault, service: Service, gaps: Gaps) -> Trace {
   var reach = SideTable<ItemId, Reach>.new(), stops = List<ItemId>()
   for index, unmet_needs in gaps.of_items.items {
     id = ItemId(index)
-    reach.push(
-      if service.faults[id].has(fault) { :origin } else { first_reached(unmet_needs, reach) }
-    )
+
+    // Food that waits for a check is traced through its unit, if that's stopped by the same check.
+    inherited = first_reached(unmet_needs, reach)
+    starts_here = service.faults[id].has(fault)
+      and (inherited == :unreached or was_carried(kitchen, morning, fault, id))
+    reach.push(if starts_here { :origin } else { inherited })
     if reach[id] != :unreached { stops.push(id) }
   }
 
@@ -130,6 +133,13 @@ fn follow(fault: Fault, service: Service, gaps: Gaps) -> Trace {
   }
 
   Trace { fault, stops, blocks }
+}
+
+// Whether the food brought the fault along, from a unit that it has left.
+fn was_carried(kitchen: Kitchen, morning: Morning, fault: Fault, food: ItemId) -> Bool {
+  fault is :check(check)
+    and morning.stocks[food] is some(stock)
+    and stock.has_left_covered(kitchen, check)
 }
 
 fn first_reached(needs: [Need], reach: SideTable<ItemId, Reach>) -> Reach {
