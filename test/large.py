@@ -1,5 +1,6 @@
 #!/usr/bin/env python3
 """Runs the built program on a restaurant far larger than a real one, on its worst mornings."""
+import copy
 import json
 import os
 import random
@@ -20,23 +21,38 @@ rules = {
     "dishes": [{"name": name, "needs": rng.sample(stations, 2) + rng.sample(foods, 6)} for name in dishes],
     "checks": [{"name": name, "of": name, "action": "mend"} for name in units + stations + foods],
 }
-with open("rules.json", "w") as file:
-    json.dump(rules, file)
+
+# The same, but each unit needs a compressor, and those need mains that a generator backs up.
+powered = copy.deepcopy(rules)
+compressors = [f"compressor {n}" for n in range(size // 4)]
+for unit in powered["equipment"]:
+    unit["needs"] = [compressors[units.index(unit["name"]) % len(compressors)]]
+powered["equipment"] += [{"name": name, "needs": ["mains"]} for name in compressors]
+powered["equipment"] += [{"name": "mains", "backups": ["generator"]}, {"name": "generator"}]
+powered["checks"] += [
+    {"name": name, "of": name, "action": "mend", "spoils_food": "on_failure"} for name in compressors + ["mains"]
+]
 
 
-def morning(failure_rate):
+def morning(rules, failure_rate):
     return [
         {"type": "reading", "check": check["name"], "value": rng.random() >= failure_rate}
         for check in rules["checks"]
     ]
 
 
-for title, log, exit_code in [
-    ("all passed", morning(0), 0),
-    ("some failed", morning(0.05), 3),
-    ("all failed", morning(1), 4),
-    ("all skipped", [], 4),
+for title, rules, log, exit_code in [
+    ("all passed", rules, morning(rules, 0), 0),
+    ("some failed", rules, morning(rules, 0.05), 3),
+    ("all failed", rules, morning(rules, 1), 4),
+    ("all skipped", rules, [], 4),
+    ("powered, all passed", powered, morning(powered, 0), 0),
+    ("powered, mains skipped", powered, morning(powered, 0)[:-1], 4),
+    ("powered, all failed", powered, morning(powered, 1), 4),
+    ("powered, all skipped", powered, [], 4),
 ]:
+    with open("rules.json", "w") as file:
+        json.dump(rules, file)
     with open("log.json", "w") as file:
         json.dump(log, file)
     start = time.monotonic()
