@@ -140,16 +140,54 @@ fn with_backup_storage(kitchen: Kitchen, morning: Morning, before: Service, fix:
   claim result.follows(kitchen, before), result.restores.size >= fix.restores.size
 
   var best = fix
-  for relocation in relocations(kitchen, morning, before) {
+  choices = relocations(kitchen, morning, before)
+  for relocation in choices {
     if not can_store(kitchen, best.trial.morning, best.service, relocation.from) { continue }
     var job = copy best.job
     job.relocations.push(relocation)
-    both = score(kitchen, morning, before, job)
-    scored = trimmed(kitchen, morning, before, both, fix.restores.size)
-    if scored.is_easier_than(best, fix.restores.size) { best = scored }
+    best = easier_of(kitchen, morning, before, best, job, fix.restores.size)
+  }
+
+  // A repair that covers several units may only be needless now that other food has gone, or with
+  // another backup than the first that would do.
+  if not best.trial.has_shared_repair(kitchen) { return best }
+  for relocation in choices {
+    if not can_store(kitchen, fix.trial.morning, fix.service, relocation.from) { continue }
+    var job = copy best.job
+    job.relocations.insert(0, relocation)
+    best = easier_of(kitchen, morning, before, best, job, fix.restores.size)
   }
 
   best
+}
+
+fn easier_of(
+  kitchen: Kitchen,
+  morning: Morning,
+  before: Service,
+  take fix: Scored,
+  job: Job,
+  dish_count: Size,
+) -> Scored {
+  proved require before.is_of(kitchen, morning), fix.follows(kitchen, before)
+  proved require job.fits(kitchen, before), fix.restores.size >= dish_count
+  claim result.follows(kitchen, before), result.restores.size >= dish_count
+
+  scored = trimmed(kitchen, morning, before, score(kitchen, morning, before, job), dish_count)
+  if scored.is_easier_than(fix, dish_count) { scored } else { fix }
+}
+
+// Whether it has the corrective action of a check that covers more than one unit.
+fn Trial.has_shared_repair(self, kitchen: Kitchen) -> Bool {
+  for event in @events {
+    :action(check, _) = event else continue
+    for id: ItemId, item in kitchen.items {
+      is_another_unit = item.kind == :equipment and id != kitchen.checks[check].subject
+      if is_another_unit and kitchen.coverage[id].has(check) { return true }
+    }
+  }
+
+  false
 }
 
 // A dish's needs are planned one by one, so the work for one may make that for another needless.

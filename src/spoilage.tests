@@ -1,5 +1,5 @@
 // Checks that say they spoil food, and are of equipment that the food's storage needs.
-import ./chain { Check, Dish, Equipment, Name, Rules, Station }
+import ./chain { Check, Dish, Equipment, Ingredient, Name, Rules, Station }
 import ./checks { Level, Range, Spoilage }
 import ./decision { Reason }
 import ./journal { Entry, Reading }
@@ -135,6 +135,42 @@ test "fresh stock goes to a backup, when its own unit is in service but would sp
   rules = Rules { ..with_mains(), dishes: [Dish { name: "Salad", needs: ["lettuce"] }] }
   expect planned_for(rules, then([answer(ran, true), reading(hours, 4.5)]))
     == ["1: new chicken in reach-in, read chicken is in date, new lettuce in reach-in"]
+}
+
+test "a backup that can take food now comes before one that waits for a repair" {
+  var rules = with_need(with_mains(), "reach-in", "mains")
+  rules.equipment.push(Equipment { name: "cooler" })
+  for edit unit in rules.equipment {
+    if unit.name == "walk-in" { unit.backups.push("cooler") }
+  }
+
+  rules.dishes = [Dish { name: "Sandwich", needs: ["buns", "lettuce"] }]
+  log = then([answer(ran, false), reading(hours, 4.5), discard("buns")])
+  expect planned_for(rules, log) == [
+    "1: new buns in store, new chicken in cooler, read chicken is in date, new lettuce in cooler",
+  ]
+}
+
+test "a repair is dropped once the food of each unit that it covers has gone to a backup" {
+  rules = Rules {
+    equipment: [
+      Equipment { name: "cooler" },
+      Equipment { name: "freezer", backups: ["cooler"] },
+      Equipment { name: "ice well", needs: ["freezer", "ice"], backups: ["cooler"] },
+    ],
+    ingredients: [
+      Ingredient { name: "ice", stored_in: "freezer" },
+      Ingredient { name: "oysters", stored_in: "ice well" },
+    ],
+    dishes: [Dish { name: "Platter", needs: ["ice", "oysters"] }],
+    checks: [
+      Check { name: "frozen", of: "freezer", action: "defrost", spoils_food: :on_failure },
+      Check { name: "drains", of: "ice well", action: "unblock" },
+    ],
+  }
+
+  expect planned_for(rules, [answer("drains", false), answer("frozen", false)])
+    == ["1: new ice in cooler, new oysters in cooler"]
 }
 
 test "discarded food waits for the check that would spoil its replacement" {
