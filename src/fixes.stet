@@ -4,7 +4,7 @@
 // passed, and the menu is assessed again.
 import ./checks { Status, stops_service }
 import ./journal { Event }
-import ./kitchen { CheckId, ItemId, Kitchen, Need, are_before }
+import ./kitchen { CheckId, ItemId, Kitchen, Need, are_before, only_equipment_covers }
 import ./morning { Morning, Ruling, is_spoiling_unit, is_unusable, place_of, status_of }
 import ./service {
   Fault, Service, are_met, assess, fault_has_a_cause, has_all, has_fault, holds_back, is_ready,
@@ -37,13 +37,16 @@ spec fn Problem.fits(self, kitchen: Kitchen) -> Bool {
   not (self is :check(check) and Int(check) >= kitchen.checks.size)
 }
 
-spec fn Relocation.fits(self, service: Service) -> Bool {
-  service.in_service.items.get(Int(@from)) == false
+// It only takes food that can't be served where it is.
+spec fn Relocation.fits(self, kitchen: Kitchen, morning: Morning, service: Service) -> Bool {
+  Int(@from) < kitchen.items.size and every item: ItemId {
+    place_of(morning, item) != @from or service.in_service.items.get(Int(item)) != true
+  }
 }
 
-spec fn Job.fits(self, kitchen: Kitchen, service: Service) -> Bool {
+spec fn Job.fits(self, kitchen: Kitchen, morning: Morning, service: Service) -> Bool {
   (every problem in @problems { problem.fits(kitchen) })
-    and every relocation in @relocations { relocation.fits(service) }
+    and every relocation in @relocations { relocation.fits(kitchen, morning, service) }
 }
 
 pub spec fn are_steps(events: [Event], kitchen: Kitchen) -> Bool {
@@ -68,8 +71,8 @@ spec fn is_gain(earlier: [Bool], restores: [Size], menu: [Bool]) -> Bool {
 }
 
 // Whether it can come next in a plan that has got as far as `before`.
-spec fn Scored.follows(self, kitchen: Kitchen, before: Service) -> Bool {
-  @job.fits(kitchen, before)
+spec fn Scored.follows(self, kitchen: Kitchen, morning: Morning, before: Service) -> Bool {
+  @job.fits(kitchen, morning, before)
     and @trial.fits(kitchen)
     and @service.is_of(kitchen, @trial.morning)
     and is_gain(before.is_available, @restores, @service.is_available)
@@ -111,7 +114,7 @@ pub fn plan(kitchen: Kitchen, start: Morning) -> List<Planned> {
 fn best_fix(kitchen: Kitchen, morning: Morning, service: Service) -> Scored {
   proved require service.is_available.has(false)
   proved require service.is_of(kitchen, morning)
-  claim result.follows(kitchen, service)
+  claim result.follows(kitchen, morning, service)
   claim not result.restores.is_empty()
 
   var best: Scored? = none
@@ -136,8 +139,8 @@ fn best_fix(kitchen: Kitchen, morning: Morning, service: Service) -> Scored {
 
 // Where the fix mends a unit just for the food in it, taking the food elsewhere may be easier.
 fn with_backup_storage(kitchen: Kitchen, morning: Morning, before: Service, fix: Scored) -> Scored {
-  proved require before.is_of(kitchen, morning), fix.follows(kitchen, before)
-  claim result.follows(kitchen, before), result.restores.size >= fix.restores.size
+  proved require before.is_of(kitchen, morning), fix.follows(kitchen, morning, before)
+  claim result.follows(kitchen, morning, before), result.restores.size >= fix.restores.size
 
   var best = fix
   choices = relocations(kitchen, morning, before)
@@ -169,9 +172,9 @@ fn easier_of(
   job: Job,
   dish_count: Size,
 ) -> Scored {
-  proved require before.is_of(kitchen, morning), fix.follows(kitchen, before)
-  proved require job.fits(kitchen, before), fix.restores.size >= dish_count
-  claim result.follows(kitchen, before), result.restores.size >= dish_count
+  proved require before.is_of(kitchen, morning), fix.follows(kitchen, morning, before)
+  proved require job.fits(kitchen, morning, before), fix.restores.size >= dish_count
+  claim result.follows(kitchen, morning, before), result.restores.size >= dish_count
 
   scored = trimmed(kitchen, morning, before, score(kitchen, morning, before, job), dish_count)
   if scored.is_easier_than(fix, dish_count) { scored } else { fix }
@@ -198,8 +201,8 @@ fn trimmed(
   whole: Scored,
   dish_count: Size,
 ) -> Scored {
-  proved require before.is_of(kitchen, morning), whole.follows(kitchen, before)
-  claim result.follows(kitchen, before),
+  proved require before.is_of(kitchen, morning), whole.follows(kitchen, morning, before)
+  claim result.follows(kitchen, morning, before),
     result.restores.size >= min(whole.restores.size, dish_count)
 
   var best = whole
@@ -237,8 +240,8 @@ fn Trial.effort(self) -> (Int, Int) {
 
 // Food that would still be out after the job is left alone, as fresh stock could go to waste.
 fn score(kitchen: Kitchen, morning: Morning, before: Service, job: Job) -> Scored {
-  proved require before.is_of(kitchen, morning), job.fits(kitchen, before)
-  claim result.follows(kitchen, before)
+  proved require before.is_of(kitchen, morning), job.fits(kitchen, morning, before)
+  claim result.follows(kitchen, morning, before)
   claim every dish, is_available in result.service.is_available {
     is_available or not job.would_restore(kitchen, morning, dish)
   }
@@ -260,8 +263,8 @@ fn attempt(
   job: Job,
   left_alone: [ItemId],
 ) -> Scored {
-  proved require before.is_of(kitchen, morning), job.fits(kitchen, before)
-  claim result.follows(kitchen, before)
+  proved require before.is_of(kitchen, morning), job.fits(kitchen, morning, before)
+  claim result.follows(kitchen, morning, before)
   claim if job.relocations.is_empty() {
     brings_back(kitchen, morning, job.problems, left_alone, result.service)
   }
@@ -286,7 +289,7 @@ fn attempt(
 // solved before anything comes back, and each way to use backup storage.
 fn jobs(kitchen: Kitchen, morning: Morning, service: Service) -> Set<Job> {
   proved require service.is_of(kitchen, morning)
-  claim every job in result { job.fits(kitchen, service) }
+  claim every job in result { job.fits(kitchen, morning, service) }
   claim every dish, is_available in service.is_available {
     is_available or any job in result { job.would_restore(kitchen, morning, dish) }
   }
@@ -295,7 +298,7 @@ fn jobs(kitchen: Kitchen, morning: Morning, service: Service) -> Set<Job> {
   var found = Set<Job>(), to_restore = SideTable<ItemId, Set<Problem>>.new()
   for index, faults in service.faults.items {
     invariant to_restore.items.size == index, is_complete(kitchen, morning, gaps, to_restore.items)
-    invariant every job in found { job.fits(kitchen, service) }
+    invariant every job in found { job.fits(kitchen, morning, service) }
     invariant every own in to_restore.items {
       every problem in own { problem.fits(kitchen) }
     }
@@ -307,7 +310,7 @@ fn jobs(kitchen: Kitchen, morning: Morning, service: Service) -> Set<Job> {
         any problem in problems { problem.is_for(morning, done) }
       }
 
-      invariant every job in found { job.fits(kitchen, service) }
+      invariant every job in found { job.fits(kitchen, morning, service) }
       invariant every problem in problems { problem.fits(kitchen) }
 
       problem = problem_of(kitchen, morning, fault)
@@ -315,12 +318,8 @@ fn jobs(kitchen: Kitchen, morning: Morning, service: Service) -> Set<Job> {
       problems.add(problem)
     }
 
-    // Fresh stock has to wait for these, even if its unit is in service.
-    for check in kitchen.checks_covering(morning.place(ItemId(index))) {
-      if morning.statuses[check].is_spoiling() { problems.add(:check(check)) }
-    }
-
-    prove solves(kitchen, morning, problems.keys(), ItemId(index))
+    problems.add_all(storage_problems(kitchen, morning, ItemId(index)))
+    proof its_problems_solve_it(kitchen, morning, service, problems, ItemId(index))
     to_restore.push(problems)
   }
 
@@ -329,7 +328,7 @@ fn jobs(kitchen: Kitchen, morning: Morning, service: Service) -> Set<Job> {
       service.is_available[done] or any job in found { job.would_restore(kitchen, morning, done) }
     }
 
-    invariant every job in found { job.fits(kitchen, service) }
+    invariant every job in found { job.fits(kitchen, morning, service) }
 
     prove has_all(service.in_service.items, service.in_service.items)
     if needs.is_empty() { continue }
@@ -347,7 +346,7 @@ fn jobs(kitchen: Kitchen, morning: Morning, service: Service) -> Set<Job> {
 
 fn relocations(kitchen: Kitchen, morning: Morning, service: Service) -> Set<Relocation> {
   proved require service.is_of(kitchen, morning)
-  claim every relocation in result { relocation.fits(service) }
+  claim every relocation in result { relocation.fits(kitchen, morning, service) }
 
   var found = Set<Relocation>()
   for food: ItemId, item in kitchen.items {
@@ -380,6 +379,20 @@ fn problems_behind(needs: [Need], to_restore: SideTable<ItemId, Set<Problem>>) -
   for need in needs {
     easiest = need.min_by(choice => to_restore[choice].size) else panic("a need names an item")
     problems.add_all(to_restore[easiest])
+  }
+
+  problems
+}
+
+// Fresh stock has to wait for these, even if its unit is in service.
+fn storage_problems(kitchen: Kitchen, morning: Morning, food: ItemId) -> Set<Problem> {
+  proved require morning.fits(kitchen), Int(food) < kitchen.items.size
+  claim every problem in result { problem.fits(kitchen) }
+  claim clears_storage(kitchen, morning, result, food)
+
+  var problems = Set<Problem>()
+  for check in kitchen.checks_covering(morning.place(food)) {
+    if morning.statuses[check].is_spoiling() { problems.add(:check(check)) }
   }
 
   problems
@@ -463,6 +476,7 @@ fn Trial.carry_out(edit self, kitchen: Kitchen, job: Job, left_alone: [ItemId]) 
 
     ruling = @morning.ruling(food) else continue
     if not problems.any(problem => problem.covers(food, ruling)) { continue }
+    proof only_equipment_covers(kitchen, food, place)
     if @morning.spoiling_check(kitchen, place) is none { @restock(kitchen, food, place) }
   }
 
@@ -478,6 +492,7 @@ fn Trial.carry_out(edit self, kitchen: Kitchen, job: Job, left_alone: [ItemId]) 
 
 fn Trial.relocate(edit self, kitchen: Kitchen, food: ItemId, to: ItemId) {
   proved require @fits(kitchen), kitchen.can_keep(food, to)
+  proved require not is_spoiling_unit(kitchen, @morning, to)
   claim @fits(kitchen), checks_are_no_worse(kitchen, old @morning, @morning)
   claim every item: ItemId {
     item == food or is_untouched(old @morning, @morning, Int(item))
@@ -492,12 +507,13 @@ fn Trial.relocate(edit self, kitchen: Kitchen, food: ItemId, to: ItemId) {
 
 fn Trial.restock(edit self, kitchen: Kitchen, food: ItemId, place: ItemId?) {
   proved require @fits(kitchen), kitchen.can_keep(food, place)
+  proved require not is_spoiling_unit(kitchen, @morning, place)
   claim @fits(kitchen), checks_are_no_worse(kitchen, old @morning, @morning)
   claim every item: ItemId {
     item == food or is_untouched(old @morning, @morning, Int(item))
   }
 
-  claim is_fresh(@morning, food, place) or is_spoiling_unit(kitchen, old @morning, place)
+  claim is_fresh(@morning, food, place)
 
   @record(kitchen, :replace(food, place))
   spec restocked = @morning.stocks.items
@@ -534,6 +550,10 @@ fn Trial.pass(edit self, kitchen: Kitchen, check: CheckId) {
 
 fn Trial.record(edit self, kitchen: Kitchen, take event: Event) {
   proved require @fits(kitchen), event.fits(kitchen), event is not :discard(_)
+
+  // No step of a fix puts food where it would be spoiled.
+  proved require not (event is :replace(_, place) | :move(_, place)
+    and is_spoiling_unit(kitchen, @morning, place))
   claim @fits(kitchen)
 
   @morning.record(kitchen, event)

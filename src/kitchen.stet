@@ -53,6 +53,8 @@ pub type Kitchen {
   claim every food in @rules.ingredients {
     @item_ids.has(food.name) and @rules.backups_of(food.name).is_empty()
   }
+  claim every unit in @rules.equipment { @item_ids.has(unit.name) }
+  claim every station in @rules.stations { @item_ids.has(station.name) }
   claim every index in 0..Int(@restaurant) { is_linked_item(@rules, @item_ids, @items[index]) }
   // A name in a decision means one item, counting the restaurant.
   claim every later, item in @items {
@@ -79,6 +81,15 @@ pub type Kitchen {
     @check_ids.get(check.name) is some(id) and Int(id) == index
   }
   claim every name, id in @check_ids { Int(id) < @checks.size and @checks[id].name == name }
+  // A check covers its subject. If it says it spoils food, and is of equipment, it also covers
+  // whatever needs something that it covers.
+  claim every index, check in @checks {
+    check.covers_dependents == reaches_dependents(@rules, @rules.checks[index])
+  }
+  claim @coverage.items.size == @items.size and is_coverage(@items, @checks, @coverage.items)
+  claim every covering in @coverage.items {
+    every id in covering { Int(id) < @checks.size }
+  }
 
 pub type RulesError =
   | no_dishes
@@ -114,6 +125,8 @@ pub fn Kitchen.find_item(self, name: Str) -> ItemId? { @item_ids.get(name) }
 pub fn Kitchen.find_check(self, name: Str) -> CheckId? { @check_ids.get(name) }
 
 pub fn Kitchen.checks_covering(self, place: ItemId?) -> [CheckId] {
+  claim every check: CheckId { result.has(check) == @covers(check, place) }
+
   if place is some(unit) { @coverage[unit] } else { [] }
 }
 
@@ -209,7 +222,9 @@ fn declare(rules: Rules) -> Map<Text, Declared> {
   }
 
   claim if succeeds {
-    every food in rules.ingredients { result.has(food.name) }
+    (every unit in rules.equipment { result.has(unit.name) })
+      and (every station in rules.stations { result.has(station.name) })
+      and every food in rules.ingredients { result.has(food.name) }
   }
 
   var declared = Map<Text, Declared>()
@@ -339,6 +354,11 @@ fn link_check(
   restaurant: ItemId,
 ) -> Check {
   claim if succeeds { is_linked_check(ids, restaurant, result, check) }
+  claim if succeeds {
+    kind = items[Int(result.subject)].kind
+    result.covers_dependents == (check.says_it_spoils_food() and kind == :equipment)
+      and (kind is :equipment | :ingredient or not check.says_it_spoils_food())
+  }
 
   subject = match check.of {
     some(name) => ids.get(name) else fail RulesError.unknown_item(name)
@@ -369,17 +389,53 @@ fn link_check(
   }
 }
 
-// Only the usual item of a need passes its checks on, as the log can't show that a backup took over
-// in time.
 fn find_coverage(items: [Item], checks: [Check]) -> SideTable<ItemId, List<CheckId>> {
-  var coverage = SideTable<ItemId, List<CheckId>>.filled(items, [])
-  for index, check in checks { coverage[check.subject].push(CheckId(index)) }
+  claim result.items.size == items.size and is_coverage(items, checks, result.items)
+  claim every covering in result.items {
+    every id in covering { Int(id) < checks.size }
+  }
+
+  var own = SideTable<ItemId, List<CheckId>>.filled(items, [])
+  for index, check in checks {
+    invariant own.items.size == items.size and every item, ids in own.items {
+      every id: CheckId {
+        ids.has(id) == (Int(id) < index and Int(checks[Int(id)].subject) == item)
+      }
+    }
+
+    own[check.subject].push(CheckId(index))
+  }
+
+  var coverage = SideTable<ItemId, List<CheckId>>.new()
   for index, item in items {
-    id = ItemId(index)
-    inherited =
-      item.needs.flat_map(need => coverage[need[0]].filter(it => checks[Int(it)].covers_dependents))
-    coverage[id] = Set.of(coverage[id] + inherited).keys().sorted()
+    invariant coverage.items.size == index
+    invariant every done in 0..index {
+      every need in items[done].needs { need.first() is some(usual) and Int(usual) < done }
+    }
+
+    invariant every done in 0..index { is_covered_right(items, checks, coverage.items, done) }
+
+    inherited = inherited_checks(item.needs, checks, coverage)
+    coverage.push(Set.of(own[ItemId(index)] + inherited).keys().sorted())
   }
 
   coverage
+}
+
+// Only the usual item of a need passes its checks on, as the log can't show that a backup took over
+// in time.
+fn inherited_checks(
+  needs: [Need],
+  checks: [Check],
+  coverage: SideTable<ItemId, List<CheckId>>,
+) -> List<CheckId> {
+  claim every id: CheckId {
+    result.has(id) == is_inherited(needs, checks, coverage.items, id)
+  }
+
+  claim every need in needs {
+    need.first() is some(usual) and Int(usual) < coverage.items.size
+  }
+
+  needs.flat_map(need => coverage[need[0]].filter(id => checks[Int(id)].covers_dependents))
 }

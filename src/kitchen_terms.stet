@@ -1,4 +1,4 @@
-// The terms that the claims on a Kitchen are written in, and two lemmas about them.
+// The terms that the claims on a Kitchen are written in, and lemmas about them.
 part of kitchen
 
 // The restaurant is last. Each other item is found by its own name, and by no other.
@@ -48,6 +48,96 @@ spec fn is_linked_check(
       some(name) => ids.get(name) == check.subject
       none => check.subject == restaurant
     }
+}
+
+spec fn reaches_dependents(rules: Rules, check: chain.Check) -> Bool {
+  check.says_it_spoils_food() and check.of is some(name) and rules.is_equipment(name)
+}
+
+spec fn lists(coverage: [List<CheckId>], item: ItemId?, check: CheckId) -> Bool {
+  item is some(id) and coverage.get(Int(id)) is some(covering) and covering.has(check)
+}
+
+spec fn is_inherited(
+  needs: [Need],
+  checks: [Check],
+  coverage: [List<CheckId>],
+  id: CheckId,
+) -> Bool {
+  checks.get(Int(id)) is some(check)
+    and check.covers_dependents
+    and any need in needs { lists(coverage, need.first(), id) }
+}
+
+spec fn is_covered_right(
+  items: [Item],
+  checks: [Check],
+  coverage: [List<CheckId>],
+  index: Int,
+) -> Bool {
+  items.get(index) is some(item) and coverage.get(index) is some(covering) and every id: CheckId {
+    covering.has(id)
+      == ((checks.get(Int(id)) is some(check) and Int(check.subject) == index)
+        or is_inherited(item.needs, checks, coverage, id))
+  }
+}
+
+spec fn is_coverage(items: [Item], checks: [Check], coverage: [List<CheckId>]) -> Bool {
+  opaque
+  every index in 0..items.size { is_covered_right(items, checks, coverage, index) }
+}
+
+pub spec fn Kitchen.covers(self, check: CheckId, place: ItemId?) -> Bool {
+  lists(@coverage.items, place, check)
+}
+
+// An item only needs earlier ones, so a chain from it is no longer than its position.
+proof fn relies_by_name(kitchen: Kitchen, id: CheckId, subject: Str, index: Size, depth: Int) {
+  require Int(id) < kitchen.checks.size, kitchen.checks[id].covers_dependents
+  require kitchen.rules.checks[Int(id)].of == subject
+  require index < Int(kitchen.restaurant), index <= depth
+  decreases index
+  claim kitchen.covers(id, ItemId(index))
+    == kitchen.rules.relies_on(kitchen.items[index].name, subject, depth)
+
+  item = kitchen.items[index]
+  names = kitchen.rules.needs_of(item.name)
+  unfold is_coverage(kitchen.items, kitchen.checks, kitchen.coverage.items)
+  prove is_covered_right(kitchen.items, kitchen.checks, kitchen.coverage.items, index)
+  prove every at, need in item.needs {
+    depth > 0
+      and kitchen.covers(id, need.first()) == kitchen.rules.relies_on(names[at], subject, depth - 1)
+  } by {
+    prove kitchen.items[need[0]].name == names[at]
+    relies_by_name(kitchen, id, subject, Int(need[0]), depth - 1)
+  }
+}
+
+// A check covers the units that following the chain's own names would find.
+pub proof fn covers_by_name(kitchen: Kitchen, id: CheckId, place: ItemId?, name: Name?) {
+  require Int(id) < kitchen.checks.size, kitchen.is_place(place, name)
+  claim kitchen.covers(id, place) == kitchen.rules.covers(kitchen.rules.checks[Int(id)], name)
+
+  if place is some(unit) {
+    unfold is_coverage(kitchen.items, kitchen.checks, kitchen.coverage.items)
+    prove is_covered_right(kitchen.items, kitchen.checks, kitchen.coverage.items, Int(unit))
+    if kitchen.checks[id].covers_dependents and kitchen.rules.checks[Int(id)].of is some(subject) {
+      relies_by_name(kitchen, id, subject, Int(unit), kitchen.rules.item_count())
+    }
+  }
+}
+
+// An ingredient's check covers no unit.
+pub proof fn only_equipment_covers(kitchen: Kitchen, food: ItemId, place: ItemId?) {
+  require kitchen.can_keep(food, place)
+  claim every id: CheckId {
+    if kitchen.covers(id, place) { kitchen.items[kitchen.checks[id].subject].kind == :equipment }
+  }
+
+  unfold is_coverage(kitchen.items, kitchen.checks, kitchen.coverage.items)
+  prove place is none
+    or (place is some(unit)
+      and is_covered_right(kitchen.items, kitchen.checks, kitchen.coverage.items, Int(unit)))
 }
 
 // The chain's name for an item. It has none for the restaurant.

@@ -4,7 +4,7 @@ import ./chain { Name }
 import ./checks { Outcome, Status, Value }
 import ./history
 import ./journal { Entry, Event, is_resolved }
-import ./kitchen { CheckId, ItemId, Kitchen }
+import ./kitchen { CheckId, ItemId, Kitchen, covers_by_name }
 
 part morning_terms, proofs/morning
 
@@ -116,7 +116,9 @@ pub fn Morning.is_unchecked(self, kitchen: Kitchen, check: CheckId) -> Bool {
 // A check that says this unit spoils any food that's put into it.
 pub fn Morning.spoiling_check(self, kitchen: Kitchen, place: ItemId?) -> CheckId? {
   proved require @statuses.items.size == kitchen.checks.size
+  proved require not (place is some(unit) and Int(unit) >= kitchen.items.size)
   claim never panics
+  claim if result is some(check) { Int(check) < kitchen.checks.size }
   claim (result is not none) == is_spoiling_unit(kitchen, self, place)
 
   kitchen.checks_covering(place).first_where(check => @statuses[check].is_spoiling())
@@ -147,13 +149,14 @@ pub fn Morning.record(edit self, kitchen: Kitchen, event: Event) {
     if is_unusable(old self, item) and not is_replacement(event, item) { is_unusable(self, item) }
   }
 
-  // Food is ruled unusable by a discard, or by a spoiling reading of it or of the unit it's in.
+  // Food is ruled unusable by a discard, or by a spoiling reading of it or one that covers its
+  // unit.
   claim if event is :discard(item) { is_unusable(self, item) }
   claim if event is :reading(check, _, _)
       and outcome_of(kitchen, event, check) == :spoiling_failure {
     every index, slot in (old @stocks).items {
       subject = kitchen.checks[check].subject
-      if slot is some(stock) and (index == Int(subject) or stock.place == subject) {
+      if slot is some(stock) and (index == Int(subject) or kitchen.covers(check, stock.place)) {
         @stocks.items.get(index) is some(some(now)) and now.ruling is not none
       }
     }
@@ -230,7 +233,7 @@ fn Morning.take_reading(
 }
 
 fn Morning.put(edit self, kitchen: Kitchen, ingredient: ItemId, place: ItemId?) {
-  proved require @statuses.items.size == kitchen.checks.size
+  proved require @statuses.items.size == kitchen.checks.size, kitchen.can_keep(ingredient, place)
 
   spoiling = @spoiling_check(kitchen, place)
   edit stock = @stock(ingredient)

@@ -46,6 +46,16 @@ pub spec fn has_left(morning: Morning, item: ItemId, unit: ItemId) -> Bool {
   morning.stocks.items.get(Int(item)) is some(some(stock)) and stock.earlier_places.has(unit)
 }
 
+pub spec fn has_left_covered(
+  kitchen: Kitchen,
+  morning: Morning,
+  item: ItemId,
+  check: CheckId,
+) -> Bool {
+  morning.stocks.items.get(Int(item)) is some(some(stock))
+    and any unit in stock.earlier_places { kitchen.covers(check, unit) }
+}
+
 spec fn is_next_status(
   kitchen: Kitchen,
   check: CheckId,
@@ -71,10 +81,8 @@ spec fn is_next_status(
 }
 
 pub spec fn is_spoiling_unit(kitchen: Kitchen, morning: Morning, place: ItemId?) -> Bool {
-  any index, check in kitchen.checks {
-    check.subject == place
-      and morning.statuses.items.get(index) is some(status)
-      and status.is_spoiling()
+  any check: CheckId {
+    kitchen.covers(check, place) and status_of(morning, check).is_spoiling()
   }
 }
 
@@ -85,8 +93,9 @@ spec fn rules_out(kitchen: Kitchen, before: Morning, event: Event, item: ItemId)
       and has_stock(before, item)
       and kitchen.checks.get(Int(check)) is some(rule)
       and (item == rule.subject
-        or place_of(before, item) == rule.subject
-        or (status_of(before, check) == :skipped and has_left(before, item, rule.subject)))
+        or kitchen.covers(check, place_of(before, item))
+        or (status_of(before, check) == :skipped
+          and has_left_covered(kitchen, before, item, check)))
     :action(_, _) => false
     :discard(food) => food == item
     :replace(food, place) | :move(food, place) =>
@@ -198,8 +207,8 @@ pub spec fn Morning.agrees_with(self, kitchen: Kitchen, log: [Entry]) -> Bool {
   @checks_agree(kitchen, log) and @stocks_agree(kitchen, log)
 }
 
-// It has a status for each check and a stock for each ingredient, in that food's own storage, and
-// no advisory check is spoiling food.
+// It has a status for each check and a stock for each ingredient, in that food's own storage. No
+// advisory check is spoiling food, and no usable food is in a unit that is.
 pub spec fn Morning.fits(self, kitchen: Kitchen) -> Bool {
   @statuses.items.size == kitchen.checks.size
     and @stocks.items.size == kitchen.items.size
@@ -209,6 +218,8 @@ pub spec fn Morning.fits(self, kitchen: Kitchen) -> Bool {
     and every index, slot in @stocks.items {
       match slot {
         some(stock) => kitchen.can_keep(ItemId(index), stock.place)
+          and (every unit in stock.earlier_places { Int(unit) < kitchen.items.size })
+          and (stock.ruling is not none or not is_spoiling_unit(kitchen, self, stock.place))
           and not (stock.ruling is some(:spoiled(check)) and Int(check) >= kitchen.checks.size)
         none => kitchen.items[index].kind != :ingredient
       }

@@ -4,7 +4,9 @@ import ./checks { stops_service }
 import ./history
 import ./journal { Entry }
 import ./kitchen { CheckId, ItemId, Kitchen, Need, are_before }
-import ./morning { Morning, has_left, is_status_in_log, is_unusable }
+import ./morning {
+  Morning, covers_the_same, has_left_covered, is_status_in_log, is_unusable, place_of, status_of,
+}
 import ./readiness
 
 part service_terms, proofs/service
@@ -158,13 +160,26 @@ fn stock_faults(kitchen: Kitchen, morning: Morning, item: ItemId) -> List<Fault>
   if stock.ruling is not none { faults.push(:unusable_food(item)) }
 
   // A backup may keep the unit in service, but it doesn't get around a skipped check.
-  for id in kitchen.checks_covering(stock.place) {
+  covering = kitchen.checks_covering(stock.place)
+  for at, id in covering {
+    invariant lists_only_stock_faults(faults, kitchen, morning, item)
+    invariant every done in covering[..at] {
+      faults.has(:check(done)) or not waits_for(kitchen, morning, item, done)
+    }
+
     if morning.is_unchecked(kitchen, id) { faults.push(:check(id)) }
   }
 
   // Nor does moving the food.
   if stock.earlier_places.is_empty() { return faults }
   for id: CheckId, _ in kitchen.checks {
+    invariant lists_only_stock_faults(faults, kitchen, morning, item)
+    invariant every done: CheckId {
+      if waits_for(kitchen, morning, item, done) and (Int(done) < Int(id) or covering.has(done)) {
+        faults.has(:check(done))
+      }
+    }
+
     if morning.is_unchecked(kitchen, id) and stock.has_left_covered(kitchen, id) {
       faults.push_unique(:check(id))
     }

@@ -8,19 +8,19 @@ spec fn is_stopped_by(kitchen: Kitchen, morning: Morning, check: Int, item: Int)
     and stops_service(rule.level, status)
 }
 
-// Whether the check is a critical one of this unit, and was skipped.
-spec fn is_unchecked(kitchen: Kitchen, morning: Morning, check: Int, unit: ItemId) -> Bool {
-  kitchen.checks.get(check) is some(rule)
-    and rule.subject == unit
+// Whether the check is critical and skipped, and covers a unit that the food is in or has left.
+spec fn waits_for(kitchen: Kitchen, morning: Morning, item: ItemId, check: CheckId) -> Bool {
+  kitchen.checks.get(Int(check)) is some(rule)
     and rule.level == :critical
-    and morning.statuses.items.get(check) == :skipped
+    and morning.statuses.items.get(Int(check)) == :skipped
+    and (kitchen.covers(check, place_of(morning, item))
+      or has_left_covered(kitchen, morning, item, check))
 }
 
 spec fn has_bad_stock(kitchen: Kitchen, morning: Morning, item: Int) -> Bool {
   some(some(stock)) = morning.stocks.items.get(item) else return false
-  stock.ruling is not none or any unit in stock.earlier_places {
-    any check in 0..kitchen.checks.size { is_unchecked(kitchen, morning, check, unit) }
-  }
+  stock.ruling is not none
+    or any check: CheckId { waits_for(kitchen, morning, ItemId(item), check) }
 }
 
 pub spec fn has_fault(kitchen: Kitchen, morning: Morning, item: Int) -> Bool {
@@ -78,11 +78,6 @@ pub spec fn is_served_by(kitchen: Kitchen, dish: Int, in_service: [Bool]) -> Boo
     and are_met(rule.needs, in_service)
 }
 
-spec fn waits_for(kitchen: Kitchen, morning: Morning, item: ItemId, check: CheckId) -> Bool {
-  rule = kitchen.checks.get(Int(check)) else return false
-  is_unchecked(kitchen, morning, Int(check), rule.subject) and has_left(morning, item, rule.subject)
-}
-
 pub spec fn holds_back(kitchen: Kitchen, morning: Morning, check: CheckId, item: ItemId) -> Bool {
   is_stopped_by(kitchen, morning, Int(check), Int(item)) or waits_for(kitchen, morning, item, check)
 }
@@ -90,6 +85,20 @@ pub spec fn holds_back(kitchen: Kitchen, morning: Morning, check: CheckId, item:
 spec fn lists_stock_faults(own: [Fault], kitchen: Kitchen, morning: Morning, item: ItemId) -> Bool {
   (own.has(:unusable_food(item)) or not is_unusable(morning, item)) and every check: CheckId {
     own.has(:check(check)) or not waits_for(kitchen, morning, item, check)
+  }
+}
+
+spec fn lists_only_stock_faults(
+  own: [Fault],
+  kitchen: Kitchen,
+  morning: Morning,
+  item: ItemId,
+) -> Bool {
+  own.has(:unusable_food(item)) == is_unusable(morning, item) and every fault in own {
+    match fault {
+      :check(check) => waits_for(kitchen, morning, item, check)
+      :unusable_food(food) => food == item
+    }
   }
 }
 

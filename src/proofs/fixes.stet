@@ -10,7 +10,7 @@ spec fn checks_are_no_worse(kitchen: Kitchen, before: Morning, after: Morning) -
   every check: CheckId {
     (was, now) = (status_of(before, check), status_of(after, check))
     now == was
-      or (now is :corrected(_) and not (was is :skipped | :passed))
+      or (was is :failed(failure) and now == :corrected(failure))
       or now == :passed
       or (now == :skipped and is_clear(kitchen, after, check))
   }

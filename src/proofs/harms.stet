@@ -1,16 +1,35 @@
 // Why the rules for what's in service keep each harm away.
 part of harms
 
+proof fn doubtful_food_waits(rules: Rules, log: [Entry], food: Str) {
+  claim if is_in_doubt(rules, log, food) { readiness.awaits_a_check(rules, log, food) }
+
+  prove every at in 0..=log.size {
+    if history.place(rules, food, log[..at]) is some(unit)
+        and not is_replaced_after(food, log, at - 1) {
+      history.place(rules, food, log) == unit or history.has_left(rules, food, unit, log)
+    }
+  } by {
+    history.stays_or_leaves(rules, food, log, at)
+  }
+}
+
 proof fn met_needs_are_safe(rules: Rules, log: [Entry], needs: [Name]) {
   require readiness.are_met(rules, log, needs, rules.item_count())
   require every food in rules.ingredients { rules.backups_of(food.name).is_empty() }
   claim not has_unsafe_need(rules, log, needs)
-  claim every need in needs { not is_condemned(rules, log, need) }
+  claim every need in needs {
+    not is_condemned(rules, log, need) and not is_in_doubt(rules, log, need)
+  }
 
   prove every name: Name {
     if readiness.works(rules, log, name, rules.item_count()) {
       not is_unsafe(rules, log, name) and not is_condemned(rules, log, name)
     }
+  }
+
+  prove every need in needs { not is_in_doubt(rules, log, need) } by {
+    doubtful_food_waits(rules, log, need)
   }
 }
 
@@ -21,7 +40,9 @@ pub proof fn what_is_served_is_safe(rules: Rules, log: [Entry]) {
       not is_unsafe(rules, log, none)
         and not has_unsafe_need(rules, log, rules.essential)
         and not has_unsafe_need(rules, log, dish.needs)
-        and every need in dish.needs { not is_condemned(rules, log, need) }
+        and every need in dish.needs {
+          not is_condemned(rules, log, need) and not is_in_doubt(rules, log, need)
+        }
     }
   } by {
     met_needs_are_safe(rules, log, rules.essential)

@@ -53,3 +53,18 @@ pub proof fn step_unusable(rules: Rules, food: Str, log: [Entry], at: Int) {
     == (rules_out(rules, food, log[..at], log[at])
       or (is_unusable(rules, food, log[..at]) and not replaces(food, log[at])))
 }
+
+// Until it's replaced, food is still in each unit that it was in, or else has left it.
+pub proof fn stays_or_leaves(rules: Rules, food: Str, log: [Entry], at: Int) {
+  require 0 <= at <= log.size
+  decreases log.size - at
+  claim if place(rules, food, log[..at]) is some(unit)
+      and not is_replaced_after(food, log, at - 1) {
+    place(rules, food, log) == unit or has_left(rules, food, unit, log)
+  }
+
+  if at < log.size {
+    step_place(rules, food, log, at)
+    stays_or_leaves(rules, food, log, at + 1)
+  }
+}

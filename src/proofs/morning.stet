@@ -69,6 +69,43 @@ proof fn status_keeps_agreeing(
   }
 }
 
+pub proof fn covers_the_same(
+  kitchen: Kitchen,
+  id: CheckId,
+  item: ItemId,
+  food: Str,
+  morning: Morning,
+  log: [Entry],
+) {
+  require Int(id) < kitchen.checks.size, kitchen.is_ingredient(item, food)
+  require morning.agrees_with(kitchen, log)
+
+  spec check = kitchen.rules.checks[Int(id)]
+  claim kitchen.covers(id, place_of(morning, item))
+    == kitchen.rules.covers(check, history.place(kitchen.rules, food, log))
+  claim has_left_covered(kitchen, morning, item, id)
+    == history.has_left_covered(kitchen.rules, check, food, log)
+
+  prove kitchen.name_of(item) == food
+  prove is_stock_in_log(kitchen, morning, item, food, log)
+  covers_by_name(kitchen, id, place_of(morning, item), history.place(kitchen.rules, food, log))
+  prove every unit: ItemId {
+    if kitchen.name_of(unit) is some(name) {
+      kitchen.covers(id, unit) == kitchen.rules.covers(check, name)
+    }
+  } by {
+    covers_by_name(kitchen, id, unit, kitchen.items[unit].name)
+  }
+
+  prove every name: Text {
+    if history.has_left(kitchen.rules, food, name, log) and kitchen.rules.covers(check, name) {
+      kitchen.find_item(name) is some(unit)
+        and kitchen.name_of(unit) == name
+        and has_left(morning, item, unit)
+    }
+  }
+}
+
 proof fn rules_out_the_same(
   kitchen: Kitchen,
   item: ItemId,
@@ -89,6 +126,7 @@ proof fn rules_out_the_same(
 
   if event is :reading(id, _, _) {
     means_the_same_to_a_check(kitchen, id, event, entry)
+    covers_the_same(kitchen, id, item, food, before, log)
     prove every index, other in kitchen.rules.checks {
       if history.spoils(other, entry) { index == Int(id) }
     }
@@ -96,9 +134,11 @@ proof fn rules_out_the_same(
 
   if event is :replace(_, place) | :move(_, place) and entry is :replace(put) | :move(put) {
     prove every index, check in kitchen.rules.checks {
-      (kitchen.checks[index].subject == place)
-          == (check.of is not none and check.of == put.destination(kitchen.rules))
+      kitchen.covers(CheckId(index), place)
+          == kitchen.rules.covers(check, put.destination(kitchen.rules))
         and status_of(before, CheckId(index)).is_spoiling() == history.is_spoiling(check, log)
+    } by {
+      covers_by_name(kitchen, CheckId(index), place, put.destination(kitchen.rules))
     }
   }
 }

@@ -14,9 +14,20 @@ spec fn Problem.is_for(self, morning: Morning, fault: Fault) -> Bool {
   }
 }
 
-// The problems include each of the item's own faults.
-spec fn solves(kitchen: Kitchen, morning: Morning, problems: [Problem], item: ItemId) -> Bool {
+spec fn spoils_its_unit(kitchen: Kitchen, morning: Morning, check: CheckId, food: ItemId) -> Bool {
+  kitchen.covers(check, place_of(morning, food)) and status_of(morning, check).is_spoiling()
+}
+
+// Food can be replaced once no check says that its storage spoils food.
+spec fn can_restock(kitchen: Kitchen, morning: Morning, problems: [Problem], item: ItemId) -> Bool {
   is_covered(morning, problems, item) and every check: CheckId {
+    problems.has(:check(check)) or not spoils_its_unit(kitchen, morning, check, item)
+  }
+}
+
+// The problems include each of the item's own faults, and whatever would spoil fresh stock of it.
+spec fn solves(kitchen: Kitchen, morning: Morning, problems: [Problem], item: ItemId) -> Bool {
+  can_restock(kitchen, morning, problems, item) and every check: CheckId {
     problems.has(:check(check)) or not holds_back(kitchen, morning, check, item)
   }
 }
@@ -78,6 +89,33 @@ spec fn Job.would_restore(self, kitchen: Kitchen, morning: Morning, dish: Int) -
     and any chosen: List<Bool> { is_way_back(kitchen, morning, @problems, chosen, dish) }
 }
 
+spec fn clears_storage(
+  kitchen: Kitchen,
+  morning: Morning,
+  problems: Set<Problem>,
+  food: ItemId,
+) -> Bool {
+  every check: CheckId {
+    problems.has(:check(check)) or not spoils_its_unit(kitchen, morning, check, food)
+  }
+}
+
+proof fn its_problems_solve_it(
+  kitchen: Kitchen,
+  morning: Morning,
+  service: Service,
+  problems: Set<Problem>,
+  item: ItemId,
+) {
+  require service.is_of(kitchen, morning), Int(item) < kitchen.items.size
+  require clears_storage(kitchen, morning, problems, item)
+  require every fault in service.faults[item] {
+    any problem in problems { problem.is_for(morning, fault) }
+  }
+
+  claim solves(kitchen, morning, problems.keys(), item)
+}
+
 proof fn more_problems_solve_it_too(
   kitchen: Kitchen,
   morning: Morning,
@@ -121,15 +159,6 @@ proof fn finds_a_way_back(
       more_problems_solve_it_too(kitchen, morning, to_restore[index], problems, ItemId(index))
       prove are_met(gaps.of_items.items[index], chosen)
     }
-  }
-}
-
-// Food can be replaced once nothing is wrong with its storage.
-spec fn can_restock(kitchen: Kitchen, morning: Morning, problems: [Problem], item: ItemId) -> Bool {
-  is_covered(morning, problems, item) and every index, check in kitchen.checks {
-    check.subject != place_of(morning, item)
-      or is_clear(kitchen, morning, CheckId(index))
-      or problems.has(:check(CheckId(index)))
   }
 }
 

@@ -12,14 +12,14 @@ proof fn faults_by_name(kitchen: Kitchen, morning: Morning, log: [Entry], item: 
   claim readiness.is_sound(kitchen.rules, log, name) == not has_fault(kitchen, morning, Int(item))
 
   stops_by_name(kitchen, morning, log, item)
-  if morning.stocks.items.get(Int(item)) is some(some(stock)) {
+  if kitchen.rules.is_ingredient(name) {
     prove every index, check in kitchen.rules.checks {
-      subject = kitchen.checks[index].subject
-      kitchen.name_of(subject) == check.of
-        and is_unchecked(kitchen, morning, index, subject)
-          == (check.level == :critical and history.is_skipped(check, log))
-        and stock.earlier_places.has(subject)
-          == (check.of is some(unit) and history.has_left(kitchen.rules, name, unit, log))
+      waits_for(kitchen, morning, item, CheckId(index))
+        == (check.level == :critical
+          and history.is_skipped(check, log)
+          and history.has_been_covered(kitchen.rules, check, name, log))
+    } by {
+      covers_the_same(kitchen, CheckId(index), item, name, morning, log)
     }
   }
 }
