@@ -43,7 +43,16 @@ See [examples/rules.json](examples/rules.json). `needs` can name equipment, stat
 - `of` is what's checked. Without it, the check is of the whole restaurant.
 - `range` has a `min`, a `max` or both, which are included, and `unit` is shown beside them. Numbers have up to six decimal places. Without a range, the check passes on `true`.
 - `level` is `critical` (the default), `standard` or `advisory`. A critical check takes its subject out of service unless it has passed, a standard one only if it has failed, and an advisory one never.
-- `spoils_food` says when a failure also rules out the ingredient that's checked, or the food in the unit that's checked: `"on_failure"` (the default, unless the check is advisory), `"never"` or, as in `{"outside": {"max": 45}}`, only outside a wider range. On a check of a station or of the whole restaurant, writing anything but `"never"` makes the rules bad input.
+- `spoils_food` says when a failure also rules out the ingredient that's checked, or the food in the units that the check covers: `"on_failure"` (the default, unless the check is advisory), `"never"` or, as in `{"outside": {"max": 45}}`, only outside a wider range. On a check of a station or of the whole restaurant, writing anything but `"never"` makes the rules bad input.
+
+### The food that a check covers
+A check of an ingredient spoils only that ingredient. A check of equipment covers that unit. If it writes out `spoils_food`, as anything but `"never"`, it also covers all equipment that needs that unit, directly or through any chain of `needs`. So a compressor's check can spoil the food in the walk-in.
+
+- A spoiling reading rules out the food in every covered unit. If it's the check's first reading, it also rules out food that has left one.
+- Food that's put into a covered unit after that is ruled out too, until the check passes.
+- While a critical check is skipped, food that's in a covered unit, or has left one, is blocked. It isn't unusable.
+
+**Backups make no difference to what's covered,** since the log can't show that one took over in time. A generator keeps the walk-in in service, but a check of the mains still spoils the food in it. A chain that trusts its generator writes `"never"` on that check.
 
 ## The morning's log
 It's a list of entries, in the order that they happened. See [examples/morning.json](examples/morning.json). A check with no reading is skipped.
@@ -59,7 +68,7 @@ It's a list of entries, in the order that they happened. See [examples/morning.j
 `into` is the food's usual storage (the default) or one of its backups. A backup for equipment that's *needed* is used automatically. A backup for *storage* is suggested as a fix, and counts once the log puts the food there.
 
 ## Fixes
-The fixes are a plan to follow in order, and it ends with the full menu. Each is picked from these jobs: one problem, all the problems of one dish, or taking one unit's food to a backup. The job that restores the most dishes for each problem wins, given the fixes before it, so a small fix may come before a larger one. A failed check and the food that it spoiled are one problem. The plan is chosen a fix at a time, and other mixes of problems aren't tried, so it isn't always the shortest possible.
+The fixes are a plan to follow in order, and it ends with the full menu. Each is picked from these jobs: one problem, all the problems of one dish, or taking one unit's food to a backup. The job that restores the most dishes for each problem wins, given the fixes before it, so a small fix may come before a larger one. A failed check and the food that it spoiled are one problem. Fresh stock only goes into a unit once no check says that it would spoil there, even if the unit is in service. The plan is chosen a fix at a time, and other mixes of problems aren't tried, so it isn't always the shortest possible.
 
 ## As a library
 In another Stet project, run `stet add DIR local/ready_to_open`, where DIR is this folder.
@@ -86,19 +95,21 @@ test "a broken kettle stops the tea" {
 ## What's proved and what's tested
 These are proved of `decide`, from the rules and the log that it's given to the decision that it returns, for every input that gets one:
 - No dish is offered if the restaurant, an essential or one of the dish's needs has a critical check with no passing reading, unless an approved backup stands in. The same goes for a critical or standard check that failed, until the required action is logged and a passing reading after that.
-- No dish is offered if its `needs` name food that was discarded or spoiled and hasn't been replaced, whatever was repaired.
+- No dish is offered if its `needs` name food that was discarded or spoiled and hasn't been replaced, whatever was repaired or moved. That includes food spoiled by a check of equipment that its unit needs.
+- No dish is offered if its `needs` name food whose present stock has been in a unit covered by a critical check that nobody read, whatever was moved and whichever backups work.
 - A check is reported as passed, skipped, failed or awaiting its recheck exactly when the log says so.
-- Food is listed as unusable exactly when an entry ruled it out and no later one replaced it. That includes food that's put into a spoiling unit, and food that had already left a unit whose first reading spoils food. Sound food is never listed.
-- A dish is available exactly when the restaurant and everything that the dish needs, however indirectly, is in service or has an approved backup that is. Food counts only if the unit that it's in is in service, and no unit that it has left has a skipped critical check.
+- Food is listed as unusable exactly when an entry ruled it out and no later one replaced it. That includes food that's put into a spoiling unit, and food that had already left a unit when the first reading of a check that covers it spoils food. Sound food is never listed.
+- A dish is available exactly when the restaurant and everything that the dish needs, however indirectly, is in service or has an approved backup that is. Food counts only if the unit that it's in is in service, and no skipped critical check covers that unit or one that it has left.
 - Every dish is listed exactly once. The verdict is to open fully exactly when all are available, and to stay closed exactly when none is. A log of just passing readings, of every check, opens fully.
 - If a dish is blocked there's a plan, and its last fix promises the full menu. Planning always ends and never panics, so short of running out of memory or time it can't cost the manager the verdict.
+- Rules get no decision if a check of a station or of the whole restaurant says that it spoils food.
 
 It's also proved that linking keeps every check, need, essential and approved backup and adds none, that no two items share a name, that every entry of the log is replayed in its order, and that a log is refused only for an unknown name, the wrong kind of value or storage that isn't approved.
 
 To review the claims, read those on `decide` in src/opening.stet. Their terms are in src/harms.stet, src/history.stet and src/readiness.stet, at the end of src/chain.stet, and in `Placement.destination` of src/journal.stet. They share with the code only the judging of a single reading, which has claims of its own in src/checks.stet. The lemmas in src/proofs/ needn't be read.
 
 Only tested, by examples and against a plain model, on thousands of random mornings:
-- That logging a fix's steps restores just the dishes that it promises. The proof only covers the planner's own copy of the morning, where each fix gains a dish and loses none.
+- That logging a fix's steps restores just the dishes that it promises. The proof only covers the planner's own copy of the morning, where each fix gains a dish, loses none and puts no food into a unit that would spoil it.
 - That a fix wastes no food, sees to no check that its dishes can do without, and uses backup storage rather than repair a unit just for its food.
 - The reasons and their paths, what each failure stops and blocks, and the backups to use, with none missing or added.
 - The value that a check failed with, what spoiled each food, and the entries that didn't count.
