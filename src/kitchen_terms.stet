@@ -102,6 +102,8 @@ proof fn relies_by_name(kitchen: Kitchen, id: CheckId, subject: Str, index: Size
 
   item = kitchen.items[index]
   names = kitchen.rules.needs_of(item.name)
+
+  // The item has its own checks and those of its needs, which agree by name one link further down.
   unfold is_coverage(kitchen.items, kitchen.checks, kitchen.coverage.items)
   prove is_covered_right(kitchen.items, kitchen.checks, kitchen.coverage.items, index)
   prove every at, need in item.needs {
@@ -118,12 +120,9 @@ pub proof fn covers_by_name(kitchen: Kitchen, id: CheckId, place: ItemId?, name:
   require Int(id) < kitchen.checks.size, kitchen.is_place(place, name)
   claim kitchen.covers(id, place) == kitchen.rules.covers(kitchen.rules.checks[Int(id)], name)
 
-  if place is some(unit) {
-    unfold is_coverage(kitchen.items, kitchen.checks, kitchen.coverage.items)
-    prove is_covered_right(kitchen.items, kitchen.checks, kitchen.coverage.items, Int(unit))
-    if kitchen.checks[id].covers_dependents and kitchen.rules.checks[Int(id)].of is some(subject) {
-      relies_by_name(kitchen, id, subject, Int(unit), kitchen.rules.item_count())
-    }
+  subject = kitchen.rules.checks[Int(id)].of
+  if kitchen.checks[id].covers_dependents and place is some(unit) and subject is some(needed) {
+    relies_by_name(kitchen, id, needed, Int(unit), kitchen.rules.item_count())
   }
 }
 
@@ -133,11 +132,6 @@ pub proof fn only_equipment_covers(kitchen: Kitchen, food: ItemId, place: ItemId
   claim every id: CheckId {
     if kitchen.covers(id, place) { kitchen.items[kitchen.checks[id].subject].kind == :equipment }
   }
-
-  unfold is_coverage(kitchen.items, kitchen.checks, kitchen.coverage.items)
-  prove place is none
-    or (place is some(unit)
-      and is_covered_right(kitchen.items, kitchen.checks, kitchen.coverage.items, Int(unit)))
 }
 
 // The chain's name for an item. It has none for the restaurant.

@@ -14,6 +14,11 @@ import ./readiness
 import ./service { Fault, assess }
 import ./tracing { Trace }
 
+spec fn is_listed(dishes: [Listing], is_available: [Bool]) -> Bool {
+  dishes.all(dish => dish.status == :available) == not is_available.has(false)
+    and dishes.all(dish => dish.status == :blocked) == not is_available.has(true)
+}
+
 spec fn lists_checks(results: [CheckResult], rules: Rules, log: [Entry]) -> Bool {
   results.size == rules.checks.size and every index, check in rules.checks {
     status = results[index].status
@@ -110,6 +115,9 @@ pub fn decide(rules: Rules, log: [Entry]) -> Decision {
     status: if service.is_available[index] { :available } else { :blocked },
     reasons: reasons[index],
   })
+
+  // The list says what the verdict is made from.
+  prove is_listed(dishes, service.is_available)
 
   Decision {
     verdict: verdict_on(service.is_available),

@@ -63,8 +63,5 @@ pub proof fn stays_or_leaves(rules: Rules, food: Str, log: [Entry], at: Int) {
     place(rules, food, log) == unit or has_left(rules, food, unit, log)
   }
 
-  if at < log.size {
-    step_place(rules, food, log, at)
-    stays_or_leaves(rules, food, log, at + 1)
-  }
+  if at < log.size { stays_or_leaves(rules, food, log, at + 1) }
 }
