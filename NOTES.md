@@ -4,21 +4,27 @@
 None.
 
 ## Rules that must always hold
-1. A critical check that nobody did never counts as passed. If it says that it spoils food, neither moving that food nor a backup gets around it.
+1. A critical check that nobody did never counts as passed. If it says that it spoils food, neither moving that food nor a backup gets around it. The same goes for one that has expired, apart from food that left before it did.
 2. Food that was ruled unusable stays unusable until it's replaced, whichever equipment was checked, and whatever is repaired or moved.
 3. A failed check stays failed until its required corrective action is done, and a recheck after that passes.
 4. Every dish is listed exactly once, as available or blocked.
 5. A dish is offered exactly when all that it needs is in service. Only an approved backup that's in service itself can stand in.
 6. We never open while something essential is out, and "open fully" means every dish.
-7. A suggested fix restores the dishes that it promises, and never puts food where it would be spoiled.
-8. Sound food is never ruled unusable, and a log of just passing readings, of every check, opens fully.
+7. Logging a fix's steps at the time of the decision restores the dishes that it promises. A fix never puts food where it would be spoiled, nor food that has a limit into a unit that's exposing food.
+8. Sound food is never ruled unusable, and a log of just passing readings, of every check, opens fully as long as no critical one has expired.
 9. Planning the fixes never costs the manager the verdict, and the plan ends with the full menu.
+10. Food that was exposed for longer than its limit is never served until it's replaced, whatever is moved or repaired.
+11. With the same log, a later time of decision never makes a blocked dish available.
 
 ## Other rules
 - A failed critical check stops only what depends on its subject. It closes the restaurant only if that is essential or no dish is left.
 - There's no smallest menu, so one dish is a reduced menu.
 - A backup has no capacity, and may stand in for several units at once.
-- The log has an order but no clock, and food is judged by the readings alone.
+- Entries of the same minute happen in the log's order, with no time between them. A limit that has run out by that minute acts before any of them.
+- Rules with no time limits may be given the entries' times, `--now`, both or neither. Any times that are given still have to be in order.
+- A later failure that exposes nothing, such as a reading that's too cold, doesn't end an exposure.
+- Replacing food makes its own expired checks skipped, so a recheck no longer renews them.
+- Food that left a unit while its check was expired is released by the next reading that doesn't spoil it, and isn't held when that check expires again.
 - Nothing carries over from yesterday. Food that's still unusable has to be discarded again in today's log.
 - A failed reading always counts, even as a recheck that came too early, and the action is then needed again.
 - A second `reading` of a failed check is treated as a recheck. A passing `recheck` of a check that was never read doesn't count.
@@ -29,6 +35,7 @@ None.
 - A backup's own backups aren't approved for the first unit. A backup with no checks is in service.
 - Opening on a backup with every dish available is opening fully.
 - A fix only replaces or moves food that can be used as soon as that fix is done, and never replaces usable food.
+- Fixes only restore dishes. None is suggested for food that's being exposed and can still be served.
 - A fix asks for no repair that its dishes can do without, nor for that of a unit whose food could just as well go to one approved backup that's already in service.
 - Between fixes that restore as much, the one with fewer corrective actions comes first, and then the one with fewer steps.
 - Rules are refused if the menu is empty, a name is unknown or defined twice, an item is named "the restaurant", needs go in a circle, an advisory check spoils food, or a passing reading would spoil food.
