@@ -4,17 +4,20 @@ pub module
 
 import ./src/chain
 import ./src/checks
+import ./src/clock
 import ./src/decision
 import ./src/journal
 import ./src/kitchen
 import ./src/morning
 import ./src/opening
 
-pub fn decide(rules: Rules, log: [Entry]) -> Decision fails LogError | RulesError {
+// `now` is the time of the decision.
+pub fn decide(rules: Rules, log: [Entry], now: Time? = none) -> Decision
+    fails LogError | RulesError {
   // So all that's proved of `opening.decide` holds here too.
   claim same as opening.decide
 
-  opening.decide(rules, log)
+  opening.decide(rules, log, now)
 }
 
 // The chain's rules.
@@ -37,6 +40,8 @@ pub type Action = journal.Action
 pub type Discard = journal.Discard
 pub type Placement = journal.Placement
 pub type Value = checks.Value
+pub type Time = clock.Time
+pub type Minute = clock.Minute
 
 // The decision.
 pub type Decision = decision.Decision

@@ -1,11 +1,13 @@
 // What the library returns. It refers to everything by the name that the chain gave it.
 import json { Json }
 import ./checks { Value }
+import ./clock { Time }
 import ./journal { Action, Placement }
 import ./morning { Ignored }
 
 pub data Decision {
   verdict: Verdict,
+  as_of: Time? = none,        // The time of the decision, if one was given.
   dishes: List<Listing>,      // In the menu's order.
   fixes: List<Fix>,           // In the order to do them.
   checks: List<CheckResult>,  // In the rules' order.

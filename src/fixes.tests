@@ -45,7 +45,7 @@ test "a failed check and the food that it spoiled count as one problem" {
   log = then([reading("freezer temperature", 40), discard("buns"), discard("lettuce")])
 
   // Three dishes for two problems beats one for one, which three for three wouldn't.
-  decision = opening.decide(Rules { ..samples.rules(), dishes }, log)
+  decision = opening.decide(Rules { ..samples.rules(), dishes }, log, none)
   expect decision.fixes.map(fix => fix.restores.size) == [3, 1]
 }
 
@@ -182,7 +182,7 @@ test "the plan works on every short morning" {
 
 fn follow_plan(start: Model) {
   var model = copy start
-  first = opening.decide(model.rules, model.log)
+  first = opening.decide(model.rules, model.log, none)
   for fix in first.fixes {
     before = model.available()
     expect_no_needless_check(model, fix)
@@ -190,7 +190,7 @@ fn follow_plan(start: Model) {
     model = after_steps(model, fix.steps)
     expect not fix.restores.is_empty()
     expect model.available() == (before + fix.restores).sorted()
-    now = opening.decide(model.rules, model.log)
+    now = opening.decide(model.rules, model.log, none)
     expect now.verdict == fix.verdict and now.ignored == first.ignored
     expect_no_wasted_food(model, fix)
   }
@@ -271,7 +271,7 @@ test "no one repair or replacement beats the first fix on many mornings" {
 }
 
 fn expect_best_first(model: Model) {
-  best = opening.decide(model.rules, model.log).fixes.first() else return
+  best = opening.decide(model.rules, model.log, none).fixes.first() else return
   repairs = model.rules.checks.map(check => {
     entries: List<Entry> = [action(check.name, check.action), :reading(passing(model, check.name))]
     entries

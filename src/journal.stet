@@ -2,6 +2,7 @@
 import json { Json }
 import ./chain { Name, Rules }
 import ./checks { Value }
+import ./clock { Time }
 import ./kitchen { CheckId, ItemId, Kitchen, has_just_the_approved }
 
 pub type Entry =
@@ -14,12 +15,21 @@ pub type Entry =
 
 pub Entry is Json { tag = :member("type") }
 
-pub data Reading { check: Name, value: Value }
-pub data Action { check: Name, did: Name }
-pub data Discard { ingredient: Name }
+pub data Reading { check: Name, value: Value, at: Time? = none }
+pub data Action { check: Name, did: Name, at: Time? = none }
+pub data Discard { ingredient: Name, at: Time? = none }
 
 // With no `into`, the food goes where it's usually stored.
-pub data Placement { ingredient: Name, into: Name? = none }
+pub data Placement { ingredient: Name, into: Name? = none, at: Time? = none }
+
+pub fn Entry.time(self) -> Time? {
+  match self {
+    :reading(reading) | :recheck(reading) => reading.at
+    :action(action) => action.at
+    :discard(discard) => discard.at
+    :replace(food) | :move(food) => food.at
+  }
+}
 
 // An entry whose names have been looked up.
 pub type Event =
@@ -38,6 +48,9 @@ pub type Mistake =
   | needs_answer(Text)
   | unknown_ingredient(Text)
   | not_approved(ingredient: Text, unit: Text)
+  | needs_time
+  | goes_back(from: Time, to: Time)
+  | after_decision(at: Time, now: Time)
 
 pub LogError is Shown {
   fn text(self) -> Text {
@@ -47,6 +60,9 @@ pub LogError is Shown {
       :needs_answer(name) => "the check \"{name}\" takes true or false"
       :unknown_ingredient(name) => "no ingredient is named \"{name}\""
       :not_approved(ingredient, unit) => "\"{unit}\" isn't approved to store \"{ingredient}\""
+      :needs_time => "it needs an \"at\", since another entry has one"
+      :goes_back(from, to) => "the time goes back from {from} to {to}"
+      :after_decision(at, now) => "it's at {at}, which is after the time of the decision, {now}"
     }
 
     "entry {@entry}: {reason}"
@@ -125,6 +141,33 @@ pub fn resolve(kitchen: Kitchen, log: [Entry]) -> List<Event> {
   }
 
   events
+}
+
+// All entries have a time or none does, and time never goes back, up to the decision.
+pub spec fn is_in_order(log: [Entry], now: Time?) -> Bool {
+  (every entry in log { entry.time() is none }) or every index, entry in log {
+    next = if index + 1 < log.size { log[index + 1].time() } else { now }
+    entry.time() is some(at) and not (next is some(later) and later.minute < at.minute)
+  }
+}
+
+pub fn check_times(log: [Entry], now: Time?) {
+  claim succeeds == is_in_order(log, now)
+
+  if log.all(entry => entry.time() is none) { return }
+  var latest = Time { minute: 0 }
+  for index, entry in log {
+    at = entry.time() else fail LogError { entry: index + 1, mistake: :needs_time }
+    if at.minute < latest.minute {
+      fail LogError { entry: index + 1, mistake: :goes_back(latest, at) }
+    }
+
+    latest = at
+  }
+
+  if now is some(end) and end.minute < latest.minute {
+    fail LogError { entry: log.size, mistake: :after_decision(latest, end) }
+  }
 }
 
 fn resolve_entry(kitchen: Kitchen, entry: Entry) -> Event {

@@ -1,11 +1,11 @@
-// ready-to-open [--json] RULES LOG
+// ready-to-open [--json] [--now HH:MM] RULES LOG
 //
 // Reads the chain's rules and the morning's log, and prints the decision.
 import cli
 import io
 import json
 import system
-import /ready_to_open { Decision, Entry, LogError, Rules, RulesError, Verdict }
+import /ready_to_open { Decision, Entry, LogError, Rules, RulesError, Time, Verdict }
 import ./report
 
 const program = "ready-to-open"
@@ -17,10 +17,13 @@ const bad_input: u8 = 2
 data Options {
   rules: cli.File,  // the chain's rules, as JSON
   log: cli.File,    // this morning's log, as JSON
+  now: Time?,       // the time of the decision, as HH:MM
   as_json: Bool,    // print the decision as JSON
 }
 
-Options is cli.Cli { rules as "RULES", log as "LOG", as_json as "--json" }
+Options is cli.Cli {
+  rules as "RULES", log as "LOG", now as "--now", as_json as "--json"
+}
 
 data BadInput { message: Text }
 
@@ -39,7 +42,7 @@ fn load<T: json.Json + Owned>(file: cli.File) -> T {
 fn decide_from_files(options: Options) -> (Rules, Decision) {
   rules = load<Rules>(options.rules)
   log = load<List<Entry>>(options.log)
-  decision = ready_to_open.decide(rules, log) catch e {
+  decision = ready_to_open.decide(rules, log, options.now) catch e {
     fail match e {
       RulesError(mistake) => BadInput { message: "{options.rules}: {mistake}" }
       LogError(mistake) => BadInput { message: "{options.log}: {mistake}" }

@@ -1,6 +1,6 @@
 // These tests run the real main on a simulated machine.
 import server/scenarios { CommandResult, run_command, start_command, write_file }
-import ./samples { answer, then, with_spoilage }
+import ./samples { answer, at, discard, from_dawn, then, with_spoilage }
 
 const morning_json: [u8] = embed "../examples/morning.json"
 
@@ -60,6 +60,31 @@ test "a check of a station or of the restaurant can't say that it spoils food" w
       "spoils: the check \"{name}\" can't spoil food, as spoils_food belongs on a check of an ingredient or of equipment"
     )
     expect run_command("never good").exit_code == 0
+  })
+}
+
+test "a time that's missing, misspelled or out of order is bad input" with scenarios {
+  with_tool(() => {
+    log = json.encode(from_dawn(samples.rules(), [at("06:00", discard("buns"))]))
+    (last, message) = each(
+      ("", `entry 14: it needs an "at", since another entry has one`),
+      (`,"at":"04:59"`, "entry 14: the time goes back from 05:00 to 04:59"),
+      (`,"at":"07:01"`, "entry 14: it's at 07:01, which is after the time of the decision, 07:00"),
+      (`,"at":"6:00"`, `"[13].at": must be HH:MM, from 00:00 to 23:59`),
+      (`,"at":"24:00"`, `"[13].at": must be HH:MM, from 00:00 to 23:59`),
+    )
+    write_file("timed", log.replace(`,"at":"06:00"`, last))
+    expect run_command("--now 07:00 rules timed") == refusal("timed: {message}")
+  })
+}
+
+test "the time of the decision is given back, and only if there is one" with scenarios {
+  with_tool(() => {
+    expect run_command("--now 06:00 rules log").stdout.lines()[1] == "As of 06:00"
+    expect run_command("--json --now 06:00 rules log").stdout.contains(`"as_of": "06:00"`)
+    expect not run_command("--json rules log").stdout.contains("as_of")
+    misspelled = run_command("--now 6:00 rules log")
+    expect misspelled.exit_code == 2 and misspelled.stderr.contains("--now")
   })
 }
 

@@ -1,5 +1,6 @@
 // The library's entry point: turns the chain's rules and the morning's log into a decision.
 import ./chain { Name, Rules }
+import ./clock { Time }
 import ./decision {
   Backup, Cause, CheckResult, CheckStatus, Decision, Fix, Measure, Step, Impact, Listing, Reason,
   UnusableFood, Verdict,
@@ -37,7 +38,7 @@ spec fn lists_unusable_food(listed: [UnusableFood], rules: Rules, log: [Entry]) 
 }
 
 // Fails with a RulesError or a LogError if the input makes no sense.
-pub fn decide(rules: Rules, log: [Entry]) -> Decision {
+pub fn decide(rules: Rules, log: [Entry], now: Time?) -> Decision {
   // Every dish is listed exactly once, and nothing else is.
   claim if succeeds {
     result.dishes.size == rules.dishes.size and every index, dish in rules.dishes {
@@ -94,6 +95,9 @@ pub fn decide(rules: Rules, log: [Entry]) -> Decision {
   // No check is accepted that says it spoils food, and is of a station or the whole restaurant.
   claim if succeeds { rules.can_honor_spoilage() }
 
+  // No log is accepted whose times are out of order.
+  claim if succeeds { journal.is_in_order(log, now) and result.as_of == now }
+
   // A log of just passing readings, of every check, opens fully.
   claim if succeeds and harms.is_good_morning(rules, log) { result.verdict == :open_fully }
 
@@ -103,6 +107,7 @@ pub fn decide(rules: Rules, log: [Entry]) -> Decision {
   }
 
   kitchen = Kitchen.link(rules)
+  journal.check_times(log, now)
   morning = replay(kitchen, journal.resolve(kitchen, log))
   service = assess(kitchen, morning)
   proof if harms.is_good_morning(rules, log) { harms.good_morning_is_sound(rules, log) }
@@ -121,6 +126,7 @@ pub fn decide(rules: Rules, log: [Entry]) -> Decision {
 
   Decision {
     verdict: verdict_on(service.is_available),
+    as_of: now,
     dishes,
     fixes: planned_fixes(kitchen, morning),
     checks: check_results(kitchen, morning),

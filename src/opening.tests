@@ -2,7 +2,7 @@ import ./model { Model, every_short_morning, many_mornings, mornings }
 import ./morning { Ignored }
 import ./samples { action, all_but, answer, discard, reading, recheck, then }
 
-fn decided(log: [Entry]) -> Decision { decide(samples.rules(), log) }
+fn decided(log: [Entry]) -> Decision { decide(samples.rules(), log, none) }
 
 test "each verdict" {
   expect decided(then([])).verdict == :open_fully
@@ -15,7 +15,7 @@ test "an empty log keeps the restaurant closed" { expect decided([]).verdict == 
 test "a restaurant with nothing to serve stays closed" {
   rules = samples.rules()
   only_burgers = Rules { ..rules, dishes: rules.dishes.filter(dish => dish.name == "Burger") }
-  expect decide(only_burgers, then([discard("buns")])).verdict == :stay_closed
+  expect decide(only_burgers, then([discard("buns")]), none).verdict == :stay_closed
 }
 
 test "each check's result is given" {
@@ -110,7 +110,7 @@ test "the decision matches a plain model on every short morning" {
 }
 
 fn compare_with(model: Model) {
-  decision = decide(model.rules, model.log)
+  decision = decide(model.rules, model.log, none)
   expect available_in(decision) == model.available()
   expect decision.checks.map(check => check.status == :passed)
     == model.rules.checks.map(check => model.is_passed(check, model.log.size))
@@ -141,7 +141,7 @@ test "every blocked dish has a reason, which leads through items that are out" (
 }
 
 fn expect_reasons(model: Model) {
-  decision = decide(model.rules, model.log)
+  decision = decide(model.rules, model.log, none)
   for index, dish in decision.dishes {
     expect dish.reasons.is_empty() == (dish.status == :available)
     expect dish.reasons.map(reason => reason.cause)

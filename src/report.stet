@@ -1,6 +1,7 @@
 // Writes a decision for the manager to read.
 import ./chain { Check, Name, Rules }
 import ./checks { Number, Value }
+import ./clock { Time }
 import ./decision {
   Cause, CheckResult, Decision, Fix, Impact, Listing, Step, UnusableFood, Verdict,
 }
@@ -26,13 +27,14 @@ pub fn write(rules: Rules, decision: Decision) -> Text {
   available = decision.dishes.filter(dish => dish.status == :available)
   blocked = decision.dishes.filter(dish => dish.status == :blocked)
   "{headline(decision.verdict)}: {available.size} of {dishes(decision.dishes.size)} available\n"
+    + (if decision.as_of is some(now) { "As of {now}\n" } else { "" })
     + section("Available", available.map(dish => dish.name))
     + section(
       "Backups to use",
       decision.backups.map(it => "{it.use}, in place of {it.in_place_of}"),
     )
     + section("Blocked", blocked.flat_map(blocked_lines))
-    + section("Fixes, best first", fix_lines(checks, decision.fixes))
+    + section("Fixes, best first", fix_lines(checks, decision.fixes, decision.as_of))
     + section(
       "Checks not passed",
       decision.checks.filter_map(result => check_line(checks[result.name], result)),
@@ -50,8 +52,9 @@ fn blocked_lines(dish: Listing) -> List<Text> {
     + dish.reasons.map(reason => "  {reason.path.join(" > ")}: {cause_text(reason.cause)}")
 }
 
-fn fix_lines(checks: Map<Name, Check>, fixes: [Fix]) -> List<Text> {
+fn fix_lines(checks: Map<Name, Check>, fixes: [Fix], as_of: Time?) -> List<Text> {
   var lines = List<Text>()
+  if as_of is some(now) and not fixes.is_empty() { lines.push("Planned as if done now, at {now}") }
   for index, fix in fixes {
     lines.push("{index + 1}. Restores {dishes(fix.restores.size)}: {fix.restores.join(", ")}")
     for step in fix.steps { lines.push("   - {step_text(checks, step)}") }

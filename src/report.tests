@@ -1,10 +1,10 @@
 import ./journal { Entry }
 import ./opening
-import ./samples { all_but, answer, discard, reading, recheck, then }
+import ./samples { all_but, answer, discard, reading, recheck, then, time }
 
 fn lines_for(log: [Entry]) -> List<Text> {
   rules = samples.rules()
-  write(rules, opening.decide(rules, log)).lines().map(line => "{line.trim()}")
+  write(rules, opening.decide(rules, log, none)).lines().map(line => "{line.trim()}")
 }
 
 test "a check that didn't pass says what it was and what it must be" {
@@ -36,4 +36,11 @@ test "a fix says what to do, and what comes of it" {
     - recheck "grill temperature", which must be at least 375 °F
     Then: OPEN FULLY
     """)
+}
+
+test "fixes are said to be planned for the time of the decision" {
+  rules = samples.rules()
+  expect write(rules, opening.decide(rules, then([discard("buns")]), time("06:00")))
+    .contains("Fixes, best first\n  Planned as if done now, at 06:00\n  1. ")
+  expect not write(rules, opening.decide(rules, then([]), time("06:00"))).contains("Fixes")
 }

@@ -1,7 +1,8 @@
 // The sample restaurant that the tests share.
 import json
-import ./chain { Rules }
+import ./chain { Check, Rules }
 import ./checks { Number, Spoilage }
+import ./clock { Time }
 import ./decision { Step }
 import ./journal { Action, Discard, Entry, Placement, Reading }
 import ./opening
@@ -37,16 +38,38 @@ pub fn restock(ingredient: Str, into: Str? = none) -> Entry {
 
 pub fn move(ingredient: Str, into: Str? = none) -> Entry { :move(Placement { ingredient, into }) }
 
+fn passing(check: Check) -> Entry {
+  range = check.range else return answer(check.name, true)
+  reading(check.name, range.min else range.max else panic("a range has an end"))
+}
+
 // A log in which every check passes, apart from these, which it leaves out.
 pub fn all_but(left_out: [Str]) -> List<Entry> {
-  rules().checks.filter(check => not left_out.has(check.name)).map(check => match check.range {
-    some(range) => reading(check.name, range.min else range.max else panic("a range has an end"))
-    none => answer(check.name, true)
-  })
+  rules().checks.filter(check => not left_out.has(check.name)).map(passing)
 }
 
 // A log in which every check passes at first, and then these things happen.
 pub fn then(later: [Entry]) -> List<Entry> { all_but([]) + later }
+
+pub fn time(text: Str) -> Time { Time.read(text) else panic("it's a time") }
+
+pub fn with_time(take entry: Entry, when: Time?) -> Entry {
+  match edit entry {
+    :reading(taken) | :recheck(taken) => taken.at = when
+    :action(done) => done.at = when
+    :discard(food) => food.at = when
+    :replace(food) | :move(food) => food.at = when
+  }
+
+  entry
+}
+
+pub fn at(when: Str, entry: Entry) -> Entry { with_time(entry, time(when)) }
+
+// A log in which every check passes at 05:00, and then these things happen.
+pub fn from_dawn(chain_rules: Rules, later: [Entry]) -> List<Entry> {
+  chain_rules.checks.map(check => at("05:00", passing(check))) + later
+}
 
 fn brief(step: Step) -> Text {
   match step {
@@ -60,6 +83,6 @@ fn brief(step: Step) -> Text {
 
 // Each fix, as the number of dishes that it restores and its steps.
 pub fn planned_for(chain_rules: Rules, log: [Entry]) -> List<Text> {
-  opening.decide(chain_rules, log).fixes
+  opening.decide(chain_rules, log, none).fixes
     .map(fix => "{fix.restores.size}: {fix.steps.map(brief).join(", ")}")
 }

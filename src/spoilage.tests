@@ -48,24 +48,26 @@ fn with_mains() -> Rules {
 }
 
 fn menu(rules: Rules, log: [Entry]) -> List<Text> {
-  opening.decide(rules, log).dishes.filter(dish => dish.status == :available).map(dish => dish.name)
+  opening.decide(rules, log, none).dishes
+    .filter(dish => dish.status == :available)
+    .map(dish => dish.name)
 }
 
 // Each unusable food, and what ruled it out.
 fn unusable(rules: Rules, log: [Entry]) -> List<Text> {
-  opening.decide(rules, log).unusable_food
+  opening.decide(rules, log, none).unusable_food
     .map(food => "{food.ingredient}: {food.spoiled_by else "discarded"}")
     .sorted()
 }
 
 fn salad_reasons(rules: Rules, log: [Entry]) -> List<Reason> {
-  opening.decide(rules, log).dishes
+  opening.decide(rules, log, none).dishes
     .filter(dish => dish.name == "Side salad")
     .flat_map(dish => dish.reasons)
 }
 
 fn opens_fully(rules: Rules, log: [Entry]) -> Bool {
-  opening.decide(rules, log).verdict == :open_fully
+  opening.decide(rules, log, none).verdict == :open_fully
 }
 
 fn restarted() -> List<Entry> {
