@@ -32,6 +32,7 @@ pub type Level = checks.Level
 pub type Number = checks.Number
 pub type Range = checks.Range
 pub type Spoilage = checks.Spoilage
+pub type TimeLimit = clock.TimeLimit
 
 // The morning's log.
 pub type Entry = journal.Entry

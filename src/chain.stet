@@ -1,6 +1,7 @@
 // The chain's rules, as it writes them. Everything refers to everything else by name.
 import json { Json }
 import ./checks { Level, Limits, Range, Spoilage }
+import ./clock { TimeLimit }
 
 // Names are printed in reports, where a line break could forge a line.
 pub type Name = Text where is_name(it), "can't be blank or hold a control character"
@@ -26,7 +27,7 @@ pub data Station { name: Name, needs: List<Name> = [] }
 pub data Ingredient { name: Name, stored_in: Name? = none }
 pub data Dish { name: Name, needs: List<Name> }
 
-// Whatever is left out takes its strictest meaning.
+// Apart from `good_for`, whatever is left out takes its strictest meaning.
 pub data Check {
   name: Name,
   of: Name? = none,  // With none, it's a check of the whole restaurant.
@@ -35,6 +36,12 @@ pub data Check {
   unit: Name? = none,
   action: Name,                   // The corrective action that a failure requires.
   spoils_food: Spoilage? = none,  // With none, any failure does, unless the check is advisory.
+  good_for: TimeLimit? = none,    // With none, a pass doesn't expire.
+}
+
+// The name of something that has a time limit, if anything does.
+pub fn Rules.first_timed(self) -> Name? {
+  @checks.first_where(check => check.good_for is not none)?.name
 }
 
 // What the rules say about a name. Claims use these, and the code uses the links in a Kitchen.

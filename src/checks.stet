@@ -1,5 +1,6 @@
 // Judges one check: whether a reading passes, and what it takes to recover from one that didn't.
 import json { Json }
+import ./clock { Minute }
 
 pub type Number = Decimal(6)
 
@@ -29,6 +30,7 @@ pub data Failure { value: Value, has_spoiled_food: Bool }
 pub type Status =
   | skipped
   | passed
+  | expired(since: Minute)  // That's the first minute at which its pass was too old.
   | failed(Failure)
   | corrected(Failure)  // The corrective action is done, and the recheck isn't.
 
@@ -87,15 +89,24 @@ pub fn Limits.passing_value(self) -> Value {
 // The failure that still stands, if any.
 pub fn Status.failure(self) -> Failure? {
   match self {
-    :skipped | :passed => none
+    :skipped | :passed | :expired(_) => none
     :failed(failure) | :corrected(failure) => failure
   }
 }
 
 pub fn Status.is_spoiling(self) -> Bool { @failure() is some(failure) and failure.has_spoiled_food }
 
+// If no reading speaks for the check, the minute from which none has.
+pub fn Status.unread_since(self) -> Minute? {
+  match self {
+    :skipped => 0
+    :expired(since) => since
+    :passed | :failed(_) | :corrected(_) => none
+  }
+}
+
 // A bad reading always counts. A good one can't undo a failure before the corrective action, and a
-// recheck can't stand in for a first reading.
+// recheck can't stand in for a skipped reading, though it can renew an expired one.
 pub fn Status.after_reading(self, value: Value, outcome: Outcome, is_recheck: Bool) -> Status {
   if outcome != :pass {
     return :failed(Failure {
@@ -107,7 +118,7 @@ pub fn Status.after_reading(self, value: Value, outcome: Outcome, is_recheck: Bo
   match self {
     :skipped => if is_recheck { :skipped } else { :passed }
     :failed(_) => self
-    :passed | :corrected(_) => :passed
+    :passed | :expired(_) | :corrected(_) => :passed
   }
 }
 
@@ -118,10 +129,10 @@ pub fn Status.after_required_action(self) -> Status {
 
 // Whether a check takes its subject out of service.
 pub table stops_service(level: Level, status: Status) -> Bool {
-  _         | :passed  => false
-  :advisory | _        => false
-  :standard | :skipped => false
-  _         | _        => true
+  _         | :passed                 => false
+  :advisory | _                       => false
+  :standard | :skipped or :expired(_) => false
+  _         | _                       => true
 }
 
 claim every status: Status { stops_service(:critical, status) == (status is not :passed) }

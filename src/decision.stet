@@ -1,7 +1,7 @@
 // What the library returns. It refers to everything by the name that the chain gave it.
 import json { Json }
 import ./checks { Value }
-import ./clock { Time }
+import ./clock { Time, TimeLimit }
 import ./journal { Action, Placement }
 import ./morning { Ignored }
 
@@ -32,8 +32,16 @@ pub type Cause = check(Text) | unusable_food(Text)
 // `path` leads from what the dish needs directly, down to where the cause is.
 pub data Reason { cause: Cause, path: List<Text> }
 
-pub type CheckStatus = passed | skipped | failed | awaiting_recheck
-pub data CheckResult { name: Text, status: CheckStatus, failed_with: Value? }
+pub type CheckStatus = passed | skipped | failed | awaiting_recheck | expired
+
+// Only an expired check has `passed_at` and `good_for`.
+pub data CheckResult {
+  name: Text,
+  status: CheckStatus,
+  failed_with: Value?,
+  passed_at: Time? = none,
+  good_for: TimeLimit? = none,
+}
 
 // `spoiled_by` is a check, or none if the manager discarded the food.
 pub data UnusableFood { ingredient: Text, spoiled_by: Text? }

@@ -410,7 +410,8 @@ fn problem_of(kitchen: Kitchen, morning: Morning, fault: Fault) -> Problem {
   some(:spoiled(check)) = morning.ruling(food) else return :discarded(food)
   is_in_the_way =
     kitchen.checks[check].subject == food or kitchen.checks_covering(morning.place(food)).has(check)
-  if is_in_the_way and morning.statuses[check] != :passed { :check(check) } else { :spoiled(check) }
+  is_stopping = stops_service(kitchen.checks[check].level, morning.statuses[check])
+  if is_in_the_way and is_stopping { :check(check) } else { :spoiled(check) }
 }
 
 fn Problem.covers(self, food: ItemId, ruling: Ruling) -> Bool {
@@ -523,7 +524,7 @@ fn Trial.restock(edit self, kitchen: Kitchen, food: ItemId, place: ItemId?) {
       was = status_of(old @morning, CheckId(index))
       redone: Status = if index < Int(id) and rule.level == :critical { :passed } else { :skipped }
       status_of(@morning, CheckId(index))
-        == if rule.subject == food and was is :passed | :skipped { redone } else { was }
+        == if rule.subject == food and was.failure() is none { redone } else { was }
     }
 
     if check.subject != food or @morning.statuses[id] != :skipped { continue }
@@ -544,7 +545,7 @@ fn Trial.pass(edit self, kitchen: Kitchen, check: CheckId) {
   if status == :passed { return }
   @record(
     kitchen,
-    :reading(check, kitchen.checks[check].limits.passing_value(), status != :skipped),
+    :reading(check, kitchen.checks[check].limits.passing_value(), status.failure() is not none),
   )
 }
 

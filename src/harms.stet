@@ -1,18 +1,23 @@
 // What a customer must never be served, for `decide`'s claims. These don't lean on readiness.stet's
 // rules for what's in service, so that a mistake in those rules can't excuse one.
-import ./chain { Name, Rules }
+import ./chain { Check, Name, Rules }
 import ./history { is_failure, is_pass, is_replaced_after, is_required_action, spoils }
 import ./journal { Entry }
 import ./readiness
 
 part proofs/harms
 
-// A critical check of it has no passing reading. The subject is none for the whole restaurant.
-pub spec fn is_unchecked(rules: Rules, log: [Entry], subject: Str?) -> Bool {
+spec fn is_too_old(check: Check, entry: Entry, now: Int) -> Bool {
+  check.good_for is some(limit) and now - entry.minute() > limit
+}
+
+// A critical check of it has no passing reading that's recent enough. The subject is none for the
+// whole restaurant.
+pub spec fn is_unchecked(rules: Rules, log: [Entry], now: Int, subject: Str?) -> Bool {
   any check in rules.checks {
     check.of == subject
       and check.level == :critical
-      and not any entry in log { is_pass(check, entry) }
+      and not any entry in log { is_pass(check, entry) and not is_too_old(check, entry, now) }
   }
 }
 
@@ -29,15 +34,15 @@ pub spec fn is_unmended(rules: Rules, log: [Entry], subject: Str?) -> Bool {
   }
 }
 
-pub spec fn is_unsafe(rules: Rules, log: [Entry], subject: Str?) -> Bool {
-  is_unchecked(rules, log, subject) or is_unmended(rules, log, subject)
+pub spec fn is_unsafe(rules: Rules, log: [Entry], now: Int, subject: Str?) -> Bool {
+  is_unchecked(rules, log, now, subject) or is_unmended(rules, log, subject)
 }
 
 // One of the needs is unsafe, and so is every backup that's approved for it.
-pub spec fn has_unsafe_need(rules: Rules, log: [Entry], needs: [Name]) -> Bool {
+pub spec fn has_unsafe_need(rules: Rules, log: [Entry], now: Int, needs: [Name]) -> Bool {
   any need in needs {
-    is_unsafe(rules, log, need)
-      and every backup in rules.backups_of(need) { is_unsafe(rules, log, backup) }
+    is_unsafe(rules, log, now, need)
+      and every backup in rules.backups_of(need) { is_unsafe(rules, log, now, backup) }
   }
 }
 
@@ -55,22 +60,28 @@ pub spec fn is_condemned(rules: Rules, log: [Entry], food: Str) -> Bool {
   }
 }
 
-// Nobody read a critical check that covers some unit in which the present stock has been.
-pub spec fn is_in_doubt(rules: Rules, log: [Entry], food: Str) -> Bool {
+// The present stock has been in a unit that a critical check covers, and by the end of that stay
+// all the log's readings of the check were passes that were too old, if it has any.
+pub spec fn is_in_doubt(rules: Rules, log: [Entry], now: Int, food: Str) -> Bool {
   rules.is_ingredient(food) and any check in rules.checks {
-    check.level == :critical
-      and (every entry in log { history.outcome(check, entry) is none })
-      and any at in 0..=log.size {
-        rules.covers(check, history.place(rules, food, log[..at]))
-          and not is_replaced_after(food, log, at - 1)
-      }
+    check.level == :critical and any at in 0..=log.size {
+      until = if at < log.size { log[at].minute() } else { now }
+      rules.covers(check, history.place(rules, food, log[..at]))
+        and not is_replaced_after(food, log, at - 1)
+        and every entry in log {
+          history.outcome(check, entry) is none
+            or (is_pass(check, entry) and is_too_old(check, entry, until))
+        }
+    }
   }
 }
 
-// The log has a reading of every check and nothing else, and they all pass.
-pub spec fn is_good_morning(rules: Rules, log: [Entry]) -> Bool {
+// The log has a reading of every check and nothing else, and they all pass. Each critical check has
+// one that's recent enough.
+pub spec fn is_good_morning(rules: Rules, log: [Entry], now: Int) -> Bool {
   (every entry in log { entry is :reading(_) }) and every check in rules.checks {
-    (any entry in log { is_pass(check, entry) })
-      and not any entry in log { is_failure(check, entry) }
+    (any entry in log {
+      is_pass(check, entry) and not (check.level == :critical and is_too_old(check, entry, now))
+    }) and not any entry in log { is_failure(check, entry) }
   }
 }

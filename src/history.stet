@@ -2,9 +2,16 @@
 // entries, so it shares no state or links with the code. None of this is built into the program.
 import ./chain { Check, Name, Rules }
 import ./checks { Outcome }
+import ./clock { Minute, Time }
 import ./journal { Entry }
 
 part proofs/history
+
+pub spec fn last_minute(log: [Entry]) -> Int { log.last()?.minute() else 0 }
+
+pub spec fn minute_of_decision(log: [Entry], now: Time?) -> Int {
+  if now is some(time) { time.minute } else { last_minute(log) }
+}
 
 pub spec fn outcome(check: Check, entry: Entry) -> Outcome? {
   (:reading(reading) | :recheck(reading)) = entry else return none
@@ -67,12 +74,37 @@ pub spec fn has_good_reading(check: Check, log: [Entry]) -> Bool {
   }
 }
 
+// It may have expired since.
 pub spec fn has_passed(check: Check, log: [Entry]) -> Bool {
   is_rechecked(check, log) and has_good_reading(check, log)
 }
 
 pub spec fn is_skipped(check: Check, log: [Entry]) -> Bool {
   is_rechecked(check, log) and not has_good_reading(check, log)
+}
+
+pub spec fn latest_pass(check: Check, log: [Entry]) -> Minute? {
+  last = try log.last()
+  if is_pass(check, last) { last.minute() } else { latest_pass(check, log[..log.size - 1]) }
+}
+
+// The first minute at which its latest pass is more than `good_for` minutes old.
+pub spec fn expiry(check: Check, log: [Entry]) -> Int? {
+  (try latest_pass(check, log)) + (try check.good_for) + 1
+}
+
+pub spec fn has_expired(check: Check, log: [Entry], now: Int) -> Bool {
+  has_passed(check, log) and expiry(check, log) is some(minute) and now >= minute
+}
+
+pub spec fn is_current(check: Check, log: [Entry], now: Int) -> Bool {
+  has_passed(check, log) and not has_expired(check, log, now)
+}
+
+// If the check is skipped or expired, the minute from which it has been.
+pub spec fn unread_since(check: Check, log: [Entry], now: Int) -> Int? {
+  if is_skipped(check, log) { return 0 }
+  if has_expired(check, log, now) { expiry(check, log) } else { none }
 }
 
 // A reading spoiled food, and the check has been failing ever since.
@@ -91,24 +123,21 @@ pub spec fn place(rules: Rules, food: Str, log: [Entry]) -> Name? {
   }
 }
 
-// Whether the present stock was ever moved out of the unit.
-pub spec fn has_left(rules: Rules, food: Str, unit: Str, log: [Entry]) -> Bool {
+// Whether the present stock was moved out of the unit, at this minute or later.
+pub spec fn has_left(rules: Rules, food: Str, unit: Str, since: Int, log: [Entry]) -> Bool {
   any at, entry in log {
     moves(food, entry)
+      and entry.minute() >= since
       and place(rules, food, log[..at]) == unit
       and not is_replaced_after(food, log, at)
   }
 }
 
-// Whether the present stock was ever moved out of a unit that the check covers.
-pub spec fn has_left_covered(rules: Rules, check: Check, food: Str, log: [Entry]) -> Bool {
-  any unit: Text {
-    rules.covers(check, unit) and has_left(rules, food, unit, log)
+// Whether the present stock has left a unit that the check covers, since that has gone unread.
+pub spec fn has_left_unread(rules: Rules, check: Check, food: Str, log: [Entry], now: Int) -> Bool {
+  unread_since(check, log, now) is some(since) and any unit: Text {
+    rules.covers(check, unit) and has_left(rules, food, unit, since, log)
   }
-}
-
-pub spec fn has_been_covered(rules: Rules, check: Check, food: Str, log: [Entry]) -> Bool {
-  rules.covers(check, place(rules, food, log)) or has_left_covered(rules, check, food, log)
 }
 
 // Whether the entry, coming after those `before`, makes the food unusable.
@@ -116,7 +145,7 @@ pub spec fn rules_out(rules: Rules, food: Str, before: [Entry], entry: Entry) ->
   match entry {
     :discard(discard) => discard.ingredient == food
     :reading(_) | :recheck(_) => any check in rules.checks {
-      spoils(check, entry) and speaks_for(rules, check, food, before)
+      spoils(check, entry) and speaks_for(rules, check, food, before, entry.minute())
     }
     :replace(put) | :move(put) => put.ingredient == food and any check in rules.checks {
       rules.covers(check, put.destination(rules)) and is_spoiling(check, before)
@@ -127,10 +156,10 @@ pub spec fn rules_out(rules: Rules, food: Str, before: [Entry], entry: Entry) ->
 
 // A reading speaks for its own food and the food in each unit that it covers, and a first one for
 // what has left them.
-pub spec fn speaks_for(rules: Rules, check: Check, food: Str, before: [Entry]) -> Bool {
+pub spec fn speaks_for(rules: Rules, check: Check, food: Str, before: [Entry], now: Int) -> Bool {
   check.of == food
     or rules.covers(check, place(rules, food, before))
-    or (is_skipped(check, before) and has_left_covered(rules, check, food, before))
+    or has_left_unread(rules, check, food, before, now)
 }
 
 // Some entry ruled the food out, and no later one replaced it.

@@ -2,8 +2,8 @@
 import json { Json }
 import ./chain { Name, Rules }
 import ./checks { Value }
-import ./clock { Time }
-import ./kitchen { CheckId, ItemId, Kitchen, has_just_the_approved }
+import ./clock { Minute, Time }
+import ./kitchen { CheckId, ItemId, Kitchen, RulesError, has_just_the_approved }
 
 pub type Entry =
   | reading(Reading)
@@ -31,6 +31,9 @@ pub fn Entry.time(self) -> Time? {
   }
 }
 
+// A log with no times all happens at midnight. Rules with a time limit refuse such a log.
+pub fn Entry.minute(self) -> Minute { @time()?.minute else 0 }
+
 // An entry whose names have been looked up.
 pub type Event =
   | reading(check: CheckId, value: Value, is_recheck: Bool)
@@ -38,6 +41,8 @@ pub type Event =
   | discard(ingredient: ItemId)
   | replace(ingredient: ItemId, place: ItemId?)
   | move(ingredient: ItemId, place: ItemId?)
+
+pub data Logged { event: Event, at: Minute }
 
 // Entries are numbered from 1.
 pub data LogError { entry: Int, mistake: Mistake }
@@ -60,7 +65,7 @@ pub LogError is Shown {
       :needs_answer(name) => "the check \"{name}\" takes true or false"
       :unknown_ingredient(name) => "no ingredient is named \"{name}\""
       :not_approved(ingredient, unit) => "\"{unit}\" isn't approved to store \"{ingredient}\""
-      :needs_time => "it needs an \"at\", since another entry has one"
+      :needs_time => "it needs an \"at\", as all do if one has it or the rules have a time limit"
       :goes_back(from, to) => "the time goes back from {from} to {to}"
       :after_decision(at, now) => "it's at {at}, which is after the time of the decision, {now}"
     }
@@ -119,25 +124,27 @@ pub spec fn Placement.destination(self, rules: Rules) -> Name? {
 }
 
 // Every entry is kept, in its order, and none is added.
-pub spec fn is_resolved(kitchen: Kitchen, log: [Entry], events: [Event]) -> Bool {
-  events.size == log.size and every at, event in events { event.stands_for(kitchen, log[at]) }
+pub spec fn is_resolved(kitchen: Kitchen, log: [Entry], events: [Logged]) -> Bool {
+  events.size == log.size and every index, logged in events {
+    logged.event.stands_for(kitchen, log[index]) and logged.at == log[index].minute()
+  }
 }
 
 // One mistake refuses the whole log, since the entry that's left out could be a failure.
-pub fn resolve(kitchen: Kitchen, log: [Entry]) -> List<Event> {
+pub fn resolve(kitchen: Kitchen, log: [Entry]) -> List<Logged> {
   claim succeeds == every entry in log { makes_sense(kitchen.rules, entry) }
   claim if succeeds { is_resolved(kitchen, log, result) }
   claim if succeeds {
-    every event in result { event.fits(kitchen) }
+    every logged in result { logged.event.fits(kitchen) }
   }
 
-  var events = List<Event>()
+  var events = List<Logged>()
   for index, entry in log {
     event = resolve_entry(kitchen, entry) catch mistake {
       fail LogError { entry: index + 1, mistake }
     }
 
-    events.push(event)
+    events.push(Logged { event, at: entry.minute() })
   }
 
   events
@@ -151,10 +158,19 @@ pub spec fn is_in_order(log: [Entry], now: Time?) -> Bool {
   }
 }
 
-pub fn check_times(log: [Entry], now: Time?) {
-  claim succeeds == is_in_order(log, now)
+pub spec fn has_needed_times(rules: Rules, log: [Entry], now: Time?) -> Bool {
+  has_limit = any check in rules.checks { check.good_for is not none }
+  not has_limit or (now is not none and every entry in log { entry.time() is not none })
+}
 
-  if log.all(entry => entry.time() is none) { return }
+pub fn check_times(rules: Rules, log: [Entry], now: Time?) {
+  claim succeeds == (has_needed_times(rules, log, now) and is_in_order(log, now))
+
+  match rules.first_timed() {
+    some(name) => if now is none { fail RulesError.needs_now(name) }
+    none => if log.all(entry => entry.time() is none) { return }
+  }
+
   var latest = Time { minute: 0 }
   for index, entry in log {
     at = entry.time() else fail LogError { entry: index + 1, mistake: :needs_time }

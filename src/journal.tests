@@ -1,6 +1,6 @@
 import ./samples { action, answer, discard, move, reading, recheck, restock }
 
-fn resolved(log: [Entry]) -> List<Event> { resolve(Kitchen.link(samples.rules()), log) }
+fn resolved(log: [Entry]) -> List<Logged> { resolve(Kitchen.link(samples.rules()), log) }
 
 test "entries are read from JSON" {
   log = `

@@ -2,6 +2,7 @@
 import graph
 import ./chain { Name, Rules }
 import ./checks { Level, Limits }
+import ./clock { TimeLimit }
 
 part kitchen_terms
 
@@ -27,6 +28,7 @@ pub data Check {
   covers_dependents: Bool,  // It also judges the food in all that needs its subject.
   unit: Name?,
   action: Name,
+  good_for: TimeLimit?,
 }
 
 // An item comes after all that it needs, so one pass can follow a failure to its end.
@@ -101,6 +103,7 @@ pub type RulesError =
   | misplaced_spoils_food(Text)
   | advisory_spoils_food(Text)
   | passing_spoils_food(Text)
+  | needs_now(Text)
 
 pub RulesError is Shown {
   fn text(self) -> Text {
@@ -116,6 +119,8 @@ pub RulesError is Shown {
       :advisory_spoils_food(name) => "the check \"{name}\" is advisory, so it can't spoil food"
       :passing_spoils_food(name) =>
         "the check \"{name}\" needs a range that lies inside its range for spoiling food"
+      :needs_now(name) =>
+        "\"{name}\" has a time limit, so the time of the decision (--now) is needed"
     }
   }
 }
@@ -386,6 +391,7 @@ fn link_check(
     covers_dependents: says_it_spoils and kind == :equipment,
     unit: check.unit,
     action: check.action,
+    good_for: check.good_for,
   }
 }
 

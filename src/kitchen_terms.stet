@@ -44,6 +44,7 @@ spec fn is_linked_check(
     and (check.level != :advisory or check.limits.spoilage == :never_spoils)
     and check.unit == written.unit
     and check.action == written.action
+    and check.good_for == written.good_for
     and match written.of {
       some(name) => ids.get(name) == check.subject
       none => check.subject == restaurant

@@ -1,6 +1,6 @@
 // These tests run the real main on a simulated machine.
 import server/scenarios { CommandResult, run_command, start_command, write_file }
-import ./samples { answer, at, discard, from_dawn, then, with_spoilage }
+import ./samples { answer, at, discard, from_dawn, then, with_good_for, with_spoilage }
 
 const morning_json: [u8] = embed "../examples/morning.json"
 
@@ -67,7 +67,7 @@ test "a time that's missing, misspelled or out of order is bad input" with scena
   with_tool(() => {
     log = json.encode(from_dawn(samples.rules(), [at("06:00", discard("buns"))]))
     (last, message) = each(
-      ("", `entry 14: it needs an "at", since another entry has one`),
+      ("", `entry 14: it needs an "at", as all do if one has it or the rules have a time limit`),
       (`,"at":"04:59"`, "entry 14: the time goes back from 05:00 to 04:59"),
       (`,"at":"07:01"`, "entry 14: it's at 07:01, which is after the time of the decision, 07:00"),
       (`,"at":"6:00"`, `"[13].at": must be HH:MM, from 00:00 to 23:59`),
@@ -75,6 +75,38 @@ test "a time that's missing, misspelled or out of order is bad input" with scena
     )
     write_file("timed", log.replace(`,"at":"06:00"`, last))
     expect run_command("--now 07:00 rules timed") == refusal("timed: {message}")
+  })
+}
+
+test "rules with a time limit need every time" with scenarios {
+  with_tool(() => {
+    (name, rules) = ("hot water", with_good_for(samples.rules(), "hot water", 60))
+    write_file("timed", json.encode(rules))
+    write_file("dawn", json.encode(from_dawn(rules, [])))
+    write_file("empty", "[]")
+    expect run_command("timed {each("dawn", "empty")}") == refusal(
+      "timed: \"{name}\" has a time limit, so the time of the decision (--now) is needed"
+    )
+    expect run_command("--now 04:59 timed dawn")
+      == refusal("dawn: entry 13: it's at 05:00, which is after the time of the decision, 04:59")
+    expect run_command("--now 06:00 timed log") == refusal(
+      `log: entry 1: it needs an "at", as all do if one has it or the rules have a time limit`
+    )
+    expect run_command("--now 05:00 timed dawn").exit_code == 0
+    expect run_command("--now 06:00 timed empty").exit_code == 4
+  })
+}
+
+test "a time limit is whole minutes, from 1 to 1440" with scenarios {
+  with_tool(() => {
+    (path, rules) = ("checks[2].good_for", with_good_for(samples.rules(), "hot water", 777))
+    (limit, is_valid) =
+      each(("1", true), ("1440", true), ("0", false), ("1.5", false), ("1441", false))
+    write_file("timed", json.encode(rules).replace("777", limit))
+    write_file("empty", "[]")
+    run = run_command("--now 06:00 timed empty")
+    expect run.exit_code == if is_valid { 4 } else { 2 }
+    expect run.stderr.contains(path) == not is_valid
   })
 }
 

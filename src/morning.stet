@@ -2,8 +2,9 @@
 import json { Json }
 import ./chain { Name }
 import ./checks { Outcome, Status, Value }
+import ./clock { Minute, Time }
 import ./history
-import ./journal { Entry, Event, is_resolved }
+import ./journal { Entry, Event, Logged, is_resolved }
 import ./kitchen { CheckId, ItemId, Kitchen, covers_by_name }
 
 part morning_terms, proofs/morning
@@ -11,8 +12,10 @@ part morning_terms, proofs/morning
 // Why food is unusable.
 pub type Ruling = discarded | spoiled(CheckId)
 
+pub data Departure { unit: ItemId, at: Minute }
+
 // All that the restaurant has of one ingredient.
-pub data Stock { place: ItemId?, earlier_places: List<ItemId> = [], ruling: Ruling? = none }
+pub data Stock { place: ItemId?, departures: List<Departure> = [], ruling: Ruling? = none }
 
 // An entry that didn't count, which the manager may believe did. Entries are numbered from 1.
 pub data Ignored { entry: Int, why: WhyIgnored }
@@ -21,7 +24,9 @@ pub Ignored is Json
 pub type WhyIgnored = no_action_yet | no_first_reading | wrong_action | nothing_to_correct
 
 pub type Morning {
+  pub readonly now: Minute = 0,
   pub readonly statuses: SideTable<CheckId, Status>,
+  pub readonly latest_passes: SideTable<CheckId, Minute?>,
   pub readonly stocks: SideTable<ItemId, Stock?>,  // Only ingredients have one.
   pub readonly ignored: List<Ignored> = [],
 }
@@ -29,26 +34,29 @@ pub type Morning {
 pub fn Morning.start(kitchen: Kitchen) -> Morning {
   Morning {
     statuses: SideTable<CheckId, Status>.filled(kitchen.checks, :skipped),
+    latest_passes: SideTable<CheckId, Minute?>.filled(kitchen.checks, none),
     stocks: SideTable<ItemId, Stock?>.filled_by(kitchen.items, item => {
       if item.kind == :ingredient { Stock { place: item.storage.first() } } else { none }
     }),
   }
 }
 
-pub fn replay(kitchen: Kitchen, events: [Event]) -> Morning {
-  proved require every event in events { event.fits(kitchen) }
+// With no `now`, the morning stops at its last event.
+pub fn replay(kitchen: Kitchen, events: [Logged], now: Time? = none) -> Morning {
+  proved require every logged in events { logged.event.fits(kitchen) }
   claim result.fits(kitchen)
+  claim result.now == (now?.minute else events.last()?.at else 0)
 
   // A check that nobody did never counts as passed.
   claim every check: CheckId {
-    if status_of(result, check) == :passed {
-      any event in events { is_pass(kitchen, event, check) }
+    if status_of(result, check) is :passed | :expired(_) {
+      any logged in events { is_pass(kitchen, logged.event, check) }
     }
   }
 
   // A failure stands until the required action is done, and a recheck after that passes.
   claim every check: CheckId {
-    if status_of(result, check) is :passed | :skipped { was_rechecked(kitchen, events, check) }
+    if status_of(result, check).failure() is none { was_rechecked(kitchen, events, check) }
   }
 
   // Over a whole log, a check has passed, and food is unusable, exactly when the entries say so.
@@ -57,7 +65,8 @@ pub fn replay(kitchen: Kitchen, events: [Event]) -> Morning {
   }
 
   var morning = Morning.start(kitchen)
-  for done, event in events {
+  for done, logged in events {
+    invariant morning.now == (events[..done].last()?.at else 0)
     invariant every check: CheckId {
       if status_of(morning, check) is :corrected(_) {
         was_corrected(kitchen, events[..done], check)
@@ -66,7 +75,7 @@ pub fn replay(kitchen: Kitchen, events: [Event]) -> Morning {
 
     // The prover can find this one by itself, but not reliably.
     invariant every check: CheckId {
-      if status_of(morning, check) is :passed | :skipped {
+      if status_of(morning, check).failure() is none {
         was_rechecked(kitchen, events[..done], check)
       }
     }
@@ -75,6 +84,8 @@ pub fn replay(kitchen: Kitchen, events: [Event]) -> Morning {
       if is_resolved(kitchen, log, events) { morning.agrees_with(kitchen, log[..done]) }
     }
 
+    event = logged.event
+    morning.wait_until(kitchen, logged.at)
     spec before = morning
     if morning.why_ignored(kitchen, event) is some(why) {
       morning.ignored.push(Ignored { entry: done + 1, why })
@@ -88,7 +99,23 @@ pub fn replay(kitchen: Kitchen, events: [Event]) -> Morning {
     }
   }
 
+  if now is some(end) { morning.wait_until(kitchen, end.minute) }
   morning
+}
+
+fn Morning.wait_until(edit self, kitchen: Kitchen, time: Minute) {
+  require time >= @now
+
+  if time == @now { return }
+  @now = time
+  @expire_checks(kitchen)
+}
+
+fn Morning.expire_checks(edit self, kitchen: Kitchen) {
+  for id: CheckId, check in kitchen.checks {
+    good_until = (@latest_passes[id] else continue) + (check.good_for else continue)
+    if @statuses[id] == :passed and @now > good_until { @statuses[id] = :expired(good_until + 1) }
+  }
 }
 
 fn Morning.why_ignored(self, kitchen: Kitchen, event: Event) -> WhyIgnored? {
@@ -108,9 +135,9 @@ fn Morning.why_ignored(self, kitchen: Kitchen, event: Event) -> WhyIgnored? {
 pub inline fn Morning.ruling(self, item: ItemId) -> Ruling? { (try @stocks[item]).ruling }
 pub inline fn Morning.place(self, item: ItemId) -> ItemId? { (try @stocks[item]).place }
 
-// Whether the check is critical, and was skipped.
+// Whether the check is critical, and was skipped or has expired.
 pub fn Morning.is_unchecked(self, kitchen: Kitchen, check: CheckId) -> Bool {
-  kitchen.checks[check].level == :critical and @statuses[check] == :skipped
+  kitchen.checks[check].level == :critical and @statuses[check].unread_since() is not none
 }
 
 // A check that says this unit spoils any food that's put into it.
@@ -140,7 +167,9 @@ pub fn Morning.record(edit self, kitchen: Kitchen, event: Event) {
         and status_of(old self, check) is not :failed(_)
         and (status_of(old self, check) == :passed or is_pass(kitchen, event, check))
       :skipped =>
-        not is_failure(kitchen, event, check) and status_of(old self, check) is :skipped | :passed
+        not is_failure(kitchen, event, check) and status_of(old self, check).failure() is none
+      :expired(_) =>
+        outcome_of(kitchen, event, check) is none and status_of(old self, check) is :expired(_)
     }
   }
 
@@ -167,7 +196,7 @@ pub fn Morning.record(edit self, kitchen: Kitchen, event: Event) {
 
   // Food is where it was last put, and remembers each unit that it has left until it's replaced.
   claim places_follow(old self, event, self)
-  claim earlier_places_follow(old self, event, self)
+  claim departures_follow(old self, event, self)
 
   // Food is ruled unusable whenever there's cause, and sound food never is.
   claim rulings_follow(kitchen, old self, event, self)
@@ -200,9 +229,11 @@ fn Morning.stock(self, ingredient: ItemId) -> edit Stock {
   @stocks[ingredient] else panic("an event only names an ingredient as its food")
 }
 
-// Whether it was ever moved out of a unit that the check covers.
-pub fn Stock.has_left_covered(self, kitchen: Kitchen, check: CheckId) -> Bool {
-  @earlier_places.any(unit => kitchen.coverage[unit].has(check))
+// Whether it was moved out of a unit that the check covers, while that awaited the reading that it
+// still does.
+pub fn Stock.has_left_unread(self, kitchen: Kitchen, check: CheckId, status: Status) -> Bool {
+  since = status.unread_since() else return false
+  @departures.any(left => left.at >= since and kitchen.coverage[left.unit].has(check))
 }
 
 fn Stock.rule_unusable(edit self, ruling: Ruling) {
@@ -218,16 +249,18 @@ fn Morning.take_reading(
 ) {
   subject = kitchen.checks[check].subject
   outcome = kitchen.checks[check].limits.judge(value)
-  is_first = @statuses[check] == :skipped
-  @statuses[check] = @statuses[check].after_reading(value, outcome, is_recheck)
+  before = @statuses[check]
+  @statuses[check] = before.after_reading(value, outcome, is_recheck)
+  if outcome == :pass { @latest_passes[check] = @now }
   if outcome != :spoiling_failure { return }
 
   for index, edit slot in @stocks.items {
     edit stock = slot else continue
 
-    // A first reading speaks for the whole night, so moving food out ahead of it saves nothing.
+    // A first reading speaks for the whole night, or for the time since the check expired, so
+    // moving food out ahead of it saves nothing.
     was_there = kitchen.checks_covering(stock.place).has(check)
-      or (is_first and stock.has_left_covered(kitchen, check))
+      or stock.has_left_unread(kitchen, check, before)
     if index == Int(subject) or was_there { stock.rule_unusable(:spoiled(check)) }
   }
 }
@@ -236,8 +269,9 @@ fn Morning.put(edit self, kitchen: Kitchen, ingredient: ItemId, place: ItemId?) 
   proved require @statuses.items.size == kitchen.checks.size, kitchen.can_keep(ingredient, place)
 
   spoiling = @spoiling_check(kitchen, place)
+  now = @now
   edit stock = @stock(ingredient)
-  if stock.place is some(earlier) { stock.earlier_places.push_unique(earlier) }
+  if stock.place is some(unit) { stock.departures.push_unique(Departure { unit, at: now }) }
   stock.place = place
   if spoiling is some(check) { stock.rule_unusable(:spoiled(check)) }
 }
@@ -245,6 +279,8 @@ fn Morning.put(edit self, kitchen: Kitchen, ingredient: ItemId, place: ItemId?) 
 // What was checked of the old stock says nothing about the new.
 fn Morning.forget_passes(edit self, kitchen: Kitchen, ingredient: ItemId) {
   for id: CheckId, check in kitchen.checks {
-    if check.subject == ingredient and @statuses[id] == :passed { @statuses[id] = :skipped }
+    if check.subject == ingredient and @statuses[id] is :passed | :expired(_) {
+      @statuses[id] = :skipped
+    }
   }
 }

@@ -30,6 +30,10 @@ pub spec fn status_of(morning: Morning, check: CheckId) -> Status {
   morning.statuses.items.get(Int(check)) else :skipped
 }
 
+spec fn latest_pass_of(morning: Morning, check: CheckId) -> Minute? {
+  try morning.latest_passes.items.get(Int(check))
+}
+
 pub spec fn is_unusable(morning: Morning, item: ItemId) -> Bool {
   morning.stocks.items.get(Int(item)) is some(some(stock)) and stock.ruling is not none
 }
@@ -42,18 +46,20 @@ pub spec fn place_of(morning: Morning, item: ItemId) -> ItemId? {
   if morning.stocks.items.get(Int(item)) is some(some(stock)) { stock.place } else { none }
 }
 
-pub spec fn has_left(morning: Morning, item: ItemId, unit: ItemId) -> Bool {
-  morning.stocks.items.get(Int(item)) is some(some(stock)) and stock.earlier_places.has(unit)
+pub spec fn has_left(morning: Morning, item: ItemId, unit: ItemId, since: Int) -> Bool {
+  morning.stocks.items.get(Int(item)) is some(some(stock))
+    and any left in stock.departures { left.unit == unit and left.at >= since }
 }
 
-pub spec fn has_left_covered(
+pub spec fn has_left_unread(
   kitchen: Kitchen,
   morning: Morning,
   item: ItemId,
   check: CheckId,
 ) -> Bool {
   morning.stocks.items.get(Int(item)) is some(some(stock))
-    and any unit in stock.earlier_places { kitchen.covers(check, unit) }
+    and status_of(morning, check).unread_since() is some(since)
+    and any left in stock.departures { left.at >= since and kitchen.covers(check, left.unit) }
 }
 
 spec fn is_next_status(
@@ -73,9 +79,9 @@ spec fn is_next_status(
 
   after == match before {
     :skipped if passes and event is :reading(_, _, false) => Status.passed
-    :passed if is_restocked => :skipped
+    :passed | :expired(_) if is_restocked => :skipped
     :failed(failure) if is_required_action(kitchen, event, check) => :corrected(failure)
-    :corrected(_) if passes => :passed
+    :corrected(_) | :expired(_) if passes => :passed
     else => before
   }
 }
@@ -94,8 +100,7 @@ spec fn rules_out(kitchen: Kitchen, before: Morning, event: Event, item: ItemId)
       and kitchen.checks.get(Int(check)) is some(rule)
       and (item == rule.subject
         or kitchen.covers(check, place_of(before, item))
-        or (status_of(before, check) == :skipped
-          and has_left_covered(kitchen, before, item, check)))
+        or has_left_unread(kitchen, before, item, check))
     :action(_, _) => false
     :discard(food) => food == item
     :replace(food, place) | :move(food, place) =>
@@ -109,6 +114,14 @@ pub spec fn checks_follow(kitchen: Kitchen, before: Morning, event: Event, after
   }
 }
 
+// An event takes no time.
+spec fn times_follow(kitchen: Kitchen, before: Morning, event: Event, after: Morning) -> Bool {
+  after.now == before.now and every check: CheckId {
+    latest_pass_of(after, check)
+      == if is_pass(kitchen, event, check) { before.now } else { latest_pass_of(before, check) }
+  }
+}
+
 spec fn places_follow(before: Morning, event: Event, after: Morning) -> Bool {
   every item: ItemId {
     has_stock(after, item) == (has_stock(before, item) or is_replacement(event, item))
@@ -119,12 +132,15 @@ spec fn places_follow(before: Morning, event: Event, after: Morning) -> Bool {
   }
 }
 
-spec fn earlier_places_follow(before: Morning, event: Event, after: Morning) -> Bool {
+spec fn departures_follow(before: Morning, event: Event, after: Morning) -> Bool {
   every item: ItemId {
     every unit: ItemId {
       leaves = event is :move(food, _) and food == item and place_of(before, item) == unit
-      has_left(after, item, unit)
-        == (leaves or (has_left(before, item, unit) and not is_replacement(event, item)))
+      every since: Int {
+        has_left(after, item, unit, since)
+          == ((leaves and before.now >= since)
+            or (has_left(before, item, unit, since) and not is_replacement(event, item)))
+      }
     }
   }
 }
@@ -137,24 +153,24 @@ spec fn rulings_follow(kitchen: Kitchen, before: Morning, event: Event, after: M
 }
 
 // Every failure is followed by the required action.
-spec fn was_corrected(kitchen: Kitchen, events: [Event], check: CheckId) -> Bool {
+spec fn was_corrected(kitchen: Kitchen, events: [Logged], check: CheckId) -> Bool {
   every failed_at in 0..events.size {
-    if is_failure(kitchen, events[failed_at], check) {
+    if is_failure(kitchen, events[failed_at].event, check) {
       any acted_at in failed_at + 1..events.size {
-        is_required_action(kitchen, events[acted_at], check)
+        is_required_action(kitchen, events[acted_at].event, check)
       }
     }
   }
 }
 
 // Every failure is followed by the required action, and that by a passing reading.
-spec fn was_rechecked(kitchen: Kitchen, events: [Event], check: CheckId) -> Bool {
+spec fn was_rechecked(kitchen: Kitchen, events: [Logged], check: CheckId) -> Bool {
   every failed_at in 0..events.size {
-    if is_failure(kitchen, events[failed_at], check) {
+    if is_failure(kitchen, events[failed_at].event, check) {
       any acted_at in failed_at + 1..events.size {
-        is_required_action(kitchen, events[acted_at], check)
+        is_required_action(kitchen, events[acted_at].event, check)
           and any passed_at in acted_at + 1..events.size {
-            is_pass(kitchen, events[passed_at], check)
+            is_pass(kitchen, events[passed_at].event, check)
           }
       }
     }
@@ -162,8 +178,10 @@ spec fn was_rechecked(kitchen: Kitchen, events: [Event], check: CheckId) -> Bool
 }
 
 // Whether it's the status that history.stet finds for the check in the log.
-pub spec fn is_status_in_log(status: Status, check: chain.Check, log: [Entry]) -> Bool {
-  (status == :passed) == history.has_passed(check, log)
+pub spec fn is_status_in_log(status: Status, check: chain.Check, log: [Entry], now: Int) -> Bool {
+  (status is :passed | :expired(_)) == history.has_passed(check, log)
+    and (status is :expired(_)) == history.has_expired(check, log, now)
+    and not (status is :expired(since) and history.expiry(check, log) != since)
     and (status == :skipped) == history.is_skipped(check, log)
     and (status is not :failed(_)) == history.is_corrected(check, log)
     and status.is_spoiling() == history.is_spoiling(check, log)
@@ -171,7 +189,8 @@ pub spec fn is_status_in_log(status: Status, check: chain.Check, log: [Entry]) -
 
 spec fn Morning.checks_agree(self, kitchen: Kitchen, log: [Entry]) -> Bool {
   @statuses.items.size == kitchen.checks.size and every index, check in kitchen.rules.checks {
-    is_status_in_log(status_of(self, CheckId(index)), check, log)
+    is_status_in_log(status_of(self, CheckId(index)), check, log, @now)
+      and latest_pass_of(self, CheckId(index)) == history.latest_pass(check, log)
   }
 }
 
@@ -187,9 +206,11 @@ spec fn is_stock_in_log(
     and is_unusable(morning, item) == history.is_unusable(kitchen.rules, food, log)
     and kitchen.is_place(place_of(morning, item), history.place(kitchen.rules, food, log))
     and every unit: ItemId {
-      has_left(morning, item, unit)
-        == (kitchen.name_of(unit) is some(name)
-          and history.has_left(kitchen.rules, food, name, log))
+      every since: Int {
+        has_left(morning, item, unit, since)
+          == (kitchen.name_of(unit) is some(name)
+            and history.has_left(kitchen.rules, food, name, since, log))
+      }
     }
 }
 
@@ -211,6 +232,7 @@ pub spec fn Morning.agrees_with(self, kitchen: Kitchen, log: [Entry]) -> Bool {
 // advisory check is spoiling food, and no usable food is in a unit that is.
 pub spec fn Morning.fits(self, kitchen: Kitchen) -> Bool {
   @statuses.items.size == kitchen.checks.size
+    and @latest_passes.items.size == kitchen.checks.size
     and @stocks.items.size == kitchen.items.size
     and (every index, check in kitchen.checks {
       check.level != :advisory or not @statuses.items[index].is_spoiling()
@@ -218,7 +240,7 @@ pub spec fn Morning.fits(self, kitchen: Kitchen) -> Bool {
     and every index, slot in @stocks.items {
       match slot {
         some(stock) => kitchen.can_keep(ItemId(index), stock.place)
-          and (every unit in stock.earlier_places { Int(unit) < kitchen.items.size })
+          and (every left in stock.departures { Int(left.unit) < kitchen.items.size })
           and (stock.ruling is not none or not is_spoiling_unit(kitchen, self, stock.place))
           and not (stock.ruling is some(:spoiled(check)) and Int(check) >= kitchen.checks.size)
         none => kitchen.items[index].kind != :ingredient

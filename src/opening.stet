@@ -20,11 +20,12 @@ spec fn is_listed(dishes: [Listing], is_available: [Bool]) -> Bool {
     and dishes.all(dish => dish.status == :blocked) == not is_available.has(true)
 }
 
-spec fn lists_checks(results: [CheckResult], rules: Rules, log: [Entry]) -> Bool {
+spec fn lists_checks(results: [CheckResult], rules: Rules, log: [Entry], now: Int) -> Bool {
   results.size == rules.checks.size and every index, check in rules.checks {
     status = results[index].status
     results[index].name == check.name
-      and (status == :passed) == history.has_passed(check, log)
+      and (status == :passed) == history.is_current(check, log, now)
+      and (status == :expired) == history.has_expired(check, log, now)
       and (status == :skipped) == history.is_skipped(check, log)
       and (status == :failed) == not history.is_corrected(check, log)
   }
@@ -39,6 +40,8 @@ spec fn lists_unusable_food(listed: [UnusableFood], rules: Rules, log: [Entry]) 
 
 // Fails with a RulesError or a LogError if the input makes no sense.
 pub fn decide(rules: Rules, log: [Entry], now: Time?) -> Decision {
+  spec minute = history.minute_of_decision(log, now)
+
   // Every dish is listed exactly once, and nothing else is.
   claim if succeeds {
     result.dishes.size == rules.dishes.size and every index, dish in rules.dishes {
@@ -55,21 +58,22 @@ pub fn decide(rules: Rules, log: [Entry], now: Time?) -> Decision {
   // A dish is offered exactly when the restaurant, the essentials and its own needs are in order.
   claim if succeeds {
     every index, dish in rules.dishes {
-      (result.dishes[index].status == :available) == readiness.can_serve(rules, log, dish)
+      (result.dishes[index].status == :available) == readiness.can_serve(rules, log, minute, dish)
     }
   }
 
   // Each check's result is what the log says, and so is the list of unusable food.
-  claim if succeeds { lists_checks(result.checks, rules, log) }
+  claim if succeeds { lists_checks(result.checks, rules, log, minute) }
   claim if succeeds { lists_unusable_food(result.unusable_food, rules, log) }
 
-  // No dish is offered on a skipped critical check, or on a recheck that came before the action.
+  // No dish is offered on a skipped or expired critical check, or on a recheck that came before the
+  // action.
   claim if succeeds {
     every index, dish in rules.dishes {
       if result.dishes[index].status == :available {
-        not harms.is_unsafe(rules, log, none)
-          and not harms.has_unsafe_need(rules, log, rules.essential)
-          and not harms.has_unsafe_need(rules, log, dish.needs)
+        not harms.is_unsafe(rules, log, minute, none)
+          and not harms.has_unsafe_need(rules, log, minute, rules.essential)
+          and not harms.has_unsafe_need(rules, log, minute, dish.needs)
       }
     }
   }
@@ -83,11 +87,12 @@ pub fn decide(rules: Rules, log: [Entry], now: Time?) -> Decision {
     }
   }
 
-  // Neither moving food nor a backup gets around a skipped critical check that covers that food.
+  // Neither moving food nor a backup gets around a skipped or expired critical check that covers
+  // it.
   claim if succeeds {
     every index, dish in rules.dishes {
       every need in dish.needs {
-        if harms.is_in_doubt(rules, log, need) { result.dishes[index].status == :blocked }
+        if harms.is_in_doubt(rules, log, minute, need) { result.dishes[index].status == :blocked }
       }
     }
   }
@@ -95,11 +100,15 @@ pub fn decide(rules: Rules, log: [Entry], now: Time?) -> Decision {
   // No check is accepted that says it spoils food, and is of a station or the whole restaurant.
   claim if succeeds { rules.can_honor_spoilage() }
 
-  // No log is accepted whose times are out of order.
-  claim if succeeds { journal.is_in_order(log, now) and result.as_of == now }
+  // No log is accepted whose times are missing or out of order.
+  claim if succeeds {
+    journal.has_needed_times(rules, log, now)
+      and journal.is_in_order(log, now)
+      and result.as_of == now
+  }
 
-  // A log of just passing readings, of every check, opens fully.
-  claim if succeeds and harms.is_good_morning(rules, log) { result.verdict == :open_fully }
+  // A log of just passing readings, of every check, opens fully unless a critical one has expired.
+  claim if succeeds and harms.is_good_morning(rules, log, minute) { result.verdict == :open_fully }
 
   // Unless the menu is full already, there's a plan, and it ends with the full menu.
   claim if succeeds {
@@ -107,11 +116,14 @@ pub fn decide(rules: Rules, log: [Entry], now: Time?) -> Decision {
   }
 
   kitchen = Kitchen.link(rules)
-  journal.check_times(log, now)
-  morning = replay(kitchen, journal.resolve(kitchen, log))
+  journal.check_times(rules, log, now)
+  morning = replay(kitchen, journal.resolve(kitchen, log), now)
   service = assess(kitchen, morning)
-  proof if harms.is_good_morning(rules, log) { harms.good_morning_is_sound(rules, log) }
-  proof harms.what_is_served_is_safe(rules, log)
+  proof if harms.is_good_morning(rules, log, minute) {
+    harms.good_morning_is_sound(rules, log, minute)
+  }
+
+  proof harms.what_is_served_is_safe(rules, log, minute)
 
   traces = tracing.trace_faults(kitchen, morning, service)
   reasons = reasons_by_dish(kitchen, traces)
@@ -151,7 +163,7 @@ fn verdict_on(is_available: [Bool]) -> Verdict {
 
 fn check_results(kitchen: Kitchen, morning: Morning) -> List<CheckResult> {
   claim every log: List<Entry> {
-    if morning.agrees_with(kitchen, log) { lists_checks(result, kitchen.rules, log) }
+    if morning.agrees_with(kitchen, log) { lists_checks(result, kitchen.rules, log, morning.now) }
   }
 
   var results = List<CheckResult>()
@@ -159,14 +171,18 @@ fn check_results(kitchen: Kitchen, morning: Morning) -> List<CheckResult> {
     status: CheckStatus = match morning.statuses[id] {
       :passed => :passed
       :skipped => :skipped
+      :expired(_) => :expired
       :failed(_) => :failed
       :corrected(_) => :awaiting_recheck
     }
 
+    passed_at = morning.latest_passes[id].map(minute => Time { minute })
     results.push(CheckResult {
       name: check.name,
       status,
       failed_with: morning.statuses[id].failure()?.value,
+      passed_at: if status == :expired { passed_at } else { none },
+      good_for: if status == :expired { check.good_for } else { none },
     })
   }
 

@@ -1,6 +1,6 @@
 import ./model { Model, every_short_morning, many_mornings, mornings }
 import ./morning { Ignored }
-import ./samples { action, all_but, answer, discard, reading, recheck, then }
+import ./samples { action, all_but, answer, available_in, discard, reading, recheck, then }
 
 fn decided(log: [Entry]) -> Decision { decide(samples.rules(), log, none) }
 
@@ -89,10 +89,6 @@ test "a backup that no available dish needs isn't called for" {
     discard("buns"),
     discard("potatoes"),
   ])).backups == []
-}
-
-fn available_in(decision: Decision) -> List<Text> {
-  decision.dishes.filter(dish => dish.status == :available).map(dish => dish.name)
 }
 
 test "the decision matches a plain model" (seed: u32) {

@@ -97,9 +97,14 @@ fn check_line(check: Check, result: CheckResult) -> Text? {
     :skipped => "skipped"
     :failed => "failed"
     :awaiting_recheck => "awaiting a recheck"
+    :expired => "expired"
   }
 
   line = "{check.name} ({check.level.name}): {state}"
+  if result.passed_at is some(time) and result.good_for is some(limit) {
+    return "{line}; passed at {time}, good for {minutes(limit)}"
+  }
+
   value = result.failed_with else return line
   "{line}; was {value_text(check, value)}, must be {target(check)}"
 }
@@ -133,6 +138,7 @@ fn with_unit(check: Check, number: Number) -> Text {
 }
 
 fn dishes(count: Int) -> Text { count.with_noun("dish", "dishes") }
+fn minutes(count: Int) -> Text { count.with_noun("minute", "minutes") }
 
 fn section(title: Str, lines: [Text]) -> Text {
   if lines.is_empty() { return "" }

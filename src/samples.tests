@@ -2,8 +2,8 @@
 import json
 import ./chain { Check, Rules }
 import ./checks { Number, Spoilage }
-import ./clock { Time }
-import ./decision { Step }
+import ./clock { Time, TimeLimit }
+import ./decision { Decision, Step }
 import ./journal { Action, Discard, Entry, Placement, Reading }
 import ./opening
 
@@ -14,6 +14,12 @@ pub fn rules() -> Rules { json.decode_strict<Rules>(rules_json) }
 pub fn with_spoilage(take changed: Rules, name: Str, spoils_food: Spoilage?) -> Rules {
   edit check = changed.checks.first_where(check => check.name == name) else panic("it's a check")
   check.spoils_food = spoils_food
+  changed
+}
+
+pub fn with_good_for(take changed: Rules, name: Str, limit: TimeLimit) -> Rules {
+  edit check = changed.checks.first_where(check => check.name == name) else panic("it's a check")
+  check.good_for = limit
   changed
 }
 
@@ -71,6 +77,21 @@ pub fn from_dawn(chain_rules: Rules, later: [Entry]) -> List<Entry> {
   chain_rules.checks.map(check => at("05:00", passing(check))) + later
 }
 
+pub fn decided_at(now: Str, chain_rules: Rules, after_dawn: [Entry]) -> Decision {
+  opening.decide(chain_rules, from_dawn(chain_rules, after_dawn), time(now))
+}
+
+pub fn available_in(decision: Decision) -> List<Text> {
+  decision.dishes.filter(dish => dish.status == :available).map(dish => dish.name)
+}
+
+// Each unusable food, and what ruled it out.
+pub fn unusable_in(decision: Decision) -> List<Text> {
+  decision.unusable_food
+    .map(food => "{food.ingredient}: {food.spoiled_by else "discarded"}")
+    .sorted()
+}
+
 fn brief(step: Step) -> Text {
   match step {
     :reading(measure) => "read {measure.check}"
@@ -82,7 +103,10 @@ fn brief(step: Step) -> Text {
 }
 
 // Each fix, as the number of dishes that it restores and its steps.
+pub fn fixes_in(decision: Decision) -> List<Text> {
+  decision.fixes.map(fix => "{fix.restores.size}: {fix.steps.map(brief).join(", ")}")
+}
+
 pub fn planned_for(chain_rules: Rules, log: [Entry]) -> List<Text> {
-  opening.decide(chain_rules, log, none).fixes
-    .map(fix => "{fix.restores.size}: {fix.steps.map(brief).join(", ")}")
+  fixes_in(opening.decide(chain_rules, log, none))
 }

@@ -5,7 +5,7 @@ import ./history
 import ./journal { Entry }
 import ./kitchen { CheckId, ItemId, Kitchen, Need, are_before }
 import ./morning {
-  Morning, covers_the_same, has_left_covered, is_status_in_log, is_unusable, place_of, status_of,
+  Morning, covers_the_same, has_left_unread, is_status_in_log, is_unusable, place_of, status_of,
 }
 import ./readiness
 
@@ -61,14 +61,15 @@ pub fn assess(kitchen: Kitchen, morning: Morning) -> Service {
   claim every log: List<Entry> {
     every index, dish in kitchen.rules.dishes {
       if morning.agrees_with(kitchen, log) {
-        result.is_available[index] == readiness.can_serve(kitchen.rules, log, dish)
+        result.is_available[index] == readiness.can_serve(kitchen.rules, log, morning.now, dish)
       }
     }
   }
 
   // If nothing is wrong with any item, no dish is blocked.
   claim every log: List<Entry> {
-    if morning.agrees_with(kitchen, log) and readiness.is_all_sound(kitchen.rules, log) {
+    if morning.agrees_with(kitchen, log)
+        and readiness.is_all_sound(kitchen.rules, log, morning.now) {
       not result.is_available.has(false)
     }
   }
@@ -92,7 +93,7 @@ pub fn assess(kitchen: Kitchen, morning: Morning) -> Service {
   prove every log: List<Entry> {
     every index, dish in kitchen.rules.dishes {
       if morning.agrees_with(kitchen, log) {
-        is_available[index] == readiness.can_serve(kitchen.rules, log, dish)
+        is_available[index] == readiness.can_serve(kitchen.rules, log, morning.now, dish)
       }
     }
   } by {
@@ -100,7 +101,8 @@ pub fn assess(kitchen: Kitchen, morning: Morning) -> Service {
   }
 
   prove every log: List<Entry> {
-    if morning.agrees_with(kitchen, log) and readiness.is_all_sound(kitchen.rules, log) {
+    if morning.agrees_with(kitchen, log)
+        and readiness.is_all_sound(kitchen.rules, log, morning.now) {
       not in_service.items.has(false)
     }
   }
@@ -159,7 +161,7 @@ fn stock_faults(kitchen: Kitchen, morning: Morning, item: ItemId) -> List<Fault>
   var faults = List<Fault>()
   if stock.ruling is not none { faults.push(:unusable_food(item)) }
 
-  // A backup may keep the unit in service, but it doesn't get around a skipped check.
+  // A backup may keep the unit in service, but it doesn't get around a skipped or expired check.
   covering = kitchen.checks_covering(stock.place)
   for at, id in covering {
     invariant lists_only_stock_faults(faults, kitchen, morning, item)
@@ -171,7 +173,7 @@ fn stock_faults(kitchen: Kitchen, morning: Morning, item: ItemId) -> List<Fault>
   }
 
   // Nor does moving the food.
-  if stock.earlier_places.is_empty() { return faults }
+  if stock.departures.is_empty() { return faults }
   for id: CheckId, _ in kitchen.checks {
     invariant lists_only_stock_faults(faults, kitchen, morning, item)
     invariant every done: CheckId {
@@ -180,7 +182,8 @@ fn stock_faults(kitchen: Kitchen, morning: Morning, item: ItemId) -> List<Fault>
       }
     }
 
-    if morning.is_unchecked(kitchen, id) and stock.has_left_covered(kitchen, id) {
+    if morning.is_unchecked(kitchen, id)
+        and stock.has_left_unread(kitchen, id, morning.statuses[id]) {
       faults.push_unique(:check(id))
     }
   }

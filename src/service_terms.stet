@@ -8,13 +8,14 @@ spec fn is_stopped_by(kitchen: Kitchen, morning: Morning, check: Int, item: Int)
     and stops_service(rule.level, status)
 }
 
-// Whether the check is critical and skipped, and covers a unit that the food is in or has left.
+// Whether the check is critical and unread, and covers a unit that the food is in or has left
+// since.
 spec fn waits_for(kitchen: Kitchen, morning: Morning, item: ItemId, check: CheckId) -> Bool {
   kitchen.checks.get(Int(check)) is some(rule)
     and rule.level == :critical
-    and morning.statuses.items.get(Int(check)) == :skipped
+    and morning.statuses.items.get(Int(check)) is some(:skipped | :expired(_))
     and (kitchen.covers(check, place_of(morning, item))
-      or has_left_covered(kitchen, morning, item, check))
+      or has_left_unread(kitchen, morning, item, check))
 }
 
 spec fn has_bad_stock(kitchen: Kitchen, morning: Morning, item: Int) -> Bool {

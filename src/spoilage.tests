@@ -48,16 +48,11 @@ fn with_mains() -> Rules {
 }
 
 fn menu(rules: Rules, log: [Entry]) -> List<Text> {
-  opening.decide(rules, log, none).dishes
-    .filter(dish => dish.status == :available)
-    .map(dish => dish.name)
+  samples.available_in(opening.decide(rules, log, none))
 }
 
-// Each unusable food, and what ruled it out.
 fn unusable(rules: Rules, log: [Entry]) -> List<Text> {
-  opening.decide(rules, log, none).unusable_food
-    .map(food => "{food.ingredient}: {food.spoiled_by else "discarded"}")
-    .sorted()
+  samples.unusable_in(opening.decide(rules, log, none))
 }
 
 fn salad_reasons(rules: Rules, log: [Entry]) -> List<Reason> {

@@ -23,7 +23,7 @@ spec fn is_untouched(before: Morning, after: Morning, item: Int) -> Bool {
 spec fn is_fresh(morning: Morning, item: ItemId, place: ItemId?) -> Bool {
   morning.stocks.items.get(Int(item)) is some(some(stock))
     and stock.place == place
-    and stock.earlier_places.is_empty()
+    and stock.departures.is_empty()
     and stock.ruling is none
 }
 

@@ -40,11 +40,13 @@ pub proof fn step_place(rules: Rules, food: Str, log: [Entry], at: Int) {
   }
 }
 
-pub proof fn step_left(rules: Rules, food: Str, unit: Str, log: [Entry], at: Int) {
+pub proof fn step_left(rules: Rules, food: Str, unit: Str, since: Int, log: [Entry], at: Int) {
   require 0 <= at < log.size
-  claim has_left(rules, food, unit, log[..at + 1])
-    == ((moves(food, log[at]) and place(rules, food, log[..at]) == unit)
-      or (has_left(rules, food, unit, log[..at]) and not replaces(food, log[at])))
+  claim has_left(rules, food, unit, since, log[..at + 1])
+    == ((moves(food, log[at])
+        and place(rules, food, log[..at]) == unit
+        and log[at].minute() >= since)
+      or (has_left(rules, food, unit, since, log[..at]) and not replaces(food, log[at])))
 }
 
 pub proof fn step_unusable(rules: Rules, food: Str, log: [Entry], at: Int) {
@@ -60,7 +62,7 @@ pub proof fn stays_or_leaves(rules: Rules, food: Str, log: [Entry], at: Int) {
   decreases log.size - at
   claim if place(rules, food, log[..at]) is some(unit)
       and not is_replaced_after(food, log, at - 1) {
-    place(rules, food, log) == unit or has_left(rules, food, unit, log)
+    place(rules, food, log) == unit or has_left(rules, food, unit, 0, log)
   }
 
   if at < log.size { stays_or_leaves(rules, food, log, at + 1) }

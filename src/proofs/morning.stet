@@ -14,11 +14,13 @@ proof fn keeps_agreeing(
     before.agrees_with(kitchen, log[..at])
   require checks_follow(kitchen, before, event, after),
     rulings_follow(kitchen, before, event, after)
-  require places_follow(before, event, after), earlier_places_follow(before, event, after)
+  require places_follow(before, event, after), departures_follow(before, event, after)
+  require times_follow(kitchen, before, event, after), before.now == log[at].minute()
   claim after.agrees_with(kitchen, log[..at + 1])
 
   prove every index, check in kitchen.rules.checks {
-    is_status_in_log(status_of(after, CheckId(index)), check, log[..at + 1])
+    is_status_in_log(status_of(after, CheckId(index)), check, log[..at + 1], after.now)
+      and latest_pass_of(after, CheckId(index)) == history.latest_pass(check, log[..at + 1])
   } by {
     id = CheckId(index)
     status_keeps_agreeing(kitchen, id, status_of(before, id), event, status_of(after, id), log, at)
@@ -53,15 +55,15 @@ proof fn status_keeps_agreeing(
   at: Int,
 ) {
   require 0 <= at < log.size, event.stands_for(kitchen, log[at]), Int(id) < kitchen.checks.size
-  require is_status_in_log(before, kitchen.rules.checks[Int(id)], log[..at])
+  require is_status_in_log(before, kitchen.rules.checks[Int(id)], log[..at], log[at].minute())
   require is_next_status(kitchen, id, before, event, after)
-  claim is_status_in_log(after, kitchen.rules.checks[Int(id)], log[..at + 1])
+  claim is_status_in_log(after, kitchen.rules.checks[Int(id)], log[..at + 1], log[at].minute())
 
   check = kitchen.rules.checks[Int(id)]
   means_the_same_to_a_check(kitchen, id, event, log[at])
 
   // Each of the log's answers takes one step, to match the one that the status took.
-  prove is_status_in_log(after, check, log[..at + 1]) by {
+  prove is_status_in_log(after, check, log[..at + 1], log[at].minute()) by {
     history.step_corrected(check, log, at)
     history.step_rechecked(check, log, at)
     history.step_good_reading(check, log, at)
@@ -83,8 +85,8 @@ pub proof fn covers_the_same(
   spec check = kitchen.rules.checks[Int(id)]
   claim kitchen.covers(id, place_of(morning, item))
     == kitchen.rules.covers(check, history.place(kitchen.rules, food, log))
-  claim has_left_covered(kitchen, morning, item, id)
-    == history.has_left_covered(kitchen.rules, check, food, log)
+  claim has_left_unread(kitchen, morning, item, id)
+    == history.has_left_unread(kitchen.rules, check, food, log, morning.now)
 
   prove kitchen.name_of(item) == food
   prove is_stock_in_log(kitchen, morning, item, food, log)
@@ -97,11 +99,13 @@ pub proof fn covers_the_same(
     covers_by_name(kitchen, id, unit, kitchen.items[unit].name)
   }
 
+  since = history.unread_since(check, log, morning.now) else 0
   prove every name: Text {
-    if history.has_left(kitchen.rules, food, name, log) and kitchen.rules.covers(check, name) {
+    if history.has_left(kitchen.rules, food, name, since, log)
+        and kitchen.rules.covers(check, name) {
       kitchen.find_item(name) is some(unit)
         and kitchen.name_of(unit) == name
-        and has_left(morning, item, unit)
+        and has_left(morning, item, unit, since)
     }
   }
 }
@@ -117,7 +121,8 @@ proof fn rules_out_the_same(
 ) {
   require event.stands_for(kitchen, entry),
     before.agrees_with(kitchen, log),
-    kitchen.is_ingredient(item, food)
+    kitchen.is_ingredient(item, food),
+    before.now == entry.minute()
   claim rules_out(kitchen, before, event, item)
     == history.rules_out(kitchen.rules, food, log, entry)
 
@@ -157,7 +162,8 @@ proof fn stock_keeps_agreeing(
     event.stands_for(kitchen, log[at]),
     before.agrees_with(kitchen, log[..at])
   require kitchen.name_of(item) == food, rulings_follow(kitchen, before, event, after)
-  require places_follow(before, event, after), earlier_places_follow(before, event, after)
+  require places_follow(before, event, after), departures_follow(before, event, after)
+  require after.now == before.now, before.now == log[at].minute()
   claim is_stock_in_log(kitchen, after, item, food, log[..at + 1])
 
   prove is_stock_in_log(kitchen, before, item, food, log[..at])
@@ -168,12 +174,14 @@ proof fn stock_keeps_agreeing(
     history.step_unusable(kitchen.rules, food, log, at)  // This matches `rulings_follow`.
     history.step_place(kitchen.rules, food, log, at)     // This matches `places_follow`.
     prove every unit: ItemId {
-      has_left(after, item, unit)
-        == (kitchen.name_of(unit) is some(name)
-          and history.has_left(kitchen.rules, food, name, log[..at + 1]))
+      every since: Int {
+        has_left(after, item, unit, since)
+          == (kitchen.name_of(unit) is some(name)
+            and history.has_left(kitchen.rules, food, name, since, log[..at + 1]))
+      }
     } by {
       if kitchen.name_of(unit) is some(name) {
-        history.step_left(kitchen.rules, food, name, log, at)
+        history.step_left(kitchen.rules, food, name, since, log, at)
       }
     }
   }

@@ -3,21 +3,23 @@ part of service
 
 proof fn stops_by_name(kitchen: Kitchen, morning: Morning, log: [Entry], item: ItemId) {
   require morning.agrees_with(kitchen, log), item <= kitchen.restaurant
-  claim readiness.clears_checks(kitchen.rules, log, kitchen.name_of(item))
+  claim readiness.clears_checks(kitchen.rules, log, morning.now, kitchen.name_of(item))
     == not any check in 0..kitchen.checks.size { is_stopped_by(kitchen, morning, check, Int(item)) }
 }
 
 proof fn faults_by_name(kitchen: Kitchen, morning: Morning, log: [Entry], item: ItemId, name: Str) {
   require morning.agrees_with(kitchen, log), kitchen.name_of(item) == name
-  claim readiness.is_sound(kitchen.rules, log, name) == not has_fault(kitchen, morning, Int(item))
+  claim readiness.is_sound(kitchen.rules, log, morning.now, name)
+    == not has_fault(kitchen, morning, Int(item))
 
   stops_by_name(kitchen, morning, log, item)
   if kitchen.rules.is_ingredient(name) {
     prove every index, check in kitchen.rules.checks {
       waits_for(kitchen, morning, item, CheckId(index))
         == (check.level == :critical
-          and history.is_skipped(check, log)
-          and history.has_been_covered(kitchen.rules, check, name, log))
+          and history.unread_since(check, log, morning.now) is not none
+          and (kitchen.rules.covers(check, history.place(kitchen.rules, name, log))
+            or history.has_left_unread(kitchen.rules, check, name, log, morning.now)))
     } by {
       covers_the_same(kitchen, CheckId(index), item, name, morning, log)
     }
@@ -27,41 +29,45 @@ proof fn faults_by_name(kitchen: Kitchen, morning: Morning, log: [Entry], item: 
 spec fn agrees_below(
   kitchen: Kitchen,
   log: [Entry],
+  now: Int,
   in_service: [Bool],
   end: Int,
   depth: Int,
 ) -> Bool {
   every index, item in kitchen.items {
-    index >= end or in_service.get(index) == readiness.works(kitchen.rules, log, item.name, depth)
+    index >= end
+      or in_service.get(index) == readiness.works(kitchen.rules, log, now, item.name, depth)
   }
 }
 
 proof fn need_by_name(
   kitchen: Kitchen,
   log: [Entry],
+  now: Int,
   in_service: [Bool],
   need: [ItemId],
   name: Str,
   end: Int,
   depth: Int,
 ) {
-  require kitchen.links(need, name), agrees_below(kitchen, log, in_service, end, depth)
+  require kitchen.links(need, name), agrees_below(kitchen, log, now, in_service, end, depth)
   require every choice in need { Int(choice) < end }
   claim (any choice in need { in_service.get(Int(choice)) == true })
-    == (readiness.works(kitchen.rules, log, name, depth)
+    == (readiness.works(kitchen.rules, log, now, name, depth)
       or any backup in kitchen.rules.backups_of(name) {
-        readiness.works(kitchen.rules, log, backup, depth)
+        readiness.works(kitchen.rules, log, now, backup, depth)
       })
 
-  prove in_service.get(Int(need[0])) == readiness.works(kitchen.rules, log, name, depth)
+  prove in_service.get(Int(need[0])) == readiness.works(kitchen.rules, log, now, name, depth)
   prove every at, backup in kitchen.rules.backups_of(name) {
-    in_service.get(Int(need[at + 1])) == readiness.works(kitchen.rules, log, backup, depth)
+    in_service.get(Int(need[at + 1])) == readiness.works(kitchen.rules, log, now, backup, depth)
   }
 }
 
 proof fn needs_by_name(
   kitchen: Kitchen,
   log: [Entry],
+  now: Int,
   in_service: [Bool],
   needs: [Need],
   names: [Name],
@@ -69,21 +75,21 @@ proof fn needs_by_name(
   depth: Int,
 ) {
   require needs.size == names.size, every at, need in needs { kitchen.links(need, names[at]) }
-  require agrees_below(kitchen, log, in_service, end, depth)
+  require agrees_below(kitchen, log, now, in_service, end, depth)
   require every need in needs {
     every choice in need { Int(choice) < end }
   }
 
-  claim are_met(needs, in_service) == readiness.are_met(kitchen.rules, log, names, depth)
+  claim are_met(needs, in_service) == readiness.are_met(kitchen.rules, log, now, names, depth)
 
   prove every at, name in names {
     (any choice in needs[at] { in_service.get(Int(choice)) == true })
-      == (readiness.works(kitchen.rules, log, name, depth)
+      == (readiness.works(kitchen.rules, log, now, name, depth)
         or any backup in kitchen.rules.backups_of(name) {
-          readiness.works(kitchen.rules, log, backup, depth)
+          readiness.works(kitchen.rules, log, now, backup, depth)
         })
   } by {
-    need_by_name(kitchen, log, in_service, needs[at], name, end, depth)
+    need_by_name(kitchen, log, now, in_service, needs[at], name, end, depth)
   }
 }
 
@@ -110,12 +116,13 @@ proof fn works_by_name(
   require morning.agrees_with(kitchen, log), is_settled(kitchen, morning, in_service)
   require index < Int(kitchen.restaurant), index < depth
   decreases index
-  claim in_service[index] == readiness.works(kitchen.rules, log, kitchen.items[index].name, depth)
+  claim in_service[index]
+    == readiness.works(kitchen.rules, log, morning.now, kitchen.items[index].name, depth)
 
   item = kitchen.items[index]
   prove every earlier in 0..index {
     in_service[earlier]
-      == readiness.works(kitchen.rules, log, kitchen.items[earlier].name, depth - 1)
+      == readiness.works(kitchen.rules, log, morning.now, kitchen.items[earlier].name, depth - 1)
   } by {
     works_by_name(kitchen, morning, log, in_service, earlier, depth - 1)
   }
@@ -124,6 +131,7 @@ proof fn works_by_name(
   needs_by_name(
     kitchen,
     log,
+    morning.now,
     in_service,
     item.needs,
     kitchen.rules.needs_of(item.name),
@@ -142,12 +150,13 @@ proof fn serves_by_name(
   require morning.agrees_with(kitchen, log),
     is_settled(kitchen, morning, in_service),
     dish < kitchen.dishes.size
-  claim readiness.can_serve(kitchen.rules, log, kitchen.rules.dishes[dish])
+  claim readiness.can_serve(kitchen.rules, log, morning.now, kitchen.rules.dishes[dish])
     == (in_service[Int(kitchen.restaurant)] and are_met(kitchen.dishes[dish].needs, in_service))
 
   count = Int(kitchen.restaurant)
   prove every index in 0..count {
-    in_service[index] == readiness.works(kitchen.rules, log, kitchen.items[index].name, count)
+    in_service[index]
+      == readiness.works(kitchen.rules, log, morning.now, kitchen.items[index].name, count)
   } by {
     works_by_name(kitchen, morning, log, in_service, index, count)
   }
@@ -155,6 +164,7 @@ proof fn serves_by_name(
   needs_by_name(
     kitchen,
     log,
+    morning.now,
     in_service,
     kitchen.items[count].needs,
     kitchen.rules.essential,
@@ -164,6 +174,7 @@ proof fn serves_by_name(
   needs_by_name(
     kitchen,
     log,
+    morning.now,
     in_service,
     kitchen.dishes[dish].needs,
     kitchen.rules.dishes[dish].needs,
