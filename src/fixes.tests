@@ -4,7 +4,7 @@ import ./decision { Fix, Step }
 import ./journal { Entry, Placement, Reading }
 import ./opening
 import ./samples {
-  action, all_but, answer, discard, move, planned_for, reading, recheck, restock, then,
+  action, all_but, answer, discard, move, planned_for, reading, recheck, restock, then, with_time,
 }
 
 const walk_in = "walk-in temperature"
@@ -163,7 +163,7 @@ fn as_entry(model: Model, step: Step) -> Entry {
 }
 
 fn after_steps(model: Model, steps: [Step]) -> Model {
-  Model { ..model, log: model.log + steps.map(step => as_entry(model, step)) }
+  Model { ..model, log: model.log + steps.map(step => with_time(as_entry(model, step), model.now)) }
 }
 
 test "logging each fix restores what it promised, and the last restores the menu" (seed: u32) {
@@ -182,7 +182,7 @@ test "the plan works on every short morning" {
 
 fn follow_plan(start: Model) {
   var model = copy start
-  first = opening.decide(model.rules, model.log, none)
+  first = opening.decide(model.rules, model.log, model.now)
   for fix in first.fixes {
     before = model.available()
     expect_no_needless_check(model, fix)
@@ -190,7 +190,7 @@ fn follow_plan(start: Model) {
     model = after_steps(model, fix.steps)
     expect not fix.restores.is_empty()
     expect model.available() == (before + fix.restores).sorted()
-    now = opening.decide(model.rules, model.log, none)
+    now = opening.decide(model.rules, model.log, model.now)
     expect now.verdict == fix.verdict and now.ignored == first.ignored
     expect_no_wasted_food(model, fix)
   }
@@ -271,7 +271,7 @@ test "no one repair or replacement beats the first fix on many mornings" {
 }
 
 fn expect_best_first(model: Model) {
-  best = opening.decide(model.rules, model.log, none).fixes.first() else return
+  best = opening.decide(model.rules, model.log, model.now).fixes.first() else return
   repairs = model.rules.checks.map(check => {
     entries: List<Entry> = [action(check.name, check.action), :reading(passing(model, check.name))]
     entries
@@ -280,7 +280,7 @@ fn expect_best_first(model: Model) {
   unusable = model.rules.ingredients.filter(food => model.is_unusable(food))
   replacements = unusable.map(food => List.filled(1, restock(food.name)))
   for entries in repairs + replacements {
-    after = Model { ..model, log: model.log + entries }
+    after = Model { ..model, log: model.log + entries.map(entry => with_time(entry, model.now)) }
     expect after.available().size <= model.available().size + best.restores.size
   }
 }

@@ -3,11 +3,12 @@
 import random
 import ./chain { Check, Dish, Equipment, Ingredient, Name, Rules, Station }
 import ./checks { Level, Number, Range, Spoilage, Value }
+import ./clock { Time, TimeLimit }
 import ./journal { Action, Discard, Entry, Placement, Reading }
 import ./morning { WhyIgnored }
-import ./samples { action, answer, discard, move, reading, recheck, restock }
+import ./samples { action, answer, discard, move, reading, recheck, restock, with_time }
 
-pub data Model { rules: Rules, log: List<Entry> }
+pub data Model { rules: Rules, log: List<Entry>, now: Time? = none }
 
 // Every range below is 0 to 10, and food is safe up to 20 where that's given.
 pub fn good_value(check: Check) -> Value {
@@ -47,14 +48,21 @@ fn any_in(from: Int, to: Int, holds: fn(Int) -> Bool) -> Bool {
   false
 }
 
+fn Model.corrects(self, at: Int, check: Check) -> Bool {
+  @log[at] is :action(done) and done.check == check.name and done.did == check.action
+}
+
+fn Model.discards(self, at: Int, food: Ingredient) -> Bool {
+  @log[at] is :discard(stock) and stock.ingredient == food.name
+}
+
 // Whether a failure stands after the first `end` entries.
 fn Model.is_failing(self, check: Check, end: Int) -> Bool {
-  required = Entry.action(Action { check: check.name, did: check.action })
   any_in(
     0,
     end,
     bad => @is_bad(bad, check) and not any_in(bad, end, acted => {
-      @log[acted] == required and any_in(acted, end, good => @is_good(good, check))
+      @corrects(acted, check) and any_in(acted, end, good => @is_good(good, check))
     }),
   )
 }
@@ -63,6 +71,7 @@ fn Model.replaces(self, at: Int, food: Str?) -> Bool {
   @log[at] is :replace(placement) and food == placement.ingredient
 }
 
+// It may have expired since.
 pub fn Model.is_passed(self, check: Check, end: Int) -> Bool {
   not @is_failing(check, end) and any_in(0, end, at => {
     @is_good(at, check)
@@ -73,6 +82,26 @@ pub fn Model.is_passed(self, check: Check, end: Int) -> Bool {
 
 fn Model.is_skipped(self, check: Check, end: Int) -> Bool {
   not @is_passed(check, end) and not @is_failing(check, end)
+}
+
+// The time of an entry, or past the last one, of the decision.
+fn Model.minute(self, at: Int) -> Int {
+  time = if at < @log.size { @log[at].time() } else { @now }
+  time?.minute else panic("only rules with a time limit ask for times")
+}
+
+pub fn Model.is_expired(self, check: Check, end: Int) -> Bool {
+  limit = check.good_for else return false
+  @is_passed(check, end)
+    and not any_in(0, end, at => @is_good(at, check) and @minute(end) - @minute(at) <= limit)
+}
+
+pub fn Model.latest_pass(self, check: Check) -> Time? {
+  for at in reverse 0..@log.size {
+    if @is_good(at, check) { return @log[at].time() }
+  }
+
+  none
 }
 
 // The latest bad reading, if its failure still stands.
@@ -87,8 +116,11 @@ pub fn Model.failed_with(self, check: Check) -> Value? {
 
 pub fn Model.why_ignored(self, at: Int) -> WhyIgnored? {
   for check in @rules.checks {
-    required = Entry.action(Action { check: check.name, did: check.action })
-    awaits_action = any_in(0, at, bad => @is_bad(bad, check) and not @log[bad..at].has(required))
+    awaits_action = any_in(
+      0,
+      at,
+      bad => @is_bad(bad, check) and not any_in(bad, at, acted => @corrects(acted, check)),
+    )
     if @log[at] is :action(done) and done.check == check.name {
       if done.did != check.action { return :wrong_action }
       if not awaits_action { return :nothing_to_correct }
@@ -145,9 +177,22 @@ fn Model.has_been_covered(self, food: Ingredient, check: Check, end: Int) -> Boo
   any_in(start, end + 1, at => @covers(check, @place(food, at)))
 }
 
+// Whether the food was in a covered unit at some point since which the check has been skipped or
+// expired.
+fn Model.went_unread(self, food: Ingredient, check: Check, end: Int) -> Bool {
+  start = if @arrival(food) is some(at) { at + 1 } else { 0 }
+  for at in reverse start..end + 1 {
+    if not @is_skipped(check, at) and not @is_expired(check, at) { return false }
+    if at < end and @is_good(at, check) and @is_passed(check, at + 1) { return false }
+    if @covers(check, @place(food, at)) { return true }
+  }
+
+  false
+}
+
 pub fn Model.is_unusable(self, food: Ingredient) -> Bool {
   any_in(@arrival(food) else 0, @log.size, at => {
-    @log[at] == :discard(Discard { ingredient: food.name })
+    @discards(at, food)
       or @rules.checks.any(check => check.of is not none and @rules_out(check, food, at))
   })
 }
@@ -155,7 +200,7 @@ pub fn Model.is_unusable(self, food: Ingredient) -> Bool {
 // The check that first ruled out today's stock, unless the manager discarded it before that.
 pub fn Model.spoiled_by(self, food: Ingredient) -> Text? {
   for at in (@arrival(food) else 0)..@log.size {
-    if @log[at] == :discard(Discard { ingredient: food.name }) { return none }
+    if @discards(at, food) { return none }
     for check in @rules.checks {
       if check.of is not none and @rules_out(check, food, at) { return check.name }
     }
@@ -172,14 +217,12 @@ fn Model.rules_out(self, check: Check, food: Ingredient, at: Int) -> Bool {
   }
 
   @spoils(at, check)
-    and (check.of == food.name
-      or @covers(check, @place(food, at))
-      or (@is_skipped(check, at) and @has_been_covered(food, check, at)))
+    and (check.of == food.name or @covers(check, @place(food, at)) or @went_unread(food, check, at))
 }
 
 pub fn Model.is_cleared(self, check: Check) -> Bool {
   match check.level {
-    :critical => @is_passed(check, @log.size)
+    :critical => @is_passed(check, @log.size) and not @is_expired(check, @log.size)
     :standard => not @is_failing(check, @log.size)
     :advisory => true
   }
@@ -205,10 +248,8 @@ pub fn Model.works(self, name: Str) -> Bool {
     and @rules.ingredients.all(food => food.name != name or @can_use(food))
 }
 
-// Whether the food has been in a unit that this check covers, and it's critical and skipped.
 pub fn Model.waits_for(self, food: Ingredient, check: Check) -> Bool {
-  end = @log.size
-  check.level == :critical and @is_skipped(check, end) and @has_been_covered(food, check, end)
+  check.level == :critical and @went_unread(food, check, @log.size)
 }
 
 fn Model.can_use(self, food: Ingredient) -> Bool {
@@ -385,14 +426,33 @@ fn tangled_rules(edit rng: random.Rng) -> Rules {
   rules
 }
 
-// One morning of each kind.
+fn random_limit(edit rng: random.Rng) -> TimeLimit { 1 + rng.below(12) }
+
+// The same morning with time limits, which are short so that they often run out, or only just last.
+fn Model.on_the_clock(self, seed: Int) -> Model {
+  var rng = random.new(-1 - seed), rules = @rules
+  for edit check in rules.checks {
+    if rng.below(3) == 0 { check.good_for = random_limit(edit rng) }
+  }
+
+  var log = List<Entry>(), minute = pick(edit rng, [0, 300, 1420])
+  for entry in @log {
+    minute = min(minute + pick(edit rng, [0, 0, 1, 1, 3]), 1439)
+    log.push(with_time(entry, Time { minute }))
+  }
+
+  Model { rules, log, now: Time { minute: min(minute + rng.below(6), 1439) } }
+}
+
+// One morning of each kind, with no times and then with them.
 pub fn mornings(seed: Int) -> List<Model> {
-  [
+  untimed: List<Model> = [
     Model.random(seed, random_rules),
     Model.random(seed, tangled_rules),
     Model.moving_food(seed, shared_storage),
     Model.moving_food(seed, powered_storage),
   ]
+  untimed + untimed.map(model => model.on_the_clock(seed))
 }
 
 // Visits this many mornings of each kind, and the same ones on every run.
@@ -444,7 +504,7 @@ fn Model.deciding_rule(self, food: Ingredient) -> MovedFoodRule? {
   end = @log.size
   var rulings = List<MovedFoodRule?>(), has_left_in_time = false
   for at in (@arrival(food) else 0)..end {
-    if @log[at] == :discard(Discard { ingredient: food.name }) { return none }
+    if @discards(at, food) { return none }
     for check in @rules.checks {
       has_left = @has_been_covered(food, check, at) and not @covers(check, @place(food, at))
       if not @rules_out(check, food, at) {

@@ -106,10 +106,17 @@ test "the decision matches a plain model on every short morning" {
 }
 
 fn compare_with(model: Model) {
-  decision = decide(model.rules, model.log, none)
+  decision = decide(model.rules, model.log, model.now)
   expect available_in(decision) == model.available()
-  expect decision.checks.map(check => check.status == :passed)
+  expect decision.checks.map(check => check.status is :passed | :expired)
     == model.rules.checks.map(check => model.is_passed(check, model.log.size))
+  for index, check in model.rules.checks {
+    listed = decision.checks[index]
+    is_expired = model.is_expired(check, model.log.size)
+    expect (listed.status == :expired) == is_expired
+    expect listed.passed_at == if is_expired { model.latest_pass(check) } else { none }
+  }
+
   expect decision.unusable_food.map(food => food.ingredient).sorted()
     == model.rules.ingredients.filter(food => model.is_unusable(food)).map(food => "{food.name}")
   expect decision.checks.map(check => check.failed_with)
@@ -132,12 +139,24 @@ fn compare_with(model: Model) {
   }
 }
 
+test "a later decision never brings a dish back" {
+  set_time_limit(120s)
+  many_mornings(2000, model => {
+    now = model.now else return
+    menu = available_in(decide(model.rules, model.log, now))
+    for wait in [1, 5, 1440] {
+      later = Time { minute: min(now.minute + wait, 1439) }
+      expect available_in(decide(model.rules, model.log, later)).all(dish => menu.has(dish))
+    }
+  })
+}
+
 test "every blocked dish has a reason, which leads through items that are out" (seed: u32) {
   for model in mornings(seed) { expect_reasons(model) }
 }
 
 fn expect_reasons(model: Model) {
-  decision = decide(model.rules, model.log, none)
+  decision = decide(model.rules, model.log, model.now)
   for index, dish in decision.dishes {
     expect dish.reasons.is_empty() == (dish.status == :available)
     expect dish.reasons.map(reason => reason.cause)

@@ -87,7 +87,7 @@ fn expect_each_once<T: Key + Copy + Owned>(found: [T], expected: [T]) {
 
 fn compare_with(model: Model) {
   web = Web(model)
-  decision = opening.decide(model.rules, model.log, none)
+  decision = opening.decide(model.rules, model.log, model.now)
   causes = web.nodes.values().flat_map(node => node.causes)
   expect_each_once(decision.impacts.map(impact => impact.cause), causes)
   for Impact { cause, stops, blocks } in decision.impacts {
