@@ -24,7 +24,7 @@ pub Rules is Json
 // `needs` names equipment, stations or ingredients. `backups` are in order of preference.
 pub data Equipment { name: Name, needs: List<Name> = [], backups: List<Name> = [] }
 pub data Station { name: Name, needs: List<Name> = [] }
-pub data Ingredient { name: Name, stored_in: Name? = none }
+pub data Ingredient { name: Name, stored_in: Name? = none, max_exposure: TimeLimit? = none }
 pub data Dish { name: Name, needs: List<Name> }
 
 // Apart from `good_for`, whatever is left out takes its strictest meaning.
@@ -41,7 +41,8 @@ pub data Check {
 
 // The name of something that has a time limit, if anything does.
 pub fn Rules.first_timed(self) -> Name? {
-  @checks.first_where(check => check.good_for is not none)?.name
+  @ingredients.first_where(food => food.max_exposure is not none)?.name
+    else @checks.first_where(check => check.good_for is not none)?.name
 }
 
 // What the rules say about a name. Claims use these, and the code uses the links in a Kitchen.
@@ -58,6 +59,10 @@ pub spec fn Rules.is_ingredient(self, name: Str) -> Bool {
 
 pub spec fn Rules.usual_storage(self, name: Str) -> Name? {
   (try @ingredients.first_where(food => food.name == name)).stored_in
+}
+
+pub spec fn Rules.max_exposure(self, name: Str) -> TimeLimit? {
+  (try @ingredients.first_where(food => food.name == name)).max_exposure
 }
 
 pub spec fn Rules.needs_of(self, name: Str) -> [Name] {

@@ -24,8 +24,8 @@ pub type Outcome = pass | failure | spoiling_failure
 
 pub type Level = critical | standard | advisory
 
-// `has_spoiled_food` stays set until the check passes, even if a later failure is milder.
-pub data Failure { value: Value, has_spoiled_food: Bool }
+// Both flags stay set until the check passes, even if a later failure is milder.
+pub data Failure { value: Value, has_spoiled_food: Bool, is_exposing: Bool }
 
 pub type Status =
   | skipped
@@ -78,6 +78,21 @@ pub fn Limits.judge(self, value: Value) -> Outcome {
   if is_food_safe { :failure } else { :spoiling_failure }
 }
 
+// Whether the reading fails on a side where going further would spoil food.
+pub fn Limits.exposes(self, value: Value) -> Bool {
+  claim result
+    == (@range is some(range)
+      and @spoilage is :outside(safe)
+      and value is :number(number)
+      and ((range.max is some(high) and number > high and safe.max is not none)
+        or (range.min is some(low) and number < low and safe.min is not none)))
+  claim if result { @judge(value) != :pass }
+
+  (some(range), :outside(safe), :number(number)) = (@range, @spoilage, value) else return false
+  is_above = number > (range.max else number)
+  not range.has(number) and (if is_above { safe.max } else { safe.min }) is not none
+}
+
 // Some value that passes, for asking what would follow if the check did.
 pub fn Limits.passing_value(self) -> Value {
   claim @judge(result) == :pass
@@ -95,6 +110,7 @@ pub fn Status.failure(self) -> Failure? {
 }
 
 pub fn Status.is_spoiling(self) -> Bool { @failure() is some(failure) and failure.has_spoiled_food }
+pub fn Status.is_exposing(self) -> Bool { @failure() is some(failure) and failure.is_exposing }
 
 // If no reading speaks for the check, the minute from which none has.
 pub fn Status.unread_since(self) -> Minute? {
@@ -107,11 +123,18 @@ pub fn Status.unread_since(self) -> Minute? {
 
 // A bad reading always counts. A good one can't undo a failure before the corrective action, and a
 // recheck can't stand in for a skipped reading, though it can renew an expired one.
-pub fn Status.after_reading(self, value: Value, outcome: Outcome, is_recheck: Bool) -> Status {
+pub fn Status.after_reading(
+  self,
+  value: Value,
+  outcome: Outcome,
+  exposes: Bool,
+  is_recheck: Bool,
+) -> Status {
   if outcome != :pass {
     return :failed(Failure {
       value,
       has_spoiled_food: outcome == :spoiling_failure or @is_spoiling(),
+      is_exposing: exposes or @is_exposing(),
     })
   }
 
@@ -125,6 +148,15 @@ pub fn Status.after_reading(self, value: Value, outcome: Outcome, is_recheck: Bo
 // The action only answers a failure that came before it.
 pub fn Status.after_required_action(self) -> Status {
   if self is :failed(failure) { :corrected(failure) } else { self }
+}
+
+// What was read of the old stock says nothing about the new, but a failure still needs its answer.
+pub fn Status.after_restocking(self) -> Status {
+  match self {
+    :skipped | :passed | :expired(_) => :skipped
+    :failed(failure) => :failed(Failure { ..failure, is_exposing: false })
+    :corrected(failure) => :corrected(Failure { ..failure, is_exposing: false })
+  }
 }
 
 // Whether a check takes its subject out of service.

@@ -31,7 +31,8 @@ test "a range covers the ranges inside it" {
 }
 
 fn Status.after(self, degrees: Number, is_recheck: Bool = true) -> Status {
-  @after_reading(:number(degrees), fridge.judge(:number(degrees)), is_recheck)
+  value = Value.number(degrees)
+  @after_reading(value, fridge.judge(value), fridge.exposes(value), is_recheck)
 }
 
 test "a recheck counts only after the corrective action" {
@@ -56,4 +57,19 @@ test "a milder failure doesn't make a unit safe for food" {
 
 test "an advisory check never stops service" (status: Status) {
   expect not stops_service(:advisory, status)
+}
+
+test "a failure only exposes food on a side where it could spoil" {
+  expect fridge.exposes(:number(each<Number>(41.000001, 45, 50)))
+  expect not fridge.exposes(:number(each<Number>(32, 41)))
+
+  warmer = Limits { range: Range { min: 135, max: 165 }, spoilage: :outside(Range { min: 120 }) }
+  expect warmer.exposes(:number(130)) and not warmer.exposes(:number(170))
+  expect not Limits { ..warmer, spoilage: :on_failure }.exposes(:number(130))
+}
+
+test "exposure lasts until the check passes" {
+  too_cold = Status.skipped.after(43).after_required_action().after(32)
+  expect too_cold.is_exposing() and too_cold.after_required_action().is_exposing()
+  expect not too_cold.after_required_action().after(38).is_exposing()
 }

@@ -28,6 +28,11 @@ pub spec fn spoils(check: Check, entry: Entry) -> Bool {
   outcome(check, entry) == :spoiling_failure
 }
 
+pub spec fn exposes(check: Check, entry: Entry) -> Bool {
+  (:reading(reading) | :recheck(reading)) = entry else return false
+  reading.check == check.name and check.limits().exposes(reading.value)
+}
+
 pub spec fn is_required_action(check: Check, entry: Entry) -> Bool {
   entry is :action(action) and action.check == check.name and action.did == check.action
 }
@@ -114,6 +119,16 @@ pub spec fn is_spoiling(check: Check, log: [Entry]) -> Bool {
   }
 }
 
+// A reading exposed food, and the check has been failing ever since. If it's a check of food,
+// that's still the stock that was read.
+pub spec fn is_exposing(check: Check, log: [Entry]) -> Bool {
+  any at, entry in log {
+    exposes(check, entry)
+      and not is_replaced_after(check.of, log, at)
+      and every end in at + 1..=log.size { not is_rechecked(check, log[..end]) }
+  }
+}
+
 // Where the food was last put, or else where it's usually stored.
 pub spec fn place(rules: Rules, food: Str, log: [Entry]) -> Name? {
   match log.last() {
@@ -163,8 +178,31 @@ pub spec fn speaks_for(rules: Rules, check: Check, food: Str, before: [Entry], n
 }
 
 // Some entry ruled the food out, and no later one replaced it.
-pub spec fn is_unusable(rules: Rules, food: Str, log: [Entry]) -> Bool {
+pub spec fn is_ruled_out(rules: Rules, food: Str, log: [Entry]) -> Bool {
   any at, entry in log {
     rules_out(rules, food, log[..at], entry) and not is_replaced_after(food, log, at)
   }
+}
+
+pub spec fn is_exposed(rules: Rules, food: Str, log: [Entry]) -> Bool {
+  any check in rules.checks {
+    is_exposing(check, log) and (check.of == food or rules.covers(check, place(rules, food, log)))
+  }
+}
+
+// Adds up each stretch between entries, and the one up to `now`, in which the present stock was
+// exposed.
+pub spec fn minutes_exposed(rules: Rules, food: Str, log: [Entry], now: Int) -> Int {
+  last = log.last() else return 0
+  latest = if is_exposed(rules, food, log) { now - last.minute() } else { 0 }
+  if replaces(food, last) { return latest }
+  minutes_exposed(rules, food, log[..log.size - 1], last.minute()) + latest
+}
+
+pub spec fn is_over_its_limit(rules: Rules, food: Str, log: [Entry], now: Int) -> Bool {
+  rules.max_exposure(food) is some(limit) and minutes_exposed(rules, food, log, now) > limit
+}
+
+pub spec fn is_unusable(rules: Rules, food: Str, log: [Entry], now: Int) -> Bool {
+  is_ruled_out(rules, food, log) or is_over_its_limit(rules, food, log, now)
 }

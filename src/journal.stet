@@ -159,7 +159,8 @@ pub spec fn is_in_order(log: [Entry], now: Time?) -> Bool {
 }
 
 pub spec fn has_needed_times(rules: Rules, log: [Entry], now: Time?) -> Bool {
-  has_limit = any check in rules.checks { check.good_for is not none }
+  has_limit = (any food in rules.ingredients { food.max_exposure is not none })
+    or any check in rules.checks { check.good_for is not none }
   not has_limit or (now is not none and every entry in log { entry.time() is not none })
 }
 

@@ -17,7 +17,14 @@ pub type Kind = equipment | station | ingredient | restaurant
 pub type Need = List<ItemId>
 
 // `storage` is where an ingredient may be kept. It's empty if it needs no equipment.
-pub data Item { name: Name, kind: Kind, needs: List<Need>, storage: List<ItemId> }
+pub data Item {
+  name: Name,
+  kind: Kind,
+  needs: List<Need>,
+  storage: List<ItemId>,
+  max_exposure: TimeLimit? = none,
+}
+
 pub data Dish { name: Text, needs: List<Need> }
 
 pub data Check {
@@ -103,6 +110,7 @@ pub type RulesError =
   | misplaced_spoils_food(Text)
   | advisory_spoils_food(Text)
   | passing_spoils_food(Text)
+  | never_exposed(Text)
   | needs_now(Text)
 
 pub RulesError is Shown {
@@ -119,6 +127,8 @@ pub RulesError is Shown {
       :advisory_spoils_food(name) => "the check \"{name}\" is advisory, so it can't spoil food"
       :passing_spoils_food(name) =>
         "the check \"{name}\" needs a range that lies inside its range for spoiling food"
+      :never_exposed(name) => "\"{name}\" can't have a max_exposure, as no check with an "
+        + "\"outside\" range is of it or covers its usual storage"
       :needs_now(name) =>
         "\"{name}\" has a time limit, so the time of the decision (--now) is needed"
     }
@@ -172,6 +182,7 @@ pub fn Kitchen.link(rules: Rules) -> Kitchen {
 
   checks = rules.checks.map(check => link_check(check, items, item_ids, restaurant))
   coverage = find_coverage(items, checks)
+  refuse_idle_limits(items, checks, coverage)
   Kitchen {
     rules: proof_only(rules),
     items,
@@ -181,6 +192,17 @@ pub fn Kitchen.link(rules: Rules) -> Kitchen {
     coverage,
     item_ids,
     check_ids,
+  }
+}
+
+// A limit that no reading could start would only seem to protect the food.
+fn refuse_idle_limits(items: [Item], checks: [Check], coverage: SideTable<ItemId, List<CheckId>>) {
+  for index, item in items {
+    if item.max_exposure is none { continue }
+    judging = ([ItemId(index)] + item.storage.first_items(1)).flat_map(id => coverage[id])
+    if not judging.any(id => checks[Int(id)].limits.spoilage is :outside(_)) {
+      fail RulesError.never_exposed(item.name)
+    }
   }
 }
 
@@ -219,6 +241,7 @@ data Declared {
   needs: List<Name> = [],
   backups: List<Name> = [],
   stored_in: List<Name> = [],  // It has at most one.
+  max_exposure: TimeLimit? = none,
 }
 
 fn declare(rules: Rules) -> Map<Text, Declared> {
@@ -260,7 +283,11 @@ fn declare(rules: Rules) -> Map<Text, Declared> {
     invariant every name, _ in declared { is_defined(rules, name) }
 
     stored_in: List<Name> = if food.stored_in is some(unit) { [unit] } else { [] }
-    add(edit declared, food.name, Declared { kind: :ingredient, stored_in })
+    add(edit declared, food.name, Declared {
+      kind: :ingredient,
+      stored_in,
+      max_exposure: food.max_exposure,
+    })
   }
 
   for _, item in declared {
@@ -333,6 +360,7 @@ fn link_item(declared: Map<Text, Declared>, ids: Map<Text, ItemId>, name: Str) -
     kind: item.kind,
     needs: link_needs(declared, ids, item.needs),
     storage: if item.stored_in.first() is some(unit) { link_need(declared, ids, unit) } else { [] },
+    max_exposure: item.max_exposure,
   }
 }
 

@@ -25,6 +25,7 @@ spec fn are_linked(rules: Rules, ids: Map<Text, ItemId>, needs: [Need], names: [
 spec fn is_linked_item(rules: Rules, ids: Map<Text, ItemId>, item: Item) -> Bool {
   (item.kind == :ingredient) == rules.is_ingredient(item.name)
     and (item.kind == :equipment) == rules.is_equipment(item.name)
+    and item.max_exposure == rules.max_exposure(item.name)
     and are_linked(rules, ids, item.needs, rules.needs_of(item.name))
     and match rules.usual_storage(item.name) {
       some(unit) => is_linked(rules, ids, item.storage, unit)
@@ -179,6 +180,7 @@ spec fn is_declared(rules: Rules, name: Str, item: Declared) -> Bool {
     and item.backups == rules.backups_of(name)
     and (item.kind == :equipment or item.backups.is_empty())
     and item.stored_in.first() == rules.usual_storage(name)
+    and item.max_exposure == rules.max_exposure(name)
 }
 
 spec fn are_declared(rules: Rules, declared: Map<Text, Declared>) -> Bool {
@@ -211,6 +213,7 @@ spec fn has_ingredients(declared: Map<Text, Declared>, foods: [chain.Ingredient]
       and item.needs.is_empty()
       and item.backups.is_empty()
       and item.stored_in.first() == food.stored_in
+      and item.max_exposure == food.max_exposure
   }
 }
 

@@ -1,6 +1,8 @@
 // These tests run the real main on a simulated machine.
 import server/scenarios { CommandResult, run_command, start_command, write_file }
-import ./samples { answer, at, discard, from_dawn, then, with_good_for, with_spoilage }
+import ./samples {
+  answer, at, discard, from_dawn, then, with_good_for, with_max_exposure, with_spoilage,
+}
 
 const morning_json: [u8] = embed "../examples/morning.json"
 
@@ -80,7 +82,10 @@ test "a time that's missing, misspelled or out of order is bad input" with scena
 
 test "rules with a time limit need every time" with scenarios {
   with_tool(() => {
-    (name, rules) = ("hot water", with_good_for(samples.rules(), "hot water", 60))
+    (name, rules) = each(
+      ("hot water", with_good_for(samples.rules(), "hot water", 60)),
+      ("chicken", with_max_exposure(samples.rules(), "chicken", 120)),
+    )
     write_file("timed", json.encode(rules))
     write_file("dawn", json.encode(from_dawn(rules, [])))
     write_file("empty", "[]")
@@ -99,7 +104,10 @@ test "rules with a time limit need every time" with scenarios {
 
 test "a time limit is whole minutes, from 1 to 1440" with scenarios {
   with_tool(() => {
-    (path, rules) = ("checks[2].good_for", with_good_for(samples.rules(), "hot water", 777))
+    (path, rules) = each(
+      ("checks[2].good_for", with_good_for(samples.rules(), "hot water", 777)),
+      ("ingredients[3].max_exposure", with_max_exposure(samples.rules(), "chicken", 777)),
+    )
     (limit, is_valid) =
       each(("1", true), ("1440", true), ("0", false), ("1.5", false), ("1441", false))
     write_file("timed", json.encode(rules).replace("777", limit))
@@ -107,6 +115,16 @@ test "a time limit is whole minutes, from 1 to 1440" with scenarios {
     run = run_command("--now 06:00 timed empty")
     expect run.exit_code == if is_valid { 4 } else { 2 }
     expect run.stderr.contains(path) == not is_valid
+  })
+}
+
+test "food that no check could expose can't have a limit" with scenarios {
+  with_tool(() => {
+    write_file("timed", json.encode(with_max_exposure(samples.rules(), "buns", 60)))
+    write_file("empty", "[]")
+    expect run_command("--now 06:00 timed empty") == refusal(
+      `timed: "buns" can't have a max_exposure, as no check with an "outside" range is of it or covers its usual storage`
+    )
   })
 }
 

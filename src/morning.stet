@@ -1,7 +1,7 @@
 // Replays the morning's events, to find where each check stands and which food is usable.
 import json { Json }
 import ./chain { Name }
-import ./checks { Outcome, Status, Value }
+import ./checks { Failure, Outcome, Status, Value }
 import ./clock { Minute, Time }
 import ./history
 import ./journal { Entry, Event, Logged, is_resolved }
@@ -15,7 +15,12 @@ pub type Ruling = discarded | spoiled(CheckId)
 pub data Departure { unit: ItemId, at: Minute }
 
 // All that the restaurant has of one ingredient.
-pub data Stock { place: ItemId?, departures: List<Departure> = [], ruling: Ruling? = none }
+pub data Stock {
+  place: ItemId?,
+  departures: List<Departure> = [],
+  ruling: Ruling? = none,
+  minutes_exposed: Size = 0,  // They're only counted for food that has a limit.
+}
 
 // An entry that didn't count, which the manager may believe did. Entries are numbered from 1.
 pub data Ignored { entry: Int, why: WhyIgnored }
@@ -107,8 +112,29 @@ fn Morning.wait_until(edit self, kitchen: Kitchen, time: Minute) {
   require time >= @now
 
   if time == @now { return }
+  @expose_food(kitchen, time - @now)
   @now = time
   @expire_checks(kitchen)
+}
+
+fn Morning.expose_food(edit self, kitchen: Kitchen, minutes: Size) {
+  for food: ItemId, item in kitchen.items {
+    limit = item.max_exposure else continue
+    check = @exposing_check(kitchen, food) else continue
+    edit stock = @stock(food)
+    stock.minutes_exposed += minutes
+    if stock.minutes_exposed > limit { stock.rule_unusable(:spoiled(check)) }
+  }
+}
+
+// The first check, in the rules' order, that's exposing this food.
+pub fn Morning.exposing_check(self, kitchen: Kitchen, food: ItemId) -> CheckId? {
+  covering = kitchen.checks_covering((try @stocks[food]).place)
+  for id: CheckId, check in kitchen.checks {
+    if @statuses[id].is_exposing() and (check.subject == food or covering.has(id)) { return id }
+  }
+
+  none
 }
 
 fn Morning.expire_checks(edit self, kitchen: Kitchen) {
@@ -219,7 +245,7 @@ pub fn Morning.record(edit self, kitchen: Kitchen, event: Event) {
     :replace(ingredient, place) => {
       @stocks[ingredient] = Stock { place: none }
       @put(kitchen, ingredient, place)
-      @forget_passes(kitchen, ingredient)
+      @forget_readings(kitchen, ingredient)
     }
     :move(ingredient, place) => @put(kitchen, ingredient, place)
   }
@@ -248,9 +274,10 @@ fn Morning.take_reading(
   is_recheck: Bool,
 ) {
   subject = kitchen.checks[check].subject
-  outcome = kitchen.checks[check].limits.judge(value)
+  limits = kitchen.checks[check].limits
+  outcome = limits.judge(value)
   before = @statuses[check]
-  @statuses[check] = before.after_reading(value, outcome, is_recheck)
+  @statuses[check] = before.after_reading(value, outcome, limits.exposes(value), is_recheck)
   if outcome == :pass { @latest_passes[check] = @now }
   if outcome != :spoiling_failure { return }
 
@@ -276,11 +303,8 @@ fn Morning.put(edit self, kitchen: Kitchen, ingredient: ItemId, place: ItemId?) 
   if spoiling is some(check) { stock.rule_unusable(:spoiled(check)) }
 }
 
-// What was checked of the old stock says nothing about the new.
-fn Morning.forget_passes(edit self, kitchen: Kitchen, ingredient: ItemId) {
+fn Morning.forget_readings(edit self, kitchen: Kitchen, ingredient: ItemId) {
   for id: CheckId, check in kitchen.checks {
-    if check.subject == ingredient and @statuses[id] is :passed | :expired(_) {
-      @statuses[id] = :skipped
-    }
+    if check.subject == ingredient { @statuses[id] = @statuses[id].after_restocking() }
   }
 }

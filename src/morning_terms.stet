@@ -15,6 +15,13 @@ spec fn is_failure(kitchen: Kitchen, event: Event, check: CheckId) -> Bool {
   outcome_of(kitchen, event, check) is some(outcome) and outcome != :pass
 }
 
+spec fn exposes(kitchen: Kitchen, event: Event, check: CheckId) -> Bool {
+  event is :reading(read, value, _)
+    and read == check
+    and kitchen.checks.get(Int(check)) is some(rule)
+    and rule.limits.exposes(value)
+}
+
 spec fn is_required_action(kitchen: Kitchen, event: Event, check: CheckId) -> Bool {
   event is :action(corrected, did)
     and corrected == check
@@ -46,6 +53,10 @@ pub spec fn place_of(morning: Morning, item: ItemId) -> ItemId? {
   if morning.stocks.items.get(Int(item)) is some(some(stock)) { stock.place } else { none }
 }
 
+pub spec fn minutes_of(morning: Morning, item: ItemId) -> Int {
+  if morning.stocks.items.get(Int(item)) is some(some(stock)) { stock.minutes_exposed } else { 0 }
+}
+
 pub spec fn has_left(morning: Morning, item: ItemId, unit: ItemId, since: Int) -> Bool {
   morning.stocks.items.get(Int(item)) is some(some(stock))
     and any left in stock.departures { left.unit == unit and left.at >= since }
@@ -74,12 +85,16 @@ spec fn is_next_status(
     kitchen.checks.get(Int(check)) is some(rule) and is_replacement(event, rule.subject)
   if is_failure(kitchen, event, check) {
     spoils = outcome_of(kitchen, event, check) == :spoiling_failure
-    return after is :failed(_) and after.is_spoiling() == (spoils or before.is_spoiling())
+    return after is :failed(_)
+      and after.is_spoiling() == (spoils or before.is_spoiling())
+      and after.is_exposing() == (exposes(kitchen, event, check) or before.is_exposing())
   }
 
   after == match before {
     :skipped if passes and event is :reading(_, _, false) => Status.passed
     :passed | :expired(_) if is_restocked => :skipped
+    :failed(failure) if is_restocked => :failed(Failure { ..failure, is_exposing: false })
+    :corrected(failure) if is_restocked => :corrected(Failure { ..failure, is_exposing: false })
     :failed(failure) if is_required_action(kitchen, event, check) => :corrected(failure)
     :corrected(_) | :expired(_) if passes => :passed
     else => before
@@ -185,6 +200,7 @@ pub spec fn is_status_in_log(status: Status, check: chain.Check, log: [Entry], n
     and (status == :skipped) == history.is_skipped(check, log)
     and (status is not :failed(_)) == history.is_corrected(check, log)
     and status.is_spoiling() == history.is_spoiling(check, log)
+    and status.is_exposing() == history.is_exposing(check, log)
 }
 
 spec fn Morning.checks_agree(self, kitchen: Kitchen, log: [Entry]) -> Bool {
@@ -203,7 +219,10 @@ spec fn is_stock_in_log(
 ) -> Bool {
   if not kitchen.rules.is_ingredient(food) { return not has_stock(morning, item) }
   has_stock(morning, item)
-    and is_unusable(morning, item) == history.is_unusable(kitchen.rules, food, log)
+    and is_unusable(morning, item) == history.is_unusable(kitchen.rules, food, log, morning.now)
+    and (kitchen.rules.max_exposure(food) is none
+      or minutes_of(morning, item)
+        == history.minutes_exposed(kitchen.rules, food, log, morning.now))
     and kitchen.is_place(place_of(morning, item), history.place(kitchen.rules, food, log))
     and every unit: ItemId {
       every since: Int {

@@ -31,10 +31,10 @@ spec fn lists_checks(results: [CheckResult], rules: Rules, log: [Entry], now: In
   }
 }
 
-spec fn lists_unusable_food(listed: [UnusableFood], rules: Rules, log: [Entry]) -> Bool {
+spec fn lists_unusable_food(listed: [UnusableFood], rules: Rules, log: [Entry], now: Int) -> Bool {
   every name: Text {
     (any food in listed { food.ingredient == name })
-      == (rules.is_ingredient(name) and history.is_unusable(rules, name, log))
+      == (rules.is_ingredient(name) and history.is_unusable(rules, name, log, now))
   }
 }
 
@@ -64,7 +64,9 @@ pub fn decide(rules: Rules, log: [Entry], now: Time?) -> Decision {
 
   // Each check's result is what the log says, and so is the list of unusable food.
   claim if succeeds { lists_checks(result.checks, rules, log, minute) }
-  claim if succeeds { lists_unusable_food(result.unusable_food, rules, log) }
+  claim if succeeds {
+    lists_unusable_food(result.unusable_food, rules, log, minute)
+  }
 
   // No dish is offered on a skipped or expired critical check, or on a recheck that came before the
   // action.
@@ -191,7 +193,9 @@ fn check_results(kitchen: Kitchen, morning: Morning) -> List<CheckResult> {
 
 fn unusable_food(kitchen: Kitchen, morning: Morning) -> List<UnusableFood> {
   claim every log: List<Entry> {
-    if morning.agrees_with(kitchen, log) { lists_unusable_food(result, kitchen.rules, log) }
+    if morning.agrees_with(kitchen, log) {
+      lists_unusable_food(result, kitchen.rules, log, morning.now)
+    }
   }
 
   var food = List<UnusableFood>()
@@ -212,7 +216,8 @@ fn unusable_food(kitchen: Kitchen, morning: Morning) -> List<UnusableFood> {
     every name: Text {
       if morning.agrees_with(kitchen, log) {
         (any listed in food { listed.ingredient == name })
-          == (kitchen.rules.is_ingredient(name) and history.is_unusable(kitchen.rules, name, log))
+          == (kitchen.rules.is_ingredient(name)
+            and history.is_unusable(kitchen.rules, name, log, morning.now))
       }
     }
   }

@@ -28,7 +28,7 @@ pub spec fn awaits_a_check(rules: Rules, log: [Entry], now: Int, food: Str) -> B
 
 pub spec fn is_sound(rules: Rules, log: [Entry], now: Int, name: Str) -> Bool {
   is_bad_food = rules.is_ingredient(name)
-    and (history.is_unusable(rules, name, log) or awaits_a_check(rules, log, now, name))
+    and (history.is_unusable(rules, name, log, now) or awaits_a_check(rules, log, now, name))
   clears_checks(rules, log, now, name) and not is_bad_food
 }
 

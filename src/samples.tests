@@ -1,6 +1,6 @@
 // The sample restaurant that the tests share.
 import json
-import ./chain { Check, Rules }
+import ./chain { Check, Name, Rules }
 import ./checks { Number, Spoilage }
 import ./clock { Time, TimeLimit }
 import ./decision { Decision, Step }
@@ -20,6 +20,18 @@ pub fn with_spoilage(take changed: Rules, name: Str, spoils_food: Spoilage?) -> 
 pub fn with_good_for(take changed: Rules, name: Str, limit: TimeLimit) -> Rules {
   edit check = changed.checks.first_where(check => check.name == name) else panic("it's a check")
   check.good_for = limit
+  changed
+}
+
+pub fn with_max_exposure(take changed: Rules, name: Str, limit: TimeLimit) -> Rules {
+  edit food = changed.ingredients.first_where(food => food.name == name) else panic("it's food")
+  food.max_exposure = limit
+  changed
+}
+
+pub fn with_need(take changed: Rules, name: Str, needed: Name) -> Rules {
+  edit unit = changed.equipment.first_where(unit => unit.name == name) else panic("it's equipment")
+  unit.needs.push(needed)
   changed
 }
 

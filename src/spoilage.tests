@@ -5,17 +5,12 @@ import ./decision { Reason }
 import ./journal { Entry, Reading }
 import ./opening
 import ./samples {
-  action, answer, discard, move, planned_for, reading, recheck, restock, then, with_spoilage,
+  action, answer, discard, move, planned_for, reading, recheck, restock, then, with_need,
+  with_spoilage,
 }
 
 const ran = "ran all night"
 const hours = "hours without power"
-
-fn with_need(take rules: Rules, name: Str, needed: Name) -> Rules {
-  edit unit = rules.equipment.first_where(unit => unit.name == name) else panic("it's equipment")
-  unit.needs.push(needed)
-  rules
-}
 
 // The sample restaurant, whose walk-in needs a compressor.
 fn with_compressor() -> Rules {

@@ -49,11 +49,11 @@ pub proof fn step_left(rules: Rules, food: Str, unit: Str, since: Int, log: [Ent
       or (has_left(rules, food, unit, since, log[..at]) and not replaces(food, log[at])))
 }
 
-pub proof fn step_unusable(rules: Rules, food: Str, log: [Entry], at: Int) {
+pub proof fn step_ruled_out(rules: Rules, food: Str, log: [Entry], at: Int) {
   require 0 <= at < log.size
-  claim is_unusable(rules, food, log[..at + 1])
+  claim is_ruled_out(rules, food, log[..at + 1])
     == (rules_out(rules, food, log[..at], log[at])
-      or (is_unusable(rules, food, log[..at]) and not replaces(food, log[at])))
+      or (is_ruled_out(rules, food, log[..at]) and not replaces(food, log[at])))
 }
 
 // Until it's replaced, food is still in each unit that it was in, or else has left it.

@@ -171,8 +171,8 @@ proof fn stock_keeps_agreeing(
 
   if kitchen.rules.is_ingredient(food) {
     rules_out_the_same(kitchen, item, food, before, event, log[..at], log[at])
-    history.step_unusable(kitchen.rules, food, log, at)  // This matches `rulings_follow`.
-    history.step_place(kitchen.rules, food, log, at)     // This matches `places_follow`.
+    history.step_ruled_out(kitchen.rules, food, log, at)  // This matches `rulings_follow`.
+    history.step_place(kitchen.rules, food, log, at)      // This matches `places_follow`.
     prove every unit: ItemId {
       every since: Int {
         has_left(after, item, unit, since)

@@ -1,0 +1,141 @@
+// Food that may only be exposed for some minutes.
+import ./chain { Check, Equipment, Rules }
+import ./checks { Range }
+import ./journal { Entry }
+import ./kitchen { RulesError }
+import ./samples {
+  action, at, available_in, decided_at, fixes_in, move, reading, recheck, restock, unusable_in,
+  with_max_exposure, with_need, with_spoilage,
+}
+
+const walk_in = "walk-in temperature"
+const reach_in = "reach-in temperature"
+const hours = "hours without power"
+const probe = "chicken temperature"
+const the_three: List<Text> = ["Burger", "Fries", "Soda"]
+const with_salad: List<Text> = ["Burger", "Side salad", "Fries", "Soda"]
+
+fn rules() -> Rules {
+  with_max_exposure(with_max_exposure(samples.rules(), "chicken", 120), "lettuce", 240)
+}
+
+// These units need the mains, which a generator backs up.
+fn with_mains(units: [Str]) -> Rules {
+  var changed = rules()
+  for unit in units { changed = with_need(changed, unit, "mains") }
+  changed.equipment.push(Equipment { name: "mains", backups: ["generator"] })
+  changed.equipment.push(Equipment { name: "generator" })
+  changed.checks.push(Check {
+    name: hours,
+    of: "mains",
+    range: Range { max: 0 },
+    action: "reset the breaker",
+    spoils_food: :outside(Range { max: 4 }),
+  })
+
+  changed
+}
+
+fn with_probe() -> Rules {
+  var changed = rules()
+  changed.checks.push(Check {
+    name: probe,
+    of: "chicken",
+    range: Range { max: 41 },
+    action: "ice it",
+    spoils_food: :outside(Range { max: 45 }),
+  })
+
+  changed
+}
+
+fn warm() -> Entry { at("06:00", reading(walk_in, 44)) }
+fn power_cut() -> Entry { at("06:00", reading(hours, 1)) }
+
+fn mended_at(time: Str) -> List<Entry> {
+  [warm(), at("06:10", action(walk_in, "reset the compressor")), at(time, recheck(walk_in, 40))]
+}
+
+test "food is usable up to its limit, and not a minute longer" {
+  in_time = decided_at("08:00", rules(), [warm()])
+  expect available_in(in_time) == the_three and unusable_in(in_time) == []
+  expect fixes_in(in_time) == ["3: move chicken to reach-in, move lettuce to reach-in"]
+
+  late = decided_at("08:01", rules(), [warm()])
+  expect unusable_in(late) == ["chicken: {walk_in}"]
+  expect fixes_in(late)
+    == ["3: new chicken in reach-in, read chicken is in date, move lettuce to reach-in"]
+}
+
+test "a repair stops the clock, and doesn't turn it back" {
+  in_time = decided_at("11:00", rules(), mended_at("08:00"))
+  expect in_time.verdict == :open_fully
+
+  late = decided_at("11:00", rules(), mended_at("08:01"))
+  expect unusable_in(late) == ["chicken: {walk_in}"] and available_in(late) == with_salad
+}
+
+test "a recheck with no action doesn't stop the clock" {
+  expect unusable_in(decided_at("11:00", rules(), [warm(), at("06:30", recheck(walk_in, 40))]))
+    == ["chicken: {walk_in}", "lettuce: {walk_in}"]
+}
+
+test "a unit that's too cold exposes nothing" {
+  cold = decided_at("11:00", rules(), [at("06:00", reading(walk_in, 32))])
+  expect available_in(cold) == the_three and unusable_in(cold) == []
+}
+
+test "minutes add up across units, until the stock is replaced" {
+  warm_too = at("08:00", reading(reach_in, 43))
+  moved = [warm(), at("07:10", move("chicken", "reach-in")), warm_too]
+  expect unusable_in(decided_at("08:50", rules(), moved)) == []
+  expect unusable_in(decided_at("08:51", rules(), moved)) == ["chicken: {reach_in}"]
+
+  fresh =
+    decided_at("08:51", rules(), [warm(), at("07:10", restock("chicken", "reach-in")), warm_too])
+  expect unusable_in(fresh) == []
+}
+
+test "a power cut exposes food, though the generator keeps its storage in service" {
+  powered = with_mains(["walk-in", "reach-in"])
+  early = decided_at("07:00", powered, [power_cut()])
+  expect early.verdict == :open_fully
+
+  late = decided_at("08:30", powered, [power_cut()])
+  expect unusable_in(late) == ["chicken: {hours}"] and available_in(late) == with_salad
+}
+
+test "a minute counts once, and the first check that's exposing food then rules it out" {
+  powered = with_mains(["walk-in", "reach-in"])
+  both = decided_at("08:30", powered, [power_cut(), at("06:30", reading(walk_in, 44))])
+  expect unusable_in(both) == ["chicken: {walk_in}"]
+
+  afterward = decided_at("08:30", powered, [power_cut(), at("08:01", reading(walk_in, 44))])
+  expect unusable_in(afterward) == ["chicken: {hours}"]
+}
+
+test "a check of food exposes the stock that was read, wherever it goes" {
+  read = at("06:00", reading(probe, 43))
+  moved = decided_at("09:00", with_probe(), [read, at("06:30", move("chicken", "reach-in"))])
+  expect unusable_in(moved) == ["chicken: {probe}"]
+
+  fresh = decided_at("09:00", with_probe(), [read, at("06:30", restock("chicken", "reach-in"))])
+  expect unusable_in(fresh) == [] and available_in(fresh) == with_salad
+  expect fresh.checks.last()?.status == :failed
+}
+
+test "a spoiling reading still acts at once" {
+  expect unusable_in(decided_at("06:00", rules(), [at("06:00", reading(walk_in, 46))]))
+    == ["chicken: {walk_in}", "lettuce: {walk_in}"]
+}
+
+test "a limit needs a check that could expose the food, and one of a backup won't do" {
+  unwatched = with_spoilage(rules(), walk_in, :on_failure)
+  expect decided_at("06:00", unwatched, []) fails RulesError.never_exposed("chicken")
+
+  by_mains = with_spoilage(with_mains(["walk-in"]), walk_in, :on_failure)
+  expect decided_at("06:00", by_mains, []).verdict == :open_fully
+
+  by_probe = with_spoilage(with_probe(), walk_in, :on_failure)
+  expect decided_at("06:00", by_probe, []) fails RulesError.never_exposed("lettuce")
+}
