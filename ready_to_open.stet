@@ -47,6 +47,7 @@ pub type Minute = clock.Minute
 // The decision.
 pub type Decision = decision.Decision
 pub type Verdict = decision.Verdict
+pub type Exposure = decision.Exposure
 pub type Listing = decision.Listing
 pub type Availability = decision.Availability
 pub type Reason = decision.Reason

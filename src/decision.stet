@@ -7,10 +7,11 @@ import ./morning { Ignored }
 
 pub data Decision {
   verdict: Verdict,
-  as_of: Time? = none,        // The time of the decision, if one was given.
-  dishes: List<Listing>,      // In the menu's order.
-  fixes: List<Fix>,           // In the order to do them.
-  checks: List<CheckResult>,  // In the rules' order.
+  as_of: Time? = none,               // The time of the decision, if one was given.
+  exposure: List<Exposure>? = none,  // In the rules' order. It comes with `as_of`.
+  dishes: List<Listing>,             // In the menu's order.
+  fixes: List<Fix>,                  // In the order to do them.
+  checks: List<CheckResult>,         // In the rules' order.
   unusable_food: List<UnusableFood>,
   impacts: List<Impact>,
   backups: List<Backup>,  // The available dishes rely on these.
@@ -20,6 +21,10 @@ pub data Decision {
 pub Decision is Json
 
 pub type Verdict = open_fully | reduced_menu | stay_closed
+
+// Food on the clock, in minutes. If it's being exposed, `until` is its last usable time, unless
+// that's after 23:59.
+pub data Exposure { ingredient: Text, used: Int, left: Int, until: Time? }
 
 pub type Availability = available | blocked
 

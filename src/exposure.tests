@@ -1,8 +1,11 @@
 // Food that may only be exposed for some minutes.
+import json
 import ./chain { Check, Equipment, Rules }
 import ./checks { Range }
+import ./decision { Decision }
 import ./journal { Entry }
 import ./kitchen { RulesError }
+import ./report
 import ./samples {
   action, at, available_in, decided_at, fixes_in, move, reading, recheck, restock, unusable_in,
   with_max_exposure, with_need, with_spoilage,
@@ -56,13 +59,23 @@ fn mended_at(time: Str) -> List<Entry> {
   [warm(), at("06:10", action(walk_in, "reset the compressor")), at(time, recheck(walk_in, 40))]
 }
 
+fn on_the_clock(decision: Decision) -> List<Text> {
+  listed = decision.exposure else panic("the decision has a time")
+  listed.map(food => {
+    until = if food.until is some(time) { " until {time}" } else { "" }
+    "{food.ingredient} {food.used}/{food.left}{until}"
+  })
+}
+
 test "food is usable up to its limit, and not a minute longer" {
   in_time = decided_at("08:00", rules(), [warm()])
   expect available_in(in_time) == the_three and unusable_in(in_time) == []
+  expect on_the_clock(in_time) == ["chicken 120/0 until 08:00", "lettuce 120/120 until 10:00"]
   expect fixes_in(in_time) == ["3: move chicken to reach-in, move lettuce to reach-in"]
 
   late = decided_at("08:01", rules(), [warm()])
   expect unusable_in(late) == ["chicken: {walk_in}"]
+  expect on_the_clock(late) == ["lettuce 121/119 until 10:00"]
   expect fixes_in(late)
     == ["3: new chicken in reach-in, read chicken is in date, move lettuce to reach-in"]
 }
@@ -70,6 +83,7 @@ test "food is usable up to its limit, and not a minute longer" {
 test "a repair stops the clock, and doesn't turn it back" {
   in_time = decided_at("11:00", rules(), mended_at("08:00"))
   expect in_time.verdict == :open_fully
+  expect on_the_clock(in_time) == ["chicken 120/0", "lettuce 120/120"]
 
   late = decided_at("11:00", rules(), mended_at("08:01"))
   expect unusable_in(late) == ["chicken: {walk_in}"] and available_in(late) == with_salad
@@ -83,23 +97,28 @@ test "a recheck with no action doesn't stop the clock" {
 test "a unit that's too cold exposes nothing" {
   cold = decided_at("11:00", rules(), [at("06:00", reading(walk_in, 32))])
   expect available_in(cold) == the_three and unusable_in(cold) == []
+  expect on_the_clock(cold) == []
 }
 
 test "minutes add up across units, until the stock is replaced" {
   warm_too = at("08:00", reading(reach_in, 43))
   moved = [warm(), at("07:10", move("chicken", "reach-in")), warm_too]
   expect unusable_in(decided_at("08:50", rules(), moved)) == []
+  expect on_the_clock(decided_at("08:50", rules(), moved))
+    == ["chicken 120/0 until 08:50", "lettuce 170/70 until 10:00"]
   expect unusable_in(decided_at("08:51", rules(), moved)) == ["chicken: {reach_in}"]
 
   fresh =
     decided_at("08:51", rules(), [warm(), at("07:10", restock("chicken", "reach-in")), warm_too])
   expect unusable_in(fresh) == []
+  expect on_the_clock(fresh)[0] == "chicken 51/69 until 10:00"
 }
 
 test "a power cut exposes food, though the generator keeps its storage in service" {
   powered = with_mains(["walk-in", "reach-in"])
   early = decided_at("07:00", powered, [power_cut()])
   expect early.verdict == :open_fully
+  expect on_the_clock(early) == ["chicken 60/60 until 08:00", "lettuce 60/180 until 10:00"]
 
   late = decided_at("08:30", powered, [power_cut()])
   expect unusable_in(late) == ["chicken: {hours}"] and available_in(late) == with_salad
@@ -109,6 +128,7 @@ test "a minute counts once, and the first check that's exposing food then rules 
   powered = with_mains(["walk-in", "reach-in"])
   both = decided_at("08:30", powered, [power_cut(), at("06:30", reading(walk_in, 44))])
   expect unusable_in(both) == ["chicken: {walk_in}"]
+  expect on_the_clock(both) == ["lettuce 150/90 until 10:00"]
 
   afterward = decided_at("08:30", powered, [power_cut(), at("08:01", reading(walk_in, 44))])
   expect unusable_in(afterward) == ["chicken: {hours}"]
@@ -121,6 +141,7 @@ test "a check of food exposes the stock that was read, wherever it goes" {
 
   fresh = decided_at("09:00", with_probe(), [read, at("06:30", restock("chicken", "reach-in"))])
   expect unusable_in(fresh) == [] and available_in(fresh) == with_salad
+  expect on_the_clock(fresh) == []
   expect fresh.checks.last()?.status == :failed
 }
 
@@ -138,4 +159,38 @@ test "a limit needs a check that could expose the food, and one of a backup won'
 
   by_probe = with_spoilage(with_probe(), walk_in, :on_failure)
   expect decided_at("06:00", by_probe, []) fails RulesError.never_exposed("lettuce")
+}
+
+test "a last usable time is only given up to 23:59" {
+  evening = decided_at("21:00", rules(), [at("21:00", reading(walk_in, 44))])
+  expect on_the_clock(evening) == ["chicken 0/120 until 23:00", "lettuce 0/240"]
+
+  (now, chicken) = each(("21:59", "chicken 0/120 until 23:59"), ("22:00", "chicken 0/120"))
+  expect on_the_clock(decided_at(now, rules(), [at(now, reading(walk_in, 44))]))[0] == chicken
+}
+
+test "food on the clock is in the rules' order" {
+  var changed = with_max_exposure(with_mains(["walk-in", "freezer"]), "patties", 300)
+  if each(true, false) { changed.ingredients.reverse() }
+  listed = decided_at("07:00", changed, [power_cut()]).exposure else panic("it has a time")
+  limited = changed.ingredients.filter(food => food.max_exposure is not none)
+  expect listed.map(food => food.ingredient) == limited.map(food => "{food.name}")
+}
+
+test "food on the clock comes before the dishes" {
+  evening = decided_at("21:01", rules(), [at("21:00", reading(walk_in, 44))])
+  expect report.write(rules(), evening).starts_with("""
+    OPEN WITH A REDUCED MENU: 3 of 6 dishes available
+    As of 21:01
+
+    Food on the clock
+      chicken: 1 minute used, 119 left; usable until 23:00
+      lettuce: 1 minute used, 239 left
+
+    Available
+    """)
+  expect json.encode(evening).contains(
+    `"exposure":[{"ingredient":"chicken","used":1,"left":119,"until":"23:00"},`
+      + `{"ingredient":"lettuce","used":1,"left":239}],"dishes":`
+  )
 }

@@ -132,7 +132,8 @@ test "the time of the decision is given back, and only if there is one" with sce
   with_tool(() => {
     expect run_command("--now 06:00 rules log").stdout.lines()[1] == "As of 06:00"
     expect run_command("--json --now 06:00 rules log").stdout.contains(`"as_of": "06:00"`)
-    expect not run_command("--json rules log").stdout.contains("as_of")
+    expect run_command("--json --now 06:00 rules log").stdout.contains(`"exposure": []`)
+    expect not run_command("--json rules log").stdout.contains(each("as_of", "exposure"))
     misspelled = run_command("--now 6:00 rules log")
     expect misspelled.exit_code == 2 and misspelled.stderr.contains("--now")
   })

@@ -1,9 +1,9 @@
 // The library's entry point: turns the chain's rules and the morning's log into a decision.
-import ./chain { Name, Rules }
-import ./clock { Time }
+import ./chain { Ingredient, Name, Rules }
+import ./clock { Minute, Time }
 import ./decision {
-  Backup, Cause, CheckResult, CheckStatus, Decision, Fix, Measure, Step, Impact, Listing, Reason,
-  UnusableFood, Verdict,
+  Backup, Cause, CheckResult, CheckStatus, Decision, Exposure, Fix, Measure, Step, Impact, Listing,
+  Reason, UnusableFood, Verdict,
 }
 import ./fixes
 import ./harms
@@ -141,6 +141,7 @@ pub fn decide(rules: Rules, log: [Entry], now: Time?) -> Decision {
   Decision {
     verdict: verdict_on(service.is_available),
     as_of: now,
+    exposure: if now is none { none } else { food_on_the_clock(rules, kitchen, morning) },
     dishes,
     fixes: planned_fixes(kitchen, morning),
     checks: check_results(kitchen, morning),
@@ -223,6 +224,22 @@ fn unusable_food(kitchen: Kitchen, morning: Morning) -> List<UnusableFood> {
   }
 
   food
+}
+
+fn food_on_the_clock(rules: Rules, kitchen: Kitchen, morning: Morning) -> List<Exposure> {
+  rules.ingredients.filter_map(food => exposure_of(kitchen, morning, food))
+}
+
+fn exposure_of(kitchen: Kitchen, morning: Morning, food: Ingredient) -> Exposure? {
+  limit = try food.max_exposure
+  id = kitchen.find_item(food.name) else panic("each ingredient is linked")
+  stock = morning.stocks[id] else panic("each ingredient has a stock")
+  used = stock.minutes_exposed
+  is_exposed = morning.exposing_check(kitchen, id) is not none
+  if stock.ruling is not none or (used == 0 and not is_exposed) { return none }
+  left = limit - used
+  until = Minute.of(morning.now + left).map(minute => Time { minute })
+  Exposure { ingredient: food.name, used, left, until: if is_exposed { until } else { none } }
 }
 
 fn cause_of(kitchen: Kitchen, fault: Fault) -> Cause {

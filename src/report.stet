@@ -3,7 +3,7 @@ import ./chain { Check, Name, Rules }
 import ./checks { Number, Value }
 import ./clock { Time }
 import ./decision {
-  Cause, CheckResult, Decision, Fix, Impact, Listing, Step, UnusableFood, Verdict,
+  Cause, CheckResult, Decision, Exposure, Fix, Impact, Listing, Step, UnusableFood, Verdict,
 }
 import ./journal { Placement }
 import ./morning { WhyIgnored }
@@ -28,6 +28,7 @@ pub fn write(rules: Rules, decision: Decision) -> Text {
   blocked = decision.dishes.filter(dish => dish.status == :blocked)
   "{headline(decision.verdict)}: {available.size} of {dishes(decision.dishes.size)} available\n"
     + (if decision.as_of is some(now) { "As of {now}\n" } else { "" })
+    + section("Food on the clock", (decision.exposure else []).map(exposure_line))
     + section("Available", available.map(dish => dish.name))
     + section(
       "Backups to use",
@@ -45,6 +46,11 @@ pub fn write(rules: Rules, decision: Decision) -> Text {
       "Entries that didn't count",
       decision.ignored.map(it => "entry {it.entry}: {explain(it.why)}"),
     )
+}
+
+fn exposure_line(food: Exposure) -> Text {
+  line = "{food.ingredient}: {minutes(food.used)} used, {food.left} left"
+  if food.until is some(time) { "{line}; usable until {time}" } else { line }
 }
 
 fn blocked_lines(dish: Listing) -> List<Text> {
