@@ -4,13 +4,14 @@ import random
 import ./chain { Check, Dish, Equipment, Ingredient, Name, Rules, Station }
 import ./checks { Level, Number, Range, Spoilage, Value }
 import ./clock { Time, TimeLimit }
+import ./decision { Exposure }
 import ./journal { Action, Discard, Entry, Placement, Reading }
 import ./morning { WhyIgnored }
 import ./samples { action, answer, discard, move, reading, recheck, restock, with_time }
 
 pub data Model { rules: Rules, log: List<Entry>, now: Time? = none }
 
-// Every range below is 0 to 10, and food is safe up to 20 where that's given.
+// Every range below is 0 to 10, and food is safe up to 20, or down to -1, where that's given.
 pub fn good_value(check: Check) -> Value {
   if check.range is none { :answer(true) } else { :number(10) }
 }
@@ -36,8 +37,15 @@ fn Model.spoils(self, at: Int, check: Check) -> Bool {
   @is_bad(at, check) and check.level != :advisory and match check.spoils_food {
     none | some(:on_failure) => true
     some(:never_spoils) => false
-    some(:outside(_)) => @value_at(at, check) is some(:number(number)) and number > 20
+    some(:outside(safe)) =>
+      safe.max is not none and @value_at(at, check) is some(:number(number)) and number > 20
   }
+}
+
+fn Model.exposes(self, at: Int, check: Check) -> Bool {
+  some(:outside(safe)) = check.spoils_food else return false
+  some(:number(number)) = @value_at(at, check) else return false
+  (number > 10 and safe.max is not none) or (number < 0 and safe.min is not none)
 }
 
 fn any_in(from: Int, to: Int, holds: fn(Int) -> Bool) -> Bool {
@@ -190,8 +198,58 @@ fn Model.went_unread(self, food: Ingredient, check: Check, end: Int) -> Bool {
   false
 }
 
+pub fn Model.is_exposing(self, check: Check, end: Int) -> Bool {
+  any_in(0, end, at => {
+    @exposes(at, check)
+      and not any_in(at, end, later => @is_passed(check, later + 1) or @replaces(later, check.of))
+  })
+}
+
+// The first check that's exposing today's stock in the minute that starts then.
+fn Model.exposed_by(self, food: Ingredient, minute: Int) -> Name? {
+  end = @log.count(entry => entry.time() is some(time) and time.minute <= minute)
+  if @arrival(food) is some(at) and at >= end { return none }
+  @rules.checks.first_where(check => {
+    (check.of == food.name or @covers(check, @place(food, end))) and @is_exposing(check, end)
+  })?.name
+}
+
+data ExposedMinute { start: Int, check: Name }
+
+fn Model.exposed_minutes(self, food: Ingredient) -> List<ExposedMinute> {
+  var minutes = List<ExposedMinute>()
+  for start in @minute(0)..@minute(@log.size) {
+    if @exposed_by(food, start) is some(check) { minutes.push(ExposedMinute { start, check }) }
+  }
+
+  minutes
+}
+
+fn Model.minute_too_many(self, food: Ingredient) -> ExposedMinute? {
+  limit = try food.max_exposure
+  minutes = @exposed_minutes(food)
+  if minutes.size > limit { minutes[limit] } else { none }
+}
+
+pub fn Model.exposure(self, food: Ingredient) -> Exposure? {
+  limit = try food.max_exposure
+  (now, used) = (@minute(@log.size), @exposed_minutes(food).size)
+  is_exposed = @exposed_by(food, now) is not none
+  if @is_unusable(food) or not (used > 0 or is_exposed) { return none }
+  minute = now + limit - used
+  until: Time? = if is_exposed and minute <= 23 * 60 + 59 { Time { minute } } else { none }
+  Exposure { ingredient: food.name, used, left: limit - used, until }
+}
+
+pub fn Model.may_have_limit(self, food: Ingredient) -> Bool {
+  @rules.checks.any(check => {
+    check.spoils_food is some(:outside(_))
+      and (check.of == food.name or @covers(check, food.stored_in))
+  })
+}
+
 pub fn Model.is_unusable(self, food: Ingredient) -> Bool {
-  any_in(@arrival(food) else 0, @log.size, at => {
+  @minute_too_many(food) is not none or any_in(@arrival(food) else 0, @log.size, at => {
     @discards(at, food)
       or @rules.checks.any(check => check.of is not none and @rules_out(check, food, at))
   })
@@ -199,14 +257,16 @@ pub fn Model.is_unusable(self, food: Ingredient) -> Bool {
 
 // The check that first ruled out today's stock, unless the manager discarded it before that.
 pub fn Model.spoiled_by(self, food: Ingredient) -> Text? {
+  excess = @minute_too_many(food)
   for at in (@arrival(food) else 0)..@log.size {
+    if excess is some(minute) and minute.start < @minute(at) { break }
     if @discards(at, food) { return none }
     for check in @rules.checks {
       if check.of is not none and @rules_out(check, food, at) { return check.name }
     }
   }
 
-  none
+  (try excess).check
 }
 
 fn Model.rules_out(self, check: Check, food: Ingredient, at: Int) -> Bool {
@@ -433,6 +493,14 @@ fn Model.on_the_clock(self, seed: Int) -> Model {
   var rng = random.new(-1 - seed), rules = @rules
   for edit check in rules.checks {
     if rng.below(3) == 0 { check.good_for = random_limit(edit rng) }
+    if check.spoils_food is some(:outside(_)) {
+      check.spoils_food =
+        :outside(pick(edit rng, [Range { max: 20 }, Range { min: -1 }, Range { min: -1, max: 20 }]))
+    }
+  }
+
+  for edit food in rules.ingredients {
+    if @may_have_limit(food) and rng.below(4) != 0 { food.max_exposure = random_limit(edit rng) }
   }
 
   var log = List<Entry>(), minute = pick(edit rng, [0, 300, 1420])
@@ -444,6 +512,17 @@ fn Model.on_the_clock(self, seed: Int) -> Model {
   Model { rules, log, now: Time { minute: min(minute + rng.below(6), 1439) } }
 }
 
+// The same morning, but each reading that could have spoiled food only fails.
+fn Model.milder(take self) -> Model {
+  for edit entry in @log {
+    if edit entry is :reading(taken) | :recheck(taken) and taken.value == :number(21) {
+      taken.value = :number(20)
+    }
+  }
+
+  self
+}
+
 // One morning of each kind, with no times and then with them.
 pub fn mornings(seed: Int) -> List<Model> {
   untimed: List<Model> = [
@@ -452,7 +531,8 @@ pub fn mornings(seed: Int) -> List<Model> {
     Model.moving_food(seed, shared_storage),
     Model.moving_food(seed, powered_storage),
   ]
-  untimed + untimed.map(model => model.on_the_clock(seed))
+  untimed
+    + untimed.map(model => (if seed % 2 == 0 { model } else { model.milder() }).on_the_clock(seed))
 }
 
 // Visits this many mornings of each kind, and the same ones on every run.
@@ -550,4 +630,23 @@ test "a hundred mornings with a compressor often spoil food in a unit that's in 
   }
 
   expect count >= 10
+}
+
+test "timed mornings often have food at its limit, past it, and held by an expired check" {
+  var at_limit = 0, past_limit = 0, held = 0
+  many_mornings(
+    5000,
+    model => for food in model.rules.ingredients {
+      if model.exposure(food)?.left == 0 { at_limit += 1 }
+      if model.minute_too_many(food) is not none { past_limit += 1 }
+      end = model.log.size
+      held += model.rules.checks.count(check => {
+        model.is_expired(check, end)
+          and model.waits_for(food, check)
+          and not model.covers(check, model.place(food, end))
+      })
+    },
+  )
+
+  expect at_limit >= 30 and past_limit >= 30 and held >= 30
 }

@@ -127,6 +127,9 @@ fn compare_with(model: Model) {
     expect listed.spoiled_by == model.spoiled_by(food)
   }
 
+  on_the_clock = model.rules.ingredients.filter_map(food => model.exposure(food))
+  expect decision.exposure == if model.now is none { none } else { on_the_clock }
+
   var ignored = List<Ignored>()
   for at in 0..model.log.size {
     if model.why_ignored(at) is some(why) { ignored.push(Ignored { entry: at + 1, why }) }
@@ -137,6 +140,21 @@ fn compare_with(model: Model) {
     expect model.backups(backup.in_place_of).has(backup.use)
     expect model.works(backup.use) and not model.works(backup.in_place_of)
   }
+}
+
+test "a limit is accepted exactly when a check could expose the food" {
+  many_mornings(
+    500,
+    model => for index, food in model.rules.ingredients {
+      var rules = copy model.rules
+      rules.ingredients[index].max_exposure = 1
+      if model.may_have_limit(food) {
+        _ = Kitchen.link(rules)
+      } else {
+        expect Kitchen.link(rules) fails :never_exposed(_)
+      }
+    },
+  )
 }
 
 test "a later decision never brings a dish back" {
