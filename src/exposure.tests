@@ -7,8 +7,8 @@ import ./journal { Entry }
 import ./kitchen { RulesError }
 import ./report
 import ./samples {
-  action, at, available_in, decided_at, fixes_in, move, reading, recheck, restock, unusable_in,
-  with_max_exposure, with_need, with_spoilage,
+  action, at, available_in, decided_at, discard, fixes_in, move, reading, recheck, restock,
+  unusable_in, with_max_exposure, with_need, with_spoilage,
 }
 
 const walk_in = "walk-in temperature"
@@ -193,4 +193,24 @@ test "food on the clock comes before the dishes" {
     `"exposure":[{"ingredient":"chicken","used":1,"left":119,"until":"23:00"},`
       + `{"ingredient":"lettuce","used":1,"left":239}],"dishes":`
   )
+}
+
+test "a fix sees to an exposing check before fresh stock goes in, or uses a backup" {
+  expect fixes_in(decided_at("08:30", with_mains(["walk-in", "reach-in"]), [power_cut()]))
+    == ["2: reset the breaker, recheck {hours}, new chicken in walk-in, read chicken is in date"]
+  expect fixes_in(decided_at("08:30", with_mains(["walk-in"]), [power_cut()]))
+    == ["2: new chicken in reach-in, read chicken is in date"]
+}
+
+test "food with a limit isn't moved to a backup that's in service but exposing food" {
+  expect fixes_in(decided_at("06:30", with_mains(["reach-in"]), [power_cut(), warm()]))
+    == ["3: reset the compressor, recheck {walk_in}"]
+}
+
+test "an exposing check isn't seen to for food that has no limit, or that stays where it is" {
+  powered = with_mains(["walk-in", "reach-in", "freezer"])
+  expect fixes_in(decided_at("06:30", powered, [power_cut(), at("06:10", discard("potatoes"))]))
+    == ["1: new potatoes in freezer"]
+  expect fixes_in(decided_at("06:30", powered, [power_cut(), warm()]))
+    == ["3: reset the compressor, recheck {walk_in}"]
 }

@@ -23,8 +23,9 @@ type Problem =
   | spoiled(CheckId)  // Only the food has to be replaced.
   | discarded(ItemId)
 
-// Food leaves a unit that can't store it, for one that's in service.
-data Relocation { from: ItemId, to: ItemId }
+// Food leaves a unit that can't store it, for one that's in service. If all that's wrong with the
+// unit is that it's exposing food, what's still usable stays, since moving it restores no dish.
+data Relocation { from: ItemId, to: ItemId, takes_usable_food: Bool }
 
 data Job { problems: List<Problem> = [], relocations: List<Relocation> = [] }
 
@@ -37,10 +38,14 @@ spec fn Problem.fits(self, kitchen: Kitchen) -> Bool {
   not (self is :check(check) and Int(check) >= kitchen.checks.size)
 }
 
+spec fn Relocation.takes(self, morning: Morning, item: ItemId) -> Bool {
+  place_of(morning, item) == @from and (@takes_usable_food or is_unusable(morning, item))
+}
+
 // It only takes food that can't be served where it is.
 spec fn Relocation.fits(self, kitchen: Kitchen, morning: Morning, service: Service) -> Bool {
   Int(@from) < kitchen.items.size and every item: ItemId {
-    place_of(morning, item) != @from or service.in_service.items.get(Int(item)) != true
+    not @takes(morning, item) or service.in_service.items.get(Int(item)) != true
   }
 }
 
@@ -51,6 +56,18 @@ spec fn Job.fits(self, kitchen: Kitchen, morning: Morning, service: Service) -> 
 
 pub spec fn are_steps(events: [Event], kitchen: Kitchen) -> Bool {
   every event in events { event.fits(kitchen) and event is not :discard(_) }
+}
+
+spec fn is_safe_place(kitchen: Kitchen, morning: Morning, food: ItemId, place: ItemId?) -> Bool {
+  is_exposing = any check: CheckId {
+    kitchen.covers(check, place) and status_of(morning, check).is_exposing()
+  }
+
+  not is_spoiling_unit(kitchen, morning, place) and not (has_limit(kitchen, food) and is_exposing)
+}
+
+spec fn has_limit(kitchen: Kitchen, food: ItemId) -> Bool {
+  kitchen.items.get(Int(food)) is some(item) and item.max_exposure is not none
 }
 
 spec fn Trial.fits(self, kitchen: Kitchen) -> Bool {
@@ -351,9 +368,12 @@ fn relocations(kitchen: Kitchen, morning: Morning, service: Service) -> Set<Relo
   var found = Set<Relocation>()
   for food: ItemId, item in kitchen.items {
     from = morning.place(food) else continue
-    if can_store(kitchen, morning, service, from) { continue }
+    takes_usable_food = not can_store(kitchen, morning, service, from)
+    if not takes_usable_food and storage_problems(kitchen, morning, food).is_empty() { continue }
     for to in item.storage {
-      if to != from and service.in_service[to] { found.add(Relocation { from, to }) }
+      if to != from and service.in_service[to] {
+        found.add(Relocation { from, to, takes_usable_food })
+      }
     }
   }
 
@@ -365,6 +385,20 @@ fn can_store(kitchen: Kitchen, morning: Morning, service: Service, unit: ItemId)
   service.in_service[unit] and not kitchen.coverage[unit].any(check => {
     morning.statuses[check].is_spoiling() or morning.is_unchecked(kitchen, check)
   })
+}
+
+// Whether the check says that this food would be spoiled, or use up its limit, in a unit that it
+// covers.
+fn keeps_out(kitchen: Kitchen, status: Status, food: ItemId) -> Bool {
+  status.is_spoiling() or (status.is_exposing() and kitchen.items[food].max_exposure is not none)
+}
+
+fn Trial.can_put(self, kitchen: Kitchen, food: ItemId, place: ItemId?) -> Bool {
+  proved require @fits(kitchen), kitchen.can_keep(food, place)
+  claim result == is_safe_place(kitchen, @morning, food, place)
+
+  not kitchen.checks_covering(place)
+    .any(check => keeps_out(kitchen, @morning.statuses[check], food))
 }
 
 // Where a need has backups, this takes the unit with the fewest problems.
@@ -391,8 +425,9 @@ fn storage_problems(kitchen: Kitchen, morning: Morning, food: ItemId) -> Set<Pro
   claim clears_storage(kitchen, morning, result, food)
 
   var problems = Set<Problem>()
+  if morning.ruling(food) is none { return problems }
   for check in kitchen.checks_covering(morning.place(food)) {
-    if morning.statuses[check].is_spoiling() { problems.add(:check(check)) }
+    if keeps_out(kitchen, morning.statuses[check], food) { problems.add(:check(check)) }
   }
 
   problems
@@ -469,8 +504,12 @@ fn Trial.carry_out(edit self, kitchen: Kitchen, job: Job, left_alone: [ItemId]) 
 
     if left_alone.has(food) { continue }
     place = @morning.place(food)
-    way_out = job.relocations.first_where(it => it.from == place and ingredient.storage.has(it.to))
-    if way_out is some(relocation) and @morning.spoiling_check(kitchen, relocation.to) is none {
+    is_usable = @morning.ruling(food) is none
+    way_out = job.relocations.first_where(it => {
+      it.from == place and ingredient.storage.has(it.to) and (it.takes_usable_food or not is_usable)
+    })
+
+    if way_out is some(relocation) and @can_put(kitchen, food, relocation.to) {
       @relocate(kitchen, food, relocation.to)
       continue
     }
@@ -478,7 +517,7 @@ fn Trial.carry_out(edit self, kitchen: Kitchen, job: Job, left_alone: [ItemId]) 
     ruling = @morning.ruling(food) else continue
     if not problems.any(problem => problem.covers(food, ruling)) { continue }
     proof only_equipment_covers(kitchen, food, place)
-    if @morning.spoiling_check(kitchen, place) is none { @restock(kitchen, food, place) }
+    if @can_put(kitchen, food, place) { @restock(kitchen, food, place) }
   }
 
   spec restocked = @morning.stocks.items
@@ -493,7 +532,7 @@ fn Trial.carry_out(edit self, kitchen: Kitchen, job: Job, left_alone: [ItemId]) 
 
 fn Trial.relocate(edit self, kitchen: Kitchen, food: ItemId, to: ItemId) {
   proved require @fits(kitchen), kitchen.can_keep(food, to)
-  proved require not is_spoiling_unit(kitchen, @morning, to)
+  proved require is_safe_place(kitchen, @morning, food, to)
   claim @fits(kitchen), checks_are_no_worse(kitchen, old @morning, @morning)
   claim every item: ItemId {
     item == food or is_untouched(old @morning, @morning, Int(item))
@@ -508,7 +547,7 @@ fn Trial.relocate(edit self, kitchen: Kitchen, food: ItemId, to: ItemId) {
 
 fn Trial.restock(edit self, kitchen: Kitchen, food: ItemId, place: ItemId?) {
   proved require @fits(kitchen), kitchen.can_keep(food, place)
-  proved require not is_spoiling_unit(kitchen, @morning, place)
+  proved require is_safe_place(kitchen, @morning, food, place)
   claim @fits(kitchen), checks_are_no_worse(kitchen, old @morning, @morning)
   claim every item: ItemId {
     item == food or is_untouched(old @morning, @morning, Int(item))
@@ -552,9 +591,11 @@ fn Trial.pass(edit self, kitchen: Kitchen, check: CheckId) {
 fn Trial.record(edit self, kitchen: Kitchen, take event: Event) {
   proved require @fits(kitchen), event.fits(kitchen), event is not :discard(_)
 
-  // No step of a fix puts food where it would be spoiled.
-  proved require not (event is :replace(_, place) | :move(_, place)
-    and is_spoiling_unit(kitchen, @morning, place))
+  // No step of a fix puts food where it would be spoiled, or food with a limit where it's exposed.
+  proved require if event is :replace(food, place) | :move(food, place) {
+    is_safe_place(kitchen, @morning, food, place)
+  }
+
   claim @fits(kitchen)
 
   @morning.record(kitchen, event)

@@ -187,6 +187,7 @@ fn follow_plan(start: Model) {
     before = model.available()
     expect_no_needless_check(model, fix)
     expect_backup_storage_used(model, fix)
+    expect not exposes_food(model, fix.steps)
     model = after_steps(model, fix.steps)
     expect not fix.restores.is_empty()
     expect model.available() == (before + fix.restores).sorted()
@@ -205,6 +206,23 @@ fn expect_no_wasted_food(after: Model, fix: Fix) {
   }
 }
 
+// Whether a step puts food that has a limit into a unit that's exposing food.
+fn exposes_food(before: Model, steps: [Step]) -> Bool {
+  after = after_steps(before, steps)
+  for index, step in steps {
+    (:replace(put) | :move(put)) = step else continue
+    has_limit = before.rules.ingredients.any(
+      food => food.name == put.ingredient and food.max_exposure is not none
+    )
+    is_exposing = before.rules.checks.any(
+      check => after.covers(check, put.into) and after.is_exposing(check, before.log.size + index)
+    )
+    if has_limit and is_exposing { return true }
+  }
+
+  false
+}
+
 fn without_check(steps: [Step], check: Str) -> List<Step> {
   steps.filter(step => match step {
     :reading(measure) | :recheck(measure) => measure.check != check
@@ -216,6 +234,7 @@ fn without_check(steps: [Step], check: Str) -> List<Step> {
 fn does_as_well(before: Model, steps: [Step], fix: Fix) -> Bool {
   menu = after_steps(before, steps).available()
   (before.available() + fix.restores).all(dish => menu.has(dish))
+    and not exposes_food(before, steps)
 }
 
 // Apart from the checks of its fresh stock, a fix only sees to those that some dish waits for.
@@ -278,7 +297,11 @@ fn expect_best_first(model: Model) {
   })
 
   unusable = model.rules.ingredients.filter(food => model.is_unusable(food))
-  replacements = unusable.map(food => List.filled(1, restock(food.name)))
+  replaceable = unusable.filter(food => {
+    not exposes_food(model, [:replace(Placement { ingredient: food.name, into: food.stored_in })])
+  })
+
+  replacements = replaceable.map(food => List.filled(1, restock(food.name)))
   for entries in repairs + replacements {
     after = Model { ..model, log: model.log + entries.map(entry => with_time(entry, model.now)) }
     expect after.available().size <= model.available().size + best.restores.size

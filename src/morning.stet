@@ -167,7 +167,7 @@ pub fn Morning.is_unchecked(self, kitchen: Kitchen, check: CheckId) -> Bool {
 }
 
 // A check that says this unit spoils any food that's put into it.
-pub fn Morning.spoiling_check(self, kitchen: Kitchen, place: ItemId?) -> CheckId? {
+fn Morning.spoiling_check(self, kitchen: Kitchen, place: ItemId?) -> CheckId? {
   proved require @statuses.items.size == kitchen.checks.size
   proved require not (place is some(unit) and Int(unit) >= kitchen.items.size)
   claim never panics

@@ -35,7 +35,7 @@ spec fn stock_is_no_worse(before: Morning, after: Morning, item: ItemId) -> Bool
 spec fn stocks_are_no_worse(before: Morning, job: Job, after: Morning) -> Bool {
   every item: ItemId {
     stock_is_no_worse(before, after, item)
-      or any relocation in job.relocations { relocation.from == place_of(before, item) }
+      or any relocation in job.relocations { relocation.takes(before, item) }
   }
 }
 

@@ -14,14 +14,17 @@ spec fn Problem.is_for(self, morning: Morning, fault: Fault) -> Bool {
   }
 }
 
-spec fn spoils_its_unit(kitchen: Kitchen, morning: Morning, check: CheckId, food: ItemId) -> Bool {
-  kitchen.covers(check, place_of(morning, food)) and status_of(morning, check).is_spoiling()
+spec fn delays_restock(kitchen: Kitchen, morning: Morning, check: CheckId, food: ItemId) -> Bool {
+  status = status_of(morning, check)
+  is_unusable(morning, food)
+    and kitchen.covers(check, place_of(morning, food))
+    and (status.is_spoiling() or (status.is_exposing() and has_limit(kitchen, food)))
 }
 
-// Food can be replaced once no check says that its storage spoils food.
+// Food can be replaced once no check says that its storage would spoil or expose it.
 spec fn can_restock(kitchen: Kitchen, morning: Morning, problems: [Problem], item: ItemId) -> Bool {
   is_covered(morning, problems, item) and every check: CheckId {
-    problems.has(:check(check)) or not spoils_its_unit(kitchen, morning, check, item)
+    problems.has(:check(check)) or not delays_restock(kitchen, morning, check, item)
   }
 }
 
@@ -96,7 +99,7 @@ spec fn clears_storage(
   food: ItemId,
 ) -> Bool {
   every check: CheckId {
-    problems.has(:check(check)) or not spoils_its_unit(kitchen, morning, check, food)
+    problems.has(:check(check)) or not delays_restock(kitchen, morning, check, food)
   }
 }
 
