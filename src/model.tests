@@ -446,6 +446,27 @@ fn powered_storage(edit rng: random.Rng) -> Rules {
   rules
 }
 
+// The same, but a generator keeps the units in service while the plant's checks expose their food.
+fn generator_storage(edit rng: random.Rng) -> Rules {
+  var rules = powered_storage(edit rng)
+  for edit unit in rules.equipment {
+    if unit.name is "compressor" | "power" { unit.backups = ["generator"] }
+  }
+
+  rules.checks.retain(check => not check.name.starts_with("plant"))
+  for subject in ["compressor", "power"] {
+    rules.checks.push(Check {
+      name: "{subject} holds",
+      of: subject,
+      range: Range { min: 0, max: 10 },
+      action: "mend",
+      spoils_food: :outside(Range { max: 20 }),
+    })
+  }
+
+  rules
+}
+
 // A morning that's spent moving food between units, before and after they're checked.
 fn Model.moving_food(seed: Int, make_rules: fn(edit random.Rng) -> Rules) -> Model {
   var rng = random.new(seed)
@@ -531,8 +552,9 @@ pub fn mornings(seed: Int) -> List<Model> {
     Model.moving_food(seed, shared_storage),
     Model.moving_food(seed, powered_storage),
   ]
-  untimed
-    + untimed.map(model => (if seed % 2 == 0 { model } else { model.milder() }).on_the_clock(seed))
+  var timed = untimed.map(model => if seed % 2 == 0 { model } else { model.milder() })
+  timed.push(Model.random(seed, generator_storage).milder())
+  untimed + timed.map(model => model.on_the_clock(seed))
 }
 
 // Visits this many mornings of each kind, and the same ones on every run.
