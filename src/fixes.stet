@@ -222,8 +222,18 @@ fn trimmed(
   claim result.follows(kitchen, morning, before),
     result.restores.size >= min(whole.restores.size, dish_count)
 
-  var best = whole
+  var best = whole, no_easier = List<Problem>()
   for problem in whole.job.problems {
+    scored = score(kitchen, morning, before, best.job.without(problem))
+    if scored.is_easier_than(best, dish_count) {
+      best = scored
+    } else if problem is :check(_) and scored.trial.events == best.trial.events {
+      no_easier.push(problem)
+    }
+  }
+
+  // Fresh stock is checked anyway, so its check only costs a step once the replacement is dropped.
+  for problem in no_easier {
     scored = score(kitchen, morning, before, best.job.without(problem))
     if scored.is_easier_than(best, dish_count) { best = scored }
   }

@@ -1,5 +1,5 @@
 import ./model { Model, every_short_morning, good_value, many_mornings, mornings }
-import ./chain { Check, Dish, Equipment, Name, Rules }
+import ./chain { Check, Dish, Equipment, Ingredient, Name, Rules }
 import ./decision { Fix, Step }
 import ./journal { Entry, Placement, Reading }
 import ./opening
@@ -145,6 +145,30 @@ test "a batch is thrown out before it's replaced, and not after" {
   fixes = planned_for(Rules { ..samples.rules(), dishes }, log)
   expect fixes[0] == "1: new lettuce in reach-in"
   expect fixes[1].contains("throw out the batch, new chicken")
+}
+
+test "food isn't checked once the fix does without replacing it" {
+  rules = Rules {
+    equipment: [
+      Equipment { name: "freezer", backups: ["cooler"] },
+      Equipment { name: "cooler" },
+      Equipment { name: "ice well", needs: ["ice"], backups: ["cooler"] },
+    ],
+    ingredients: [
+      Ingredient { name: "ice", stored_in: "freezer" },
+      Ingredient { name: "oysters", stored_in: "ice well" },
+    ],
+    dishes: [Dish { name: "Platter", needs: ["oysters"] }],
+    checks: [
+      Check { name: "clean", of: "ice", action: "melt" },
+      Check { name: "frozen", of: "freezer", action: "defrost" },
+      Check { name: "alive", of: "oysters", action: "return" },
+      Check { name: "clear", of: "ice", action: "melt" },
+    ],
+  }
+
+  expect planned_for(rules, [discard("ice"), answer("clear", false)])
+    == ["1: move oysters to cooler, read alive"]
 }
 
 fn passing(model: Model, name: Str) -> Reading {
