@@ -145,6 +145,17 @@ pub fn Kitchen.checks_covering(self, place: ItemId?) -> [CheckId] {
   if place is some(unit) { @coverage[unit] } else { [] }
 }
 
+pub fn Kitchen.checks_of(self, item: ItemId) -> List<CheckId> {
+  proved require Int(item) < @items.size
+  claim every id: CheckId { result.has(id) == (@checks.get(Int(id))?.subject == item) }
+
+  prove is_covered_right(@items, @checks, @coverage.items, Int(item)) by {
+    unfold is_coverage(@items, @checks, @coverage.items)
+  }
+
+  @coverage[item].filter(id => @checks[id].subject == item)
+}
+
 pub fn Kitchen.link(rules: Rules) -> Kitchen {
   // With Kitchen's own claims, this says that no rule is lost or changed.
   claim if succeeds { identical(result.rules, rules) }

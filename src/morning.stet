@@ -129,12 +129,8 @@ fn Morning.expose_food(edit self, kitchen: Kitchen, minutes: Size) {
 
 // The first check, in the rules' order, that's exposing this food.
 pub fn Morning.exposing_check(self, kitchen: Kitchen, food: ItemId) -> CheckId? {
-  covering = kitchen.checks_covering((try @stocks[food]).place)
-  for id: CheckId, check in kitchen.checks {
-    if @statuses[id].is_exposing() and (check.subject == food or covering.has(id)) { return id }
-  }
-
-  none
+  judging = kitchen.checks_of(food) + kitchen.checks_covering(@place(food))
+  judging.filter(check => @statuses[check].is_exposing()).min()
 }
 
 fn Morning.expire_checks(edit self, kitchen: Kitchen) {
@@ -304,7 +300,5 @@ fn Morning.put(edit self, kitchen: Kitchen, ingredient: ItemId, place: ItemId?) 
 }
 
 fn Morning.forget_readings(edit self, kitchen: Kitchen, ingredient: ItemId) {
-  for id: CheckId, check in kitchen.checks {
-    if check.subject == ingredient { @statuses[id] = @statuses[id].after_restocking() }
-  }
+  for id in kitchen.checks_of(ingredient) { @statuses[id] = @statuses[id].after_restocking() }
 }

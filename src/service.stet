@@ -174,10 +174,12 @@ fn stock_faults(kitchen: Kitchen, morning: Morning, item: ItemId) -> List<Fault>
 
   // Nor does moving the food.
   if stock.departures.is_empty() { return faults }
-  for id: CheckId, _ in kitchen.checks {
+  left_behind = stock.departures.flat_map(left => kitchen.coverage[left.unit]).sorted()
+  for at, id in left_behind {
     invariant lists_only_stock_faults(faults, kitchen, morning, item)
     invariant every done: CheckId {
-      if waits_for(kitchen, morning, item, done) and (Int(done) < Int(id) or covering.has(done)) {
+      if waits_for(kitchen, morning, item, done)
+          and (left_behind[..at].has(done) or covering.has(done)) {
         faults.has(:check(done))
       }
     }

@@ -33,6 +33,29 @@ powered["checks"] += [
     {"name": name, "of": name, "action": "mend", "spoils_food": "on_failure"} for name in compressors + ["mains"]
 ]
 
+# The same again, but each check is a number that expires, and each food has a limit.
+timed = copy.deepcopy(powered)
+for check in timed["checks"]:
+    check.update(range={"max": 0}, good_for=600)
+    if check["of"] not in stations:
+        check["spoils_food"] = {"outside": {"max": 4}}
+for food in timed["ingredients"]:
+    food["max_exposure"] = rng.randint(1, 1440)
+
+
+def whole_day(failing):
+    """Reads every check at midnight, and then moves some food in each minute of the day."""
+    backups = {unit["name"]: unit.get("backups") for unit in timed["equipment"]}
+    log = [
+        {"type": "reading", "check": check["name"], "value": int(failing(check["name"])), "at": "00:00"}
+        for check in timed["checks"]
+    ]
+    for minute in range(1440):
+        food = rng.choice(timed["ingredients"])
+        into = rng.choice(backups[food["stored_in"]])
+        log.append({"type": "move", "ingredient": food["name"], "into": into, "at": "%02d:%02d" % divmod(minute, 60)})
+    return log
+
 
 def morning(rules, failure_rate):
     return [
@@ -50,13 +73,17 @@ for title, rules, log, exit_code in [
     ("powered, mains skipped", powered, morning(powered, 0)[:-1], 4),
     ("powered, all failed", powered, morning(powered, 1), 4),
     ("powered, all skipped", powered, [], 4),
+    ("timed, all expired", timed, whole_day(lambda name: False), 4),
+    ("timed, mains failed", timed, whole_day(lambda name: name == "mains"), 4),
+    ("timed, all failed", timed, whole_day(lambda name: True), 4),
 ]:
     with open("rules.json", "w") as file:
         json.dump(rules, file)
     with open("log.json", "w") as file:
         json.dump(log, file)
     start = time.monotonic()
-    run = subprocess.run([os.environ["PROGRAM"], "--json", "rules.json", "log.json"], capture_output=True)
+    now = ["--now", "23:59"] if rules is timed else []
+    run = subprocess.run([os.environ["PROGRAM"], "--json", *now, "rules.json", "log.json"], capture_output=True)
     print(f"{title}: {time.monotonic() - start:.2f} s")
     assert run.returncode == exit_code, run.stderr
     decision = json.loads(run.stdout)
