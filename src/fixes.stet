@@ -527,6 +527,14 @@ fn Trial.carry_out(edit self, kitchen: Kitchen, job: Job, left_alone: [ItemId]) 
     ruling = @morning.ruling(food) else continue
     if not problems.any(problem => problem.covers(food, ruling)) { continue }
     proof only_equipment_covers(kitchen, food, place)
+    prove if job.relocations.is_empty() {
+      is_unusable(old @morning, food) and place_of(old @morning, food) == place
+    }
+
+    prove if job.relocations.is_empty() and can_restock(kitchen, old @morning, problems, food) {
+      is_safe_place(kitchen, @morning, food, place)
+    }
+
     if @can_put(kitchen, food, place) { @restock(kitchen, food, place) }
   }
 
@@ -573,7 +581,13 @@ fn Trial.restock(edit self, kitchen: Kitchen, food: ItemId, place: ItemId?) {
       was = status_of(old @morning, CheckId(index))
       redone: Status = if index < Int(id) and rule.level == :critical { :passed } else { :skipped }
       status_of(@morning, CheckId(index))
-        == if rule.subject == food and was.failure() is none { redone } else { was }
+        == if rule.subject != food {
+          was
+        } else if was.failure() is none {
+          redone
+        } else {
+          was.after_restocking()
+        }
     }
 
     if check.subject != food or @morning.statuses[id] != :skipped { continue }

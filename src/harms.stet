@@ -11,6 +11,13 @@ spec fn is_too_old(check: Check, entry: Entry, now: Int) -> Bool {
   check.good_for is some(limit) and now - entry.minute() > limit
 }
 
+spec fn has_only_old_passes(check: Check, log: [Entry], now: Int) -> Bool {
+  every entry in log {
+    history.outcome(check, entry) is none
+      or (is_pass(check, entry) and is_too_old(check, entry, now))
+  }
+}
+
 // A critical check of it has no passing reading that's recent enough. The subject is none for the
 // whole restaurant.
 pub spec fn is_unchecked(rules: Rules, log: [Entry], now: Int, subject: Str?) -> Bool {
@@ -65,14 +72,50 @@ pub spec fn is_condemned(rules: Rules, log: [Entry], food: Str) -> Bool {
 pub spec fn is_in_doubt(rules: Rules, log: [Entry], now: Int, food: Str) -> Bool {
   rules.is_ingredient(food) and any check in rules.checks {
     check.level == :critical and any at in 0..=log.size {
-      until = if at < log.size { log[at].minute() } else { now }
       rules.covers(check, history.place(rules, food, log[..at]))
         and not is_replaced_after(food, log, at - 1)
-        and every entry in log {
-          history.outcome(check, entry) is none
-            or (is_pass(check, entry) and is_too_old(check, entry, until))
-        }
+        and has_only_old_passes(check, log, history.minute_at(log, at, now))
     }
+  }
+}
+
+// By some entry, or by now, the food had been exposed for longer than its limit, and it wasn't
+// replaced.
+pub spec fn was_overexposed(rules: Rules, log: [Entry], now: Int, food: Str) -> Bool {
+  any at in 0..=log.size {
+    until = history.minute_at(log, at, now)
+    history.is_over_its_limit(rules, food, log[..at], until)
+      and not is_replaced_after(food, log, at - 1)
+  }
+}
+
+// This entry exposed the food, and up to the deadline the check didn't pass and the food wasn't
+// moved.
+spec fn is_left_until(
+  rules: Rules,
+  log: [Entry],
+  food: Str,
+  check: Check,
+  at: Int,
+  deadline: Int,
+) -> Bool {
+  0 <= at < log.size
+    and history.exposes(check, log[at])
+    and (check.of == food or rules.covers(check, history.place(rules, food, log[..at])))
+    and every later in at..log.size {
+      not history.replaces(food, log[later])
+        and not history.replaces(check.of, log[later])
+        and (log[later].minute() > deadline
+          or not (is_pass(check, log[later]) or history.moves(food, log[later])))
+    }
+}
+
+// One spell alone outlasted the limit. This doesn't lean on how history.stet adds up minutes.
+pub spec fn was_left_too_long(rules: Rules, log: [Entry], now: Int, food: Str) -> Bool {
+  rules.max_exposure(food) is some(limit) and any at, entry in log {
+    deadline = entry.minute() + limit
+    now > deadline
+      and any check in rules.checks { is_left_until(rules, log, food, check, at, deadline) }
   }
 }
 

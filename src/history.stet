@@ -13,6 +13,9 @@ pub spec fn minute_of_decision(log: [Entry], now: Time?) -> Int {
   if now is some(time) { time.minute } else { last_minute(log) }
 }
 
+// The time of an entry, or past the last one, `now`.
+pub spec fn minute_at(log: [Entry], at: Int, now: Int) -> Int { log.get(at)?.minute() else now }
+
 pub spec fn outcome(check: Check, entry: Entry) -> Outcome? {
   (:reading(reading) | :recheck(reading)) = entry else return none
   if reading.check == check.name { check.limits().judge(reading.value) } else { none }

@@ -174,6 +174,10 @@ pub fn check_times(rules: Rules, log: [Entry], now: Time?) {
 
   var latest = Time { minute: 0 }
   for index, entry in log {
+    invariant if index == 0 { latest.minute == 0 } else { log[index - 1].time() == latest }
+    invariant every done in 0..index { log[done].time() is not none }
+    invariant every done in 0..index - 1 { log[done].minute() <= log[done + 1].minute() }
+
     at = entry.time() else fail LogError { entry: index + 1, mistake: :needs_time }
     if at.minute < latest.minute {
       fail LogError { entry: index + 1, mistake: :goes_back(latest, at) }

@@ -109,16 +109,50 @@ pub fn replay(kitchen: Kitchen, events: [Logged], now: Time? = none) -> Morning 
 }
 
 fn Morning.wait_until(edit self, kitchen: Kitchen, time: Minute) {
+  proved require @fits(kitchen)
   require time >= @now
+  claim @now == time, @fits(kitchen)
+
+  // Time can only change a check by expiring its pass.
+  claim every check: CheckId {
+    was = status_of(old self, check)
+    status_of(self, check) == was or (was == :passed and status_of(self, check) is :expired(_))
+  }
+
+  claim every log: List<Entry> {
+    if (old self).agrees_with(kitchen, log) { @agrees_with(kitchen, log) }
+  }
 
   if time == @now { return }
   @expose_food(kitchen, time - @now)
   @now = time
   @expire_checks(kitchen)
+  prove has_waited(kitchen, old self, self)
+  proof still_fits(kitchen, old self, self)
+  prove every log: List<Entry> {
+    if (old self).agrees_with(kitchen, log) { @agrees_with(kitchen, log) }
+  } by {
+    still_agrees(kitchen, old self, self, log)
+  }
 }
 
 fn Morning.expose_food(edit self, kitchen: Kitchen, minutes: Size) {
+  proved require @fits(kitchen)
+  claim identical(self, Morning { ..old self, stocks: @stocks }),
+    @stocks.items.size == kitchen.items.size
+  claim every food: ItemId { has_aged(kitchen, old self, minutes, self, food) }
+
   for food: ItemId, item in kitchen.items {
+    invariant identical(self, Morning { ..old self, stocks: @stocks }),
+      @stocks.items.size == kitchen.items.size
+    invariant every other: ItemId {
+      if Int(other) < Int(food) {
+        has_aged(kitchen, old self, minutes, self, other)
+      } else {
+        @stocks.items.get(Int(other)) == (old @stocks).items.get(Int(other))
+      }
+    }
+
     limit = item.max_exposure else continue
     check = @exposing_check(kitchen, food) else continue
     edit stock = @stock(food)
@@ -129,12 +163,34 @@ fn Morning.expose_food(edit self, kitchen: Kitchen, minutes: Size) {
 
 // The first check, in the rules' order, that's exposing this food.
 pub fn Morning.exposing_check(self, kitchen: Kitchen, food: ItemId) -> CheckId? {
+  require Int(food) < kitchen.items.size
+  claim match result {
+    some(check) => is_exposed_by(kitchen, self, food, check)
+    none => not is_exposed(kitchen, self, food)
+  }
+
   judging = kitchen.checks_of(food) + kitchen.checks_covering(@place(food))
   judging.filter(check => @statuses[check].is_exposing()).min()
 }
 
 fn Morning.expire_checks(edit self, kitchen: Kitchen) {
+  claim identical(self, Morning { ..old self, statuses: @statuses }),
+    @statuses.items.size == (old @statuses).items.size
+  claim every id: CheckId {
+    is_aged_status(kitchen, old self, @now, id, status_of(self, id))
+  }
+
   for id: CheckId, check in kitchen.checks {
+    invariant identical(self, Morning { ..old self, statuses: @statuses }),
+      @statuses.items.size == (old @statuses).items.size
+    invariant every other: CheckId {
+      if Int(other) < Int(id) {
+        is_aged_status(kitchen, old self, @now, other, status_of(self, other))
+      } else {
+        status_of(self, other) == status_of(old self, other)
+      }
+    }
+
     good_until = (@latest_passes[id] else continue) + (check.good_for else continue)
     if @statuses[id] == :passed and @now > good_until { @statuses[id] = :expired(good_until + 1) }
   }
@@ -216,6 +272,9 @@ pub fn Morning.record(edit self, kitchen: Kitchen, event: Event) {
   // A check passes whenever it has earned that, and no event changes a check that it isn't about.
   claim checks_follow(kitchen, old self, event, self)
 
+  // An event takes no time, and only fresh stock resets the minutes that food has used.
+  claim times_follow(kitchen, old self, event, self), minutes_follow(old self, event, self)
+
   // Food is where it was last put, and remembers each unit that it has left until it's replaced.
   claim places_follow(old self, event, self)
   claim departures_follow(old self, event, self)
@@ -251,8 +310,7 @@ fn Morning.stock(self, ingredient: ItemId) -> edit Stock {
   @stocks[ingredient] else panic("an event only names an ingredient as its food")
 }
 
-// Whether it was moved out of a unit that the check covers, while that awaited the reading that it
-// still does.
+// Whether the check is skipped or expired, and the stock has left a unit that it covers since then.
 pub fn Stock.has_left_unread(self, kitchen: Kitchen, check: CheckId, status: Status) -> Bool {
   since = status.unread_since() else return false
   @departures.any(left => left.at >= since and kitchen.coverage[left.unit].has(check))
@@ -300,5 +358,16 @@ fn Morning.put(edit self, kitchen: Kitchen, ingredient: ItemId, place: ItemId?) 
 }
 
 fn Morning.forget_readings(edit self, kitchen: Kitchen, ingredient: ItemId) {
-  for id in kitchen.checks_of(ingredient) { @statuses[id] = @statuses[id].after_restocking() }
+  proved require @statuses.items.size == kitchen.checks.size, Int(ingredient) < kitchen.items.size
+
+  own = kitchen.checks_of(ingredient)
+  for at, id in own {
+    invariant @statuses.items.size == kitchen.checks.size
+    invariant every index, was in (old @statuses).items {
+      @statuses.items[index]
+        == if own[..at].has(CheckId(index)) { was.after_restocking() } else { was }
+    }
+
+    @statuses[id] = @statuses[id].after_restocking()
+  }
 }

@@ -129,7 +129,6 @@ pub spec fn checks_follow(kitchen: Kitchen, before: Morning, event: Event, after
   }
 }
 
-// An event takes no time.
 spec fn times_follow(kitchen: Kitchen, before: Morning, event: Event, after: Morning) -> Bool {
   after.now == before.now and every check: CheckId {
     latest_pass_of(after, check)
@@ -165,6 +164,79 @@ spec fn rulings_follow(kitchen: Kitchen, before: Morning, event: Event, after: M
     stays_unusable = is_unusable(before, item) and not is_replacement(event, item)
     is_unusable(after, item) == (stays_unusable or rules_out(kitchen, before, event, item))
   }
+}
+
+spec fn minutes_follow(before: Morning, event: Event, after: Morning) -> Bool {
+  every item: ItemId {
+    minutes_of(after, item)
+      == if is_replacement(event, item) { 0 } else { minutes_of(before, item) }
+  }
+}
+
+spec fn is_exposed_by(kitchen: Kitchen, morning: Morning, item: ItemId, check: CheckId) -> Bool {
+  status_of(morning, check).is_exposing()
+    and (kitchen.checks.get(Int(check))?.subject == item
+      or kitchen.covers(check, place_of(morning, item)))
+}
+
+pub spec fn is_exposed(kitchen: Kitchen, morning: Morning, item: ItemId) -> Bool {
+  any check: CheckId { is_exposed_by(kitchen, morning, item, check) }
+}
+
+// Food that has a limit and is exposed uses up these minutes, and is ruled out past its limit.
+// Nothing else about any food changes.
+spec fn has_aged(
+  kitchen: Kitchen,
+  before: Morning,
+  minutes: Int,
+  after: Morning,
+  item: ItemId,
+) -> Bool {
+  (was, now) = (before.stocks.items.get(Int(item)), after.stocks.items.get(Int(item)))
+  limit = kitchen.items.get(Int(item))?.max_exposure else return now == was
+  if not is_exposed(kitchen, before, item) { return now == was }
+  was is some(some(earlier))
+    and now is some(some(stock))
+    and stock.place == earlier.place
+    and stock.departures == earlier.departures
+    and stock.minutes_exposed == earlier.minutes_exposed + minutes
+    and if earlier.ruling is none and stock.minutes_exposed > limit {
+      stock.ruling is some(:spoiled(check)) and is_exposed_by(kitchen, before, item, check)
+    } else {
+      stock.ruling == earlier.ruling
+    }
+}
+
+// A pass that's too old by now has expired, and any other status is as it was.
+spec fn is_aged_status(
+  kitchen: Kitchen,
+  before: Morning,
+  now: Int,
+  check: CheckId,
+  after: Status,
+) -> Bool {
+  if status_of(before, check) == :passed
+      and latest_pass_of(before, check) is some(passed_at)
+      and kitchen.checks.get(Int(check))?.good_for is some(limit)
+      and now - passed_at > limit {
+    return after is :expired(since) and since == passed_at + limit + 1
+  }
+
+  after == status_of(before, check)
+}
+
+// All that happened between the two is that time passed.
+spec fn has_waited(kitchen: Kitchen, before: Morning, after: Morning) -> Bool {
+  after.now >= before.now
+    and after.statuses.items.size == before.statuses.items.size
+    and after.stocks.items.size == before.stocks.items.size
+    and after.latest_passes.items == before.latest_passes.items
+    and (every check: CheckId {
+      is_aged_status(kitchen, before, after.now, check, status_of(after, check))
+    })
+    and every item: ItemId {
+      has_aged(kitchen, before, after.now - before.now, after, item)
+    }
 }
 
 // Every failure is followed by the required action.
@@ -248,13 +320,14 @@ pub spec fn Morning.agrees_with(self, kitchen: Kitchen, log: [Entry]) -> Bool {
 }
 
 // It has a status for each check and a stock for each ingredient, in that food's own storage. No
-// advisory check is spoiling food, and no usable food is in a unit that is.
+// advisory check is spoiling or exposing food, and no usable food is in a unit that's spoiling it.
 pub spec fn Morning.fits(self, kitchen: Kitchen) -> Bool {
   @statuses.items.size == kitchen.checks.size
     and @latest_passes.items.size == kitchen.checks.size
     and @stocks.items.size == kitchen.items.size
     and (every index, check in kitchen.checks {
-      check.level != :advisory or not @statuses.items[index].is_spoiling()
+      status = @statuses.items[index]
+      check.level != :advisory or not (status.is_spoiling() or status.is_exposing())
     })
     and every index, slot in @stocks.items {
       match slot {

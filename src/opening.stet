@@ -10,14 +10,15 @@ import ./harms
 import ./history
 import ./journal { Action, Entry, Event, Placement }
 import ./kitchen { CheckId, ItemId, Kitchen }
-import ./morning { Morning, is_unusable, replay }
+import ./morning { Morning, exposes_the_same, is_exposed, is_unusable, minutes_of, replay }
 import ./readiness
 import ./service { Fault, assess }
 import ./tracing { Trace }
 
-spec fn is_listed(dishes: [Listing], is_available: [Bool]) -> Bool {
-  dishes.all(dish => dish.status == :available) == not is_available.has(false)
-    and dishes.all(dish => dish.status == :blocked) == not is_available.has(true)
+spec fn is_verdict_on(verdict: Verdict, dishes: [Listing]) -> Bool {
+  opaque
+  (verdict == :open_fully) == dishes.all(dish => dish.status == :available)
+    and (verdict == :stay_closed) == dishes.all(dish => dish.status == :blocked)
 }
 
 spec fn lists_checks(results: [CheckResult], rules: Rules, log: [Entry], now: Int) -> Bool {
@@ -38,6 +39,35 @@ spec fn lists_unusable_food(listed: [UnusableFood], rules: Rules, log: [Entry], 
   }
 }
 
+spec fn is_on_the_clock(rules: Rules, log: [Entry], now: Int, food: Str) -> Bool {
+  rules.max_exposure(food) is not none
+    and not history.is_unusable(rules, food, log, now)
+    and (history.minutes_exposed(rules, food, log, now) > 0 or history.is_exposed(rules, food, log))
+}
+
+spec fn has_its_minutes(food: Exposure, rules: Rules, log: [Entry], now: Int) -> Bool {
+  last_usable = now + food.left
+  food.used == history.minutes_exposed(rules, food.ingredient, log, now)
+    and rules.max_exposure(food.ingredient) is some(limit)
+    and food.left == limit - food.used
+    and if history.is_exposed(rules, food.ingredient, log) and last_usable <= 23 * 60 + 59 {
+      food.until is some(time) and time.minute == last_usable
+    } else {
+      food.until is none
+    }
+}
+
+spec fn lists_exposure(listed: [Exposure], rules: Rules, log: [Entry], now: Int) -> Bool {
+  (every food in listed {
+    is_on_the_clock(rules, log, now, food.ingredient) and has_its_minutes(food, rules, log, now)
+  })
+    and every ingredient in rules.ingredients {
+      if is_on_the_clock(rules, log, now, ingredient.name) {
+        any food in listed { food.ingredient == ingredient.name }
+      }
+    }
+}
+
 // Fails with a RulesError or a LogError if the input makes no sense.
 pub fn decide(rules: Rules, log: [Entry], now: Time?) -> Decision {
   spec minute = history.minute_of_decision(log, now)
@@ -50,10 +80,7 @@ pub fn decide(rules: Rules, log: [Entry], now: Time?) -> Decision {
   }
 
   // The verdict says what the list of dishes says.
-  claim if succeeds {
-    (result.verdict == :open_fully) == result.dishes.all(dish => dish.status == :available)
-      and (result.verdict == :stay_closed) == result.dishes.all(dish => dish.status == :blocked)
-  }
+  claim if succeeds { is_verdict_on(result.verdict, result.dishes) }
 
   // A dish is offered exactly when the restaurant, the essentials and its own needs are in order.
   claim if succeeds {
@@ -66,6 +93,11 @@ pub fn decide(rules: Rules, log: [Entry], now: Time?) -> Decision {
   claim if succeeds { lists_checks(result.checks, rules, log, minute) }
   claim if succeeds {
     lists_unusable_food(result.unusable_food, rules, log, minute)
+  }
+
+  // So is the food on the clock, if the decision has a time.
+  claim if succeeds and now is not none {
+    result.exposure is some(listed) and lists_exposure(listed, rules, log, minute)
   }
 
   // No dish is offered on a skipped or expired critical check, or on a recheck that came before the
@@ -99,6 +131,19 @@ pub fn decide(rules: Rules, log: [Entry], now: Time?) -> Decision {
     }
   }
 
+  // No dish is made from food that was exposed for longer than its limit, whatever has been moved
+  // or repaired since.
+  claim if succeeds {
+    every index, dish in rules.dishes {
+      every need in dish.needs {
+        if harms.was_overexposed(rules, log, minute, need)
+            or harms.was_left_too_long(rules, log, minute, need) {
+          result.dishes[index].status == :blocked
+        }
+      }
+    }
+  }
+
   // No check is accepted that says it spoils food, and is of a station or the whole restaurant.
   claim if succeeds { rules.can_honor_spoilage() }
 
@@ -121,6 +166,7 @@ pub fn decide(rules: Rules, log: [Entry], now: Time?) -> Decision {
   journal.check_times(rules, log, now)
   morning = replay(kitchen, journal.resolve(kitchen, log), now)
   service = assess(kitchen, morning)
+  proof history.ordered_log_runs_forward(log, now, log.size)
   proof if harms.is_good_morning(rules, log, minute) {
     harms.good_morning_is_sound(rules, log, minute)
   }
@@ -136,10 +182,11 @@ pub fn decide(rules: Rules, log: [Entry], now: Time?) -> Decision {
   })
 
   // The list says what the verdict is made from.
-  prove is_listed(dishes, service.is_available)
+  verdict = verdict_on(service.is_available)
+  proof verdict_fits_the_list(service.is_available, dishes)
 
   Decision {
-    verdict: verdict_on(service.is_available),
+    verdict,
     as_of: now,
     exposure: if now is none { none } else { food_on_the_clock(rules, kitchen, morning) },
     dishes,
@@ -159,9 +206,29 @@ pub fn decide(rules: Rules, log: [Entry], now: Time?) -> Decision {
   }
 }
 
+// With the same log, a later decision never makes a blocked dish available.
+pub proof fn waiting_restores_nothing(rules: Rules, log: [Entry], sooner: Time, later: Time) {
+  require sooner.minute <= later.minute
+  claim if decide(rules, log, sooner) returns first {
+    if decide(rules, log, later) returns second {
+      every index, dish in first.dishes {
+        if dish.status == :blocked { second.dishes[index].status == :blocked }
+      }
+    }
+  }
+
+  harms.could_serve_sooner(rules, log, sooner.minute, later.minute)
+}
+
 fn verdict_on(is_available: [Bool]) -> Verdict {
   if not is_available.has(true) { return :stay_closed }
   if is_available.has(false) { :reduced_menu } else { :open_fully }
+}
+
+proof fn verdict_fits_the_list(is_available: List<Bool>, dishes: [Listing]) {
+  require dishes.size == is_available.size > 0
+  require every index, dish in dishes { (dish.status == :available) == is_available[index] }
+  claim is_verdict_on(verdict_on(is_available), dishes)
 }
 
 fn check_results(kitchen: Kitchen, morning: Morning) -> List<CheckResult> {
@@ -227,19 +294,49 @@ fn unusable_food(kitchen: Kitchen, morning: Morning) -> List<UnusableFood> {
 }
 
 fn food_on_the_clock(rules: Rules, kitchen: Kitchen, morning: Morning) -> List<Exposure> {
-  rules.ingredients.filter_map(food => exposure_of(kitchen, morning, food))
+  proved require identical(kitchen.rules, rules)
+  claim every log: List<Entry> {
+    if morning.agrees_with(kitchen, log) { lists_exposure(result, rules, log, morning.now) }
+  }
+
+  rules.ingredients.filter_map(food => exposure_of(kitchen, morning, food.name))
 }
 
-fn exposure_of(kitchen: Kitchen, morning: Morning, food: Ingredient) -> Exposure? {
-  limit = try food.max_exposure
-  id = kitchen.find_item(food.name) else panic("each ingredient is linked")
+fn exposure_of(kitchen: Kitchen, morning: Morning, name: Str) -> Exposure? {
+  claim every log: List<Entry> {
+    if morning.agrees_with(kitchen, log) {
+      (result is not none) == is_on_the_clock(kitchen.rules, log, morning.now, name)
+    }
+  }
+
+  claim every log: List<Entry> {
+    if morning.agrees_with(kitchen, log) and result is some(food) {
+      food.ingredient == name and has_its_minutes(food, kitchen.rules, log, morning.now)
+    }
+  }
+
+  id = kitchen.find_item(name) else panic("each ingredient is linked")
+  prove kitchen.name_of(id) == name
+    and kitchen.items[id].max_exposure == kitchen.rules.max_exposure(name)
+  limit = try kitchen.items[id].max_exposure
+  prove every log: List<Entry> {
+    if morning.agrees_with(kitchen, log) {
+      is_exposed(kitchen, morning, id) == history.is_exposed(kitchen.rules, name, log)
+        and minutes_of(morning, id)
+          == history.minutes_exposed(kitchen.rules, name, log, morning.now)
+        and is_unusable(morning, id) == history.is_unusable(kitchen.rules, name, log, morning.now)
+    }
+  } by {
+    exposes_the_same(kitchen, id, name, morning, log)
+  }
+
   stock = morning.stocks[id] else panic("each ingredient has a stock")
   used = stock.minutes_exposed
-  is_exposed = morning.exposing_check(kitchen, id) is not none
-  if stock.ruling is not none or (used == 0 and not is_exposed) { return none }
+  is_running = morning.exposing_check(kitchen, id) is not none
+  if stock.ruling is not none or (used == 0 and not is_running) { return none }
   left = limit - used
   until = Minute.of(morning.now + left).map(minute => Time { minute })
-  Exposure { ingredient: food.name, used, left, until: if is_exposed { until } else { none } }
+  Exposure { ingredient: name, used, left, until: if is_running { until } else { none } }
 }
 
 fn cause_of(kitchen: Kitchen, fault: Fault) -> Cause {

@@ -6,11 +6,17 @@ spec fn is_clear(kitchen: Kitchen, morning: Morning, check: CheckId) -> Bool {
   not stops_service(rule.level, status_of(morning, check))
 }
 
+spec fn is_no_worse_failure(was: Status, now: Status) -> Bool {
+  (was, now) is (:failed(_), :failed(_)) | (:failed(_) | :corrected(_), :corrected(_))
+    and now.is_spoiling() == was.is_spoiling()
+    and (was.is_exposing() or not now.is_exposing())
+}
+
 spec fn checks_are_no_worse(kitchen: Kitchen, before: Morning, after: Morning) -> Bool {
   every check: CheckId {
     (was, now) = (status_of(before, check), status_of(after, check))
     now == was
-      or (was is :failed(failure) and now == :corrected(failure))
+      or is_no_worse_failure(was, now)
       or now == :passed
       or (now == :skipped and is_clear(kitchen, after, check))
   }

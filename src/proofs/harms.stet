@@ -1,56 +1,220 @@
 // Why the rules for what's in service keep each harm away.
 part of harms
 
+proof fn doubtful_stay_waits(
+  rules: Rules,
+  log: [Entry],
+  now: Int,
+  food: Str,
+  check: Check,
+  at: Int,
+) {
+  require history.runs_forward(log, now), 0 <= at <= log.size
+  require rules.covers(check, history.place(rules, food, log[..at])),
+    not is_replaced_after(food, log, at - 1)
+  require has_only_old_passes(check, log, history.minute_at(log, at, now))
+  claim history.unread_since(check, log, now) is not none
+  claim rules.covers(check, history.place(rules, food, log))
+    or history.has_left_unread(rules, check, food, log, now)
+
+  history.finds_the_latest_pass(check, log)
+  prove history.unread_since(check, log, now) is some(since)
+      and since <= history.minute_at(log, at, now)
+    or at == log.size and history.is_skipped(check, log)
+  history.stays_or_leaves(rules, food, log, at, history.unread_since(check, log, now) else 0)
+}
+
 proof fn doubtful_food_waits(rules: Rules, log: [Entry], now: Int, food: Str) {
+  require history.runs_forward(log, now)
   claim if is_in_doubt(rules, log, now, food) { readiness.awaits_a_check(rules, log, now, food) }
 
-  prove every at in 0..=log.size {
-    if history.place(rules, food, log[..at]) is some(unit)
-        and not is_replaced_after(food, log, at - 1) {
-      history.place(rules, food, log) == unit or history.has_left(rules, food, unit, 0, log)
+  prove every check in rules.checks {
+    every at in 0..=log.size {
+      if check.level == :critical
+          and rules.covers(check, history.place(rules, food, log[..at]))
+          and not is_replaced_after(food, log, at - 1)
+          and has_only_old_passes(check, log, history.minute_at(log, at, now)) {
+        readiness.awaits_a_check(rules, log, now, food)
+      }
     }
   } by {
-    history.stays_or_leaves(rules, food, log, at)
+    doubtful_stay_waits(rules, log, now, food, check, at)
+  }
+}
+
+// The spell's minutes are all counted, up to `end`, or else they've passed the deadline already.
+proof fn spell_is_counted(
+  rules: Rules,
+  log: [Entry],
+  now: Int,
+  food: Str,
+  check: Check,
+  at: Int,
+  deadline: Int,
+  end: Int,
+) {
+  require history.runs_forward(log, now), rules.checks.has(check)
+  require is_left_until(rules, log, food, check, at, deadline), at < end <= log.size
+  decreases end - at
+
+  spec until = history.minute_at(log, end, now)
+  spec reached = log[at].minute() + history.minutes_exposed(rules, food, log[..end], until)
+  claim reached > deadline
+    or (reached >= until
+      and history.is_exposing(check, log[..end])
+      and history.place(rules, food, log[..end]) == history.place(rules, food, log[..at]))
+
+  history.minutes_are_not_negative(rules, food, log, at, now)
+  if end > at + 1 {
+    spell_is_counted(rules, log, now, food, check, at, deadline, end - 1)
+  }
+
+  history.step_minutes(rules, food, log, end - 1, until)
+  history.step_rechecked(check, log, end - 1)
+  history.step_exposing(check, log, end - 1)
+  history.step_place(rules, food, log, end - 1)
+}
+
+proof fn exposed_food_stays_out(rules: Rules, log: [Entry], now: Int, food: Str) {
+  require history.runs_forward(log, now)
+  claim if was_overexposed(rules, log, now, food) or was_left_too_long(rules, log, now, food) {
+    rules.is_ingredient(food) and history.is_over_its_limit(rules, food, log, now)
+  }
+
+  used = history.minutes_exposed(rules, food, log, now)
+  prove every at in 0..=log.size {
+    if not is_replaced_after(food, log, at - 1) {
+      history.minutes_exposed(rules, food, log[..at], history.minute_at(log, at, now)) <= used
+    }
+  } by {
+    history.minutes_are_kept(rules, food, log, at, now)
+  }
+
+  if rules.max_exposure(food) is some(limit) {
+    prove every at, entry in log {
+      every check in rules.checks {
+        if now > entry.minute() + limit
+            and is_left_until(rules, log, food, check, at, entry.minute() + limit) {
+          used > limit
+        }
+      }
+    } by {
+      spell_is_counted(rules, log, now, food, check, at, entry.minute() + limit, log.size)
+    }
+  }
+}
+
+spec fn is_unfit(rules: Rules, log: [Entry], now: Int, food: Str) -> Bool {
+  is_condemned(rules, log, food)
+    or is_in_doubt(rules, log, now, food)
+    or was_overexposed(rules, log, now, food)
+    or was_left_too_long(rules, log, now, food)
+}
+
+proof fn what_clears_is_safe(rules: Rules, log: [Entry], now: Int, subject: Str?) {
+  require readiness.clears_checks(rules, log, now, subject)
+  claim not is_unsafe(rules, log, now, subject)
+
+  prove every check in rules.checks {
+    if history.is_current(check, log, now) {
+      any entry in log { is_pass(check, entry) and not is_too_old(check, entry, now) }
+    }
+  } by {
+    history.finds_the_latest_pass(check, log)
   }
 }
 
 proof fn met_needs_are_safe(rules: Rules, log: [Entry], now: Int, needs: [Name]) {
-  require readiness.are_met(rules, log, now, needs, rules.item_count())
+  require history.runs_forward(log, now),
+    readiness.are_met(rules, log, now, needs, rules.item_count())
   require every food in rules.ingredients { rules.backups_of(food.name).is_empty() }
   claim not has_unsafe_need(rules, log, now, needs)
-  claim every need in needs {
-    not is_condemned(rules, log, need) and not is_in_doubt(rules, log, now, need)
-  }
+  claim every need in needs { not is_unfit(rules, log, now, need) }
 
   prove every name: Name {
     if readiness.works(rules, log, now, name, rules.item_count()) {
       not is_unsafe(rules, log, now, name) and not is_condemned(rules, log, name)
     }
+  } by {
+    what_clears_is_safe(rules, log, now, name)
   }
 
-  prove every need in needs { not is_in_doubt(rules, log, now, need) } by {
+  prove every need in needs { not is_unfit(rules, log, now, need) } by {
     doubtful_food_waits(rules, log, now, need)
+    exposed_food_stays_out(rules, log, now, need)
   }
 }
 
 pub proof fn what_is_served_is_safe(rules: Rules, log: [Entry], now: Int) {
+  require history.runs_forward(log, now)
   require every food in rules.ingredients { rules.backups_of(food.name).is_empty() }
   claim every dish in rules.dishes {
     if readiness.can_serve(rules, log, now, dish) {
       not is_unsafe(rules, log, now, none)
         and not has_unsafe_need(rules, log, now, rules.essential)
         and not has_unsafe_need(rules, log, now, dish.needs)
-        and every need in dish.needs {
-          not is_condemned(rules, log, need) and not is_in_doubt(rules, log, now, need)
-        }
+        and every need in dish.needs { not is_unfit(rules, log, now, need) }
     }
   } by {
+    what_clears_is_safe(rules, log, now, none)
     met_needs_are_safe(rules, log, now, rules.essential)
     met_needs_are_safe(rules, log, now, dish.needs)
   }
 }
 
+proof fn good_morning_exposes_nothing(rules: Rules, log: [Entry], now: Int, food: Str) {
+  require every check in rules.checks {
+    every entry in log { not is_failure(check, entry) }
+  }
+
+  decreases log.size
+  claim history.minutes_exposed(rules, food, log, now) == 0
+
+  prove not history.is_exposed(rules, food, log)
+
+  if log.last() is some(last) {
+    good_morning_exposes_nothing(rules, log[..log.size - 1], last.minute(), food)
+  }
+}
+
 pub proof fn good_morning_is_sound(rules: Rules, log: [Entry], now: Int) {
-  require is_good_morning(rules, log, now)
+  require history.runs_forward(log, now), is_good_morning(rules, log, now)
   claim readiness.is_all_sound(rules, log, now)
+
+  prove every check in rules.checks {
+    if check.level == :critical { history.is_current(check, log, now) }
+  } by {
+    history.finds_the_latest_pass(check, log)
+  }
+
+  prove every food: Text { not history.is_unusable(rules, food, log, now) } by {
+    good_morning_exposes_nothing(rules, log, now, food)
+  }
+}
+
+proof fn worked_sooner(rules: Rules, log: [Entry], sooner: Int, later: Int, depth: Int) {
+  require sooner <= later
+  decreases depth
+  claim every name: Text {
+    if readiness.works(rules, log, later, name, depth) {
+      readiness.works(rules, log, sooner, name, depth)
+    }
+  }
+
+  prove every name: Text {
+    if readiness.is_sound(rules, log, later, name) { readiness.is_sound(rules, log, sooner, name) }
+  }
+
+  if depth > 0 { worked_sooner(rules, log, sooner, later, depth - 1) }
+}
+
+pub proof fn could_serve_sooner(rules: Rules, log: [Entry], sooner: Int, later: Int) {
+  require sooner <= later
+  claim every dish in rules.dishes {
+    if readiness.can_serve(rules, log, later, dish) {
+      readiness.can_serve(rules, log, sooner, dish)
+    }
+  }
+
+  worked_sooner(rules, log, sooner, later, rules.item_count())
 }

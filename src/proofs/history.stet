@@ -56,14 +56,96 @@ pub proof fn step_ruled_out(rules: Rules, food: Str, log: [Entry], at: Int) {
       or (is_ruled_out(rules, food, log[..at]) and not replaces(food, log[at])))
 }
 
-// Until it's replaced, food is still in each unit that it was in, or else has left it.
-pub proof fn stays_or_leaves(rules: Rules, food: Str, log: [Entry], at: Int) {
-  require 0 <= at <= log.size
+pub proof fn step_exposing(check: Check, log: [Entry], at: Int) {
+  require 0 <= at < log.size
+  claim is_exposing(check, log[..at + 1])
+    == (not is_rechecked(check, log[..at + 1])
+      and not replaces(check.of, log[at])
+      and (exposes(check, log[at]) or is_exposing(check, log[..at])))
+}
+
+pub proof fn step_latest_pass(check: Check, log: [Entry], at: Int) {
+  require 0 <= at < log.size
+  claim latest_pass(check, log[..at + 1])
+    == if is_pass(check, log[at]) { log[at].minute() } else { latest_pass(check, log[..at]) }
+}
+
+pub proof fn step_minutes(rules: Rules, food: Str, log: [Entry], at: Int, now: Int) {
+  require 0 <= at < log.size
+  claim minutes_exposed(rules, food, log[..at + 1], now)
+    == (if replaces(food, log[at]) {
+      0
+    } else {
+      minutes_exposed(rules, food, log[..at], log[at].minute())
+    }) + (if is_exposed(rules, food, log[..at + 1]) { now - log[at].minute() } else { 0 })
+}
+
+pub proof fn waiting_adds_minutes(rules: Rules, food: Str, log: [Entry], from: Int, to: Int) {
+  claim minutes_exposed(rules, food, log, to)
+    == minutes_exposed(rules, food, log, from)
+      + (if is_exposed(rules, food, log) { to - from } else { 0 })
+}
+
+pub spec fn runs_forward(log: [Entry], now: Int) -> Bool {
+  every later, entry in log {
+    entry.minute() <= now and every earlier in 0..later { log[earlier].minute() <= entry.minute() }
+  }
+}
+
+pub proof fn ordered_log_runs_forward(log: [Entry], now: Time?, end: Int) {
+  require journal.is_in_order(log, now), 0 <= end <= log.size
+  decreases end
+  claim runs_forward(log[..end], minute_at(log, end, minute_of_decision(log, now)))
+
+  if end > 0 { ordered_log_runs_forward(log, now, end - 1) }
+}
+
+pub proof fn finds_the_latest_pass(check: Check, log: [Entry]) {
+  decreases log.size
+  claim match latest_pass(check, log) {
+    some(minute) => any at, entry in log {
+      is_pass(check, entry)
+        and entry.minute() == minute
+        and every later in at + 1..log.size { not is_pass(check, log[later]) }
+    }
+    none => every entry in log { not is_pass(check, entry) }
+  }
+
+  if log.size > 0 { finds_the_latest_pass(check, log[..log.size - 1]) }
+}
+
+// Until it's replaced, food is still in each unit that it was in, or else has left it since.
+pub proof fn stays_or_leaves(rules: Rules, food: Str, log: [Entry], at: Int, since: Int) {
+  require 0 <= at <= log.size, every later in at..log.size { log[later].minute() >= since }
   decreases log.size - at
   claim if place(rules, food, log[..at]) is some(unit)
       and not is_replaced_after(food, log, at - 1) {
-    place(rules, food, log) == unit or has_left(rules, food, unit, 0, log)
+    place(rules, food, log) == unit or has_left(rules, food, unit, since, log)
   }
 
-  if at < log.size { stays_or_leaves(rules, food, log, at + 1) }
+  if at < log.size { stays_or_leaves(rules, food, log, at + 1, since) }
+}
+
+// Until it's replaced, food keeps the minutes that it has used.
+pub proof fn minutes_are_kept(rules: Rules, food: Str, log: [Entry], at: Int, now: Int) {
+  require 0 <= at <= log.size, runs_forward(log, now), not is_replaced_after(food, log, at - 1)
+  decreases log.size - at
+  claim minutes_exposed(rules, food, log[..at], minute_at(log, at, now))
+    <= minutes_exposed(rules, food, log, now)
+
+  if at < log.size {
+    step_minutes(rules, food, log, at, minute_at(log, at + 1, now))
+    minutes_are_kept(rules, food, log, at + 1, now)
+  }
+}
+
+pub proof fn minutes_are_not_negative(rules: Rules, food: Str, log: [Entry], at: Int, now: Int) {
+  require 0 <= at <= log.size, runs_forward(log, now)
+  decreases at
+  claim minutes_exposed(rules, food, log[..at], minute_at(log, at, now)) >= 0
+
+  if at > 0 {
+    step_minutes(rules, food, log, at - 1, minute_at(log, at, now))
+    minutes_are_not_negative(rules, food, log, at - 1, now)
+  }
 }

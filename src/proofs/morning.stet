@@ -1,4 +1,4 @@
-// Why a morning that agrees with a log so far still does after the next entry.
+// Why a morning that agrees with a log so far still does after the next entry, or a wait.
 part of morning
 
 proof fn keeps_agreeing(
@@ -15,7 +15,8 @@ proof fn keeps_agreeing(
   require checks_follow(kitchen, before, event, after),
     rulings_follow(kitchen, before, event, after)
   require places_follow(before, event, after), departures_follow(before, event, after)
-  require times_follow(kitchen, before, event, after), before.now == log[at].minute()
+  require times_follow(kitchen, before, event, after), minutes_follow(before, event, after)
+  require before.now == log[at].minute()
   claim after.agrees_with(kitchen, log[..at + 1])
 
   prove every index, check in kitchen.rules.checks {
@@ -24,6 +25,8 @@ proof fn keeps_agreeing(
   } by {
     id = CheckId(index)
     status_keeps_agreeing(kitchen, id, status_of(before, id), event, status_of(after, id), log, at)
+    means_the_same_to_a_check(kitchen, id, event, log[at])
+    history.step_latest_pass(check, log, at)
   }
 
   prove every item: ItemId {
@@ -40,6 +43,7 @@ proof fn means_the_same_to_a_check(kitchen: Kitchen, id: CheckId, event: Event, 
 
   spec check = kitchen.rules.checks[Int(id)]
   claim outcome_of(kitchen, event, id) == history.outcome(check, entry)
+  claim exposes(kitchen, event, id) == history.exposes(check, entry)
   claim is_required_action(kitchen, event, id) == history.is_required_action(check, entry)
   claim is_replacement(event, kitchen.checks[id].subject) == history.replaces(check.of, entry)
   claim (event is :reading(_, _, false)) == (entry is :reading(_))
@@ -68,6 +72,8 @@ proof fn status_keeps_agreeing(
     history.step_rechecked(check, log, at)
     history.step_good_reading(check, log, at)
     history.step_spoiling(check, log, at)
+    history.step_exposing(check, log, at)
+    history.step_latest_pass(check, log, at)
   }
 }
 
@@ -163,7 +169,9 @@ proof fn stock_keeps_agreeing(
     before.agrees_with(kitchen, log[..at])
   require kitchen.name_of(item) == food, rulings_follow(kitchen, before, event, after)
   require places_follow(before, event, after), departures_follow(before, event, after)
-  require after.now == before.now, before.now == log[at].minute()
+  require minutes_follow(before, event, after),
+    after.now == before.now,
+    before.now == log[at].minute()
   claim is_stock_in_log(kitchen, after, item, food, log[..at + 1])
 
   prove is_stock_in_log(kitchen, before, item, food, log[..at])
@@ -171,8 +179,9 @@ proof fn stock_keeps_agreeing(
 
   if kitchen.rules.is_ingredient(food) {
     rules_out_the_same(kitchen, item, food, before, event, log[..at], log[at])
-    history.step_ruled_out(kitchen.rules, food, log, at)  // This matches `rulings_follow`.
-    history.step_place(kitchen.rules, food, log, at)      // This matches `places_follow`.
+    history.step_ruled_out(kitchen.rules, food, log, at)           // This matches `rulings_follow`.
+    history.step_minutes(kitchen.rules, food, log, at, after.now)  // This matches `minutes_follow`.
+    history.step_place(kitchen.rules, food, log, at)               // This matches `places_follow`.
     prove every unit: ItemId {
       every since: Int {
         has_left(after, item, unit, since)
@@ -184,5 +193,82 @@ proof fn stock_keeps_agreeing(
         history.step_left(kitchen.rules, food, name, since, log, at)
       }
     }
+  }
+}
+
+proof fn still_fits(kitchen: Kitchen, before: Morning, after: Morning) {
+  require before.fits(kitchen), has_waited(kitchen, before, after)
+  claim after.fits(kitchen)
+
+  prove every check: CheckId {
+    status_of(after, check).is_spoiling() == status_of(before, check).is_spoiling()
+  }
+
+  prove every index in 0..kitchen.checks.size {
+    status_of(after, CheckId(index)).is_spoiling() == before.statuses.items[index].is_spoiling()
+  }
+
+  prove every index in 0..kitchen.items.size {
+    has_aged(kitchen, before, after.now - before.now, after, ItemId(index))
+  }
+}
+
+pub proof fn exposes_the_same(
+  kitchen: Kitchen,
+  item: ItemId,
+  food: Str,
+  morning: Morning,
+  log: [Entry],
+) {
+  require kitchen.is_ingredient(item, food), morning.agrees_with(kitchen, log)
+  claim is_exposed(kitchen, morning, item) == history.is_exposed(kitchen.rules, food, log)
+
+  prove every index, check in kitchen.rules.checks {
+    is_exposed_by(kitchen, morning, item, CheckId(index))
+      == (history.is_exposing(check, log)
+        and (check.of == food
+          or kitchen.rules.covers(check, history.place(kitchen.rules, food, log))))
+  } by {
+    covers_the_same(kitchen, CheckId(index), item, food, morning, log)
+  }
+}
+
+proof fn stock_still_agrees(
+  kitchen: Kitchen,
+  item: ItemId,
+  food: Str,
+  before: Morning,
+  after: Morning,
+  log: [Entry],
+) {
+  require before.agrees_with(kitchen, log), kitchen.name_of(item) == food
+  require after.now >= before.now, has_aged(kitchen, before, after.now - before.now, after, item)
+  claim is_stock_in_log(kitchen, after, item, food, log)
+
+  prove is_stock_in_log(kitchen, before, item, food, log)
+  prove kitchen.items[item].max_exposure == kitchen.rules.max_exposure(food)
+
+  if kitchen.rules.is_ingredient(food) {
+    exposes_the_same(kitchen, item, food, before, log)
+    history.waiting_adds_minutes(kitchen.rules, food, log, before.now, after.now)
+  }
+}
+
+proof fn still_agrees(kitchen: Kitchen, before: Morning, after: Morning, log: [Entry]) {
+  require before.agrees_with(kitchen, log), has_waited(kitchen, before, after)
+  claim after.agrees_with(kitchen, log)
+
+  prove every index, check in kitchen.rules.checks {
+    is_status_in_log(status_of(after, CheckId(index)), check, log, after.now)
+  } by {
+    id = CheckId(index)
+    prove is_status_in_log(status_of(before, id), check, log, before.now)
+    prove is_aged_status(kitchen, before, after.now, id, status_of(after, id))
+  }
+
+  prove every item: ItemId {
+    if kitchen.name_of(item) is some(name) { is_stock_in_log(kitchen, after, item, name, log) }
+  } by {
+    stock_still_agrees(kitchen, item, kitchen.items[item].name, before, after, log)
   }
 }
