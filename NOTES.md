@@ -36,6 +36,7 @@ None.
 - Opening on a backup with every dish available is opening fully.
 - A fix only replaces or moves food that can be used as soon as that fix is done, and never replaces usable food.
 - Fixes only restore dishes. None is suggested for food that's being exposed and can still be served.
+- Fresh stock may go to a backup while usable food stays behind, if all that's wrong with their unit is that it's exposing food.
 - A fix asks for no repair that its dishes can do without, nor for that of a unit whose food could just as well go to one approved backup that's already in service.
 - Between fixes that restore as much, the one with fewer corrective actions comes first, and then the one with fewer steps.
 - Rules are refused if the menu is empty, a name is unknown or defined twice, an item is named "the restaurant", needs go in a circle, an advisory check spoils food, or a passing reading would spoil food.

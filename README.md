@@ -35,7 +35,7 @@ See [examples/rules.json](examples/rules.json). `needs` can name equipment, stat
 |-|-|
 | `equipment` | `name`, and optionally `needs` and approved `backups` |
 | `stations` | `name`, and optionally `needs` |
-| `ingredients` | `name`, and optionally the equipment that it's `stored_in` |
+| `ingredients` | `name`, and optionally the equipment that it's `stored_in`, and its [`max_exposure`](#exposure) |
 | `dishes` | `name` and `needs` |
 | `essential` | The name of something that the restaurant can't open without |
 | `checks` | `name`, the corrective `action` that a failure requires, and optionally the fields below |
@@ -44,13 +44,14 @@ See [examples/rules.json](examples/rules.json). `needs` can name equipment, stat
 - `range` has a `min`, a `max` or both, which are included, and `unit` is shown beside them. Numbers have up to six decimal places. Without a range, the check passes on `true`.
 - `level` is `critical` (the default), `standard` or `advisory`. A critical check takes its subject out of service unless it has passed, a standard one only if it has failed, and an advisory one never.
 - `spoils_food` says when a failure also rules out the ingredient that's checked, or the food in the units that the check covers: `"on_failure"` (the default, unless the check is advisory), `"never"` or, as in `{"outside": {"max": 45}}`, only outside a wider range. On a check of a station or of the whole restaurant, writing anything but `"never"` makes the rules bad input.
+- `good_for` is how many minutes a pass lasts before it [expires](#readings-that-expire).
 
 ### The food that a check covers
 A check of an ingredient spoils only that ingredient. A check of equipment covers that unit. If it writes out `spoils_food`, as anything but `"never"`, it also covers all equipment that needs that unit, directly or through any chain of `needs`. So a compressor's check can spoil the food in the walk-in.
 
 - A spoiling reading rules out the food in every covered unit. If it's the check's first reading, it also rules out food that has left one.
 - Food that's put into a covered unit after that is ruled out too, until the check passes.
-- While a critical check is skipped, food that's in a covered unit, or has left one, is blocked. It isn't unusable.
+- While a critical check is skipped or expired, food that's in a covered unit, or has left one in that time, is blocked. It isn't unusable.
 
 **Backups make no difference to what's covered,** since the log can't show that one took over in time. A generator keeps the walk-in in service, but a check of the mains still spoils the food in it. A chain that trusts its generator writes `"never"` on that check.
 
@@ -67,13 +68,56 @@ It's a list of entries, in the order that they happened. See [examples/morning.j
 
 `into` is the food's usual storage (the default) or one of its backups. A backup for equipment that's *needed* is used automatically. A backup for *storage* is suggested as a fix, and counts once the log puts the food there.
 
+## The clock
+    tmp/main --now 08:01 examples/timed-rules.json examples/timed-morning.json
+
+In [these rules](examples/timed-rules.json), chicken may be exposed for 120 minutes and lettuce for 240, and the check of the boards is good for 180. On [this morning](examples/timed-morning.json) everything passed at 05:00, and the walk-in read 44 °F at 06:00. This is part of [the report](examples/timed-report.txt):
+
+    OPEN WITH A REDUCED MENU: 3 of 6 dishes available
+    As of 08:01
+
+    Food on the clock
+      lettuce: 121 minutes used, 119 left; usable until 10:00
+
+    Fixes, best first
+      Planned as if done now, at 08:01
+      1. Restores 3 dishes: Chicken sandwich, Chicken salad, Side salad
+         - replace chicken with fresh stock in reach-in
+         - check "chicken is in date", which must be yes
+         - move lettuce to reach-in
+         Then: OPEN FULLY
+
+    Checks not passed
+      walk-in temperature (critical): failed; was 44 °F, must be 33 to 41 °F
+      boards are clean (standard): expired; passed at 05:00, good for 180 minutes
+
+    Unusable food
+      chicken: ruled out by "walk-in temperature"
+
+An entry may have `"at": "06:15"`: exactly HH:MM, from 00:00 to 23:59, within one day. All entries have it, or none does. Times may repeat, but never go back. `--now` is the time of the decision, no earlier than the last entry, and is `as_of` in the JSON. No real clock is read.
+
+`max_exposure` and `good_for` are whole minutes, from 1 to 1440. Rules that use either need the entries' times and `--now`.
+
+### Exposure
+A failed reading *exposes* food if it's above the check's `range` and `spoils_food` has an `outside` max, or below it and there's an `outside` min. That lasts from the reading until the check passes. **Earlier time isn't counted.** A unit that's found warm at 06:00 may have been warm for hours, so its food may have used more of its limit than the report says.
+
+- A check of equipment exposes food while it's in a covered unit, whatever the backups. A check of an ingredient exposes the stock that was read, wherever it goes.
+- A stock's minutes add up across spells and units, and each counts once. Only replacing the stock resets them.
+- Once they exceed `max_exposure`, the food is unusable. It's ruled out by the first check, in the rules' order, that was exposing it then. A spoiling reading still acts at once.
+- `max_exposure` is bad input unless a check with `outside` is of that ingredient, or covers its usual storage.
+
+"Food on the clock" lists each food that has a limit, isn't unusable, and has used some minutes or is being exposed. While it's being exposed it has a last usable time, unless that's after 23:59. With `--now`, the JSON has this list as `exposure`, with `ingredient`, `used`, `left` and optionally `until`.
+
+### Readings that expire
+A passed check is `expired` once its latest pass is more than `good_for` minutes old, and its JSON then has `passed_at` and `good_for`. A passing reading or recheck renews it, with no corrective action. Otherwise it acts as a skipped check of its level does, and its next reading is a first one. But food that left a covered unit before it expired is unaffected.
+
 ## Fixes
-The fixes are a plan to follow in order, and it ends with the full menu. Each is picked from these jobs: one problem, all the problems of one dish, or taking one unit's food to a backup. The job that restores the most dishes for each problem wins, given the fixes before it, so a small fix may come before a larger one. A failed check and the food that it spoiled are one problem. Fresh stock only goes into a unit once no check says that it would spoil there, even if the unit is in service. The plan is chosen a fix at a time, and other mixes of problems aren't tried, so it isn't always the shortest possible.
+The fixes are a plan to follow in order, and it ends with the full menu. Each is picked from these jobs: one problem, all the problems of one dish, or taking one unit's food to a backup. The job that restores the most dishes for each problem wins, given the fixes before it, so a small fix may come before a larger one. A failed check and the food that it spoiled are one problem. Fresh stock only goes into a unit once no check says that it would spoil there, even if the unit is in service. Nor does food that has a limit go into a unit that's exposing food: the fix sees to that check first, or uses a backup. Fixes are planned as if they're all done at the time of the decision. The plan is chosen a fix at a time, and other mixes of problems aren't tried, so it isn't always the shortest possible.
 
 ## As a library
 In another Stet project, run `stet add DIR local/ready_to_open`, where DIR is this folder.
 
-`ready_to_open.decide(rules, log)` uses no files or clock. [ready_to_open.stet](ready_to_open.stet) lists its types, and the rules, the log and the decision can be read and written as JSON. It fails with a `RulesError` or a `LogError` on input that makes no sense.
+`ready_to_open.decide(rules, log)` uses no files or clock. The time of the decision is an optional third argument, such as `Time.read("08:01")` or `Time { minute: 481 }`. [ready_to_open.stet](ready_to_open.stet) lists its types, and the rules, the log and the decision can be read and written as JSON. It fails with a `RulesError` or a `LogError` on input that makes no sense.
 
 ```stet
 import local/ready_to_open { Check, Dish, Equipment, Reading, Rules }
@@ -94,29 +138,32 @@ test "a broken kettle stops the tea" {
 
 ## What's proved and what's tested
 These are proved of `decide`, from the rules and the log that it's given to the decision that it returns, for every input that gets one:
-- No dish is offered if the restaurant, an essential or one of the dish's needs has a critical check with no passing reading, unless an approved backup stands in. The same goes for a critical or standard check that failed, until the required action is logged and a passing reading after that.
+- No dish is offered if the restaurant, an essential or one of the dish's needs has a critical check with no passing reading, or none within its `good_for`, unless an approved backup stands in. The same goes for a critical or standard check that failed, until the required action is logged and a passing reading after that.
 - No dish is offered if its `needs` name food that was discarded or spoiled and hasn't been replaced, whatever was repaired or moved. That includes food spoiled by a check of equipment that its unit needs.
-- No dish is offered if its `needs` name food whose present stock has been in a unit covered by a critical check that nobody read, whatever was moved and whichever backups work.
-- A check is reported as passed, skipped, failed or awaiting its recheck exactly when the log says so.
-- Food is listed as unusable exactly when an entry ruled it out and no later one replaced it. That includes food that's put into a spoiling unit, and food that had already left a unit when the first reading of a check that covers it spoils food. Sound food is never listed.
-- A dish is available exactly when the restaurant and everything that the dish needs, however indirectly, is in service or has an approved backup that is. Food counts only if the unit that it's in is in service, and no skipped critical check covers that unit or one that it has left.
-- Every dish is listed exactly once. The verdict is to open fully exactly when all are available, and to stay closed exactly when none is. A log of just passing readings, of every check, opens fully.
+- No dish is offered if its `needs` name food whose present stock has been in a unit covered by a critical check that nobody read, whatever was moved and whichever backups work. The same goes for a check whose readings all passed, but had expired while the food was there.
+- No dish is offered if its `needs` name food that at any point had been exposed for longer than its limit, and hasn't been replaced, whatever was repaired or moved.
+- With the same log, a later time of decision never makes a blocked dish available.
+- A check is reported as passed, expired, skipped, failed or awaiting its recheck exactly when the log says so.
+- Food is listed as unusable exactly when an entry ruled it out and no later one replaced it, or its present stock has been exposed for longer than its limit. That includes food that's put into a spoiling unit, and food that had already left a unit when the first reading of a check that covers it spoils food. Sound food is never listed.
+- Just the right food is on the clock, with the minutes used and left and the last usable time that the log gives.
+- A dish is available exactly when the restaurant and everything that the dish needs, however indirectly, is in service or has an approved backup that is. Food counts only if the unit that it's in is in service, and no skipped or expired critical check covers that unit or one that it has left in that time.
+- Every dish is listed exactly once. The verdict is to open fully exactly when all are available, and to stay closed exactly when none is. A log of just passing readings, of every check, opens fully as long as no critical one has expired.
 - If a dish is blocked there's a plan, and its last fix promises the full menu. Planning always ends and never panics, so short of running out of memory or time it can't cost the manager the verdict.
-- Rules get no decision if a check of a station or of the whole restaurant says that it spoils food.
+- Rules get no decision if a check of a station or of the whole restaurant says that it spoils food. Nor does a log whose times are out of order, or missing where they're needed.
 
-It's also proved that linking keeps every check, need, essential and approved backup and adds none, that no two items share a name, that every entry of the log is replayed in its order, and that a log is refused only for an unknown name, the wrong kind of value or storage that isn't approved.
+It's also proved that linking keeps every check, need, essential and approved backup and adds none, that no two items share a name, that every entry of the log is replayed in its order, and that a log is refused only for an unknown name, the wrong kind of value, storage that isn't approved, or times that are missing or out of order.
 
-To review the claims, read those on `decide` in src/opening.stet. Their terms are in src/harms.stet, src/history.stet and src/readiness.stet, at the end of src/chain.stet, and in `Placement.destination` of src/journal.stet. They share with the code only the judging of a single reading, which has claims of its own in src/checks.stet. The lemmas in src/proofs/ needn't be read.
+To review the claims, read those on `decide` and `waiting_restores_nothing` in src/opening.stet. Their terms are in src/harms.stet, src/history.stet and src/readiness.stet, at the end of src/chain.stet, and in src/journal.stet. They share with the code only the judging of a single reading, which has claims of its own in src/checks.stet, and looking up an entry's time. The lemmas in src/proofs/ needn't be read.
 
 Only tested, by examples and against a plain model, on thousands of random mornings:
-- That logging a fix's steps restores just the dishes that it promises. The proof only covers the planner's own copy of the morning, where each fix gains a dish, loses none and puts no food into a unit that would spoil it.
+- That logging a fix's steps, at the time of the decision, restores just the dishes that it promises. The proof only covers the planner's own copy of the morning, where each fix gains a dish, loses none and puts no food into a unit that would spoil it, nor food that has a limit into one that's exposing food.
 - That a fix wastes no food, sees to no check that its dishes can do without, and uses backup storage rather than repair a unit just for its food.
 - The reasons and their paths, what each failure stops and blocks, and the backups to use, with none missing or added.
-- The value that a check failed with, what spoiled each food, and the entries that didn't count.
+- The value that a check failed with, when an expired one passed, the order of the food on the clock, what spoiled each food, and the entries that didn't count.
 
-All but the reasons are also tried on a restaurant of one food and two units, with every log of up to four entries from a list of 18.
+All but the reasons are also tried on a restaurant of one food and two units, with every log of up to four entries from a list of 18. Those logs have no times.
 
-Also only tested: that sound rules are accepted and unsound ones refused, that the code outside the planner doesn't panic, the order of the fixes, reading and writing JSON, the report and the command.
+Also only tested: that sound rules are accepted and unsound ones refused, that the code outside the planner doesn't panic, the order of the fixes, reading and writing JSON and times, the report and the command.
 
 Checked on every call, with a panic if it's false: that the items are sorted with each one once and after what it needs, and that food's storage is equipment.
 

@@ -8,4 +8,9 @@ code=0
 test "$code" = 3
 diff "$examples/report.txt" out
 
+code=0
+"$PROGRAM" --now 08:01 "$examples/timed-rules.json" "$examples/timed-morning.json" > out || code=$?
+test "$code" = 3
+diff "$examples/timed-report.txt" out
+
 "$PROGRAM" --help | grep -q usage
