@@ -481,7 +481,6 @@ fn Trial.carry_out(edit self, kitchen: Kitchen, job: Job, left_alone: [ItemId]) 
   var food_checks = List<CheckId>()
   for at, problem in problems {
     invariant @fits(kitchen), checks_are_no_worse(kitchen, old @morning, @morning)
-    invariant @morning.stocks.items == (old @morning).stocks.items
     invariant every id in food_checks {
       Int(id) < kitchen.checks.size
         and status_of(@morning, id) is not :failed(_)
@@ -538,10 +537,8 @@ fn Trial.carry_out(edit self, kitchen: Kitchen, job: Job, left_alone: [ItemId]) 
     if @can_put(kitchen, food, place) { @restock(kitchen, food, place) }
   }
 
-  spec restocked = @morning.stocks.items
   for at, id in food_checks {
     invariant @fits(kitchen), checks_are_no_worse(kitchen, mended, @morning)
-    invariant @morning.stocks.items == restocked
     invariant every done in food_checks[..at] { is_clear(kitchen, @morning, done) }
 
     @pass(kitchen, id)

@@ -149,9 +149,7 @@ pub fn Kitchen.checks_of(self, item: ItemId) -> List<CheckId> {
   proved require Int(item) < @items.size
   claim every id: CheckId { result.has(id) == (@checks.get(Int(id))?.subject == item) }
 
-  prove is_covered_right(@items, @checks, @coverage.items, Int(item)) by {
-    unfold is_coverage(@items, @checks, @coverage.items)
-  }
+  prove is_covered_right(@items, @checks, @coverage.items, Int(item))
 
   @coverage[item].filter(id => @checks[id].subject == item)
 }

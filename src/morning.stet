@@ -71,7 +71,6 @@ pub fn replay(kitchen: Kitchen, events: [Logged], now: Time? = none) -> Morning 
 
   var morning = Morning.start(kitchen)
   for done, logged in events {
-    invariant morning.now == (events[..done].last()?.at else 0)
     invariant every check: CheckId {
       if status_of(morning, check) is :corrected(_) {
         was_corrected(kitchen, events[..done], check)
@@ -127,8 +126,6 @@ fn Morning.wait_until(edit self, kitchen: Kitchen, time: Minute) {
   @expose_food(kitchen, time - @now)
   @now = time
   @expire_checks(kitchen)
-  prove has_waited(kitchen, old self, self)
-  proof still_fits(kitchen, old self, self)
   prove every log: List<Entry> {
     if (old self).agrees_with(kitchen, log) { @agrees_with(kitchen, log) }
   } by {
@@ -181,8 +178,6 @@ fn Morning.expire_checks(edit self, kitchen: Kitchen) {
   }
 
   for id: CheckId, check in kitchen.checks {
-    invariant identical(self, Morning { ..old self, statuses: @statuses }),
-      @statuses.items.size == (old @statuses).items.size
     invariant every other: CheckId {
       if Int(other) < Int(id) {
         is_aged_status(kitchen, old self, @now, other, status_of(self, other))
@@ -362,7 +357,6 @@ fn Morning.forget_readings(edit self, kitchen: Kitchen, ingredient: ItemId) {
 
   own = kitchen.checks_of(ingredient)
   for at, id in own {
-    invariant @statuses.items.size == kitchen.checks.size
     invariant every index, was in (old @statuses).items {
       @statuses.items[index]
         == if own[..at].has(CheckId(index)) { was.after_restocking() } else { was }

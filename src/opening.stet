@@ -166,6 +166,8 @@ pub fn decide(rules: Rules, log: [Entry], now: Time?) -> Decision {
   journal.check_times(rules, log, now)
   morning = replay(kitchen, journal.resolve(kitchen, log), now)
   service = assess(kitchen, morning)
+
+  // The lemmas on harms need each entry to be no later than any that follows it.
   proof history.ordered_log_runs_forward(log, now, log.size)
   proof if harms.is_good_morning(rules, log, minute) {
     harms.good_morning_is_sound(rules, log, minute)

@@ -18,9 +18,6 @@ proof fn doubtful_stay_waits(
     or history.has_left_unread(rules, check, food, log, now)
 
   history.finds_the_latest_pass(check, log)
-  prove history.unread_since(check, log, now) is some(since)
-      and since <= history.minute_at(log, at, now)
-    or at == log.size and history.is_skipped(check, log)
   history.stays_or_leaves(rules, food, log, at, history.unread_since(check, log, now) else 0)
 }
 
@@ -69,10 +66,7 @@ proof fn spell_is_counted(
     spell_is_counted(rules, log, now, food, check, at, deadline, end - 1)
   }
 
-  history.step_minutes(rules, food, log, end - 1, until)
-  history.step_rechecked(check, log, end - 1)
   history.step_exposing(check, log, end - 1)
-  history.step_place(rules, food, log, end - 1)
 }
 
 proof fn exposed_food_stays_out(rules: Rules, log: [Entry], now: Int, food: Str) {
@@ -82,6 +76,8 @@ proof fn exposed_food_stays_out(rules: Rules, log: [Entry], now: Int, food: Str)
   }
 
   used = history.minutes_exposed(rules, food, log, now)
+
+  // No move or repair gives any minutes back.
   prove every at in 0..=log.size {
     if not is_replaced_after(food, log, at - 1) {
       history.minutes_exposed(rules, food, log[..at], history.minute_at(log, at, now)) <= used
@@ -114,14 +110,6 @@ spec fn is_unfit(rules: Rules, log: [Entry], now: Int, food: Str) -> Bool {
 proof fn what_clears_is_safe(rules: Rules, log: [Entry], now: Int, subject: Str?) {
   require readiness.clears_checks(rules, log, now, subject)
   claim not is_unsafe(rules, log, now, subject)
-
-  prove every check in rules.checks {
-    if history.is_current(check, log, now) {
-      any entry in log { is_pass(check, entry) and not is_too_old(check, entry, now) }
-    }
-  } by {
-    history.finds_the_latest_pass(check, log)
-  }
 }
 
 proof fn met_needs_are_safe(rules: Rules, log: [Entry], now: Int, needs: [Name]) {
@@ -135,8 +123,6 @@ proof fn met_needs_are_safe(rules: Rules, log: [Entry], now: Int, needs: [Name])
     if readiness.works(rules, log, now, name, rules.item_count()) {
       not is_unsafe(rules, log, now, name) and not is_condemned(rules, log, name)
     }
-  } by {
-    what_clears_is_safe(rules, log, now, name)
   }
 
   prove every need in needs { not is_unfit(rules, log, now, need) } by {
@@ -157,7 +143,6 @@ pub proof fn what_is_served_is_safe(rules: Rules, log: [Entry], now: Int) {
     }
   } by {
     what_clears_is_safe(rules, log, now, none)
-    met_needs_are_safe(rules, log, now, rules.essential)
     met_needs_are_safe(rules, log, now, dish.needs)
   }
 }
@@ -169,8 +154,6 @@ proof fn good_morning_exposes_nothing(rules: Rules, log: [Entry], now: Int, food
 
   decreases log.size
   claim history.minutes_exposed(rules, food, log, now) == 0
-
-  prove not history.is_exposed(rules, food, log)
 
   if log.last() is some(last) {
     good_morning_exposes_nothing(rules, log[..log.size - 1], last.minute(), food)
@@ -199,10 +182,6 @@ proof fn worked_sooner(rules: Rules, log: [Entry], sooner: Int, later: Int, dept
     if readiness.works(rules, log, later, name, depth) {
       readiness.works(rules, log, sooner, name, depth)
     }
-  }
-
-  prove every name: Text {
-    if readiness.is_sound(rules, log, later, name) { readiness.is_sound(rules, log, sooner, name) }
   }
 
   if depth > 0 { worked_sooner(rules, log, sooner, later, depth - 1) }

@@ -64,12 +64,6 @@ pub proof fn step_exposing(check: Check, log: [Entry], at: Int) {
       and (exposes(check, log[at]) or is_exposing(check, log[..at])))
 }
 
-pub proof fn step_latest_pass(check: Check, log: [Entry], at: Int) {
-  require 0 <= at < log.size
-  claim latest_pass(check, log[..at + 1])
-    == if is_pass(check, log[at]) { log[at].minute() } else { latest_pass(check, log[..at]) }
-}
-
 pub proof fn step_minutes(rules: Rules, food: Str, log: [Entry], at: Int, now: Int) {
   require 0 <= at < log.size
   claim minutes_exposed(rules, food, log[..at + 1], now)
@@ -78,12 +72,6 @@ pub proof fn step_minutes(rules: Rules, food: Str, log: [Entry], at: Int, now: I
     } else {
       minutes_exposed(rules, food, log[..at], log[at].minute())
     }) + (if is_exposed(rules, food, log[..at + 1]) { now - log[at].minute() } else { 0 })
-}
-
-pub proof fn waiting_adds_minutes(rules: Rules, food: Str, log: [Entry], from: Int, to: Int) {
-  claim minutes_exposed(rules, food, log, to)
-    == minutes_exposed(rules, food, log, from)
-      + (if is_exposed(rules, food, log) { to - from } else { 0 })
 }
 
 pub spec fn runs_forward(log: [Entry], now: Int) -> Bool {
@@ -133,10 +121,7 @@ pub proof fn minutes_are_kept(rules: Rules, food: Str, log: [Entry], at: Int, no
   claim minutes_exposed(rules, food, log[..at], minute_at(log, at, now))
     <= minutes_exposed(rules, food, log, now)
 
-  if at < log.size {
-    step_minutes(rules, food, log, at, minute_at(log, at + 1, now))
-    minutes_are_kept(rules, food, log, at + 1, now)
-  }
+  if at < log.size { minutes_are_kept(rules, food, log, at + 1, now) }
 }
 
 pub proof fn minutes_are_not_negative(rules: Rules, food: Str, log: [Entry], at: Int, now: Int) {
@@ -144,8 +129,5 @@ pub proof fn minutes_are_not_negative(rules: Rules, food: Str, log: [Entry], at:
   decreases at
   claim minutes_exposed(rules, food, log[..at], minute_at(log, at, now)) >= 0
 
-  if at > 0 {
-    step_minutes(rules, food, log, at - 1, minute_at(log, at, now))
-    minutes_are_not_negative(rules, food, log, at - 1, now)
-  }
+  if at > 0 { minutes_are_not_negative(rules, food, log, at - 1, now) }
 }

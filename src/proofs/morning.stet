@@ -25,8 +25,6 @@ proof fn keeps_agreeing(
   } by {
     id = CheckId(index)
     status_keeps_agreeing(kitchen, id, status_of(before, id), event, status_of(after, id), log, at)
-    means_the_same_to_a_check(kitchen, id, event, log[at])
-    history.step_latest_pass(check, log, at)
   }
 
   prove every item: ItemId {
@@ -73,7 +71,6 @@ proof fn status_keeps_agreeing(
     history.step_good_reading(check, log, at)
     history.step_spoiling(check, log, at)
     history.step_exposing(check, log, at)
-    history.step_latest_pass(check, log, at)
   }
 }
 
@@ -196,23 +193,6 @@ proof fn stock_keeps_agreeing(
   }
 }
 
-proof fn still_fits(kitchen: Kitchen, before: Morning, after: Morning) {
-  require before.fits(kitchen), has_waited(kitchen, before, after)
-  claim after.fits(kitchen)
-
-  prove every check: CheckId {
-    status_of(after, check).is_spoiling() == status_of(before, check).is_spoiling()
-  }
-
-  prove every index in 0..kitchen.checks.size {
-    status_of(after, CheckId(index)).is_spoiling() == before.statuses.items[index].is_spoiling()
-  }
-
-  prove every index in 0..kitchen.items.size {
-    has_aged(kitchen, before, after.now - before.now, after, ItemId(index))
-  }
-}
-
 pub proof fn exposes_the_same(
   kitchen: Kitchen,
   item: ItemId,
@@ -246,25 +226,13 @@ proof fn stock_still_agrees(
   claim is_stock_in_log(kitchen, after, item, food, log)
 
   prove is_stock_in_log(kitchen, before, item, food, log)
-  prove kitchen.items[item].max_exposure == kitchen.rules.max_exposure(food)
 
-  if kitchen.rules.is_ingredient(food) {
-    exposes_the_same(kitchen, item, food, before, log)
-    history.waiting_adds_minutes(kitchen.rules, food, log, before.now, after.now)
-  }
+  if kitchen.rules.is_ingredient(food) { exposes_the_same(kitchen, item, food, before, log) }
 }
 
 proof fn still_agrees(kitchen: Kitchen, before: Morning, after: Morning, log: [Entry]) {
   require before.agrees_with(kitchen, log), has_waited(kitchen, before, after)
   claim after.agrees_with(kitchen, log)
-
-  prove every index, check in kitchen.rules.checks {
-    is_status_in_log(status_of(after, CheckId(index)), check, log, after.now)
-  } by {
-    id = CheckId(index)
-    prove is_status_in_log(status_of(before, id), check, log, before.now)
-    prove is_aged_status(kitchen, before, after.now, id, status_of(after, id))
-  }
 
   prove every item: ItemId {
     if kitchen.name_of(item) is some(name) { is_stock_in_log(kitchen, after, item, name, log) }

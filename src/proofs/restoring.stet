@@ -218,9 +218,6 @@ proof fn solving_restores(
 
   prove every index, is_chosen in chosen {
     if is_chosen { is_ready(kitchen, after, index, chosen) }
-  } by {
-    item = ItemId(index)
-    prove can_restock(kitchen, before, problems, item)
   }
 
   ready_items_are_in_service(kitchen, after, now.in_service.items, chosen, kitchen.items.size)

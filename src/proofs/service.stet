@@ -59,9 +59,6 @@ proof fn need_by_name(
       })
 
   prove in_service.get(Int(need[0])) == readiness.works(kitchen.rules, log, now, name, depth)
-  prove every at, backup in kitchen.rules.backups_of(name) {
-    in_service.get(Int(need[at + 1])) == readiness.works(kitchen.rules, log, now, backup, depth)
-  }
 }
 
 proof fn needs_by_name(
