@@ -120,7 +120,7 @@ In another Stet project, run `stet add DIR local/ready_to_open`, where DIR is th
 `ready_to_open.decide(rules, log)` uses no files or clock. The time of the decision is an optional third argument, such as `Time.read("08:01")` or `Time { minute: 481 }`. [ready_to_open.stet](ready_to_open.stet) lists its types, and the rules, the log and the decision can be read and written as JSON. It fails with a `RulesError` or a `LogError` on input that makes no sense.
 
 ```stet
-import local/ready_to_open { Check, Dish, Equipment, Reading, Rules }
+import local/ready_to_open { Check, Dish, Equipment, Reading, Rules, Time }
 
 test "a broken kettle stops the tea" {
   rules = Rules {
@@ -133,6 +133,16 @@ test "a broken kettle stops the tea" {
     ready_to_open.decide(rules, [:reading(Reading { check: "boils", value: :answer(false) })])
   expect decision.verdict == :reduced_menu
   expect decision.fixes[0].restores == ["Tea"]
+}
+
+test "a reading at 05:00 that's good for an hour has expired by 06:01" {
+  rules = Rules {
+    dishes: [Dish { name: "Juice", needs: [] }],
+    checks: [Check { name: "clean", action: "mop", good_for: 60 }],
+  }
+
+  dawn = Reading { check: "clean", value: :answer(true), at: Time.read("05:00") }
+  expect ready_to_open.decide(rules, [:reading(dawn)], Time.read("06:01")).verdict == :stay_closed
 }
 ```
 
