@@ -177,4 +177,4 @@ Also only tested: that sound rules are accepted and unsound ones refused, that t
 
 Checked on every call, with a panic if it's false: that the items are sorted with each one once and after what it needs, and that food's storage is equipment.
 
-Planning the fixes takes most of the time, and grows with about the cube of the restaurant's size. With every check failed, 300 dishes and 425 checks took 2 s, and twice that many took 23 s. Sixty dishes took 0.03 s.
+Planning the fixes takes most of the time, and grows with about the cube of the restaurant's size. With every check failed, 300 dishes and 425 checks took 2 s, and twice that many took 23 s. Sixty dishes took 0.03 s. With time limits on everything, and food moved in every minute of the day, the two large sizes took 4 s and 37 s.
