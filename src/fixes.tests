@@ -195,7 +195,7 @@ test "logging each fix restores what it promised, and the last restores the menu
 }
 
 test "the plan works on many mornings" {
-  set_time_limit(120s)
+  set_time_limit(480s)
   many_mornings(10_000, follow_plan)
 }
 

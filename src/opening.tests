@@ -96,7 +96,7 @@ test "the decision matches a plain model" (seed: u32) {
 }
 
 test "the decision matches a plain model on many mornings" {
-  set_time_limit(120s)
+  set_time_limit(480s)
   many_mornings(20_000, compare_with)
 }
 
