@@ -40,6 +40,8 @@ pub type Reading = journal.Reading
 pub type Action = journal.Action
 pub type Discard = journal.Discard
 pub type Placement = journal.Placement
+pub type Withdrawal = journal.Withdrawal
+pub type Explanation = journal.Explanation
 pub type Value = checks.Value
 pub type Time = clock.Time
 pub type Minute = clock.Minute

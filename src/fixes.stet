@@ -55,7 +55,7 @@ spec fn Job.fits(self, kitchen: Kitchen, morning: Morning, service: Service) -> 
 }
 
 pub spec fn are_steps(events: [Event], kitchen: Kitchen) -> Bool {
-  every event in events { event.fits(kitchen) and event is not :discard(_) }
+  every event in events { event.fits(kitchen) and event is not :discard(_) | :nothing }
 }
 
 spec fn is_safe_place(kitchen: Kitchen, morning: Morning, food: ItemId, place: ItemId?) -> Bool {
@@ -610,7 +610,7 @@ fn Trial.pass(edit self, kitchen: Kitchen, check: CheckId) {
 }
 
 fn Trial.record(edit self, kitchen: Kitchen, take event: Event) {
-  proved require @fits(kitchen), event.fits(kitchen), event is not :discard(_)
+  proved require @fits(kitchen), event.fits(kitchen), event is not :discard(_) | :nothing
 
   // No step of a fix puts food where it would be spoiled, or food with a limit where it's exposed.
   proved require if event is :replace(food, place) | :move(food, place) {

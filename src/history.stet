@@ -168,7 +168,7 @@ pub spec fn rules_out(rules: Rules, food: Str, before: [Entry], entry: Entry) ->
     :replace(put) | :move(put) => put.ingredient == food and any check in rules.checks {
       rules.covers(check, put.destination(rules)) and is_spoiling(check, before)
     }
-    :action(_) => false
+    :action(_) | :withdraw(_) => false
   }
 }
 

@@ -12,6 +12,7 @@ pub type Entry =
   | discard(Discard)    // The manager rules the stock unusable.
   | replace(Placement)  // Fresh stock takes the place of all that there was.
   | move(Placement)     // The same stock goes into another unit.
+  | withdraw(Withdrawal)
 
 pub Entry is Json { tag = :member("type") }
 
@@ -22,12 +23,18 @@ pub data Discard { ingredient: Name, at: Time? = none }
 // With no `into`, the food goes where it's usually stored.
 pub data Placement { ingredient: Name, into: Name? = none, at: Time? = none }
 
+// `entry` is the number, from 1, of an earlier reading, recheck or action.
+pub data Withdrawal { entry: Int, reason: Explanation, at: Time? = none }
+
+pub type Explanation = Text where not it.is_empty(), "can't be empty"
+
 pub fn Entry.time(self) -> Time? {
   match self {
     :reading(reading) | :recheck(reading) => reading.at
     :action(action) => action.at
     :discard(discard) => discard.at
     :replace(food) | :move(food) => food.at
+    :withdraw(withdrawal) => withdrawal.at
   }
 }
 
@@ -41,6 +48,7 @@ pub type Event =
   | discard(ingredient: ItemId)
   | replace(ingredient: ItemId, place: ItemId?)
   | move(ingredient: ItemId, place: ItemId?)
+  | nothing  // A withdrawal acts on the log, and not on the kitchen.
 
 pub data Logged { event: Event, at: Minute }
 
@@ -53,6 +61,8 @@ pub type Mistake =
   | needs_answer(Text)
   | unknown_ingredient(Text)
   | not_approved(ingredient: Text, unit: Text)
+  | no_earlier_entry(Int)
+  | cannot_be_withdrawn(Int)
   | needs_time
   | goes_back(from: Time, to: Time)
   | after_decision(at: Time, now: Time)
@@ -65,6 +75,9 @@ pub LogError is Shown {
       :needs_answer(name) => "the check \"{name}\" takes true or false"
       :unknown_ingredient(name) => "no ingredient is named \"{name}\""
       :not_approved(ingredient, unit) => "\"{unit}\" isn't approved to store \"{ingredient}\""
+      :no_earlier_entry(number) => "there's no earlier entry {number} to withdraw"
+      :cannot_be_withdrawn(number) =>
+        "entry {number} can't be withdrawn, as it isn't a reading, a recheck or an action"
       :needs_time => "it needs an \"at\", as all do if one has it or the rules have a time limit"
       :goes_back(from, to) => "the time goes back from {from} to {to}"
       :after_decision(at, now) => "it's at {at}, which is after the time of the decision, {now}"
@@ -74,7 +87,7 @@ pub LogError is Shown {
   }
 }
 
-spec fn makes_sense(rules: Rules, entry: Entry) -> Bool {
+spec fn makes_sense(rules: Rules, earlier: [Entry], entry: Entry) -> Bool {
   match entry {
     :reading(reading) | :recheck(reading) => any check in rules.checks {
       check.name == reading.check and (check.range is none) == (reading.value is :answer(_))
@@ -82,6 +95,8 @@ spec fn makes_sense(rules: Rules, entry: Entry) -> Bool {
     :action(action) => any check in rules.checks { check.name == action.check }
     :discard(discard) => rules.is_ingredient(discard.ingredient)
     :replace(food) | :move(food) => is_approved(rules, food)
+    :withdraw(withdrawal) =>
+      earlier.get(withdrawal.entry - 1) is some(:reading(_) | :recheck(_) | :action(_))
   }
 }
 
@@ -106,6 +121,7 @@ pub spec fn Event.stands_for(self, kitchen: Kitchen, entry: Entry) -> Bool {
     (:replace(item, place), :replace(food)) | (:move(item, place), :move(food)) =>
       kitchen.is_ingredient(item, food.ingredient)
         and kitchen.is_place(place, food.destination(kitchen.rules))
+    (:nothing, :withdraw(_)) => true
     else => false
   }
 }
@@ -116,6 +132,7 @@ pub spec fn Event.fits(self, kitchen: Kitchen) -> Bool {
     :reading(check, _, _) | :action(check, _) => Int(check) < kitchen.checks.size
     :discard(food) => kitchen.can_keep(food, none)
     :replace(food, place) | :move(food, place) => kitchen.can_keep(food, place)
+    :nothing => true
   }
 }
 
@@ -132,7 +149,7 @@ pub spec fn is_resolved(kitchen: Kitchen, log: [Entry], events: [Logged]) -> Boo
 
 // One mistake refuses the whole log, since the entry that's left out could be a failure.
 pub fn resolve(kitchen: Kitchen, log: [Entry]) -> List<Logged> {
-  claim succeeds == every entry in log { makes_sense(kitchen.rules, entry) }
+  claim succeeds == every index, entry in log { makes_sense(kitchen.rules, log[..index], entry) }
   claim if succeeds { is_resolved(kitchen, log, result) }
   claim if succeeds {
     every logged in result { logged.event.fits(kitchen) }
@@ -140,7 +157,7 @@ pub fn resolve(kitchen: Kitchen, log: [Entry]) -> List<Logged> {
 
   var events = List<Logged>()
   for index, entry in log {
-    event = resolve_entry(kitchen, entry) catch mistake {
+    event = resolve_entry(kitchen, log[..index], entry) catch mistake {
       fail LogError { entry: index + 1, mistake }
     }
 
@@ -191,8 +208,8 @@ pub fn check_times(rules: Rules, log: [Entry], now: Time?) {
   }
 }
 
-fn resolve_entry(kitchen: Kitchen, entry: Entry) -> Event {
-  claim succeeds == makes_sense(kitchen.rules, entry)
+fn resolve_entry(kitchen: Kitchen, earlier: [Entry], entry: Entry) -> Event {
+  claim succeeds == makes_sense(kitchen.rules, earlier, entry)
   claim if succeeds { result.stands_for(kitchen, entry) and result.fits(kitchen) }
 
   match entry {
@@ -202,7 +219,14 @@ fn resolve_entry(kitchen: Kitchen, entry: Entry) -> Event {
     :discard(discard) => :discard(find_ingredient(kitchen, discard.ingredient))
     :replace(food) => :replace(find_ingredient(kitchen, food.ingredient), find_place(kitchen, food))
     :move(food) => :move(find_ingredient(kitchen, food.ingredient), find_place(kitchen, food))
+    :withdraw(withdrawal) => resolve_withdrawal(earlier, withdrawal.entry)
   }
+}
+
+fn resolve_withdrawal(earlier: [Entry], number: Int) -> Event {
+  if not (1 <= number <= earlier.size) { fail Mistake.no_earlier_entry(number) }
+  if earlier[number - 1] is :reading(_) | :recheck(_) | :action(_) { return :nothing }
+  fail Mistake.cannot_be_withdrawn(number)
 }
 
 fn resolve_reading(kitchen: Kitchen, reading: Reading, is_recheck: Bool) -> Event {

@@ -1,7 +1,8 @@
 // These tests run the real main on a simulated machine.
 import server/scenarios { CommandResult, run_command, start_command, write_file }
 import ./samples {
-  answer, at, discard, from_dawn, then, with_good_for, with_max_exposure, with_spoilage,
+  answer, at, discard, from_dawn, move, restock, then, withdraw, with_good_for, with_max_exposure,
+  with_spoilage,
 }
 
 const morning_json: [u8] = embed "../examples/morning.json"
@@ -77,6 +78,47 @@ test "a time that's missing, misspelled or out of order is bad input" with scena
     )
     write_file("timed", log.replace(`,"at":"06:00"`, last))
     expect run_command("--now 07:00 rules timed") == refusal("timed: {message}")
+  })
+}
+
+test "a withdrawal needs an earlier entry, a reason and its time" with scenarios {
+  with_tool(() => {
+    log = json.encode(from_dawn(samples.rules(), [at("05:10", withdraw(5, "a slip"))]))
+    (good, bad, message) = each(
+      (`"entry":5`, `"entry":0`, "entry 14: there's no earlier entry 0 to withdraw"),
+      (`"entry":5`, `"entry":14`, "entry 14: there's no earlier entry 14 to withdraw"),
+      (`"entry":5`, `"entry":15`, "entry 14: there's no earlier entry 15 to withdraw"),
+      (
+        `"entry":5`,
+        `"entry":-9223372036854775808`,
+        "entry 14: there's no earlier entry -9223372036854775808 to withdraw",
+      ),
+      (`"entry":5`, `"entry":1.5`, `"[13].entry": must be a whole number`),
+      (`,"reason":"a slip"`, "", `"[13].reason": is needed`),
+      ("a slip", "", `"[13].reason": can't be empty`),
+      (
+        `,"at":"05:10"`,
+        "",
+        `entry 14: it needs an "at", as all do if one has it or the rules have a time limit`,
+      ),
+    )
+    write_file("timed", samples.timed_rules_json)
+    write_file("bad", log.replace(good, bad))
+    expect run_command("--now 06:00 timed bad") == refusal("bad: {message}")
+  })
+}
+
+test "only a reading, a recheck or an action can be withdrawn" with scenarios {
+  with_tool(() => {
+    entry = each(move("lettuce", "reach-in"), restock("buns"), discard("buns"), withdraw(2))
+    write_file("timed", samples.timed_rules_json)
+    write_file("bad", json.encode(from_dawn(samples.rules(), [
+      at("05:10", entry),
+      at("05:20", withdraw(14)),
+    ])))
+    expect run_command("--now 06:00 timed bad") == refusal(
+      "bad: entry 15: entry 14 can't be withdrawn, as it isn't a reading, a recheck or an action"
+    )
   })
 }
 

@@ -281,7 +281,7 @@ pub fn Morning.record(edit self, kitchen: Kitchen, event: Event) {
   claim every item in 0..kitchen.items.size {
     @stocks.items[item] == (old @stocks).items[item] or match event {
       :reading(check, _, _) => outcome_of(kitchen, event, check) == :spoiling_failure
-      :action(_, _) => false
+      :action(_, _) | :nothing => false
       :discard(food) | :replace(food, _) | :move(food, _) => Int(food) == item
     }
   }
@@ -298,6 +298,7 @@ pub fn Morning.record(edit self, kitchen: Kitchen, event: Event) {
       @forget_readings(kitchen, ingredient)
     }
     :move(ingredient, place) => @put(kitchen, ingredient, place)
+    :nothing => {}
   }
 }
 

@@ -116,7 +116,7 @@ spec fn rules_out(kitchen: Kitchen, before: Morning, event: Event, item: ItemId)
       and (item == rule.subject
         or kitchen.covers(check, place_of(before, item))
         or has_left_unread(kitchen, before, item, check))
-    :action(_, _) => false
+    :action(_, _) | :nothing => false
     :discard(food) => food == item
     :replace(food, place) | :move(food, place) =>
       food == item and is_spoiling_unit(kitchen, before, place)

@@ -387,7 +387,7 @@ fn fix_of(kitchen: Kitchen, planned: fixes.Planned) -> Fix {
 }
 
 fn step_of(kitchen: Kitchen, event: Event) -> Step {
-  proved require event.fits(kitchen), event is not :discard(_)
+  proved require event.fits(kitchen), event is not :discard(_) | :nothing
 
   match event {
     :reading(check, _, false) => :reading(Measure { check: kitchen.checks[check].name })
@@ -395,7 +395,7 @@ fn step_of(kitchen: Kitchen, event: Event) -> Step {
     :action(check, did) => :action(Action { check: kitchen.checks[check].name, did })
     :replace(food, place) => :replace(placement(kitchen, food, place))
     :move(food, place) => :move(placement(kitchen, food, place))
-    :discard(_) => panic("no fix rules food unusable")
+    :discard(_) | :nothing => panic("no fix rules food unusable or withdraws an entry")
   }
 }
 

@@ -4,10 +4,11 @@ import ./chain { Check, Name, Rules }
 import ./checks { Number, Spoilage }
 import ./clock { Time, TimeLimit }
 import ./decision { Decision, Step }
-import ./journal { Action, Discard, Entry, Placement, Reading }
+import ./journal { Action, Discard, Entry, Placement, Reading, Withdrawal }
 import ./opening
 
 pub const rules_json: [u8] = embed "../examples/rules.json"
+pub const timed_rules_json: [u8] = embed "../examples/timed-rules.json"
 
 pub fn rules() -> Rules { json.decode_strict<Rules>(rules_json) }
 
@@ -56,6 +57,10 @@ pub fn restock(ingredient: Str, into: Str? = none) -> Entry {
 
 pub fn move(ingredient: Str, into: Str? = none) -> Entry { :move(Placement { ingredient, into }) }
 
+pub fn withdraw(entry: Int, reason: Str = "a slip") -> Entry {
+  :withdraw(Withdrawal { entry, reason })
+}
+
 fn passing(check: Check) -> Entry {
   range = check.range else return answer(check.name, true)
   reading(check.name, range.min else range.max else panic("a range has an end"))
@@ -77,6 +82,7 @@ pub fn with_time(take entry: Entry, when: Time?) -> Entry {
     :action(done) => done.at = when
     :discard(food) => food.at = when
     :replace(food) | :move(food) => food.at = when
+    :withdraw(withdrawal) => withdrawal.at = when
   }
 
   entry
