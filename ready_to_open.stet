@@ -10,6 +10,7 @@ import ./src/journal
 import ./src/kitchen
 import ./src/morning
 import ./src/opening
+import ./src/withdrawals
 
 // `now` is the time of the decision.
 pub fn decide(rules: Rules, log: [Entry], now: Time? = none) -> Decision
@@ -62,6 +63,7 @@ pub type CheckStatus = decision.CheckStatus
 pub type UnusableFood = decision.UnusableFood
 pub type Impact = decision.Impact
 pub type Backup = decision.Backup
+pub type Withdrawn = withdrawals.Withdrawn
 pub type Ignored = morning.Ignored
 pub type WhyIgnored = morning.WhyIgnored
 

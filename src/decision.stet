@@ -4,6 +4,7 @@ import ./checks { Value }
 import ./clock { Time, TimeLimit }
 import ./journal { Action, Placement }
 import ./morning { Ignored }
+import ./withdrawals { Withdrawn }
 
 pub data Decision {
   verdict: Verdict,
@@ -14,11 +15,12 @@ pub data Decision {
   checks: List<CheckResult>,         // In the rules' order.
   unusable_food: List<UnusableFood>,
   impacts: List<Impact>,
-  backups: List<Backup>,  // The available dishes rely on these.
+  backups: List<Backup>,            // The available dishes rely on these.
+  withdrawn: List<Withdrawn> = [],  // In the order of the withdrawals.
   ignored: List<Ignored>,
 }
 
-pub Decision is Json
+pub Decision is Json { omits_defaults = true }
 
 pub type Verdict = open_fully | reduced_menu | stay_closed
 

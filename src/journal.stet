@@ -48,7 +48,7 @@ pub type Event =
   | discard(ingredient: ItemId)
   | replace(ingredient: ItemId, place: ItemId?)
   | move(ingredient: ItemId, place: ItemId?)
-  | nothing  // A withdrawal acts on the log, and not on the kitchen.
+  | nothing  // A withdrawal, which only acts on the log, or an entry that was withdrawn.
 
 pub data Logged { event: Event, at: Minute }
 

@@ -26,7 +26,12 @@ pub data Stock {
 pub data Ignored { entry: Int, why: WhyIgnored }
 pub Ignored is Json
 
-pub type WhyIgnored = no_action_yet | no_first_reading | wrong_action | nothing_to_correct
+pub type WhyIgnored =
+  | no_action_yet
+  | no_first_reading
+  | wrong_action
+  | nothing_to_correct
+  | already_withdrawn
 
 pub type Morning {
   pub readonly now: Minute = 0,

@@ -14,6 +14,7 @@ import ./morning { Morning, exposes_the_same, is_exposed, is_unusable, minutes_o
 import ./readiness
 import ./service { Fault, assess }
 import ./tracing { Trace }
+import ./withdrawals
 
 spec fn is_verdict_on(verdict: Verdict, dishes: [Listing]) -> Bool {
   opaque
@@ -164,7 +165,8 @@ pub fn decide(rules: Rules, log: [Entry], now: Time?) -> Decision {
 
   kitchen = Kitchen.link(rules)
   journal.check_times(rules, log, now)
-  morning = replay(kitchen, journal.resolve(kitchen, log), now)
+  amended = withdrawals.amend(log, journal.resolve(kitchen, log))
+  morning = replay(kitchen, amended.events, now)
   service = assess(kitchen, morning)
 
   // The lemmas on harms need each entry to be no later than any that follows it.
@@ -204,7 +206,8 @@ pub fn decide(rules: Rules, log: [Entry], now: Time?) -> Decision {
       use: kitchen.items[backup].name,
       in_place_of: kitchen.items[usual].name,
     }),
-    ignored: morning.ignored,
+    withdrawn: amended.withdrawn(log),
+    ignored: (morning.ignored + amended.ignored()).sorted_by(it => it.entry),
   }
 }
 

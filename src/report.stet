@@ -1,4 +1,5 @@
 // Writes a decision for the manager to read.
+import printf
 import ./chain { Check, Name, Rules }
 import ./checks { Number, Value }
 import ./clock { Time }
@@ -7,6 +8,7 @@ import ./decision {
 }
 import ./journal { Placement }
 import ./morning { WhyIgnored }
+import ./withdrawals { Withdrawn }
 
 table headline(verdict: Verdict) -> Str {
   :open_fully   => "OPEN FULLY"
@@ -19,6 +21,7 @@ table explain(why: WhyIgnored) -> Str {
   :no_first_reading   => "there's no reading to recheck, so log it as a reading"
   :wrong_action       => "it isn't the action that the check requires"
   :nothing_to_correct => "the check wasn't waiting for its action"
+  :already_withdrawn  => "that entry was already withdrawn"
 }
 
 // `rules` are those that the decision came from.
@@ -42,6 +45,7 @@ pub fn write(rules: Rules, decision: Decision) -> Text {
     )
     + section("Unusable food", decision.unusable_food.map(food_line))
     + section("What each failure affects", decision.impacts.flat_map(impact_lines))
+    + section("Withdrawn entries", decision.withdrawn.map(withdrawn_line))
     + section(
       "Entries that didn't count",
       decision.ignored.map(it => "entry {it.entry}: {explain(it.why)}"),
@@ -118,6 +122,11 @@ fn check_line(check: Check, result: CheckResult) -> Text? {
 fn food_line(food: UnusableFood) -> Text {
   check = food.spoiled_by else return "{food.ingredient}: discarded"
   "{food.ingredient}: ruled out by \"{check}\""
+}
+
+// A line break in the reason could forge a line.
+fn withdrawn_line(made: Withdrawn) -> Text {
+  "entry {made.entry}, by entry {made.by}: {printf.replace_control_chars(made.reason)}"
 }
 
 fn value_text(check: Check, value: Value) -> Text {

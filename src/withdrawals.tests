@@ -1,0 +1,158 @@
+import json
+import ./chain { Rules }
+import ./decision { CheckResult, CheckStatus, Decision, Exposure }
+import ./opening
+import ./report
+import ./samples {
+  action, answer, at, available_in, decided_at, fixes_in, reading, recheck, time, unusable_in,
+  withdraw,
+}
+
+const morning_json: [u8] = embed "../examples/morning.json"
+const walk_in = "walk-in temperature"
+const hot_water = "hot water"
+const the_three: List<Text> = ["Burger", "Fries", "Soda"]
+
+fn rules() -> Rules { json.decode_strict<Rules>(samples.timed_rules_json) }
+
+// The first of these is entry 14.
+fn decided(now: Str, after_dawn: [Entry]) -> Decision { decided_at(now, rules(), after_dawn) }
+
+fn not_passed(decision: Decision) -> List<Text> {
+  decision.checks
+    .filter(check => check.status != :passed)
+    .map(check => "{check.name}: {check.status.name}")
+}
+
+// Each withdrawn entry, and its withdrawal.
+fn withdrawn_in(decision: Decision) -> List<(Int, Int)> {
+  decision.withdrawn.map(it => (it.entry, it.by))
+}
+
+fn ignored_in(decision: Decision) -> List<(Int, WhyIgnored)> {
+  decision.ignored.map(it => (it.entry, it.why))
+}
+
+fn mended_heater() -> List<Entry> {
+  [
+    at("05:10", reading(hot_water, 80)),
+    at("05:20", action(hot_water, "relight the heater")),
+    at("05:30", recheck(hot_water, 110)),
+  ]
+}
+
+fn mended_walk_in() -> List<Entry> {
+  [
+    at("06:00", reading(walk_in, 44)),
+    at("06:10", action(walk_in, "reset the compressor")),
+    at("06:30", recheck(walk_in, 40)),
+  ]
+}
+
+test "a check whose reading is withdrawn is skipped, until it's read again" {
+  log: List<Entry> = [at("05:10", withdraw(5, "read the wrong unit"))]
+  decision = decided("06:00", log)
+  expect available_in(decision) == the_three and unusable_in(decision) == []
+  expect not_passed(decision) == ["walk-in temperature: skipped"]
+  expect fixes_in(decision) == ["3: read walk-in temperature"]
+  expect report.write(rules(), decision)
+    .ends_with("\nWithdrawn entries\n  entry 5, by entry 14: read the wrong unit\n")
+  expect json.encode(decision)
+    .contains(`"withdrawn":[{"entry":5,"by":14,"reason":"read the wrong unit"}]`)
+
+  again = decided("06:00", log + [at("05:20", reading(walk_in, 39))])
+  expect again.verdict == :open_fully and again.withdrawn == decision.withdrawn
+}
+
+test "a recheck doesn't count once its action is withdrawn" {
+  decision = decided("06:00", mended_heater() + [at("05:40", withdraw(15))])
+  expect decision.verdict == :stay_closed and not_passed(decision) == ["hot water: failed"]
+  expect ignored_in(decision) == [(16, :no_action_yet)]
+}
+
+test "a check awaits its recheck once that's withdrawn" {
+  decision = decided("06:00", mended_heater() + [at("05:40", withdraw(16))])
+  expect decision.verdict == :stay_closed and decision.ignored == []
+  expect not_passed(decision) == ["hot water: awaiting_recheck"]
+}
+
+test "an exposure runs on through a withdrawn recheck" {
+  log = mended_walk_in() + [at("07:00", withdraw(16))]
+  expect available_in(decided("07:30", log)) == the_three
+  expect decided("07:30", log).exposure == [
+    Exposure { ingredient: "chicken", used: 90, left: 30, until: time("08:00") },
+    Exposure { ingredient: "lettuce", used: 90, left: 150, until: time("10:00") },
+  ]
+  expect unusable_in(decided("08:01", log)) == ["chicken: walk-in temperature"]
+}
+
+test "a withdrawn pass renews nothing" {
+  boards = "boards are clean"
+  decision = decided("08:30", [at("07:00", answer(boards, true)), at("07:10", withdraw(14))])
+  expect decision.verdict == :open_fully
+  expect decision.checks.filter(check => check.status != :passed) == [
+    CheckResult {
+      name: boards,
+      status: :expired,
+      failed_with: none,
+      passed_at: time("05:00"),
+      good_for: 180,
+    },
+  ]
+}
+
+test "an entry is only withdrawn once" {
+  decision = decided("06:00", [at("05:10", withdraw(2)), at("05:20", withdraw(2))])
+  expect decision.verdict == :open_fully and not_passed(decision) == ["sign is lit: skipped"]
+  expect withdrawn_in(decision) == [(2, 14)]
+  expect json.encode(decision).contains(`"ignored":[{"entry":15,"why":"already_withdrawn"}]`)
+  expect report.write(rules(), decision).ends_with("""
+    Withdrawn entries
+      entry 2, by entry 14: a slip
+
+    Entries that didn't count
+      entry 15: that entry was already withdrawn
+
+    """)
+}
+
+test "withdrawn entries come in the order of their withdrawals, and aren't listed as not counting" {
+  log = json.decode<List<Entry>>(morning_json)
+  decision = opening.decide(samples.rules(), log + [withdraw(15), withdraw(14)], none)
+  expect available_in(decision) == the_three
+  expect not_passed(decision).has("walk-in temperature: failed")
+  expect withdrawn_in(decision) == [(15, 16), (14, 17)] and decision.ignored == []
+}
+
+test "an answer with nothing withdrawn doesn't mention it" {
+  decision = opening.decide(samples.rules(), samples.then([]), none)
+  expect json.encode(decision)
+    .ends_with(`"unusable_food":[],"impacts":[],"backups":[],"ignored":[]}`)
+  expect not report.write(samples.rules(), decision).contains("Withdrawn")
+}
+
+test "entries that didn't count are in the log's order, whatever their kind" {
+  needless = action(hot_water, "relight the heater")
+  log = [needless, withdraw(2), withdraw(2), needless].map(entry => at("05:10", entry))
+  expect ignored_in(decided("06:00", log))
+    == [(14, :nothing_to_correct), (16, :already_withdrawn), (17, :nothing_to_correct)]
+}
+
+test "a withdrawn entry still has to be valid, and in order" {
+  entry = each(
+    at("05:10", answer("sink", true)),
+    at("05:10", answer(hot_water, true)),
+    at("04:59", reading(hot_water, 110)),
+  )
+  expect decided("06:00", [entry, at("05:20", withdraw(14))]) fails journal.LogError {
+    entry: 14,
+    ..,
+  }
+}
+
+test "a reason can't forge a line of the report" {
+  reason = "a slip\nOPEN FULLY"
+  decision = decided("06:00", [at("05:10", withdraw(1, reason))])
+  expect decision.withdrawn[0].reason == reason
+  expect report.write(rules(), decision).ends_with("by entry 14: a slip\u{fffd}OPEN FULLY\n")
+}
