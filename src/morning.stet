@@ -32,6 +32,7 @@ pub type WhyIgnored =
   | wrong_action
   | nothing_to_correct
   | already_withdrawn
+  | failure_stands
 
 pub type Morning {
   pub readonly now: Minute = 0,

@@ -165,7 +165,7 @@ pub fn decide(rules: Rules, log: [Entry], now: Time?) -> Decision {
 
   kitchen = Kitchen.link(rules)
   journal.check_times(rules, log, now)
-  amended = withdrawals.amend(log, journal.resolve(kitchen, log))
+  amended = withdrawals.amend(kitchen, log, journal.resolve(kitchen, log))
   morning = replay(kitchen, amended.events, now)
   service = assess(kitchen, morning)
 

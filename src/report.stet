@@ -22,6 +22,7 @@ table explain(why: WhyIgnored) -> Str {
   :wrong_action       => "it isn't the action that the check requires"
   :nothing_to_correct => "the check wasn't waiting for its action"
   :already_withdrawn  => "that entry was already withdrawn"
+  :failure_stands     => "a failed reading stands until its action is done and a recheck passes"
 }
 
 // `rules` are those that the decision came from.

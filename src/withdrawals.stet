@@ -1,5 +1,6 @@
 // Decides which withdrawals count, and takes their entries out of the morning.
-import ./journal { Entry, Logged }
+import ./journal { Entry, Event, Logged }
+import ./kitchen { CheckId, Kitchen }
 import ./morning { Ignored, WhyIgnored }
 
 // `by` is the withdrawal. Entries are numbered from 1.
@@ -11,25 +12,92 @@ pub type Amended {
   refusals: List<WhyIgnored?>,        // Only a withdrawal that didn't count has one.
 }
 
-// `events` are those of the whole log.
-pub fn amend(log: [Entry], events: [Logged]) -> Amended {
-  var amended = Amended { events, refusals: List<WhyIgnored?>.filled(log.size, none) }
+// What a check needs next, to recover from a failure.
+type Owed = action | recheck | nothing
+
+// `logged` has the events of the whole log.
+pub fn amend(kitchen: Kitchen, log: [Entry], logged: [Logged]) -> Amended {
+  var amended = Amended { events: logged, refusals: List<WhyIgnored?>.filled(log.size, none) }
   for at, entry in log {
     :withdraw(withdrawal) = entry else continue
-    amended.withdraw(withdrawal.entry - 1, at)
+    refusal = amended.withdraw(kitchen, log, logged, withdrawal.entry - 1, at)
+    amended.refusals[at] = refusal
   }
 
   amended
 }
 
-// Both are positions in the log, from 0.
-fn Amended.withdraw(edit self, mistaken: Size, at: Size) {
-  if @events[mistaken].event is :nothing {
-    @refusals[at] = :already_withdrawn
-    return
+// Withdraws the `mistaken` entry by the one `at`, or else returns why not. Both count from 0.
+fn Amended.withdraw(
+  edit self,
+  kitchen: Kitchen,
+  log: [Entry],
+  logged: [Logged],
+  mistaken: Size,
+  at: Size,
+) -> WhyIgnored? {
+  (:reading(check, _, _) | :action(check, _)) =
+    @events[mistaken].event else return :already_withdrawn
+  var kept = @events
+  kept[mistaken].event = :nothing
+  lost = lost_failure(kitchen, check, logged, kept, at)
+  if lost is not none and is_failed_reading(kitchen, logged[mistaken].event, check) {
+    return :failure_stands
   }
 
-  @events[mistaken].event = :nothing
+  // That failure could only be withdrawn because the mistaken entry had answered it.
+  if lost is some(failure) {
+    kept[failure] = logged[failure]
+    @refuse_withdrawals_of(failure, log[..at])
+  }
+
+  @events = kept
+  none
+}
+
+fn Amended.refuse_withdrawals_of(edit self, failure: Size, log: [Entry]) {
+  for at, entry in log {
+    if entry is :withdraw(withdrawal) and withdrawal.entry == failure + 1 {
+      @refusals[at] = :failure_stands
+    }
+  }
+}
+
+// The check's latest failed reading before `end`, if what's `kept` owes less than that one does.
+fn lost_failure(
+  kitchen: Kitchen,
+  check: CheckId,
+  logged: [Logged],
+  kept: [Logged],
+  end: Size,
+) -> Size? {
+  var owed_as_kept = Owed.nothing, owed_for_latest = Owed.nothing, latest: Size? = none
+  for at in 0..end {
+    owed_as_kept = owed_as_kept.after(kitchen, kept[at].event, check)
+    owed_for_latest = owed_for_latest.after(kitchen, kept[at].event, check)
+    if is_failed_reading(kitchen, logged[at].event, check) {
+      owed_for_latest = :action
+      latest = at
+    }
+  }
+
+  if owed_as_kept == owed_for_latest { none } else { latest }
+}
+
+fn Owed.after(self, kitchen: Kitchen, event: Event, check: CheckId) -> Owed {
+  if is_failed_reading(kitchen, event, check) { return :action }
+  match event {
+    :action(id, did) if self == :action and id == check and did == kitchen.checks[id].action =>
+      :recheck
+    :reading(id, _, _) if self == :recheck and id == check => :nothing
+    else => self
+  }
+}
+
+fn is_failed_reading(kitchen: Kitchen, event: Event, check: CheckId) -> Bool {
+  event is :reading(id, value, _)
+    and id == check
+    and kitchen.checks[id].limits.judge(value) != :pass
 }
 
 // In the order of the withdrawals.

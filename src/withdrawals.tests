@@ -156,3 +156,59 @@ test "a reason can't forge a line of the report" {
   expect decision.withdrawn[0].reason == reason
   expect report.write(rules(), decision).ends_with("by entry 14: a slip\u{fffd}OPEN FULLY\n")
 }
+
+// The last entry is a withdrawal that doesn't count, and so changes nothing else.
+fn expect_refused(now: Str, log: [Entry], why: WhyIgnored) {
+  var expected = decided(now, log[..log.size - 1])
+  expected.ignored.push(Ignored { entry: 13 + log.size, why })
+  expect decided(now, log) == expected
+}
+
+test "withdrawing a failed reading gets around neither its action nor its recheck" {
+  log = mended_heater()[..each(1, 2)] + [at("05:40", withdraw(14))]
+  expect_refused("06:00", log, :failure_stands)
+  expect report.write(rules(), decided("06:00", log))
+    .ends_with(": a failed reading stands until its action is done and a recheck passes\n")
+}
+
+test "a recheck that failed needs the action again, and can't be withdrawn instead" {
+  log = mended_heater()[..2] + [at("05:30", recheck(hot_water, 90)), at("05:40", withdraw(16))]
+  expect_refused("06:00", log, :failure_stands)
+}
+
+test "a failed reading can be withdrawn while another keeps the check failed" {
+  (first, second) = each((14, 15), (15, 14))
+  log = [reading(hot_water, 8), reading(hot_water, 80), withdraw(first)].map(
+    entry => at("05:10", entry)
+  )
+  expect withdrawn_in(decided("06:00", log)) == [(first, 16)]
+  expect decided("06:00", log).checks[2].failed_with == :number(if first == 14 { 80 } else { 8 })
+  expect_refused("06:00", log + [at("05:20", withdraw(second))], :failure_stands)
+}
+
+test "a failed reading can be withdrawn once it's answered, and then it exposed nothing" {
+  decision = decided("07:30", mended_walk_in() + [at("07:00", withdraw(14))])
+  expect decision.verdict == :open_fully and decision.exposure == []
+  expect withdrawn_in(decision) == [(14, 17)]
+    and ignored_in(decision) == [(15, :nothing_to_correct)]
+}
+
+test "a withdrawal that came too early has to be logged again" {
+  var log = mended_heater()
+  log.insert(1, at("05:15", withdraw(14)))
+  expect withdrawn_in(decided("06:00", log)) == []
+  again = decided("06:00", log + [at("05:40", withdraw(14))])
+  expect withdrawn_in(again) == [(14, 18)]
+  expect ignored_in(again) == [(15, :failure_stands), (16, :nothing_to_correct)]
+}
+
+test "a withdrawn failure stands again if its action or its recheck is withdrawn too" {
+  (answering, status) = each((15, "failed"), (16, "awaiting_recheck"))
+  decision = decided(
+    "06:00",
+    mended_heater() + [14, 14, answering].map(entry => at("05:40", withdraw(entry))),
+  )
+  expect decision.verdict == :stay_closed and not_passed(decision) == ["hot water: {status}"]
+  expect withdrawn_in(decision) == [(answering, 19)]
+  expect ignored_in(decision).last_items(2) == [(17, :failure_stands), (18, :failure_stands)]
+}
