@@ -33,6 +33,7 @@ pub type WhyIgnored =
   | nothing_to_correct
   | already_withdrawn
   | failure_stands
+  | food_stays_unusable
 
 pub type Morning {
   pub readonly now: Minute = 0,

@@ -17,12 +17,13 @@ table headline(verdict: Verdict) -> Str {
 }
 
 table explain(why: WhyIgnored) -> Str {
-  :no_action_yet      => "a recheck counts only after the corrective action"
-  :no_first_reading   => "there's no reading to recheck, so log it as a reading"
-  :wrong_action       => "it isn't the action that the check requires"
-  :nothing_to_correct => "the check wasn't waiting for its action"
-  :already_withdrawn  => "that entry was already withdrawn"
-  :failure_stands     => "a failed reading stands until its action is done and a recheck passes"
+  :no_action_yet       => "a recheck counts only after the corrective action"
+  :no_first_reading    => "there's no reading to recheck, so log it as a reading"
+  :wrong_action        => "it isn't the action that the check requires"
+  :nothing_to_correct  => "the check wasn't waiting for its action"
+  :already_withdrawn   => "that entry was already withdrawn"
+  :failure_stands      => "a failed reading stands until its action is done and a recheck passes"
+  :food_stays_unusable => "it would clear unusable food, which has to be replaced"
 }
 
 // `rules` are those that the decision came from.

@@ -1,7 +1,7 @@
 // Decides which withdrawals count, and takes their entries out of the morning.
 import ./journal { Entry, Event, Logged }
-import ./kitchen { CheckId, Kitchen }
-import ./morning { Ignored, WhyIgnored }
+import ./kitchen { CheckId, ItemId, Kitchen }
+import ./morning { Ignored, WhyIgnored, replay }
 
 // `by` is the withdrawal. Entries are numbered from 1.
 pub data Withdrawn { entry: Int, by: Int, reason: Text }
@@ -41,18 +41,27 @@ fn Amended.withdraw(
   var kept = @events
   kept[mistaken].event = :nothing
   lost = lost_failure(kitchen, check, logged, kept, at)
-  if lost is not none and is_failed_reading(kitchen, logged[mistaken].event, check) {
-    return :failure_stands
-  }
+  is_failure = is_failed_reading(kitchen, logged[mistaken].event, check)
 
-  // That failure could only be withdrawn because the mistaken entry had answered it.
+  // A failure that was withdrawn earlier stands again, if it's the mistaken entry that answered it.
+  if lost is some(failure) and not is_failure { kept[failure] = logged[failure] }
+  if clears_food(kitchen, @events[..at + 1], kept[..at + 1]) { return :food_stays_unusable }
   if lost is some(failure) {
-    kept[failure] = logged[failure]
+    if is_failure { return :failure_stands }
     @refuse_withdrawals_of(failure, log[..at])
   }
 
   @events = kept
   none
+}
+
+fn clears_food(kitchen: Kitchen, events: [Logged], kept: [Logged]) -> Bool {
+  (before, after) = (replay(kitchen, events), replay(kitchen, kept))
+  for food: ItemId, _ in kitchen.items {
+    if before.ruling(food) is not none and after.ruling(food) is none { return true }
+  }
+
+  false
 }
 
 fn Amended.refuse_withdrawals_of(edit self, failure: Size, log: [Entry]) {

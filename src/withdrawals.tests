@@ -4,8 +4,8 @@ import ./decision { CheckResult, CheckStatus, Decision, Exposure }
 import ./opening
 import ./report
 import ./samples {
-  action, answer, at, available_in, decided_at, fixes_in, reading, recheck, time, unusable_in,
-  withdraw,
+  action, answer, at, available_in, decided_at, fixes_in, move, reading, recheck, restock, time,
+  unusable_in, withdraw,
 }
 
 const morning_json: [u8] = embed "../examples/morning.json"
@@ -211,4 +211,46 @@ test "a withdrawn failure stands again if its action or its recheck is withdrawn
   expect decision.verdict == :stay_closed and not_passed(decision) == ["hot water: {status}"]
   expect withdrawn_in(decision) == [(answering, 19)]
   expect ignored_in(decision).last_items(2) == [(17, :failure_stands), (18, :failure_stands)]
+}
+
+test "withdrawing a reading doesn't clear the food that it spoiled" {
+  spoiling: List<Entry> = [at("05:30", reading(walk_in, 50))]
+  log = spoiling + mended_walk_in()[..each(0, 1, 3)] + [at("07:00", withdraw(14))]
+  expect_refused("07:30", log, :food_stays_unusable)
+  expect report.write(rules(), decided("07:30", log))
+    .ends_with(": it would clear unusable food, which has to be replaced\n")
+}
+
+test "a spoiling reading can be withdrawn once it's answered and all its food is replaced" {
+  var log = mended_walk_in() + [at("06:40", restock("lettuce"))]
+  log[0] = at("06:00", reading(walk_in, 50))
+  expect_refused("07:30", log + [at("07:00", withdraw(14))], :food_stays_unusable)
+  log += [at("06:50", restock("chicken")), at("07:00", withdraw(14))]
+  expect withdrawn_in(decided("07:30", log)) == [(14, 19)]
+}
+
+test "the start of an exposure can be withdrawn up to the food's limit, and no later" {
+  warm: List<Entry> = [at("06:00", reading(walk_in, 44)), at("07:00", reading(walk_in, 44))]
+  in_time = decided("08:30", warm + [at("08:00", withdraw(14))])
+  expect withdrawn_in(in_time) == [(14, 16)] and unusable_in(in_time) == []
+  expect_refused("08:30", warm + [at("08:01", withdraw(14))], :food_stays_unusable)
+}
+
+test "nor does withdrawing a pass clear food" {
+  // Without the recheck nothing would have expired, and the lettuce would have left in time.
+  expiring = samples.with_good_for(rules(), walk_in, 20)
+  later: List<Entry> = [move("lettuce", "reach-in"), reading(walk_in, 50), withdraw(16)]
+  decision =
+    decided_at("07:30", expiring, mended_walk_in() + later.map(entry => at("07:00", entry)))
+  expect unusable_in(decision).has("lettuce: walk-in temperature")
+  expect ignored_in(decision) == [(19, :food_stays_unusable)]
+}
+
+test "food that left after a withdrawn pass is judged by the next reading" {
+  log = [move("lettuce", "reach-in"), reading(walk_in, 50), withdraw(5)].map(
+    entry => at("05:10", entry)
+  )
+  expect unusable_in(decided("06:00", log[..2])) == ["chicken: walk-in temperature"]
+  expect unusable_in(decided("06:00", log))
+    == ["chicken: walk-in temperature", "lettuce: walk-in temperature"]
 }
