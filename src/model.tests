@@ -7,7 +7,7 @@ import ./clock { Time, TimeLimit }
 import ./decision { Exposure }
 import ./journal { Action, Discard, Entry, Placement, Reading }
 import ./morning { WhyIgnored }
-import ./samples { action, answer, discard, move, reading, recheck, restock, with_time }
+import ./samples { action, answer, discard, move, reading, recheck, restock, with_time, withdraw }
 
 pub data Model { rules: Rules, log: List<Entry>, now: Time? = none }
 
@@ -122,13 +122,17 @@ pub fn Model.failed_with(self, check: Check) -> Value? {
   none
 }
 
+fn Model.awaits_action(self, check: Check, end: Int) -> Bool {
+  any_in(
+    0,
+    end,
+    bad => @is_bad(bad, check) and not any_in(bad, end, acted => @corrects(acted, check)),
+  )
+}
+
 pub fn Model.why_ignored(self, at: Int) -> WhyIgnored? {
   for check in @rules.checks {
-    awaits_action = any_in(
-      0,
-      at,
-      bad => @is_bad(bad, check) and not any_in(bad, at, acted => @corrects(acted, check)),
-    )
+    awaits_action = @awaits_action(check, at)
     if @log[at] is :action(done) and done.check == check.name {
       if done.did != check.action { return :wrong_action }
       if not awaits_action { return :nothing_to_correct }
@@ -320,6 +324,75 @@ fn Model.can_use(self, food: Ingredient) -> Bool {
 pub fn Model.available(self) -> List<Text> {
   if not @clears_checks(none) or not @has_all(@rules.essential) { return [] }
   @rules.dishes.filter(dish => @has_all(dish.needs)).map(dish => "{dish.name}")
+}
+
+// The positions, before `end`, of the entries that are neither withdrawals nor `gone`.
+pub fn Model.positions_left(self, gone: [Int], end: Int) -> List<Int> {
+  List.filled_by(end, at => Int(at)).filter(at => @log[at] is not :withdraw(_) and not gone.has(at))
+}
+
+// The morning as of entry `end`, with those entries and all the withdrawals deleted from its log.
+// The methods above only know such a log.
+pub fn Model.without(self, gone: [Int], end: Int) -> Model {
+  now = if end < @log.size { @log[end].time() } else { @now }
+  Model { rules: @rules, log: @positions_left(gone, end).map(at => @log[at]), now }
+}
+
+// For each check, whether a failure stands, and whether it awaits its action.
+fn Model.failures(self) -> List<(Bool, Bool)> {
+  @rules.checks.map(check => (@is_failing(check, @log.size), @awaits_action(check, @log.size)))
+}
+
+fn Model.is_failure(self, at: Int) -> Bool { @rules.checks.any(check => @is_bad(at, check)) }
+
+// The positions of the withdrawn entries, and of the withdrawals that didn't count.
+pub data Withdrawals { gone: List<Int>, refused: Map<Int, WhyIgnored> }
+
+pub fn Model.withdrawals(self) -> Withdrawals {
+  var gone = List<Int>(), refused = Map<Int, WhyIgnored>()
+  for at, entry in @log {
+    :withdraw(withdrawal) = entry else continue
+    mistaken = withdrawal.entry - 1
+    asked = gone + [mistaken]
+    with_every_failure = @without(asked.filter(it => not @is_failure(it)), at).failures()
+    loses_failure = @without(asked, at).failures() != with_every_failure
+    back = if loses_failure and not @is_failure(mistaken) {
+      @latest_failure(mistaken, at)
+    } else {
+      none
+    }
+
+    next = asked.filter(it => it != back)
+    (before, after) = (@without(gone, at), @without(next, at))
+    if gone.has(mistaken) {
+      refused[at] = :already_withdrawn
+    } else if @rules.ingredients.any(
+      food => before.is_unusable(food) and not after.is_unusable(food)
+    ) {
+      refused[at] = :food_stays_unusable
+    } else if after.failures() != with_every_failure {
+      refused[at] = :failure_stands
+    } else {
+      gone = next
+      for earlier in 0..at {
+        if @log[earlier] is :withdraw(undone) and undone.entry - 1 == back {
+          refused[earlier] = :failure_stands
+        }
+      }
+    }
+  }
+
+  Withdrawals { gone, refused }
+}
+
+// The latest bad reading, before `end`, of the check that this pass or action is for.
+fn Model.latest_failure(self, answer_at: Int, end: Int) -> Int? {
+  check = try @rules.checks.first_where(it => @is_good(answer_at, it) or @corrects(answer_at, it))
+  for at in reverse 0..end {
+    if @is_bad(at, check) { return at }
+  }
+
+  none
 }
 
 fn pick<T: Copy + Owned>(edit rng: random.Rng, choices: [T]) -> T {
@@ -555,6 +628,31 @@ pub fn mornings(seed: Int) -> List<Model> {
   var timed = untimed.map(model => if seed % 2 == 0 { model } else { model.milder() })
   timed.push(Model.random(seed, generator_storage).milder())
   untimed + timed.map(model => model.on_the_clock(seed))
+}
+
+// The same morning, but some of its failures are answered at once, and some entries are withdrawn.
+pub fn Model.with_withdrawals(self, seed: Int) -> Model {
+  var rng = random.new(seed), log = List<Entry>(), numbers = List<Int>()
+  for at, entry in @log {
+    var entries: List<Entry> = [entry]
+    if @rules.checks.first_where(it => @is_bad(at, it)) is some(check) and rng.below(3) == 0 {
+      entries.push(action(check.name, check.action))
+      entries.push(:recheck(Reading { check: check.name, value: good_value(check) }))
+    }
+
+    for next in entries {
+      log.push(with_time(next, entry.time()))
+      if next is :reading(_) | :recheck(_) | :action(_) { numbers.push(log.size) }
+    }
+
+    later = if at + 1 < @log.size { @log[at + 1].time() } else { @now }
+    while not numbers.is_empty() and rng.below(3) == 0 {
+      choices = numbers.last_items(pick(edit rng, [3, 100]))
+      log.push(with_time(withdraw(pick(edit rng, choices)), later))
+    }
+  }
+
+  Model { ..self, log }
 }
 
 // Visits this many mornings of each kind, and the same ones on every run.

@@ -1,6 +1,7 @@
 import json
 import ./chain { Rules }
 import ./decision { CheckResult, CheckStatus, Decision, Exposure }
+import ./model { Model, mornings }
 import ./opening
 import ./report
 import ./samples {
@@ -253,4 +254,93 @@ test "food that left after a withdrawn pass is judged by the next reading" {
   expect unusable_in(decided("06:00", log[..2])) == ["chicken: walk-in temperature"]
   expect unusable_in(decided("06:00", log))
     == ["chicken: walk-in temperature", "lettuce: walk-in temperature"]
+}
+
+// The answer is that of a log with the withdrawn entries deleted, apart from the entries' numbers.
+fn compare_with(model: Model) -> Decision {
+  (found, end) = (model.withdrawals(), model.log.size)
+  plain = model.without(found.gone, end)
+  var expected = opening.decide(plain.rules, plain.log, plain.now)
+  expect available_in(expected) == plain.available()
+
+  positions = model.positions_left(found.gone, end)
+  for edit ignored in expected.ignored { ignored.entry = positions[ignored.entry - 1] + 1 }
+  for index, entry in model.log {
+    :withdraw(it) = entry else continue
+    match found.refused.get(index) {
+      some(why) => expected.ignored.push(Ignored { entry: index + 1, why })
+      none =>
+        expected.withdrawn.push(Withdrawn { entry: it.entry, by: index + 1, reason: it.reason })
+    }
+  }
+
+  expected.ignored.sort_by(it => it.entry)
+  expect opening.decide(model.rules, model.log, model.now) == expected
+  expected
+}
+
+// Compares the decisions just before and just after each withdrawal, with no help from the model.
+fn expect_nothing_cleared(model: Model) {
+  for index, entry in model.log {
+    if entry is not :withdraw(_) { continue }
+    before = opening.decide(model.rules, model.log[..index], entry.time())
+    after = opening.decide(model.rules, model.log[..index + 1], entry.time())
+    for food in before.unusable_food {
+      expect after.unusable_food.any(it => it.ingredient == food.ingredient)
+    }
+
+    for position, check in before.checks {
+      status = after.checks[position].status
+      if check.status is :failed | :awaiting_recheck {
+        expect status == check.status or status == :failed
+      }
+    }
+  }
+}
+
+test "withdrawals match a plain model, and clear no food and no failure" (seed: u32) {
+  for model in mornings(seed).map(it => it.with_withdrawals(seed)) {
+    _ = compare_with(model)
+    expect_nothing_cleared(model)
+  }
+}
+
+test "withdrawals match a plain model on many mornings, which often have each outcome" {
+  set_time_limit(480s)
+  var made = 0, reasons = Map<WhyIgnored, Int>()
+  for seed in 0..2000 {
+    for model in mornings(seed).map(it => it.with_withdrawals(seed)) {
+      decision = compare_with(model)
+      expect_nothing_cleared(model)
+      made += decision.withdrawn.size
+      for ignored in decision.ignored { reasons.increment(ignored.why) }
+    }
+  }
+
+  expect made >= 1000
+  for why in WhyIgnored.all { expect reasons[why] >= 1000 }
+}
+
+test "withdrawals match a plain model on every log of up to seven entries for one check" {
+  set_time_limit(480s)
+  one_check = Rules {
+    dishes: [chain.Dish { name: "Soda", needs: [] }],
+    checks: [chain.Check { name: "clean", action: "mop" }],
+  }
+
+  var pending: List<List<Entry>> = [[]]
+  while pending.pop() is some(log) {
+    _ = compare_with(Model { rules: one_check, log })
+    if log.size == 7 { continue }
+    var entries: List<Entry> = [
+      answer("clean", true),
+      answer("clean", false),
+      action("clean", "mop"),
+    ]
+    for index, entry in log {
+      if entry is not :withdraw(_) { entries.push(withdraw(index + 1)) }
+    }
+
+    pending += entries.map(entry => log + [entry])
+  }
 }
