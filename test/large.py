@@ -57,6 +57,15 @@ def whole_day(failing):
     return log
 
 
+def units_withdrawn(log):
+    """Withdraws each unit's reading, in the last minute of the day."""
+    return log + [
+        {"type": "withdraw", "entry": number, "reason": "a slip", "at": "23:59"}
+        for number, entry in enumerate(log, 1)
+        if entry.get("check") in units
+    ]
+
+
 def morning(rules, failure_rate):
     return [
         {"type": "reading", "check": check["name"], "value": rng.random() >= failure_rate}
@@ -76,6 +85,7 @@ for title, rules, log, exit_code in [
     ("timed, all expired", timed, whole_day(lambda name: False), 4),
     ("timed, mains failed", timed, whole_day(lambda name: name == "mains"), 4),
     ("timed, all failed", timed, whole_day(lambda name: True), 4),
+    ("timed, units withdrawn", timed, units_withdrawn(whole_day(lambda name: name in units[::2])), 4),
 ]:
     with open("rules.json", "w") as file:
         json.dump(rules, file)
@@ -90,3 +100,5 @@ for title, rules, log, exit_code in [
     assert [dish["name"] for dish in decision["dishes"]] == dishes
     blocked = [dish["name"] for dish in decision["dishes"] if dish["status"] == "blocked"]
     assert sorted(name for fix in decision["fixes"] for name in fix["restores"]) == sorted(blocked)
+    shown = [made["by"] for made in decision.get("withdrawn", [])] + [it["entry"] for it in decision["ignored"]]
+    assert sorted(shown) == [number for number, entry in enumerate(log, 1) if entry["type"] == "withdraw"]
