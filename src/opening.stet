@@ -206,8 +206,8 @@ pub fn decide(rules: Rules, log: [Entry], now: Time?) -> Decision {
       use: kitchen.items[backup].name,
       in_place_of: kitchen.items[usual].name,
     }),
-    withdrawn: amended.withdrawn(log),
-    ignored: (morning.ignored + amended.ignored()).sorted_by(it => it.entry),
+    withdrawn: amended.withdrawn,
+    ignored: (morning.ignored + amended.ignored).sorted_by(it => it.entry),
   }
 }
 

@@ -6,29 +6,32 @@ import ./morning { Ignored, WhyIgnored, replay }
 // `by` is the withdrawal. Entries are numbered from 1.
 pub data Withdrawn { entry: Int, by: Int, reason: Text }
 
-// Both lists have a place for each entry of the log, so each keeps its number.
-pub type Amended {
-  pub readonly events: List<Logged>,  // That of a withdrawn entry is :nothing.
-  refusals: List<WhyIgnored?>,        // Only a withdrawal that didn't count has one.
+pub data Amended {
+  events: List<Logged>,  // That of a withdrawn entry is :nothing, so each entry keeps its number.
+  withdrawn: List<Withdrawn>,  // In the order of the withdrawals.
+  ignored: List<Ignored>,  // The withdrawals that didn't count.
 }
+
+// Both lists have a place for each entry. Only a withdrawal that didn't count has a refusal.
+type Ledger { events: List<Logged>, refusals: List<WhyIgnored?> }
 
 // What a check needs next, to recover from a failure.
 type Owed = action | recheck | nothing
 
 // `logged` has the events of the whole log.
 pub fn amend(kitchen: Kitchen, log: [Entry], logged: [Logged]) -> Amended {
-  var amended = Amended { events: logged, refusals: List<WhyIgnored?>.filled(log.size, none) }
+  var ledger = Ledger { events: logged, refusals: List<WhyIgnored?>.filled(log.size, none) }
   for at, entry in log {
     :withdraw(withdrawal) = entry else continue
-    refusal = amended.withdraw(kitchen, log, logged, withdrawal.entry - 1, at)
-    amended.refusals[at] = refusal
+    refusal = ledger.withdraw(kitchen, log, logged, withdrawal.entry - 1, at)
+    ledger.refusals[at] = refusal
   }
 
-  amended
+  Amended { withdrawn: ledger.withdrawn(log), ignored: ledger.ignored(), events: ledger.events }
 }
 
 // Withdraws the `mistaken` entry by the one `at`, or else returns why not. Both count from 0.
-fn Amended.withdraw(
+fn Ledger.withdraw(
   edit self,
   kitchen: Kitchen,
   log: [Entry],
@@ -64,7 +67,7 @@ fn clears_food(kitchen: Kitchen, events: [Logged], kept: [Logged]) -> Bool {
   false
 }
 
-fn Amended.refuse_withdrawals_of(edit self, failure: Size, log: [Entry]) {
+fn Ledger.refuse_withdrawals_of(edit self, failure: Size, log: [Entry]) {
   for at, entry in log {
     if entry is :withdraw(withdrawal) and withdrawal.entry == failure + 1 {
       @refusals[at] = :failure_stands
@@ -109,8 +112,7 @@ fn is_failed_reading(kitchen: Kitchen, event: Event, check: CheckId) -> Bool {
     and kitchen.checks[id].limits.judge(value) != :pass
 }
 
-// In the order of the withdrawals.
-pub fn Amended.withdrawn(self, log: [Entry]) -> List<Withdrawn> {
+fn Ledger.withdrawn(self, log: [Entry]) -> List<Withdrawn> {
   var made = List<Withdrawn>()
   for at, entry in log {
     if entry is :withdraw(withdrawal) and @refusals[at] is none {
@@ -121,8 +123,7 @@ pub fn Amended.withdrawn(self, log: [Entry]) -> List<Withdrawn> {
   made
 }
 
-// The withdrawals that didn't count.
-pub fn Amended.ignored(self) -> List<Ignored> {
+fn Ledger.ignored(self) -> List<Ignored> {
   var ignored = List<Ignored>()
   for at, refusal in @refusals {
     if refusal is some(why) { ignored.push(Ignored { entry: at + 1, why }) }
