@@ -41,6 +41,17 @@ pub spec fn is_unmended(rules: Rules, log: [Entry], subject: Str?) -> Bool {
   }
 }
 
+// The log has a failed reading, withdrawn or not, and no action and pass after it are `standing`.
+pub spec fn is_unanswered(check: Check, log: [Entry], standing: [Entry]) -> Bool {
+  any failed_at, entry in log {
+    is_failure(check, entry) and every passed_at in failed_at..standing.size {
+      every acted_at in failed_at + 1..passed_at {
+        not (is_required_action(check, standing[acted_at]) and is_pass(check, standing[passed_at]))
+      }
+    }
+  }
+}
+
 pub spec fn is_unsafe(rules: Rules, log: [Entry], now: Int, subject: Str?) -> Bool {
   is_unchecked(rules, log, now, subject) or is_unmended(rules, log, subject)
 }
@@ -65,6 +76,18 @@ pub spec fn is_condemned(rules: Rules, log: [Entry], food: Str) -> Bool {
     is_discarded = entry is :discard(discard) and discard.ingredient == food
     (is_spoiled or is_discarded) and not is_replaced_after(food, log, at)
   }
+}
+
+// The food was condemned by an entry, withdrawn or not, or was unusable for any reason when the
+// first withdrawal came, and it wasn't replaced.
+pub spec fn was_lost(rules: Rules, log: [Entry], food: Str) -> Bool {
+  is_condemned(rules, log, food)
+    or (rules.is_ingredient(food) and any at, entry in log {
+      entry is :withdraw(_)
+        and history.has_no_withdrawal(log[..at])
+        and history.is_unusable(rules, food, log[..at], entry.minute())
+        and not is_replaced_after(food, log, at)
+    })
 }
 
 // The present stock has been in a unit that a critical check covers, and by the end of that stay

@@ -3,9 +3,37 @@
 import ./chain { Check, Name, Rules }
 import ./checks { Outcome }
 import ./clock { Minute, Time }
-import ./journal { Entry }
+import ./journal { Entry, Withdrawal }
+import ./withdrawals { Withdrawn }
 
 part proofs/history
+
+pub spec fn has_no_withdrawal(log: [Entry]) -> Bool {
+  every entry in log { entry is not :withdraw(_) }
+}
+
+pub spec fn is_withdrawn(withdrawn: [Withdrawn], number: Int) -> Bool {
+  any made in withdrawn { made.entry == number }
+}
+
+// An entry with the same time, that says nothing of any check or any food.
+pub spec fn blank(entry: Entry) -> Entry {
+  if entry is :withdraw(_) { return entry }
+  :withdraw(Withdrawal { entry: 0, reason: "withdrawn", at: entry.time() })
+}
+
+// The log as though these entries hadn't been logged. The answers below pay withdrawals no heed.
+pub spec fn standing(log: [Entry], withdrawn: [Withdrawn]) -> List<Entry> {
+  opaque
+
+  claim result.size == log.size
+  claim every at, entry in log {
+    result[at] == if is_withdrawn(withdrawn, at + 1) { blank(entry) } else { entry }
+  }
+
+  range_list(0, log.size)
+    .map(at => if is_withdrawn(withdrawn, at + 1) { blank(log[at]) } else { log[at] })
+}
 
 pub spec fn last_minute(log: [Entry]) -> Int { log.last()?.minute() else 0 }
 

@@ -147,10 +147,21 @@ pub spec fn is_resolved(kitchen: Kitchen, log: [Entry], events: [Logged]) -> Boo
   }
 }
 
+pub spec fn withdraws_earlier_entries(log: [Entry]) -> Bool {
+  every at, entry in log {
+    if entry is :withdraw(it) {
+      1 <= it.entry <= at and log[it.entry - 1] is :reading(_) | :recheck(_) | :action(_)
+    }
+  }
+}
+
 // One mistake refuses the whole log, since the entry that's left out could be a failure.
 pub fn resolve(kitchen: Kitchen, log: [Entry]) -> List<Logged> {
   claim succeeds == every index, entry in log { makes_sense(kitchen.rules, log[..index], entry) }
-  claim if succeeds { is_resolved(kitchen, log, result) }
+  claim if succeeds {
+    is_resolved(kitchen, log, result) and withdraws_earlier_entries(log)
+  }
+
   claim if succeeds {
     every logged in result { logged.event.fits(kitchen) }
   }

@@ -76,6 +76,11 @@ pub fn replay(kitchen: Kitchen, events: [Logged], now: Time? = none) -> Morning 
     if is_resolved(kitchen, log, events) { result.agrees_with(kitchen, log) }
   }
 
+  // It doesn't list a withdrawal, or a withdrawn entry, as not counting.
+  claim every it in result.ignored {
+    events.get(it.entry - 1) is some(logged) and logged.event is not :nothing
+  }
+
   var morning = Morning.start(kitchen)
   for done, logged in events {
     invariant every check: CheckId {

@@ -10,11 +10,11 @@ import ./harms
 import ./history
 import ./journal { Action, Entry, Event, Placement }
 import ./kitchen { CheckId, ItemId, Kitchen }
-import ./morning { Morning, exposes_the_same, is_exposed, is_unusable, minutes_of, replay }
+import ./morning { Ignored, Morning, exposes_the_same, is_exposed, is_unusable, minutes_of, replay }
 import ./readiness
 import ./service { Fault, assess }
 import ./tracing { Trace }
-import ./withdrawals
+import ./withdrawals { Amended }
 
 spec fn is_verdict_on(verdict: Verdict, dishes: [Listing]) -> Bool {
   opaque
@@ -85,39 +85,52 @@ pub fn decide(rules: Rules, log: [Entry], now: Time?) -> Decision {
 
   // A dish is offered exactly when the restaurant, the essentials and its own needs are in order.
   claim if succeeds {
+    standing = history.standing(log, result.withdrawn)
     every index, dish in rules.dishes {
-      (result.dishes[index].status == :available) == readiness.can_serve(rules, log, minute, dish)
+      (result.dishes[index].status == :available)
+        == readiness.can_serve(rules, standing, minute, dish)
     }
   }
 
   // Each check's result is what the log says, and so is the list of unusable food.
-  claim if succeeds { lists_checks(result.checks, rules, log, minute) }
   claim if succeeds {
-    lists_unusable_food(result.unusable_food, rules, log, minute)
+    lists_checks(result.checks, rules, history.standing(log, result.withdrawn), minute)
+  }
+
+  claim if succeeds {
+    lists_unusable_food(
+      result.unusable_food,
+      rules,
+      history.standing(log, result.withdrawn),
+      minute,
+    )
   }
 
   // So is the food on the clock, if the decision has a time.
   claim if succeeds and now is not none {
-    result.exposure is some(listed) and lists_exposure(listed, rules, log, minute)
+    result.exposure is some(listed)
+      and lists_exposure(listed, rules, history.standing(log, result.withdrawn), minute)
   }
 
   // No dish is offered on a skipped or expired critical check, or on a recheck that came before the
-  // action.
+  // action, or on a pass or an action that was withdrawn.
   claim if succeeds {
+    standing = history.standing(log, result.withdrawn)
     every index, dish in rules.dishes {
       if result.dishes[index].status == :available {
-        not harms.is_unsafe(rules, log, minute, none)
-          and not harms.has_unsafe_need(rules, log, minute, rules.essential)
-          and not harms.has_unsafe_need(rules, log, minute, dish.needs)
+        not harms.is_unsafe(rules, standing, minute, none)
+          and not harms.has_unsafe_need(rules, standing, minute, rules.essential)
+          and not harms.has_unsafe_need(rules, standing, minute, dish.needs)
       }
     }
   }
 
-  // No dish is made from food that was ruled unusable, whatever has been repaired since.
+  // No dish is made from food that was ruled unusable, whatever has been repaired or withdrawn
+  // since.
   claim if succeeds {
     every index, dish in rules.dishes {
       every need in dish.needs {
-        if harms.is_condemned(rules, log, need) { result.dishes[index].status == :blocked }
+        if harms.was_lost(rules, log, need) { result.dishes[index].status == :blocked }
       }
     }
   }
@@ -125,9 +138,12 @@ pub fn decide(rules: Rules, log: [Entry], now: Time?) -> Decision {
   // Neither moving food nor a backup gets around a skipped or expired critical check that covers
   // it.
   claim if succeeds {
+    standing = history.standing(log, result.withdrawn)
     every index, dish in rules.dishes {
       every need in dish.needs {
-        if harms.is_in_doubt(rules, log, minute, need) { result.dishes[index].status == :blocked }
+        if harms.is_in_doubt(rules, standing, minute, need) {
+          result.dishes[index].status == :blocked
+        }
       }
     }
   }
@@ -135,12 +151,37 @@ pub fn decide(rules: Rules, log: [Entry], now: Time?) -> Decision {
   // No dish is made from food that was exposed for longer than its limit, whatever has been moved
   // or repaired since.
   claim if succeeds {
+    standing = history.standing(log, result.withdrawn)
     every index, dish in rules.dishes {
       every need in dish.needs {
-        if harms.was_overexposed(rules, log, minute, need)
-            or harms.was_left_too_long(rules, log, minute, need) {
+        if harms.was_overexposed(rules, standing, minute, need)
+            or harms.was_left_too_long(rules, standing, minute, need) {
           result.dishes[index].status == :blocked
         }
+      }
+    }
+  }
+
+  // Every withdrawal shows exactly once, as made or as not counting.
+  claim if succeeds {
+    withdrawals.shows_each_once(log, result.withdrawn, result.ignored)
+  }
+
+  // That of a pass or an action is made, unless it's refused for the sake of unusable food.
+  claim if succeeds {
+    withdrawals.takes_out_answers(rules, log, result.withdrawn, result.ignored)
+  }
+
+  // A log with no withdrawals is judged whole.
+  claim if succeeds and history.has_no_withdrawal(log) {
+    history.standing(log, result.withdrawn) == log
+  }
+
+  // A failed reading needs its action and its recheck, whatever is withdrawn.
+  claim if succeeds {
+    every index, check in rules.checks {
+      if harms.is_unanswered(check, log, history.standing(log, result.withdrawn)) {
+        result.checks[index].status is :failed | :awaiting_recheck
       }
     }
   }
@@ -165,17 +206,23 @@ pub fn decide(rules: Rules, log: [Entry], now: Time?) -> Decision {
 
   kitchen = Kitchen.link(rules)
   journal.check_times(rules, log, now)
+
+  // The lemmas on harms need each entry to be no later than any that follows it.
+  proof history.ordered_log_runs_forward(log, now, log.size)
   amended = withdrawals.amend(kitchen, log, journal.resolve(kitchen, log))
   morning = replay(kitchen, amended.events, now)
   service = assess(kitchen, morning)
 
-  // The lemmas on harms need each entry to be no later than any that follows it.
-  proof history.ordered_log_runs_forward(log, now, log.size)
+  spec judged = history.standing(log, amended.withdrawn)
+  prove history.runs_forward(judged, minute)
+  prove morning.now == minute and morning.agrees_with(kitchen, judged)
+  prove if history.has_no_withdrawal(log) { judged == log }
   proof if harms.is_good_morning(rules, log, minute) {
     harms.good_morning_is_sound(rules, log, minute)
   }
 
-  proof harms.what_is_served_is_safe(rules, log, minute)
+  proof harms.what_is_served_is_safe(rules, judged, minute)
+  proof harms.what_is_served_was_usable(rules, judged, history.last_minute(log), minute)
 
   traces = tracing.trace_faults(kitchen, morning, service)
   reasons = reasons_by_dish(kitchen, traces)
@@ -207,7 +254,7 @@ pub fn decide(rules: Rules, log: [Entry], now: Time?) -> Decision {
       in_place_of: kitchen.items[usual].name,
     }),
     withdrawn: amended.withdrawn,
-    ignored: (morning.ignored + amended.ignored).sorted_by(it => it.entry),
+    ignored: all_ignored(log, morning, amended),
   }
 }
 
@@ -222,7 +269,34 @@ pub proof fn waiting_restores_nothing(rules: Rules, log: [Entry], sooner: Time, 
     }
   }
 
-  harms.could_serve_sooner(rules, log, sooner.minute, later.minute)
+  if decide(rules, log, sooner) returns first {
+    harms.could_serve_sooner(
+      rules,
+      history.standing(log, first.withdrawn),
+      sooner.minute,
+      later.minute,
+    )
+  }
+}
+
+fn all_ignored(log: [Entry], morning: Morning, amended: Amended) -> List<Ignored> {
+  proved require withdrawals.shows_each_once(log, amended.withdrawn, amended.ignored)
+  proved require every it in morning.ignored {
+    log.get(it.entry - 1) is not some(:withdraw(_))
+      and not history.is_withdrawn(amended.withdrawn, it.entry)
+  }
+
+  claim withdrawals.shows_each_once(log, amended.withdrawn, result)
+  claim every it in amended.ignored { result.has(it) }
+
+  all = (morning.ignored + amended.ignored).sorted_by(it => it.entry)
+  prove every at, entry in log {
+    if entry is :withdraw(_) {
+      all.count(it => it.entry == at + 1) == amended.ignored.count(it => it.entry == at + 1)
+    }
+  }
+
+  all
 }
 
 fn verdict_on(is_available: [Bool]) -> Verdict {

@@ -147,6 +147,17 @@ pub proof fn what_is_served_is_safe(rules: Rules, log: [Entry], now: Int) {
   }
 }
 
+pub proof fn what_is_served_was_usable(rules: Rules, log: [Entry], sooner: Int, now: Int) {
+  require sooner <= now, every food in rules.ingredients { rules.backups_of(food.name).is_empty() }
+  claim every dish in rules.dishes {
+    every need in dish.needs {
+      if rules.is_ingredient(need) and history.is_unusable(rules, need, log, sooner) {
+        not readiness.can_serve(rules, log, now, dish)
+      }
+    }
+  }
+}
+
 proof fn good_morning_exposes_nothing(rules: Rules, log: [Entry], now: Int, food: Str) {
   require every check in rules.checks {
     every entry in log { not is_failure(check, entry) }
