@@ -289,14 +289,7 @@ fn all_ignored(log: [Entry], morning: Morning, amended: Amended) -> List<Ignored
   claim withdrawals.shows_each_once(log, amended.withdrawn, result)
   claim every it in amended.ignored { result.has(it) }
 
-  all = (morning.ignored + amended.ignored).sorted_by(it => it.entry)
-  prove every at, entry in log {
-    if entry is :withdraw(_) {
-      all.count(it => it.entry == at + 1) == amended.ignored.count(it => it.entry == at + 1)
-    }
-  }
-
-  all
+  (morning.ignored + amended.ignored).sorted_by(it => it.entry)
 }
 
 fn verdict_on(is_available: [Bool]) -> Verdict {

@@ -91,6 +91,7 @@ pub fn amend(kitchen: Kitchen, log: [Entry], logged: [Logged]) -> Amended {
 
   var ledger = Ledger { events: logged, refusals: List<WhyIgnored?>.filled(log.size, none) }
   for at, entry in log {
+    // The ledger is right for the log so far, and has lost no failure and no unusable food.
     invariant ledger.is_of(log, logged, at), ledger.has_taken_out_answers(kitchen, log, logged, at)
     invariant every check: CheckId { owes_as_much(kitchen, check, logged, ledger.events, at) }
     invariant keeps_food_out(kitchen.rules, log, entries_of(log, ledger.events), at)
@@ -274,8 +275,6 @@ fn Ledger.withdrawn(self, log: [Entry]) -> List<Withdrawn> {
 
   var made = List<Withdrawn>()
   for at, entry in log {
-    invariant @lists_made(log, made, at)
-
     if entry is :withdraw(withdrawal) and @refusals[at] is none {
       made.push(Withdrawn { entry: withdrawal.entry, by: at + 1, reason: withdrawal.reason })
     }
@@ -289,8 +288,6 @@ fn Ledger.ignored(self) -> List<Ignored> {
 
   var ignored = List<Ignored>()
   for at, refusal in @refusals {
-    invariant @lists_refused(ignored, at)
-
     if refusal is some(why) { ignored.push(Ignored { entry: at + 1, why }) }
   }
 

@@ -93,10 +93,6 @@ proof fn answers_are_out(
     if is_any_failure(kitchen, logged[index].event) {
       any check in kitchen.rules.checks { history.is_failure(check, entry) }
     }
-  } by {
-    if logged[index].event is :reading(id, _, _) {
-      means_the_same_to_a_check(kitchen, id, logged[index].event, entry)
-    }
   }
 }
 
@@ -218,7 +214,6 @@ proof fn owed_by_name(
 
   if end > 0 {
     owed_by_name(kitchen, id, log, logged, standing, kept, end - 1)
-    means_the_same_to_a_check(kitchen, id, logged[end - 1].event, log[end - 1])
     means_the_same_to_a_check(kitchen, id, kept[end - 1].event, standing[end - 1])
   }
 }
@@ -237,7 +232,6 @@ proof fn keeps_failures(
   claim every index, check in kitchen.rules.checks {
     if harms.is_unanswered(check, log, standing) { not history.is_rechecked(check, standing) }
   } by {
-    prove owes_as_much(kitchen, CheckId(index), logged, kept, log.size)
     owed_by_name(kitchen, CheckId(index), log, logged, standing, kept, log.size)
     owed_by_name(kitchen, CheckId(index), standing, kept, standing, kept, log.size)
   }
@@ -310,8 +304,6 @@ proof fn lost_food_stays_out(rules: Rules, food: Str, log: [Entry], standing: [E
   require keeps_food_out(rules, log, standing, at), harms.was_lost(rules, log[..at + 1], food)
   claim history.is_unusable(rules, food, standing[..at + 1], log[at].minute())
 
-  history.step_ruled_out(rules, food, standing, at)
-  history.step_minutes(rules, food, standing, at, log[at].minute())
   places_the_same(rules, food, log, standing, at)
   prove not history.replaces(food, log[at])
   prove harms.was_lost(rules, log[..at], food)
@@ -332,9 +324,6 @@ proof fn next_entry_keeps_food_out(
   claim keeps_food_out(kitchen.rules, log, entries_of(log, ledger.events), at + 1)
 
   standing = entries_of(log, ledger.events)
-  prove is_standing_from(log, standing)
-  prove standing[at] == log[at]
-  prove if history.has_no_withdrawal(log[..at]) { standing[..at] == log[..at] }
   prove every food: Text {
     if harms.was_lost(kitchen.rules, log[..at + 1], food) {
       history.is_unusable(kitchen.rules, food, standing[..at + 1], log[at].minute())
