@@ -30,6 +30,7 @@
 - Nothing carries over from yesterday. Food that's still unusable has to be discarded again in today's log.
 - A failed reading counts unless it's withdrawn, even as a recheck that came too early, and the action is then needed again.
 - A withdrawal is judged at its own minute, by the entries before it. One that didn't count isn't tried again, but the entry may be withdrawn anew later.
+- A withdrawal may bring a dish back, if the dish would have been available had the entry never been logged.
 - A withdrawal that would clear both food and a failed check is refused for the food.
 - Withdrawing the reading that began an exposure gives those minutes back, if the food is still within its limit.
 - A withdrawal's reason may be any text but the empty one, even a blank. The report shows its control characters as U+FFFD, and the JSON has it exactly.

@@ -65,8 +65,29 @@ It's a list of entries, in the order that they happened. See [examples/morning.j
 | `discard` | `ingredient` | The manager rules the stock unusable |
 | `replace` | `ingredient`, optional `into` | Fresh stock replaces all of the old |
 | `move` | `ingredient`, optional `into` | The same stock goes into another unit |
+| `withdraw` | `entry`, `reason` | An earlier entry was [a mistake](#withdrawing-an-entry) |
 
 `into` is the food's usual storage (the default) or one of its backups. A backup for equipment that's *needed* is used automatically. A backup for *storage* is suggested as a fix, and counts once the log puts the food there.
+
+### Withdrawing an entry
+    {"type": "withdraw", "entry": 5, "reason": "read the wrong unit"}
+
+`entry` is the number, from 1, of an earlier reading, recheck or action, and `reason` is text that isn't empty. Anything else is bad input. The morning is judged as though that entry hadn't been logged, which may change whether later entries count, when a pass expires, and how long food was exposed. Every entry keeps its number, and a withdrawn one must still be valid, with its time in order. Fixes never suggest a withdrawal. The report lists them in the order of the withdrawals:
+
+    Withdrawn entries
+      entry 5, by entry 14: read the wrong unit
+
+In the JSON that's `withdrawn`, with `entry`, `by` and `reason`. Both are left out if nothing was withdrawn.
+
+**A withdrawal can't clear a failed check or unusable food.** One that doesn't count changes nothing, and is listed with the entries that didn't count:
+
+| `why` | When |
+|-|-|
+| `already_withdrawn` | An earlier withdrawal took that entry out |
+| `food_stays_unusable` | Without the entry, some food that's unusable at the time of the withdrawal wouldn't be |
+| `failure_stands` | It's a failed reading, and without it the check would no longer need its action, or its recheck |
+
+So a failed reading can be withdrawn once its action is done and a recheck has passed, or while another failed reading asks for as much. Any food that only it ruled out has to be replaced first. If that action or recheck is later withdrawn too, leaving the failure unanswered, the failed reading stands again, and its withdrawal is listed as not counting.
 
 ## The clock
     tmp/main --now 08:01 examples/timed-rules.json examples/timed-morning.json
@@ -120,7 +141,7 @@ In another Stet project, run `stet add DIR local/ready_to_open`, where DIR is th
 `ready_to_open.decide(rules, log)` uses no files or clock. The time of the decision is an optional third argument, such as `Time.read("08:01")` or `Time { minute: 481 }`. [ready_to_open.stet](ready_to_open.stet) lists its types, and the rules, the log and the decision can be read and written as JSON. It fails with a `RulesError` or a `LogError` on input that makes no sense.
 
 ```stet
-import local/ready_to_open { Check, Dish, Equipment, Reading, Rules, Time }
+import local/ready_to_open { Check, Dish, Equipment, Reading, Rules, Time, Withdrawal }
 
 test "a broken kettle stops the tea" {
   rules = Rules {
@@ -144,10 +165,23 @@ test "a reading at 05:00 that's good for an hour has expired by 06:01" {
   dawn = Reading { check: "clean", value: :answer(true), at: Time.read("05:00") }
   expect ready_to_open.decide(rules, [:reading(dawn)], Time.read("06:01")).verdict == :stay_closed
 }
+
+test "a withdrawn reading leaves its check skipped" {
+  rules = Rules {
+    dishes: [Dish { name: "Juice", needs: [] }],
+    checks: [Check { name: "clean", action: "mop" }],
+  }
+
+  decision = ready_to_open.decide(rules, [
+    :reading(Reading { check: "clean", value: :answer(true) }),
+    :withdraw(Withdrawal { entry: 1, reason: "ticked the wrong line" }),
+  ])
+  expect decision.checks[0].status == :skipped and decision.withdrawn[0].by == 2
+}
 ```
 
 ## What's proved and what's tested
-These are proved of `decide`, from the rules and the log that it's given to the decision that it returns, for every input that gets one:
+These are proved of `decide`, from the rules and the log that it's given to the decision that it returns, for every input that gets one. In this list, the log is taken without the entries that the decision lists as withdrawn, so none of those counts toward a dish:
 - No dish is offered if the restaurant, an essential or one of the dish's needs has a critical check with no passing reading, or none within its `good_for`, unless an approved backup stands in. The same goes for a critical or standard check that failed, until the required action is logged and a passing reading after that.
 - No dish is offered if its `needs` name food that was discarded or spoiled and hasn't been replaced, whatever was repaired or moved. That includes food spoiled by a check of equipment that its unit needs.
 - No dish is offered if its `needs` name food whose present stock has been in a unit covered by a critical check that nobody read, whatever was moved and whichever backups work. The same goes for a check whose readings all passed, but had expired while the food was there.
@@ -161,9 +195,16 @@ These are proved of `decide`, from the rules and the log that it's given to the 
 - If a dish is blocked there's a plan, and its last fix promises the full menu. Planning always ends and never panics, so short of running out of memory or time it can't cost the manager the verdict.
 - Rules get no decision if a check of a station or of the whole restaurant says that it spoils food. Nor does a log whose times are out of order, or missing where they're needed.
 
-It's also proved that linking keeps every check, need, essential and approved backup and adds none, that no two items share a name, that every entry of the log is replayed in its order, and that a log is refused only for an unknown name, the wrong kind of value, storage that isn't approved, or times that are missing or out of order.
+These are proved of the whole log, with its withdrawn entries:
+- Every withdrawal shows exactly once, as made or as not counting. Those that were made have their own entry and reason, and are in order. A withdrawn entry isn't also listed as not counting.
+- A check with a failed reading, withdrawn or not, is failed or awaiting its recheck until the required action and then a pass follow it, and neither of those is withdrawn.
+- No dish is offered if its `needs` name food that hasn't been replaced since a reading of it or one that covers its unit spoiled it, even if that reading is withdrawn. The same goes for food that was unusable for any reason, exposure included, when the first withdrawal came.
+- A passing reading or an action that a withdrawal names is withdrawn, unless that's listed as `food_stays_unusable`.
+- A withdrawn entry still needs its time, in order.
 
-To review the claims, read those on `decide` and `waiting_restores_nothing` in src/opening.stet. Their terms are in src/harms.stet, src/history.stet and src/readiness.stet, at the end of src/chain.stet, and in src/journal.stet. They share with the code only the judging of a single reading, which has claims of its own in src/checks.stet, and looking up an entry's time. The lemmas in src/proofs/ needn't be read.
+It's also proved that no withdrawal clears food that's unusable at its minute, that linking keeps every check, need, essential and approved backup and adds none, that no two items share a name, that every entry that isn't withdrawn is replayed in its order, and that a log is refused only for an unknown name, the wrong kind of value, storage that isn't approved, a withdrawal that names no earlier reading, recheck or action, or times that are missing or out of order.
+
+To review the claims, read those on `decide` and `waiting_restores_nothing` in src/opening.stet. Their terms are in src/harms.stet, src/history.stet and src/readiness.stet, at the end of src/chain.stet, in src/journal.stet, and at the top of src/withdrawals.stet. They share with the code only the judging of a single reading, which has claims of its own in src/checks.stet, and looking up an entry's time. The lemmas in src/proofs/ needn't be read.
 
 Only tested, by examples and against a plain model, on thousands of random mornings:
 - That logging a fix's steps, at the time of the decision, restores just the dishes that it promises. The proof only covers the planner's own copy of the morning, where each fix gains a dish, loses none and puts no food into a unit that would spoil it, nor food that has a limit into one that's exposing food.
@@ -171,10 +212,12 @@ Only tested, by examples and against a plain model, on thousands of random morni
 - The reasons and their paths, what each failure stops and blocks, and the backups to use, with none missing or added.
 - The value that a check failed with, when an expired one passed, the order of the food on the clock, what spoiled each food, and the entries that didn't count.
 
-All but the reasons are also tried on a restaurant of one food and two units, with every log of up to four entries from a list of 18. Those logs have no times.
+All but the reasons are also tried on a restaurant of one food and two units, with every log of up to four entries from a list of 18. Those logs have no times or withdrawals.
+
+That a withdrawal is refused only when the table above says so, and with the right `why`, is only tested. So is that the rest of the decision, with its fixes, is just that of a log with the withdrawn entries deleted. Both are tried on random mornings, and on every log of up to seven readings, actions and withdrawals for one check.
 
 Also only tested: that sound rules are accepted and unsound ones refused, that the code outside the planner doesn't panic, the order of the fixes, reading and writing JSON and times, the report and the command.
 
 Checked on every call, with a panic if it's false: that the items are sorted with each one once and after what it needs, and that food's storage is equipment.
 
-Planning the fixes takes most of the time, and grows with about the cube of the restaurant's size. With every check failed, 300 dishes and 425 checks took 2 s, and twice that many took 23 s. Sixty dishes took 0.03 s. With time limits on everything, and food moved in every minute of the day, the two large sizes took 4 s and 37 s.
+Planning the fixes takes most of the time, and grows with about the cube of the restaurant's size. With every check failed, 300 dishes and 425 checks took 2 s, and twice that many took 23 s. Sixty dishes took 0.03 s. With time limits on everything, and food moved in every minute of the day, the two large sizes took 4 s and 37 s. Each withdrawal replays the log before it twice, which adds about 0.05 s at the end of such a day for 300 dishes. On the example restaurant, 1,000 withdrawals took 0.1 s, and 20,000 took 13 s.
