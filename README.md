@@ -191,7 +191,7 @@ These are proved of `decide`, from the rules and the log that it's given to the 
 - Food is listed as unusable exactly when an entry ruled it out and no later one replaced it, or its present stock has been exposed for longer than its limit. That includes food that's put into a spoiling unit, and food that had already left a unit when the first reading of a check that covers it spoils food. Sound food is never listed.
 - Just the right food is on the clock, with the minutes used and left and the last usable time that the log gives.
 - A dish is available exactly when the restaurant and everything that the dish needs, however indirectly, is in service or has an approved backup that is. Food counts only if the unit that it's in is in service, and no skipped or expired critical check covers that unit or one that it has left in that time.
-- Every dish is listed exactly once. The verdict is to open fully exactly when all are available, and to stay closed exactly when none is. A log of just passing readings, of every check, opens fully as long as no critical one has expired.
+- Every dish is listed exactly once. The verdict is to open fully exactly when all are available, and to stay closed exactly when none is. A log of just passing readings, of every check, with no withdrawals, opens fully as long as no critical one has expired.
 - If a dish is blocked there's a plan, and its last fix promises the full menu. Planning always ends and never panics, so short of running out of memory or time it can't cost the manager the verdict.
 - Rules get no decision if a check of a station or of the whole restaurant says that it spoils food. Nor does a log whose times are out of order, or missing where they're needed.
 
