@@ -55,3 +55,43 @@ README.md or NOTES.md names each of these, so they aren't counted as bugs. I ran
 - A day of three probes logged each minute (3,430 entries), with one probe's 1,140 readings withdrawn, took 0.3 s. The slowest morning of test/large.py took 9 s.
 
 I called the library only through the command.
+
+## 2027-01-08, a second review, at bee0d83
+This one looked away from withdrawals. The code hasn't changed, so bugs 1 and 2 above are still open, and bug 1 is the worst. There are two more, both in the advice on fixes. Neither changes the verdict or the dishes that are offered.
+
+"The good morning" is the first 13 entries of examples/timed-morning.json, with examples/timed-rules.json.
+
+### Bug 3: a fix asks for a repair, where reading the backup would do
+On the good morning, make "fryer temperature" read 300, and leave out the readings of "spare fryer temperature" and "chicken is in date". Now is 06:00.
+
+**Right:** check the spare fryer, and check the chicken. Logging those two passes opens fully, with no corrective action. NOTES.md says that a fix asks for no repair that its dishes can do without, and that of two fixes that restore as much, the one with fewer corrective actions comes first. If the chicken has been checked, the program does just ask for the spare's reading. README.md says that other mixes of problems aren't tried, but this is a job that it lists: all the problems of one dish.
+
+**It did:** the only fix is "reset the thermostat", recheck the fryer and check the chicken. No fix mentions the spare. It's the same if the freezer's reading is left out in place of the chicken's.
+
+### Bug 4: "Fixes, best first" puts a repair for one dish before an easier fix for two
+    {"equipment": [{"name": "grill"}, {"name": "walk-in", "backups": ["reach-in"]}, {"name": "reach-in"}],
+     "ingredients": [{"name": "chicken", "stored_in": "walk-in"}],
+     "dishes": [{"name": "Burger", "needs": ["grill"]}, {"name": "Salad", "needs": ["chicken"]},
+       {"name": "Wrap", "needs": ["chicken"]}],
+     "checks": [{"name": "lights", "of": "grill", "action": "relight it"},
+       {"name": "seals", "of": "walk-in", "action": "fit a seal", "spoils_food": "never"},
+       {"name": "in date", "of": "chicken", "action": "throw it out"}]}
+
+The log has two readings, of "lights" and of "seals", both `false`.
+
+**Right:** first move the chicken to the reach-in and check "in date". That works by itself, and restores two dishes with no corrective action. Both fixes restore one dish for each problem, and NOTES.md gives that tie to the one with fewer corrective actions. If "seals" is skipped instead of failed, the two dishes do come first.
+
+**It did:** fix 1 relights and rechecks the grill, for Burger alone, and the chicken is fix 2. With a third chicken dish, and a second failed check like "seals", the grill still comes before the same two steps, which then restore three dishes.
+
+### More for the owner to decide
+README.md or NOTES.md gives the rule behind each of these. I ran each, and each could hurt.
+- **A failed reading never expires, so failing can serve more food than passing.** Give "walk-in temperature" a `good_for` of 60. Chicken and lettuce are moved to the reach-in at 15:00, and the walk-in reads 70 at 15:01. If its 05:00 reading was a passing 38, both are ruled out. If it was a failing 30, we open fully.
+- **Food with no `max_exposure` can stay warm all day, with no warning.** After the good morning, the freezer reads 30 at 06:00, and is mended and passes at 22:00. We open fully, and the report says nothing of the patties' 16 hours.
+- **By default, any failed check of a unit spoils its food, unless it's advisory.** A standard check of the walk-in's door light, with no `spoils_food`, rules out all the chicken and lettuce when the bulb is out.
+- **A check that spoiled food can be said to block nothing.** The walk-in reads 60, and its food is then moved to the reach-in. "What each failure affects" says that the check `blocks no dishes`, though the food that it ruled out blocks three.
+
+### What else I tried, and found right
+- The library, from another Stet project: input built by hand, its errors, and extreme times and entry numbers. On 3,000 random mornings the rules, the log and the decision came back the same from JSON, and the decision was the command's.
+- Numbers at the limits of size and precision, fields that are repeated, misspelled or null, names in other scripts, encodings, bad times, links, pipes and a full disk. Each was read rightly or refused. A float such as 37.400000000000006 refuses the whole log, as README.md's six places imply.
+- 20,000 random restaurants, half of them timed, with equipment that needs food, essential food, and repeated needs and backups. Each fix restored what it promised, replaced no usable food, and had no repair or reading that could simply be dropped. Logging it left just the rest of the plan. In 30 of them a reading could have replaced a repair, as in bug 3.
+- Large menus whose dishes share many checks, with empty and half-done logs. The slowest, of 250 dishes and 744 checks, took 1.2 s.
