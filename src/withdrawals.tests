@@ -12,7 +12,9 @@ import ./samples {
 const morning_json: [u8] = embed "../examples/morning.json"
 const walk_in = "walk-in temperature"
 const hot_water = "hot water"
+const reset = "reset the compressor"
 const the_three: List<Text> = ["Burger", "Fries", "Soda"]
+const with_salad: List<Text> = ["Burger", "Side salad", "Fries", "Soda"]
 
 fn rules() -> Rules { json.decode_strict<Rules>(samples.timed_rules_json) }
 
@@ -45,7 +47,7 @@ fn mended_heater() -> List<Entry> {
 fn mended_walk_in() -> List<Entry> {
   [
     at("06:00", reading(walk_in, 44)),
-    at("06:10", action(walk_in, "reset the compressor")),
+    at("06:10", action(walk_in, reset)),
     at("06:30", recheck(walk_in, 40)),
   ]
 }
@@ -254,6 +256,47 @@ test "food that left after a withdrawn pass is judged by the next reading" {
   expect unusable_in(decided("06:00", log[..2])) == ["chicken: walk-in temperature"]
   expect unusable_in(decided("06:00", log))
     == ["chicken: walk-in temperature", "lettuce: walk-in temperature"]
+}
+
+fn both_move(when: Str) -> List<Entry> {
+  ["chicken", "lettuce"].map(food => at(when, move(food, "reach-in")))
+}
+
+test "warm readings still expose food after they and their answer are withdrawn" {
+  answering = each(17, 16)
+  log: List<Entry> = [
+    at("06:00", reading(walk_in, 44)),
+    at("07:00", reading(walk_in, 44)),
+    at("07:10", action(walk_in, reset)),
+    at("07:20", recheck(walk_in, 40)),
+    at("07:30", withdraw(15)),
+    at("07:30", withdraw(14)),
+    at("07:40", withdraw(answering)),
+  ]
+  decision = decided("08:30", log + both_move("08:30"))
+  expect available_in(decision) == with_salad and unusable_in(decision) == ["chicken: {walk_in}"]
+  expect decision.exposure == [Exposure { ingredient: "lettuce", used: 150, left: 90, until: none }]
+  expect withdrawn_in(decision) == [(answering, 20)]
+  var ignored: List<(Int, WhyIgnored)> = [(18, :failure_stands), (19, :failure_stands)]
+  if answering == 16 { ignored.insert(0, (17, :no_action_yet)) }
+  expect ignored_in(decision) == ignored
+}
+
+test "a spoiling reading still spoils what's put in on the word of a withdrawn recheck" {
+  reach_in = "reach-in temperature"
+  decision = decided("07:00", [
+    at("06:00", reading(reach_in, 60)),
+    at("06:05", reading(reach_in, 44)),
+    at("06:10", action(reach_in, reset)),
+    at("06:20", recheck(reach_in, 40)),
+    at("06:30", withdraw(15)),
+    at("06:30", withdraw(14)),
+    at("06:40", move("chicken", "reach-in")),
+    at("06:50", withdraw(17)),
+    at("07:00", recheck(reach_in, 40)),
+  ])
+  expect available_in(decision) == with_salad and unusable_in(decision) == ["chicken: {reach_in}"]
+  expect withdrawn_in(decision) == [(17, 21)]
 }
 
 // The answer is that of a log with the withdrawn entries deleted, apart from the entries' numbers.
