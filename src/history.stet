@@ -55,6 +55,10 @@ pub spec fn is_failure(check: Check, entry: Entry) -> Bool {
   outcome(check, entry) is some(:failure | :spoiling_failure)
 }
 
+pub spec fn is_failed_reading(rules: Rules, entry: Entry) -> Bool {
+  any check in rules.checks { is_failure(check, entry) }
+}
+
 pub spec fn spoils(check: Check, entry: Entry) -> Bool {
   outcome(check, entry) == :spoiling_failure
 }

@@ -177,6 +177,15 @@ pub fn decide(rules: Rules, log: [Entry], now: Time?) -> Decision {
     history.standing(log, result.withdrawn) == log
   }
 
+  // A failed reading always stands, so the claims above count all that it spoiled and exposed.
+  claim if succeeds {
+    every at, entry in log {
+      if history.is_failed_reading(rules, entry) {
+        history.standing(log, result.withdrawn)[at] == entry
+      }
+    }
+  }
+
   // A failed reading needs its action and its recheck, whatever is withdrawn.
   claim if succeeds {
     every index, check in rules.checks {
