@@ -299,6 +299,22 @@ test "a spoiling reading still spoils what's put in on the word of a withdrawn r
   expect withdrawn_in(decision) == [(17, 21)]
 }
 
+test "the menu is the same with or without a withdrawal that didn't count" {
+  var log: List<Entry> = [
+    at("06:00", reading(walk_in, 44)),
+    at("06:10", action(walk_in, reset)),
+    at("07:00", recheck(walk_in, 44)),
+    at("07:10", action(walk_in, reset)),
+    at("07:30", withdraw(14)),
+    at("07:40", withdraw(17)),
+  ]
+  if each(true, false) { log.insert(4, at("07:20", withdraw(16))) }
+  decision = decided("08:30", log + both_move("08:30"))
+  expect available_in(decision) == with_salad and unusable_in(decision) == ["chicken: {walk_in}"]
+  expect decision.exposure == [Exposure { ingredient: "lettuce", used: 150, left: 90, until: none }]
+  expect decision.withdrawn.map(it => it.entry) == [17]
+}
+
 // The answer is that of a log with the withdrawn entries deleted, apart from the entries' numbers.
 fn compare_with(model: Model) -> Decision {
   (found, end) = (model.withdrawals(), model.log.size)
