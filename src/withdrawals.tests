@@ -338,6 +338,33 @@ fn compare_with(model: Model) -> Decision {
   expected
 }
 
+// An entry's number once another is deleted.
+fn renumbered(number: Int, deleted: Int) -> Int {
+  if number > deleted { number - 1 } else { number }
+}
+
+// Deleting a withdrawal that didn't count takes away its own line, and changes nothing else. This
+// has no help from the model.
+fn expect_refusals_change_nothing(model: Model, decision: Decision) {
+  for index, refused in decision.ignored {
+    if model.log[refused.entry - 1] is not :withdraw(_) { continue }
+    var log = copy model.log, expected = copy decision
+    _ = log.remove(refused.entry - 1)
+    _ = expected.ignored.remove(index)
+    for edit entry in log {
+      if edit entry is :withdraw(it) { it.entry = renumbered(it.entry, refused.entry) }
+    }
+
+    for edit it in expected.ignored { it.entry = renumbered(it.entry, refused.entry) }
+    for edit it in expected.withdrawn {
+      it.entry = renumbered(it.entry, refused.entry)
+      it.by = renumbered(it.by, refused.entry)
+    }
+
+    expect opening.decide(model.rules, log, model.now) == expected
+  }
+}
+
 // Compares the decisions just before and just after each withdrawal, with no help from the model.
 fn expect_nothing_cleared(model: Model) {
   for index, entry in model.log {
@@ -359,7 +386,7 @@ fn expect_nothing_cleared(model: Model) {
 
 test "withdrawals match a plain model, and clear no food and no failure" (seed: u32) {
   for model in mornings(seed).map(it => it.with_withdrawals(seed)) {
-    _ = compare_with(model)
+    expect_refusals_change_nothing(model, compare_with(model))
     expect_nothing_cleared(model)
   }
 }
@@ -370,6 +397,7 @@ test "withdrawals match a plain model on many mornings, which often have each ou
   for seed in 0..2000 {
     for model in mornings(seed).map(it => it.with_withdrawals(seed)) {
       decision = compare_with(model)
+      expect_refusals_change_nothing(model, decision)
       expect_nothing_cleared(model)
       made += decision.withdrawn.size
       for ignored in decision.ignored { reasons.increment(ignored.why) }
@@ -389,7 +417,8 @@ test "withdrawals match a plain model on every log of up to seven entries for on
 
   var pending: List<List<Entry>> = [[]]
   while pending.pop() is some(log) {
-    _ = compare_with(Model { rules: one_check, log })
+    model = Model { rules: one_check, log }
+    expect_refusals_change_nothing(model, compare_with(model))
     if log.size == 7 { continue }
     var entries: List<Entry> = [
       answer("clean", true),
