@@ -1,7 +1,7 @@
 # Notes
 
 ## Open questions
-- May a withdrawal clear a failed check, or food that was ruled unusable? Judging the morning as though a failed reading hadn't been logged would often do that, and the ticket on withdrawals doesn't lift rules 2, 3 or 10. So those rules are kept, and just such a withdrawal doesn't count. The cost is that a failed reading on the wrong line still needs its action and a recheck, and any food that it ruled out still has to be replaced.
+None.
 
 ## Rules that must always hold
 1. A critical check that nobody did never counts as passed. If it says that it spoils food, neither moving that food nor a backup gets around it. The same goes for one that has expired, apart from food that left before it did.
@@ -17,6 +17,8 @@
 11. With the same log, a later time of decision never makes a blocked dish available.
 12. A withdrawn entry never helps a dish onto the menu. The morning is judged as though it hadn't been logged.
 13. Every withdrawal shows in the answer exactly once, as made or as not counting.
+14. A failed reading always stands, with the exposure that it began, whatever is withdrawn.
+15. A withdrawal that doesn't count changes nothing but its own line among the entries that didn't count.
 
 ## Other rules
 - A failed critical check stops only what depends on its subject. It closes the restaurant only if that is essential or no dish is left.
@@ -28,11 +30,9 @@
 - Replacing food makes its own expired checks skipped, so a recheck no longer renews them.
 - Food that left a unit while its check was expired is released by the next reading that doesn't spoil it, and isn't held when that check expires again.
 - Nothing carries over from yesterday. Food that's still unusable has to be discarded again in today's log.
-- A failed reading counts unless it's withdrawn, even as a recheck that came too early, and the action is then needed again.
+- A failed reading always counts, even as a recheck that came too early, and the action is then needed again.
 - A withdrawal is judged at its own minute, by the entries before it. One that didn't count isn't tried again, but the entry may be withdrawn anew later.
 - A withdrawal may bring a dish back, if the dish would have been available had the entry never been logged.
-- A withdrawal that would clear both food and a failed check is refused for the food.
-- Withdrawing the reading that began an exposure gives those minutes back, if the food is still within its limit.
 - A withdrawal's reason may be any text but the empty one, even a blank. The report shows its control characters as U+FFFD, and the JSON has it exactly.
 - A second `reading` of a failed check is treated as a recheck. A passing `recheck` of a check that was never read doesn't count.
 - Food that left a unit between a safe first reading and a spoiling one stays usable.

@@ -79,15 +79,15 @@ It's a list of entries, in the order that they happened. See [examples/morning.j
 
 In the JSON that's `withdrawn`, with `entry`, `by` and `reason`. Both are left out if nothing was withdrawn.
 
-**A withdrawal can't clear a failed check or unusable food.** One that doesn't count changes nothing, and is listed with the entries that didn't count:
+**A failed reading or a failed recheck is never withdrawn,** even after it's been answered, since a log can't show that a failure was a mistake. So a failed reading on the wrong line still needs its action and a recheck, the minutes that it exposed food still count, and food that it ruled out has to be replaced.
+
+A withdrawal that doesn't count changes nothing, and is listed with the entries that didn't count:
 
 | `why` | When |
 |-|-|
+| `failure_stands` | The entry is a failed reading or a failed recheck |
 | `already_withdrawn` | An earlier withdrawal took that entry out |
 | `food_stays_unusable` | Without the entry, some food that's unusable at the time of the withdrawal wouldn't be |
-| `failure_stands` | It's a failed reading, and without it the check would no longer need its action, or its recheck |
-
-So a failed reading can be withdrawn once its action is done and a recheck has passed, or while another failed reading asks for as much. Any food that only it ruled out has to be replaced first. If that action or recheck is later withdrawn too, leaving the failure unanswered, the failed reading stands again, and its withdrawal is listed as not counting.
 
 ## The clock
     tmp/main --now 08:01 examples/timed-rules.json examples/timed-morning.json

@@ -338,11 +338,6 @@ pub fn Model.without(self, gone: [Int], end: Int) -> Model {
   Model { rules: @rules, log: @positions_left(gone, end).map(at => @log[at]), now }
 }
 
-// For each check, whether a failure stands, and whether it awaits its action.
-fn Model.failures(self) -> List<(Bool, Bool)> {
-  @rules.checks.map(check => (@is_failing(check, @log.size), @awaits_action(check, @log.size)))
-}
-
 fn Model.is_failure(self, at: Int) -> Bool { @rules.checks.any(check => @is_bad(at, check)) }
 
 // The positions of the withdrawn entries, and of the withdrawals that didn't count.
@@ -353,46 +348,21 @@ pub fn Model.withdrawals(self) -> Withdrawals {
   for at, entry in @log {
     :withdraw(withdrawal) = entry else continue
     mistaken = withdrawal.entry - 1
-    asked = gone + [mistaken]
-    with_every_failure = @without(asked.filter(it => not @is_failure(it)), at).failures()
-    loses_failure = @without(asked, at).failures() != with_every_failure
-    back = if loses_failure and not @is_failure(mistaken) {
-      @latest_failure(mistaken, at)
-    } else {
-      none
-    }
-
-    next = asked.filter(it => it != back)
-    (before, after) = (@without(gone, at), @without(next, at))
-    if gone.has(mistaken) {
+    (before, after) = (@without(gone, at), @without(gone + [mistaken], at))
+    if @is_failure(mistaken) {
+      refused[at] = :failure_stands
+    } else if gone.has(mistaken) {
       refused[at] = :already_withdrawn
     } else if @rules.ingredients.any(
       food => before.is_unusable(food) and not after.is_unusable(food)
     ) {
       refused[at] = :food_stays_unusable
-    } else if after.failures() != with_every_failure {
-      refused[at] = :failure_stands
     } else {
-      gone = next
-      for earlier in 0..at {
-        if @log[earlier] is :withdraw(undone) and undone.entry - 1 == back {
-          refused[earlier] = :failure_stands
-        }
-      }
+      gone.push(mistaken)
     }
   }
 
   Withdrawals { gone, refused }
-}
-
-// The latest bad reading, before `end`, of the check that this pass or action is for.
-fn Model.latest_failure(self, answer_at: Int, end: Int) -> Int? {
-  check = try @rules.checks.first_where(it => @is_good(answer_at, it) or @corrects(answer_at, it))
-  for at in reverse 0..end {
-    if @is_bad(at, check) { return at }
-  }
-
-  none
 }
 
 fn pick<T: Copy + Owned>(edit rng: random.Rng, choices: [T]) -> T {

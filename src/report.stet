@@ -22,7 +22,7 @@ table explain(why: WhyIgnored) -> Str {
   :wrong_action        => "it isn't the action that the check requires"
   :nothing_to_correct  => "the check wasn't waiting for its action"
   :already_withdrawn   => "that entry was already withdrawn"
-  :failure_stands      => "a failed reading stands until its action is done and a recheck passes"
+  :failure_stands      => "a failed reading is never withdrawn, as a log can't show it was a mistake"
   :food_stays_unusable => "it would clear unusable food, which has to be replaced"
 }
 

@@ -3,11 +3,8 @@ import ./chain { Rules }
 import ./harms
 import ./history
 import ./journal { Entry, Event, Logged, is_resolved }
-import ./kitchen { CheckId, ItemId, Kitchen }
-import ./morning {
-  Ignored, WhyIgnored, is_failure, is_pass, is_required_action, is_unusable,
-  means_the_same_to_a_check, replay,
-}
+import ./kitchen { ItemId, Kitchen }
+import ./morning { Ignored, WhyIgnored, is_unusable, replay }
 
 part proofs/withdrawals
 
@@ -22,9 +19,6 @@ pub data Amended {
 
 // Both lists have a place for each entry. Only a withdrawal that didn't count has a refusal.
 type Ledger { events: List<Logged>, refusals: List<WhyIgnored?> }
-
-// What a check needs next, to recover from a failure.
-type Owed = action | recheck | nothing
 
 // Every withdrawal shows exactly once. Those that were made are given as logged and in order, and
 // no withdrawn entry is also said not to count.
@@ -56,7 +50,7 @@ pub spec fn takes_out_answers(
   every at, entry in log {
     if entry is :withdraw(withdrawal) and log.get(withdrawal.entry - 1) is some(mistaken) {
       history.is_withdrawn(withdrawn, withdrawal.entry)
-        or (any check in rules.checks { history.is_failure(check, mistaken) })
+        or history.is_failed_reading(rules, mistaken)
         or any it in ignored { it.entry == at + 1 and it.why == :food_stays_unusable }
     }
   }
@@ -72,10 +66,11 @@ pub fn amend(kitchen: Kitchen, log: [Entry], logged: [Logged]) -> Amended {
   claim is_resolved(kitchen, history.standing(log, result.withdrawn), result.events)
   claim every it in result.events { it.event.fits(kitchen) }
 
-  // No withdrawal clears a failed check, or unusable food.
-  claim every check in kitchen.rules.checks {
-    standing = history.standing(log, result.withdrawn)
-    if harms.is_unanswered(check, log, standing) { not history.is_rechecked(check, standing) }
+  // No withdrawal takes back a failed reading, or clears unusable food.
+  claim every at, entry in log {
+    if history.is_failed_reading(kitchen.rules, entry) {
+      not history.is_withdrawn(result.withdrawn, at + 1)
+    }
   }
 
   claim every food: Text {
@@ -93,7 +88,7 @@ pub fn amend(kitchen: Kitchen, log: [Entry], logged: [Logged]) -> Amended {
   for at, entry in log {
     // The ledger is right for the log so far, and has lost no failure and no unusable food.
     invariant ledger.is_of(log, logged, at), ledger.has_taken_out_answers(kitchen, log, logged, at)
-    invariant every check: CheckId { owes_as_much(kitchen, check, logged, ledger.events, at) }
+    invariant keeps_failures(kitchen, logged, ledger.events)
     invariant keeps_food_out(kitchen.rules, log, entries_of(log, ledger.events), at)
 
     proof next_entry_keeps_food_out(kitchen, log, logged, ledger, at)
@@ -107,7 +102,6 @@ pub fn amend(kitchen: Kitchen, log: [Entry], logged: [Logged]) -> Amended {
   proof answers_are_out(kitchen, log, logged, ledger, withdrawn, ignored)
   prove history.standing(log, withdrawn) == entries_of(log, ledger.events)
   proof entries_are_resolved(kitchen, log, logged, ledger.events, log.size)
-  proof keeps_failures(kitchen, log, logged, history.standing(log, withdrawn), ledger.events)
   Amended { withdrawn, ignored, events: ledger.events }
 }
 
@@ -134,47 +128,20 @@ fn Ledger.withdraw(
   }
 
   claim @events.get(mistaken)?.event is some(:nothing)
-    or is_any_failure(kitchen, logged[mistaken].event)
+    or is_failed_reading(kitchen, logged[mistaken].event)
     or result == :food_stays_unusable
-  claim every id: CheckId {
-    if owes_as_much(kitchen, id, logged, old @events, at) {
-      owes_as_much(kitchen, id, logged, @events, at)
-    }
-  }
-
+  claim if keeps_failures(kitchen, logged, old @events) { keeps_failures(kitchen, logged, @events) }
   claim keeps_unusable(
     kitchen.rules,
     entries_of(log, old @events)[..at + 1],
     entries_of(log, @events)[..at + 1],
   )
 
-  (:reading(check, _, _) | :action(check, _)) =
-    @events[mistaken].event else return :already_withdrawn
+  if is_failed_reading(kitchen, @events[mistaken].event) { return :failure_stands }
+  if @events[mistaken].event is :nothing { return :already_withdrawn }
   var kept = @events
   kept[mistaken].event = :nothing
-  lost = lost_failure(kitchen, check, logged, kept, at)
-  has_failed = is_failed_reading(kitchen, logged[mistaken].event, check)
-
-  // A failure that was withdrawn earlier stands again, if it's the mistaken entry that answered it.
-  if lost is some(failure) and not has_failed { kept[failure] = logged[failure] }
   if clears_food(kitchen, @events[..at + 1], kept[..at + 1]) { return :food_stays_unusable }
-  if lost is some(failure) {
-    if has_failed { return :failure_stands }
-    @refuse_withdrawals_of(failure, log[..at])
-  }
-
-  prove every id: CheckId {
-    if id != check and owes_as_much(kitchen, id, logged, @events, at) {
-      owes_as_much(kitchen, id, logged, kept, at)
-    }
-  } by {
-    owes_the_same(kitchen, id, logged, @events, kept, at)
-  }
-
-  proof if lost is some(failure) {
-    latest_failure_decides(kitchen, check, logged, kept, failure, at)
-  }
-
   proof entries_are_resolved(kitchen, log, logged, @events, at + 1)
   proof entries_are_resolved(kitchen, log, logged, kept, at + 1)
   @events = kept
@@ -204,70 +171,10 @@ fn clears_food(kitchen: Kitchen, events: [Logged], kept: [Logged]) -> Bool {
   false
 }
 
-fn Ledger.refuse_withdrawals_of(edit self, failure: Size, log: [Entry]) {
-  claim @events == old @events, @refusals.size == (old @refusals).size
-  claim every at, refusal in @refusals {
-    if log.get(at) is some(:withdraw(it)) and it.entry == failure + 1 {
-      refusal == :failure_stands
-    } else {
-      refusal == (old @refusals)[at]
-    }
-  }
-
-  for at, entry in log {
-    if entry is :withdraw(withdrawal) and withdrawal.entry == failure + 1 {
-      @refusals[at] = :failure_stands
-    }
-  }
-}
-
-// The check's latest failed reading before `end`, if what's `kept` owes less than that one does.
-fn lost_failure(
-  kitchen: Kitchen,
-  check: CheckId,
-  logged: [Logged],
-  kept: [Logged],
-  end: Size,
-) -> Size? {
-  proved require are_kept_from(logged, kept), end <= logged.size, Int(check) < kitchen.checks.size
-  claim (result is none) == owes_as_much(kitchen, check, logged, kept, end)
-  claim if result is some(failure) { is_latest_failure(kitchen, check, logged, failure, end) }
-
-  var owed_as_kept = Owed.nothing, owed_for_latest = Owed.nothing, latest: Size? = none
-  for at in 0..end {
-    invariant owed_as_kept == owed(kitchen, check, kept, kept, at)
-    invariant owed_for_latest == owed(kitchen, check, logged, kept, at)
-    invariant if latest is some(failure) {
-      is_latest_failure(kitchen, check, logged, failure, at)
-    } else {
-      owed_as_kept == owed_for_latest
-    }
-
-    owed_as_kept = owed_as_kept.after(kitchen, kept[at].event, check)
-    owed_for_latest = owed_for_latest.after(kitchen, kept[at].event, check)
-    if is_failed_reading(kitchen, logged[at].event, check) {
-      owed_for_latest = :action
-      latest = at
-    }
-  }
-
-  if owed_as_kept == owed_for_latest { none } else { latest }
-}
-
-fn Owed.after(self, kitchen: Kitchen, event: Event, check: CheckId) -> Owed {
-  if is_failed_reading(kitchen, event, check) { return :action }
-  match event {
-    :action(id, did) if self == :action and id == check and did == kitchen.checks[id].action =>
-      :recheck
-    :reading(id, _, _) if self == :recheck and id == check => :nothing
-    else => self
-  }
-}
-
-fn is_failed_reading(kitchen: Kitchen, event: Event, check: CheckId) -> Bool {
+fn is_failed_reading(kitchen: Kitchen, event: Event) -> Bool {
   event is :reading(id, value, _)
-    and id == check
-    and kitchen.checks[id].limits.judge(value) != :pass
+    and kitchen.checks.get(Int(id)) is some(check)
+    and check.limits.judge(value) != :pass
 }
 
 fn Ledger.withdrawn(self, log: [Entry]) -> List<Withdrawn> {

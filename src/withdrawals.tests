@@ -171,7 +171,7 @@ test "withdrawing a failed reading gets around neither its action nor its rechec
   log = mended_heater()[..each(1, 2)] + [at("05:40", withdraw(14))]
   expect_refused("06:00", log, :failure_stands)
   expect report.write(rules(), decided("06:00", log))
-    .ends_with(": a failed reading stands until its action is done and a recheck passes\n")
+    .ends_with(": a failed reading is never withdrawn, as a log can't show it was a mistake\n")
 }
 
 test "a recheck that failed needs the action again, and can't be withdrawn instead" {
@@ -179,33 +179,28 @@ test "a recheck that failed needs the action again, and can't be withdrawn inste
   expect_refused("06:00", log, :failure_stands)
 }
 
-test "a failed reading can be withdrawn while another keeps the check failed" {
-  (first, second) = each((14, 15), (15, 14))
-  log = [reading(hot_water, 8), reading(hot_water, 80), withdraw(first)].map(
-    entry => at("05:10", entry)
-  )
-  expect withdrawn_in(decided("06:00", log)) == [(first, 16)]
-  expect decided("06:00", log).checks[2].failed_with == :number(if first == 14 { 80 } else { 8 })
-  expect_refused("06:00", log + [at("05:20", withdraw(second))], :failure_stands)
+test "a failed reading stands even if another keeps the check failed" {
+  log = [reading(hot_water, 8), reading(hot_water, 80), withdraw(each(14, 15))]
+  expect_refused("06:00", log.map(entry => at("05:10", entry)), :failure_stands)
 }
 
-test "a failed reading can be withdrawn once it's answered, and then it exposed nothing" {
-  decision = decided("07:30", mended_walk_in() + [at("07:00", withdraw(14))])
-  expect decision.verdict == :open_fully and decision.exposure == []
-  expect withdrawn_in(decision) == [(14, 17)]
-    and ignored_in(decision) == [(15, :nothing_to_correct)]
+test "so does one of an advisory check" {
+  log = [answer("sign is lit", false), withdraw(14)].map(entry => at("05:10", entry))
+  expect_refused("06:00", log, :failure_stands)
 }
 
-test "a withdrawal that came too early has to be logged again" {
-  var log = mended_heater()
-  log.insert(1, at("05:15", withdraw(14)))
-  expect withdrawn_in(decided("06:00", log)) == []
-  again = decided("06:00", log + [at("05:40", withdraw(14))])
-  expect withdrawn_in(again) == [(14, 18)]
-  expect ignored_in(again) == [(15, :failure_stands), (16, :nothing_to_correct)]
+test "a failed reading stands once it's answered, and so do the minutes that it exposed food" {
+  log = mended_walk_in() + [at("06:40", withdraw(14))]
+  decision = decided("07:00", log)
+  expect decision.verdict == :open_fully
+  expect decision.exposure == [
+    Exposure { ingredient: "chicken", used: 30, left: 90, until: none },
+    Exposure { ingredient: "lettuce", used: 30, left: 210, until: none },
+  ]
+  expect withdrawn_in(decision) == [] and ignored_in(decision) == [(17, :failure_stands)]
 }
 
-test "a withdrawn failure stands again if its action or its recheck is withdrawn too" {
+test "a failure is unanswered again if its action or its recheck is withdrawn" {
   (answering, status) = each((15, "failed"), (16, "awaiting_recheck"))
   decision = decided(
     "06:00",
@@ -216,30 +211,24 @@ test "a withdrawn failure stands again if its action or its recheck is withdrawn
   expect ignored_in(decision).last_items(2) == [(17, :failure_stands), (18, :failure_stands)]
 }
 
-test "withdrawing a reading doesn't clear the food that it spoiled" {
-  spoiling: List<Entry> = [at("05:30", reading(walk_in, 50))]
-  log = spoiling + mended_walk_in()[..each(0, 1, 3)] + [at("07:00", withdraw(14))]
-  expect_refused("07:30", log, :food_stays_unusable)
-  expect report.write(rules(), decided("07:30", log))
-    .ends_with(": it would clear unusable food, which has to be replaced\n")
+test "the fryer's reading on the walk-in's line still rules out its food" {
+  decision = decided("06:02", [at("06:00", reading(walk_in, 350)), at("06:01", withdraw(14))])
+  expect unusable_in(decision) == ["chicken: {walk_in}", "lettuce: {walk_in}"]
+  expect ignored_in(decision) == [(15, :failure_stands)]
 }
 
-test "a spoiling reading can be withdrawn once it's answered and all its food is replaced" {
-  var log = mended_walk_in() + [at("06:40", restock("lettuce"))]
-  log[0] = at("06:00", reading(walk_in, 50))
-  expect_refused("07:30", log + [at("07:00", withdraw(14))], :food_stays_unusable)
-  log += [at("06:50", restock("chicken")), at("07:00", withdraw(14))]
-  expect withdrawn_in(decided("07:30", log)) == [(14, 19)]
+test "a spoiling reading stands, even once it's answered and its food is replaced" {
+  later = mended_walk_in() + [at("06:40", restock("lettuce")), at("06:50", restock("chicken"))]
+  log = [at("05:30", reading(walk_in, 50))] + later[..each(0..6)] + [at("07:00", withdraw(14))]
+  expect_refused("07:30", log, :failure_stands)
 }
 
-test "the start of an exposure can be withdrawn up to the food's limit, and no later" {
+test "the start of an exposure can't be withdrawn, even within the food's limit" {
   warm: List<Entry> = [at("06:00", reading(walk_in, 44)), at("07:00", reading(walk_in, 44))]
-  in_time = decided("08:30", warm + [at("08:00", withdraw(14))])
-  expect withdrawn_in(in_time) == [(14, 16)] and unusable_in(in_time) == []
-  expect_refused("08:30", warm + [at("08:01", withdraw(14))], :food_stays_unusable)
+  expect_refused("08:30", warm + [at(each("08:00", "08:01"), withdraw(14))], :failure_stands)
 }
 
-test "nor does withdrawing a pass clear food" {
+test "withdrawing a pass doesn't clear food" {
   // Without the recheck nothing would have expired, and the lettuce would have left in time.
   expiring = samples.with_good_for(rules(), walk_in, 20)
   later: List<Entry> = [move("lettuce", "reach-in"), reading(walk_in, 50), withdraw(16)]
@@ -405,7 +394,9 @@ test "withdrawals match a plain model on many mornings, which often have each ou
   }
 
   expect made >= 1000
-  for why in WhyIgnored.all { expect reasons[why] >= 1000 }
+  for why in WhyIgnored.all {
+    if why != :food_stays_unusable { expect reasons[why] >= 1000 }
+  }
 }
 
 test "withdrawals match a plain model on every log of up to seven entries for one check" {

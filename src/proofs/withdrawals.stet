@@ -55,8 +55,10 @@ spec fn Ledger.lists_refused(self, ignored: [Ignored], end: Int) -> Bool {
   }) and every it in ignored { @refusals.get(it.entry - 1) is some(some(_)) }
 }
 
-spec fn is_any_failure(kitchen: Kitchen, event: Event) -> Bool {
-  event is :reading(check, _, _) and is_failure(kitchen, event, check)
+spec fn keeps_failures(kitchen: Kitchen, logged: [Logged], kept: [Logged]) -> Bool {
+  every index, it in logged {
+    kept.get(index) == it or not is_failed_reading(kitchen, it.event)
+  }
 }
 
 spec fn Ledger.has_taken_out_answers(
@@ -69,7 +71,7 @@ spec fn Ledger.has_taken_out_answers(
   every at, entry in log {
     if at < end and entry is :withdraw(it) and logged.get(it.entry - 1) is some(mistaken) {
       @events.get(it.entry - 1)?.event is some(:nothing)
-        or is_any_failure(kitchen, mistaken.event)
+        or is_failed_reading(kitchen, mistaken.event)
         or @refusals.get(at) is some(some(:food_stays_unusable))
     }
   }
@@ -90,150 +92,9 @@ proof fn answers_are_out(
   claim takes_out_answers(kitchen.rules, log, withdrawn, ignored)
 
   prove every index, entry in log {
-    if is_any_failure(kitchen, logged[index].event) {
+    if is_failed_reading(kitchen, logged[index].event) {
       any check in kitchen.rules.checks { history.is_failure(check, entry) }
     }
-  }
-}
-
-// What's owed at `end` for the failed readings in one list, given the answers in another.
-spec fn owed(
-  kitchen: Kitchen,
-  check: CheckId,
-  failures: [Logged],
-  answers: [Logged],
-  end: Int,
-) -> Owed {
-  decreases end
-
-  (some(failure), some(answer)) = (failures.get(end - 1), answers.get(end - 1)) else return :nothing
-  if is_failure(kitchen, failure.event, check) { return :action }
-  before = owed(kitchen, check, failures, answers, end - 1)
-  match before {
-    :action if is_required_action(kitchen, answer.event, check) => :recheck
-    :recheck if is_pass(kitchen, answer.event, check) => :nothing
-    else => before
-  }
-}
-
-spec fn owes_as_much(
-  kitchen: Kitchen,
-  check: CheckId,
-  logged: [Logged],
-  kept: [Logged],
-  end: Int,
-) -> Bool {
-  owed(kitchen, check, kept, kept, end) == owed(kitchen, check, logged, kept, end)
-}
-
-spec fn is_latest_failure(
-  kitchen: Kitchen,
-  check: CheckId,
-  logged: [Logged],
-  at: Int,
-  end: Int,
-) -> Bool {
-  0 <= at < end <= logged.size
-    and is_failure(kitchen, logged[at].event, check)
-    and every later in at + 1..end { not is_failure(kitchen, logged[later].event, check) }
-}
-
-proof fn latest_failure_decides(
-  kitchen: Kitchen,
-  check: CheckId,
-  logged: [Logged],
-  kept: [Logged],
-  at: Int,
-  end: Int,
-) {
-  require are_kept_from(logged, kept),
-    is_latest_failure(kitchen, check, logged, at, end),
-    kept[at] == logged[at]
-  decreases end
-  claim owes_as_much(kitchen, check, logged, kept, end)
-
-  if end > at + 1 {
-    latest_failure_decides(kitchen, check, logged, kept, at, end - 1)
-  }
-}
-
-spec fn is_about(event: Event, check: CheckId) -> Bool {
-  event is :reading(id, _, _) | :action(id, _) and id == check
-}
-
-proof fn owes_the_same(
-  kitchen: Kitchen,
-  check: CheckId,
-  logged: [Logged],
-  before: [Logged],
-  after: [Logged],
-  end: Int,
-) {
-  require before.size == logged.size, after.size == logged.size
-  require every index, it in after {
-    it == before[index] or not (is_about(it.event, check) or is_about(before[index].event, check))
-  }
-
-  decreases end
-  claim owed(kitchen, check, after, after, end) == owed(kitchen, check, before, before, end)
-  claim owed(kitchen, check, logged, after, end) == owed(kitchen, check, logged, before, end)
-
-  if end > 0 {
-    owes_the_same(kitchen, check, logged, before, after, end - 1)
-  }
-}
-
-proof fn owed_by_name(
-  kitchen: Kitchen,
-  id: CheckId,
-  log: [Entry],
-  logged: [Logged],
-  standing: [Entry],
-  kept: [Logged],
-  end: Int,
-) {
-  require Int(id) < kitchen.checks.size, 0 <= end <= log.size, standing.size == log.size
-  require is_resolved(kitchen, log, logged), is_resolved(kitchen, standing, kept)
-  decreases end
-
-  spec check = kitchen.rules.checks[Int(id)]
-  claim (owed(kitchen, id, logged, kept, end) != :action) == every failed_at in 0..end {
-    if history.is_failure(check, log[failed_at]) {
-      any acted_at in failed_at + 1..end { history.is_required_action(check, standing[acted_at]) }
-    }
-  }
-
-  claim (owed(kitchen, id, logged, kept, end) == :nothing) == every failed_at in 0..end {
-    if history.is_failure(check, log[failed_at]) {
-      any acted_at in failed_at + 1..end {
-        history.is_required_action(check, standing[acted_at])
-          and any passed_at in acted_at + 1..end { history.is_pass(check, standing[passed_at]) }
-      }
-    }
-  }
-
-  if end > 0 {
-    owed_by_name(kitchen, id, log, logged, standing, kept, end - 1)
-    means_the_same_to_a_check(kitchen, id, kept[end - 1].event, standing[end - 1])
-  }
-}
-
-proof fn keeps_failures(
-  kitchen: Kitchen,
-  log: [Entry],
-  logged: [Logged],
-  standing: [Entry],
-  kept: [Logged],
-) {
-  require is_resolved(kitchen, log, logged),
-    is_resolved(kitchen, standing, kept),
-    standing.size == log.size
-  require every check: CheckId { owes_as_much(kitchen, check, logged, kept, log.size) }
-  claim every index, check in kitchen.rules.checks {
-    if harms.is_unanswered(check, log, standing) { not history.is_rechecked(check, standing) }
-  } by {
-    owed_by_name(kitchen, CheckId(index), log, logged, standing, kept, log.size)
-    owed_by_name(kitchen, CheckId(index), standing, kept, standing, kept, log.size)
   }
 }
 
