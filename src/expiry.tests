@@ -1,15 +1,18 @@
-// Checks whose passes are only good for some minutes.
+// Checks whose readings are only good for some minutes.
 import json
 import ./chain { Rules }
-import ./decision { Decision, Reason }
+import ./checks { Level }
+import ./decision { CheckResult, Decision, Reason, Verdict }
 import ./journal { Entry, Reading }
+import ./opening
 import ./report
 import ./samples {
-  at, available_in, decided_at, fixes_in, move, reading, recheck, restock, unusable_in,
-  with_good_for,
+  action, at, available_in, both_move, decided_at, fixes_in, move, reading, recheck, restock,
+  unusable_in, with_good_for,
 }
 
 const walk_in = "walk-in temperature"
+const reset = "reset the compressor"
 const boards = "boards are clean"
 const the_three: List<Text> = ["Burger", "Fries", "Soda"]
 const with_salad: List<Text> = ["Burger", "Side salad", "Fries", "Soda"]
@@ -76,4 +79,59 @@ test "a recheck doesn't renew the old stock's pass for fresh stock" {
   decision = decided_at("07:00", with_good_for(rules(), in_date, 60), log)
   expect decision.ignored.map(ignored => ignored.why) == [:no_first_reading]
   expect available_in(decision) == with_salad
+}
+
+// The walk-in's check is good for an hour, and its reading at 05:00 is too cold.
+fn after_cold_dawn(later: [Entry], level: Level = :critical) -> Decision {
+  var hourly = with_good_for(json.decode_strict<Rules>(samples.timed_rules_json), walk_in, 60)
+  var log = samples.from_dawn(hourly, later)
+  hourly.checks[4].level = level
+  log[4] = at("05:00", reading(walk_in, 30))
+  opening.decide(hourly, log, samples.time("15:01"))
+}
+
+test "a spoiling reading rules out food that left once a failure was too old, at any level" {
+  log = both_move("15:00") + [at("15:01", reading(walk_in, 70))]
+  decision = after_cold_dawn(log, each<Level>(:critical, :standard))
+  expect available_in(decision) == the_three
+  expect unusable_in(decision) == ["chicken: {walk_in}", "lettuce: {walk_in}"]
+}
+
+test "food that left while a failure was recent is unaffected" {
+  warm: List<Entry> = [at("15:01", reading(walk_in, 70))]
+  expect after_cold_dawn(both_move("06:00") + warm[..each(0, 1)]).verdict == :open_fully
+}
+
+test "food that left once a failure was too old is held, and the check is still failed" {
+  held = after_cold_dawn(both_move("06:01"))
+  expect available_in(held) == the_three and unusable_in(held) == []
+  for dish in held.dishes[1..4] {
+    expect dish.reasons.map(reason => reason.cause) == [:check(walk_in)]
+  }
+
+  expect held.checks[4] == CheckResult { name: walk_in, status: :failed, failed_with: :number(30) }
+  expect fixes_in(held) == ["3: {reset}, recheck {walk_in}"]
+  expect after_cold_dawn(both_move("06:01"), :standard).verdict == :open_fully
+}
+
+test "only a reading that counts releases food that an old failure holds" {
+  (entries, verdict) = each<(List<Entry>, Verdict)>(
+    ([reading(walk_in, 30)], :open_fully),
+    ([action(walk_in, reset), recheck(walk_in, 38)], :open_fully),
+    ([reading(walk_in, 38)], :reduced_menu),
+    ([action(walk_in, reset)], :reduced_menu),
+  )
+  log = both_move("06:01") + entries.map(entry => at("15:01", entry))
+  expect after_cold_dawn(log).verdict == verdict
+}
+
+test "neither an action nor a pass that doesn't count makes a failure last longer" {
+  entry = at("05:50", each(action(walk_in, reset), reading(walk_in, 38)))
+  expect available_in(after_cold_dawn([entry] + both_move("06:01"))) == the_three
+}
+
+test "a fix doesn't move food that an old failure would hold" {
+  expect fixes_in(after_cold_dawn([])) == ["3: {reset}, recheck {walk_in}"]
+  expect fixes_in(after_cold_dawn([at("14:01", reading(walk_in, 30))]))
+    == ["3: move chicken to reach-in, move lettuce to reach-in"]
 }

@@ -90,6 +90,10 @@ pub fn with_time(take entry: Entry, when: Time?) -> Entry {
 
 pub fn at(when: Str, entry: Entry) -> Entry { with_time(entry, time(when)) }
 
+pub fn both_move(when: Str) -> List<Entry> {
+  ["chicken", "lettuce"].map(food => at(when, move(food, "reach-in")))
+}
+
 // A log in which every check passes at 05:00, and then these things happen.
 pub fn from_dawn(chain_rules: Rules, later: [Entry]) -> List<Entry> {
   chain_rules.checks.map(check => at("05:00", passing(check))) + later

@@ -5,7 +5,7 @@ import ./model { Model, mornings }
 import ./opening
 import ./report
 import ./samples {
-  action, answer, at, available_in, decided_at, fixes_in, move, reading, recheck, restock, time,
+  action, answer, at, available_in, both_move, decided_at, fixes_in, move, reading, recheck, restock, time,
   unusable_in, withdraw,
 }
 
@@ -245,10 +245,6 @@ test "food that left after a withdrawn pass is judged by the next reading" {
   expect unusable_in(decided("06:00", log[..2])) == ["chicken: walk-in temperature"]
   expect unusable_in(decided("06:00", log))
     == ["chicken: walk-in temperature", "lettuce: walk-in temperature"]
-}
-
-fn both_move(when: Str) -> List<Entry> {
-  ["chicken", "lettuce"].map(food => at(when, move(food, "reach-in")))
 }
 
 test "warm readings still expose food after they and their answer are withdrawn" {
