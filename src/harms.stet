@@ -11,10 +11,12 @@ spec fn is_too_old(check: Check, entry: Entry, now: Int) -> Bool {
   check.good_for is some(limit) and now - entry.minute() > limit
 }
 
-spec fn has_only_old_passes(check: Check, log: [Entry], now: Int) -> Bool {
-  every entry in log {
+// A pass that comes before a failure's action doesn't count, however recent it is.
+spec fn has_only_old_readings(check: Check, log: [Entry], now: Int) -> Bool {
+  every at, entry in log {
     history.outcome(check, entry) is none
-      or (is_pass(check, entry) and is_too_old(check, entry, now))
+      or is_too_old(check, entry, now)
+      or (is_pass(check, entry) and not history.is_corrected(check, log[..at]))
   }
 }
 
@@ -90,14 +92,27 @@ pub spec fn was_lost(rules: Rules, log: [Entry], food: Str) -> Bool {
     })
 }
 
-// The present stock has been in a unit that a critical check covers, and by the end of that stay
-// all the log's readings of the check were passes that were too old, if it has any.
+// The present stock has been in a unit that the check covers, and by the end of that stay all the
+// log's readings of the check, passed or failed, were too old, if it has any.
+spec fn outstayed(rules: Rules, log: [Entry], now: Int, food: Str, check: Check) -> Bool {
+  any at in 0..=log.size {
+    rules.covers(check, history.place(rules, food, log[..at]))
+      and not is_replaced_after(food, log, at - 1)
+      and has_only_old_readings(check, log, history.minute_at(log, at, now))
+  }
+}
+
 pub spec fn is_in_doubt(rules: Rules, log: [Entry], now: Int, food: Str) -> Bool {
   rules.is_ingredient(food) and any check in rules.checks {
-    check.level == :critical and any at in 0..=log.size {
-      rules.covers(check, history.place(rules, food, log[..at]))
-        and not is_replaced_after(food, log, at - 1)
-        and has_only_old_passes(check, log, history.minute_at(log, at, now))
+    check.level == :critical and outstayed(rules, log, now, food, check)
+  }
+}
+
+// The food outstayed the readings of a check, at any level, and the next one spoiled food.
+pub spec fn left_too_late(rules: Rules, log: [Entry], food: Str) -> Bool {
+  rules.is_ingredient(food) and any at, entry in log {
+    not is_replaced_after(food, log, at) and any check in rules.checks {
+      spoils(check, entry) and outstayed(rules, log[..at], entry.minute(), food, check)
     }
   }
 }

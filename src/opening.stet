@@ -135,13 +135,14 @@ pub fn decide(rules: Rules, log: [Entry], now: Time?) -> Decision {
     }
   }
 
-  // Neither moving food nor a backup gets around a skipped or expired critical check that covers
-  // it.
+  // No reading, passed or failed, vouches for food for longer than its `good_for`. Neither moving
+  // the food nor a backup gets around that, or around a skipped check.
   claim if succeeds {
     standing = history.standing(log, result.withdrawn)
     every index, dish in rules.dishes {
       every need in dish.needs {
-        if harms.is_in_doubt(rules, standing, minute, need) {
+        if harms.is_in_doubt(rules, standing, minute, need)
+            or harms.left_too_late(rules, standing, need) {
           result.dishes[index].status == :blocked
         }
       }

@@ -5,8 +5,8 @@ import ./model { Model, mornings }
 import ./opening
 import ./report
 import ./samples {
-  action, answer, at, available_in, both_move, decided_at, fixes_in, move, reading, recheck, restock, time,
-  unusable_in, withdraw,
+  action, answer, at, available_in, both_move, decided_at, fixes_in, move, reading, recheck,
+  restock, time, unusable_in, withdraw,
 }
 
 const morning_json: [u8] = embed "../examples/morning.json"

@@ -12,7 +12,7 @@ proof fn doubtful_stay_waits(
   require history.runs_forward(log, now), 0 <= at <= log.size
   require rules.covers(check, history.place(rules, food, log[..at])),
     not is_replaced_after(food, log, at - 1)
-  require has_only_old_passes(check, log, history.minute_at(log, at, now))
+  require has_only_old_readings(check, log, history.minute_at(log, at, now))
   claim history.unread_since(check, log, now) is not none
   claim rules.covers(check, history.place(rules, food, log))
     or history.has_left_unread(rules, check, food, log, now)
@@ -21,21 +21,50 @@ proof fn doubtful_stay_waits(
   history.stays_or_leaves(rules, food, log, at, history.unread_since(check, log, now) else 0)
 }
 
+proof fn outstaying_is_noticed(rules: Rules, log: [Entry], now: Int, food: Str, check: Check) {
+  require history.runs_forward(log, now)
+
+  spec is_noticed = history.unread_since(check, log, now) is not none
+    and (rules.covers(check, history.place(rules, food, log))
+      or history.has_left_unread(rules, check, food, log, now))
+  claim if outstayed(rules, log, now, food, check) { is_noticed }
+
+  prove every at in 0..=log.size {
+    if rules.covers(check, history.place(rules, food, log[..at]))
+        and not is_replaced_after(food, log, at - 1)
+        and has_only_old_readings(check, log, history.minute_at(log, at, now)) {
+      is_noticed
+    }
+  } by {
+    doubtful_stay_waits(rules, log, now, food, check, at)
+  }
+}
+
 proof fn doubtful_food_waits(rules: Rules, log: [Entry], now: Int, food: Str) {
   require history.runs_forward(log, now)
   claim if is_in_doubt(rules, log, now, food) { readiness.awaits_a_check(rules, log, now, food) }
 
   prove every check in rules.checks {
-    every at in 0..=log.size {
-      if check.level == :critical
-          and rules.covers(check, history.place(rules, food, log[..at]))
-          and not is_replaced_after(food, log, at - 1)
-          and has_only_old_passes(check, log, history.minute_at(log, at, now)) {
-        readiness.awaits_a_check(rules, log, now, food)
+    if check.level == :critical and outstayed(rules, log, now, food, check) {
+      readiness.awaits_a_check(rules, log, now, food)
+    }
+  } by {
+    outstaying_is_noticed(rules, log, now, food, check)
+  }
+}
+
+proof fn late_food_is_ruled_out(rules: Rules, log: [Entry], now: Int, food: Str) {
+  require history.runs_forward(log, now)
+  claim if left_too_late(rules, log, food) { history.is_ruled_out(rules, food, log) }
+
+  prove every at, entry in log {
+    every check in rules.checks {
+      if outstayed(rules, log[..at], entry.minute(), food, check) {
+        history.speaks_for(rules, check, food, log[..at], entry.minute())
       }
     }
   } by {
-    doubtful_stay_waits(rules, log, now, food, check, at)
+    outstaying_is_noticed(rules, log[..at], entry.minute(), food, check)
   }
 }
 
@@ -103,6 +132,7 @@ proof fn exposed_food_stays_out(rules: Rules, log: [Entry], now: Int, food: Str)
 spec fn is_unfit(rules: Rules, log: [Entry], now: Int, food: Str) -> Bool {
   is_condemned(rules, log, food)
     or is_in_doubt(rules, log, now, food)
+    or left_too_late(rules, log, food)
     or was_overexposed(rules, log, now, food)
     or was_left_too_long(rules, log, now, food)
 }
@@ -127,6 +157,7 @@ proof fn met_needs_are_safe(rules: Rules, log: [Entry], now: Int, needs: [Name])
 
   prove every need in needs { not is_unfit(rules, log, now, need) } by {
     doubtful_food_waits(rules, log, now, need)
+    late_food_is_ruled_out(rules, log, now, need)
     exposed_food_stays_out(rules, log, now, need)
   }
 }
