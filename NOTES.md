@@ -19,6 +19,7 @@ None.
 13. Every withdrawal shows in the answer exactly once, as made or as not counting.
 14. A failed reading always stands, with the exposure that it began, whatever is withdrawn.
 15. A withdrawal that doesn't count changes nothing but its own line among the entries that didn't count.
+16. No reading, passed or failed, vouches for food for longer than its `good_for`.
 
 ## Other rules
 - A failed critical check stops only what depends on its subject. It closes the restaurant only if that is essential or no dish is left.
@@ -28,7 +29,7 @@ None.
 - Rules with no time limits may be given the entries' times, `--now`, both or neither. Any times that are given still have to be in order.
 - A later failure that exposes nothing, such as a reading that's too cold, doesn't end an exposure.
 - Replacing food makes its own expired checks skipped, so a recheck no longer renews them.
-- Food that left a unit while its check was expired is released by the next reading that doesn't spoil it, and isn't held when that check expires again.
+- Food that left a unit while its check's latest reading was too old is released by the next reading that counts and doesn't spoil it, and isn't held when that one expires too.
 - Nothing carries over from yesterday. Food that's still unusable has to be discarded again in today's log.
 - A failed reading always counts, even as a recheck that came too early, and the action is then needed again.
 - A withdrawal is judged at its own minute, by the entries before it. One that didn't count isn't tried again, but the entry may be withdrawn anew later.

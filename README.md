@@ -44,14 +44,14 @@ See [examples/rules.json](examples/rules.json). `needs` can name equipment, stat
 - `range` has a `min`, a `max` or both, which are included, and `unit` is shown beside them. Numbers have up to six decimal places. Without a range, the check passes on `true`.
 - `level` is `critical` (the default), `standard` or `advisory`. A critical check takes its subject out of service unless it has passed, a standard one only if it has failed, and an advisory one never.
 - `spoils_food` says when a failure also rules out the ingredient that's checked, or the food in the units that the check covers: `"on_failure"` (the default, unless the check is advisory), `"never"` or, as in `{"outside": {"max": 45}}`, only outside a wider range. On a check of a station or of the whole restaurant, writing anything but `"never"` makes the rules bad input.
-- `good_for` is how many minutes a pass lasts before it [expires](#readings-that-expire).
+- `good_for` is how many minutes a reading lasts before it [expires](#readings-that-expire).
 
 ### The food that a check covers
 A check of an ingredient spoils only that ingredient. A check of equipment covers that unit. If it writes out `spoils_food`, as anything but `"never"`, it also covers all equipment that needs that unit, directly or through any chain of `needs`. So a compressor's check can spoil the food in the walk-in.
 
 - A spoiling reading rules out the food in every covered unit. If it's the check's first reading, it also rules out food that has left one.
 - Food that's put into a covered unit after that is ruled out too, until the check passes.
-- While a critical check is skipped or expired, food that's in a covered unit, or has left one in that time, is blocked. It isn't unusable.
+- While a critical check is skipped, or its latest reading has [expired](#readings-that-expire), food that's in a covered unit, or has left one in that time, is blocked. It isn't unusable.
 
 **Backups make no difference to what's covered,** since the log can't show that one took over in time. A generator keeps the walk-in in service, but a check of the mains still spoils the food in it. A chain that trusts its generator writes `"never"` on that check.
 
@@ -131,6 +131,8 @@ A failed reading *exposes* food if it's above the check's `range` and `spoils_fo
 
 ### Readings that expire
 A passed check is `expired` once its latest pass is more than `good_for` minutes old, and its JSON then has `passed_at` and `good_for`. A passing reading or recheck renews it, with no corrective action. Otherwise it acts as a skipped check of its level does, and its next reading is a first one. But food that left a covered unit before it expired is unaffected.
+
+A failed reading vouches for food no longer than a pass does. Once a check's latest reading that counted is a failure more than `good_for` minutes old, food that's in a covered unit, or leaves one, is treated as though the check had expired. A critical check holds that food until its next reading that counts, so a fix won't just move it to a backup. At any level, if that reading spoils food, it rules that food out too. The check itself stays failed or awaiting its recheck, and any exposure runs on.
 
 ## Fixes
 The fixes are a plan to follow in order, and it ends with the full menu. Each is picked from these jobs: one problem, all the problems of one dish, or taking one unit's food to a backup. The job that restores the most dishes for each problem wins, given the fixes before it, so a small fix may come before a larger one. A failed check and the food that it spoiled are one problem. Fresh stock only goes into a unit once no check says that it would spoil there, even if the unit is in service. Nor does food that has a limit go into a unit that's exposing food: the fix sees to that check first, or uses a backup. Fixes are planned as if they're all done at the time of the decision. The plan is chosen a fix at a time, and other mixes of problems aren't tried, so it isn't always the shortest possible.

@@ -36,7 +36,7 @@ pub data Check {
   unit: Name? = none,
   action: Name,                   // The corrective action that a failure requires.
   spoils_food: Spoilage? = none,  // With none, any failure does, unless the check is advisory.
-  good_for: TimeLimit? = none,    // With none, a pass doesn't expire.
+  good_for: TimeLimit? = none,    // With none, a reading doesn't expire.
 }
 
 // The name of something that has a time limit, if anything does.

@@ -24,8 +24,15 @@ pub type Outcome = pass | failure | spoiling_failure
 
 pub type Level = critical | standard | advisory
 
-// Both flags stay set until the check passes, even if a later failure is milder.
-pub data Failure { value: Value, has_spoiled_food: Bool, is_exposing: Bool }
+// It's the latest failed reading, but both flags stay set until the check passes, even if a later
+// failure is milder.
+pub data Failure {
+  value: Value,
+  at: Minute,
+  expired_since: Minute? = none,  // From then on, it's too old to vouch for any food.
+  has_spoiled_food: Bool,
+  is_exposing: Bool,
+}
 
 pub type Status =
   | skipped
@@ -117,7 +124,8 @@ pub fn Status.unread_since(self) -> Minute? {
   match self {
     :skipped => 0
     :expired(since) => since
-    :passed | :failed(_) | :corrected(_) => none
+    :failed(failure) | :corrected(failure) => failure.expired_since
+    :passed => none
   }
 }
 
@@ -126,6 +134,7 @@ pub fn Status.unread_since(self) -> Minute? {
 pub fn Status.after_reading(
   self,
   value: Value,
+  at: Minute,
   outcome: Outcome,
   exposes: Bool,
   is_recheck: Bool,
@@ -133,6 +142,7 @@ pub fn Status.after_reading(
   if outcome != :pass {
     return :failed(Failure {
       value,
+      at,
       has_spoiled_food: outcome == :spoiling_failure or @is_spoiling(),
       is_exposing: exposes or @is_exposing(),
     })
@@ -148,6 +158,16 @@ pub fn Status.after_reading(
 // The action only answers a failure that came before it.
 pub fn Status.after_required_action(self) -> Status {
   if self is :failed(failure) { :corrected(failure) } else { self }
+}
+
+// The latest reading that counted is too old. If it failed, it still needs its answer.
+pub fn Status.after_expiry(self, since: Minute) -> Status {
+  match self {
+    :skipped | :expired(_) => self
+    :passed => :expired(since)
+    :failed(failure) => :failed(Failure { ..failure, expired_since: since })
+    :corrected(failure) => :corrected(Failure { ..failure, expired_since: since })
+  }
 }
 
 // What was read of the old stock says nothing about the new, but a failure still needs its answer.

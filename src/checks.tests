@@ -32,7 +32,7 @@ test "a range covers the ranges inside it" {
 
 fn Status.after(self, degrees: Number, is_recheck: Bool = true) -> Status {
   value = Value.number(degrees)
-  @after_reading(value, fridge.judge(value), fridge.exposes(value), is_recheck)
+  @after_reading(value, 0, fridge.judge(value), fridge.exposes(value), is_recheck)
 }
 
 test "a recheck counts only after the corrective action" {

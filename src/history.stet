@@ -128,6 +128,11 @@ pub spec fn latest_pass(check: Check, log: [Entry]) -> Minute? {
   if is_pass(check, last) { last.minute() } else { latest_pass(check, log[..log.size - 1]) }
 }
 
+pub spec fn latest_failure(check: Check, log: [Entry]) -> Minute? {
+  last = try log.last()
+  if is_failure(check, last) { last.minute() } else { latest_failure(check, log[..log.size - 1]) }
+}
+
 // The first minute at which its latest pass is more than `good_for` minutes old.
 pub spec fn expiry(check: Check, log: [Entry]) -> Int? {
   (try latest_pass(check, log)) + (try check.good_for) + 1
@@ -141,10 +146,18 @@ pub spec fn is_current(check: Check, log: [Entry], now: Int) -> Bool {
   has_passed(check, log) and not has_expired(check, log, now)
 }
 
-// If the check is skipped or expired, the minute from which it has been.
+// The time of its latest reading that counted. While a failure stands, no pass has counted since.
+pub spec fn last_read(check: Check, log: [Entry]) -> Minute? {
+  if not is_rechecked(check, log) { return latest_failure(check, log) }
+  if has_good_reading(check, log) { latest_pass(check, log) } else { none }
+}
+
+// If the check is skipped, or its latest reading that counted is more than `good_for` minutes old,
+// the minute from which that's been so.
 pub spec fn unread_since(check: Check, log: [Entry], now: Int) -> Int? {
   if is_skipped(check, log) { return 0 }
-  if has_expired(check, log, now) { expiry(check, log) } else { none }
+  good_until = (try last_read(check, log)) + (try check.good_for)
+  if now > good_until { good_until + 1 } else { none }
 }
 
 // A reading spoiled food, and the check has been failing ever since.

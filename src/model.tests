@@ -104,6 +104,13 @@ pub fn Model.is_expired(self, check: Check, end: Int) -> Bool {
     and not any_in(0, end, at => @is_good(at, check) and @minute(end) - @minute(at) <= limit)
 }
 
+// A failure stands, and none is recent. No pass has counted since, or the check would have passed.
+fn Model.has_old_failure(self, check: Check, end: Int) -> Bool {
+  limit = check.good_for else return false
+  @is_failing(check, end)
+    and not any_in(0, end, at => @is_bad(at, check) and @minute(end) - @minute(at) <= limit)
+}
+
 pub fn Model.latest_pass(self, check: Check) -> Time? {
   for at in reverse 0..@log.size {
     if @is_good(at, check) { return @log[at].time() }
@@ -190,12 +197,14 @@ fn Model.has_been_covered(self, food: Ingredient, check: Check, end: Int) -> Boo
 }
 
 // Whether the food was in a covered unit at some point since which the check has been skipped or
-// expired.
+// expired, or its failure has been too old.
 fn Model.went_unread(self, food: Ingredient, check: Check, end: Int) -> Bool {
   start = if @arrival(food) is some(at) { at + 1 } else { 0 }
   for at in reverse start..end + 1 {
-    if not @is_skipped(check, at) and not @is_expired(check, at) { return false }
-    if at < end and @is_good(at, check) and @is_passed(check, at + 1) { return false }
+    is_unread = @is_skipped(check, at) or @is_expired(check, at) or @has_old_failure(check, at)
+    counts =
+      at < end and (@is_bad(at, check) or (@is_good(at, check) and @is_passed(check, at + 1)))
+    if not is_unread or counts { return false }
     if @covers(check, @place(food, at)) { return true }
   }
 
@@ -722,21 +731,22 @@ test "a hundred mornings with a compressor often spoil food in a unit that's in 
   expect count >= 10
 }
 
-test "timed mornings often have food at its limit, past it, and held by an expired check" {
-  var at_limit = 0, past_limit = 0, held = 0
+test "timed mornings often have food at its limit, past it, and held by an old pass or failure" {
+  var at_limit = 0, past_limit = 0, held_by_pass = 0, held_by_failure = 0
   many_mornings(
     5000,
     model => for food in model.rules.ingredients {
       if model.exposure(food)?.left == 0 { at_limit += 1 }
       if model.minute_too_many(food) is not none { past_limit += 1 }
       end = model.log.size
-      held += model.rules.checks.count(check => {
-        model.is_expired(check, end)
-          and model.waits_for(food, check)
-          and not model.covers(check, model.place(food, end))
+      left_behind = model.rules.checks.filter(check => {
+        model.waits_for(food, check) and not model.covers(check, model.place(food, end))
       })
+
+      held_by_pass += left_behind.count(check => model.is_expired(check, end))
+      held_by_failure += left_behind.count(check => model.has_old_failure(check, end))
     },
   )
 
-  expect at_limit >= 30 and past_limit >= 30 and held >= 30
+  expect at_limit >= 30 and past_limit >= 30 and held_by_pass >= 30 and held_by_failure >= 30
 }

@@ -124,10 +124,11 @@ fn Morning.wait_until(edit self, kitchen: Kitchen, time: Minute) {
   require time >= @now
   claim @now == time, @fits(kitchen)
 
-  // Time can only change a check by expiring its pass.
+  // Time can only change a check by expiring its latest reading.
   claim every check: CheckId {
     was = status_of(old self, check)
-    status_of(self, check) == was or (was == :passed and status_of(self, check) is :expired(_))
+    now = status_of(self, check)
+    now == was or (now.unread_since() is some(since) and now == was.after_expiry(since))
   }
 
   claim every log: List<Entry> {
@@ -198,8 +199,9 @@ fn Morning.expire_checks(edit self, kitchen: Kitchen) {
       }
     }
 
-    good_until = (@latest_passes[id] else continue) + (check.good_for else continue)
-    if @statuses[id] == :passed and @now > good_until { @statuses[id] = :expired(good_until + 1) }
+    read_at = @statuses[id].failure()?.at else @latest_passes[id] else continue
+    good_until = read_at + (check.good_for else continue)
+    if @now > good_until { @statuses[id] = @statuses[id].after_expiry(good_until + 1) }
   }
 }
 
@@ -220,7 +222,7 @@ fn Morning.why_ignored(self, kitchen: Kitchen, event: Event) -> WhyIgnored? {
 pub inline fn Morning.ruling(self, item: ItemId) -> Ruling? { (try @stocks[item]).ruling }
 pub inline fn Morning.place(self, item: ItemId) -> ItemId? { (try @stocks[item]).place }
 
-// Whether the check is critical, and was skipped or has expired.
+// Whether the check is critical, and was skipped or its latest reading is too old.
 pub fn Morning.is_unchecked(self, kitchen: Kitchen, check: CheckId) -> Bool {
   kitchen.checks[check].level == :critical and @statuses[check].unread_since() is not none
 }
@@ -318,7 +320,7 @@ fn Morning.stock(self, ingredient: ItemId) -> edit Stock {
   @stocks[ingredient] else panic("an event only names an ingredient as its food")
 }
 
-// Whether the check is skipped or expired, and the stock has left a unit that it covers since then.
+// Whether no reading speaks for the check, and the stock has left a unit that it covers since then.
 pub fn Stock.has_left_unread(self, kitchen: Kitchen, check: CheckId, status: Status) -> Bool {
   since = status.unread_since() else return false
   @departures.any(left => left.at >= since and kitchen.coverage[left.unit].has(check))
@@ -339,15 +341,15 @@ fn Morning.take_reading(
   limits = kitchen.checks[check].limits
   outcome = limits.judge(value)
   before = @statuses[check]
-  @statuses[check] = before.after_reading(value, outcome, limits.exposes(value), is_recheck)
+  @statuses[check] = before.after_reading(value, @now, outcome, limits.exposes(value), is_recheck)
   if outcome == :pass { @latest_passes[check] = @now }
   if outcome != :spoiling_failure { return }
 
   for index, edit slot in @stocks.items {
     edit stock = slot else continue
 
-    // A first reading speaks for the whole night, or for the time since the check expired, so
-    // moving food out ahead of it saves nothing.
+    // A first reading speaks for the whole night, or for the time since the last one expired,
+    // so moving food out ahead of it saves nothing.
     was_there = kitchen.checks_covering(stock.place).has(check)
       or stock.has_left_unread(kitchen, check, before)
     if index == Int(subject) or was_there { stock.rule_unusable(:spoiled(check)) }

@@ -78,6 +78,7 @@ spec fn is_next_status(
   check: CheckId,
   before: Status,
   event: Event,
+  now: Int,
   after: Status,
 ) -> Bool {
   passes = is_pass(kitchen, event, check)
@@ -85,7 +86,9 @@ spec fn is_next_status(
     kitchen.checks.get(Int(check)) is some(rule) and is_replacement(event, rule.subject)
   if is_failure(kitchen, event, check) {
     spoils = outcome_of(kitchen, event, check) == :spoiling_failure
-    return after is :failed(_)
+    return after is :failed(failure)
+      and failure.at == now
+      and failure.expired_since is none
       and after.is_spoiling() == (spoils or before.is_spoiling())
       and after.is_exposing() == (exposes(kitchen, event, check) or before.is_exposing())
   }
@@ -125,7 +128,14 @@ spec fn rules_out(kitchen: Kitchen, before: Morning, event: Event, item: ItemId)
 
 pub spec fn checks_follow(kitchen: Kitchen, before: Morning, event: Event, after: Morning) -> Bool {
   after.statuses.items.size == before.statuses.items.size and every check: CheckId {
-    is_next_status(kitchen, check, status_of(before, check), event, status_of(after, check))
+    is_next_status(
+      kitchen,
+      check,
+      status_of(before, check),
+      event,
+      before.now,
+      status_of(after, check),
+    )
   }
 }
 
@@ -207,7 +217,7 @@ spec fn has_aged(
     }
 }
 
-// A pass that's too old by now has expired, and any other status is as it was.
+// A reading that's too old by now has expired, and any other status is as it was.
 spec fn is_aged_status(
   kitchen: Kitchen,
   before: Morning,
@@ -215,14 +225,21 @@ spec fn is_aged_status(
   check: CheckId,
   after: Status,
 ) -> Bool {
-  if status_of(before, check) == :passed
+  was = status_of(before, check)
+  limit = kitchen.checks.get(Int(check))?.good_for else return after == was
+  if was == :passed
       and latest_pass_of(before, check) is some(passed_at)
-      and kitchen.checks.get(Int(check))?.good_for is some(limit)
       and now - passed_at > limit {
     return after is :expired(since) and since == passed_at + limit + 1
   }
 
-  after == status_of(before, check)
+  match (was, after) {
+    (:failed(failure), :failed(aged)) | (:corrected(failure), :corrected(aged))
+      if now - failure.at > limit => aged.expired_since is some(since)
+        and since == failure.at + limit + 1
+        and aged == Failure { ..failure, expired_since: since }
+    else => after == was
+  }
 }
 
 // All that happened between the two is that time passed.
@@ -271,6 +288,15 @@ pub spec fn is_status_in_log(status: Status, check: chain.Check, log: [Entry], n
     and not (status is :expired(since) and history.expiry(check, log) != since)
     and (status == :skipped) == history.is_skipped(check, log)
     and (status is not :failed(_)) == history.is_corrected(check, log)
+    and if status.failure() is some(failure) {
+      failure.at == history.latest_failure(check, log)
+        and match history.unread_since(check, log, now) {
+          some(minute) => failure.expired_since is some(since) and since == minute
+          none => failure.expired_since is none
+        }
+    } else {
+      true
+    }
     and status.is_spoiling() == history.is_spoiling(check, log)
     and status.is_exposing() == history.is_exposing(check, log)
 }

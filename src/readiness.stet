@@ -15,7 +15,7 @@ pub spec fn clears_checks(rules: Rules, log: [Entry], now: Int, subject: Str?) -
   }
 }
 
-// A skipped or expired critical check covers the unit that the food is in, or one that it has left
+// A critical check that's gone unread covers the unit that the food is in, or one that it has left
 // since then.
 pub spec fn awaits_a_check(rules: Rules, log: [Entry], now: Int, food: Str) -> Bool {
   any check in rules.checks {

@@ -161,7 +161,7 @@ fn stock_faults(kitchen: Kitchen, morning: Morning, item: ItemId) -> List<Fault>
   var faults = List<Fault>()
   if stock.ruling is not none { faults.push(:unusable_food(item)) }
 
-  // A backup may keep the unit in service, but it doesn't get around a skipped or expired check.
+  // A backup may keep the unit in service, but it doesn't get around a check that's gone unread.
   covering = kitchen.checks_covering(stock.place)
   for at, id in covering {
     invariant lists_only_stock_faults(faults, kitchen, morning, item)

@@ -13,7 +13,8 @@ spec fn is_stopped_by(kitchen: Kitchen, morning: Morning, check: Int, item: Int)
 spec fn waits_for(kitchen: Kitchen, morning: Morning, item: ItemId, check: CheckId) -> Bool {
   kitchen.checks.get(Int(check)) is some(rule)
     and rule.level == :critical
-    and morning.statuses.items.get(Int(check)) is some(:skipped | :expired(_))
+    and morning.statuses.items.get(Int(check)) is some(status)
+    and status.unread_since() is not none
     and (kitchen.covers(check, place_of(morning, item))
       or has_left_unread(kitchen, morning, item, check))
 }

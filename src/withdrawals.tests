@@ -229,13 +229,13 @@ test "the start of an exposure can't be withdrawn, even within the food's limit"
 }
 
 test "withdrawing a pass doesn't clear food" {
-  // Without the recheck nothing would have expired, and the lettuce would have left in time.
+  // Without the recheck, it's the failure that was too old when the lettuce left.
   expiring = samples.with_good_for(rules(), walk_in, 20)
   later: List<Entry> = [move("lettuce", "reach-in"), reading(walk_in, 50), withdraw(16)]
   decision =
     decided_at("07:30", expiring, mended_walk_in() + later.map(entry => at("07:00", entry)))
   expect unusable_in(decision).has("lettuce: walk-in temperature")
-  expect ignored_in(decision) == [(19, :food_stays_unusable)]
+  expect withdrawn_in(decision) == [(16, 19)] and decision.ignored == []
 }
 
 test "food that left after a withdrawn pass is judged by the next reading" {

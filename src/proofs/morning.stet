@@ -58,7 +58,7 @@ proof fn status_keeps_agreeing(
 ) {
   require 0 <= at < log.size, event.stands_for(kitchen, log[at]), Int(id) < kitchen.checks.size
   require is_status_in_log(before, kitchen.rules.checks[Int(id)], log[..at], log[at].minute())
-  require is_next_status(kitchen, id, before, event, after)
+  require is_next_status(kitchen, id, before, event, log[at].minute(), after)
   claim is_status_in_log(after, kitchen.rules.checks[Int(id)], log[..at + 1], log[at].minute())
 
   check = kitchen.rules.checks[Int(id)]
