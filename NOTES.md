@@ -32,7 +32,7 @@ None.
 - Food that left a unit while its check's latest reading was too old is released by the next reading that counts and doesn't spoil it, and isn't held when that one expires too.
 - Nothing carries over from yesterday. Food that's still unusable has to be discarded again in today's log.
 - A failed reading always counts, even as a recheck that came too early, and the action is then needed again.
-- A withdrawal is judged at its own minute, by the entries before it. One that didn't count isn't tried again, but the entry may be withdrawn anew later.
+- A decision whose JSON has the `why` `food_stays_unusable` can still be read, though none is given it now.
 - A withdrawal may bring a dish back, if the dish would have been available had the entry never been logged.
 - A withdrawal's reason may be any text but the empty one, even a blank. The report shows its control characters as U+FFFD, and the JSON has it exactly.
 - A second `reading` of a failed check is treated as a recheck. A passing `recheck` of a check that was never read doesn't count.

@@ -79,7 +79,7 @@ It's a list of entries, in the order that they happened. See [examples/morning.j
 
 In the JSON that's `withdrawn`, with `entry`, `by` and `reason`. Both are left out if nothing was withdrawn.
 
-**A failed reading or a failed recheck is never withdrawn,** even after it's been answered, since a log can't show that a failure was a mistake. So a failed reading on the wrong line still needs its action and a recheck, the minutes that it exposed food still count, and food that it ruled out has to be replaced.
+**A failed reading or a failed recheck is never withdrawn,** even after it's been answered, since a log can't show that a failure was a mistake. So a failed reading on the wrong line still needs its action and a recheck, the minutes that it exposed food still count, and food that it ruled out has to be replaced. Withdrawing a pass or an action never clears a failure or unusable food.
 
 A withdrawal that doesn't count changes nothing, and is listed with the entries that didn't count:
 
@@ -87,7 +87,6 @@ A withdrawal that doesn't count changes nothing, and is listed with the entries 
 |-|-|
 | `failure_stands` | The entry is a failed reading or a failed recheck |
 | `already_withdrawn` | An earlier withdrawal took that entry out |
-| `food_stays_unusable` | Without the entry, some food that's unusable at the time of the withdrawal wouldn't be |
 
 ## The clock
     tmp/main --now 08:01 examples/timed-rules.json examples/timed-morning.json

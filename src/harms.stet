@@ -2,10 +2,12 @@
 // rules for what's in service, so that a mistake in those rules can't excuse one.
 import ./chain { Check, Name, Rules }
 import ./history { is_failure, is_pass, is_replaced_after, is_required_action, spoils }
-import ./journal { Entry }
+import ./journal { Entry, Logged }
+import ./kitchen { Kitchen }
 import ./readiness
+import ./withdrawals { Withdrawn }
 
-part proofs/harms
+part proofs/harms, proofs/standing
 
 spec fn is_too_old(check: Check, entry: Entry, now: Int) -> Bool {
   check.good_for is some(limit) and now - entry.minute() > limit
@@ -80,15 +82,13 @@ pub spec fn is_condemned(rules: Rules, log: [Entry], food: Str) -> Bool {
   }
 }
 
-// The food was condemned by an entry, withdrawn or not, or was unusable for any reason when the
-// first withdrawal came, and it wasn't replaced.
-pub spec fn was_lost(rules: Rules, log: [Entry], food: Str) -> Bool {
+// The food was condemned, or by some entry or by now was unusable for any reason, and it wasn't
+// replaced.
+pub spec fn was_lost(rules: Rules, log: [Entry], now: Int, food: Str) -> Bool {
   is_condemned(rules, log, food)
-    or (rules.is_ingredient(food) and any at, entry in log {
-      entry is :withdraw(_)
-        and history.has_no_withdrawal(log[..at])
-        and history.is_unusable(rules, food, log[..at], entry.minute())
-        and not is_replaced_after(food, log, at)
+    or (rules.is_ingredient(food) and any at in 0..=log.size {
+      history.is_unusable(rules, food, log[..at], history.minute_at(log, at, now))
+        and not is_replaced_after(food, log, at - 1)
     })
 }
 
@@ -154,6 +154,19 @@ pub spec fn was_left_too_long(rules: Rules, log: [Entry], now: Int, food: Str) -
     deadline = entry.minute() + limit
     now > deadline
       and any check in rules.checks { is_left_until(rules, log, food, check, at, deadline) }
+  }
+}
+
+// Judged with only the first few of the withdrawals, or none, the food would have been lost.
+pub spec fn was_ever_lost(
+  rules: Rules,
+  log: [Entry],
+  withdrawn: [Withdrawn],
+  now: Int,
+  food: Str,
+) -> Bool {
+  any count in 0..=withdrawn.size {
+    was_lost(rules, history.standing(log, withdrawn[..count]), now, food)
   }
 }
 

@@ -357,15 +357,10 @@ pub fn Model.withdrawals(self) -> Withdrawals {
   for at, entry in @log {
     :withdraw(withdrawal) = entry else continue
     mistaken = withdrawal.entry - 1
-    (before, after) = (@without(gone, at), @without(gone + [mistaken], at))
     if @is_failure(mistaken) {
       refused[at] = :failure_stands
     } else if gone.has(mistaken) {
       refused[at] = :already_withdrawn
-    } else if @rules.ingredients.any(
-      food => before.is_unusable(food) and not after.is_unusable(food)
-    ) {
-      refused[at] = :food_stays_unusable
     } else {
       gone.push(mistaken)
     }

@@ -33,7 +33,7 @@ pub type WhyIgnored =
   | nothing_to_correct
   | already_withdrawn
   | failure_stands
-  | food_stays_unusable
+  | food_stays_unusable  // It's never given, but older decisions that have it can still be read.
 
 pub type Morning {
   pub readonly now: Minute = 0,

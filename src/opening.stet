@@ -130,7 +130,9 @@ pub fn decide(rules: Rules, log: [Entry], now: Time?) -> Decision {
   claim if succeeds {
     every index, dish in rules.dishes {
       every need in dish.needs {
-        if harms.was_lost(rules, log, need) { result.dishes[index].status == :blocked }
+        if harms.was_ever_lost(rules, log, result.withdrawn, minute, need) {
+          result.dishes[index].status == :blocked
+        }
       }
     }
   }
@@ -168,10 +170,8 @@ pub fn decide(rules: Rules, log: [Entry], now: Time?) -> Decision {
     withdrawals.shows_each_once(log, result.withdrawn, result.ignored)
   }
 
-  // That of a pass or an action is made, unless it's refused for the sake of unusable food.
-  claim if succeeds {
-    withdrawals.takes_out_answers(rules, log, result.withdrawn, result.ignored)
-  }
+  // Just the passes and actions that they name are withdrawn.
+  claim if succeeds { withdrawals.takes_out_answers(rules, log, result.withdrawn) }
 
   // A log with no withdrawals is judged whole.
   claim if succeeds and history.has_no_withdrawal(log) {
@@ -184,6 +184,15 @@ pub fn decide(rules: Rules, log: [Entry], now: Time?) -> Decision {
       if history.is_failed_reading(rules, entry) {
         history.standing(log, result.withdrawn)[at] == entry
       }
+    }
+  }
+
+  // No withdrawal gives back a minute of exposure.
+  claim if succeeds {
+    standing = history.standing(log, result.withdrawn)
+    every food: Text {
+      history.minutes_exposed(rules, food, standing, minute)
+        >= history.minutes_exposed(rules, food, log, minute)
     }
   }
 
@@ -219,7 +228,8 @@ pub fn decide(rules: Rules, log: [Entry], now: Time?) -> Decision {
 
   // The lemmas on harms need each entry to be no later than any that follows it.
   proof history.ordered_log_runs_forward(log, now, log.size)
-  amended = withdrawals.amend(kitchen, log, journal.resolve(kitchen, log))
+  logged = journal.resolve(kitchen, log)
+  amended = withdrawals.amend(kitchen, log, logged)
   morning = replay(kitchen, amended.events, now)
   service = assess(kitchen, morning)
 
@@ -232,7 +242,8 @@ pub fn decide(rules: Rules, log: [Entry], now: Time?) -> Decision {
   }
 
   proof harms.what_is_served_is_safe(rules, judged, minute)
-  proof harms.what_is_served_was_usable(rules, judged, history.last_minute(log), minute)
+  proof harms.resolved_log_keeps_food_apart(kitchen, log, logged)
+  proof harms.withdrawals_clear_no_food(rules, log, amended.withdrawn, minute)
 
   traces = tracing.trace_faults(kitchen, morning, service)
   reasons = reasons_by_dish(kitchen, traces)

@@ -2,6 +2,7 @@ import json
 import ./chain { Rules }
 import ./decision { CheckResult, CheckStatus, Decision, Exposure }
 import ./model { Model, mornings }
+import ./morning { WhyIgnored }
 import ./opening
 import ./report
 import ./samples {
@@ -117,6 +118,11 @@ test "an entry is only withdrawn once" {
       entry 15: that entry was already withdrawn
 
     """)
+}
+
+test "an older decision can still be read" {
+  older = json.decode<Ignored>(`{"entry":15,"why":"food_stays_unusable"}`)
+  expect older.why == :food_stays_unusable
 }
 
 test "withdrawn entries come in the order of their withdrawals, and aren't listed as not counting" {

@@ -130,7 +130,7 @@ proof fn exposed_food_stays_out(rules: Rules, log: [Entry], now: Int, food: Str)
 }
 
 spec fn is_unfit(rules: Rules, log: [Entry], now: Int, food: Str) -> Bool {
-  is_condemned(rules, log, food)
+  (rules.is_ingredient(food) and history.is_unusable(rules, food, log, now))
     or is_in_doubt(rules, log, now, food)
     or left_too_late(rules, log, food)
     or was_overexposed(rules, log, now, food)
@@ -151,7 +151,8 @@ proof fn met_needs_are_safe(rules: Rules, log: [Entry], now: Int, needs: [Name])
 
   prove every name: Name {
     if readiness.works(rules, log, now, name, rules.item_count()) {
-      not is_unsafe(rules, log, now, name) and not is_condemned(rules, log, name)
+      not is_unsafe(rules, log, now, name)
+        and not (rules.is_ingredient(name) and history.is_unusable(rules, name, log, now))
     }
   }
 
@@ -175,17 +176,6 @@ pub proof fn what_is_served_is_safe(rules: Rules, log: [Entry], now: Int) {
   } by {
     what_clears_is_safe(rules, log, now, none)
     met_needs_are_safe(rules, log, now, dish.needs)
-  }
-}
-
-pub proof fn what_is_served_was_usable(rules: Rules, log: [Entry], sooner: Int, now: Int) {
-  require sooner <= now, every food in rules.ingredients { rules.backups_of(food.name).is_empty() }
-  claim every dish in rules.dishes {
-    every need in dish.needs {
-      if rules.is_ingredient(need) and history.is_unusable(rules, need, log, sooner) {
-        not readiness.can_serve(rules, log, now, dish)
-      }
-    }
   }
 }
 

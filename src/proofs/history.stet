@@ -25,6 +25,21 @@ pub proof fn step_good_reading(check: Check, log: [Entry], at: Int) {
       or (has_good_reading(check, log[..at]) and not replaces(check.of, log[at])))
 }
 
+pub proof fn step_last_read(check: Check, log: [Entry], at: Int) {
+  require 0 <= at < log.size, not replaces(check.of, log[at])
+
+  spec counts = is_failure(check, log[at])
+    or (is_pass(check, log[at])
+      and is_corrected(check, log[..at])
+      and (log[at] is :reading(_) or not is_skipped(check, log[..at])))
+  claim last_read(check, log[..at + 1])
+    == if counts { log[at].minute() } else { last_read(check, log[..at]) }
+  claim is_skipped(check, log[..at + 1]) == (is_skipped(check, log[..at]) and not counts)
+
+  step_rechecked(check, log, at)
+  step_good_reading(check, log, at)
+}
+
 pub proof fn step_spoiling(check: Check, log: [Entry], at: Int) {
   require 0 <= at < log.size
   claim is_spoiling(check, log[..at + 1])
