@@ -1,13 +1,17 @@
+import json
 import ./model { Model, every_short_morning, good_value, many_mornings, mornings }
 import ./chain { Check, Dish, Equipment, Ingredient, Name, Rules }
-import ./decision { Fix, Step }
+import ./decision { Fix, Measure, Step }
 import ./journal { Entry, Placement, Reading }
 import ./opening
 import ./samples {
-  action, all_but, answer, discard, move, planned_for, reading, recheck, restock, then, with_time,
+  action, all_but, answer, at, discard, move, planned_for, reading, recheck, restock, then,
+  with_time,
 }
 
 const walk_in = "walk-in temperature"
+const fryer = "fryer temperature"
+const spare = "spare fryer temperature"
 
 fn planned(log: [Entry]) -> List<Text> { planned_for(samples.rules(), log) }
 
@@ -59,6 +63,41 @@ test "a unit isn't repaired when the same fix brings its backup back" {
   cold: List<Entry> = [reading("fryer temperature", 200), reading("spare fryer temperature", 200)]
   expect planned_for(Rules { ..samples.rules(), dishes }, then(cold + [discard("buns")]))
     == ["1: reset the thermostat, recheck spare fryer temperature, new buns in store"]
+}
+
+test "a unit isn't repaired when reading its backup would do, in a fix with other steps" {
+  (skipped, restores) = each<(Str, List<Text>)>(
+    ("chicken is in date", ["Chicken sandwich", "Chicken salad", "Fries"]),
+    ("freezer temperature", ["Burger", "Chicken sandwich", "Fries"]),
+  )
+  timed = json.decode_strict<Rules>(samples.timed_rules_json)
+  log = (all_but([fryer, spare, skipped]) + [reading(fryer, 300)]).map(entry => at("05:00", entry))
+  decision = opening.decide(timed, log, samples.time("06:00"))
+  expect decision.fixes.map(fix => fix.restores) == [restores]
+  expect Set.of(decision.fixes[0].steps)
+    == Set.of([spare, skipped].map(check => Step.reading(Measure { check })))
+}
+
+test "that holds however many checks the backup has, and whether they're skipped or expired" {
+  var rules = samples.rules()
+  rules.checks.push(Check {
+    name: "oil is clean",
+    of: "spare fryer",
+    action: "drain",
+    good_for: 30,
+  })
+
+  rules.checks.push(Check { name: "basket", of: "spare fryer", level: :standard, action: "mend" })
+  log = all_but([spare]) + [answer("oil is clean", true), reading(fryer, 300)]
+  decision = opening.decide(rules, log.map(entry => at("05:00", entry)), samples.time("06:00"))
+  expect samples.fixes_in(decision) == ["2: read {spare}, read oil is clean"]
+}
+
+test "a unit is repaired if its backup has failed too" {
+  var rules = samples.rules()
+  rules.checks.push(Check { name: "basket", of: "spare fryer", action: "mend" })
+  expect planned_for(rules, all_but([spare]) + [answer("basket", false), reading(fryer, 300)])
+    == ["2: reset the thermostat, recheck {fryer}"]
 }
 
 test "food is rechecked after it's replaced" {
