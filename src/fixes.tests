@@ -1,5 +1,7 @@
 import json
-import ./model { Model, every_short_morning, good_value, many_mornings, mornings }
+import ./model {
+  Model, every_short_morning, good_value, many_mornings, mornings, mornings_with_spares,
+}
 import ./chain { Check, Dish, Equipment, Ingredient, Name, Rules }
 import ./decision { Fix, Measure, Step }
 import ./journal { Entry, Placement, Reading }
@@ -238,6 +240,13 @@ test "the plan works on many mornings" {
   many_mornings(10_000, follow_plan)
 }
 
+test "the plan works on many mornings with spare units" {
+  set_time_limit(240s)
+  for seed in 0..5000 {
+    for model in mornings_with_spares(seed) { follow_plan(model) }
+  }
+}
+
 test "the plan works on every short morning" {
   set_time_limit(120s)
   every_short_morning(follow_plan)
@@ -250,6 +259,7 @@ fn follow_plan(start: Model) {
     before = model.available()
     expect_no_needless_check(model, fix)
     expect_backup_storage_used(model, fix)
+    expect_no_reading_would_do(model, fix)
     expect not exposes_food(model, fix.steps)
     model = after_steps(model, fix.steps)
     expect not fix.restores.is_empty()
@@ -323,6 +333,34 @@ fn expect_backup_storage_used(before: Model, fix: Fix) {
         if not before.works(backup.name) { continue }
         steps = with_food_taken(before, others, unit, backup.name)
         expect steps == others or not does_as_well(before, steps, fix)
+      }
+    }
+  }
+}
+
+// A fix has no repair, of one check or of a whole unit, if reading the skipped and expired checks
+// of one unit would do as well in its place.
+fn expect_no_reading_would_do(before: Model, fix: Fix) {
+  end = before.log.size
+  repaired = before.rules.checks.filter(check => {
+    fix.steps.any(step => step is :action(done) and done.check == check.name)
+  })
+
+  for repair in repaired {
+    var without_unit = copy fix.steps
+    for check in repaired {
+      if check.of == repair.of { without_unit = without_check(without_unit, check.name) }
+    }
+
+    for unit in before.rules.equipment {
+      unread = before.rules.checks.filter(check => {
+        check.of == unit.name and (before.is_skipped(check, end) or before.is_expired(check, end))
+      })
+
+      if unread.is_empty() { continue }
+      readings = unread.map(check => Step.reading(Measure { check: check.name }))
+      for others in [without_check(fix.steps, repair.name), without_unit] {
+        expect not does_as_well(before, readings + others, fix)
       }
     }
   }

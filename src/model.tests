@@ -88,7 +88,7 @@ pub fn Model.is_passed(self, check: Check, end: Int) -> Bool {
   })
 }
 
-fn Model.is_skipped(self, check: Check, end: Int) -> Bool {
+pub fn Model.is_skipped(self, check: Check, end: Int) -> Bool {
   not @is_passed(check, end) and not @is_failing(check, end)
 }
 
@@ -591,6 +591,22 @@ fn Model.milder(take self) -> Model {
   self
 }
 
+// A morning on which each of many checks was passed, failed or skipped. Its units are needed as well
+// as stored in, and back each other up, so a dish often has several ways back.
+fn Model.with_spares(seed: Int) -> Model {
+  var rng = random.new(seed)
+  var model = Model { rules: random_rules(edit rng), log: [] }
+  subjects: List<Name> = ["a", "b", "c", "a", "b", "c", "power", "generator", "egg", "ham", "rye"]
+  model.rules.checks = List.filled_by(10, n => random_check(edit rng, "check {n}", subjects))
+  for check in model.rules.checks {
+    bad: Value = if check.range is none { :answer(false) } else { :number(11) }
+    value = [good_value(check), bad].get(rng.below(3)) else continue
+    model.log.push(:reading(Reading { check: check.name, value }))
+  }
+
+  model
+}
+
 // One morning of each kind, with no times and then with them.
 pub fn mornings(seed: Int) -> List<Model> {
   untimed: List<Model> = [
@@ -602,6 +618,11 @@ pub fn mornings(seed: Int) -> List<Model> {
   var timed = untimed.map(model => if seed % 2 == 0 { model } else { model.milder() })
   timed.push(Model.random(seed, generator_storage).milder())
   untimed + timed.map(model => model.on_the_clock(seed))
+}
+
+pub fn mornings_with_spares(seed: Int) -> List<Model> {
+  model = Model.with_spares(seed)
+  [model, model.on_the_clock(seed)]
 }
 
 // The same morning, but some of its failures are answered at once, and some entries are withdrawn.
