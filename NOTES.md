@@ -46,6 +46,7 @@ None.
 - Fixes only restore dishes. None is suggested for food that's being exposed and can still be served.
 - Fresh stock may go to a backup while usable food stays behind, if all that's wrong with their unit is that it's exposing food.
 - A fix asks for no repair that its dishes can do without, nor for that of a unit whose food could just as well go to one approved backup that's already in service.
+- Reading one unit's checks also replaces a repair where that unit isn't the backup, as when it's the usual unit and its backup has failed. A repair stays if it would take readings of two units, or a reading and then moving food.
 - Between fixes that restore as much, the one with fewer corrective actions comes first, and then the one with fewer steps.
 - Rules are refused if the menu is empty, a name is unknown or defined twice, an item is named "the restaurant", needs go in a circle, an advisory check spoils food, or a passing reading would spoil food.
 - A backup that needs what it stands in for, as an ice chest needs ice from the freezer that it backs up, is refused as a circle.

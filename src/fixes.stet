@@ -135,7 +135,8 @@ fn best_fix(kitchen: Kitchen, morning: Morning, service: Service) -> Scored {
   claim not result.restores.is_empty()
 
   var best: Scored? = none
-  candidates = jobs(kitchen, morning, service)
+  gaps = tracing.find_gaps(kitchen, morning, service)
+  candidates = jobs(kitchen, morning, service, gaps)
   for job in candidates {
     invariant best is not none or every dish, is_available in service.is_available {
       is_available or any left in candidates {
@@ -150,14 +151,79 @@ fn best_fix(kitchen: Kitchen, morning: Morning, service: Service) -> Scored {
   }
 
   chosen = best else panic("solving all of a dish's problems restores it")
-  lean = trimmed(kitchen, morning, service, chosen, chosen.restores.size)
-  with_backup_storage(kitchen, morning, service, lean)
+  eased(kitchen, morning, service, gaps, chosen)
+}
+
+// Restores the same dishes, if not more, with less work where it can.
+fn eased(kitchen: Kitchen, morning: Morning, before: Service, gaps: Gaps, whole: Scored) -> Scored {
+  proved require before.is_of(kitchen, morning), gaps.fits(kitchen)
+  proved require whole.follows(kitchen, morning, before)
+  claim result.follows(kitchen, morning, before), result.restores_all(whole.restores)
+
+  lean = trimmed(kitchen, morning, before, whole, whole.restores)
+  var best = with_backup_storage(kitchen, morning, before, lean)
+
+  // Once one repair is gone, a backup may be all that another needs.
+  while with_backup_read(kitchen, morning, before, gaps, best) is some(easier) {
+    decreases best.trial.repairs()
+
+    best = with_backup_storage(kitchen, morning, before, easier)
+  }
+
+  best
+}
+
+// The fix with fewer repairs, if reading the skipped or expired checks of one unit allows that.
+fn with_backup_read(
+  kitchen: Kitchen,
+  morning: Morning,
+  before: Service,
+  gaps: Gaps,
+  fix: Scored,
+) -> Scored? {
+  proved require before.is_of(kitchen, morning), gaps.fits(kitchen)
+  proved require fix.follows(kitchen, morning, before)
+  claim if result is some(easier) {
+    easier.follows(kitchen, morning, before)
+      and easier.restores_all(fix.restores)
+      and easier.trial.repairs() < fix.trial.repairs()
+  }
+
+  if fix.trial.repairs() == 0 { return none }
+  var units = Set<ItemId>()
+  for item in gaps.items_behind(kitchen, fix.restores) {
+    for fault in before.faults[item] {
+      if fault is :check(check) and needs_a_reading(kitchen, fix.trial.morning, check) {
+        units.add(kitchen.checks[check].subject)
+      }
+    }
+  }
+
+  for unit in units {
+    if kitchen.items[unit].kind != :equipment { continue }
+    var job = copy fix.job
+    for check in kitchen.checks_of(unit) {
+      if needs_a_reading(kitchen, fix.trial.morning, check) { job.problems.push(:check(check)) }
+    }
+
+    scored = trimmed(kitchen, morning, before, score(kitchen, morning, before, job), fix.restores)
+    if scored.restores_all(fix.restores) and scored.trial.repairs() < fix.trial.repairs() {
+      return scored
+    }
+  }
+
+  none
+}
+
+fn needs_a_reading(kitchen: Kitchen, morning: Morning, check: CheckId) -> Bool {
+  kitchen.checks[check].level == :critical and morning.statuses[check] is :skipped | :expired(_)
 }
 
 // Where the fix mends a unit just for the food in it, taking the food elsewhere may be easier.
 fn with_backup_storage(kitchen: Kitchen, morning: Morning, before: Service, fix: Scored) -> Scored {
   proved require before.is_of(kitchen, morning), fix.follows(kitchen, morning, before)
-  claim result.follows(kitchen, morning, before), result.restores.size >= fix.restores.size
+  claim result.follows(kitchen, morning, before), result.restores_all(fix.restores)
+  claim result.trial.repairs() <= fix.trial.repairs()
 
   var best = fix
   choices = relocations(kitchen, morning, before)
@@ -165,7 +231,7 @@ fn with_backup_storage(kitchen: Kitchen, morning: Morning, before: Service, fix:
     if not can_store(kitchen, best.trial.morning, best.service, relocation.from) { continue }
     var job = copy best.job
     job.relocations.push(relocation)
-    best = easier_of(kitchen, morning, before, best, job, fix.restores.size)
+    best = easier_of(kitchen, morning, before, best, job, fix.restores)
   }
 
   // A repair that covers several units may only be needless now that other food has gone, or with
@@ -175,7 +241,7 @@ fn with_backup_storage(kitchen: Kitchen, morning: Morning, before: Service, fix:
     if not can_store(kitchen, fix.trial.morning, fix.service, relocation.from) { continue }
     var job = copy best.job
     job.relocations.insert(0, relocation)
-    best = easier_of(kitchen, morning, before, best, job, fix.restores.size)
+    best = easier_of(kitchen, morning, before, best, job, fix.restores)
   }
 
   best
@@ -187,14 +253,15 @@ fn easier_of(
   before: Service,
   take fix: Scored,
   job: Job,
-  dish_count: Size,
+  dishes: [Size],
 ) -> Scored {
   proved require before.is_of(kitchen, morning), fix.follows(kitchen, morning, before)
-  proved require job.fits(kitchen, morning, before), fix.restores.size >= dish_count
-  claim result.follows(kitchen, morning, before), result.restores.size >= dish_count
+  proved require job.fits(kitchen, morning, before), fix.restores_all(dishes)
+  claim result.follows(kitchen, morning, before), result.restores_all(dishes)
+  claim result.trial.repairs() <= fix.trial.repairs()
 
-  scored = trimmed(kitchen, morning, before, score(kitchen, morning, before, job), dish_count)
-  if scored.is_easier_than(fix, dish_count) { scored } else { fix }
+  scored = trimmed(kitchen, morning, before, score(kitchen, morning, before, job), dishes)
+  if scored.is_easier_than(fix, dishes) { scored } else { fix }
 }
 
 // Whether it has the corrective action of a check that covers more than one unit.
@@ -216,16 +283,16 @@ fn trimmed(
   morning: Morning,
   before: Service,
   whole: Scored,
-  dish_count: Size,
+  dishes: [Size],
 ) -> Scored {
   proved require before.is_of(kitchen, morning), whole.follows(kitchen, morning, before)
-  claim result.follows(kitchen, morning, before),
-    result.restores.size >= min(whole.restores.size, dish_count)
+  claim result.follows(kitchen, morning, before)
+  claim if whole.restores_all(dishes) { result.restores_all(dishes) }
 
   var best = whole, no_easier = List<Problem>()
   for problem in whole.job.problems {
     scored = score(kitchen, morning, before, best.job.without(problem))
-    if scored.is_easier_than(best, dish_count) {
+    if scored.is_easier_than(best, dishes) {
       best = scored
     } else if problem is :check(_) and scored.trial.events == best.trial.events {
       no_easier.push(problem)
@@ -235,7 +302,7 @@ fn trimmed(
   // Fresh stock is checked anyway, so its check only costs a step once the replacement is dropped.
   for problem in no_easier {
     scored = score(kitchen, morning, before, best.job.without(problem))
-    if scored.is_easier_than(best, dish_count) { best = scored }
+    if scored.is_easier_than(best, dishes) { best = scored }
   }
 
   best
@@ -255,15 +322,17 @@ fn Scored.beats(self, other: Scored) -> Bool {
   lead > 0 or (lead == 0 and @trial.effort() < other.trial.effort())
 }
 
-// Whether it's an easier way to restore this many dishes.
-fn Scored.is_easier_than(self, other: Scored, dish_count: Size) -> Bool {
-  @restores.size >= dish_count and @trial.effort() < other.trial.effort()
+fn Scored.restores_all(self, dishes: [Size]) -> Bool { dishes.all(dish => @restores.has(dish)) }
+
+// Whether it's an easier way to restore these dishes.
+fn Scored.is_easier_than(self, other: Scored, dishes: [Size]) -> Bool {
+  @restores_all(dishes) and @trial.effort() < other.trial.effort()
 }
 
 // A corrective action may not work, so it weighs more than any number of other steps.
-fn Trial.effort(self) -> (Int, Int) {
-  (@events.count(event => event is :action(_, _)), @events.size)
-}
+fn Trial.effort(self) -> (Int, Int) { (@repairs(), @events.size) }
+
+fn Trial.repairs(self) -> Size { @events.count(event => event is :action(_, _)) }
 
 // Food that would still be out after the job is left alone, as fresh stock could go to waste.
 fn score(kitchen: Kitchen, morning: Morning, before: Service, job: Job) -> Scored {
@@ -314,14 +383,14 @@ fn attempt(
 
 // Each problem by itself, each blocked dish's problems together, as some dishes need more than one
 // solved before anything comes back, and each way to use backup storage.
-fn jobs(kitchen: Kitchen, morning: Morning, service: Service) -> Set<Job> {
+fn jobs(kitchen: Kitchen, morning: Morning, service: Service, gaps: Gaps) -> Set<Job> {
   proved require service.is_of(kitchen, morning)
+  proved require gaps.fits(kitchen), gaps.are_all_of(kitchen, morning, service)
   claim every job in result { job.fits(kitchen, morning, service) }
   claim every dish, is_available in service.is_available {
     is_available or any job in result { job.would_restore(kitchen, morning, dish) }
   }
 
-  gaps = tracing.find_gaps(kitchen, morning, service)
   var found = Set<Job>(), to_restore = SideTable<ItemId, Set<Problem>>.new()
   for index, faults in service.faults.items {
     invariant to_restore.items.size == index, is_complete(kitchen, morning, gaps, to_restore.items)

@@ -591,8 +591,8 @@ fn Model.milder(take self) -> Model {
   self
 }
 
-// A morning on which each of many checks was passed, failed or skipped. Its units are needed as well
-// as stored in, and back each other up, so a dish often has several ways back.
+// A morning on which each of many checks was passed, failed or skipped. Its units are needed as
+// well as stored in, and back each other up, so a dish often has several ways back.
 fn Model.with_spares(seed: Int) -> Model {
   var rng = random.new(seed)
   var model = Model { rules: random_rules(edit rng), log: [] }

@@ -82,11 +82,17 @@ spec fn are_dish_gaps(gaps: [Need], kitchen: Kitchen, service: Service, dish: In
   }
 }
 
+pub spec fn Gaps.fits(self, kitchen: Kitchen) -> Bool {
+  @of_items.items.size == kitchen.items.size
+    and @of_dishes.size == kitchen.dishes.size
+    and (every index, needs in @of_items.items { are_before(needs, index) })
+    and every needs in @of_dishes { are_before(needs, kitchen.items.size) }
+}
+
 pub fn find_gaps(kitchen: Kitchen, morning: Morning, service: Service) -> Gaps {
   proved require morning.fits(kitchen), service.fits(kitchen)
   claim result.are_all_of(kitchen, morning, service)
-  claim every index, needs in result.of_items.items { are_before(needs, index) }
-  claim every needs in result.of_dishes { are_before(needs, kitchen.items.size) }
+  claim result.fits(kitchen)
 
   var of_items = SideTable<ItemId, List<Need>>.new()
   for id: ItemId, _ in kitchen.items {
@@ -95,6 +101,33 @@ pub fn find_gaps(kitchen: Kitchen, morning: Morning, service: Service) -> Gaps {
 
   of_dishes = List.filled_by(kitchen.dishes.size, dish => unmet(dish_needs(kitchen, dish), service))
   Gaps { of_items, of_dishes }
+}
+
+// The items that these dishes wait for, however indirectly, with all of their backups.
+pub fn Gaps.items_behind(self, kitchen: Kitchen, dishes: [Size]) -> List<ItemId> {
+  proved require @fits(kitchen), every dish in dishes { dish < kitchen.dishes.size }
+  claim every item in result { Int(item) < kitchen.items.size }
+
+  var is_behind = List.filled(kitchen.items.size, false), items = List<ItemId>()
+  for dish in dishes { mark_choices(edit is_behind, @of_dishes[dish]) }
+
+  // An item only needs earlier ones.
+  for index, needs in reverse @of_items.items {
+    if not is_behind[index] { continue }
+    items.push(ItemId(index))
+    mark_choices(edit is_behind, needs)
+  }
+
+  items
+}
+
+fn mark_choices(edit marks: List<Bool>, needs: [Need]) {
+  proved require are_before(needs, marks.size)
+  claim marks.size == (old marks).size
+
+  for need in needs {
+    for choice in need { marks[Int(choice)] = true }
+  }
 }
 
 pub fn trace_faults(kitchen: Kitchen, morning: Morning, service: Service) -> List<Trace> {
