@@ -212,6 +212,68 @@ test "food isn't checked once the fix does without replacing it" {
     == ["1: move oysters to cooler, read alive"]
 }
 
+fn grill_and_chicken() -> Rules {
+  Rules {
+    equipment: [
+      Equipment { name: "grill" },
+      Equipment { name: "walk-in", backups: ["reach-in"] },
+      Equipment { name: "reach-in" },
+    ],
+    ingredients: [Ingredient { name: "chicken", stored_in: "walk-in" }],
+    dishes: [
+      Dish { name: "Burger", needs: ["grill"] },
+      Dish { name: "Salad", needs: ["chicken"] },
+      Dish { name: "Wrap", needs: ["chicken"] },
+    ],
+    checks: [
+      Check { name: "lights", of: "grill", action: "relight it" },
+      Check { name: "seals", of: "walk-in", action: "fit a seal", spoils_food: :never_spoils },
+      Check { name: "in date", of: "chicken", action: "throw it out" },
+    ],
+  }
+}
+
+test "a move and a reading for two dishes come before a repair for one" {
+  expect planned_for(grill_and_chicken(), [answer("lights", false), answer("seals", false)])
+    == ["2: move chicken to reach-in, read in date", "1: relight it, recheck lights"]
+}
+
+test "a move is one problem, however many repairs it saves" {
+  var rules = grill_and_chicken()
+  rules.dishes.push(Dish { name: "Wings", needs: ["chicken"] })
+  rules.checks.push(Check {
+    name: "hinges",
+    of: "walk-in",
+    action: "oil",
+    spoils_food: :never_spoils,
+  })
+
+  expect planned_for(rules, ["lights", "seals", "hinges"].map(check => answer(check, false)))
+    == ["3: move chicken to reach-in, read in date", "1: relight it, recheck lights"]
+}
+
+test "a repair that a fix does without isn't counted against it" {
+  var dishes =
+    List.filled_by(3, n => Dish { name: "Platter {n}", needs: ["fryer", "spare fryer", "buns"] })
+  dishes.push(Dish { name: "Salad", needs: ["lettuce"] })
+  log = then([reading(fryer, 200), reading(spare, 200), discard("buns"), discard("lettuce")])
+  expect planned_for(Rules { ..samples.rules(), dishes }, log)
+    == ["3: reset the thermostat, recheck {spare}, new buns in store", "1: new lettuce in walk-in"]
+}
+
+test "each reading that stands in for a repair counts as a problem" {
+  var rules = samples.rules()
+  for name in ["oil", "basket"] {
+    rules.checks.push(Check { name, of: "spare fryer", action: "mend" })
+  }
+
+  rules.dishes.retain(dish => dish.name is not "Chicken salad")
+  expect planned_for(
+    rules,
+    all_but([spare]) + [reading(fryer, 300), reading("grill temperature", 0)],
+  ) == ["1: relight the grill, recheck grill temperature", "2: read {spare}, read oil, read basket"]
+}
+
 fn passing(model: Model, name: Str) -> Reading {
   check = model.rules.checks.first_where(check => check.name == name) else panic("it's a check")
   Reading { check: name, value: good_value(check) }
