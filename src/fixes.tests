@@ -1,8 +1,9 @@
 import json
+import random
 import ./model {
   Model, every_short_morning, good_value, many_mornings, mornings, mornings_with_spares,
 }
-import ./chain { Check, Dish, Equipment, Ingredient, Name, Rules }
+import ./chain { Check, Dish, Equipment, Ingredient, Name, Rules, Station }
 import ./decision { Fix, Measure, Step }
 import ./journal { Entry, Placement, Reading }
 import ./opening
@@ -469,4 +470,101 @@ fn expect_best_first(model: Model) {
     after = Model { ..model, log: model.log + entries.map(entry => with_time(entry, model.now)) }
     expect after.available().size <= model.available().size + best.restores.size
   }
+}
+
+test "a fix is ranked by the steps that it lists" (seed: u32) { expect_ranked(seed) }
+
+test "a fix is ranked by the steps that it lists, on many mornings" {
+  set_time_limit(240s)
+  for seed in 0..3000 { expect_ranked(seed) }
+}
+
+// The yardstick's fix has nothing to do with the others, so it could come anywhere in the plan. It
+// has to be no better than each fix before it, and no worse than the one after it.
+fn expect_ranked(seed: Int) {
+  for start in mornings(seed) + mornings_with_spares(seed) {
+    var model = with_yardstick(start, seed)
+    fixes = opening.decide(model.rules, model.log, model.now).fixes
+    position = fixes.find_where(fix => fix.restores.has("measure 0")) else panic("it's blocked")
+    for fix in fixes[..position] {
+      expect not is_better(model, fixes[position], fix)
+      model = after_steps(model, fix.steps)
+    }
+
+    if fixes.get(position + 1) is some(next) { expect not is_better(model, next, fixes[position]) }
+  }
+}
+
+// The same morning, with a station whose few checks failed or were skipped, and a few dishes that
+// need only that. Nothing closes the whole restaurant.
+fn with_yardstick(take model: Model, seed: Int) -> Model {
+  var rng = random.new(seed)
+  model.rules.essential = []
+  for edit check in model.rules.checks {
+    if check.of is none { check.level = :advisory }
+  }
+
+  model.rules.stations.push(Station { name: "yardstick" })
+  for n in 0..1 + rng.below(3) {
+    model.rules.dishes.push(Dish { name: "measure {n}", needs: ["yardstick"] })
+  }
+
+  for n in 0..1 + rng.below(3) {
+    model.rules.checks.push(Check { name: "mark {n}", of: "yardstick", action: "mend" })
+    if rng.below(2) == 0 {
+      model.log.push(with_time(answer("mark {n}", false), model.now))
+    }
+  }
+
+  model
+}
+
+// More dishes for each problem, then fewer corrective actions, then fewer steps.
+fn is_better(before: Model, fix: Fix, other: Fix) -> Bool {
+  (fix.restores.size * problems_in(before, other), -actions_in(fix), -fix.steps.size)
+    > (other.restores.size * problems_in(before, fix), -actions_in(other), -other.steps.size)
+}
+
+fn actions_in(fix: Fix) -> Int { fix.steps.count(step => step is :action(_)) }
+
+// Food that's replaced in another unit is put down to what ruled it out, or to the unit that it was
+// in, whichever makes fewer problems.
+fn problems_in(before: Model, fix: Fix) -> Int {
+  counts = [true, false].map(blames_unit => {
+    Set.of(fix.steps.filter_map(step => problem_behind(before, fix, step, blames_unit))).size
+  })
+
+  min(counts[0], counts[1])
+}
+
+fn problem_behind(before: Model, fix: Fix, step: Step, blames_unit: Bool) -> Text? {
+  match step {
+    :action(done) => "check {done.check}"
+    :recheck(measure) => "check {measure.check}"
+    :reading(measure) => {
+      of = before.rules.checks.first_where(check => check.name == measure.check)?.of
+      is_of_fresh_stock = fix.steps.any(it => it is :replace(food) and of == food.ingredient)
+      if is_of_fresh_stock { none } else { "check {measure.check}" }
+    }
+    :replace(put) | :move(put) => {
+      food = before.rules.ingredients.first_where(it => it.name == put.ingredient)
+        else panic("it's food")
+      was_in = before.place(food, before.log.size)
+      if was_in is some(unit) and step is :move(_) { return "unit {unit}" }
+      cause = cause_for(before, fix, food)
+      if was_in is some(unit) and unit != put.into and blames_unit { "unit {unit}" } else { cause }
+    }
+  }
+}
+
+// Food is one problem with the check that spoiled it, unless it has left for a unit that's out.
+fn cause_for(before: Model, fix: Fix, food: Ingredient) -> Text {
+  name = before.spoiled_by(food) else return "discard {food.name}"
+  check = before.rules.checks.first_where(it => it.name == name) else panic("it's a check")
+  was_in = before.place(food, before.log.size)
+  is_in_the_way =
+    (check.of == food.name or before.covers(check, was_in)) and not before.is_cleared(check)
+  is_stranded = was_in is some(unit) and not before.works(unit)
+  is_seen_to = without_check(fix.steps, name) != fix.steps
+  if is_in_the_way or (is_seen_to and not is_stranded) { "check {name}" } else { "spoiled {name}" }
 }
