@@ -47,7 +47,8 @@ None.
 - Fresh stock may go to a backup while usable food stays behind, if all that's wrong with their unit is that it's exposing food.
 - A fix asks for no repair that its dishes can do without, nor for that of a unit whose food could just as well go to one approved backup that's already in service.
 - Reading one unit's checks also replaces a repair where that unit isn't the backup, as when it's the usual unit and its backup has failed. A repair stays if it would take readings of two units, or a reading and then moving food.
-- Between fixes that restore as much, the one with fewer corrective actions comes first, and then the one with fewer steps.
+- In ranking a fix, each check that it reads is a problem, apart from the first readings of fresh stock. Food that's replaced in another unit is put down to what ruled it out or to the unit that it was in, whichever makes fewer problems.
+- Spoiled food that has left for another unit that's out is a problem apart from the check that spoiled it.
 - Rules are refused if the menu is empty, a name is unknown or defined twice, an item is named "the restaurant", needs go in a circle, an advisory check spoils food, or a passing reading would spoil food.
 - A backup that needs what it stands in for, as an ice chest needs ice from the freezer that it backs up, is refused as a circle.
 - A log is refused whole if an entry has an unknown name or the wrong kind of value, or puts food into storage that isn't approved for it.

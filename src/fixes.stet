@@ -12,7 +12,7 @@ import ./service {
 }
 import ./tracing { Gaps }
 
-part proofs/fixes, proofs/restoring
+part ranking, proofs/fixes, proofs/restoring
 
 // `is_available` is the menu after this fix and all those before it.
 pub data Planned { events: List<Event>, restores: List<Size>, is_available: List<Bool> }
@@ -32,7 +32,7 @@ data Job { problems: List<Problem> = [], relocations: List<Relocation> = [] }
 // A job that's been carried out on a copy of the morning.
 type Trial { morning: Morning, events: List<Event> = [] }
 
-data Scored { job: Job, trial: Trial, service: Service, restores: List<Size> }
+data Scored { job: Job, trial: Trial, service: Service, restores: List<Size>, problem_count: Size }
 
 spec fn Problem.fits(self, kitchen: Kitchen) -> Bool {
   not (self is :check(check) and Int(check) >= kitchen.checks.size)
@@ -127,31 +127,37 @@ pub fn plan(kitchen: Kitchen, start: Morning) -> List<Planned> {
   fixes
 }
 
-// Picks the job that restores the most dishes for each problem, and then makes it easier if it can.
+// Makes each job as easy as it can, and picks the best of the fixes that they then are.
 fn best_fix(kitchen: Kitchen, morning: Morning, service: Service) -> Scored {
   proved require service.is_available.has(false)
   proved require service.is_of(kitchen, morning)
   claim result.follows(kitchen, morning, service)
   claim not result.restores.is_empty()
 
-  var best: Scored? = none
+  var useful = List<Scored>()
   gaps = tracing.find_gaps(kitchen, morning, service)
   candidates = jobs(kitchen, morning, service, gaps)
   for job in candidates {
-    invariant best is not none or every dish, is_available in service.is_available {
+    invariant not useful.is_empty() or every dish, is_available in service.is_available {
       is_available or any left in candidates {
         _rest.has(left) and left.would_restore(kitchen, morning, dish)
       }
     }
 
     scored = score(kitchen, morning, service, job)
-    if scored.restores.is_empty() { continue }
-    if best is some(leader) and not scored.beats(leader) { continue }
-    best = scored
+    if not scored.restores.is_empty() { useful.push(scored) }
   }
 
-  chosen = best else panic("solving all of a dish's problems restores it")
-  eased(kitchen, morning, service, gaps, chosen)
+  // A tie goes to the job that was better to begin with.
+  useful.sort_with((a, b) => a.beats(b))
+  [first, ..] = useful else panic("solving all of a dish's problems restores it")
+  var best = eased(kitchen, morning, service, gaps, first)
+  for whole in useful[1..] {
+    fix = eased(kitchen, morning, service, gaps, whole)
+    if fix.beats(best) { best = fix }
+  }
+
+  best
 }
 
 // Restores the same dishes, if not more, with less work where it can.
@@ -315,13 +321,6 @@ fn Job.without(self, problem: Problem) -> Job {
   Job { ..self, problems }
 }
 
-fn Job.size(self) -> Size { @problems.size + @relocations.size }
-
-fn Scored.beats(self, other: Scored) -> Bool {
-  lead: i128 = @restores.size * other.job.size() - other.restores.size * @job.size()
-  lead > 0 or (lead == 0 and @trial.effort() < other.trial.effort())
-}
-
 fn Scored.restores_all(self, dishes: [Size]) -> Bool { dishes.all(dish => @restores.has(dish)) }
 
 // Whether it's an easier way to restore these dishes.
@@ -378,7 +377,8 @@ fn attempt(
     if is_available and not before.is_available[dish] { restores.push(dish) }
   }
 
-  Scored { job, trial, service, restores }
+  problem_count = count_problems(kitchen, morning, before, trial.events)
+  Scored { job, trial, service, restores, problem_count }
 }
 
 // Each problem by itself, each blocked dish's problems together, as some dishes need more than one

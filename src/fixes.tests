@@ -262,6 +262,17 @@ test "a repair that a fix does without isn't counted against it" {
     == ["3: reset the thermostat, recheck {spare}, new buns in store", "1: new lettuce in walk-in"]
 }
 
+test "food that one check spoiled is one problem, wherever it is and wherever it's replaced" {
+  log = then([reading(walk_in, 50), move("lettuce", "reach-in"), reading("grill temperature", 0)])
+  var rules = samples.rules()
+  rules.dishes[2].needs = ["chicken", "lettuce"]
+  rules.dishes.push(Dish { name: "Toast", needs: ["grill"] })
+  expect planned_for(rules, log) == [
+    "3: new chicken in reach-in, read chicken is in date, new lettuce in reach-in",
+    "2: relight the grill, recheck grill temperature",
+  ]
+}
+
 test "each reading that stands in for a repair counts as a problem" {
   var rules = samples.rules()
   for name in ["oil", "basket"] {
@@ -453,6 +464,8 @@ test "no one repair or replacement beats the first fix on many mornings" {
   many_mornings(5000, expect_best_first)
 }
 
+// A repair could fairly lose its place if it gave way to several readings or moves, which are more
+// problems. That hasn't come up in 60,000 seeds of these mornings.
 fn expect_best_first(model: Model) {
   best = opening.decide(model.rules, model.log, model.now).fixes.first() else return
   repairs = model.rules.checks.map(check => {
@@ -566,5 +579,5 @@ fn cause_for(before: Model, fix: Fix, food: Ingredient) -> Text {
     (check.of == food.name or before.covers(check, was_in)) and not before.is_cleared(check)
   is_stranded = was_in is some(unit) and not before.works(unit)
   is_seen_to = without_check(fix.steps, name) != fix.steps
-  if is_in_the_way or (is_seen_to and not is_stranded) { "check {name}" } else { "spoiled {name}" }
+  if is_stranded and is_seen_to and not is_in_the_way { "spoiled {name}" } else { "check {name}" }
 }
