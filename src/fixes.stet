@@ -167,13 +167,13 @@ fn eased(kitchen: Kitchen, morning: Morning, before: Service, gaps: Gaps, whole:
   claim result.follows(kitchen, morning, before), result.restores_all(whole.restores)
 
   lean = trimmed(kitchen, morning, before, whole, whole.restores)
-  var best = with_backup_storage(kitchen, morning, before, lean)
+  var best = with_backup_storage(kitchen, morning, before, gaps, lean)
 
   // Once one repair is gone, a backup may be all that another needs.
   while with_backup_read(kitchen, morning, before, gaps, best) is some(easier) {
     decreases best.trial.repairs()
 
-    best = with_backup_storage(kitchen, morning, before, easier)
+    best = with_backup_storage(kitchen, morning, before, gaps, easier)
   }
 
   best
@@ -226,13 +226,21 @@ fn needs_a_reading(kitchen: Kitchen, morning: Morning, check: CheckId) -> Bool {
 }
 
 // Where the fix mends a unit just for the food in it, taking the food elsewhere may be easier.
-fn with_backup_storage(kitchen: Kitchen, morning: Morning, before: Service, fix: Scored) -> Scored {
+fn with_backup_storage(
+  kitchen: Kitchen,
+  morning: Morning,
+  before: Service,
+  gaps: Gaps,
+  fix: Scored,
+) -> Scored {
+  proved require gaps.fits(kitchen)
   proved require before.is_of(kitchen, morning), fix.follows(kitchen, morning, before)
   claim result.follows(kitchen, morning, before), result.restores_all(fix.restores)
   claim result.trial.repairs() <= fix.trial.repairs()
 
   var best = fix
-  choices = relocations(kitchen, morning, before)
+  units = gaps.items_behind(kitchen, fix.restores).filter_map(food => morning.place(food))
+  choices = relocations(kitchen, morning, before).filter(it => units.has(it.from))
   for relocation in choices {
     if not can_store(kitchen, best.trial.morning, best.service, relocation.from) { continue }
     var job = copy best.job
@@ -266,7 +274,9 @@ fn easier_of(
   claim result.follows(kitchen, morning, before), result.restores_all(dishes)
   claim result.trial.repairs() <= fix.trial.repairs()
 
-  scored = trimmed(kitchen, morning, before, score(kitchen, morning, before, job), dishes)
+  whole = score(kitchen, morning, before, job)
+  if whole.trial.events == fix.trial.events { return fix }
+  scored = trimmed(kitchen, morning, before, whole, dishes)
   if scored.is_easier_than(fix, dishes) { scored } else { fix }
 }
 
@@ -295,9 +305,12 @@ fn trimmed(
   claim result.follows(kitchen, morning, before)
   claim if whole.restores_all(dishes) { result.restores_all(dishes) }
 
+  if not whole.restores_all(dishes) { return whole }
+  needed = needed_problems(kitchen, morning, before, whole, dishes)
   var best = whole, no_easier = List<Problem>()
   for problem in whole.job.problems {
-    scored = score(kitchen, morning, before, best.job.without(problem))
+    if needed.has(problem) { continue }
+    scored = score(kitchen, morning, before, best.job.without(morning, problem))
     if scored.is_easier_than(best, dishes) {
       best = scored
     } else if problem is :check(_) and scored.trial.events == best.trial.events {
@@ -307,17 +320,53 @@ fn trimmed(
 
   // Fresh stock is checked anyway, so its check only costs a step once the replacement is dropped.
   for problem in no_easier {
-    scored = score(kitchen, morning, before, best.job.without(problem))
+    scored = score(kitchen, morning, before, best.job.without(morning, problem))
     if scored.is_easier_than(best, dishes) { best = scored }
   }
 
   best
 }
 
+// Problems that these dishes plainly can't do without, so that it's no use scoring the fix without
+// them. There may be others.
+fn needed_problems(
+  kitchen: Kitchen,
+  morning: Morning,
+  before: Service,
+  fix: Scored,
+  dishes: [Size],
+) -> Set<Problem> {
+  proved require before.is_of(kitchen, morning), fix.follows(kitchen, morning, before)
+  proved require fix.restores_all(dishes)
+
+  var problems = Set<Problem>()
+  for item in tracing.items_relied_on(kitchen, fix.trial.morning, fix.service, dishes) {
+    if before.in_service[item] { continue }
+    has_stayed = fix.trial.morning.place(item) == morning.place(item)
+    if has_stayed { problems.add_all(storage_problems(kitchen, morning, item)) }
+    for fault in before.faults[item] {
+      problem = problem_of(kitchen, morning, fault)
+
+      // Fresh stock may get around the check of a unit, whether that holds the food or spoiled it.
+      is_needed = match fault {
+        :check(check) => kitchen.checks[check].subject == item or morning.ruling(item) is none
+        :unusable_food(_) => has_stayed and problem is not :check(_)
+      }
+
+      if is_needed { problems.add(problem) }
+    }
+  }
+
+  problems
+}
+
 // The food that a check spoiled may be needed even if the check isn't.
-fn Job.without(self, problem: Problem) -> Job {
+fn Job.without(self, morning: Morning, problem: Problem) -> Job {
   var problems = @problems.filter(other => other != problem)
-  if problem is :check(check) { problems.push(:spoiled(check)) }
+  if problem is :check(check) and morning.stocks.items.any(it => it?.ruling == :spoiled(check)) {
+    problems.push(:spoiled(check))
+  }
+
   Job { ..self, problems }
 }
 

@@ -130,6 +130,44 @@ fn mark_choices(edit marks: List<Bool>, needs: [Need]) {
   }
 }
 
+// The items that these available dishes use, however indirectly, with no backup in service to turn
+// to.
+pub fn items_relied_on(
+  kitchen: Kitchen,
+  morning: Morning,
+  service: Service,
+  dishes: [Size],
+) -> List<ItemId> {
+  proved require morning.fits(kitchen), service.fits(kitchen)
+  proved require every dish in dishes { dish < kitchen.dishes.size }
+  claim every item in result { Int(item) < kitchen.items.size }
+
+  var is_used = List.filled(kitchen.items.size, false), items = List<ItemId>()
+  is_used[Int(kitchen.restaurant)] = true
+  for dish in dishes {
+    mark_sole_choices(edit is_used, kitchen.dishes[dish].needs, service)
+  }
+
+  for index in reverse 0..kitchen.items.size {
+    if not is_used[index] { continue }
+    id = ItemId(index)
+    items.push(id)
+    mark_sole_choices(edit is_used, kitchen.items[id].needs, service)
+    if morning.place(id) is some(unit) { is_used[Int(unit)] = true }
+  }
+
+  items
+}
+
+fn mark_sole_choices(edit marks: List<Bool>, needs: [Need], service: Service) {
+  proved require are_before(needs, marks.size), marks.size == service.in_service.items.size
+  claim marks.size == (old marks).size
+
+  for need in needs {
+    if need.filter(choice => service.in_service[choice]) is [only] { marks[Int(only)] = true }
+  }
+}
+
 pub fn trace_faults(kitchen: Kitchen, morning: Morning, service: Service) -> List<Trace> {
   proved require morning.fits(kitchen), service.fits(kitchen)
 
