@@ -148,11 +148,13 @@ fn best_fix(kitchen: Kitchen, morning: Morning, service: Service) -> Scored {
     if not scored.restores.is_empty() { useful.push(scored) }
   }
 
-  // A tie goes to the job that was better to begin with.
+  // A tie goes to the job that was better to begin with, and a good start rules out most others.
   useful.sort_with((a, b) => a.beats(b))
   [first, ..] = useful else panic("solving all of a dish's problems restores it")
   var best = eased(kitchen, morning, service, gaps, first)
+  obstacles = obstacles_by_dish(kitchen, morning, service)
   for whole in useful[1..] {
+    if not whole.could_match(best, obstacles) { continue }
     fix = eased(kitchen, morning, service, gaps, whole)
     if fix.beats(best) { best = fix }
   }

@@ -6,6 +6,7 @@ import ./model {
 import ./chain { Check, Dish, Equipment, Ingredient, Name, Rules, Station }
 import ./decision { Fix, Measure, Step }
 import ./journal { Entry, Placement, Reading }
+import ./morning { replay }
 import ./opening
 import ./samples {
   action, all_but, answer, at, discard, move, planned_for, reading, recheck, restock, then,
@@ -490,6 +491,24 @@ test "a fix is ranked by the steps that it lists" (seed: u32) { expect_ranked(se
 test "a fix is ranked by the steps that it lists, on many mornings" {
   set_time_limit(240s)
   for seed in 0..3000 { expect_ranked(seed) }
+}
+
+test "no job is passed over for a leader that it could match once it's made easier" {
+  set_time_limit(240s)
+  for seed in 0..5000 {
+    for model in mornings(seed) + mornings_with_spares(seed) {
+      kitchen = Kitchen.link(model.rules)
+      start = replay(kitchen, journal.resolve(kitchen, model.log), model.now)
+      before = assess(kitchen, start)
+      gaps = tracing.find_gaps(kitchen, start, before)
+      obstacles = obstacles_by_dish(kitchen, start, before)
+      for job in jobs(kitchen, start, before, gaps) {
+        whole = score(kitchen, start, before, job)
+        expect whole.restores.is_empty()
+          or whole.could_match(eased(kitchen, start, before, gaps, whole), obstacles)
+      }
+    }
+  }
 }
 
 // The yardstick's fix has nothing to do with the others, so it could come anywhere in the plan. It

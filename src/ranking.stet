@@ -45,3 +45,76 @@ fn count_problems(kitchen: Kitchen, morning: Morning, before: Service, events: [
 
   min(problems.union(causes).size + units.size, problems.size + units.union(emptied).size)
 }
+
+// A fault of a station or a food that a dish names, which no backup gets around. Any fix for the
+// dish has a problem about one of these `items`. If it's their `own_check`, the fix's job began
+// with it.
+data Obstacle { items: List<ItemId>, own_check: CheckId? = none }
+
+// An available dish has none in place of its list.
+fn obstacles_by_dish(
+  kitchen: Kitchen,
+  morning: Morning,
+  service: Service,
+) -> List<List<Obstacle>?> {
+  proved require service.is_of(kitchen, morning)
+  claim result.size == kitchen.dishes.size
+
+  var by_dish = List<List<Obstacle>?>()
+  for index, dish in kitchen.dishes {
+    var found = List<Obstacle>()
+    for need in dish.needs {
+      item = need[0]
+      if kitchen.items[item].kind == :equipment { continue }
+      for fault in service.faults[item] {
+        if obstacle_of(kitchen, morning, item, fault) is some(obstacle) { found.push(obstacle) }
+      }
+    }
+
+    by_dish.push(if service.is_available[index] { none } else { found })
+  }
+
+  by_dish
+}
+
+fn obstacle_of(kitchen: Kitchen, morning: Morning, item: ItemId, fault: Fault) -> Obstacle? {
+  proved require morning.fits(kitchen), fault.fits(kitchen), Int(item) < kitchen.items.size
+
+  ruling = morning.ruling(item)
+  :check(check) = fault else {
+    cause = if ruling is some(:spoiled(id)) { kitchen.checks[id].subject } else { item }
+    return Obstacle { items: [cause, morning.place(item) else item] }
+  }
+
+  // Fresh stock may get around any check but a failed one of its own.
+  subject = kitchen.checks[check].subject
+  has_failed = morning.statuses[check].failure() is not none
+  if ruling is not none and not (subject == item and has_failed) { return none }
+  Obstacle { items: [subject], own_check: if subject == item { check } else { none } }
+}
+
+// Whether it might restore as many dishes for each problem as the leader, once it's made easier.
+// Making every job easier would take most of the plan's time.
+fn Scored.could_match(self, leader: Scored, obstacles: [List<Obstacle>?]) -> Bool {
+  proved require every dish in @restores { dish < obstacles.size }
+
+  problems = Set.of(@job.problems)
+  most_dishes = obstacles.count(found => {
+    of_dish = found else return false
+    not of_dish.any(it => it.own_check is some(id) and not problems.has(:check(id)))
+  })
+
+  // A problem is about one item, so obstacles that share none take a problem each.
+  var taken = Set<ItemId>(), apart = List<Obstacle>()
+  for dish in @restores {
+    of_dish = obstacles[dish] else continue
+    for obstacle in of_dish {
+      if obstacle.items.any(item => taken.has(item)) { continue }
+      taken.extend(obstacle.items)
+      apart.push(obstacle)
+    }
+  }
+
+  lead: i128 = most_dishes * leader.problem_count - leader.restores.size * apart.size
+  lead >= 0
+}
