@@ -692,11 +692,17 @@ fn Trial.restock(edit self, kitchen: Kitchen, food: ItemId, place: ItemId?) {
 
   @record(kitchen, :replace(food, place))
   spec restocked = @morning.stocks.items
-  for id: CheckId, check in kitchen.checks {
+  own = kitchen.checks_of(food)
+  for at, id in own {
     invariant @fits(kitchen), @morning.stocks.items == restocked
     invariant every index, rule in kitchen.checks {
       was = status_of(old @morning, CheckId(index))
-      redone: Status = if index < Int(id) and rule.level == :critical { :passed } else { :skipped }
+      redone: Status = if own[..at].has(CheckId(index)) and rule.level == :critical {
+        :passed
+      } else {
+        :skipped
+      }
+
       status_of(@morning, CheckId(index))
         == if rule.subject != food {
           was
@@ -707,8 +713,8 @@ fn Trial.restock(edit self, kitchen: Kitchen, food: ItemId, place: ItemId?) {
         }
     }
 
-    if check.subject != food or @morning.statuses[id] != :skipped { continue }
-    if stops_service(check.level, :skipped) { @pass(kitchen, id) }
+    if @morning.statuses[id] != :skipped { continue }
+    if stops_service(kitchen.checks[id].level, :skipped) { @pass(kitchen, id) }
   }
 }
 

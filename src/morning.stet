@@ -362,7 +362,12 @@ fn Morning.put(edit self, kitchen: Kitchen, ingredient: ItemId, place: ItemId?) 
   spoiling = @spoiling_check(kitchen, place)
   now = @now
   edit stock = @stock(ingredient)
-  if stock.place is some(unit) { stock.departures.push_unique(Departure { unit, at: now }) }
+  if stock.place is some(unit) {
+    // Only the latest departure from a unit matters.
+    stock.departures.retain(left => left.unit != unit or left.at > now)
+    stock.departures.push(Departure { unit, at: now })
+  }
+
   stock.place = place
   if spoiling is some(check) { stock.rule_unusable(:spoiled(check)) }
 }
