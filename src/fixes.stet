@@ -154,6 +154,10 @@ fn best_fix(kitchen: Kitchen, morning: Morning, service: Service) -> Scored {
   var best = eased(kitchen, morning, service, gaps, first)
   obstacles = obstacles_by_dish(kitchen, morning, service)
   for whole in useful[1..] {
+    invariant best.follows(kitchen, morning, service), not best.restores.is_empty()
+
+    prove whole.follows(kitchen, morning, service)
+    prove every dish in whole.restores { whole.restores.has(dish) and dish < kitchen.dishes.size }
     if not whole.could_match(best, obstacles) { continue }
     fix = eased(kitchen, morning, service, gaps, whole)
     if fix.beats(best) { best = fix }
@@ -167,6 +171,7 @@ fn eased(kitchen: Kitchen, morning: Morning, before: Service, gaps: Gaps, whole:
   proved require before.is_of(kitchen, morning), gaps.fits(kitchen)
   proved require whole.follows(kitchen, morning, before)
   claim result.follows(kitchen, morning, before), result.restores_all(whole.restores)
+  claim if not whole.restores.is_empty() { result.restores.has(whole.restores[0]) }
 
   lean = trimmed(kitchen, morning, before, whole, whole.restores)
   var best = with_backup_storage(kitchen, morning, before, gaps, lean)
@@ -200,7 +205,11 @@ fn with_backup_read(
   if fix.trial.repairs() == 0 { return none }
   var units = Set<ItemId>()
   for item in gaps.items_behind(kitchen, fix.restores) {
+    invariant every unit in units { Int(unit) < kitchen.items.size }
+
     for fault in before.faults[item] {
+      invariant every unit in units { Int(unit) < kitchen.items.size }
+
       if fault is :check(check) and needs_a_reading(kitchen, fix.trial.morning, check) {
         units.add(kitchen.checks[check].subject)
       }
@@ -242,7 +251,8 @@ fn with_backup_storage(
 
   var best = fix
   units = gaps.items_behind(kitchen, fix.restores).filter_map(food => morning.place(food))
-  choices = relocations(kitchen, morning, before).filter(it => units.has(it.from))
+  choices = relocations(kitchen, morning, before).keys().filter(it => units.has(it.from))
+  prove every it in choices { it.fits(kitchen, morning, before) }
   for relocation in choices {
     if not can_store(kitchen, best.trial.morning, best.service, relocation.from) { continue }
     var job = copy best.job
@@ -284,6 +294,8 @@ fn easier_of(
 
 // Whether it has the corrective action of a check that covers more than one unit.
 fn Trial.has_shared_repair(self, kitchen: Kitchen) -> Bool {
+  proved require @fits(kitchen)
+
   for event in @events {
     :action(check, _) = event else continue
     for id: ItemId, item in kitchen.items {
@@ -512,6 +524,8 @@ fn relocations(kitchen: Kitchen, morning: Morning, service: Service) -> Set<Relo
 
 // A unit may be in service, thanks to a generator, and still spoil or hold back what's put into it.
 fn can_store(kitchen: Kitchen, morning: Morning, service: Service, unit: ItemId) -> Bool {
+  proved require service.is_of(kitchen, morning), Int(unit) < kitchen.items.size
+
   service.in_service[unit] and not kitchen.coverage[unit].any(check => {
     morning.statuses[check].is_spoiling() or morning.is_unchecked(kitchen, check)
   })

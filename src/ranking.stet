@@ -10,9 +10,12 @@ fn Scored.beats(self, other: Scored) -> Bool {
 // elsewhere. The first readings of fresh stock aren't.
 fn count_problems(kitchen: Kitchen, morning: Morning, before: Service, events: [Event]) -> Size {
   proved require before.is_of(kitchen, morning), are_steps(events, kitchen)
+  claim never panics
 
   var checks = Set<Problem>(), units = Set<ItemId>(), fresh = Map<ItemId, ItemId?>()
   for event in events {
+    invariant every food, _ in fresh { Int(food) < kitchen.items.size }
+
     match event {
       :reading(check, _, false) if fresh.has(kitchen.checks[check].subject) => {}
       :reading(check, _, _) | :action(check, _) => checks.add(:check(check))

@@ -174,7 +174,9 @@ pub proof fn what_is_served_is_safe(rules: Rules, log: [Entry], now: Int) {
         and every need in dish.needs { not is_unfit(rules, log, now, need) }
     }
   } by {
+    prove readiness.are_met(rules, log, now, dish.needs, rules.item_count())
     what_clears_is_safe(rules, log, now, none)
+    met_needs_are_safe(rules, log, now, rules.essential)
     met_needs_are_safe(rules, log, now, dish.needs)
   }
 }
