@@ -154,10 +154,10 @@ fn best_fix(kitchen: Kitchen, morning: Morning, service: Service) -> Scored {
   var best = eased(kitchen, morning, service, gaps, first)
   obstacles = obstacles_by_dish(kitchen, morning, service)
   for whole in useful[1..] {
+    // The prover can find this by itself, but only by a long search.
     invariant best.follows(kitchen, morning, service), not best.restores.is_empty()
 
     prove whole.follows(kitchen, morning, service)
-    prove every dish in whole.restores { whole.restores.has(dish) and dish < kitchen.dishes.size }
     if not whole.could_match(best, obstacles) { continue }
     fix = eased(kitchen, morning, service, gaps, whole)
     if fix.beats(best) { best = fix }
@@ -208,8 +208,6 @@ fn with_backup_read(
     invariant every unit in units { Int(unit) < kitchen.items.size }
 
     for fault in before.faults[item] {
-      invariant every unit in units { Int(unit) < kitchen.items.size }
-
       if fault is :check(check) and needs_a_reading(kitchen, fix.trial.morning, check) {
         units.add(kitchen.checks[check].subject)
       }

@@ -7,11 +7,11 @@ spec fn outcome_of(kitchen: Kitchen, event: Event, check: CheckId) -> Outcome? {
   if read == check { rule.limits.judge(value) } else { none }
 }
 
-pub spec fn is_pass(kitchen: Kitchen, event: Event, check: CheckId) -> Bool {
+spec fn is_pass(kitchen: Kitchen, event: Event, check: CheckId) -> Bool {
   outcome_of(kitchen, event, check) == :pass
 }
 
-pub spec fn is_failure(kitchen: Kitchen, event: Event, check: CheckId) -> Bool {
+spec fn is_failure(kitchen: Kitchen, event: Event, check: CheckId) -> Bool {
   outcome_of(kitchen, event, check) is some(outcome) and outcome != :pass
 }
 
@@ -22,7 +22,7 @@ spec fn exposes(kitchen: Kitchen, event: Event, check: CheckId) -> Bool {
     and rule.limits.exposes(value)
 }
 
-pub spec fn is_required_action(kitchen: Kitchen, event: Event, check: CheckId) -> Bool {
+spec fn is_required_action(kitchen: Kitchen, event: Event, check: CheckId) -> Bool {
   event is :action(corrected, did)
     and corrected == check
     and kitchen.checks.get(Int(check)) is some(rule)

@@ -236,7 +236,6 @@ pub fn decide(rules: Rules, log: [Entry], now: Time?) -> Decision {
   spec judged = history.standing(log, amended.withdrawn)
   prove history.runs_forward(judged, minute)
   prove morning.now == minute and morning.agrees_with(kitchen, judged)
-  prove if history.has_no_withdrawal(log) { judged == log }
   proof if harms.is_good_morning(rules, log, minute) {
     harms.good_morning_is_sound(rules, log, minute)
   }

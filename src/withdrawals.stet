@@ -2,8 +2,8 @@
 import ./chain { Rules }
 import ./history
 import ./journal { Entry, Event, Logged, is_resolved }
-import ./kitchen { CheckId, Kitchen }
-import ./morning { Ignored, is_failure, means_the_same_to_a_check }
+import ./kitchen { Kitchen }
+import ./morning { Ignored }
 
 part proofs/withdrawals
 
@@ -66,6 +66,7 @@ pub fn amend(kitchen: Kitchen, log: [Entry], logged: [Logged]) -> Amended {
       it.entry <= at and log.get(it.entry - 1) is some(:withdraw(_))
     }
 
+    // So far, just the passes and actions that were named are withdrawn.
     invariant every index, it in logged {
       history.is_withdrawn(withdrawn, index + 1)
         == (is_named_in(log[..at], index + 1) and not is_failed_reading(kitchen, it.event))

@@ -35,9 +35,6 @@ pub proof fn step_last_read(check: Check, log: [Entry], at: Int) {
   claim last_read(check, log[..at + 1])
     == if counts { log[at].minute() } else { last_read(check, log[..at]) }
   claim is_skipped(check, log[..at + 1]) == (is_skipped(check, log[..at]) and not counts)
-
-  step_rechecked(check, log, at)
-  step_good_reading(check, log, at)
 }
 
 pub proof fn step_spoiling(check: Check, log: [Entry], at: Int) {

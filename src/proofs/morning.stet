@@ -36,7 +36,7 @@ proof fn keeps_agreeing(
   }
 }
 
-pub proof fn means_the_same_to_a_check(kitchen: Kitchen, id: CheckId, event: Event, entry: Entry) {
+proof fn means_the_same_to_a_check(kitchen: Kitchen, id: CheckId, event: Event, entry: Entry) {
   require Int(id) < kitchen.checks.size, event.stands_for(kitchen, entry)
 
   spec check = kitchen.rules.checks[Int(id)]

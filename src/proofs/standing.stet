@@ -45,11 +45,6 @@ proof fn fails_as_long(rules: Rules, check: Check, log: [Entry], fewer: [Entry],
   if end > 0 {
     fails_as_long(rules, check, log, fewer, end - 1)
     history.step_corrected(check, log, end - 1)
-    history.step_corrected(check, fewer, end - 1)
-    history.step_rechecked(check, log, end - 1)
-    history.step_rechecked(check, fewer, end - 1)
-    history.step_spoiling(check, log, end - 1)
-    history.step_spoiling(check, fewer, end - 1)
     history.step_exposing(check, log, end - 1)
     history.step_exposing(check, fewer, end - 1)
   }
@@ -77,6 +72,8 @@ proof fn was_read_no_later(
   if end > 0 {
     was_read_no_later(rules, check, log, fewer, now, end - 1)
     fails_as_long(rules, check, log, fewer, end - 1)
+
+    // A reading that counts in the shorter log counts in the whole one too.
     history.step_last_read(check, log, end - 1)
     history.step_last_read(check, fewer, end - 1)
   }
@@ -102,16 +99,12 @@ proof fn speaks_for_as_much(
     history.place(rules, food, fewer[..end]) == history.place(rules, food, log[..end])
       and not (history.place(rules, food, log[..end]) is some(unit)
         and not rules.is_equipment(unit))
-  } by {
-    places_the_same(rules, food, log, fewer, end)
   }
 
   if history.has_left_unread(rules, check, food, log[..at], log[at].minute()) {
-    prove check.of is some(subject) and rules.is_equipment(subject)
     was_read_no_later(rules, check, log, fewer, now, at)
     since = history.unread_since(check, log[..at], log[at].minute()) else 0
     sooner = history.unread_since(check, fewer[..at], log[at].minute()) else 0
-    prove history.unread_since(check, fewer[..at], log[at].minute()) is not none and sooner <= since
     prove every unit: Text {
       if history.has_left(rules, food, unit, since, log[..at]) {
         history.has_left(rules, food, unit, sooner, fewer[..at])
@@ -133,7 +126,6 @@ proof fn rules_out_as_much(
   require history.rules_out(rules, food, log[..at], log[at])
   claim history.rules_out(rules, food, fewer[..at], fewer[at])
 
-  prove fewer[at] == log[at]
   prove every check in rules.checks {
     if history.speaks_for(rules, check, food, log[..at], log[at].minute()) {
       history.speaks_for(rules, check, food, fewer[..at], log[at].minute())
@@ -173,9 +165,6 @@ proof fn exposes_as_long(
     } by {
       fails_as_long(rules, check, log, fewer, end)
     }
-
-    history.step_minutes(rules, food, log, end - 1, until)
-    history.step_minutes(rules, food, fewer, end - 1, until)
   }
 }
 
@@ -184,11 +173,6 @@ proof fn lost_food_is_unusable(rules: Rules, food: Str, log: [Entry], now: Int) 
   claim history.is_unusable(rules, food, log, now)
 
   exposed_food_stays_out(rules, log, now, food)
-  prove every at in 0..=log.size {
-    if history.is_ruled_out(rules, food, log[..at]) and not is_replaced_after(food, log, at - 1) {
-      history.is_ruled_out(rules, food, log)
-    }
-  }
 }
 
 proof fn lost_food_stays_out(rules: Rules, food: Str, log: [Entry], fewer: [Entry], now: Int) {
@@ -228,7 +212,6 @@ pub proof fn withdrawals_clear_no_food(
     history.minutes_exposed(rules, food, log, now)
       <= history.minutes_exposed(rules, food, judged, now)
   } by {
-    prove has_fewer_answers(rules, log, judged)
     exposes_as_long(rules, food, log, judged, now, log.size)
   }
 

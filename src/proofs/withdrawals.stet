@@ -15,11 +15,5 @@ proof fn finds_the_failures(kitchen: Kitchen, log: [Entry], logged: [Logged]) {
   claim every index, entry in log {
     is_failed_reading(kitchen, logged[index].event)
       == history.is_failed_reading(kitchen.rules, entry)
-  } by {
-    prove every id, check in kitchen.rules.checks {
-      is_failure(kitchen, logged[index].event, CheckId(id)) == history.is_failure(check, entry)
-    } by {
-      means_the_same_to_a_check(kitchen, CheckId(id), logged[index].event, entry)
-    }
   }
 }
