@@ -8,7 +8,7 @@ import subprocess
 import sys
 import time
 
-size = int(sys.argv[1]) if len(sys.argv) > 1 else 100
+size = int(sys.argv[1]) if len(sys.argv) > 1 else 60  # slow/large.sh runs it at 100.
 rng = random.Random(1)
 units = [f"unit {n}" for n in range(size)]
 stations = [f"station {n}" for n in range(size // 4)]
@@ -78,6 +78,7 @@ for title, rules, log, exit_code in [
     ("some failed", rules, morning(rules, 0.05), 3),
     ("all failed", rules, morning(rules, 1), 4),
     ("all skipped", rules, [], 4),
+    ("half failed, half skipped", rules, [{**entry, "value": False} for entry in morning(rules, 0)[::2]], 4),
     ("powered, all passed", powered, morning(powered, 0), 0),
     ("powered, mains skipped", powered, morning(powered, 0)[:-1], 4),
     ("powered, all failed", powered, morning(powered, 1), 4),
