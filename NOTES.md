@@ -1,7 +1,7 @@
 # Notes
 
 ## Open questions
-None.
+- Should a repair also give way if it would take more than reading one unit: readings of two units, or reading a backup and then moving food into it? The ticket only names reading one backup, and keeps every other answer. So the fix still asks for the repair, as when the walk-in is warm and nobody has read the reach-in.
 
 ## Rules that must always hold
 1. A critical check that nobody did never counts as passed. If it says that it spoils food, neither moving that food nor a backup gets around it. The same goes for one that has expired, apart from food that left before it did.
@@ -36,9 +36,9 @@ None.
 - A withdrawal may bring a dish back, if the dish would have been available had the entry never been logged.
 - A withdrawal's reason may be any text but the empty one, even a blank. The report shows its control characters as U+FFFD, and the JSON has it exactly.
 - A second `reading` of a failed check is treated as a recheck. A passing `recheck` of a check that was never read doesn't count.
-- Food that left a unit between a safe first reading and a spoiling one stays usable.
+- Food that left a unit between a safe first reading and a spoiling one stays usable, unless the first was too old by then.
 - A chain of `needs` may pass through a station. It stops at an ingredient, since `stored_in` isn't a need.
-- When a backup keeps a unit in service, a skipped check that covers it is traced only as far as the food. A failed one blocks dishes through the food that it ruled out, and isn't itself listed as their reason.
+- When a backup keeps a unit in service, a skipped check that covers it is traced only as far as the food, and so is one whose latest reading is too old. Any other failed one blocks dishes through the food that it ruled out, and isn't itself listed as their reason.
 - Fresh stock has to pass its own checks again. Replacing it doesn't answer a check that failed.
 - A backup's own backups aren't approved for the first unit. A backup with no checks is in service.
 - Opening on a backup with every dish available is opening fully.
@@ -46,7 +46,7 @@ None.
 - Fixes only restore dishes. None is suggested for food that's being exposed and can still be served.
 - Fresh stock may go to a backup while usable food stays behind, if all that's wrong with their unit is that it's exposing food.
 - A fix asks for no repair that its dishes can do without, nor for that of a unit whose food could just as well go to one approved backup that's already in service.
-- Reading one unit's checks also replaces a repair where that unit isn't the backup, as when it's the usual unit and its backup has failed. A repair stays if it would take readings of two units, or a reading and then moving food.
+- Reading one unit's checks also replaces a repair where that unit isn't the backup, as when it's the usual unit and its backup has failed.
 - In ranking a fix, each check that it reads is a problem, apart from the first readings of fresh stock. Food that's replaced in another unit is put down to what ruled it out or to the unit that it was in, whichever makes fewer problems.
 - Spoiled food that has left for another unit that's out is a problem apart from the check that spoiled it.
 - Rules are refused if the menu is empty, a name is unknown or defined twice, an item is named "the restaurant", needs go in a circle, an advisory check spoils food, or a passing reading would spoil food.

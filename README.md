@@ -182,31 +182,29 @@ test "a withdrawn reading leaves its check skipped" {
 ```
 
 ## What's proved and what's tested
-These are proved of `decide`, from the rules and the log that it's given to the decision that it returns, for every input that gets one. In this list, "the log" leaves out the entries that the decision lists as withdrawn, so a withdrawn pass clears no check, and a withdrawn warm reading exposes no food:
+These are proved of `decide`, from the rules and the log that it's given to the decision that it returns, for every input that gets one. In this list, "the log" leaves out the entries that the decision lists as withdrawn, so a withdrawn pass clears no check:
 - No dish is offered if the restaurant, an essential or one of the dish's needs has a critical check with no passing reading, or none within its `good_for`, unless an approved backup stands in. The same goes for a critical or standard check that failed, until the required action is logged and a passing reading after that.
 - No dish is offered if its `needs` name food that was discarded or spoiled and hasn't been replaced, whatever was repaired or moved. That includes food spoiled by a check of equipment that its unit needs.
-- No dish is offered if its `needs` name food whose present stock has been in a unit covered by a critical check that nobody read, whatever was moved and whichever backups work. The same goes for a critical check that was expired while the food was there, and hasn't been read since.
+- No dish is offered if its `needs` name food whose present stock has been in a unit covered by a critical check that nobody read, whatever was moved and whichever backups work. The same goes for a critical check whose readings, passed or failed, were all past their `good_for` while the food was there, until another counts. At any level, if that next reading spoils food, no such dish is offered until the food is replaced.
 - No dish is offered if its `needs` name food that at any point had been exposed for longer than its limit, and hasn't been replaced, whatever was repaired or moved.
 - With the same log, a later time of decision never makes a blocked dish available.
 - A check is reported as passed, expired, skipped, failed or awaiting its recheck exactly when the log says so.
 - Food is listed as unusable exactly when an entry ruled it out and no later one replaced it, or its present stock has been exposed for longer than its limit. That includes food that's put into a spoiling unit, and food that had already left a unit when the first reading of a check that covers it spoils food. Sound food is never listed.
 - If the decision has a time, "Food on the clock" lists just the food that [it should](#exposure), with the right minutes used and left, and the right last usable time.
-- A dish is available exactly when the restaurant and everything that the dish needs, however indirectly, is in service or has an approved backup that is. Food counts only if the unit that it's in is in service, and no skipped or expired critical check covers that unit, or one that the food left while the check was skipped or expired.
+- A dish is available exactly when the restaurant and everything that the dish needs, however indirectly, is in service or has an approved backup that is. Food counts only if the unit that it's in is in service, and no unread critical check covers that unit, or one that the food has left since the check went unread. A check is unread if it's skipped, or its latest reading that counted is past its `good_for`.
 - Every dish is listed exactly once. The verdict is to open fully exactly when all are available, and to stay closed exactly when none is. A log of just passing readings, of every check, with no withdrawals, opens fully as long as no critical one has expired.
 - If a dish is blocked there's a plan, and its last fix promises the full menu. Planning always ends and never panics, so short of running out of memory or time it can't cost the manager the verdict.
 - Rules get no decision if a check of a station or of the whole restaurant says that it spoils food. Nor does a log whose times are out of order, or missing where they're needed.
 
 These are proved of the whole log, with its withdrawn entries:
 - Every withdrawal shows exactly once, as made or as not counting. Those that were made have their own entry and reason, and are in order. A withdrawn entry isn't also listed as not counting.
-- A check with a failed reading, withdrawn or not, is failed or awaiting its recheck until the required action and then a pass follow it, and neither of those is withdrawn.
-- Once a reading spoils food, no dish whose `needs` name that food is offered until it's replaced, even if the reading is withdrawn. That's for a reading of the food itself, or one that covers the unit that it was in then. The same goes for food that was unusable for any reason, exposure included, when the log's first withdrawal came.
-- A passing reading or an action that a withdrawal names is withdrawn, unless that's listed as `food_stays_unusable`.
+- An entry is withdrawn exactly when a withdrawal names it and it isn't a failed reading or recheck. So a failed reading always stands, and no withdrawal has a say in whether another entry does.
+- A check with a failed reading is failed or awaiting its recheck until the required action and then a pass follow it, and neither of those is withdrawn.
+- No food has used fewer minutes than it would have with no withdrawals.
+- If food was unusable at any point, for any reason, no dish whose `needs` name it is offered until it's replaced, whatever is withdrawn after that.
 - A withdrawn entry still needs its time, in order.
 
-**That a withdrawn entry never helps a dish is only partly proved.** The entry itself counts for nothing. But an action or a recheck can let a failed reading be withdrawn, and then be withdrawn itself. It's proved that the check still needs an action and a pass. It isn't proved that the failed reading stands again, with the exposure that it began. Nor is it proved that a withdrawal that doesn't count changes nothing. Both can go wrong when a check has two failed readings: see [REVIEWS.md](REVIEWS.md).
-
 These are proved of single steps inside `decide`, and not of its answer:
-- No withdrawal, first or later, clears food that's unusable at its minute.
 - Every check, need, essential and approved backup in the rules is kept, and none is added. No two items share a name.
 - Every entry that isn't withdrawn is taken in its order.
 - A log is refused only for an unknown name, the wrong kind of value, storage that isn't approved, a withdrawal that names no earlier reading, recheck or action, or times that are missing or out of order.
@@ -215,16 +213,18 @@ To review the claims, read those on `decide` and `waiting_restores_nothing` in s
 
 Only tested, by examples and against a plain model, on thousands of random mornings:
 - That logging a fix's steps, at the time of the decision, restores just the dishes that it promises. The proof only covers the planner's own copy of the morning, where each fix gains a dish, loses none and puts no food into a unit that would spoil it, nor food that has a limit into one that's exposing food.
-- That a fix wastes no food, sees to no check that its dishes can do without, and uses backup storage rather than repair a unit just for its food.
+- That a fix wastes no food, sees to no check that its dishes can do without, uses backup storage rather than repair a unit just for its food, and has no repair that reading one unit's checks could replace.
 - The reasons and their paths, what each failure stops and blocks, and the backups to use, with none missing or added.
 - The value that a check failed with, when an expired one passed, the order of the food on the clock, what spoiled each food, and the entries that didn't count.
 
 All but the reasons are also tried on a restaurant of one food and two units, with every log of up to four entries from a list of 18. Those logs have no times or withdrawals.
 
-That a withdrawal is refused only when [its table](#withdrawing-an-entry) says so, and with the right `why`, is only tested. So is that the rest of the decision, with its fixes, is just that of a log with the withdrawn entries deleted. Both are tried on random mornings, and on every log of up to seven readings, actions and withdrawals for one check.
+That a withdrawal which doesn't count has the right `why` is only tested. So is that deleting it leaves the rest of the decision as it was, and that the decision, with its fixes, is just that of a log with the withdrawn entries deleted. All three are tried on random mornings, and on every log of up to seven readings, actions and withdrawals for one check.
 
-Also only tested: that sound rules are accepted and unsound ones refused, that the code outside the planner doesn't panic, the order of the fixes, reading and writing JSON and times, the report and the command.
+The order of the fixes is only tested too, by examples, and by where an unrelated fix of known rank falls in the plans of random mornings.
+
+Also only tested: that sound rules are accepted and unsound ones refused, that the code outside the planner doesn't panic, reading and writing JSON and times, the report and the command.
 
 Checked on every call, with a panic if it's false: that the items are sorted with each one once and after what it needs, and that food's storage is equipment.
 
-Planning the fixes takes most of the time, and grows with about the cube of the restaurant's size. With every check failed, 300 dishes and 425 checks took 2 s, and twice that many took 23 s. Sixty dishes took 0.03 s. With time limits on everything, and food moved in every minute of the day, the two large sizes took 4 s and 37 s. Each withdrawal replays the log before it twice, which adds about 0.05 s at the end of such a day for 300 dishes. On the example restaurant, 1,000 withdrawals took 0.1 s, and 20,000 took 13 s.
+Planning the fixes takes most of the time, and grows with about the cube of the restaurant's size. With every check failed, 300 dishes and 425 checks took 5 s, and twice that many took 49 s. Sixty dishes took 0.07 s. With time limits on everything, and food moved in every minute of the day, the two large sizes took up to 16 s and 144 s. On the example restaurant, 20,000 withdrawals took 0.04 s.
