@@ -134,7 +134,7 @@ A passed check is `expired` once its latest pass is more than `good_for` minutes
 A failed reading vouches for food no longer than a pass does. Once a check's latest reading that counted is a failure more than `good_for` minutes old, food that's in a covered unit, or leaves one, is treated as though the check had expired. A critical check holds that food until its next reading that counts, so a fix won't just move it to a backup. At any level, if that reading spoils food, it rules that food out too. The check itself stays failed or awaiting its recheck, and any exposure runs on.
 
 ## Fixes
-The fixes are a plan to follow in order, and it ends with the full menu. Each is picked from these jobs: one problem, all the problems of one dish, or taking one unit's food to a backup. Each job is made as easy as it can be, and is then ranked by the steps that it lists, given the fixes before it: most dishes for each problem, then fewer corrective actions, then fewer steps. So a small fix may come before a larger one. A failed check and the food that it spoiled are one problem, and so is taking one unit's food to a backup. Fresh stock only goes into a unit once no check says that it would spoil there, even if the unit is in service. Nor does food that has a limit go into a unit that's exposing food: the fix sees to that check first, or uses a backup. A fix doesn't ask for a repair if, in its place, reading the skipped or expired checks of one backup would restore the same dishes. Fixes are planned as if they're all done at the time of the decision. The plan is chosen a fix at a time, and other mixes of problems aren't tried, so it isn't always the shortest possible.
+The fixes are a plan to follow in order, and it ends with the full menu. Each is picked from these jobs: one problem, all the problems of one dish, or taking one unit's food to a backup. Each job is made as easy as it can be, and is then ranked by the steps that it lists, given the fixes before it: most dishes for each problem, then fewer corrective actions, then fewer steps. So a small fix may come before a larger one. A failed check and the food that it spoiled are one problem, and so is taking one unit's food to a backup. Fresh stock only goes into a unit once no check says that it would spoil there, even if the unit is in service. Nor does food that has a limit go into a unit that's exposing food: the fix sees to that check first, or uses a backup. A fix asks for no repair that its dishes can do without, nor for that of a unit whose food could just as well go to one approved backup that's already in service. Nor does it ask for one if reading the skipped or expired checks of one unit, whether that's the backup or the usual one, would restore the same dishes. A repair stays if avoiding it takes readings of two units, or a reading and then a move. Fixes are planned as if they're all done at the time of the decision. The plan is chosen a fix at a time, and other mixes of problems aren't tried, so it isn't always the shortest possible.
 
 ## As a library
 In another Stet project, run `stet add DIR local/ready_to_open`, where DIR is this folder.
