@@ -7,15 +7,10 @@ import ./journal { Entry, Reading }
 import ./opening
 import ./report
 import ./samples {
-  action, at, available_in, both_move, decided_at, fixes_in, move, reading, recheck, restock,
-  unusable_in, with_good_for,
+  action, at, available_in, boards, both_move, decided_at, fixes_in, hot_water, in_date, move,
+  reading, recheck, reset, restock, timed_rules, unusable_in, walk_in, with_good_for,
+  without_chicken, without_walk_in,
 }
-
-const walk_in = "walk-in temperature"
-const reset = "reset the compressor"
-const boards = "boards are clean"
-const the_three: List<Text> = ["Burger", "Fries", "Soda"]
-const with_salad: List<Text> = ["Burger", "Side salad", "Fries", "Soda"]
 
 fn rules() -> Rules {
   with_good_for(with_good_for(samples.rules(), walk_in, 180), boards, 180)
@@ -30,7 +25,7 @@ test "a pass is good for its minutes, and then has to be read again" {
 
   late = decided_at("08:01", rules(), [])
   expect expired_in(late) == [walk_in, boards]
-  expect available_in(late) == the_three
+  expect available_in(late) == without_walk_in
   expect fixes_in(late) == ["3: read {walk_in}"]
 }
 
@@ -54,7 +49,7 @@ fn moves() -> List<Entry> {
 
 test "only food that left after the check expired is held, and judged by its next reading" {
   held = decided_at("09:00", rules(), moves())
-  expect available_in(held) == with_salad and unusable_in(held) == []
+  expect available_in(held) == without_chicken and unusable_in(held) == []
   expect held.dishes[1].reasons == [Reason { cause: :check(walk_in), path: ["chicken"] }]
 
   warm = decided_at("09:00", rules(), moves() + [at("08:45", reading(walk_in, 60))])
@@ -67,23 +62,22 @@ test "food that a renewal released isn't held when the check expires again" {
 }
 
 test "an expired check of something essential closes the restaurant" {
-  hourly = with_good_for(samples.rules(), "hot water", 60)
+  hourly = with_good_for(samples.rules(), hot_water, 60)
   expect decided_at("06:00", hourly, []).verdict == :open_fully
   expect decided_at("06:01", hourly, []).verdict == :stay_closed
 }
 
 test "a recheck doesn't renew the old stock's pass for fresh stock" {
-  in_date = "chicken is in date"
   yes = Entry.recheck(Reading { check: in_date, value: :answer(true) })
   log = [at("07:00", restock("chicken")), at("07:00", yes)]
   decision = decided_at("07:00", with_good_for(rules(), in_date, 60), log)
   expect decision.ignored.map(ignored => ignored.why) == [:no_first_reading]
-  expect available_in(decision) == with_salad
+  expect available_in(decision) == without_chicken
 }
 
 // The walk-in's check is good for an hour, and its reading at 05:00 is too cold.
 fn after_cold_dawn(later: [Entry], level: Level = :critical) -> Decision {
-  var hourly = with_good_for(json.decode_strict<Rules>(samples.timed_rules_json), walk_in, 60)
+  var hourly = with_good_for(timed_rules(), walk_in, 60)
   var log = samples.from_dawn(hourly, later)
   hourly.checks[4].level = level
   log[4] = at("05:00", reading(walk_in, 30))
@@ -93,7 +87,7 @@ fn after_cold_dawn(later: [Entry], level: Level = :critical) -> Decision {
 test "a spoiling reading rules out food that left once a failure was too old, at any level" {
   log = both_move("15:00") + [at("15:01", reading(walk_in, 70))]
   decision = after_cold_dawn(log, each<Level>(:critical, :standard))
-  expect available_in(decision) == the_three
+  expect available_in(decision) == without_walk_in
   expect unusable_in(decision) == ["chicken: {walk_in}", "lettuce: {walk_in}"]
 }
 
@@ -104,7 +98,7 @@ test "food that left while a failure was recent is unaffected" {
 
 test "food that left once a failure was too old is held, and the check is still failed" {
   held = after_cold_dawn(both_move("06:01"))
-  expect available_in(held) == the_three and unusable_in(held) == []
+  expect available_in(held) == without_walk_in and unusable_in(held) == []
   for dish in held.dishes[1..4] {
     expect dish.reasons.map(reason => reason.cause) == [:check(walk_in)]
   }
@@ -127,7 +121,7 @@ test "only a reading that counts releases food that an old failure holds" {
 
 test "neither an action nor a pass that doesn't count makes a failure last longer" {
   entry = at("05:50", each(action(walk_in, reset), reading(walk_in, 38)))
-  expect available_in(after_cold_dawn([entry] + both_move("06:01"))) == the_three
+  expect available_in(after_cold_dawn([entry] + both_move("06:01"))) == without_walk_in
 }
 
 test "a fix doesn't move food that an old failure would hold" {

@@ -1,42 +1,21 @@
 // Food that may only be exposed for some minutes.
 import json
-import ./chain { Check, Equipment, Rules }
+import ./chain { Check, Rules }
 import ./checks { Range }
 import ./decision { Decision }
 import ./journal { Entry }
 import ./kitchen { RulesError }
 import ./report
 import ./samples {
-  action, at, available_in, decided_at, discard, fixes_in, move, reading, recheck, restock,
-  unusable_in, with_max_exposure, with_need, with_spoilage,
+  action, at, available_in, decided_at, discard, fixes_in, hours, mended_walk_in, move, reach_in,
+  reading, recheck, reset, restock, unusable_in, walk_in, warm_walk_in, with_mains,
+  with_max_exposure, with_spoilage, without_chicken, without_walk_in,
 }
 
-const walk_in = "walk-in temperature"
-const reach_in = "reach-in temperature"
-const hours = "hours without power"
 const probe = "chicken temperature"
-const the_three: List<Text> = ["Burger", "Fries", "Soda"]
-const with_salad: List<Text> = ["Burger", "Side salad", "Fries", "Soda"]
 
 fn rules() -> Rules {
   with_max_exposure(with_max_exposure(samples.rules(), "chicken", 120), "lettuce", 240)
-}
-
-// These units need the mains, which a generator backs up.
-fn with_mains(units: [Str]) -> Rules {
-  var changed = rules()
-  for unit in units { changed = with_need(changed, unit, "mains") }
-  changed.equipment.push(Equipment { name: "mains", backups: ["generator"] })
-  changed.equipment.push(Equipment { name: "generator" })
-  changed.checks.push(Check {
-    name: hours,
-    of: "mains",
-    range: Range { max: 0 },
-    action: "reset the breaker",
-    spoils_food: :outside(Range { max: 4 }),
-  })
-
-  changed
 }
 
 fn with_probe() -> Rules {
@@ -52,12 +31,7 @@ fn with_probe() -> Rules {
   changed
 }
 
-fn warm() -> Entry { at("06:00", reading(walk_in, 44)) }
 fn power_cut() -> Entry { at("06:00", reading(hours, 1)) }
-
-fn mended_at(time: Str) -> List<Entry> {
-  [warm(), at("06:10", action(walk_in, "reset the compressor")), at(time, recheck(walk_in, 40))]
-}
 
 fn on_the_clock(decision: Decision) -> List<Text> {
   listed = decision.exposure else panic("the decision has a time")
@@ -68,12 +42,12 @@ fn on_the_clock(decision: Decision) -> List<Text> {
 }
 
 test "food is usable up to its limit, and not a minute longer" {
-  in_time = decided_at("08:00", rules(), [warm()])
-  expect available_in(in_time) == the_three and unusable_in(in_time) == []
+  in_time = decided_at("08:00", rules(), [warm_walk_in()])
+  expect available_in(in_time) == without_walk_in and unusable_in(in_time) == []
   expect on_the_clock(in_time) == ["chicken 120/0 until 08:00", "lettuce 120/120 until 10:00"]
   expect fixes_in(in_time) == ["3: move chicken to reach-in, move lettuce to reach-in"]
 
-  late = decided_at("08:01", rules(), [warm()])
+  late = decided_at("08:01", rules(), [warm_walk_in()])
   expect unusable_in(late) == ["chicken: {walk_in}"]
   expect on_the_clock(late) == ["lettuce 121/119 until 10:00"]
   expect fixes_in(late)
@@ -81,51 +55,56 @@ test "food is usable up to its limit, and not a minute longer" {
 }
 
 test "a repair stops the clock, and doesn't turn it back" {
-  in_time = decided_at("11:00", rules(), mended_at("08:00"))
+  in_time = decided_at("11:00", rules(), mended_walk_in("08:00"))
   expect in_time.verdict == :open_fully
   expect on_the_clock(in_time) == ["chicken 120/0", "lettuce 120/120"]
 
-  late = decided_at("11:00", rules(), mended_at("08:01"))
-  expect unusable_in(late) == ["chicken: {walk_in}"] and available_in(late) == with_salad
+  late = decided_at("11:00", rules(), mended_walk_in("08:01"))
+  expect unusable_in(late) == ["chicken: {walk_in}"] and available_in(late) == without_chicken
 }
 
 test "a recheck with no action doesn't stop the clock" {
-  expect unusable_in(decided_at("11:00", rules(), [warm(), at("06:30", recheck(walk_in, 40))]))
-    == ["chicken: {walk_in}", "lettuce: {walk_in}"]
+  expect unusable_in(decided_at("11:00", rules(), [
+    warm_walk_in(),
+    at("06:30", recheck(walk_in, 40)),
+  ])) == ["chicken: {walk_in}", "lettuce: {walk_in}"]
 }
 
 test "a unit that's too cold exposes nothing" {
   cold = decided_at("11:00", rules(), [at("06:00", reading(walk_in, 32))])
-  expect available_in(cold) == the_three and unusable_in(cold) == []
+  expect available_in(cold) == without_walk_in and unusable_in(cold) == []
   expect on_the_clock(cold) == []
 }
 
 test "minutes add up across units, until the stock is replaced" {
   warm_too = at("08:00", reading(reach_in, 43))
-  moved = [warm(), at("07:10", move("chicken", "reach-in")), warm_too]
+  moved = [warm_walk_in(), at("07:10", move("chicken", "reach-in")), warm_too]
   expect unusable_in(decided_at("08:50", rules(), moved)) == []
   expect on_the_clock(decided_at("08:50", rules(), moved))
     == ["chicken 120/0 until 08:50", "lettuce 170/70 until 10:00"]
   expect unusable_in(decided_at("08:51", rules(), moved)) == ["chicken: {reach_in}"]
 
-  fresh =
-    decided_at("08:51", rules(), [warm(), at("07:10", restock("chicken", "reach-in")), warm_too])
+  fresh = decided_at("08:51", rules(), [
+    warm_walk_in(),
+    at("07:10", restock("chicken", "reach-in")),
+    warm_too,
+  ])
   expect unusable_in(fresh) == []
   expect on_the_clock(fresh)[0] == "chicken 51/69 until 10:00"
 }
 
 test "a power cut exposes food, though the generator keeps its storage in service" {
-  powered = with_mains(["walk-in", "reach-in"])
+  powered = with_mains(rules(), ["walk-in", "reach-in"])
   early = decided_at("07:00", powered, [power_cut()])
   expect early.verdict == :open_fully
   expect on_the_clock(early) == ["chicken 60/60 until 08:00", "lettuce 60/180 until 10:00"]
 
   late = decided_at("08:30", powered, [power_cut()])
-  expect unusable_in(late) == ["chicken: {hours}"] and available_in(late) == with_salad
+  expect unusable_in(late) == ["chicken: {hours}"] and available_in(late) == without_chicken
 }
 
 test "a minute counts once, and the first check that's exposing food then rules it out" {
-  powered = with_mains(["walk-in", "reach-in"])
+  powered = with_mains(rules(), ["walk-in", "reach-in"])
   both = decided_at("08:30", powered, [power_cut(), at("06:30", reading(walk_in, 44))])
   expect unusable_in(both) == ["chicken: {walk_in}"]
   expect on_the_clock(both) == ["lettuce 150/90 until 10:00"]
@@ -140,7 +119,7 @@ test "a check of food exposes the stock that was read, wherever it goes" {
   expect unusable_in(moved) == ["chicken: {probe}"]
 
   fresh = decided_at("09:00", with_probe(), [read, at("06:30", restock("chicken", "reach-in"))])
-  expect unusable_in(fresh) == [] and available_in(fresh) == with_salad
+  expect unusable_in(fresh) == [] and available_in(fresh) == without_chicken
   expect on_the_clock(fresh) == []
   expect fresh.checks.last()?.status == :failed
 }
@@ -154,7 +133,7 @@ test "a limit needs a check that could expose the food, and one of a backup won'
   unwatched = with_spoilage(rules(), walk_in, :on_failure)
   expect decided_at("06:00", unwatched, []) fails RulesError.never_exposed("chicken")
 
-  by_mains = with_spoilage(with_mains(["walk-in"]), walk_in, :on_failure)
+  by_mains = with_spoilage(with_mains(rules(), ["walk-in"]), walk_in, :on_failure)
   expect decided_at("06:00", by_mains, []).verdict == :open_fully
 
   by_probe = with_spoilage(with_probe(), walk_in, :on_failure)
@@ -170,7 +149,7 @@ test "a last usable time is only given up to 23:59" {
 }
 
 test "food on the clock is in the rules' order" {
-  var changed = with_max_exposure(with_mains(["walk-in", "freezer"]), "patties", 300)
+  var changed = with_max_exposure(with_mains(rules(), ["walk-in", "freezer"]), "patties", 300)
   if each(true, false) { changed.ingredients.reverse() }
   listed = decided_at("07:00", changed, [power_cut()]).exposure else panic("it has a time")
   limited = changed.ingredients.filter(food => food.max_exposure is not none)
@@ -196,21 +175,23 @@ test "food on the clock comes before the dishes" {
 }
 
 test "a fix sees to an exposing check before fresh stock goes in, or uses a backup" {
-  expect fixes_in(decided_at("08:30", with_mains(["walk-in", "reach-in"]), [power_cut()]))
+  expect fixes_in(decided_at("08:30", with_mains(rules(), ["walk-in", "reach-in"]), [power_cut()]))
     == ["2: reset the breaker, recheck {hours}, new chicken in walk-in, read chicken is in date"]
-  expect fixes_in(decided_at("08:30", with_mains(["walk-in"]), [power_cut()]))
+  expect fixes_in(decided_at("08:30", with_mains(rules(), ["walk-in"]), [power_cut()]))
     == ["2: new chicken in reach-in, read chicken is in date"]
 }
 
 test "food with a limit isn't moved to a backup that's in service but exposing food" {
-  expect fixes_in(decided_at("06:30", with_mains(["reach-in"]), [power_cut(), warm()]))
-    == ["3: reset the compressor, recheck {walk_in}"]
+  expect fixes_in(decided_at("06:30", with_mains(rules(), ["reach-in"]), [
+    power_cut(),
+    warm_walk_in(),
+  ])) == ["3: reset the compressor, recheck {walk_in}"]
 }
 
 test "an exposing check isn't seen to for food that has no limit, or that stays where it is" {
-  powered = with_mains(["walk-in", "reach-in", "freezer"])
+  powered = with_mains(rules(), ["walk-in", "reach-in", "freezer"])
   expect fixes_in(decided_at("06:30", powered, [power_cut(), at("06:10", discard("potatoes"))]))
     == ["1: new potatoes in freezer"]
-  expect fixes_in(decided_at("06:30", powered, [power_cut(), warm()]))
+  expect fixes_in(decided_at("06:30", powered, [power_cut(), warm_walk_in()]))
     == ["3: reset the compressor, recheck {walk_in}"]
 }

@@ -1,4 +1,3 @@
-import json
 import random
 import ./model {
   Model, every_short_morning, good_value, many_mornings, mornings, mornings_with_spares,
@@ -9,18 +8,14 @@ import ./journal { Entry, Placement, Reading }
 import ./morning { replay }
 import ./opening
 import ./samples {
-  action, all_but, answer, at, discard, move, planned_for, reading, recheck, restock, then,
-  with_time,
+  action, all_but, answer, at, boards, discard, fryer, hot_water, in_date, move, planned_for,
+  reach_in, reading, recheck, reset, restock, spare, then, timed_rules, walk_in, with_time,
 }
-
-const walk_in = "walk-in temperature"
-const fryer = "fryer temperature"
-const spare = "spare fryer temperature"
 
 fn planned(log: [Entry]) -> List<Text> { planned_for(samples.rules(), log) }
 
 test "a full menu needs no fixes, even if a backup is in use" {
-  expect planned(then([reading("fryer temperature", 200)])) == []
+  expect planned(then([reading(fryer, 200)])) == []
 }
 
 test "the fix that restores the most comes first" {
@@ -35,16 +30,15 @@ test "a repair comes with replacing the food that spoiled" {
 }
 
 test "work that's already done isn't asked for again" {
-  corrected = then([reading("hot water", 70), action("hot water", "relight the heater")])
+  corrected = then([reading(hot_water, 70), action(hot_water, "relight the heater")])
   expect planned(corrected) == ["6: recheck hot water"]
-  repaired =
-    then([reading(walk_in, 50), action(walk_in, "reset the compressor"), recheck(walk_in, 38)])
+  repaired = then([reading(walk_in, 50), action(walk_in, reset), recheck(walk_in, 38)])
   expect planned(repaired)
     == ["3: new chicken in walk-in, read chicken is in date, new lettuce in walk-in"]
 }
 
 test "problems are solved together when neither helps alone" {
-  expect planned(all_but(["hot water", "sink runs"])) == ["6: read hot water, read sink runs"]
+  expect planned(all_but([hot_water, "sink runs"])) == ["6: read hot water, read sink runs"]
 }
 
 test "a failed check and the food that it spoiled count as one problem" {
@@ -58,25 +52,23 @@ test "a failed check and the food that it spoiled count as one problem" {
 }
 
 test "of a unit and its backup, only one needs fixing" {
-  expect planned(all_but(["spare fryer temperature", "fryer temperature"]))
-    == ["2: read fryer temperature"]
+  expect planned(all_but([spare, fryer])) == ["2: read fryer temperature"]
 }
 
 test "a unit isn't repaired when the same fix brings its backup back" {
   dishes: List<Dish> = [Dish { name: "Platter", needs: ["fryer", "spare fryer", "buns"] }]
-  cold: List<Entry> = [reading("fryer temperature", 200), reading("spare fryer temperature", 200)]
+  cold: List<Entry> = [reading(fryer, 200), reading(spare, 200)]
   expect planned_for(Rules { ..samples.rules(), dishes }, then(cold + [discard("buns")]))
     == ["1: reset the thermostat, recheck spare fryer temperature, new buns in store"]
 }
 
 test "a unit isn't repaired when reading its backup would do, in a fix with other steps" {
   (skipped, restores) = each<(Str, List<Text>)>(
-    ("chicken is in date", ["Chicken sandwich", "Chicken salad", "Fries"]),
+    (in_date, ["Chicken sandwich", "Chicken salad", "Fries"]),
     ("freezer temperature", ["Burger", "Chicken sandwich", "Fries"]),
   )
-  timed = json.decode_strict<Rules>(samples.timed_rules_json)
   log = (all_but([fryer, spare, skipped]) + [reading(fryer, 300)]).map(entry => at("05:00", entry))
-  decision = opening.decide(timed, log, samples.time("06:00"))
+  decision = opening.decide(timed_rules(), log, samples.time("06:00"))
   expect decision.fixes.map(fix => fix.restores) == [restores]
   expect Set.of(decision.fixes[0].steps)
     == Set.of([spare, skipped].map(check => Step.reading(Measure { check })))
@@ -105,7 +97,7 @@ test "a unit is repaired if its backup has failed too" {
 }
 
 test "food is rechecked after it's replaced" {
-  expect planned(then([answer("chicken is in date", false)]))
+  expect planned(then([answer(in_date, false)]))
     == ["2: throw out the batch, new chicken in walk-in, recheck chicken is in date"]
 }
 
@@ -125,10 +117,9 @@ test "usable food is moved to a backup, and unusable food is replaced there" {
 test "backup storage is suggested for a dish that has another problem too" {
   rules = samples.rules()
   only_salad = Rules { ..rules, dishes: rules.dishes.filter(dish => dish.name == "Side salad") }
-  expect planned_for(only_salad, then([reading(walk_in, 43), answer("boards are clean", false)]))
-    == [
-      "1: sanitize the boards, recheck boards are clean, move chicken to reach-in, move lettuce to reach-in",
-    ]
+  expect planned_for(only_salad, then([reading(walk_in, 43), answer(boards, false)])) == [
+    "1: sanitize the boards, recheck boards are clean, move chicken to reach-in, move lettuce to reach-in",
+  ]
 }
 
 test "backup storage is suggested even if a later dish needs the repair" {
@@ -147,7 +138,7 @@ test "backup storage is suggested even if a later dish needs the repair" {
 }
 
 test "food isn't sent to a backup that nobody checked" {
-  expect planned(all_but(["reach-in temperature"]) + [reading(walk_in, 43)])
+  expect planned(all_but([reach_in]) + [reading(walk_in, 43)])
     == ["3: reset the compressor, recheck walk-in temperature"]
 }
 
@@ -158,21 +149,17 @@ test "moving food is no answer to a skipped check" {
 test "usable food isn't thrown out to get around skipped checks" {
   var rules = samples.rules()
   rules.checks.push(Check { name: "door seals", of: "reach-in", action: "fit a seal" })
-  expect planned_for(rules, all_but(["reach-in temperature"]) + [move("lettuce", "reach-in")])
+  expect planned_for(rules, all_but([reach_in]) + [move("lettuce", "reach-in")])
     == ["2: read reach-in temperature, read door seals"]
 }
 
 test "food goes home when its backup fails" {
-  expect planned(then([move("lettuce", "reach-in"), reading("reach-in temperature", 43)]))
+  expect planned(then([move("lettuce", "reach-in"), reading(reach_in, 43)]))
     == ["2: move lettuce to walk-in"]
 }
 
 test "fresh stock isn't put into a unit that's out" {
-  log = then([
-    reading(walk_in, 50),
-    move("chicken", "reach-in"),
-    reading("reach-in temperature", 44),
-  ])
+  log = then([reading(walk_in, 50), move("chicken", "reach-in"), reading(reach_in, 44)])
   expect planned(log) == [
     "1: reset the compressor, recheck walk-in temperature, new lettuce in walk-in",
     "2: new chicken in walk-in, read chicken is in date",
@@ -184,7 +171,7 @@ test "a batch is thrown out before it's replaced, and not after" {
     Dish { name: "Salad", needs: ["lettuce"] },
     Dish { name: "Wings", needs: ["chicken"] },
   ]
-  log = then([reading(walk_in, 50), answer("chicken is in date", false)])
+  log = then([reading(walk_in, 50), answer(in_date, false)])
   fixes = planned_for(Rules { ..samples.rules(), dishes }, log)
   expect fixes[0] == "1: new lettuce in reach-in"
   expect fixes[1].contains("throw out the batch, new chicken")

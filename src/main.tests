@@ -5,12 +5,10 @@ import ./samples {
   with_spoilage,
 }
 
-const morning_json: [u8] = embed "../examples/morning.json"
-
 fn with_tool(scene: fn()) {
   scenarios.run(main, autostart: false, () => {
     write_file("rules", samples.rules_json)
-    write_file("log", morning_json)
+    write_file("log", samples.morning_json)
     scene()
   })
 }
@@ -36,7 +34,7 @@ test "the exit code gives the verdict" with scenarios {
 test "the JSON is the library's decision" with scenarios {
   with_tool(() => {
     printed = json.decode_strict<Decision>(run_command("--json rules log").stdout)
-    expect printed == ready_to_open.decide(samples.rules(), json.decode<List<Entry>>(morning_json))
+    expect printed == ready_to_open.decide(samples.rules(), samples.morning())
   })
 }
 

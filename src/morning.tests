@@ -1,8 +1,7 @@
 import ./journal { Entry }
-import ./samples { action, answer, discard, move, reading, recheck, restock }
-
-const walk_in = "walk-in temperature"
-const reset = "reset the compressor"
+import ./samples {
+  action, answer, discard, in_date, move, reach_in, reading, recheck, reset, restock, walk_in,
+}
 
 fn status_after(log: [Entry], check: Str = walk_in) -> Status {
   kitchen = Kitchen.link(samples.rules())
@@ -12,7 +11,7 @@ fn status_after(log: [Entry], check: Str = walk_in) -> Status {
 
 test "a check with no reading is skipped" {
   expect status_after([]) == :skipped
-  expect status_after([reading("reach-in temperature", 38)]) == :skipped
+  expect status_after([reading(reach_in, 38)]) == :skipped
   expect status_after([action(walk_in, reset), recheck(walk_in, 38)]) == :skipped
 }
 
@@ -21,7 +20,7 @@ test "only the required action, for the same check, lets a recheck count" {
   cold = recheck(walk_in, 38)
   expect status_after([warm, action(walk_in, reset), cold]) == :passed
   expect status_after([warm, action(walk_in, "shut the door"), cold]) is :failed(_)
-  expect status_after([warm, action("reach-in temperature", reset), cold]) is :failed(_)
+  expect status_after([warm, action(reach_in, reset), cold]) is :failed(_)
   expect status_after([warm, cold, action(walk_in, reset)]) is :corrected(_)
 }
 
@@ -57,8 +56,7 @@ test "food that's put into a warm unit is spoiled too" {
   expect unusable_after([reading(walk_in, 50), action(walk_in, reset), restock("lettuce")])
     == ["chicken", "lettuce"]
   expect unusable_after([reading(walk_in, 50), restock("lettuce", "reach-in")]) == ["chicken"]
-  expect unusable_after([reading("reach-in temperature", 50), move("lettuce", "reach-in")])
-    == ["lettuce"]
+  expect unusable_after([reading(reach_in, 50), move("lettuce", "reach-in")]) == ["lettuce"]
 }
 
 test "a unit's first reading also judges the food that has left it" {
@@ -69,7 +67,6 @@ test "a unit's first reading also judges the food that has left it" {
 }
 
 test "an ingredient's own check or the manager can rule it unusable" {
-  in_date = "chicken is in date"
   expect unusable_after([
     answer(in_date, false),
     action(in_date, "throw out the batch"),
@@ -80,7 +77,6 @@ test "an ingredient's own check or the manager can rule it unusable" {
 }
 
 test "fresh stock has to be checked afresh, and doesn't answer a failure" {
-  in_date = "chicken is in date"
   expect status_after([answer(in_date, true), restock("chicken")], in_date) == :skipped
   expect status_after([answer(in_date, false), restock("chicken")], in_date) is :failed(_)
 }

@@ -1,7 +1,7 @@
 // The sample restaurant that the tests share.
 import json
-import ./chain { Check, Name, Rules }
-import ./checks { Number, Spoilage }
+import ./chain { Check, Equipment, Name, Rules }
+import ./checks { Number, Range, Spoilage }
 import ./clock { Time, TimeLimit }
 import ./decision { Decision, Step }
 import ./journal { Action, Discard, Entry, Placement, Reading, Withdrawal }
@@ -9,8 +9,28 @@ import ./opening
 
 pub const rules_json: [u8] = embed "../examples/rules.json"
 pub const timed_rules_json: [u8] = embed "../examples/timed-rules.json"
+pub const morning_json: [u8] = embed "../examples/morning.json"
+
+// Some of its checks.
+pub const walk_in = "walk-in temperature"
+pub const reach_in = "reach-in temperature"
+pub const fryer = "fryer temperature"
+pub const spare = "spare fryer temperature"
+pub const hot_water = "hot water"
+pub const boards = "boards are clean"
+pub const in_date = "chicken is in date"
+pub const hours = "hours without power"  // `with_mains` adds this one.
+
+// The corrective action for the walk-in and the reach-in.
+pub const reset = "reset the compressor"
+
+// What's left of the menu without the walk-in's food, and without just the chicken.
+pub const without_walk_in: List<Text> = ["Burger", "Fries", "Soda"]
+pub const without_chicken: List<Text> = ["Burger", "Side salad", "Fries", "Soda"]
 
 pub fn rules() -> Rules { json.decode_strict<Rules>(rules_json) }
+pub fn timed_rules() -> Rules { json.decode_strict<Rules>(timed_rules_json) }
+pub fn morning() -> List<Entry> { json.decode_strict<List<Entry>>(morning_json) }
 
 pub fn with_spoilage(take changed: Rules, name: Str, spoils_food: Spoilage?) -> Rules {
   edit check = changed.checks.first_where(check => check.name == name) else panic("it's a check")
@@ -33,6 +53,22 @@ pub fn with_max_exposure(take changed: Rules, name: Str, limit: TimeLimit) -> Ru
 pub fn with_need(take changed: Rules, name: Str, needed: Name) -> Rules {
   edit unit = changed.equipment.first_where(unit => unit.name == name) else panic("it's equipment")
   unit.needs.push(needed)
+  changed
+}
+
+// These units need the mains, which a generator backs up.
+pub fn with_mains(take changed: Rules, units: [Str]) -> Rules {
+  for unit in units { changed = with_need(changed, unit, "mains") }
+  changed.equipment.push(Equipment { name: "mains", backups: ["generator"] })
+  changed.equipment.push(Equipment { name: "generator" })
+  changed.checks.push(Check {
+    name: hours,
+    of: "mains",
+    range: Range { max: 0 },
+    action: "reset the breaker",
+    spoils_food: :outside(Range { max: 4 }),
+  })
+
   changed
 }
 
@@ -89,6 +125,13 @@ pub fn with_time(take entry: Entry, when: Time?) -> Entry {
 }
 
 pub fn at(when: Str, entry: Entry) -> Entry { with_time(entry, time(when)) }
+
+// The walk-in is warm enough to expose food, and not to spoil it at once.
+pub fn warm_walk_in() -> Entry { at("06:00", reading(walk_in, 44)) }
+
+pub fn mended_walk_in(rechecked_at: Str = "06:30") -> List<Entry> {
+  [warm_walk_in(), at("06:10", action(walk_in, reset)), at(rechecked_at, recheck(walk_in, 40))]
+}
 
 pub fn both_move(when: Str) -> List<Entry> {
   ["chicken", "lettuce"].map(food => at(when, move(food, "reach-in")))

@@ -1,8 +1,10 @@
 import ./journal { Entry }
 import ./morning { replay }
-import ./samples { action, all_but, answer, move, reading, recheck, restock, then }
+import ./samples {
+  action, all_but, answer, boards, fryer, hot_water, move, reading, recheck, reset, restock, spare,
+  then, walk_in,
+}
 
-const walk_in = "walk-in temperature"
 const walk_in_dishes: List<Text> = ["Chicken sandwich", "Chicken salad", "Side salad"]
 
 fn blocked(log: [Entry]) -> List<Text> {
@@ -21,29 +23,27 @@ test "a good morning blocks nothing" { expect blocked(then([])) == [] }
 test "a warm refrigerator stops three dishes, and its repair doesn't bring them back" {
   warm = then([reading(walk_in, 50)])
   expect blocked(warm) == walk_in_dishes
-  expect blocked(warm + [action(walk_in, "reset the compressor"), recheck(walk_in, 38)])
-    == walk_in_dishes
+  expect blocked(warm + [action(walk_in, reset), recheck(walk_in, 38)]) == walk_in_dishes
 }
 
 test "the hand sink, what it needs, or a check of the whole restaurant stops everything" {
-  failure =
-    each(answer("sink runs", false), reading("hot water", 70), answer("free of pests", false))
+  failure = each(answer("sink runs", false), reading(hot_water, 70), answer("free of pests", false))
   expect blocked(then([failure])).size == 6
 }
 
 test "what a skipped or failed check stops depends on its level" {
   expect blocked(all_but([walk_in])) == walk_in_dishes
-  expect blocked(all_but(["boards are clean", "sign is lit"])) == []
-  expect blocked(then([answer("boards are clean", false)])) == ["Chicken salad", "Side salad"]
+  expect blocked(all_but([boards, "sign is lit"])) == []
+  expect blocked(then([answer(boards, false)])) == ["Chicken salad", "Side salad"]
   expect blocked(then([answer("sign is lit", false)])) == []
 }
 
 test "a backup stands in only if it's in service itself" {
-  cold = reading("fryer temperature", 200)
+  cold = reading(fryer, 200)
   fried: List<Text> = ["Chicken sandwich", "Fries"]
   expect blocked(then([cold])) == []
-  expect blocked(then([cold, reading("spare fryer temperature", 200)])) == fried
-  expect blocked(all_but(["spare fryer temperature"]) + [cold]) == fried
+  expect blocked(then([cold, reading(spare, 200)])) == fried
+  expect blocked(all_but([spare]) + [cold]) == fried
   expect blocked(then([answer("hood draws", false)])).has("Fries")
 }
 

@@ -1,16 +1,15 @@
 // Checks that say they spoil food, and are of equipment that the food's storage needs.
 import ./chain { Check, Dish, Equipment, Ingredient, Name, Rules, Station }
-import ./checks { Level, Range, Spoilage }
+import ./checks { Level, Spoilage }
 import ./decision { Reason }
 import ./journal { Entry, Reading }
 import ./opening
 import ./samples {
-  action, answer, discard, move, planned_for, reading, recheck, restock, then, with_need,
-  with_spoilage,
+  action, answer, discard, hours, in_date, move, planned_for, reading, recheck, reset, restock,
+  then, with_mains, with_need, with_spoilage, without_chicken, without_walk_in,
 }
 
 const ran = "ran all night"
-const hours = "hours without power"
 
 // The sample restaurant, whose walk-in needs a compressor.
 fn with_compressor() -> Rules {
@@ -26,21 +25,8 @@ fn with_compressor() -> Rules {
   rules
 }
 
-// The compressor and the freezer also need the mains, which a generator backs up.
-fn with_mains() -> Rules {
-  var rules = with_need(with_need(with_compressor(), "compressor", "mains"), "freezer", "mains")
-  rules.equipment.push(Equipment { name: "mains", backups: ["generator"] })
-  rules.equipment.push(Equipment { name: "generator" })
-  rules.checks.push(Check {
-    name: hours,
-    of: "mains",
-    range: Range { max: 0 },
-    action: "reset the breaker",
-    spoils_food: :outside(Range { max: 4 }),
-  })
-
-  rules
-}
+// The compressor and the freezer also need the mains.
+fn on_mains() -> Rules { with_mains(with_compressor(), ["compressor", "freezer"]) }
 
 fn menu(rules: Rules, log: [Entry]) -> List<Text> {
   samples.available_in(opening.decide(rules, log, none))
@@ -67,11 +53,11 @@ fn restarted() -> List<Entry> {
 
 test "restarting the compressor doesn't clear the food that it spoiled" {
   rules = with_compressor()
-  expect menu(rules, restarted()) == ["Burger", "Fries", "Soda"]
+  expect menu(rules, restarted()) == without_walk_in
   expect unusable(rules, restarted()) == ["chicken: {ran}", "lettuce: {ran}"]
   expect planned_for(rules, restarted())
     == ["3: new chicken in walk-in, read chicken is in date, new lettuce in walk-in"]
-  fresh = [restock("chicken"), answer("chicken is in date", true), restock("lettuce")]
+  fresh = [restock("chicken"), answer(in_date, true), restock("lettuce")]
   expect opens_fully(rules, restarted() + fresh)
 }
 
@@ -84,21 +70,20 @@ test "fresh stock is spoiled while the compressor is, unless it goes elsewhere" 
   rules = with_compressor()
   expect unusable(rules, then([answer(ran, false), restock("lettuce", "walk-in")]))
     == ["chicken: {ran}", "lettuce: {ran}"]
-  expect menu(rules, then([answer(ran, false), restock("lettuce", "reach-in")]))
-    == ["Burger", "Side salad", "Fries", "Soda"]
+  expect menu(rules, then([answer(ran, false), restock("lettuce", "reach-in")])) == without_chicken
 }
 
 test "only the compressor's first reading judges food that has left the walk-in" {
   rules = with_compressor()
   left_in_time = then([answer(ran, true), move("lettuce", "reach-in"), answer(ran, false)])
   expect unusable(rules, left_in_time) == ["chicken: {ran}"]
-  expect menu(rules, left_in_time) == ["Burger", "Side salad", "Fries", "Soda"]
+  expect menu(rules, left_in_time) == without_chicken
   expect unusable(rules, then([move("lettuce", "reach-in"), answer(ran, false)]))
     == ["chicken: {ran}", "lettuce: {ran}"]
 }
 
 test "a long power cut spoils food, though the generator keeps its storage in service" {
-  rules = with_mains()
+  rules = on_mains()
   expect opens_fully(rules, then([answer(ran, true), reading(hours, 4)]))
 
   cut = then([answer(ran, true), reading(hours, 4.5)])
@@ -111,12 +96,12 @@ test "a long power cut spoils food, though the generator keeps its storage in se
 
   mended = [action(hours, "reset the breaker"), recheck(hours, 0)]
   fresh = ["patties", "potatoes", "chicken", "lettuce"].map(food => restock(food))
-  expect opens_fully(rules, cut + mended + fresh + [answer("chicken is in date", true)])
-  expect menu(rules, cut + fresh + mended + [answer("chicken is in date", true)]) == ["Soda"]
+  expect opens_fully(rules, cut + mended + fresh + [answer(in_date, true)])
+  expect menu(rules, cut + fresh + mended + [answer(in_date, true)]) == ["Soda"]
 }
 
 test "fresh stock only goes to a backup once that wouldn't spoil it" {
-  rules = with_need(with_mains(), "reach-in", "mains")
+  rules = with_need(on_mains(), "reach-in", "mains")
   log = then([answer(ran, false), reading(hours, 0), reading(hours, 4.5)])
   expect planned_for(rules, log) == [
     "5: reset the breaker, recheck hours without power, new patties in freezer, new potatoes in freezer, new chicken in reach-in, read chicken is in date, new lettuce in reach-in",
@@ -124,13 +109,13 @@ test "fresh stock only goes to a backup once that wouldn't spoil it" {
 }
 
 test "fresh stock goes to a backup, when its own unit is in service but would spoil it" {
-  rules = Rules { ..with_mains(), dishes: [Dish { name: "Salad", needs: ["lettuce"] }] }
+  rules = Rules { ..on_mains(), dishes: [Dish { name: "Salad", needs: ["lettuce"] }] }
   expect planned_for(rules, then([answer(ran, true), reading(hours, 4.5)]))
     == ["1: new chicken in reach-in, read chicken is in date, new lettuce in reach-in"]
 }
 
 test "a backup that can take food now comes before one that waits for a repair" {
-  var rules = with_need(with_mains(), "reach-in", "mains")
+  var rules = with_need(on_mains(), "reach-in", "mains")
   rules.equipment.push(Equipment { name: "cooler" })
   for edit unit in rules.equipment {
     if unit.name == "walk-in" { unit.backups.push("cooler") }
@@ -166,7 +151,7 @@ test "a repair is dropped once the food of each unit that it covers has gone to 
 }
 
 test "discarded food waits for the check that would spoil its replacement" {
-  rules = Rules { ..with_mains(), dishes: [Dish { name: "Fries", needs: ["potatoes"] }] }
+  rules = Rules { ..on_mains(), dishes: [Dish { name: "Fries", needs: ["potatoes"] }] }
   expect planned_for(rules, then([answer(ran, true), discard("potatoes"), reading(hours, 4.5)]))[0]
     .starts_with(
       "1: reset the breaker, recheck hours without power, new patties in freezer, new potatoes"
@@ -176,7 +161,7 @@ test "discarded food waits for the check that would spoil its replacement" {
 test "moving food doesn't get around the compressor's skipped check" {
   rules = with_compressor()
   moved = then([move("chicken", "reach-in"), move("lettuce", "reach-in")])
-  expect menu(rules, moved) == ["Burger", "Fries", "Soda"]
+  expect menu(rules, moved) == without_walk_in
   expect unusable(rules, moved) == []
   expect salad_reasons(rules, moved) == [Reason { cause: :check(ran), path: ["lettuce"] }]
   expect planned_for(rules, moved) == ["3: read ran all night"]
@@ -185,7 +170,7 @@ test "moving food doesn't get around the compressor's skipped check" {
 }
 
 test "a generator doesn't get around the skipped check of the mains" {
-  rules = with_mains()
+  rules = on_mains()
   log = then([answer(ran, true)])
   expect menu(rules, log) == ["Soda"]
   expect unusable(rules, log) == []
@@ -199,10 +184,10 @@ test "a skipped check that stops the walk-in is traced through it" {
 }
 
 test "a skipped check doesn't hold back fresh stock that was never in a covered unit" {
-  expect menu(with_mains(), then([answer(ran, true), restock("lettuce", "reach-in")]))
+  expect menu(on_mains(), then([answer(ran, true), restock("lettuce", "reach-in")]))
     == ["Side salad", "Soda"]
 
-  rules = Rules { ..with_mains(), dishes: [Dish { name: "Salad", needs: ["lettuce"] }] }
+  rules = Rules { ..on_mains(), dishes: [Dish { name: "Salad", needs: ["lettuce"] }] }
   expect planned_for(rules, then([answer(ran, true), discard("lettuce")]))
     == ["1: new lettuce in reach-in"]
 }
@@ -232,7 +217,7 @@ test "a chain of needs may pass through a station" {
 }
 
 test "a backup's check doesn't cover the units that it stands by for" {
-  var rules = with_mains()
+  var rules = on_mains()
   rules.checks.push(Check {
     name: "fuel",
     of: "generator",
@@ -244,7 +229,6 @@ test "a backup's check doesn't cover the units that it stands by for" {
 }
 
 test "an ingredient's check spoils only that ingredient, even if a unit needs it" {
-  in_date = "chicken is in date"
   rules = with_spoilage(with_need(samples.rules(), "freezer", "chicken"), in_date, :on_failure)
   expect unusable(rules, then([answer(in_date, false)])) == ["chicken: {in_date}"]
 }

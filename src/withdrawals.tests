@@ -6,21 +6,13 @@ import ./morning { WhyIgnored }
 import ./opening
 import ./report
 import ./samples {
-  action, answer, at, available_in, both_move, decided_at, fixes_in, move, reading, recheck,
-  restock, time, unusable_in, withdraw,
+  action, answer, at, available_in, boards, both_move, decided_at, fixes_in, hot_water,
+  mended_walk_in, move, reach_in, reading, recheck, reset, restock, time, timed_rules, unusable_in,
+  walk_in, withdraw, without_chicken, without_walk_in,
 }
 
-const morning_json: [u8] = embed "../examples/morning.json"
-const walk_in = "walk-in temperature"
-const hot_water = "hot water"
-const reset = "reset the compressor"
-const the_three: List<Text> = ["Burger", "Fries", "Soda"]
-const with_salad: List<Text> = ["Burger", "Side salad", "Fries", "Soda"]
-
-fn rules() -> Rules { json.decode_strict<Rules>(samples.timed_rules_json) }
-
 // The first of these is entry 14.
-fn decided(now: Str, after_dawn: [Entry]) -> Decision { decided_at(now, rules(), after_dawn) }
+fn decided(now: Str, after_dawn: [Entry]) -> Decision { decided_at(now, timed_rules(), after_dawn) }
 
 fn not_passed(decision: Decision) -> List<Text> {
   decision.checks
@@ -45,21 +37,13 @@ fn mended_heater() -> List<Entry> {
   ]
 }
 
-fn mended_walk_in() -> List<Entry> {
-  [
-    at("06:00", reading(walk_in, 44)),
-    at("06:10", action(walk_in, reset)),
-    at("06:30", recheck(walk_in, 40)),
-  ]
-}
-
 test "a check whose reading is withdrawn is skipped, until it's read again" {
   log: List<Entry> = [at("05:10", withdraw(5, "read the wrong unit"))]
   decision = decided("06:00", log)
-  expect available_in(decision) == the_three and unusable_in(decision) == []
+  expect available_in(decision) == without_walk_in and unusable_in(decision) == []
   expect not_passed(decision) == ["walk-in temperature: skipped"]
   expect fixes_in(decision) == ["3: read walk-in temperature"]
-  expect report.write(rules(), decision)
+  expect report.write(timed_rules(), decision)
     .ends_with("\nWithdrawn entries\n  entry 5, by entry 14: read the wrong unit\n")
   expect json.encode(decision)
     .contains(`"withdrawn":[{"entry":5,"by":14,"reason":"read the wrong unit"}]`)
@@ -82,7 +66,7 @@ test "a check awaits its recheck once that's withdrawn" {
 
 test "an exposure runs on through a withdrawn recheck" {
   log = mended_walk_in() + [at("07:00", withdraw(16))]
-  expect available_in(decided("07:30", log)) == the_three
+  expect available_in(decided("07:30", log)) == without_walk_in
   expect decided("07:30", log).exposure == [
     Exposure { ingredient: "chicken", used: 90, left: 30, until: time("08:00") },
     Exposure { ingredient: "lettuce", used: 90, left: 150, until: time("10:00") },
@@ -91,7 +75,6 @@ test "an exposure runs on through a withdrawn recheck" {
 }
 
 test "a withdrawn pass renews nothing" {
-  boards = "boards are clean"
   decision = decided("08:30", [at("07:00", answer(boards, true)), at("07:10", withdraw(14))])
   expect decision.verdict == :open_fully
   expect decision.checks.filter(check => check.status != :passed) == [
@@ -110,7 +93,7 @@ test "an entry is only withdrawn once" {
   expect decision.verdict == :open_fully and not_passed(decision) == ["sign is lit: skipped"]
   expect withdrawn_in(decision) == [(2, 14)]
   expect json.encode(decision).contains(`"ignored":[{"entry":15,"why":"already_withdrawn"}]`)
-  expect report.write(rules(), decision).ends_with("""
+  expect report.write(timed_rules(), decision).ends_with("""
     Withdrawn entries
       entry 2, by entry 14: a slip
 
@@ -126,9 +109,9 @@ test "an older decision can still be read" {
 }
 
 test "withdrawn entries come in the order of their withdrawals, and aren't listed as not counting" {
-  log = json.decode<List<Entry>>(morning_json)
+  log = samples.morning()
   decision = opening.decide(samples.rules(), log + [withdraw(15), withdraw(14)], none)
-  expect available_in(decision) == the_three
+  expect available_in(decision) == without_walk_in
   expect not_passed(decision).has("walk-in temperature: failed")
   expect withdrawn_in(decision) == [(15, 16), (14, 17)] and decision.ignored == []
 }
@@ -163,7 +146,7 @@ test "a reason can't forge a line of the report" {
   reason = "a slip\nOPEN FULLY"
   decision = decided("06:00", [at("05:10", withdraw(1, reason))])
   expect decision.withdrawn[0].reason == reason
-  expect report.write(rules(), decision).ends_with("by entry 14: a slip\u{fffd}OPEN FULLY\n")
+  expect report.write(timed_rules(), decision).ends_with("by entry 14: a slip\u{fffd}OPEN FULLY\n")
 }
 
 // The last entry is a withdrawal that doesn't count, and so changes nothing else.
@@ -176,7 +159,7 @@ fn expect_refused(now: Str, log: [Entry], why: WhyIgnored) {
 test "withdrawing a failed reading gets around neither its action nor its recheck" {
   log = mended_heater()[..each(1, 2)] + [at("05:40", withdraw(14))]
   expect_refused("06:00", log, :failure_stands)
-  expect report.write(rules(), decided("06:00", log))
+  expect report.write(timed_rules(), decided("06:00", log))
     .ends_with(": a failed reading is never withdrawn, as a log can't show it was a mistake\n")
 }
 
@@ -236,7 +219,7 @@ test "the start of an exposure can't be withdrawn, even within the food's limit"
 
 test "withdrawing a pass doesn't clear food" {
   // Without the recheck, it's the failure that was too old when the lettuce left.
-  expiring = samples.with_good_for(rules(), walk_in, 20)
+  expiring = samples.with_good_for(timed_rules(), walk_in, 20)
   later: List<Entry> = [move("lettuce", "reach-in"), reading(walk_in, 50), withdraw(16)]
   decision =
     decided_at("07:30", expiring, mended_walk_in() + later.map(entry => at("07:00", entry)))
@@ -265,7 +248,8 @@ test "warm readings still expose food after they and their answer are withdrawn"
     at("07:40", withdraw(answering)),
   ]
   decision = decided("08:30", log + both_move("08:30"))
-  expect available_in(decision) == with_salad and unusable_in(decision) == ["chicken: {walk_in}"]
+  expect available_in(decision) == without_chicken
+    and unusable_in(decision) == ["chicken: {walk_in}"]
   expect decision.exposure == [Exposure { ingredient: "lettuce", used: 150, left: 90, until: none }]
   expect withdrawn_in(decision) == [(answering, 20)]
   var ignored: List<(Int, WhyIgnored)> = [(18, :failure_stands), (19, :failure_stands)]
@@ -274,7 +258,6 @@ test "warm readings still expose food after they and their answer are withdrawn"
 }
 
 test "a spoiling reading still spoils what's put in on the word of a withdrawn recheck" {
-  reach_in = "reach-in temperature"
   decision = decided("07:00", [
     at("06:00", reading(reach_in, 60)),
     at("06:05", reading(reach_in, 44)),
@@ -286,7 +269,8 @@ test "a spoiling reading still spoils what's put in on the word of a withdrawn r
     at("06:50", withdraw(17)),
     at("07:00", recheck(reach_in, 40)),
   ])
-  expect available_in(decision) == with_salad and unusable_in(decision) == ["chicken: {reach_in}"]
+  expect available_in(decision) == without_chicken
+    and unusable_in(decision) == ["chicken: {reach_in}"]
   expect withdrawn_in(decision) == [(17, 21)]
 }
 
@@ -301,7 +285,8 @@ test "the menu is the same with or without a withdrawal that didn't count" {
   ]
   if each(true, false) { log.insert(4, at("07:20", withdraw(16))) }
   decision = decided("08:30", log + both_move("08:30"))
-  expect available_in(decision) == with_salad and unusable_in(decision) == ["chicken: {walk_in}"]
+  expect available_in(decision) == without_chicken
+    and unusable_in(decision) == ["chicken: {walk_in}"]
   expect decision.exposure == [Exposure { ingredient: "lettuce", used: 150, left: 90, until: none }]
   expect decision.withdrawn.map(it => it.entry) == [17]
 }
