@@ -5,11 +5,12 @@ import ./checks { Range }
 import ./decision { Decision }
 import ./journal { Entry }
 import ./kitchen { RulesError }
+import ./opening
 import ./report
 import ./samples {
   action, at, available_in, decided_at, discard, fixes_in, hours, mended_walk_in, move, reach_in,
-  reading, recheck, reset, restock, unusable_in, walk_in, warm_walk_in, with_mains,
-  with_max_exposure, with_spoilage, without_chicken, without_walk_in,
+  reading, recheck, reset, restock, time, timed_rules, unusable_in, walk_in, warm_walk_in,
+  with_mains, with_max_exposure, with_spoilage, without_chicken, without_walk_in,
 }
 
 const probe = "chicken temperature"
@@ -122,6 +123,33 @@ test "a check of food exposes the stock that was read, wherever it goes" {
   expect unusable_in(fresh) == [] and available_in(fresh) == without_chicken
   expect on_the_clock(fresh) == []
   expect fresh.checks.last()?.status == :failed
+}
+
+test "food that's held hot runs on the clock too" {
+  kept_hot = json.decode_strict<Rules>(`
+    {"equipment": [{"name": "warmer"}],
+     "ingredients": [{"name": "soup", "stored_in": "warmer", "max_exposure": 60}],
+     "dishes": [{"name": "Soup", "needs": ["soup"]}, {"name": "Bread", "needs": []}],
+     "checks": [{"name": "hot", "of": "warmer", "range": {"min": 135}, "action": "turn it up",
+       "spoils_food": {"outside": {"min": 120}}}]}
+    `)
+  log = [at("06:00", reading("hot", 130))]
+
+  in_time = opening.decide(kept_hot, log, time("07:00"))
+  expect available_in(in_time) == ["Bread"] and unusable_in(in_time) == []
+  expect on_the_clock(in_time) == ["soup 60/0 until 07:00"]
+  expect fixes_in(in_time) == ["1: turn it up, recheck hot"]
+
+  late = opening.decide(kept_hot, log, time("07:01"))
+  expect unusable_in(late) == ["soup: hot"]
+  expect fixes_in(late) == ["1: turn it up, recheck hot, new soup in warmer"]
+}
+
+test "a limit that has run out acts before an entry of the same minute" {
+  (when, line) =
+    each(("08:00", "chicken: discarded"), ("08:01", `chicken: ruled out by "walk-in temperature"`))
+  decision = decided_at("08:01", timed_rules(), [warm_walk_in(), at(when, discard("chicken"))])
+  expect report.write(timed_rules(), decision).contains("\nUnusable food\n  {line}\n")
 }
 
 test "a spoiling reading still acts at once" {

@@ -9,7 +9,8 @@ import ./morning { replay }
 import ./opening
 import ./samples {
   action, all_but, answer, at, boards, discard, fryer, hot_water, in_date, move, planned_for,
-  reach_in, reading, recheck, reset, restock, spare, then, timed_rules, walk_in, with_time,
+  reach_in, reading, recheck, reset, restock, spare, then, timed_rules, walk_in, with_need,
+  with_time,
 }
 
 fn planned(log: [Entry]) -> List<Text> { planned_for(samples.rules(), log) }
@@ -87,6 +88,26 @@ test "that holds however many checks the backup has, and whether they're skipped
   log = all_but([spare]) + [answer("oil is clean", true), reading(fryer, 300)]
   decision = opening.decide(rules, log.map(entry => at("05:00", entry)), samples.time("06:00"))
   expect samples.fixes_in(decision) == ["2: read {spare}, read oil is clean"]
+}
+
+test "the usual unit is read, where its backup has failed" {
+  log = all_but([fryer, spare, in_date]) + [reading(spare, 300)]
+  expect planned(log) == ["3: read {fryer}, read {in_date}"]
+  expect opening.decide(samples.rules(), log, none).fixes[0].restores
+    == ["Chicken sandwich", "Chicken salad", "Fries"]
+}
+
+test "a repair stays if avoiding it takes readings of two units" {
+  var rules = with_need(samples.rules(), "spare fryer", "gas line")
+  rules.equipment.push(Equipment { name: "gas line" })
+  rules.checks.push(Check { name: "gas is on", of: "gas line", action: "open the valve" })
+  (gas, fix) = each<(List<Entry>, Text)>(
+    ([], "2: reset the thermostat, recheck {fryer}"),
+    ([answer("gas is on", true)], "2: read {spare}"),
+  )
+  decision = opening.decide(rules, all_but([fryer, spare]) + [reading(fryer, 300)] + gas, none)
+  expect samples.fixes_in(decision) == [fix]
+  expect decision.fixes[0].restores == ["Chicken sandwich", "Fries"]
 }
 
 test "a unit is repaired if its backup has failed too" {

@@ -64,6 +64,21 @@ test "a check of a station or of the restaurant can't say that it spoils food" w
   })
 }
 
+test "a backup can't need what it stands in for" with scenarios {
+  with_tool(() => {
+    var rules = samples.rules()
+    rules.ingredients.push(ready_to_open.Ingredient { name: "ice", stored_in: "freezer" })
+    rules.equipment.push(ready_to_open.Equipment { name: "ice chest", needs: ["ice"] })
+    for edit unit in rules.equipment {
+      if unit.name == "freezer" { unit.backups.push("ice chest") }
+    }
+
+    write_file("iced", json.encode(rules))
+    expect run_command("iced log")
+      == refusal("iced: these need each other in a circle: ice chest, ice")
+  })
+}
+
 test "a time that's missing, misspelled or out of order is bad input" with scenarios {
   with_tool(() => {
     log = json.encode(from_dawn(samples.rules(), [at("06:00", discard("buns"))]))

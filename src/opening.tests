@@ -1,6 +1,8 @@
 import ./model { Model, every_short_morning, many_mornings, mornings }
 import ./morning { Ignored }
-import ./samples { action, all_but, answer, available_in, discard, reading, recheck, then }
+import ./samples {
+  action, all_but, answer, available_in, discard, fixes_in, reading, recheck, then,
+}
 
 fn decided(log: [Entry]) -> Decision { decide(samples.rules(), log, none) }
 
@@ -66,6 +68,18 @@ test "a blocked dish is traced to each of its causes" {
   expect reasons_for("Soda", then([reading("hot water", 70)])) == [
     Reason { cause: :check("hot water"), path: ["the restaurant", "hand sink", "water heater"] },
   ]
+}
+
+test "food can be essential" {
+  var rules = samples.rules()
+  rules.essential.push("buns")
+  decision = decide(rules, then([discard("buns")]), none)
+  expect decision.verdict == :stay_closed
+  reasons = Map.of(decision.dishes, dish => (dish.name, dish.reasons))
+  cause = Cause.unusable_food("buns")
+  expect reasons["Soda"] == [Reason { cause, path: ["the restaurant", "buns"] }]
+  expect reasons["Burger"] == [Reason { cause, path: ["buns"] }]
+  expect fixes_in(decision) == ["6: new buns in store"]
 }
 
 test "a failure that a backup covers goes no further" {
