@@ -1,7 +1,6 @@
 import random
-import ./model {
-  Model, every_short_morning, good_value, many_mornings, mornings, mornings_with_spares,
-}
+import ./generators { every_short_morning, many_mornings, mornings, mornings_with_spares }
+import ./model { Model, good_value }
 import ./chain { Check, Dish, Equipment, Ingredient, Name, Rules, Station }
 import ./decision { Fix, Measure, Step }
 import ./journal { Entry, Placement, Reading }

@@ -1,7 +1,8 @@
 // Works out every reason, impact and backup from the plain model, so that a missing one is noticed.
 import ./chain { Dish, Name }
 import ./decision { Backup, Cause, Impact }
-import ./model { Model, many_mornings, mornings }
+import ./generators { many_mornings, mornings }
+import ./model { Model }
 import ./opening
 
 const restaurant = "the restaurant"

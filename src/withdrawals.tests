@@ -1,7 +1,8 @@
 import json
 import ./chain { Rules }
 import ./decision { CheckResult, CheckStatus, Decision, Exposure }
-import ./model { Model, mornings }
+import ./generators { mornings, with_withdrawals }
+import ./model { Model }
 import ./morning { WhyIgnored }
 import ./opening
 import ./report
@@ -361,7 +362,7 @@ fn expect_nothing_cleared(model: Model) {
 }
 
 test "withdrawals match a plain model, and clear no food and no failure" (seed: u32) {
-  for model in mornings(seed).map(it => it.with_withdrawals(seed)) {
+  for model in mornings(seed).map(it => with_withdrawals(it, seed)) {
     expect_refusals_change_nothing(model, compare_with(model))
     expect_nothing_cleared(model)
   }
@@ -371,7 +372,7 @@ test "withdrawals match a plain model on many mornings, which often have each ou
   set_time_limit(480s)
   var made = 0, reasons = Map<WhyIgnored, Int>()
   for seed in 0..2000 {
-    for model in mornings(seed).map(it => it.with_withdrawals(seed)) {
+    for model in mornings(seed).map(it => with_withdrawals(it, seed)) {
       decision = compare_with(model)
       expect_refusals_change_nothing(model, decision)
       expect_nothing_cleared(model)
