@@ -27,16 +27,18 @@ pub data Station { name: Name, needs: List<Name> = [] }
 pub data Ingredient { name: Name, stored_in: Name? = none, max_exposure: TimeLimit? = none }
 pub data Dish { name: Name, needs: List<Name> }
 
-// Apart from `good_for`, whatever is left out takes its strictest meaning.
+// Leaving out `spoils_food` isn't the same as writing "on_failure". Any failure still spoils food,
+// unless the check is advisory, but only the ingredient that's checked or what's in the unit that's
+// checked. Written out, it also covers the food in all the equipment that needs that unit.
 pub data Check {
   name: Name,
   of: Name? = none,  // With none, it's a check of the whole restaurant.
   level: Level = :critical,
   range: Range? = none,  // With none, it's a yes-or-no check.
   unit: Name? = none,
-  action: Name,                   // The corrective action that a failure requires.
-  spoils_food: Spoilage? = none,  // With none, any failure does, unless the check is advisory.
-  good_for: TimeLimit? = none,    // With none, a reading doesn't expire.
+  action: Name,  // The corrective action that a failure requires.
+  spoils_food: Spoilage? = none,
+  good_for: TimeLimit? = none,  // With none, a reading doesn't expire.
 }
 
 // The name of something that has a time limit, if anything does.

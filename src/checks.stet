@@ -24,8 +24,8 @@ pub type Outcome = pass | failure | spoiling_failure
 
 pub type Level = critical | standard | advisory
 
-// It's the latest failed reading, but both flags stay set until the check passes, even if a later
-// failure is milder.
+// It's the latest failed reading, but a milder failure clears neither flag. They stay set until the
+// check passes, except that replacing a food clears `is_exposing` on that food's own checks.
 pub data Failure {
   value: Value,
   at: Minute,
@@ -155,12 +155,12 @@ pub fn Status.after_reading(
   }
 }
 
-// The action only answers a failure that came before it.
+// The action only counts for a failure that came before it.
 pub fn Status.after_required_action(self) -> Status {
   if self is :failed(failure) { :corrected(failure) } else { self }
 }
 
-// The latest reading that counted is too old. If it failed, it still needs its answer.
+// The latest reading that counted is too old. If it failed, it still needs its recheck.
 pub fn Status.after_expiry(self, since: Minute) -> Status {
   match self {
     :skipped | :expired(_) => self
@@ -170,7 +170,7 @@ pub fn Status.after_expiry(self, since: Minute) -> Status {
   }
 }
 
-// What was read of the old stock says nothing about the new, but a failure still needs its answer.
+// What was read of the old stock says nothing about the new, but a failure still needs its recheck.
 pub fn Status.after_restocking(self) -> Status {
   match self {
     :skipped | :passed | :expired(_) => :skipped

@@ -462,7 +462,7 @@ fn jobs(kitchen: Kitchen, morning: Morning, service: Service, gaps: Gaps) -> Set
 
     var problems = problems_behind(gaps.of_items.items[index], to_restore)
     for at, fault in faults {
-      invariant answers(problems, gaps.of_items.items[index], to_restore.items)
+      invariant clears_needs(problems, gaps.of_items.items[index], to_restore.items)
       invariant every done in faults[..at] {
         any problem in problems { problem.is_for(morning, done) }
       }
@@ -546,7 +546,7 @@ fn Trial.can_put(self, kitchen: Kitchen, food: ItemId, place: ItemId?) -> Bool {
 // Where a need has backups, this takes the unit with the fewest problems.
 fn problems_behind(needs: [Need], to_restore: SideTable<ItemId, Set<Problem>>) -> Set<Problem> {
   proved require are_before(needs, to_restore.items.size)
-  claim answers(result, needs, to_restore.items)
+  claim clears_needs(result, needs, to_restore.items)
   claim every problem in result {
     any own in to_restore.items { own.has(problem) }
   }

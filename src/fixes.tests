@@ -1,7 +1,7 @@
 // Examples of fixes. The checks on random plans are in plans.tests.
-import ./generators { mornings, mornings_with_spares }
 import ./chain { Check, Dish, Equipment, Ingredient, Rules }
 import ./decision { Measure, Step }
+import ./generators { mornings, mornings_with_spares }
 import ./journal { Entry }
 import ./morning { replay }
 import ./opening

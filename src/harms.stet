@@ -46,7 +46,7 @@ pub spec fn is_unmended(rules: Rules, log: [Entry], subject: Str?) -> Bool {
 }
 
 // The log has a failed reading, withdrawn or not, and no action and pass after it are `standing`.
-pub spec fn is_unanswered(check: Check, log: [Entry], standing: [Entry]) -> Bool {
+pub spec fn lacks_its_recheck(check: Check, log: [Entry], standing: [Entry]) -> Bool {
   any failed_at, entry in log {
     is_failure(check, entry) and every passed_at in failed_at..standing.size {
       every acted_at in failed_at + 1..passed_at {

@@ -1,4 +1,4 @@
-// What a log means, for claims to use. Each answer is found by name, by looking back through the
+// What a log means, for claims to use. Each fact is found by name, by looking back through the
 // entries, so it shares no state or links with the code. None of this is built into the program.
 import ./chain { Check, Name, Rules }
 import ./checks { Outcome }
@@ -22,7 +22,7 @@ pub spec fn blank(entry: Entry) -> Entry {
   :withdraw(Withdrawal { entry: 0, reason: "withdrawn", at: entry.time() })
 }
 
-// The log as though these entries hadn't been logged. The answers below pay withdrawals no heed.
+// The log as though these entries hadn't been logged. The terms below pay withdrawals no heed.
 pub spec fn standing(log: [Entry], withdrawn: [Withdrawn]) -> List<Entry> {
   opaque
 
@@ -105,7 +105,7 @@ pub spec fn is_rechecked(check: Check, log: [Entry]) -> Bool {
   }
 }
 
-// A recheck counts only if there was a failure to answer, and a reading of old stock not at all.
+// A recheck counts only if there was a failure before it, and a reading of old stock not at all.
 pub spec fn has_good_reading(check: Check, log: [Entry]) -> Bool {
   any at, entry in log {
     is_pass(check, entry)

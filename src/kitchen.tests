@@ -25,11 +25,21 @@ test "a need lists the usual unit and then its backups, but not theirs" {
   expect kitchen.items[kitchen.restaurant].needs.map(need => kitchen.names(need)) == [["a", "b"]]
 }
 
-test "a check is as strict as it can be unless it says otherwise" {
+test "by default a check is critical, is of the whole restaurant and spoils food on any failure" {
   kitchen = link_with(fridge, `{"name": "c", "action": "x"}`)
   check = kitchen.checks[0]
   expect check.subject == kitchen.restaurant and check.level == :critical
   expect check.limits.spoilage == :on_failure
+}
+
+test "a check only covers the units that need its own if it writes out spoils_food" {
+  (written, is_covered) = each(("", false), (`, "spoils_food": "on_failure"`, true))
+  kitchen = link_with(
+    `"equipment": [{"name": "mains"}, {"name": "fridge", "needs": ["mains"]}]`,
+    `{"name": "c", "of": "mains", "action": "x"` + written + "}",
+  )
+  expect kitchen.checks_covering(kitchen.find_item("mains")).size == 1
+  expect kitchen.checks_covering(kitchen.find_item("fridge")).is_empty() == not is_covered
 }
 
 test "a name has to be defined, and only once" {

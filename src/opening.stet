@@ -171,7 +171,9 @@ pub fn decide(rules: Rules, log: [Entry], now: Time?) -> Decision {
   }
 
   // Just the passes and actions that they name are withdrawn.
-  claim if succeeds { withdrawals.takes_out_answers(rules, log, result.withdrawn) }
+  claim if succeeds {
+    withdrawals.withdraws_all_but_failures(rules, log, result.withdrawn)
+  }
 
   // A log with no withdrawals is judged whole.
   claim if succeeds and history.has_no_withdrawal(log) {
@@ -199,7 +201,7 @@ pub fn decide(rules: Rules, log: [Entry], now: Time?) -> Decision {
   // A failed reading needs its action and its recheck, whatever is withdrawn.
   claim if succeeds {
     every index, check in rules.checks {
-      if harms.is_unanswered(check, log, history.standing(log, result.withdrawn)) {
+      if harms.lacks_its_recheck(check, log, history.standing(log, result.withdrawn)) {
         result.checks[index].status is :failed | :awaiting_recheck
       }
     }

@@ -79,7 +79,7 @@ pub fn assess(kitchen: Kitchen, morning: Morning) -> Service {
   for id: ItemId, item in kitchen.items {
     invariant in_service.items.size == Int(id)
 
-    // An item only needs earlier ones, so its answer is final once it's pushed.
+    // An item only needs earlier ones, so its entry is final once it's pushed.
     invariant every done in 0..Int(id) {
       in_service.items[done] == is_ready(kitchen, morning, done, in_service.items)
     }

@@ -41,7 +41,7 @@ spec fn is_named_in(log: [Entry], number: Int) -> Bool {
 
 // An entry is withdrawn exactly when a withdrawal names it and it isn't a failed reading, so no
 // withdrawal has a say in whether another entry stands.
-pub spec fn takes_out_answers(rules: Rules, log: [Entry], withdrawn: [Withdrawn]) -> Bool {
+pub spec fn withdraws_all_but_failures(rules: Rules, log: [Entry], withdrawn: [Withdrawn]) -> Bool {
   every at, entry in log {
     history.is_withdrawn(withdrawn, at + 1)
       == (is_named_in(log, at + 1) and not history.is_failed_reading(rules, entry))
@@ -53,7 +53,7 @@ pub fn amend(kitchen: Kitchen, log: [Entry], logged: [Logged]) -> Amended {
   proved require is_resolved(kitchen, log, logged), every it in logged { it.event.fits(kitchen) }
   proved require journal.withdraws_earlier_entries(log)
   claim shows_each_once(log, result.withdrawn, result.ignored)
-  claim takes_out_answers(kitchen.rules, log, result.withdrawn)
+  claim withdraws_all_but_failures(kitchen.rules, log, result.withdrawn)
   claim is_resolved(kitchen, history.standing(log, result.withdrawn), result.events)
   claim every it in result.events { it.event.fits(kitchen) }
 

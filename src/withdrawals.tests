@@ -292,7 +292,8 @@ test "the menu is the same with or without a withdrawal that didn't count" {
   expect decision.withdrawn.map(it => it.entry) == [17]
 }
 
-// The answer is that of a log with the withdrawn entries deleted, apart from the entries' numbers.
+// The decision is that of a log with the withdrawn entries deleted, apart from the entries'
+// numbers.
 fn compare_with(model: Model) -> Decision {
   (found, end) = (model.withdrawals(), model.log.size)
   plain = model.without(found.gone, end)

@@ -1,4 +1,4 @@
-// How the last entry of a log changes each answer. These let a proof follow the log forward.
+// How the last entry of a log changes each term. These let a proof follow the log forward.
 part of history
 
 pub proof fn step_corrected(check: Check, log: [Entry], at: Int) {

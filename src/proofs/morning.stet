@@ -64,7 +64,7 @@ proof fn status_keeps_agreeing(
   check = kitchen.rules.checks[Int(id)]
   means_the_same_to_a_check(kitchen, id, event, log[at])
 
-  // Each of the log's answers takes one step, to match the one that the status took.
+  // Each term on the log takes one step, to match the one that the status took.
   prove is_status_in_log(after, check, log[..at + 1], log[at].minute()) by {
     history.step_corrected(check, log, at)
     history.step_rechecked(check, log, at)

@@ -40,7 +40,7 @@ spec fn is_within(some_problems: Set<Problem>, problems: Set<Problem>) -> Bool {
 }
 
 // For each need, the problems include all that stand behind one of its items.
-spec fn answers(problems: Set<Problem>, needs: [Need], to_restore: [Set<Problem>]) -> Bool {
+spec fn clears_needs(problems: Set<Problem>, needs: [Need], to_restore: [Set<Problem>]) -> Bool {
   every need in needs {
     any choice in need {
       to_restore.get(Int(choice)) is some(behind) and is_within(behind, problems)
@@ -56,7 +56,7 @@ spec fn is_complete(
 ) -> Bool {
   to_restore.size <= gaps.of_items.items.size and every index, problems in to_restore {
     solves(kitchen, morning, problems.keys(), ItemId(index))
-      and answers(problems, gaps.of_items.items[index], to_restore)
+      and clears_needs(problems, gaps.of_items.items[index], to_restore)
   }
 }
 
@@ -143,7 +143,7 @@ proof fn finds_a_way_back(
     gaps.are_all_of(kitchen, morning, service),
     dish < kitchen.dishes.size
   require is_complete(kitchen, morning, gaps, to_restore), to_restore.size == kitchen.items.size
-  require answers(problems, gaps.of_dishes[dish], to_restore)
+  require clears_needs(problems, gaps.of_dishes[dish], to_restore)
   claim Job { problems: problems.keys() }.would_restore(kitchen, morning, dish)
 
   in_service = service.in_service.items

@@ -3,7 +3,7 @@
 part of harms
 
 // `fewer` is the log with some passes and actions blank.
-spec fn has_fewer_answers(rules: Rules, log: [Entry], fewer: [Entry]) -> Bool {
+spec fn blanks_no_failure(rules: Rules, log: [Entry], fewer: [Entry]) -> Bool {
   fewer.size == log.size and every at, entry in log {
     fewer[at] == entry
       or (entry is :reading(_) | :recheck(_) | :action(_)
@@ -26,7 +26,7 @@ pub spec fn keeps_food_apart(rules: Rules, log: [Entry]) -> Bool {
 }
 
 proof fn places_the_same(rules: Rules, food: Str, log: [Entry], fewer: [Entry], end: Int) {
-  require has_fewer_answers(rules, log, fewer), keeps_food_apart(rules, log), 0 <= end <= log.size
+  require blanks_no_failure(rules, log, fewer), keeps_food_apart(rules, log), 0 <= end <= log.size
   decreases end
   claim history.place(rules, food, fewer[..end]) == history.place(rules, food, log[..end])
   claim if history.place(rules, food, log[..end]) is some(unit) { rules.is_equipment(unit) }
@@ -35,7 +35,7 @@ proof fn places_the_same(rules: Rules, food: Str, log: [Entry], fewer: [Entry], 
 }
 
 proof fn fails_as_long(rules: Rules, check: Check, log: [Entry], fewer: [Entry], end: Int) {
-  require has_fewer_answers(rules, log, fewer), rules.checks.has(check), 0 <= end <= log.size
+  require blanks_no_failure(rules, log, fewer), rules.checks.has(check), 0 <= end <= log.size
   decreases end
   claim if history.is_corrected(check, fewer[..end]) { history.is_corrected(check, log[..end]) }
   claim if history.is_rechecked(check, fewer[..end]) { history.is_rechecked(check, log[..end]) }
@@ -58,7 +58,7 @@ proof fn was_read_no_later(
   now: Int,
   end: Int,
 ) {
-  require has_fewer_answers(rules, log, fewer), rules.checks.has(check), 0 <= end <= log.size
+  require blanks_no_failure(rules, log, fewer), rules.checks.has(check), 0 <= end <= log.size
   require history.runs_forward(log, now),
     every entry in log { not history.replaces(check.of, entry) }
   decreases end
@@ -88,7 +88,7 @@ proof fn speaks_for_as_much(
   now: Int,
   at: Int,
 ) {
-  require has_fewer_answers(rules, log, fewer),
+  require blanks_no_failure(rules, log, fewer),
     keeps_food_apart(rules, log),
     rules.checks.has(check)
   require history.runs_forward(log, now), 0 <= at < log.size
@@ -121,7 +121,7 @@ proof fn rules_out_as_much(
   now: Int,
   at: Int,
 ) {
-  require has_fewer_answers(rules, log, fewer), keeps_food_apart(rules, log)
+  require blanks_no_failure(rules, log, fewer), keeps_food_apart(rules, log)
   require history.runs_forward(log, now), 0 <= at < log.size
   require history.rules_out(rules, food, log[..at], log[at])
   claim history.rules_out(rules, food, fewer[..at], fewer[at])
@@ -149,7 +149,7 @@ proof fn exposes_as_long(
   now: Int,
   end: Int,
 ) {
-  require has_fewer_answers(rules, log, fewer), keeps_food_apart(rules, log)
+  require blanks_no_failure(rules, log, fewer), keeps_food_apart(rules, log)
   require history.runs_forward(log, now), 0 <= end <= log.size
   decreases end
 
@@ -176,7 +176,7 @@ proof fn lost_food_is_unusable(rules: Rules, food: Str, log: [Entry], now: Int) 
 }
 
 proof fn lost_food_stays_out(rules: Rules, food: Str, log: [Entry], fewer: [Entry], now: Int) {
-  require has_fewer_answers(rules, log, fewer), keeps_food_apart(rules, log)
+  require blanks_no_failure(rules, log, fewer), keeps_food_apart(rules, log)
   require history.runs_forward(log, now), was_lost(rules, log, now, food)
   claim history.is_unusable(rules, food, fewer, now)
 
@@ -199,7 +199,7 @@ pub proof fn withdrawals_clear_no_food(
 ) {
   require keeps_food_apart(rules, log), history.runs_forward(log, now)
   require journal.withdraws_earlier_entries(log),
-    withdrawals.takes_out_answers(rules, log, withdrawn)
+    withdrawals.withdraws_all_but_failures(rules, log, withdrawn)
 
   spec judged = history.standing(log, withdrawn)
   claim every food: Text {
