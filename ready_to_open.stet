@@ -8,9 +8,7 @@ import ./src/clock
 import ./src/decision
 import ./src/journal
 import ./src/kitchen
-import ./src/morning
 import ./src/opening
-import ./src/withdrawals
 
 // `now` is the time of the decision.
 pub fn decide(rules: Rules, log: [Entry], now: Time? = none) -> Decision
@@ -63,9 +61,9 @@ pub type CheckStatus = decision.CheckStatus
 pub type UnusableFood = decision.UnusableFood
 pub type Impact = decision.Impact
 pub type Backup = decision.Backup
-pub type Withdrawn = withdrawals.Withdrawn
-pub type Ignored = morning.Ignored
-pub type WhyIgnored = morning.WhyIgnored
+pub type Withdrawn = decision.Withdrawn
+pub type Ignored = decision.Ignored
+pub type WhyIgnored = decision.WhyIgnored
 
 // Input that makes no sense.
 pub type RulesError = kitchen.RulesError

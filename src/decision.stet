@@ -3,8 +3,6 @@ import json { Json }
 import ./checks { Value }
 import ./clock { Time, TimeLimit }
 import ./journal { Action, Placement }
-import ./morning { Ignored }
-import ./withdrawals { Withdrawn }
 
 pub data Decision {
   verdict: Verdict,
@@ -72,3 +70,19 @@ pub type Step =
 pub Step is Json { tag = :member("type") }
 
 pub data Measure { check: Text }
+
+// `by` is the withdrawal. Entries are numbered from 1.
+pub data Withdrawn { entry: Int, by: Int, reason: Text }
+
+// An entry that didn't count, which the manager may believe did. Entries are numbered from 1.
+pub data Ignored { entry: Int, why: WhyIgnored }
+pub Ignored is Json
+
+pub type WhyIgnored =
+  | no_action_yet
+  | no_first_reading
+  | wrong_action
+  | nothing_to_correct
+  | already_withdrawn
+  | failure_stands
+  | food_stays_unusable  // It's never given, but older decisions that have it can still be read.

@@ -1,11 +1,12 @@
 // What a customer must never be served, for `decide`'s claims. These don't lean on readiness.stet's
 // rules for what's in service, so that a mistake in those rules can't excuse one.
 import ./chain { Check, Name, Rules }
+import ./decision { Withdrawn }
 import ./history { is_failure, is_pass, is_replaced_after, is_required_action, spoils }
 import ./journal { Entry, Logged }
 import ./kitchen { Kitchen }
 import ./readiness
-import ./withdrawals { Withdrawn }
+import ./withdrawals
 
 part proofs/harms, proofs/standing
 

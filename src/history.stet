@@ -3,8 +3,8 @@
 import ./chain { Check, Name, Rules }
 import ./checks { Outcome }
 import ./clock { Minute, Time }
+import ./decision { Withdrawn }
 import ./journal { Entry, Withdrawal }
-import ./withdrawals { Withdrawn }
 
 part proofs/history
 

@@ -3,9 +3,8 @@
 import ./chain { Check, Ingredient, Name, Rules }
 import ./checks { Value }
 import ./clock { Time }
-import ./decision { Exposure }
+import ./decision { Exposure, WhyIgnored }
 import ./journal { Entry, Placement }
-import ./morning { WhyIgnored }
 
 pub data Model { rules: Rules, log: List<Entry>, now: Time? = none }
 

@@ -1,8 +1,8 @@
 // Replays the morning's events, to find where each check stands and which food is usable.
-import json { Json }
 import ./chain { Name }
 import ./checks { Failure, Outcome, Status, Value }
 import ./clock { Minute, Time }
+import ./decision { Ignored, WhyIgnored }
 import ./history
 import ./journal { Entry, Event, Logged, is_resolved }
 import ./kitchen { CheckId, ItemId, Kitchen, covers_by_name }
@@ -21,19 +21,6 @@ pub data Stock {
   ruling: Ruling? = none,
   minutes_exposed: Size = 0,  // They're only counted for food that has a limit.
 }
-
-// An entry that didn't count, which the manager may believe did. Entries are numbered from 1.
-pub data Ignored { entry: Int, why: WhyIgnored }
-pub Ignored is Json
-
-pub type WhyIgnored =
-  | no_action_yet
-  | no_first_reading
-  | wrong_action
-  | nothing_to_correct
-  | already_withdrawn
-  | failure_stands
-  | food_stays_unusable  // It's never given, but older decisions that have it can still be read.
 
 pub type Morning {
   pub readonly now: Minute = 0,

@@ -2,15 +2,15 @@
 import ./chain { Ingredient, Name, Rules }
 import ./clock { Minute, Time }
 import ./decision {
-  Backup, Cause, CheckResult, CheckStatus, Decision, Exposure, Fix, Measure, Step, Impact, Listing,
-  Reason, UnusableFood, Verdict,
+  Backup, Cause, CheckResult, CheckStatus, Decision, Exposure, Fix, Ignored, Impact, Listing,
+  Measure, Reason, Step, UnusableFood, Verdict,
 }
 import ./fixes
 import ./harms
 import ./history
 import ./journal { Action, Entry, Event, Placement }
 import ./kitchen { CheckId, ItemId, Kitchen }
-import ./morning { Ignored, Morning, exposes_the_same, is_exposed, is_unusable, minutes_of, replay }
+import ./morning { Morning, exposes_the_same, is_exposed, is_unusable, minutes_of, replay }
 import ./readiness
 import ./service { Fault, assess }
 import ./tracing { Trace }

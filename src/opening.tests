@@ -1,6 +1,5 @@
 import ./generators { every_short_morning, many_mornings, mornings }
 import ./model { Model }
-import ./morning { Ignored }
 import ./samples {
   action, all_but, answer, available_in, discard, fixes_in, reading, recheck, then,
 }

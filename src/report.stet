@@ -5,10 +5,9 @@ import ./checks { Number, Value }
 import ./clock { Time }
 import ./decision {
   Cause, CheckResult, Decision, Exposure, Fix, Impact, Listing, Step, UnusableFood, Verdict,
+  WhyIgnored, Withdrawn,
 }
 import ./journal { Placement }
-import ./morning { WhyIgnored }
-import ./withdrawals { Withdrawn }
 
 table headline(verdict: Verdict) -> Str {
   :open_fully   => "OPEN FULLY"

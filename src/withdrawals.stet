@@ -1,14 +1,11 @@
 // Decides which withdrawals count, and takes their entries out of the morning.
 import ./chain { Rules }
+import ./decision { Ignored, Withdrawn }
 import ./history
 import ./journal { Entry, Event, Logged, is_resolved }
 import ./kitchen { Kitchen }
-import ./morning { Ignored }
 
 part proofs/withdrawals
-
-// `by` is the withdrawal. Entries are numbered from 1.
-pub data Withdrawn { entry: Int, by: Int, reason: Text }
 
 pub data Amended {
   events: List<Logged>,  // That of a withdrawn entry is :nothing, so each entry keeps its number.

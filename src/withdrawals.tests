@@ -1,9 +1,8 @@
 import json
 import ./chain { Rules }
-import ./decision { CheckResult, CheckStatus, Decision, Exposure }
+import ./decision { CheckResult, Decision, Exposure, WhyIgnored }
 import ./generators { mornings, with_withdrawals }
 import ./model { Model }
-import ./morning { WhyIgnored }
 import ./opening
 import ./report
 import ./samples {
