@@ -119,8 +119,9 @@ pub fn Status.failure(self) -> Failure? {
 pub fn Status.is_spoiling(self) -> Bool { @failure() is some(failure) and failure.has_spoiled_food }
 pub fn Status.is_exposing(self) -> Bool { @failure() is some(failure) and failure.is_exposing }
 
-// If no reading speaks for the check, the minute from which none has.
-pub fn Status.unread_since(self) -> Minute? {
+// A check is overdue if it's skipped, or its latest reading that counted, passed or failed, is too
+// old. This is the minute from which that's been so.
+pub fn Status.overdue_since(self) -> Minute? {
   match self {
     :skipped => 0
     :expired(since) => since

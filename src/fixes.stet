@@ -208,7 +208,7 @@ fn with_backup_read(
     invariant every unit in units { Int(unit) < kitchen.items.size }
 
     for fault in before.faults[item] {
-      if fault is :check(check) and needs_a_reading(kitchen, fix.trial.morning, check) {
+      if fault is :check(check) and only_needs_a_reading(kitchen, fix.trial.morning, check) {
         units.add(kitchen.checks[check].subject)
       }
     }
@@ -218,7 +218,9 @@ fn with_backup_read(
     if kitchen.items[unit].kind != :equipment { continue }
     var job = copy fix.job
     for check in kitchen.checks_of(unit) {
-      if needs_a_reading(kitchen, fix.trial.morning, check) { job.problems.push(:check(check)) }
+      if only_needs_a_reading(kitchen, fix.trial.morning, check) {
+        job.problems.push(:check(check))
+      }
     }
 
     scored = trimmed(kitchen, morning, before, score(kitchen, morning, before, job), fix.restores)
@@ -230,7 +232,8 @@ fn with_backup_read(
   none
 }
 
-fn needs_a_reading(kitchen: Kitchen, morning: Morning, check: CheckId) -> Bool {
+// Whether the check stops its subject, and one passing reading would end that, with no repair.
+fn only_needs_a_reading(kitchen: Kitchen, morning: Morning, check: CheckId) -> Bool {
   kitchen.checks[check].level == :critical and morning.statuses[check] is :skipped | :expired(_)
 }
 
@@ -525,7 +528,7 @@ fn can_store(kitchen: Kitchen, morning: Morning, service: Service, unit: ItemId)
   proved require service.is_of(kitchen, morning), Int(unit) < kitchen.items.size
 
   service.in_service[unit] and not kitchen.coverage[unit].any(check => {
-    morning.statuses[check].is_spoiling() or morning.is_unchecked(kitchen, check)
+    morning.statuses[check].is_spoiling() or morning.holds_food_back(kitchen, check)
   })
 }
 

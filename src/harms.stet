@@ -25,7 +25,7 @@ spec fn has_only_old_readings(check: Check, log: [Entry], now: Int) -> Bool {
 
 // A critical check of it has no passing reading that's recent enough. The subject is none for the
 // whole restaurant.
-pub spec fn is_unchecked(rules: Rules, log: [Entry], now: Int, subject: Str?) -> Bool {
+pub spec fn lacks_a_recent_pass(rules: Rules, log: [Entry], now: Int, subject: Str?) -> Bool {
   any check in rules.checks {
     check.of == subject
       and check.level == :critical
@@ -58,7 +58,7 @@ pub spec fn lacks_its_recheck(check: Check, log: [Entry], standing: [Entry]) -> 
 }
 
 pub spec fn is_unsafe(rules: Rules, log: [Entry], now: Int, subject: Str?) -> Bool {
-  is_unchecked(rules, log, now, subject) or is_unmended(rules, log, subject)
+  lacks_a_recent_pass(rules, log, now, subject) or is_unmended(rules, log, subject)
 }
 
 // One of the needs is unsafe, and so is every backup that's approved for it.

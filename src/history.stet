@@ -152,9 +152,9 @@ pub spec fn last_read(check: Check, log: [Entry]) -> Minute? {
   if has_good_reading(check, log) { latest_pass(check, log) } else { none }
 }
 
-// If the check is skipped, or its latest reading that counted is more than `good_for` minutes old,
-// the minute from which that's been so.
-pub spec fn unread_since(check: Check, log: [Entry], now: Int) -> Int? {
+// A check is overdue if it's skipped, or its latest reading that counted is more than `good_for`
+// minutes old. This is the minute from which that's been so.
+pub spec fn overdue_since(check: Check, log: [Entry], now: Int) -> Int? {
   if is_skipped(check, log) { return 0 }
   good_until = (try last_read(check, log)) + (try check.good_for)
   if now > good_until { good_until + 1 } else { none }
@@ -196,9 +196,15 @@ pub spec fn has_left(rules: Rules, food: Str, unit: Str, since: Int, log: [Entry
   }
 }
 
-// Whether the present stock has left a unit that the check covers, since that has gone unread.
-pub spec fn has_left_unread(rules: Rules, check: Check, food: Str, log: [Entry], now: Int) -> Bool {
-  unread_since(check, log, now) is some(since) and any unit: Text {
+// Whether the present stock has left a unit that the check covers, since that became overdue.
+pub spec fn has_left_while_overdue(
+  rules: Rules,
+  check: Check,
+  food: Str,
+  log: [Entry],
+  now: Int,
+) -> Bool {
+  overdue_since(check, log, now) is some(since) and any unit: Text {
     rules.covers(check, unit) and has_left(rules, food, unit, since, log)
   }
 }
@@ -222,7 +228,7 @@ pub spec fn rules_out(rules: Rules, food: Str, before: [Entry], entry: Entry) ->
 pub spec fn speaks_for(rules: Rules, check: Check, food: Str, before: [Entry], now: Int) -> Bool {
   check.of == food
     or rules.covers(check, place(rules, food, before))
-    or has_left_unread(rules, check, food, before, now)
+    or has_left_while_overdue(rules, check, food, before, now)
 }
 
 // Some entry ruled the food out, and no later one replaced it.

@@ -196,13 +196,13 @@ pub fn Model.has_been_covered(self, food: Ingredient, check: Check, end: Int) ->
 
 // Whether the food was in a covered unit at some point since which the check has been skipped or
 // expired, or its failure has been too old.
-fn Model.went_unread(self, food: Ingredient, check: Check, end: Int) -> Bool {
+fn Model.was_covered_while_overdue(self, food: Ingredient, check: Check, end: Int) -> Bool {
   start = if @arrival(food) is some(at) { at + 1 } else { 0 }
   for at in reverse start..end + 1 {
-    is_unread = @is_skipped(check, at) or @is_expired(check, at) or @has_old_failure(check, at)
+    is_overdue = @is_skipped(check, at) or @is_expired(check, at) or @has_old_failure(check, at)
     counts =
       at < end and (@is_bad(at, check) or (@is_good(at, check) and @is_passed(check, at + 1)))
-    if not is_unread or counts { return false }
+    if not is_overdue or counts { return false }
     if @covers(check, @place(food, at)) { return true }
   }
 
@@ -288,7 +288,9 @@ pub fn Model.rules_out(self, check: Check, food: Ingredient, at: Int) -> Bool {
   }
 
   @spoils(at, check)
-    and (check.of == food.name or @covers(check, @place(food, at)) or @went_unread(food, check, at))
+    and (check.of == food.name
+      or @covers(check, @place(food, at))
+      or @was_covered_while_overdue(food, check, at))
 }
 
 pub fn Model.is_cleared(self, check: Check) -> Bool {
@@ -320,7 +322,7 @@ pub fn Model.works(self, name: Str) -> Bool {
 }
 
 pub fn Model.waits_for(self, food: Ingredient, check: Check) -> Bool {
-  check.level == :critical and @went_unread(food, check, @log.size)
+  check.level == :critical and @was_covered_while_overdue(food, check, @log.size)
 }
 
 pub fn Model.can_use(self, food: Ingredient) -> Bool {

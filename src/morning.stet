@@ -115,7 +115,7 @@ fn Morning.wait_until(edit self, kitchen: Kitchen, time: Minute) {
   claim every check: CheckId {
     was = status_of(old self, check)
     now = status_of(self, check)
-    now == was or (now.unread_since() is some(since) and now == was.after_expiry(since))
+    now == was or (now.overdue_since() is some(since) and now == was.after_expiry(since))
   }
 
   claim every log: List<Entry> {
@@ -209,9 +209,9 @@ fn Morning.why_ignored(self, kitchen: Kitchen, event: Event) -> WhyIgnored? {
 pub inline fn Morning.ruling(self, item: ItemId) -> Ruling? { (try @stocks[item]).ruling }
 pub inline fn Morning.place(self, item: ItemId) -> ItemId? { (try @stocks[item]).place }
 
-// Whether the check is critical, and was skipped or its latest reading is too old.
-pub fn Morning.is_unchecked(self, kitchen: Kitchen, check: CheckId) -> Bool {
-  kitchen.checks[check].level == :critical and @statuses[check].unread_since() is not none
+// A critical check that's overdue holds back the food that it covers, even if it has failed too.
+pub fn Morning.holds_food_back(self, kitchen: Kitchen, check: CheckId) -> Bool {
+  kitchen.checks[check].level == :critical and @statuses[check].overdue_since() is not none
 }
 
 // A check that says this unit spoils any food that's put into it.
@@ -307,9 +307,14 @@ fn Morning.stock(self, ingredient: ItemId) -> edit Stock {
   @stocks[ingredient] else panic("an event only names an ingredient as its food")
 }
 
-// Whether no reading speaks for the check, and the stock has left a unit that it covers since then.
-pub fn Stock.has_left_unread(self, kitchen: Kitchen, check: CheckId, status: Status) -> Bool {
-  since = status.unread_since() else return false
+// Whether the check is overdue, and the stock has left a unit that it covers since then.
+pub fn Stock.has_left_while_overdue(
+  self,
+  kitchen: Kitchen,
+  check: CheckId,
+  status: Status,
+) -> Bool {
+  since = status.overdue_since() else return false
   @departures.any(left => left.at >= since and kitchen.coverage[left.unit].has(check))
 }
 
@@ -338,7 +343,7 @@ fn Morning.take_reading(
     // A first reading speaks for the whole night, or for the time since the last one expired,
     // so moving food out ahead of it saves nothing.
     was_there = kitchen.checks_covering(stock.place).has(check)
-      or stock.has_left_unread(kitchen, check, before)
+      or stock.has_left_while_overdue(kitchen, check, before)
     if index == Int(subject) or was_there { stock.rule_unusable(:spoiled(check)) }
   }
 }

@@ -62,14 +62,14 @@ pub spec fn has_left(morning: Morning, item: ItemId, unit: ItemId, since: Int) -
     and any left in stock.departures { left.unit == unit and left.at >= since }
 }
 
-pub spec fn has_left_unread(
+pub spec fn has_left_while_overdue(
   kitchen: Kitchen,
   morning: Morning,
   item: ItemId,
   check: CheckId,
 ) -> Bool {
   morning.stocks.items.get(Int(item)) is some(some(stock))
-    and status_of(morning, check).unread_since() is some(since)
+    and status_of(morning, check).overdue_since() is some(since)
     and any left in stock.departures { left.at >= since and kitchen.covers(check, left.unit) }
 }
 
@@ -118,7 +118,7 @@ spec fn rules_out(kitchen: Kitchen, before: Morning, event: Event, item: ItemId)
       and kitchen.checks.get(Int(check)) is some(rule)
       and (item == rule.subject
         or kitchen.covers(check, place_of(before, item))
-        or has_left_unread(kitchen, before, item, check))
+        or has_left_while_overdue(kitchen, before, item, check))
     :action(_, _) | :nothing => false
     :discard(food) => food == item
     :replace(food, place) | :move(food, place) =>
@@ -290,7 +290,7 @@ pub spec fn is_status_in_log(status: Status, check: chain.Check, log: [Entry], n
     and (status is not :failed(_)) == history.is_corrected(check, log)
     and if status.failure() is some(failure) {
       failure.at == history.latest_failure(check, log)
-        and match history.unread_since(check, log, now) {
+        and match history.overdue_since(check, log, now) {
           some(minute) => failure.expired_since is some(since) and since == minute
           none => failure.expired_since is none
         }

@@ -150,12 +150,12 @@ fn expect_no_reading_would_do(before: Model, fix: Fix) {
     }
 
     for unit in before.rules.equipment {
-      unread = before.rules.checks.filter(check => {
+      to_read = before.rules.checks.filter(check => {
         check.of == unit.name and (before.is_skipped(check, end) or before.is_expired(check, end))
       })
 
-      if unread.is_empty() { continue }
-      readings = unread.map(check => Step.reading(Measure { check: check.name }))
+      if to_read.is_empty() { continue }
+      readings = to_read.map(check => Step.reading(Measure { check: check.name }))
       for others in [without_check(fix.steps, repair.name), without_unit] {
         expect not does_as_well(before, readings + others, fix)
       }

@@ -15,14 +15,14 @@ pub spec fn clears_checks(rules: Rules, log: [Entry], now: Int, subject: Str?) -
   }
 }
 
-// A critical check that's gone unread covers the unit that the food is in, or one that it has left
+// A critical check that's overdue covers the unit that the food is in, or one that it has left
 // since then.
 pub spec fn awaits_a_check(rules: Rules, log: [Entry], now: Int, food: Str) -> Bool {
   any check in rules.checks {
     check.level == :critical
-      and history.unread_since(check, log, now) is not none
+      and history.overdue_since(check, log, now) is not none
       and (rules.covers(check, history.place(rules, food, log))
-        or history.has_left_unread(rules, check, food, log, now))
+        or history.has_left_while_overdue(rules, check, food, log, now))
   }
 }
 

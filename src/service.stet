@@ -5,7 +5,8 @@ import ./history
 import ./journal { Entry }
 import ./kitchen { CheckId, ItemId, Kitchen, Need, are_before }
 import ./morning {
-  Morning, covers_the_same, has_left_unread, is_status_in_log, is_unusable, place_of, status_of,
+  Morning, covers_the_same, has_left_while_overdue, is_status_in_log, is_unusable, place_of,
+  status_of,
 }
 import ./readiness
 
@@ -161,7 +162,7 @@ fn stock_faults(kitchen: Kitchen, morning: Morning, item: ItemId) -> List<Fault>
   var faults = List<Fault>()
   if stock.ruling is not none { faults.push(:unusable_food(item)) }
 
-  // A backup may keep the unit in service, but it doesn't get around a check that's gone unread.
+  // A backup may keep the unit in service, but it doesn't get around a check that's overdue.
   covering = kitchen.checks_covering(stock.place)
   for at, id in covering {
     invariant lists_only_stock_faults(faults, kitchen, morning, item)
@@ -169,7 +170,7 @@ fn stock_faults(kitchen: Kitchen, morning: Morning, item: ItemId) -> List<Fault>
       faults.has(:check(done)) or not waits_for(kitchen, morning, item, done)
     }
 
-    if morning.is_unchecked(kitchen, id) { faults.push(:check(id)) }
+    if morning.holds_food_back(kitchen, id) { faults.push(:check(id)) }
   }
 
   // Nor does moving the food.
@@ -184,8 +185,8 @@ fn stock_faults(kitchen: Kitchen, morning: Morning, item: ItemId) -> List<Fault>
       }
     }
 
-    if morning.is_unchecked(kitchen, id)
-        and stock.has_left_unread(kitchen, id, morning.statuses[id]) {
+    if morning.holds_food_back(kitchen, id)
+        and stock.has_left_while_overdue(kitchen, id, morning.statuses[id]) {
       faults.push_unique(:check(id))
     }
   }

@@ -8,15 +8,15 @@ spec fn is_stopped_by(kitchen: Kitchen, morning: Morning, check: Int, item: Int)
     and stops_service(rule.level, status)
 }
 
-// Whether the check is critical and unread, and covers a unit that the food is in or has left
+// Whether the check is critical and overdue, and covers a unit that the food is in or has left
 // since.
 spec fn waits_for(kitchen: Kitchen, morning: Morning, item: ItemId, check: CheckId) -> Bool {
   kitchen.checks.get(Int(check)) is some(rule)
     and rule.level == :critical
     and morning.statuses.items.get(Int(check)) is some(status)
-    and status.unread_since() is not none
+    and status.overdue_since() is not none
     and (kitchen.covers(check, place_of(morning, item))
-      or has_left_unread(kitchen, morning, item, check))
+      or has_left_while_overdue(kitchen, morning, item, check))
 }
 
 spec fn has_bad_stock(kitchen: Kitchen, morning: Morning, item: Int) -> Bool {

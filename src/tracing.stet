@@ -210,7 +210,7 @@ fn follow(kitchen: Kitchen, morning: Morning, fault: Fault, service: Service, ga
 fn was_carried(kitchen: Kitchen, morning: Morning, fault: Fault, food: ItemId) -> Bool {
   fault is :check(check)
     and morning.stocks[food] is some(stock)
-    and stock.has_left_unread(kitchen, check, morning.statuses[check])
+    and stock.has_left_while_overdue(kitchen, check, morning.statuses[check])
 }
 
 fn first_reached(needs: [Need], reach: SideTable<ItemId, Reach>) -> Reach {

@@ -4,7 +4,11 @@ import ./generators { many_mornings, moving_food, powered_storage, shared_storag
 import ./model { Model }
 import ./samples { restock }
 
-type MovedFoodRule = put_into_spoiling_unit | judged_after_leaving | left_in_time | left_unchecked
+type MovedFoodRule =
+  | put_into_spoiling_unit
+  | judged_after_leaving
+  | left_in_time
+  | left_while_overdue
 
 // The rule on moved food that settles this food's fate by itself, if one does.
 fn deciding_rule(model: Model, food: Ingredient) -> MovedFoodRule? {
@@ -30,7 +34,7 @@ fn deciding_rule(model: Model, food: Ingredient) -> MovedFoodRule? {
   }
 
   if model.place(food, end) is some(unit) and model.works(unit) and not model.can_use(food) {
-    return :left_unchecked
+    return :left_while_overdue
   }
 
   if has_left_in_time { :left_in_time } else { none }

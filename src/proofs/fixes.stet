@@ -9,7 +9,7 @@ spec fn is_clear(kitchen: Kitchen, morning: Morning, check: CheckId) -> Bool {
 spec fn is_no_worse_failure(was: Status, now: Status) -> Bool {
   (was, now) is (:failed(_), :failed(_)) | (:failed(_) | :corrected(_), :corrected(_))
     and now.is_spoiling() == was.is_spoiling()
-    and now.unread_since() == was.unread_since()
+    and now.overdue_since() == was.overdue_since()
     and (was.is_exposing() or not now.is_exposing())
 }
 

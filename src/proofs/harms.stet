@@ -13,20 +13,20 @@ proof fn doubtful_stay_waits(
   require rules.covers(check, history.place(rules, food, log[..at])),
     not is_replaced_after(food, log, at - 1)
   require has_only_old_readings(check, log, history.minute_at(log, at, now))
-  claim history.unread_since(check, log, now) is not none
+  claim history.overdue_since(check, log, now) is not none
   claim rules.covers(check, history.place(rules, food, log))
-    or history.has_left_unread(rules, check, food, log, now)
+    or history.has_left_while_overdue(rules, check, food, log, now)
 
   history.finds_the_latest_pass(check, log)
-  history.stays_or_leaves(rules, food, log, at, history.unread_since(check, log, now) else 0)
+  history.stays_or_leaves(rules, food, log, at, history.overdue_since(check, log, now) else 0)
 }
 
 proof fn outstaying_is_noticed(rules: Rules, log: [Entry], now: Int, food: Str, check: Check) {
   require history.runs_forward(log, now)
 
-  spec is_noticed = history.unread_since(check, log, now) is not none
+  spec is_noticed = history.overdue_since(check, log, now) is not none
     and (rules.covers(check, history.place(rules, food, log))
-      or history.has_left_unread(rules, check, food, log, now))
+      or history.has_left_while_overdue(rules, check, food, log, now))
   claim if outstayed(rules, log, now, food, check) { is_noticed }
 
   prove every at in 0..=log.size {

@@ -88,8 +88,8 @@ pub proof fn covers_the_same(
   spec check = kitchen.rules.checks[Int(id)]
   claim kitchen.covers(id, place_of(morning, item))
     == kitchen.rules.covers(check, history.place(kitchen.rules, food, log))
-  claim has_left_unread(kitchen, morning, item, id)
-    == history.has_left_unread(kitchen.rules, check, food, log, morning.now)
+  claim has_left_while_overdue(kitchen, morning, item, id)
+    == history.has_left_while_overdue(kitchen.rules, check, food, log, morning.now)
 
   prove kitchen.name_of(item) == food
   prove is_stock_in_log(kitchen, morning, item, food, log)
@@ -102,7 +102,7 @@ pub proof fn covers_the_same(
     covers_by_name(kitchen, id, unit, kitchen.items[unit].name)
   }
 
-  since = history.unread_since(check, log, morning.now) else 0
+  since = history.overdue_since(check, log, morning.now) else 0
   prove every name: Text {
     if history.has_left(kitchen.rules, food, name, since, log)
         and kitchen.rules.covers(check, name) {

@@ -17,9 +17,9 @@ proof fn faults_by_name(kitchen: Kitchen, morning: Morning, log: [Entry], item: 
     prove every index, check in kitchen.rules.checks {
       waits_for(kitchen, morning, item, CheckId(index))
         == (check.level == :critical
-          and history.unread_since(check, log, morning.now) is not none
+          and history.overdue_since(check, log, morning.now) is not none
           and (kitchen.rules.covers(check, history.place(kitchen.rules, name, log))
-            or history.has_left_unread(kitchen.rules, check, name, log, morning.now)))
+            or history.has_left_while_overdue(kitchen.rules, check, name, log, morning.now)))
     } by {
       covers_the_same(kitchen, CheckId(index), item, name, morning, log)
     }

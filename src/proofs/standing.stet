@@ -101,10 +101,10 @@ proof fn speaks_for_as_much(
         and not rules.is_equipment(unit))
   }
 
-  if history.has_left_unread(rules, check, food, log[..at], log[at].minute()) {
+  if history.has_left_while_overdue(rules, check, food, log[..at], log[at].minute()) {
     was_read_no_later(rules, check, log, fewer, now, at)
-    since = history.unread_since(check, log[..at], log[at].minute()) else 0
-    sooner = history.unread_since(check, fewer[..at], log[at].minute()) else 0
+    since = history.overdue_since(check, log[..at], log[at].minute()) else 0
+    sooner = history.overdue_since(check, fewer[..at], log[at].minute()) else 0
     prove every unit: Text {
       if history.has_left(rules, food, unit, since, log[..at]) {
         history.has_left(rules, food, unit, sooner, fewer[..at])
