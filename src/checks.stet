@@ -1,6 +1,6 @@
 // Judges one check: whether a reading passes, and what it takes to recover from one that didn't.
 import json { Json }
-import ./clock { Minute }
+import ./clock { Minute, TimeLimit }
 
 pub type Number = Decimal(6)
 
@@ -26,20 +26,16 @@ pub type Level = critical | standard | advisory
 
 // It's the latest failed reading, but a milder failure clears neither flag. They stay set until the
 // check passes, except that replacing a food clears `is_exposing` on that food's own checks.
-pub data Failure {
-  value: Value,
-  at: Minute,
-  expired_since: Minute? = none,  // From then on, it's too old to vouch for any food.
-  has_spoiled_food: Bool,
-  is_exposing: Bool,
-}
+pub data Failure { value: Value, has_spoiled_food: Bool, is_exposing: Bool }
 
+// `at` is the time of the latest reading that counted. Whether that's too old isn't kept anywhere,
+// as `overdue_since` works it out from the time. A pass that's too old is reported as expired.
 pub type Status =
   | skipped
-  | passed
-  | expired(since: Minute)  // That's the first minute at which its pass was too old.
-  | failed(Failure)
-  | corrected(Failure)  // The corrective action is done, and the recheck isn't.
+  | passed(at: Minute)
+  | failed(at: Minute, failure: Failure)
+  // The corrective action is done, and the recheck isn't.
+  | corrected(at: Minute, failure: Failure)
 
 pub fn Range.has(self, number: Number) -> Bool {
   claim result
@@ -111,23 +107,27 @@ pub fn Limits.passing_value(self) -> Value {
 // The failure that still stands, if any.
 pub fn Status.failure(self) -> Failure? {
   match self {
-    :skipped | :passed | :expired(_) => none
-    :failed(failure) | :corrected(failure) => failure
+    :skipped | :passed(_) => none
+    :failed(_, failure) | :corrected(_, failure) => failure
   }
 }
 
 pub fn Status.is_spoiling(self) -> Bool { @failure() is some(failure) and failure.has_spoiled_food }
 pub fn Status.is_exposing(self) -> Bool { @failure() is some(failure) and failure.is_exposing }
 
+pub fn Status.read_at(self) -> Minute? {
+  match self {
+    :skipped => none
+    :passed(at) | :failed(at, _) | :corrected(at, _) => at
+  }
+}
+
 // A check is overdue if it's skipped, or its latest reading that counted, passed or failed, is too
 // old. This is the minute from which that's been so.
-pub fn Status.overdue_since(self) -> Minute? {
-  match self {
-    :skipped => 0
-    :expired(since) => since
-    :failed(failure) | :corrected(failure) => failure.expired_since
-    :passed => none
-  }
+pub fn Status.overdue_since(self, good_for: TimeLimit?, now: Minute) -> Minute? {
+  read_at = @read_at() else return 0
+  good_until = read_at + (try good_for)
+  if now > good_until { good_until + 1 } else { none }
 }
 
 // A bad reading always counts. A good one can't undo a failure before the corrective action, and a
@@ -141,55 +141,45 @@ pub fn Status.after_reading(
   is_recheck: Bool,
 ) -> Status {
   if outcome != :pass {
-    return :failed(Failure {
+    return :failed(at, Failure {
       value,
-      at,
       has_spoiled_food: outcome == :spoiling_failure or @is_spoiling(),
       is_exposing: exposes or @is_exposing(),
     })
   }
 
   match self {
-    :skipped => if is_recheck { :skipped } else { :passed }
-    :failed(_) => self
-    :passed | :expired(_) | :corrected(_) => :passed
+    :skipped => if is_recheck { :skipped } else { :passed(at) }
+    :failed(_, _) => self
+    :passed(_) | :corrected(_, _) => :passed(at)
   }
 }
 
 // The action only counts for a failure that came before it.
 pub fn Status.after_required_action(self) -> Status {
-  if self is :failed(failure) { :corrected(failure) } else { self }
-}
-
-// The latest reading that counted is too old. If it failed, it still needs its recheck.
-pub fn Status.after_expiry(self, since: Minute) -> Status {
-  match self {
-    :skipped | :expired(_) => self
-    :passed => :expired(since)
-    :failed(failure) => :failed(Failure { ..failure, expired_since: since })
-    :corrected(failure) => :corrected(Failure { ..failure, expired_since: since })
-  }
+  if self is :failed(at, failure) { :corrected(at, failure) } else { self }
 }
 
 // What was read of the old stock says nothing about the new, but a failure still needs its recheck.
 pub fn Status.after_restocking(self) -> Status {
   match self {
-    :skipped | :passed | :expired(_) => :skipped
-    :failed(failure) => :failed(Failure { ..failure, is_exposing: false })
-    :corrected(failure) => :corrected(Failure { ..failure, is_exposing: false })
+    :skipped | :passed(_) => :skipped
+    :failed(at, failure) => :failed(at, Failure { ..failure, is_exposing: false })
+    :corrected(at, failure) => :corrected(at, Failure { ..failure, is_exposing: false })
   }
 }
 
 // Whether a check takes its subject out of service.
-pub table stops_service(level: Level, status: Status) -> Bool {
-  _         | :passed                 => false
-  :advisory | _                       => false
-  :standard | :skipped or :expired(_) => false
-  _         | _                       => true
+pub table stops_service(level: Level, status: Status, is_overdue: Bool) -> Bool {
+  :advisory | _                      | _     => false
+  :standard | :skipped or :passed(_) | _     => false
+  :critical | :passed(_)             | false => false
+  _         | _                      | _     => true
 }
 
-claim every status: Status { stops_service(:critical, status) == (status is not :passed) }
-
 claim every status: Status {
-  stops_service(:standard, status) == (status.failure() is not none)
+  every is_overdue: Bool {
+    stops_service(:critical, status, is_overdue) == (status is not :passed(_) or is_overdue)
+      and stops_service(:standard, status, is_overdue) == (status.failure() is not none)
+  }
 }

@@ -38,25 +38,33 @@ fn Status.after(self, degrees: Number, is_recheck: Bool = true) -> Status {
 test "a recheck counts only after the corrective action" {
   warm = Status.skipped.after(43, is_recheck: false)
   expect warm.after(38, is_recheck: each(true, false)) == warm
-  expect stops_service(:critical, warm.after_required_action())
-  expect warm.after_required_action().after(38) == :passed
+  expect stops_service(:critical, warm.after_required_action(), is_overdue: false)
+  expect warm.after_required_action().after(38) == :passed(0)
   expect Status.skipped.after(38) == :skipped
 }
 
 test "a failed recheck needs the action again" {
-  expect Status.skipped.after(43).after_required_action().after(42).after(38) is :failed(_)
+  expect Status.skipped.after(43).after_required_action().after(42).after(38) is :failed(_, _)
 }
 
 test "an action before the failure doesn't answer it" {
-  expect Status.passed.after_required_action().after(43).after(38) is :failed(_)
+  expect Status.passed(0).after_required_action().after(43).after(38) is :failed(_, _)
 }
 
 test "a milder failure doesn't make a unit safe for food" {
   expect Status.skipped.after(50).after_required_action().after(43).is_spoiling()
 }
 
-test "an advisory check never stops service" (status: Status) {
-  expect not stops_service(:advisory, status)
+test "a reading is overdue once it's too old, whether it passed or failed" {
+  status = Status.skipped.after(each<Number>(38, 43), is_recheck: false)
+  expect status.overdue_since(good_for: 60, now: 60) is none
+  expect status.overdue_since(good_for: 60, now: each(61, 1439)) == 61
+  expect status.overdue_since(good_for: none, now: 1439) is none
+  expect Status.skipped.overdue_since(good_for: none, now: 0) == 0
+}
+
+test "an advisory check never stops service" (status: Status, is_overdue: Bool) {
+  expect not stops_service(:advisory, status, is_overdue)
 }
 
 test "a failure only exposes food on a side where it could spoil" {

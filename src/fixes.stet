@@ -2,10 +2,13 @@
 //
 // No fix's effect is estimated. Its steps are recorded on a copy of the morning, as if each reading
 // passed, and the menu is assessed again.
-import ./checks { Status, stops_service }
+import ./checks { Status }
 import ./journal { Event }
 import ./kitchen { CheckId, ItemId, Kitchen, Need, are_before, only_equipment_covers }
-import ./morning { Morning, Ruling, is_spoiling_unit, is_unusable, place_of, status_of }
+import ./morning {
+  Morning, Ruling, is_spoiling_unit, is_stopping, is_unusable, overdue_since_of, place_of,
+  status_of,
+}
 import ./service {
   Fault, Service, are_met, assess, fault_has_a_cause, has_all, has_fault, holds_back, is_ready,
   is_served_by, is_stored_well, ready_items_are_in_service,
@@ -234,7 +237,7 @@ fn with_backup_read(
 
 // Whether the check stops its subject, and one passing reading would end that, with no repair.
 fn only_needs_a_reading(kitchen: Kitchen, morning: Morning, check: CheckId) -> Bool {
-  kitchen.checks[check].level == :critical and morning.statuses[check] is :skipped | :expired(_)
+  morning.stops_subject(kitchen, check) and morning.statuses[check].failure() is none
 }
 
 // Where the fix mends a unit just for the food in it, taking the food elsewhere may be easier.
@@ -590,8 +593,11 @@ fn problem_of(kitchen: Kitchen, morning: Morning, fault: Fault) -> Problem {
   some(:spoiled(check)) = morning.ruling(food) else return :discarded(food)
   is_in_the_way =
     kitchen.checks[check].subject == food or kitchen.checks_covering(morning.place(food)).has(check)
-  is_stopping = stops_service(kitchen.checks[check].level, morning.statuses[check])
-  if is_in_the_way and is_stopping { :check(check) } else { :spoiled(check) }
+  if is_in_the_way and morning.stops_subject(kitchen, check) {
+    :check(check)
+  } else {
+    :spoiled(check)
+  }
 }
 
 fn Problem.covers(self, food: ItemId, ruling: Ruling) -> Bool {
@@ -618,7 +624,7 @@ fn Trial.carry_out(edit self, kitchen: Kitchen, job: Job, left_alone: [ItemId]) 
     invariant @fits(kitchen), checks_are_no_worse(kitchen, old @morning, @morning)
     invariant every id in food_checks {
       Int(id) < kitchen.checks.size
-        and status_of(@morning, id) is not :failed(_)
+        and status_of(@morning, id) is not :failed(_, _)
         and kitchen.items[kitchen.checks[id].subject].kind == :ingredient
     }
 
@@ -628,7 +634,7 @@ fn Trial.carry_out(edit self, kitchen: Kitchen, job: Job, left_alone: [ItemId]) 
 
     :check(id) = problem else continue
     check = kitchen.checks[id]
-    if @morning.statuses[id] is :failed(_) { @record(kitchen, :action(id, check.action)) }
+    if @morning.statuses[id] is :failed(_, _) { @record(kitchen, :action(id, check.action)) }
     if kitchen.items[check.subject].kind == :ingredient {
       food_checks.push(id)
     } else {
@@ -709,11 +715,11 @@ fn Trial.restock(edit self, kitchen: Kitchen, food: ItemId, place: ItemId?) {
   spec restocked = @morning.stocks.items
   own = kitchen.checks_of(food)
   for at, id in own {
-    invariant @fits(kitchen), @morning.stocks.items == restocked
+    invariant @fits(kitchen), @morning.stocks.items == restocked, @morning.now == (old @morning).now
     invariant every index, rule in kitchen.checks {
       was = status_of(old @morning, CheckId(index))
       redone: Status = if own[..at].has(CheckId(index)) and rule.level == :critical {
-        :passed
+        :passed(@morning.now)
       } else {
         :skipped
       }
@@ -729,7 +735,7 @@ fn Trial.restock(edit self, kitchen: Kitchen, food: ItemId, place: ItemId?) {
     }
 
     if @morning.statuses[id] != :skipped { continue }
-    if stops_service(kitchen.checks[id].level, :skipped) { @pass(kitchen, id) }
+    if @morning.stops_subject(kitchen, id) { @pass(kitchen, id) }
   }
 }
 
@@ -737,13 +743,17 @@ fn Trial.pass(edit self, kitchen: Kitchen, check: CheckId) {
   proved require @fits(kitchen), Int(check) < kitchen.checks.size
   claim @fits(kitchen), checks_are_no_worse(kitchen, old @morning, @morning)
   claim @morning.stocks.items == (old @morning).stocks.items
-  claim status_of(@morning, check) == :passed or status_of(old @morning, check) is :failed(_)
+  claim is_clear(kitchen, @morning, check) or status_of(old @morning, check) is :failed(_, _)
+  claim if status_of(old @morning, check) == :skipped {
+    status_of(@morning, check) == :passed(@morning.now)
+  }
+
   claim every other: CheckId {
     other == check or status_of(@morning, other) == status_of(old @morning, other)
   }
 
   status = @morning.statuses[check]
-  if status == :passed { return }
+  if status is :passed(_) and not @morning.is_overdue(kitchen, check) { return }
   @record(
     kitchen,
     :reading(check, kitchen.checks[check].limits.passing_value(), status.failure() is not none),

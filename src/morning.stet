@@ -1,6 +1,6 @@
 // Replays the morning's events, to find where each check stands and which food is usable.
 import ./chain { Name }
-import ./checks { Failure, Outcome, Status, Value }
+import ./checks { Failure, Outcome, Status, Value, stops_service }
 import ./clock { Minute, Time }
 import ./decision { Ignored, WhyIgnored }
 import ./history
@@ -25,7 +25,6 @@ pub data Stock {
 pub type Morning {
   pub readonly now: Minute = 0,
   pub readonly statuses: SideTable<CheckId, Status>,
-  pub readonly latest_passes: SideTable<CheckId, Minute?>,
   pub readonly stocks: SideTable<ItemId, Stock?>,  // Only ingredients have one.
   pub readonly ignored: List<Ignored> = [],
 }
@@ -33,7 +32,6 @@ pub type Morning {
 pub fn Morning.start(kitchen: Kitchen) -> Morning {
   Morning {
     statuses: SideTable<CheckId, Status>.filled(kitchen.checks, :skipped),
-    latest_passes: SideTable<CheckId, Minute?>.filled(kitchen.checks, none),
     stocks: SideTable<ItemId, Stock?>.filled_by(kitchen.items, item => {
       if item.kind == :ingredient { Stock { place: item.storage.first() } } else { none }
     }),
@@ -48,7 +46,7 @@ pub fn replay(kitchen: Kitchen, events: [Logged], now: Time? = none) -> Morning 
 
   // A check that nobody did never counts as passed.
   claim every check: CheckId {
-    if status_of(result, check) is :passed | :expired(_) {
+    if status_of(result, check) is :passed(_) {
       any logged in events { is_pass(kitchen, logged.event, check) }
     }
   }
@@ -71,7 +69,7 @@ pub fn replay(kitchen: Kitchen, events: [Logged], now: Time? = none) -> Morning 
   var morning = Morning.start(kitchen)
   for done, logged in events {
     invariant every check: CheckId {
-      if status_of(morning, check) is :corrected(_) {
+      if status_of(morning, check) is :corrected(_, _) {
         was_corrected(kitchen, events[..done], check)
       }
     }
@@ -111,12 +109,8 @@ fn Morning.wait_until(edit self, kitchen: Kitchen, time: Minute) {
   require time >= @now
   claim @now == time, @fits(kitchen)
 
-  // Time can only change a check by expiring its latest reading.
-  claim every check: CheckId {
-    was = status_of(old self, check)
-    now = status_of(self, check)
-    now == was or (now.overdue_since() is some(since) and now == was.after_expiry(since))
-  }
+  // Time changes no check's status, though its latest reading may become too old.
+  claim @statuses.items == (old @statuses).items
 
   claim every log: List<Entry> {
     if (old self).agrees_with(kitchen, log) { @agrees_with(kitchen, log) }
@@ -125,7 +119,6 @@ fn Morning.wait_until(edit self, kitchen: Kitchen, time: Minute) {
   if time == @now { return }
   @expose_food(kitchen, time - @now)
   @now = time
-  @expire_checks(kitchen)
   prove every log: List<Entry> {
     if (old self).agrees_with(kitchen, log) { @agrees_with(kitchen, log) }
   } by {
@@ -170,38 +163,16 @@ pub fn Morning.exposing_check(self, kitchen: Kitchen, food: ItemId) -> CheckId? 
   judging.filter(check => @statuses[check].is_exposing()).min()
 }
 
-fn Morning.expire_checks(edit self, kitchen: Kitchen) {
-  claim identical(self, Morning { ..old self, statuses: @statuses }),
-    @statuses.items.size == (old @statuses).items.size
-  claim every id: CheckId {
-    is_aged_status(kitchen, old self, @now, id, status_of(self, id))
-  }
-
-  for id: CheckId, check in kitchen.checks {
-    invariant every other: CheckId {
-      if Int(other) < Int(id) {
-        is_aged_status(kitchen, old self, @now, other, status_of(self, other))
-      } else {
-        status_of(self, other) == status_of(old self, other)
-      }
-    }
-
-    read_at = @statuses[id].failure()?.at else @latest_passes[id] else continue
-    good_until = read_at + (check.good_for else continue)
-    if @now > good_until { @statuses[id] = @statuses[id].after_expiry(good_until + 1) }
-  }
-}
-
 fn Morning.why_ignored(self, kitchen: Kitchen, event: Event) -> WhyIgnored? {
   match event {
     :reading(check, value, is_recheck)
       if kitchen.checks[check].limits.judge(value) == :pass => match @statuses[check] {
-        :failed(_) => :no_action_yet
+        :failed(_, _) => :no_action_yet
         :skipped if is_recheck => :no_first_reading
         else => none
       }
     :action(check, did) if did != kitchen.checks[check].action => :wrong_action
-    :action(check, _) if @statuses[check] is not :failed(_) => :nothing_to_correct
+    :action(check, _) if @statuses[check] is not :failed(_, _) => :nothing_to_correct
     else => none
   }
 }
@@ -209,9 +180,36 @@ fn Morning.why_ignored(self, kitchen: Kitchen, event: Event) -> WhyIgnored? {
 pub inline fn Morning.ruling(self, item: ItemId) -> Ruling? { (try @stocks[item]).ruling }
 pub inline fn Morning.place(self, item: ItemId) -> ItemId? { (try @stocks[item]).place }
 
+// If the check is skipped, or its latest reading is too old, the minute from which that's been so.
+pub fn Morning.overdue_since(self, kitchen: Kitchen, check: CheckId) -> Minute? {
+  @statuses[check].overdue_since(kitchen.checks[check].good_for, @now)
+}
+
+pub fn Morning.is_overdue(self, kitchen: Kitchen, check: CheckId) -> Bool {
+  @overdue_since(kitchen, check) is not none
+}
+
+pub fn Morning.stops_subject(self, kitchen: Kitchen, check: CheckId) -> Bool {
+  stops_service(kitchen.checks[check].level, @statuses[check], @is_overdue(kitchen, check))
+}
+
 // A critical check that's overdue holds back the food that it covers, even if it has failed too.
 pub fn Morning.holds_food_back(self, kitchen: Kitchen, check: CheckId) -> Bool {
-  kitchen.checks[check].level == :critical and @statuses[check].overdue_since() is not none
+  kitchen.checks[check].level == :critical and @is_overdue(kitchen, check)
+}
+
+// Whether the check is overdue, and the food has left a unit that it covers since then.
+pub fn Morning.has_left_while_overdue(
+  self,
+  kitchen: Kitchen,
+  food: ItemId,
+  check: CheckId,
+) -> Bool {
+  claim result == left_while_overdue(kitchen, self, food, check)
+
+  @stocks[food] is some(stock)
+    and @overdue_since(kitchen, check) is some(since)
+    and stock.has_left_since(kitchen, check, since)
 }
 
 // A check that says this unit spoils any food that's put into it.
@@ -233,17 +231,16 @@ pub fn Morning.record(edit self, kitchen: Kitchen, event: Event) {
   // Each step of a check's recovery takes the event that it's named for.
   claim every check: CheckId {
     match status_of(self, check) {
-      :failed(_) => is_failure(kitchen, event, check) or status_of(old self, check) is :failed(_)
-      :corrected(_) => not is_failure(kitchen, event, check)
-        and (status_of(old self, check) is :corrected(_)
+      :failed(_, _) =>
+        is_failure(kitchen, event, check) or status_of(old self, check) is :failed(_, _)
+      :corrected(_, _) => not is_failure(kitchen, event, check)
+        and (status_of(old self, check) is :corrected(_, _)
           or is_required_action(kitchen, event, check))
-      :passed => not is_failure(kitchen, event, check)
-        and status_of(old self, check) is not :failed(_)
-        and (status_of(old self, check) == :passed or is_pass(kitchen, event, check))
+      :passed(_) => not is_failure(kitchen, event, check)
+        and status_of(old self, check) is not :failed(_, _)
+        and (status_of(old self, check) is :passed(_) or is_pass(kitchen, event, check))
       :skipped =>
         not is_failure(kitchen, event, check) and status_of(old self, check).failure() is none
-      :expired(_) =>
-        outcome_of(kitchen, event, check) is none and status_of(old self, check) is :expired(_)
     }
   }
 
@@ -269,7 +266,7 @@ pub fn Morning.record(edit self, kitchen: Kitchen, event: Event) {
   claim checks_follow(kitchen, old self, event, self)
 
   // An event takes no time, and only fresh stock resets the minutes that food has used.
-  claim times_follow(kitchen, old self, event, self), minutes_follow(old self, event, self)
+  claim @now == old @now, minutes_follow(old self, event, self)
 
   // Food is where it was last put, and remembers each unit that it has left until it's replaced.
   claim places_follow(old self, event, self)
@@ -307,14 +304,8 @@ fn Morning.stock(self, ingredient: ItemId) -> edit Stock {
   @stocks[ingredient] else panic("an event only names an ingredient as its food")
 }
 
-// Whether the check is overdue, and the stock has left a unit that it covers since then.
-pub fn Stock.has_left_while_overdue(
-  self,
-  kitchen: Kitchen,
-  check: CheckId,
-  status: Status,
-) -> Bool {
-  since = status.overdue_since() else return false
+// Whether it has left a unit that the check covers, at this minute or later.
+fn Stock.has_left_since(self, kitchen: Kitchen, check: CheckId, since: Minute) -> Bool {
   @departures.any(left => left.at >= since and kitchen.coverage[left.unit].has(check))
 }
 
@@ -332,9 +323,9 @@ fn Morning.take_reading(
   subject = kitchen.checks[check].subject
   limits = kitchen.checks[check].limits
   outcome = limits.judge(value)
-  before = @statuses[check]
-  @statuses[check] = before.after_reading(value, @now, outcome, limits.exposes(value), is_recheck)
-  if outcome == :pass { @latest_passes[check] = @now }
+  was_overdue_since = @overdue_since(kitchen, check)
+  @statuses[check] =
+    @statuses[check].after_reading(value, @now, outcome, limits.exposes(value), is_recheck)
   if outcome != :spoiling_failure { return }
 
   for index, edit slot in @stocks.items {
@@ -343,7 +334,7 @@ fn Morning.take_reading(
     // A first reading speaks for the whole night, or for the time since the last one expired,
     // so moving food out ahead of it saves nothing.
     was_there = kitchen.checks_covering(stock.place).has(check)
-      or stock.has_left_while_overdue(kitchen, check, before)
+      or (was_overdue_since is some(since) and stock.has_left_since(kitchen, check, since))
     if index == Int(subject) or was_there { stock.rule_unusable(:spoiled(check)) }
   }
 }

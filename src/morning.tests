@@ -18,14 +18,14 @@ test "a check with no reading is skipped" {
 test "only the required action, for the same check, lets a recheck count" {
   warm = reading(walk_in, 43)
   cold = recheck(walk_in, 38)
-  expect status_after([warm, action(walk_in, reset), cold]) == :passed
-  expect status_after([warm, action(walk_in, "shut the door"), cold]) is :failed(_)
-  expect status_after([warm, action(reach_in, reset), cold]) is :failed(_)
-  expect status_after([warm, cold, action(walk_in, reset)]) is :corrected(_)
+  expect status_after([warm, action(walk_in, reset), cold]) == :passed(0)
+  expect status_after([warm, action(walk_in, "shut the door"), cold]) is :failed(_, _)
+  expect status_after([warm, action(reach_in, reset), cold]) is :failed(_, _)
+  expect status_after([warm, cold, action(walk_in, reset)]) is :corrected(_, _)
 }
 
 test "a check that passed can fail later" {
-  expect status_after([reading(walk_in, 38), reading(walk_in, 43)]) is :failed(_)
+  expect status_after([reading(walk_in, 38), reading(walk_in, 43)]) is :failed(_, _)
 }
 
 fn unusable_after(log: [Entry]) -> List<Text> {
@@ -78,5 +78,5 @@ test "an ingredient's own check or the manager can rule it unusable" {
 
 test "fresh stock has to be checked afresh, and doesn't answer a failure" {
   expect status_after([answer(in_date, true), restock("chicken")], in_date) == :skipped
-  expect status_after([answer(in_date, false), restock("chicken")], in_date) is :failed(_)
+  expect status_after([answer(in_date, false), restock("chicken")], in_date) is :failed(_, _)
 }

@@ -37,8 +37,14 @@ pub spec fn status_of(morning: Morning, check: CheckId) -> Status {
   morning.statuses.items.get(Int(check)) else :skipped
 }
 
-spec fn latest_pass_of(morning: Morning, check: CheckId) -> Minute? {
-  try morning.latest_passes.items.get(Int(check))
+pub spec fn overdue_since_of(kitchen: Kitchen, morning: Morning, check: CheckId) -> Minute? {
+  status_of(morning, check).overdue_since(kitchen.checks.get(Int(check))?.good_for, morning.now)
+}
+
+pub spec fn is_stopping(kitchen: Kitchen, morning: Morning, check: CheckId) -> Bool {
+  is_overdue = overdue_since_of(kitchen, morning, check) is not none
+  kitchen.checks.get(Int(check)) is some(rule)
+    and stops_service(rule.level, status_of(morning, check), is_overdue)
 }
 
 pub spec fn is_unusable(morning: Morning, item: ItemId) -> Bool {
@@ -62,14 +68,14 @@ pub spec fn has_left(morning: Morning, item: ItemId, unit: ItemId, since: Int) -
     and any left in stock.departures { left.unit == unit and left.at >= since }
 }
 
-pub spec fn has_left_while_overdue(
+pub spec fn left_while_overdue(
   kitchen: Kitchen,
   morning: Morning,
   item: ItemId,
   check: CheckId,
 ) -> Bool {
   morning.stocks.items.get(Int(item)) is some(some(stock))
-    and status_of(morning, check).overdue_since() is some(since)
+    and overdue_since_of(kitchen, morning, check) is some(since)
     and any left in stock.departures { left.at >= since and kitchen.covers(check, left.unit) }
 }
 
@@ -78,7 +84,7 @@ spec fn is_next_status(
   check: CheckId,
   before: Status,
   event: Event,
-  now: Int,
+  now: Minute,
   after: Status,
 ) -> Bool {
   passes = is_pass(kitchen, event, check)
@@ -86,20 +92,20 @@ spec fn is_next_status(
     kitchen.checks.get(Int(check)) is some(rule) and is_replacement(event, rule.subject)
   if is_failure(kitchen, event, check) {
     spoils = outcome_of(kitchen, event, check) == :spoiling_failure
-    return after is :failed(failure)
-      and failure.at == now
-      and failure.expired_since is none
+    return after is :failed(at, _)
+      and at == now
       and after.is_spoiling() == (spoils or before.is_spoiling())
       and after.is_exposing() == (exposes(kitchen, event, check) or before.is_exposing())
   }
 
   after == match before {
-    :skipped if passes and event is :reading(_, _, false) => Status.passed
-    :passed | :expired(_) if is_restocked => :skipped
-    :failed(failure) if is_restocked => :failed(Failure { ..failure, is_exposing: false })
-    :corrected(failure) if is_restocked => :corrected(Failure { ..failure, is_exposing: false })
-    :failed(failure) if is_required_action(kitchen, event, check) => :corrected(failure)
-    :corrected(_) | :expired(_) if passes => :passed
+    :skipped if passes and event is :reading(_, _, false) => Status.passed(now)
+    :passed(_) if is_restocked => :skipped
+    :failed(at, failure) if is_restocked => :failed(at, Failure { ..failure, is_exposing: false })
+    :corrected(at, failure) if is_restocked =>
+      :corrected(at, Failure { ..failure, is_exposing: false })
+    :failed(at, failure) if is_required_action(kitchen, event, check) => :corrected(at, failure)
+    :corrected(_, _) | :passed(_) if passes => :passed(now)
     else => before
   }
 }
@@ -118,7 +124,7 @@ spec fn rules_out(kitchen: Kitchen, before: Morning, event: Event, item: ItemId)
       and kitchen.checks.get(Int(check)) is some(rule)
       and (item == rule.subject
         or kitchen.covers(check, place_of(before, item))
-        or has_left_while_overdue(kitchen, before, item, check))
+        or left_while_overdue(kitchen, before, item, check))
     :action(_, _) | :nothing => false
     :discard(food) => food == item
     :replace(food, place) | :move(food, place) =>
@@ -136,13 +142,6 @@ pub spec fn checks_follow(kitchen: Kitchen, before: Morning, event: Event, after
       before.now,
       status_of(after, check),
     )
-  }
-}
-
-spec fn times_follow(kitchen: Kitchen, before: Morning, event: Event, after: Morning) -> Bool {
-  after.now == before.now and every check: CheckId {
-    latest_pass_of(after, check)
-      == if is_pass(kitchen, event, check) { before.now } else { latest_pass_of(before, check) }
   }
 }
 
@@ -217,40 +216,11 @@ spec fn has_aged(
     }
 }
 
-// A reading that's too old by now has expired, and any other status is as it was.
-spec fn is_aged_status(
-  kitchen: Kitchen,
-  before: Morning,
-  now: Int,
-  check: CheckId,
-  after: Status,
-) -> Bool {
-  was = status_of(before, check)
-  limit = kitchen.checks.get(Int(check))?.good_for else return after == was
-  if was == :passed
-      and latest_pass_of(before, check) is some(passed_at)
-      and now - passed_at > limit {
-    return after is :expired(since) and since == passed_at + limit + 1
-  }
-
-  match (was, after) {
-    (:failed(failure), :failed(aged)) | (:corrected(failure), :corrected(aged))
-      if now - failure.at > limit => aged.expired_since is some(since)
-        and since == failure.at + limit + 1
-        and aged == Failure { ..failure, expired_since: since }
-    else => after == was
-  }
-}
-
 // All that happened between the two is that time passed.
 spec fn has_waited(kitchen: Kitchen, before: Morning, after: Morning) -> Bool {
   after.now >= before.now
-    and after.statuses.items.size == before.statuses.items.size
+    and after.statuses.items == before.statuses.items
     and after.stocks.items.size == before.stocks.items.size
-    and after.latest_passes.items == before.latest_passes.items
-    and (every check: CheckId {
-      is_aged_status(kitchen, before, after.now, check, status_of(after, check))
-    })
     and every item: ItemId {
       has_aged(kitchen, before, after.now - before.now, after, item)
     }
@@ -282,29 +252,18 @@ spec fn was_rechecked(kitchen: Kitchen, events: [Logged], check: CheckId) -> Boo
 }
 
 // Whether it's the status that history.stet finds for the check in the log.
-pub spec fn is_status_in_log(status: Status, check: chain.Check, log: [Entry], now: Int) -> Bool {
-  (status is :passed | :expired(_)) == history.has_passed(check, log)
-    and (status is :expired(_)) == history.has_expired(check, log, now)
-    and not (status is :expired(since) and history.expiry(check, log) != since)
+pub spec fn is_status_in_log(status: Status, check: chain.Check, log: [Entry]) -> Bool {
+  (status is :passed(_)) == history.has_passed(check, log)
     and (status == :skipped) == history.is_skipped(check, log)
-    and (status is not :failed(_)) == history.is_corrected(check, log)
-    and if status.failure() is some(failure) {
-      failure.at == history.latest_failure(check, log)
-        and match history.overdue_since(check, log, now) {
-          some(minute) => failure.expired_since is some(since) and since == minute
-          none => failure.expired_since is none
-        }
-    } else {
-      true
-    }
+    and (status is not :failed(_, _)) == history.is_corrected(check, log)
+    and status.read_at() == history.last_read(check, log)
     and status.is_spoiling() == history.is_spoiling(check, log)
     and status.is_exposing() == history.is_exposing(check, log)
 }
 
 spec fn Morning.checks_agree(self, kitchen: Kitchen, log: [Entry]) -> Bool {
   @statuses.items.size == kitchen.checks.size and every index, check in kitchen.rules.checks {
-    is_status_in_log(status_of(self, CheckId(index)), check, log, @now)
-      and latest_pass_of(self, CheckId(index)) == history.latest_pass(check, log)
+    is_status_in_log(status_of(self, CheckId(index)), check, log)
   }
 }
 
@@ -349,7 +308,6 @@ pub spec fn Morning.agrees_with(self, kitchen: Kitchen, log: [Entry]) -> Bool {
 // advisory check is spoiling or exposing food, and no usable food is in a unit that's spoiling it.
 pub spec fn Morning.fits(self, kitchen: Kitchen) -> Bool {
   @statuses.items.size == kitchen.checks.size
-    and @latest_passes.items.size == kitchen.checks.size
     and @stocks.items.size == kitchen.items.size
     and (every index, check in kitchen.checks {
       status = @statuses.items[index]

@@ -333,19 +333,18 @@ fn check_results(kitchen: Kitchen, morning: Morning) -> List<CheckResult> {
   var results = List<CheckResult>()
   for id: CheckId, check in kitchen.checks {
     status: CheckStatus = match morning.statuses[id] {
-      :passed => :passed
       :skipped => :skipped
-      :expired(_) => :expired
-      :failed(_) => :failed
-      :corrected(_) => :awaiting_recheck
+      :passed(_) => if morning.is_overdue(kitchen, id) { :expired } else { :passed }
+      :failed(_, _) => :failed
+      :corrected(_, _) => :awaiting_recheck
     }
 
-    passed_at = morning.latest_passes[id].map(minute => Time { minute })
+    read_at = morning.statuses[id].read_at().map(minute => Time { minute })
     results.push(CheckResult {
       name: check.name,
       status,
       failed_with: morning.statuses[id].failure()?.value,
-      passed_at: if status == :expired { passed_at } else { none },
+      passed_at: if status == :expired { read_at } else { none },
       good_for: if status == :expired { check.good_for } else { none },
     })
   }

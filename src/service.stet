@@ -1,12 +1,11 @@
 // Follows failures through the kitchen's links, to find what's in service and what can be served.
 import ./chain { Name }
-import ./checks { stops_service }
 import ./history
 import ./journal { Entry }
 import ./kitchen { CheckId, ItemId, Kitchen, Need, are_before }
 import ./morning {
-  Morning, covers_the_same, has_left_while_overdue, is_status_in_log, is_unusable, place_of,
-  status_of,
+  Morning, covers_the_same, left_while_overdue, is_stopping, is_unusable, overdue_since_of,
+  place_of,
 }
 import ./readiness
 
@@ -43,7 +42,8 @@ pub fn assess(kitchen: Kitchen, morning: Morning) -> Service {
   claim every index, check in kitchen.checks {
     if check.level == :critical
         and morning.statuses.items.get(index) is some(status)
-        and status != :passed {
+        and (status is not :passed(_)
+          or overdue_since_of(kitchen, morning, CheckId(index)) is not none) {
       result.in_service.items.get(Int(check.subject)) != true
     }
   }
@@ -146,7 +146,7 @@ fn find_faults(kitchen: Kitchen, morning: Morning) -> SideTable<ItemId, List<Fau
           or any done in 0..Int(id) { is_stopped_by(kitchen, morning, done, index) })
     }
 
-    if stops_service(check.level, morning.statuses[id]) { faults[check.subject].push(:check(id)) }
+    if morning.stops_subject(kitchen, id) { faults[check.subject].push(:check(id)) }
   }
 
   faults
@@ -175,7 +175,7 @@ fn stock_faults(kitchen: Kitchen, morning: Morning, item: ItemId) -> List<Fault>
 
   // Nor does moving the food.
   if stock.departures.is_empty() { return faults }
-  left_behind = stock.departures.flat_map(left => kitchen.coverage[left.unit]).sorted()
+  left_behind = checks_left_behind(kitchen, morning, item)
   for at, id in left_behind {
     invariant lists_only_stock_faults(faults, kitchen, morning, item)
     invariant every done: CheckId {
@@ -185,11 +185,32 @@ fn stock_faults(kitchen: Kitchen, morning: Morning, item: ItemId) -> List<Fault>
       }
     }
 
-    if morning.holds_food_back(kitchen, id)
-        and stock.has_left_while_overdue(kitchen, id, morning.statuses[id]) {
-      faults.push_unique(:check(id))
-    }
+    faults.push_unique(:check(id))
   }
 
   faults
+}
+
+// The critical checks that were overdue when the food left a unit that they cover, and still are.
+fn checks_left_behind(kitchen: Kitchen, morning: Morning, food: ItemId) -> List<CheckId> {
+  proved require morning.fits(kitchen), Int(food) < kitchen.items.size
+  claim never panics
+  claim every id: CheckId {
+    result.has(id)
+      == (kitchen.checks.get(Int(id))?.level == :critical
+        and left_while_overdue(kitchen, morning, food, id))
+  }
+
+  stock = morning.stocks[food] else return []
+  covering = stock.departures.flat_map(left => kitchen.coverage[left.unit])
+  prove every id: CheckId {
+    covering.has(id) or not left_while_overdue(kitchen, morning, food, id)
+  }
+
+  var found = covering.filter(id => {
+    morning.holds_food_back(kitchen, id) and morning.has_left_while_overdue(kitchen, food, id)
+  })
+
+  found.sort()
+  found
 }

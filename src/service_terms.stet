@@ -3,9 +3,8 @@ part of service
 
 spec fn is_stopped_by(kitchen: Kitchen, morning: Morning, check: Int, item: Int) -> Bool {
   kitchen.checks.get(check) is some(rule)
-    and morning.statuses.items.get(check) is some(status)
     and Int(rule.subject) == item
-    and stops_service(rule.level, status)
+    and is_stopping(kitchen, morning, CheckId(check))
 }
 
 // Whether the check is critical and overdue, and covers a unit that the food is in or has left
@@ -13,10 +12,9 @@ spec fn is_stopped_by(kitchen: Kitchen, morning: Morning, check: Int, item: Int)
 spec fn waits_for(kitchen: Kitchen, morning: Morning, item: ItemId, check: CheckId) -> Bool {
   kitchen.checks.get(Int(check)) is some(rule)
     and rule.level == :critical
-    and morning.statuses.items.get(Int(check)) is some(status)
-    and status.overdue_since() is not none
+    and overdue_since_of(kitchen, morning, check) is not none
     and (kitchen.covers(check, place_of(morning, item))
-      or has_left_while_overdue(kitchen, morning, item, check))
+      or left_while_overdue(kitchen, morning, item, check))
 }
 
 spec fn has_bad_stock(kitchen: Kitchen, morning: Morning, item: Int) -> Bool {

@@ -208,9 +208,7 @@ fn follow(kitchen: Kitchen, morning: Morning, fault: Fault, service: Service, ga
 
 // Whether the food brought the fault along, from a unit that it has left.
 fn was_carried(kitchen: Kitchen, morning: Morning, fault: Fault, food: ItemId) -> Bool {
-  fault is :check(check)
-    and morning.stocks[food] is some(stock)
-    and stock.has_left_while_overdue(kitchen, check, morning.statuses[check])
+  fault is :check(check) and morning.has_left_while_overdue(kitchen, food, check)
 }
 
 fn first_reached(needs: [Need], reach: SideTable<ItemId, Reach>) -> Reach {

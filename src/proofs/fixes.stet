@@ -2,23 +2,23 @@
 part of fixes
 
 spec fn is_clear(kitchen: Kitchen, morning: Morning, check: CheckId) -> Bool {
-  rule = kitchen.checks.get(Int(check)) else return true
-  not stops_service(rule.level, status_of(morning, check))
+  not is_stopping(kitchen, morning, check)
 }
 
 spec fn is_no_worse_failure(was: Status, now: Status) -> Bool {
-  (was, now) is (:failed(_), :failed(_)) | (:failed(_) | :corrected(_), :corrected(_))
+  (was, now) is (:failed(_, _), :failed(_, _))
+      | (:failed(_, _) | :corrected(_, _), :corrected(_, _))
     and now.is_spoiling() == was.is_spoiling()
-    and now.overdue_since() == was.overdue_since()
+    and now.read_at() == was.read_at()
     and (was.is_exposing() or not now.is_exposing())
 }
 
 spec fn checks_are_no_worse(kitchen: Kitchen, before: Morning, after: Morning) -> Bool {
-  every check: CheckId {
+  after.now == before.now and every check: CheckId {
     (was, now) = (status_of(before, check), status_of(after, check))
     now == was
       or is_no_worse_failure(was, now)
-      or now == :passed
+      or now == :passed(after.now)
       or (now == :skipped and is_clear(kitchen, after, check))
   }
 }

@@ -15,13 +15,12 @@ proof fn keeps_agreeing(
   require checks_follow(kitchen, before, event, after),
     rulings_follow(kitchen, before, event, after)
   require places_follow(before, event, after), departures_follow(before, event, after)
-  require times_follow(kitchen, before, event, after), minutes_follow(before, event, after)
+  require after.now == before.now, minutes_follow(before, event, after)
   require before.now == log[at].minute()
   claim after.agrees_with(kitchen, log[..at + 1])
 
   prove every index, check in kitchen.rules.checks {
-    is_status_in_log(status_of(after, CheckId(index)), check, log[..at + 1], after.now)
-      and latest_pass_of(after, CheckId(index)) == history.latest_pass(check, log[..at + 1])
+    is_status_in_log(status_of(after, CheckId(index)), check, log[..at + 1])
   } by {
     id = CheckId(index)
     status_keeps_agreeing(kitchen, id, status_of(before, id), event, status_of(after, id), log, at)
@@ -57,15 +56,15 @@ proof fn status_keeps_agreeing(
   at: Int,
 ) {
   require 0 <= at < log.size, event.stands_for(kitchen, log[at]), Int(id) < kitchen.checks.size
-  require is_status_in_log(before, kitchen.rules.checks[Int(id)], log[..at], log[at].minute())
+  require is_status_in_log(before, kitchen.rules.checks[Int(id)], log[..at])
   require is_next_status(kitchen, id, before, event, log[at].minute(), after)
-  claim is_status_in_log(after, kitchen.rules.checks[Int(id)], log[..at + 1], log[at].minute())
+  claim is_status_in_log(after, kitchen.rules.checks[Int(id)], log[..at + 1])
 
   check = kitchen.rules.checks[Int(id)]
   means_the_same_to_a_check(kitchen, id, event, log[at])
 
   // Each term on the log takes one step, to match the one that the status took.
-  prove is_status_in_log(after, check, log[..at + 1], log[at].minute()) by {
+  prove is_status_in_log(after, check, log[..at + 1]) by {
     history.step_corrected(check, log, at)
     history.step_rechecked(check, log, at)
     history.step_good_reading(check, log, at)
@@ -88,7 +87,7 @@ pub proof fn covers_the_same(
   spec check = kitchen.rules.checks[Int(id)]
   claim kitchen.covers(id, place_of(morning, item))
     == kitchen.rules.covers(check, history.place(kitchen.rules, food, log))
-  claim has_left_while_overdue(kitchen, morning, item, id)
+  claim left_while_overdue(kitchen, morning, item, id)
     == history.has_left_while_overdue(kitchen.rules, check, food, log, morning.now)
 
   prove kitchen.name_of(item) == food
