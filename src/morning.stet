@@ -347,7 +347,7 @@ fn Morning.put(edit self, kitchen: Kitchen, ingredient: ItemId, place: ItemId?) 
   edit stock = @stock(ingredient)
   if stock.place is some(unit) {
     // Only the latest departure from a unit matters.
-    stock.departures.retain(left => left.unit != unit or left.at > now)
+    stock.departures.retain(left => left.unit != unit)
     stock.departures.push(Departure { unit, at: now })
   }
 

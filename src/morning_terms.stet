@@ -306,6 +306,7 @@ pub spec fn Morning.agrees_with(self, kitchen: Kitchen, log: [Entry]) -> Bool {
 
 // It has a status for each check and a stock for each ingredient, in that food's own storage. No
 // advisory check is spoiling or exposing food, and no usable food is in a unit that's spoiling it.
+// No food has left a unit later than now.
 pub spec fn Morning.fits(self, kitchen: Kitchen) -> Bool {
   @statuses.items.size == kitchen.checks.size
     and @stocks.items.size == kitchen.items.size
@@ -316,7 +317,9 @@ pub spec fn Morning.fits(self, kitchen: Kitchen) -> Bool {
     and every index, slot in @stocks.items {
       match slot {
         some(stock) => kitchen.can_keep(ItemId(index), stock.place)
-          and (every left in stock.departures { Int(left.unit) < kitchen.items.size })
+          and (every left in stock.departures {
+            Int(left.unit) < kitchen.items.size and left.at <= @now
+          })
           and (stock.ruling is not none or not is_spoiling_unit(kitchen, self, stock.place))
           and not (stock.ruling is some(:spoiled(check)) and Int(check) >= kitchen.checks.size)
         none => kitchen.items[index].kind != :ingredient
