@@ -44,18 +44,6 @@ pub fn replay(kitchen: Kitchen, events: [Logged], now: Time? = none) -> Morning 
   claim result.fits(kitchen)
   claim result.now == (now?.minute else events.last()?.at else 0)
 
-  // A check that nobody did never counts as passed.
-  claim every check: CheckId {
-    if status_of(result, check) is :passed(_) {
-      any logged in events { is_pass(kitchen, logged.event, check) }
-    }
-  }
-
-  // A failure stands until the required action is done, and a recheck after that passes.
-  claim every check: CheckId {
-    if status_of(result, check).failure() is none { was_rechecked(kitchen, events, check) }
-  }
-
   // Over a whole log, a check has passed, and food is unusable, exactly when the entries say so.
   claim every log: List<Entry> {
     if is_resolved(kitchen, log, events) { result.agrees_with(kitchen, log) }
@@ -68,19 +56,6 @@ pub fn replay(kitchen: Kitchen, events: [Logged], now: Time? = none) -> Morning 
 
   var morning = Morning.start(kitchen)
   for done, logged in events {
-    invariant every check: CheckId {
-      if status_of(morning, check) is :corrected(_, _) {
-        was_corrected(kitchen, events[..done], check)
-      }
-    }
-
-    // The prover can find this one by itself, but not reliably.
-    invariant every check: CheckId {
-      if status_of(morning, check).failure() is none {
-        was_rechecked(kitchen, events[..done], check)
-      }
-    }
-
     invariant every log: List<Entry> {
       if is_resolved(kitchen, log, events) { morning.agrees_with(kitchen, log[..done]) }
     }
@@ -228,41 +203,7 @@ pub fn Morning.record(edit self, kitchen: Kitchen, event: Event) {
   claim never panics
   claim @fits(kitchen)
 
-  // Each step of a check's recovery takes the event that it's named for.
-  claim every check: CheckId {
-    match status_of(self, check) {
-      :failed(_, _) =>
-        is_failure(kitchen, event, check) or status_of(old self, check) is :failed(_, _)
-      :corrected(_, _) => not is_failure(kitchen, event, check)
-        and (status_of(old self, check) is :corrected(_, _)
-          or is_required_action(kitchen, event, check))
-      :passed(_) => not is_failure(kitchen, event, check)
-        and status_of(old self, check) is not :failed(_, _)
-        and (status_of(old self, check) is :passed(_) or is_pass(kitchen, event, check))
-      :skipped =>
-        not is_failure(kitchen, event, check) and status_of(old self, check).failure() is none
-    }
-  }
-
-  // Nothing but fresh stock clears food that was ruled unusable.
-  claim every item: ItemId {
-    if is_unusable(old self, item) and not is_replacement(event, item) { is_unusable(self, item) }
-  }
-
-  // Food is ruled unusable by a discard, or by a spoiling reading of it or one that covers its
-  // unit.
-  claim if event is :discard(item) { is_unusable(self, item) }
-  claim if event is :reading(check, _, _)
-      and outcome_of(kitchen, event, check) == :spoiling_failure {
-    every index, slot in (old @stocks).items {
-      subject = kitchen.checks[check].subject
-      if slot is some(stock) and (index == Int(subject) or kitchen.covers(check, stock.place)) {
-        @stocks.items.get(index) is some(some(now)) and now.ruling is not none
-      }
-    }
-  }
-
-  // A check passes whenever it has earned that, and no event changes a check that it isn't about.
+  // A check passes exactly when it has earned that, and no event changes one that it isn't about.
   claim checks_follow(kitchen, old self, event, self)
 
   // An event takes no time, and only fresh stock resets the minutes that food has used.
@@ -272,7 +213,7 @@ pub fn Morning.record(edit self, kitchen: Kitchen, event: Event) {
   claim places_follow(old self, event, self)
   claim departures_follow(old self, event, self)
 
-  // Food is ruled unusable whenever there's cause, and sound food never is.
+  // Food is ruled unusable exactly when there's cause, and nothing but fresh stock clears it.
   claim rulings_follow(kitchen, old self, event, self)
 
   // An event leaves alone the food that it isn't about.

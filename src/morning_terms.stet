@@ -226,31 +226,6 @@ spec fn has_waited(kitchen: Kitchen, before: Morning, after: Morning) -> Bool {
     }
 }
 
-// Every failure is followed by the required action.
-spec fn was_corrected(kitchen: Kitchen, events: [Logged], check: CheckId) -> Bool {
-  every failed_at in 0..events.size {
-    if is_failure(kitchen, events[failed_at].event, check) {
-      any acted_at in failed_at + 1..events.size {
-        is_required_action(kitchen, events[acted_at].event, check)
-      }
-    }
-  }
-}
-
-// Every failure is followed by the required action, and that by a passing reading.
-spec fn was_rechecked(kitchen: Kitchen, events: [Logged], check: CheckId) -> Bool {
-  every failed_at in 0..events.size {
-    if is_failure(kitchen, events[failed_at].event, check) {
-      any acted_at in failed_at + 1..events.size {
-        is_required_action(kitchen, events[acted_at].event, check)
-          and any passed_at in acted_at + 1..events.size {
-            is_pass(kitchen, events[passed_at].event, check)
-          }
-      }
-    }
-  }
-}
-
 // Whether it's the status that history.stet finds for the check in the log.
 pub spec fn is_status_in_log(status: Status, check: chain.Check, log: [Entry]) -> Bool {
   (status is :passed(_)) == history.has_passed(check, log)

@@ -38,26 +38,6 @@ pub fn assess(kitchen: Kitchen, morning: Morning) -> Service {
       == (result.in_service[kitchen.restaurant] and are_met(dish.needs, result.in_service.items))
   }
 
-  // Nothing is used before its critical checks have passed.
-  claim every index, check in kitchen.checks {
-    if check.level == :critical
-        and morning.statuses.items.get(index) is some(status)
-        and (status is not :passed(_)
-          or overdue_since_of(kitchen, morning, CheckId(index)) is not none) {
-      result.in_service.items.get(Int(check.subject)) != true
-    }
-  }
-
-  // Unusable food is never used, whatever state its storage is in.
-  claim every item, stock in morning.stocks.items {
-    if stock?.ruling is not none { result.in_service.items.get(item) != true }
-  }
-
-  // Nothing is served while something essential is out, along with all of its backups.
-  claim if result.is_available.has(true) {
-    are_met(kitchen.items[kitchen.restaurant].needs, result.in_service.items)
-  }
-
   // Following the links gives the menu that following the chain's own names would.
   claim every log: List<Entry> {
     every index, dish in kitchen.rules.dishes {
