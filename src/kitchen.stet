@@ -4,7 +4,7 @@ import ./chain { Name, Rules }
 import ./checks { Level, Limits }
 import ./clock { TimeLimit }
 
-part kitchen_terms
+part terms/kitchen
 
 const restaurant_name = "the restaurant"
 

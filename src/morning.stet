@@ -3,11 +3,12 @@ import ./chain { Name }
 import ./checks { Failure, Outcome, Status, Value, stops_service }
 import ./clock { Minute, Time }
 import ./decision { Ignored, WhyIgnored }
-import ./history
 import ./journal { Entry, Event, Logged, is_resolved }
 import ./kitchen { CheckId, ItemId, Kitchen, covers_by_name }
+import ./proofs/logs
+import ./terms/history
 
-part morning_terms, proofs/morning
+part terms/morning, proofs/morning
 
 // Why food is unusable.
 pub type Ruling = discarded | spoiled(CheckId)

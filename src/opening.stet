@@ -6,13 +6,15 @@ import ./decision {
   Measure, Reason, Step, UnusableFood, Verdict,
 }
 import ./fixes
-import ./harms
-import ./history
 import ./journal { Action, Entry, Event, Placement }
 import ./kitchen { CheckId, ItemId, Kitchen }
 import ./morning { Morning, exposes_the_same, is_exposed, is_unusable, minutes_of, replay }
-import ./readiness
+import ./proofs/logs
+import ./proofs/safety
 import ./service { Fault, assess }
+import ./terms/harms
+import ./terms/history
+import ./terms/readiness
 import ./tracing { Trace }
 import ./withdrawals { Amended }
 
@@ -229,7 +231,7 @@ pub fn decide(rules: Rules, log: [Entry], now: Time?) -> Decision {
   journal.check_times(rules, log, now)
 
   // The lemmas on harms need each entry to be no later than any that follows it.
-  proof history.ordered_log_runs_forward(log, now, log.size)
+  proof logs.ordered_log_runs_forward(log, now, log.size)
   logged = journal.resolve(kitchen, log)
   amended = withdrawals.amend(kitchen, log, logged)
   morning = replay(kitchen, amended.events, now)
@@ -239,12 +241,12 @@ pub fn decide(rules: Rules, log: [Entry], now: Time?) -> Decision {
   prove history.runs_forward(judged, minute)
   prove morning.now == minute and morning.agrees_with(kitchen, judged)
   proof if harms.is_good_morning(rules, log, minute) {
-    harms.good_morning_is_sound(rules, log, minute)
+    safety.good_morning_is_sound(rules, log, minute)
   }
 
-  proof harms.what_is_served_is_safe(rules, judged, minute)
-  proof harms.resolved_log_keeps_food_apart(kitchen, log, logged)
-  proof harms.withdrawals_clear_no_food(rules, log, amended.withdrawn, minute)
+  proof safety.what_is_served_is_safe(rules, judged, minute)
+  proof safety.resolved_log_keeps_food_apart(kitchen, log, logged)
+  proof safety.withdrawals_clear_no_food(rules, log, amended.withdrawn, minute)
 
   traces = tracing.trace_faults(kitchen, morning, service)
   reasons = reasons_by_dish(kitchen, traces)
@@ -292,7 +294,7 @@ pub proof fn waiting_restores_nothing(rules: Rules, log: [Entry], sooner: Time, 
   }
 
   if decide(rules, log, sooner) returns first {
-    harms.could_serve_sooner(
+    safety.could_serve_sooner(
       rules,
       history.standing(log, first.withdrawn),
       sooner.minute,

@@ -1,15 +1,15 @@
 // Follows failures through the kitchen's links, to find what's in service and what can be served.
 import ./chain { Name }
-import ./history
 import ./journal { Entry }
 import ./kitchen { CheckId, ItemId, Kitchen, Need, are_before }
 import ./morning {
   Morning, covers_the_same, left_while_overdue, is_stopping, is_unusable, overdue_since_of,
   place_of,
 }
-import ./readiness
+import ./terms/history
+import ./terms/readiness
 
-part service_terms, proofs/service
+part terms/service, proofs/service
 
 // What takes an item out of service in the first place.
 pub type Fault = check(CheckId) | unusable_food(ItemId)

@@ -1,9 +1,9 @@
 // Decides which withdrawals count, and takes their entries out of the morning.
 import ./chain { Rules }
 import ./decision { Ignored, Withdrawn }
-import ./history
 import ./journal { Entry, Event, Logged, is_resolved }
 import ./kitchen { Kitchen }
+import ./terms/history
 
 part proofs/withdrawals
 

@@ -65,11 +65,11 @@ proof fn status_keeps_agreeing(
 
   // Each term on the log takes one step, to match the one that the status took.
   prove is_status_in_log(after, check, log[..at + 1]) by {
-    history.step_corrected(check, log, at)
-    history.step_rechecked(check, log, at)
-    history.step_good_reading(check, log, at)
-    history.step_spoiling(check, log, at)
-    history.step_exposing(check, log, at)
+    logs.step_corrected(check, log, at)
+    logs.step_rechecked(check, log, at)
+    logs.step_good_reading(check, log, at)
+    logs.step_spoiling(check, log, at)
+    logs.step_exposing(check, log, at)
   }
 }
 
@@ -175,9 +175,9 @@ proof fn stock_keeps_agreeing(
 
   if kitchen.rules.is_ingredient(food) {
     rules_out_the_same(kitchen, item, food, before, event, log[..at], log[at])
-    history.step_ruled_out(kitchen.rules, food, log, at)           // This matches `rulings_follow`.
-    history.step_minutes(kitchen.rules, food, log, at, after.now)  // This matches `minutes_follow`.
-    history.step_place(kitchen.rules, food, log, at)               // This matches `places_follow`.
+    logs.step_ruled_out(kitchen.rules, food, log, at)           // This matches `rulings_follow`.
+    logs.step_minutes(kitchen.rules, food, log, at, after.now)  // This matches `minutes_follow`.
+    logs.step_place(kitchen.rules, food, log, at)               // This matches `places_follow`.
     prove every unit: ItemId {
       every since: Int {
         has_left(after, item, unit, since)
@@ -186,7 +186,7 @@ proof fn stock_keeps_agreeing(
       }
     } by {
       if kitchen.name_of(unit) is some(name) {
-        history.step_left(kitchen.rules, food, name, since, log, at)
+        logs.step_left(kitchen.rules, food, name, since, log, at)
       }
     }
   }

@@ -1,6 +1,6 @@
 // Why withdrawing a pass or an action clears no food: it can only make a failure last longer, and
 // the latest reading that counted older.
-part of harms
+part of safety
 
 // `fewer` is the log with some passes and actions blank.
 spec fn blanks_no_failure(rules: Rules, log: [Entry], fewer: [Entry]) -> Bool {
@@ -44,9 +44,9 @@ proof fn fails_as_long(rules: Rules, check: Check, log: [Entry], fewer: [Entry],
 
   if end > 0 {
     fails_as_long(rules, check, log, fewer, end - 1)
-    history.step_corrected(check, log, end - 1)
-    history.step_exposing(check, log, end - 1)
-    history.step_exposing(check, fewer, end - 1)
+    logs.step_corrected(check, log, end - 1)
+    logs.step_exposing(check, log, end - 1)
+    logs.step_exposing(check, fewer, end - 1)
   }
 }
 
@@ -74,8 +74,8 @@ proof fn was_read_no_later(
     fails_as_long(rules, check, log, fewer, end - 1)
 
     // A reading that counts in the shorter log counts in the whole one too.
-    history.step_last_read(check, log, end - 1)
-    history.step_last_read(check, fewer, end - 1)
+    logs.step_last_read(check, log, end - 1)
+    logs.step_last_read(check, fewer, end - 1)
   }
 }
 

@@ -1,12 +1,10 @@
 // What a log means, for claims to use. Each fact is found by name, by looking back through the
 // entries, so it shares no state or links with the code. None of this is built into the program.
-import ./chain { Check, Name, Rules }
-import ./checks { Outcome }
-import ./clock { Minute, Time }
-import ./decision { Withdrawn }
-import ./journal { Entry, Withdrawal }
-
-part proofs/history
+import ../chain { Check, Name, Rules }
+import ../checks { Outcome }
+import ../clock { Minute, Time }
+import ../decision { Withdrawn }
+import ../journal { Entry, Withdrawal }
 
 pub spec fn has_no_withdrawal(log: [Entry]) -> Bool {
   every entry in log { entry is not :withdraw(_) }
@@ -43,6 +41,12 @@ pub spec fn minute_of_decision(log: [Entry], now: Time?) -> Int {
 
 // The time of an entry, or past the last one, `now`.
 pub spec fn minute_at(log: [Entry], at: Int, now: Int) -> Int { log.get(at)?.minute() else now }
+
+pub spec fn runs_forward(log: [Entry], now: Int) -> Bool {
+  every later, entry in log {
+    entry.minute() <= now and every earlier in 0..later { log[earlier].minute() <= entry.minute() }
+  }
+}
 
 pub spec fn outcome(check: Check, entry: Entry) -> Outcome? {
   (:reading(reading) | :recheck(reading)) = entry else return none

@@ -1,8 +1,8 @@
 // What can be served, worked out by name from the rules and the log alone, for claims to use.
 // None of this is built into the program.
-import ./chain { Dish, Name, Rules }
+import ../chain { Dish, Name, Rules }
+import ../journal { Entry }
 import ./history
-import ./journal { Entry }
 
 // The subject is an item's name, or none for the whole restaurant.
 pub spec fn clears_checks(rules: Rules, log: [Entry], now: Int, subject: Str?) -> Bool {

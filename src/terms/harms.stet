@@ -1,21 +1,16 @@
 // What a customer must never be served, for `decide`'s claims. These don't lean on readiness.stet's
 // rules for what's in service, so that a mistake in those rules can't excuse one.
-import ./chain { Check, Name, Rules }
-import ./decision { Withdrawn }
+import ../chain { Check, Name, Rules }
+import ../decision { Withdrawn }
+import ../journal { Entry }
 import ./history { is_failure, is_pass, is_replaced_after, is_required_action, spoils }
-import ./journal { Entry, Logged }
-import ./kitchen { Kitchen }
-import ./readiness
-import ./withdrawals
-
-part proofs/harms, proofs/standing
 
 spec fn is_too_old(check: Check, entry: Entry, now: Int) -> Bool {
   check.good_for is some(limit) and now - entry.minute() > limit
 }
 
 // A pass that comes before a failure's action doesn't count, however recent it is.
-spec fn has_only_old_readings(check: Check, log: [Entry], now: Int) -> Bool {
+pub spec fn has_only_old_readings(check: Check, log: [Entry], now: Int) -> Bool {
   every at, entry in log {
     history.outcome(check, entry) is none
       or is_too_old(check, entry, now)
@@ -95,7 +90,7 @@ pub spec fn was_lost(rules: Rules, log: [Entry], now: Int, food: Str) -> Bool {
 
 // The present stock has been in a unit that the check covers, and by the end of that stay all the
 // log's readings of the check, passed or failed, were too old, if it has any.
-spec fn outstayed(rules: Rules, log: [Entry], now: Int, food: Str, check: Check) -> Bool {
+pub spec fn outstayed(rules: Rules, log: [Entry], now: Int, food: Str, check: Check) -> Bool {
   any at in 0..=log.size {
     rules.covers(check, history.place(rules, food, log[..at]))
       and not is_replaced_after(food, log, at - 1)
@@ -130,7 +125,7 @@ pub spec fn was_overexposed(rules: Rules, log: [Entry], now: Int, food: Str) -> 
 
 // This entry exposed the food, and up to the deadline the check didn't pass and the food wasn't
 // moved.
-spec fn is_left_until(
+pub spec fn is_left_until(
   rules: Rules,
   log: [Entry],
   food: Str,

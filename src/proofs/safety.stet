@@ -1,5 +1,18 @@
 // Why the rules for what's in service keep each harm away.
-part of harms
+import ../chain { Check, Name, Rules }
+import ../decision { Withdrawn }
+import ../journal { Entry, Logged }
+import ../kitchen { Kitchen }
+import ../terms/harms {
+  has_only_old_readings, has_unsafe_need, is_good_morning, is_in_doubt, is_left_until, is_unsafe,
+  left_too_late, outstayed, was_ever_lost, was_left_too_long, was_lost, was_overexposed,
+}
+import ../terms/history { is_failure, is_replaced_after }
+import ../terms/readiness
+import ../withdrawals
+import ./logs
+
+part standing
 
 proof fn doubtful_stay_waits(
   rules: Rules,
@@ -17,8 +30,8 @@ proof fn doubtful_stay_waits(
   claim rules.covers(check, history.place(rules, food, log))
     or history.has_left_while_overdue(rules, check, food, log, now)
 
-  history.finds_the_latest_pass(check, log)
-  history.stays_or_leaves(rules, food, log, at, history.overdue_since(check, log, now) else 0)
+  logs.finds_the_latest_pass(check, log)
+  logs.stays_or_leaves(rules, food, log, at, history.overdue_since(check, log, now) else 0)
 }
 
 proof fn outstaying_is_noticed(rules: Rules, log: [Entry], now: Int, food: Str, check: Check) {
@@ -90,12 +103,12 @@ proof fn spell_is_counted(
       and history.is_exposing(check, log[..end])
       and history.place(rules, food, log[..end]) == history.place(rules, food, log[..at]))
 
-  history.minutes_are_not_negative(rules, food, log, at, now)
+  logs.minutes_are_not_negative(rules, food, log, at, now)
   if end > at + 1 {
     spell_is_counted(rules, log, now, food, check, at, deadline, end - 1)
   }
 
-  history.step_exposing(check, log, end - 1)
+  logs.step_exposing(check, log, end - 1)
 }
 
 proof fn exposed_food_stays_out(rules: Rules, log: [Entry], now: Int, food: Str) {
@@ -112,7 +125,7 @@ proof fn exposed_food_stays_out(rules: Rules, log: [Entry], now: Int, food: Str)
       history.minutes_exposed(rules, food, log[..at], history.minute_at(log, at, now)) <= used
     }
   } by {
-    history.minutes_are_kept(rules, food, log, at, now)
+    logs.minutes_are_kept(rules, food, log, at, now)
   }
 
   if rules.max_exposure(food) is some(limit) {
@@ -201,7 +214,7 @@ pub proof fn good_morning_is_sound(rules: Rules, log: [Entry], now: Int) {
   prove every check in rules.checks {
     if check.level == :critical { history.is_current(check, log, now) }
   } by {
-    history.finds_the_latest_pass(check, log)
+    logs.finds_the_latest_pass(check, log)
   }
 
   prove every food: Text { not history.is_unusable(rules, food, log, now) } by {

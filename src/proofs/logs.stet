@@ -1,5 +1,13 @@
 // How the last entry of a log changes each term. These let a proof follow the log forward.
-part of history
+import ../chain { Check, Rules }
+import ../clock { Time }
+import ../journal { Entry }
+import ../terms/history {
+  exposes, has_good_reading, has_left, is_corrected, is_exposed, is_exposing, is_failure, is_pass,
+  is_rechecked, is_replaced_after, is_required_action, is_ruled_out, is_skipped, is_spoiling,
+  last_read, latest_pass, minute_at, minute_of_decision, minutes_exposed, moves, place, replaces,
+  rules_out, runs_forward, spoils,
+}
 
 pub proof fn step_corrected(check: Check, log: [Entry], at: Int) {
   require 0 <= at < log.size
@@ -84,12 +92,6 @@ pub proof fn step_minutes(rules: Rules, food: Str, log: [Entry], at: Int, now: I
     } else {
       minutes_exposed(rules, food, log[..at], log[at].minute())
     }) + (if is_exposed(rules, food, log[..at + 1]) { now - log[at].minute() } else { 0 })
-}
-
-pub spec fn runs_forward(log: [Entry], now: Int) -> Bool {
-  every later, entry in log {
-    entry.minute() <= now and every earlier in 0..later { log[earlier].minute() <= entry.minute() }
-  }
 }
 
 pub proof fn ordered_log_runs_forward(log: [Entry], now: Time?, end: Int) {
