@@ -15,7 +15,7 @@ import ./service {
 }
 import ./tracing { Gaps }
 
-part ranking, proofs/fixes, proofs/restoring
+part ranking, terms/fixes, proofs/fixes, proofs/restoring
 
 // `is_available` is the menu after this fix and all those before it.
 pub data Planned { events: List<Event>, restores: List<Size>, is_available: List<Bool> }
@@ -36,67 +36,6 @@ data Job { problems: List<Problem> = [], relocations: List<Relocation> = [] }
 type Trial { morning: Morning, events: List<Event> = [] }
 
 data Scored { job: Job, trial: Trial, service: Service, restores: List<Size>, problem_count: Size }
-
-spec fn Problem.fits(self, kitchen: Kitchen) -> Bool {
-  not (self is :check(check) and Int(check) >= kitchen.checks.size)
-}
-
-spec fn Relocation.takes(self, morning: Morning, item: ItemId) -> Bool {
-  place_of(morning, item) == @from and (@takes_usable_food or is_unusable(morning, item))
-}
-
-// It only takes food that can't be served where it is.
-spec fn Relocation.fits(self, kitchen: Kitchen, morning: Morning, service: Service) -> Bool {
-  Int(@from) < kitchen.items.size and every item: ItemId {
-    not @takes(morning, item) or service.in_service.items.get(Int(item)) != true
-  }
-}
-
-spec fn Job.fits(self, kitchen: Kitchen, morning: Morning, service: Service) -> Bool {
-  (every problem in @problems { problem.fits(kitchen) })
-    and every relocation in @relocations { relocation.fits(kitchen, morning, service) }
-}
-
-pub spec fn are_steps(events: [Event], kitchen: Kitchen) -> Bool {
-  every event in events { event.fits(kitchen) and event is not :discard(_) | :nothing }
-}
-
-spec fn is_safe_place(kitchen: Kitchen, morning: Morning, food: ItemId, place: ItemId?) -> Bool {
-  is_exposing = any check: CheckId {
-    kitchen.covers(check, place) and status_of(morning, check).is_exposing()
-  }
-
-  not is_spoiling_unit(kitchen, morning, place) and not (has_limit(kitchen, food) and is_exposing)
-}
-
-spec fn has_limit(kitchen: Kitchen, food: ItemId) -> Bool {
-  kitchen.items.get(Int(food)) is some(item) and item.max_exposure is not none
-}
-
-spec fn Trial.fits(self, kitchen: Kitchen) -> Bool {
-  @morning.fits(kitchen) and are_steps(@events, kitchen)
-}
-
-pub spec fn Planned.fits(self, kitchen: Kitchen) -> Bool {
-  are_steps(@events, kitchen)
-    and @is_available.size == kitchen.dishes.size
-    and every dish in @restores { dish < kitchen.dishes.size }
-}
-
-// No dish is lost, and `restores` has just the dishes that come back.
-spec fn is_gain(earlier: [Bool], restores: [Size], menu: [Bool]) -> Bool {
-  has_all(menu, earlier) and every dish: Size {
-    restores.has(dish) == (dish < menu.size and menu[dish] and not earlier[dish])
-  }
-}
-
-// Whether it can come next in a plan that has got as far as `before`.
-spec fn Scored.follows(self, kitchen: Kitchen, morning: Morning, before: Service) -> Bool {
-  @job.fits(kitchen, morning, before)
-    and @trial.fits(kitchen)
-    and @service.is_of(kitchen, @trial.morning)
-    and is_gain(before.is_available, @restores, @service.is_available)
-}
 
 pub fn plan(kitchen: Kitchen, start: Morning) -> List<Planned> {
   proved require start.fits(kitchen)

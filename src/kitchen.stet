@@ -4,7 +4,7 @@ import ./chain { Name, Rules }
 import ./checks { Level, Limits }
 import ./clock { TimeLimit }
 
-part terms/kitchen
+part terms/kitchen, proofs/kitchen
 
 const restaurant_name = "the restaurant"
 

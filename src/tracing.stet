@@ -3,6 +3,8 @@ import ./kitchen { ItemId, Kitchen, Need, are_before }
 import ./morning { Morning }
 import ./service { Fault, Service, are_met, has_all, is_served_by, is_stored_well }
 
+part terms/tracing
+
 // The needs that nothing in service meets. They're the only links that a fault travels along.
 pub data Gaps { of_items: SideTable<ItemId, List<Need>>, of_dishes: List<List<Need>> }
 
@@ -48,45 +50,6 @@ fn unmet(take needs: List<Need>, service: Service) -> List<Need> {
 
   needs.retain(need => not need.any(choice => service.in_service[choice]))
   needs
-}
-
-// No gap is missing: if more items come into service and fill these, nothing else is lacking.
-pub spec fn Gaps.are_all_of(self, kitchen: Kitchen, morning: Morning, service: Service) -> Bool {
-  @of_items.items.size == kitchen.items.size
-    and @of_dishes.size == kitchen.dishes.size
-    and (every index, gaps in @of_items.items {
-      are_item_gaps(gaps, kitchen, morning, service, index)
-    })
-    and every dish, gaps in @of_dishes { are_dish_gaps(gaps, kitchen, service, dish) }
-}
-
-spec fn are_item_gaps(
-  gaps: [Need],
-  kitchen: Kitchen,
-  morning: Morning,
-  service: Service,
-  index: Int,
-) -> Bool {
-  kitchen.items.get(index) is some(item) and every chosen: List<Bool> {
-    if has_all(chosen, service.in_service.items) and are_met(gaps, chosen) {
-      are_met(item.needs, chosen) and is_stored_well(morning, index, chosen)
-    }
-  }
-}
-
-spec fn are_dish_gaps(gaps: [Need], kitchen: Kitchen, service: Service, dish: Int) -> Bool {
-  every chosen: List<Bool> {
-    if has_all(chosen, service.in_service.items) and are_met(gaps, chosen) {
-      is_served_by(kitchen, dish, chosen)
-    }
-  }
-}
-
-pub spec fn Gaps.fits(self, kitchen: Kitchen) -> Bool {
-  @of_items.items.size == kitchen.items.size
-    and @of_dishes.size == kitchen.dishes.size
-    and (every index, needs in @of_items.items { are_before(needs, index) })
-    and every needs in @of_dishes { are_before(needs, kitchen.items.size) }
 }
 
 pub fn find_gaps(kitchen: Kitchen, morning: Morning, service: Service) -> Gaps {

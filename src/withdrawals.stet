@@ -5,44 +5,12 @@ import ./journal { Entry, Event, Logged, is_resolved }
 import ./kitchen { Kitchen }
 import ./terms/history
 
-part proofs/withdrawals
+part terms/withdrawals, proofs/withdrawals
 
 pub data Amended {
   events: List<Logged>,  // That of a withdrawn entry is :nothing, so each entry keeps its number.
   withdrawn: List<Withdrawn>,  // In the order of the withdrawals.
   ignored: List<Ignored>,  // The withdrawals that didn't count.
-}
-
-// Every withdrawal shows exactly once. Those that were made are given as logged and in order, and
-// no withdrawn entry is also said not to count.
-pub spec fn shows_each_once(log: [Entry], withdrawn: [Withdrawn], ignored: [Ignored]) -> Bool {
-  (every at, entry in log {
-    if entry is :withdraw(_) {
-      withdrawn.count(made => made.by == at + 1) + ignored.count(it => it.entry == at + 1) == 1
-    }
-  })
-    and (every made in withdrawn {
-      log.get(made.by - 1) is some(:withdraw(it))
-        and it.entry == made.entry
-        and it.reason == made.reason
-    })
-    and (every later, made in withdrawn {
-      every earlier in 0..later { withdrawn[earlier].by < made.by }
-    })
-    and every it in ignored { not history.is_withdrawn(withdrawn, it.entry) }
-}
-
-spec fn is_named_in(log: [Entry], number: Int) -> Bool {
-  any entry in log { entry is :withdraw(it) and it.entry == number }
-}
-
-// An entry is withdrawn exactly when a withdrawal names it and it isn't a failed reading, so no
-// withdrawal has a say in whether another entry stands.
-pub spec fn withdraws_all_but_failures(rules: Rules, log: [Entry], withdrawn: [Withdrawn]) -> Bool {
-  every at, entry in log {
-    history.is_withdrawn(withdrawn, at + 1)
-      == (is_named_in(log, at + 1) and not history.is_failed_reading(rules, entry))
-  }
 }
 
 // `logged` has the events of the whole log.

@@ -90,17 +90,6 @@ proof fn needs_by_name(
   }
 }
 
-pub spec fn is_settled(kitchen: Kitchen, morning: Morning, in_service: [Bool]) -> Bool {
-  in_service.size == kitchen.items.size and every item, is_in_service in in_service {
-    is_in_service == is_ready(kitchen, morning, item, in_service)
-      and if morning.stocks.items.get(item) is some(some(stock)) and stock.place is some(unit) {
-        Int(unit) < item
-      } else {
-        true
-      }
-  }
-}
-
 // An item only needs earlier ones, so a chain from it is no longer than its position allows.
 proof fn works_by_name(
   kitchen: Kitchen,

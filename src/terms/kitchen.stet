@@ -1,4 +1,4 @@
-// The terms that the claims on a Kitchen are written in, and lemmas about them.
+// The terms that the claims on a Kitchen are written in.
 part of kitchen
 
 // The restaurant is last. Each other item is found by its own name, and by no other.
@@ -93,49 +93,6 @@ pub spec fn Kitchen.covers(self, check: CheckId, place: ItemId?) -> Bool {
   lists(@coverage.items, place, check)
 }
 
-// An item only needs earlier ones, so a chain from it is no longer than its position.
-proof fn relies_by_name(kitchen: Kitchen, id: CheckId, subject: Str, index: Size, depth: Int) {
-  require Int(id) < kitchen.checks.size, kitchen.checks[id].covers_dependents
-  require kitchen.rules.checks[Int(id)].of == subject
-  require index < Int(kitchen.restaurant), index <= depth
-  decreases index
-  claim kitchen.covers(id, ItemId(index))
-    == kitchen.rules.relies_on(kitchen.items[index].name, subject, depth)
-
-  item = kitchen.items[index]
-  names = kitchen.rules.needs_of(item.name)
-
-  // The item has its own checks and those of its needs, which agree by name one link further down.
-  unfold is_coverage(kitchen.items, kitchen.checks, kitchen.coverage.items)
-  prove is_covered_right(kitchen.items, kitchen.checks, kitchen.coverage.items, index)
-  prove every at, need in item.needs {
-    depth > 0
-      and kitchen.covers(id, need.first()) == kitchen.rules.relies_on(names[at], subject, depth - 1)
-  } by {
-    prove kitchen.items[need[0]].name == names[at]
-    relies_by_name(kitchen, id, subject, Int(need[0]), depth - 1)
-  }
-}
-
-// A check covers the units that following the chain's own names would find.
-pub proof fn covers_by_name(kitchen: Kitchen, id: CheckId, place: ItemId?, name: Name?) {
-  require Int(id) < kitchen.checks.size, kitchen.is_place(place, name)
-  claim kitchen.covers(id, place) == kitchen.rules.covers(kitchen.rules.checks[Int(id)], name)
-
-  subject = kitchen.rules.checks[Int(id)].of
-  if kitchen.checks[id].covers_dependents and place is some(unit) and subject is some(needed) {
-    relies_by_name(kitchen, id, needed, Int(unit), kitchen.rules.item_count())
-  }
-}
-
-// An ingredient's check covers no unit.
-pub proof fn only_equipment_covers(kitchen: Kitchen, food: ItemId, place: ItemId?) {
-  require kitchen.can_keep(food, place)
-  claim every id: CheckId {
-    if kitchen.covers(id, place) { kitchen.items[kitchen.checks[id].subject].kind == :equipment }
-  }
-}
-
 // The chain's name for an item. It has none for the restaurant.
 pub spec fn Kitchen.name_of(self, id: ItemId) -> Str? {
   if id < @restaurant { @items[id].name } else { none }
@@ -163,14 +120,6 @@ pub spec fn are_before(needs: [Need], end: Int) -> Bool {
 
 pub spec fn Kitchen.links(self, need: [ItemId], usual: Str) -> Bool {
   is_linked(@rules, @item_ids, need, usual)
-}
-
-pub proof fn has_just_the_approved(kitchen: Kitchen, need: [ItemId], usual: Str, choice: Str) {
-  require kitchen.links(need, usual)
-  claim kitchen.rules.approves(usual, choice)
-    == (kitchen.find_item(choice) is some(id) and need.has(id))
-
-  prove kitchen.find_item(usual) == need[0]
 }
 
 spec fn is_declared(rules: Rules, name: Str, item: Declared) -> Bool {
@@ -215,17 +164,4 @@ spec fn has_ingredients(declared: Map<Text, Declared>, foods: [chain.Ingredient]
       and item.stored_in.first() == food.stored_in
       and item.max_exposure == food.max_exposure
   }
-}
-
-// Every definition has its entry, so all the definitions of one name agree.
-proof fn has_one_definition(
-  rules: Rules,
-  declared: Map<Text, Declared>,
-  name: Str,
-  item: Declared,
-) {
-  require has_equipment(declared, rules.equipment), has_stations(declared, rules.stations)
-  require has_ingredients(declared, rules.ingredients)
-  require is_defined(rules, name), declared.get(name) == item
-  claim is_declared(rules, name, item)
 }

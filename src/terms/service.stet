@@ -110,6 +110,17 @@ spec fn lists_every_fault(faults: [List<Fault>], kitchen: Kitchen, morning: Morn
   }
 }
 
+pub spec fn is_settled(kitchen: Kitchen, morning: Morning, in_service: [Bool]) -> Bool {
+  in_service.size == kitchen.items.size and every item, is_in_service in in_service {
+    is_in_service == is_ready(kitchen, morning, item, in_service)
+      and if morning.stocks.items.get(item) is some(some(stock)) and stock.place is some(unit) {
+        Int(unit) < item
+      } else {
+        true
+      }
+  }
+}
+
 // Whether it's what `assess` gives for this morning.
 pub spec fn Service.is_of(self, kitchen: Kitchen, morning: Morning) -> Bool {
   morning.fits(kitchen)
