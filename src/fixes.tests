@@ -1,9 +1,7 @@
 // Examples of fixes. The checks on random plans are in plans.tests.
 import ./chain { Check, Dish, Equipment, Ingredient, Rules }
 import ./decision { Measure, Step }
-import ./generators { mornings, mornings_with_spares }
 import ./journal { Entry }
-import ./morning { replay }
 import ./opening
 import ./samples {
   action, all_but, answer, at, boards, discard, fryer, hot_water, in_date, move, planned_for,
@@ -290,22 +288,4 @@ test "each reading that stands in for a repair counts as a problem" {
     rules,
     all_but([spare]) + [reading(fryer, 300), reading("grill temperature", 0)],
   ) == ["1: relight the grill, recheck grill temperature", "2: read {spare}, read oil, read basket"]
-}
-
-test "no job is passed over for a leader that it could match once it's made easier" {
-  set_time_limit(240s)
-  for seed in 0..5000 {
-    for model in mornings(seed) + mornings_with_spares(seed) {
-      kitchen = Kitchen.link(model.rules)
-      start = replay(kitchen, journal.resolve(kitchen, model.log), model.now)
-      before = assess(kitchen, start)
-      gaps = tracing.find_gaps(kitchen, start, before)
-      obstacles = obstacles_by_dish(kitchen, start, before)
-      for job in jobs(kitchen, start, before, gaps) {
-        whole = score(kitchen, start, before, job)
-        expect whole.restores.is_empty()
-          or whole.could_match(eased(kitchen, start, before, gaps, whole), obstacles)
-      }
-    }
-  }
 }

@@ -1,53 +1,6 @@
-// Ranks fixes by the steps that they list, whatever jobs they began as.
+// Two shortcuts for speed, which only skip work that couldn't change the plan. `could_match` says
+// which jobs are worth easing, and `needed_problems` which problems it's no use trying to drop.
 part of fixes
-
-fn Scored.beats(self, other: Scored) -> Bool {
-  lead: i128 = @restores.size * other.problem_count - other.restores.size * @problem_count
-  lead > 0 or (lead == 0 and @trial.effort() < other.trial.effort())
-}
-
-// Each check is a problem, with the food that it spoiled, and so is taking one unit's food
-// elsewhere. The first readings of fresh stock aren't.
-fn count_problems(kitchen: Kitchen, morning: Morning, before: Service, events: [Event]) -> Size {
-  proved require before.is_of(kitchen, morning), are_steps(events, kitchen)
-  claim never panics
-
-  var checks = Set<Problem>(), units = Set<ItemId>(), fresh = Map<ItemId, ItemId?>()
-  for event in events {
-    invariant every food, _ in fresh { Int(food) < kitchen.items.size }
-
-    match event {
-      :reading(check, _, false) if fresh.has(kitchen.checks[check].subject) => {}
-      :reading(check, _, _) | :action(check, _) => checks.add(:check(check))
-      :replace(food, place) => fresh[food] = place
-      :move(food, _) => if morning.place(food) is some(unit) { units.add(unit) }
-      :discard(_) | :nothing => {}
-    }
-  }
-
-  // Fresh stock in another unit is put down to what ruled the old out, or to the unit that it was
-  // in, whichever makes fewer problems.
-  var problems = copy checks, causes = Set<Problem>(), emptied = Set<ItemId>()
-  for food, place in fresh {
-    was_in = morning.place(food)
-
-    // Passing the check isn't enough to replace food that has left for another unit that's out.
-    is_stranded = was_in is some(unit) and not before.in_service[unit]
-    cause: Problem = match problem_of(kitchen, morning, :unusable_food(food)) {
-      :spoiled(check) if not (is_stranded and checks.has(:check(check))) => :check(check)
-      own => own
-    }
-
-    if was_in is some(unit) and unit != place {
-      causes.add(cause)
-      emptied.add(unit)
-    } else {
-      problems.add(cause)
-    }
-  }
-
-  min(problems.union(causes).size + units.size, problems.size + units.union(emptied).size)
-}
 
 // A fault of a station or a food that a dish names, which no backup gets around. Any fix for the
 // dish has a problem about one of these `items`. If it's their `own_check`, the fix's job began
@@ -120,4 +73,37 @@ fn Scored.could_match(self, leader: Scored, obstacles: [List<Obstacle>?]) -> Boo
 
   lead: i128 = most_dishes * leader.problem_count - leader.restores.size * apart.size
   lead >= 0
+}
+
+// Problems that these dishes plainly can't do without, so that it's no use scoring the fix without
+// them. There may be others.
+fn needed_problems(
+  kitchen: Kitchen,
+  morning: Morning,
+  before: Service,
+  fix: Scored,
+  dishes: [Size],
+) -> Set<Problem> {
+  proved require before.is_of(kitchen, morning), fix.follows(kitchen, morning, before)
+  proved require fix.restores_all(dishes)
+
+  var problems = Set<Problem>()
+  for item in tracing.items_relied_on(kitchen, fix.trial.morning, fix.service, dishes) {
+    if before.in_service[item] { continue }
+    has_stayed = fix.trial.morning.place(item) == morning.place(item)
+    if has_stayed { problems.add_all(storage_problems(kitchen, morning, item)) }
+    for fault in before.faults[item] {
+      problem = problem_of(kitchen, morning, fault)
+
+      // Fresh stock may get around the check of a unit, whether that holds the food or spoiled it.
+      is_needed = match fault {
+        :check(check) => kitchen.checks[check].subject == item or morning.ruling(item) is none
+        :unusable_food(_) => has_stayed and problem is not :check(_)
+      }
+
+      if is_needed { problems.add(problem) }
+    }
+  }
+
+  problems
 }

@@ -1,0 +1,188 @@
+// Makes a fix as easy as it can be, while it restores the same dishes.
+part of fixes
+
+// Restores the same dishes, if not more, with less work where it can.
+fn eased(kitchen: Kitchen, morning: Morning, before: Service, gaps: Gaps, whole: Scored) -> Scored {
+  proved require before.is_of(kitchen, morning), gaps.fits(kitchen)
+  proved require whole.follows(kitchen, morning, before)
+  claim result.follows(kitchen, morning, before), result.restores_all(whole.restores)
+  claim if not whole.restores.is_empty() { result.restores.has(whole.restores[0]) }
+
+  lean = trimmed(kitchen, morning, before, whole, whole.restores)
+  var best = with_backup_storage(kitchen, morning, before, gaps, lean)
+
+  // Once one repair is gone, a backup may be all that another needs.
+  while with_backup_read(kitchen, morning, before, gaps, best) is some(easier) {
+    decreases best.trial.repairs()
+
+    best = with_backup_storage(kitchen, morning, before, gaps, easier)
+  }
+
+  best
+}
+
+// A dish's needs are planned one by one, so the work for one may make that for another needless.
+fn trimmed(
+  kitchen: Kitchen,
+  morning: Morning,
+  before: Service,
+  whole: Scored,
+  dishes: [Size],
+) -> Scored {
+  proved require before.is_of(kitchen, morning), whole.follows(kitchen, morning, before)
+  claim result.follows(kitchen, morning, before)
+  claim if whole.restores_all(dishes) { result.restores_all(dishes) }
+
+  if not whole.restores_all(dishes) { return whole }
+  needed = needed_problems(kitchen, morning, before, whole, dishes)
+  var best = whole, no_easier = List<Problem>()
+  for problem in whole.job.problems {
+    if needed.has(problem) { continue }
+    scored = score(kitchen, morning, before, best.job.without(morning, problem))
+    if scored.is_easier_than(best, dishes) {
+      best = scored
+    } else if problem is :check(_) and scored.trial.events == best.trial.events {
+      no_easier.push(problem)
+    }
+  }
+
+  // Fresh stock is checked anyway, so its check only costs a step once the replacement is dropped.
+  for problem in no_easier {
+    scored = score(kitchen, morning, before, best.job.without(morning, problem))
+    if scored.is_easier_than(best, dishes) { best = scored }
+  }
+
+  best
+}
+
+// The food that a check spoiled may be needed even if the check isn't.
+fn Job.without(self, morning: Morning, problem: Problem) -> Job {
+  var problems = @problems.filter(other => other != problem)
+  if problem is :check(check) and morning.stocks.items.any(it => it?.ruling == :spoiled(check)) {
+    problems.push(:spoiled(check))
+  }
+
+  Job { ..self, problems }
+}
+
+// Where the fix mends a unit just for the food in it, taking the food elsewhere may be easier.
+fn with_backup_storage(
+  kitchen: Kitchen,
+  morning: Morning,
+  before: Service,
+  gaps: Gaps,
+  fix: Scored,
+) -> Scored {
+  proved require gaps.fits(kitchen)
+  proved require before.is_of(kitchen, morning), fix.follows(kitchen, morning, before)
+  claim result.follows(kitchen, morning, before), result.restores_all(fix.restores)
+  claim result.trial.repairs() <= fix.trial.repairs()
+
+  var best = fix
+  units = gaps.items_behind(kitchen, fix.restores).filter_map(food => morning.place(food))
+  choices = relocations(kitchen, morning, before).keys().filter(it => units.has(it.from))
+  prove every it in choices { it.fits(kitchen, morning, before) }
+  for relocation in choices {
+    if not can_store(kitchen, best.trial.morning, best.service, relocation.from) { continue }
+    var job = copy best.job
+    job.relocations.push(relocation)
+    best = easier_of(kitchen, morning, before, best, job, fix.restores)
+  }
+
+  // A repair that covers several units may only be needless now that other food has gone, or with
+  // another backup than the first that would do.
+  if not best.trial.has_shared_repair(kitchen) { return best }
+  for relocation in choices {
+    if not can_store(kitchen, fix.trial.morning, fix.service, relocation.from) { continue }
+    var job = copy best.job
+    job.relocations.insert(0, relocation)
+    best = easier_of(kitchen, morning, before, best, job, fix.restores)
+  }
+
+  best
+}
+
+// Whether it has the corrective action of a check that covers more than one unit.
+fn Trial.has_shared_repair(self, kitchen: Kitchen) -> Bool {
+  proved require @fits(kitchen)
+
+  for event in @events {
+    :action(check, _) = event else continue
+    for id: ItemId, item in kitchen.items {
+      is_another_unit = item.kind == :equipment and id != kitchen.checks[check].subject
+      if is_another_unit and kitchen.coverage[id].has(check) { return true }
+    }
+  }
+
+  false
+}
+
+fn easier_of(
+  kitchen: Kitchen,
+  morning: Morning,
+  before: Service,
+  take fix: Scored,
+  job: Job,
+  dishes: [Size],
+) -> Scored {
+  proved require before.is_of(kitchen, morning), fix.follows(kitchen, morning, before)
+  proved require job.fits(kitchen, morning, before), fix.restores_all(dishes)
+  claim result.follows(kitchen, morning, before), result.restores_all(dishes)
+  claim result.trial.repairs() <= fix.trial.repairs()
+
+  whole = score(kitchen, morning, before, job)
+  if whole.trial.events == fix.trial.events { return fix }
+  scored = trimmed(kitchen, morning, before, whole, dishes)
+  if scored.is_easier_than(fix, dishes) { scored } else { fix }
+}
+
+// The fix with fewer repairs, if reading the skipped or expired checks of one unit allows that.
+fn with_backup_read(
+  kitchen: Kitchen,
+  morning: Morning,
+  before: Service,
+  gaps: Gaps,
+  fix: Scored,
+) -> Scored? {
+  proved require before.is_of(kitchen, morning), gaps.fits(kitchen)
+  proved require fix.follows(kitchen, morning, before)
+  claim if result is some(easier) {
+    easier.follows(kitchen, morning, before)
+      and easier.restores_all(fix.restores)
+      and easier.trial.repairs() < fix.trial.repairs()
+  }
+
+  if fix.trial.repairs() == 0 { return none }
+  var units = Set<ItemId>()
+  for item in gaps.items_behind(kitchen, fix.restores) {
+    invariant every unit in units { Int(unit) < kitchen.items.size }
+
+    for fault in before.faults[item] {
+      if fault is :check(check) and only_needs_a_reading(kitchen, fix.trial.morning, check) {
+        units.add(kitchen.checks[check].subject)
+      }
+    }
+  }
+
+  for unit in units {
+    if kitchen.items[unit].kind != :equipment { continue }
+    var job = copy fix.job
+    for check in kitchen.checks_of(unit) {
+      if only_needs_a_reading(kitchen, fix.trial.morning, check) {
+        job.problems.push(:check(check))
+      }
+    }
+
+    scored = trimmed(kitchen, morning, before, score(kitchen, morning, before, job), fix.restores)
+    if scored.restores_all(fix.restores) and scored.trial.repairs() < fix.trial.repairs() {
+      return scored
+    }
+  }
+
+  none
+}
+
+// Whether the check stops its subject, and one passing reading would end that, with no repair.
+fn only_needs_a_reading(kitchen: Kitchen, morning: Morning, check: CheckId) -> Bool {
+  morning.stops_subject(kitchen, check) and morning.statuses[check].failure() is none
+}
