@@ -21,6 +21,18 @@ part terms/fixes, proofs/fixes, proofs/restoring
 // `is_available` is the menu after this fix and all those before it.
 pub data Planned { events: List<Event>, restores: List<Size>, is_available: List<Bool> }
 
+// How far the plan has got: the morning once the fixes so far are done, and what it still lacks.
+// The next fix is chosen against this, and changes only its own copy of the morning.
+type Stage { kitchen: read Kitchen, morning: read Morning, service: read Service, gaps: Gaps }
+  claim @service.is_of(@kitchen, @morning)
+  claim @gaps.fits(@kitchen) and @gaps.are_all_of(@kitchen, @morning, @service)
+
+fn Stage.new(kitchen: Kitchen, morning: Morning, service: Service) -> Stage {
+  proved require service.is_of(kitchen, morning)
+
+  Stage { kitchen, morning, service, gaps: tracing.find_gaps(kitchen, morning, service) }
+}
+
 pub fn plan(kitchen: Kitchen, start: Morning) -> List<Planned> {
   proved require start.fits(kitchen)
   claim never panics
@@ -38,7 +50,7 @@ pub fn plan(kitchen: Kitchen, start: Morning) -> List<Planned> {
   while service.is_available.has(false) {
     decreases service.is_available.count(is_available => not is_available)
 
-    best = best_fix(kitchen, morning, service)
+    best = Stage(kitchen, morning, service).best_fix()
     proof fewer_are_blocked(service.is_available, best.service.is_available, best.restores[0])
     fixes.push(Planned {
       events: best.trial.events,
@@ -54,38 +66,36 @@ pub fn plan(kitchen: Kitchen, start: Morning) -> List<Planned> {
 }
 
 // Makes each job as easy as it can, and picks the best of the fixes that they then are.
-fn best_fix(kitchen: Kitchen, morning: Morning, service: Service) -> Scored {
-  proved require service.is_available.has(false)
-  proved require service.is_of(kitchen, morning)
-  claim result.follows(kitchen, morning, service)
+fn Stage.best_fix(self) -> Scored {
+  proved require @service.is_available.has(false)
+  claim result.follows(self)
   claim not result.restores.is_empty()
 
   var useful = List<Scored>()
-  gaps = tracing.find_gaps(kitchen, morning, service)
-  candidates = jobs(kitchen, morning, service, gaps)
+  candidates = @jobs()
   for job in candidates {
-    invariant not useful.is_empty() or every dish, is_available in service.is_available {
+    invariant not useful.is_empty() or every dish, is_available in @service.is_available {
       is_available or any left in candidates {
-        _rest.has(left) and left.would_restore(kitchen, morning, dish)
+        _rest.has(left) and left.would_restore(@kitchen, @morning, dish)
       }
     }
 
-    scored = score(kitchen, morning, service, job)
+    scored = @score(job)
     if not scored.restores.is_empty() { useful.push(scored) }
   }
 
   // A tie goes to the job that was better to begin with, and a good start rules out most others.
   useful.sort_with((a, b) => a.beats(b))
   [first, ..] = useful else panic("solving all of a dish's problems restores it")
-  var best = eased(kitchen, morning, service, gaps, first)
-  obstacles = obstacles_by_dish(kitchen, morning, service)
+  var best = @eased(first)
+  obstacles = @obstacles_by_dish()
   for whole in useful[1..] {
     // The prover can find this by itself, but only by a long search.
-    invariant best.follows(kitchen, morning, service), not best.restores.is_empty()
+    invariant best.follows(self), not best.restores.is_empty()
 
-    prove whole.follows(kitchen, morning, service)
+    prove whole.follows(self)
     if not whole.could_match(best, obstacles) { continue }
-    fix = eased(kitchen, morning, service, gaps, whole)
+    fix = @eased(whole)
     if fix.beats(best) { best = fix }
   }
 

@@ -2,43 +2,36 @@
 part of fixes
 
 // Restores the same dishes, if not more, with less work where it can.
-fn eased(kitchen: Kitchen, morning: Morning, before: Service, gaps: Gaps, whole: Scored) -> Scored {
-  proved require before.is_of(kitchen, morning), gaps.fits(kitchen)
-  proved require whole.follows(kitchen, morning, before)
-  claim result.follows(kitchen, morning, before), result.restores_all(whole.restores)
+fn Stage.eased(self, whole: Scored) -> Scored {
+  proved require whole.follows(self)
+  claim result.follows(self), result.restores_all(whole.restores)
   claim if not whole.restores.is_empty() { result.restores.has(whole.restores[0]) }
 
-  lean = trimmed(kitchen, morning, before, whole, whole.restores)
-  var best = with_backup_storage(kitchen, morning, before, gaps, lean)
+  lean = @trimmed(whole, whole.restores)
+  var best = @with_backup_storage(lean)
 
   // Once one repair is gone, a backup may be all that another needs.
-  while with_backup_read(kitchen, morning, before, gaps, best) is some(easier) {
+  while @with_backup_read(best) is some(easier) {
     decreases best.trial.repairs()
 
-    best = with_backup_storage(kitchen, morning, before, gaps, easier)
+    best = @with_backup_storage(easier)
   }
 
   best
 }
 
 // A dish's needs are planned one by one, so the work for one may make that for another needless.
-fn trimmed(
-  kitchen: Kitchen,
-  morning: Morning,
-  before: Service,
-  whole: Scored,
-  dishes: [Size],
-) -> Scored {
-  proved require before.is_of(kitchen, morning), whole.follows(kitchen, morning, before)
-  claim result.follows(kitchen, morning, before)
+fn Stage.trimmed(self, whole: Scored, dishes: [Size]) -> Scored {
+  proved require whole.follows(self)
+  claim result.follows(self)
   claim if whole.restores_all(dishes) { result.restores_all(dishes) }
 
   if not whole.restores_all(dishes) { return whole }
-  needed = needed_problems(kitchen, morning, before, whole, dishes)
+  needed = @needed_problems(whole, dishes)
   var best = whole, no_easier = List<Problem>()
   for problem in whole.job.problems {
     if needed.has(problem) { continue }
-    scored = score(kitchen, morning, before, best.job.without(morning, problem))
+    scored = @score(best.job.without(@morning, problem))
     if scored.is_easier_than(best, dishes) {
       best = scored
     } else if problem is :check(_) and scored.trial.events == best.trial.events {
@@ -48,7 +41,7 @@ fn trimmed(
 
   // Fresh stock is checked anyway, so its check only costs a step once the replacement is dropped.
   for problem in no_easier {
-    scored = score(kitchen, morning, before, best.job.without(morning, problem))
+    scored = @score(best.job.without(@morning, problem))
     if scored.is_easier_than(best, dishes) { best = scored }
   }
 
@@ -66,37 +59,30 @@ fn Job.without(self, morning: Morning, problem: Problem) -> Job {
 }
 
 // Where the fix mends a unit just for the food in it, taking the food elsewhere may be easier.
-fn with_backup_storage(
-  kitchen: Kitchen,
-  morning: Morning,
-  before: Service,
-  gaps: Gaps,
-  fix: Scored,
-) -> Scored {
-  proved require gaps.fits(kitchen)
-  proved require before.is_of(kitchen, morning), fix.follows(kitchen, morning, before)
-  claim result.follows(kitchen, morning, before), result.restores_all(fix.restores)
+fn Stage.with_backup_storage(self, fix: Scored) -> Scored {
+  proved require fix.follows(self)
+  claim result.follows(self), result.restores_all(fix.restores)
   claim result.trial.repairs() <= fix.trial.repairs()
 
   var best = fix
-  units = gaps.items_behind(kitchen, fix.restores).filter_map(food => morning.place(food))
-  choices = relocations(kitchen, morning, before).keys().filter(it => units.has(it.from))
-  prove every it in choices { it.fits(kitchen, morning, before) }
+  units = @gaps.items_behind(@kitchen, fix.restores).filter_map(food => @morning.place(food))
+  choices = @relocations().keys().filter(it => units.has(it.from))
+  prove every it in choices { it.fits(self) }
   for relocation in choices {
-    if not can_store(kitchen, best.trial.morning, best.service, relocation.from) { continue }
+    if not can_store(@kitchen, best.trial.morning, best.service, relocation.from) { continue }
     var job = copy best.job
     job.relocations.push(relocation)
-    best = easier_of(kitchen, morning, before, best, job, fix.restores)
+    best = @easier_of(best, job, fix.restores)
   }
 
   // A repair that covers several units may only be needless now that other food has gone, or with
   // another backup than the first that would do.
-  if not best.trial.has_shared_repair(kitchen) { return best }
+  if not best.trial.has_shared_repair(@kitchen) { return best }
   for relocation in choices {
-    if not can_store(kitchen, fix.trial.morning, fix.service, relocation.from) { continue }
+    if not can_store(@kitchen, fix.trial.morning, fix.service, relocation.from) { continue }
     var job = copy best.job
     job.relocations.insert(0, relocation)
-    best = easier_of(kitchen, morning, before, best, job, fix.restores)
+    best = @easier_of(best, job, fix.restores)
   }
 
   best
@@ -117,63 +103,49 @@ fn Trial.has_shared_repair(self, kitchen: Kitchen) -> Bool {
   false
 }
 
-fn easier_of(
-  kitchen: Kitchen,
-  morning: Morning,
-  before: Service,
-  take fix: Scored,
-  job: Job,
-  dishes: [Size],
-) -> Scored {
-  proved require before.is_of(kitchen, morning), fix.follows(kitchen, morning, before)
-  proved require job.fits(kitchen, morning, before), fix.restores_all(dishes)
-  claim result.follows(kitchen, morning, before), result.restores_all(dishes)
+fn Stage.easier_of(self, take fix: Scored, job: Job, dishes: [Size]) -> Scored {
+  proved require fix.follows(self)
+  proved require job.fits(self), fix.restores_all(dishes)
+  claim result.follows(self), result.restores_all(dishes)
   claim result.trial.repairs() <= fix.trial.repairs()
 
-  whole = score(kitchen, morning, before, job)
+  whole = @score(job)
   if whole.trial.events == fix.trial.events { return fix }
-  scored = trimmed(kitchen, morning, before, whole, dishes)
+  scored = @trimmed(whole, dishes)
   if scored.is_easier_than(fix, dishes) { scored } else { fix }
 }
 
 // The fix with fewer repairs, if reading the skipped or expired checks of one unit allows that.
-fn with_backup_read(
-  kitchen: Kitchen,
-  morning: Morning,
-  before: Service,
-  gaps: Gaps,
-  fix: Scored,
-) -> Scored? {
-  proved require before.is_of(kitchen, morning), gaps.fits(kitchen)
-  proved require fix.follows(kitchen, morning, before)
+fn Stage.with_backup_read(self, fix: Scored) -> Scored? {
+  proved require fix.follows(self)
   claim if result is some(easier) {
-    easier.follows(kitchen, morning, before)
+    easier.follows(self)
       and easier.restores_all(fix.restores)
       and easier.trial.repairs() < fix.trial.repairs()
   }
 
   if fix.trial.repairs() == 0 { return none }
   var units = Set<ItemId>()
-  for item in gaps.items_behind(kitchen, fix.restores) {
-    invariant every unit in units { Int(unit) < kitchen.items.size }
+  for item in @gaps.items_behind(@kitchen, fix.restores) {
+    invariant every unit in units { Int(unit) < @kitchen.items.size }
 
-    for fault in before.faults[item] {
-      if fault is :check(check) and only_needs_a_reading(kitchen, fix.trial.morning, check) {
-        units.add(kitchen.checks[check].subject)
+    for fault in @service.faults[item] {
+      if fault is :check(check) and only_needs_a_reading(@kitchen, fix.trial.morning, check) {
+        units.add(@kitchen.checks[check].subject)
       }
     }
   }
 
   for unit in units {
-    if kitchen.items[unit].kind != :equipment { continue }
+    if @kitchen.items[unit].kind != :equipment { continue }
     var job = copy fix.job
-    for check in kitchen.checks_of(unit) {
-      if only_needs_a_reading(kitchen, fix.trial.morning, check) {
+    for check in @kitchen.checks_of(unit) {
+      if only_needs_a_reading(@kitchen, fix.trial.morning, check) {
         job.problems.push(:check(check))
       }
     }
 
-    scored = trimmed(kitchen, morning, before, score(kitchen, morning, before, job), fix.restores)
+    scored = @trimmed(@score(job), fix.restores)
     if scored.restores_all(fix.restores) and scored.trial.repairs() < fix.trial.repairs() {
       return scored
     }

@@ -15,59 +15,57 @@ data Job { problems: List<Problem> = [], relocations: List<Relocation> = [] }
 
 // Each problem by itself, each blocked dish's problems together, as some dishes need more than one
 // solved before anything comes back, and each way to use backup storage.
-fn jobs(kitchen: Kitchen, morning: Morning, service: Service, gaps: Gaps) -> Set<Job> {
-  proved require service.is_of(kitchen, morning)
-  proved require gaps.fits(kitchen), gaps.are_all_of(kitchen, morning, service)
-  claim every job in result { job.fits(kitchen, morning, service) }
-  claim every dish, is_available in service.is_available {
-    is_available or any job in result { job.would_restore(kitchen, morning, dish) }
+fn Stage.jobs(self) -> Set<Job> {
+  claim every job in result { job.fits(self) }
+  claim every dish, is_available in @service.is_available {
+    is_available or any job in result { job.would_restore(@kitchen, @morning, dish) }
   }
 
   var found = Set<Job>(), to_restore = SideTable<ItemId, Set<Problem>>.new()
-  for index, faults in service.faults.items {
-    invariant to_restore.items.size == index, is_complete(kitchen, morning, gaps, to_restore.items)
-    invariant every job in found { job.fits(kitchen, morning, service) }
+  for index, faults in @service.faults.items {
+    invariant to_restore.items.size == index,
+      is_complete(@kitchen, @morning, @gaps, to_restore.items)
+    invariant every job in found { job.fits(self) }
     invariant every own in to_restore.items {
-      every problem in own { problem.fits(kitchen) }
+      every problem in own { problem.fits(@kitchen) }
     }
 
-    var problems = problems_behind(gaps.of_items.items[index], to_restore)
+    var problems = problems_behind(@gaps.of_items.items[index], to_restore)
     for at, fault in faults {
-      invariant clears_needs(problems, gaps.of_items.items[index], to_restore.items)
+      invariant clears_needs(problems, @gaps.of_items.items[index], to_restore.items)
       invariant every done in faults[..at] {
-        any problem in problems { problem.is_for(morning, done) }
+        any problem in problems { problem.is_for(@morning, done) }
       }
 
-      invariant every job in found { job.fits(kitchen, morning, service) }
-      invariant every problem in problems { problem.fits(kitchen) }
+      invariant every job in found { job.fits(self) }
+      invariant every problem in problems { problem.fits(@kitchen) }
 
-      problem = problem_of(kitchen, morning, fault)
+      problem = @problem_of(fault)
       found.add(Job { problems: [problem] })
       problems.add(problem)
     }
 
-    problems.add_all(storage_problems(kitchen, morning, ItemId(index)))
-    proof its_problems_solve_it(kitchen, morning, service, problems, ItemId(index))
+    problems.add_all(@storage_problems(ItemId(index)))
+    proof its_problems_solve_it(@kitchen, @morning, @service, problems, ItemId(index))
     to_restore.push(problems)
   }
 
-  for dish, needs in gaps.of_dishes {
+  for dish, needs in @gaps.of_dishes {
     invariant every done in 0..dish {
-      service.is_available[done] or any job in found { job.would_restore(kitchen, morning, done) }
+      @service.is_available[done]
+        or any job in found { job.would_restore(@kitchen, @morning, done) }
     }
 
-    invariant every job in found { job.fits(kitchen, morning, service) }
+    invariant every job in found { job.fits(self) }
 
-    prove has_all(service.in_service.items, service.in_service.items)
+    prove has_all(@service.in_service.items, @service.in_service.items)
     if needs.is_empty() { continue }
     problems = problems_behind(needs, to_restore)
-    proof finds_a_way_back(kitchen, morning, service, gaps, to_restore.items, problems, dish)
+    proof finds_a_way_back(@kitchen, @morning, @service, @gaps, to_restore.items, problems, dish)
     found.add(Job { problems: problems.keys() })
   }
 
-  for relocation in relocations(kitchen, morning, service) {
-    found.add(Job { relocations: [relocation] })
-  }
+  for relocation in @relocations() { found.add(Job { relocations: [relocation] }) }
 
   found
 }
@@ -90,33 +88,33 @@ fn problems_behind(needs: [Need], to_restore: SideTable<ItemId, Set<Problem>>) -
 }
 
 // Fresh stock has to wait for these, even if its unit is in service.
-fn storage_problems(kitchen: Kitchen, morning: Morning, food: ItemId) -> Set<Problem> {
-  proved require morning.fits(kitchen), Int(food) < kitchen.items.size
-  claim every problem in result { problem.fits(kitchen) }
-  claim clears_storage(kitchen, morning, result, food)
+fn Stage.storage_problems(self, food: ItemId) -> Set<Problem> {
+  proved require Int(food) < @kitchen.items.size
+  claim every problem in result { problem.fits(@kitchen) }
+  claim clears_storage(@kitchen, @morning, result, food)
 
   var problems = Set<Problem>()
-  if morning.ruling(food) is none { return problems }
-  for check in kitchen.checks_covering(morning.place(food)) {
-    if keeps_out(kitchen, morning.statuses[check], food) { problems.add(:check(check)) }
+  if @morning.ruling(food) is none { return problems }
+  for check in @kitchen.checks_covering(@morning.place(food)) {
+    if keeps_out(@kitchen, @morning.statuses[check], food) { problems.add(:check(check)) }
   }
 
   problems
 }
 
-fn problem_of(kitchen: Kitchen, morning: Morning, fault: Fault) -> Problem {
-  proved require morning.fits(kitchen), fault.fits(kitchen)
-  claim result.fits(kitchen), result.is_for(morning, fault)
+fn Stage.problem_of(self, fault: Fault) -> Problem {
+  proved require fault.fits(@kitchen)
+  claim result.fits(@kitchen), result.is_for(@morning, fault)
 
   food = match fault {
     :check(check) => return :check(check)
     :unusable_food(food) => food
   }
 
-  some(:spoiled(check)) = morning.ruling(food) else return :discarded(food)
-  is_in_the_way =
-    kitchen.checks[check].subject == food or kitchen.checks_covering(morning.place(food)).has(check)
-  if is_in_the_way and morning.stops_subject(kitchen, check) {
+  some(:spoiled(check)) = @morning.ruling(food) else return :discarded(food)
+  is_in_the_way = @kitchen.checks[check].subject == food
+    or @kitchen.checks_covering(@morning.place(food)).has(check)
+  if is_in_the_way and @morning.stops_subject(@kitchen, check) {
     :check(check)
   } else {
     :spoiled(check)
@@ -130,17 +128,16 @@ fn Problem.covers(self, food: ItemId, ruling: Ruling) -> Bool {
   }
 }
 
-fn relocations(kitchen: Kitchen, morning: Morning, service: Service) -> Set<Relocation> {
-  proved require service.is_of(kitchen, morning)
-  claim every relocation in result { relocation.fits(kitchen, morning, service) }
+fn Stage.relocations(self) -> Set<Relocation> {
+  claim every relocation in result { relocation.fits(self) }
 
   var found = Set<Relocation>()
-  for food: ItemId, item in kitchen.items {
-    from = morning.place(food) else continue
-    takes_usable_food = not can_store(kitchen, morning, service, from)
-    if not takes_usable_food and storage_problems(kitchen, morning, food).is_empty() { continue }
+  for food: ItemId, item in @kitchen.items {
+    from = @morning.place(food) else continue
+    takes_usable_food = not can_store(@kitchen, @morning, @service, from)
+    if not takes_usable_food and @storage_problems(food).is_empty() { continue }
     for to in item.storage {
-      if to != from and service.in_service[to] {
+      if to != from and @service.in_service[to] {
         found.add(Relocation { from, to, takes_usable_food })
       }
     }

@@ -20,19 +20,19 @@ fn Trial.repairs(self) -> Size { @events.count(event => event is :action(_, _)) 
 
 // Each check is a problem, with the food that it spoiled, and so is taking one unit's food
 // elsewhere. The first readings of fresh stock aren't.
-fn count_problems(kitchen: Kitchen, morning: Morning, before: Service, events: [Event]) -> Size {
-  proved require before.is_of(kitchen, morning), are_steps(events, kitchen)
+fn Stage.count_problems(self, events: [Event]) -> Size {
+  proved require are_steps(events, @kitchen)
   claim never panics
 
   var checks = Set<Problem>(), units = Set<ItemId>(), fresh = Map<ItemId, ItemId?>()
   for event in events {
-    invariant every food, _ in fresh { Int(food) < kitchen.items.size }
+    invariant every food, _ in fresh { Int(food) < @kitchen.items.size }
 
     match event {
-      :reading(check, _, false) if fresh.has(kitchen.checks[check].subject) => {}
+      :reading(check, _, false) if fresh.has(@kitchen.checks[check].subject) => {}
       :reading(check, _, _) | :action(check, _) => checks.add(:check(check))
       :replace(food, place) => fresh[food] = place
-      :move(food, _) => if morning.place(food) is some(unit) { units.add(unit) }
+      :move(food, _) => if @morning.place(food) is some(unit) { units.add(unit) }
       :discard(_) | :nothing => {}
     }
   }
@@ -41,11 +41,11 @@ fn count_problems(kitchen: Kitchen, morning: Morning, before: Service, events: [
   // in, whichever makes fewer problems.
   var problems = copy checks, causes = Set<Problem>(), emptied = Set<ItemId>()
   for food, place in fresh {
-    was_in = morning.place(food)
+    was_in = @morning.place(food)
 
     // Passing the check isn't enough to replace food that has left for another unit that's out.
-    is_stranded = was_in is some(unit) and not before.in_service[unit]
-    cause: Problem = match problem_of(kitchen, morning, :unusable_food(food)) {
+    is_stranded = was_in is some(unit) and not @service.in_service[unit]
+    cause: Problem = match @problem_of(:unusable_food(food)) {
       :spoiled(check) if not (is_stranded and checks.has(:check(check))) => :check(check)
       own => own
     }

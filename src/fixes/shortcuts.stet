@@ -8,43 +8,38 @@ part of fixes
 data Obstacle { items: List<ItemId>, own_check: CheckId? = none }
 
 // An available dish has none in place of its list.
-fn obstacles_by_dish(
-  kitchen: Kitchen,
-  morning: Morning,
-  service: Service,
-) -> List<List<Obstacle>?> {
-  proved require service.is_of(kitchen, morning)
-  claim result.size == kitchen.dishes.size
+fn Stage.obstacles_by_dish(self) -> List<List<Obstacle>?> {
+  claim result.size == @kitchen.dishes.size
 
   var by_dish = List<List<Obstacle>?>()
-  for index, dish in kitchen.dishes {
+  for index, dish in @kitchen.dishes {
     var found = List<Obstacle>()
     for need in dish.needs {
       item = need[0]
-      if kitchen.items[item].kind == :equipment { continue }
-      for fault in service.faults[item] {
-        if obstacle_of(kitchen, morning, item, fault) is some(obstacle) { found.push(obstacle) }
+      if @kitchen.items[item].kind == :equipment { continue }
+      for fault in @service.faults[item] {
+        if @obstacle_of(item, fault) is some(obstacle) { found.push(obstacle) }
       }
     }
 
-    by_dish.push(if service.is_available[index] { none } else { found })
+    by_dish.push(if @service.is_available[index] { none } else { found })
   }
 
   by_dish
 }
 
-fn obstacle_of(kitchen: Kitchen, morning: Morning, item: ItemId, fault: Fault) -> Obstacle? {
-  proved require morning.fits(kitchen), fault.fits(kitchen), Int(item) < kitchen.items.size
+fn Stage.obstacle_of(self, item: ItemId, fault: Fault) -> Obstacle? {
+  proved require fault.fits(@kitchen), Int(item) < @kitchen.items.size
 
-  ruling = morning.ruling(item)
+  ruling = @morning.ruling(item)
   :check(check) = fault else {
-    cause = if ruling is some(:spoiled(id)) { kitchen.checks[id].subject } else { item }
-    return Obstacle { items: [cause, morning.place(item) else item] }
+    cause = if ruling is some(:spoiled(id)) { @kitchen.checks[id].subject } else { item }
+    return Obstacle { items: [cause, @morning.place(item) else item] }
   }
 
   // Fresh stock may get around any check but a failed one of its own.
-  subject = kitchen.checks[check].subject
-  has_failed = morning.statuses[check].failure() is not none
+  subject = @kitchen.checks[check].subject
+  has_failed = @morning.statuses[check].failure() is not none
   if ruling is not none and not (subject == item and has_failed) { return none }
   Obstacle { items: [subject], own_check: if subject == item { check } else { none } }
 }
@@ -77,27 +72,21 @@ fn Scored.could_match(self, leader: Scored, obstacles: [List<Obstacle>?]) -> Boo
 
 // Problems that these dishes plainly can't do without, so that it's no use scoring the fix without
 // them. There may be others.
-fn needed_problems(
-  kitchen: Kitchen,
-  morning: Morning,
-  before: Service,
-  fix: Scored,
-  dishes: [Size],
-) -> Set<Problem> {
-  proved require before.is_of(kitchen, morning), fix.follows(kitchen, morning, before)
+fn Stage.needed_problems(self, fix: Scored, dishes: [Size]) -> Set<Problem> {
+  proved require fix.follows(self)
   proved require fix.restores_all(dishes)
 
   var problems = Set<Problem>()
-  for item in tracing.items_relied_on(kitchen, fix.trial.morning, fix.service, dishes) {
-    if before.in_service[item] { continue }
-    has_stayed = fix.trial.morning.place(item) == morning.place(item)
-    if has_stayed { problems.add_all(storage_problems(kitchen, morning, item)) }
-    for fault in before.faults[item] {
-      problem = problem_of(kitchen, morning, fault)
+  for item in tracing.items_relied_on(@kitchen, fix.trial.morning, fix.service, dishes) {
+    if @service.in_service[item] { continue }
+    has_stayed = fix.trial.morning.place(item) == @morning.place(item)
+    if has_stayed { problems.add_all(@storage_problems(item)) }
+    for fault in @service.faults[item] {
+      problem = @problem_of(fault)
 
       // Fresh stock may get around the check of a unit, whether that holds the food or spoiled it.
       is_needed = match fault {
-        :check(check) => kitchen.checks[check].subject == item or morning.ruling(item) is none
+        :check(check) => @kitchen.checks[check].subject == item or @morning.ruling(item) is none
         :unusable_food(_) => has_stayed and problem is not :check(_)
       }
 

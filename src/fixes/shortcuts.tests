@@ -7,13 +7,12 @@ test "no job is passed over for a leader that it could match once it's made easi
     for model in mornings(seed) + mornings_with_spares(seed) {
       kitchen = Kitchen.link(model.rules)
       start = replay(kitchen, journal.resolve(kitchen, model.log), model.now)
-      before = assess(kitchen, start)
-      gaps = tracing.find_gaps(kitchen, start, before)
-      obstacles = obstacles_by_dish(kitchen, start, before)
-      for job in jobs(kitchen, start, before, gaps) {
-        whole = score(kitchen, start, before, job)
-        expect whole.restores.is_empty()
-          or whole.could_match(eased(kitchen, start, before, gaps, whole), obstacles)
+      service = assess(kitchen, start)
+      stage = Stage(kitchen, start, service)
+      obstacles = stage.obstacles_by_dish()
+      for job in stage.jobs() {
+        whole = stage.score(job)
+        expect whole.restores.is_empty() or whole.could_match(stage.eased(whole), obstacles)
       }
     }
   }

@@ -10,50 +10,44 @@ data Scored { job: Job, trial: Trial, service: Service, restores: List<Size>, pr
 fn Scored.restores_all(self, dishes: [Size]) -> Bool { dishes.all(dish => @restores.has(dish)) }
 
 // Food that would still be out after the job is left alone, as fresh stock could go to waste.
-fn score(kitchen: Kitchen, morning: Morning, before: Service, job: Job) -> Scored {
-  proved require before.is_of(kitchen, morning), job.fits(kitchen, morning, before)
-  claim result.follows(kitchen, morning, before)
+fn Stage.score(self, job: Job) -> Scored {
+  proved require job.fits(self)
+  claim result.follows(self)
   claim every dish, is_available in result.service.is_available {
-    is_available or not job.would_restore(kitchen, morning, dish)
+    is_available or not job.would_restore(@kitchen, @morning, dish)
   }
 
-  whole = attempt(kitchen, morning, before, job, left_alone: [])
+  whole = @attempt(job, left_alone: [])
   var still_out = List<ItemId>()
   for event in whole.trial.events {
     (:replace(food, _) | :move(food, _)) = event else continue
     if not whole.service.in_service[food] { still_out.push(food) }
   }
 
-  if still_out.is_empty() { whole } else { attempt(kitchen, morning, before, job, still_out) }
+  if still_out.is_empty() { whole } else { @attempt(job, still_out) }
 }
 
-fn attempt(
-  kitchen: Kitchen,
-  morning: Morning,
-  before: Service,
-  job: Job,
-  left_alone: [ItemId],
-) -> Scored {
-  proved require before.is_of(kitchen, morning), job.fits(kitchen, morning, before)
-  claim result.follows(kitchen, morning, before)
+fn Stage.attempt(self, job: Job, left_alone: [ItemId]) -> Scored {
+  proved require job.fits(self)
+  claim result.follows(self)
   claim if job.relocations.is_empty() {
-    brings_back(kitchen, morning, job.problems, left_alone, result.service)
+    brings_back(@kitchen, @morning, job.problems, left_alone, result.service)
   }
 
-  var trial = Trial { morning }
-  trial.carry_out(kitchen, job, left_alone)
-  service = assess(kitchen, trial.morning)
-  proof loses_nothing(kitchen, morning, before, trial.morning, service)
+  var trial = Trial { morning: @morning }
+  trial.carry_out(@kitchen, job, left_alone)
+  service = assess(@kitchen, trial.morning)
+  proof loses_nothing(@kitchen, @morning, @service, trial.morning, service)
   proof if job.relocations.is_empty() {
-    restores_as_expected(kitchen, morning, job.problems, left_alone, trial.morning, service)
+    restores_as_expected(@kitchen, @morning, job.problems, left_alone, trial.morning, service)
   }
 
   var restores = List<Size>()
   for dish, is_available in service.is_available {
-    if is_available and not before.is_available[dish] { restores.push(dish) }
+    if is_available and not @service.is_available[dish] { restores.push(dish) }
   }
 
-  problem_count = count_problems(kitchen, morning, before, trial.events)
+  problem_count = @count_problems(trial.events)
   Scored { job, trial, service, restores, problem_count }
 }
 

@@ -10,15 +10,15 @@ spec fn Relocation.takes(self, morning: Morning, item: ItemId) -> Bool {
 }
 
 // It only takes food that can't be served where it is.
-spec fn Relocation.fits(self, kitchen: Kitchen, morning: Morning, service: Service) -> Bool {
-  Int(@from) < kitchen.items.size and every item: ItemId {
-    not @takes(morning, item) or service.in_service.items.get(Int(item)) != true
+spec fn Relocation.fits(self, stage: Stage) -> Bool {
+  Int(@from) < stage.kitchen.items.size and every item: ItemId {
+    not @takes(stage.morning, item) or stage.service.in_service.items.get(Int(item)) != true
   }
 }
 
-spec fn Job.fits(self, kitchen: Kitchen, morning: Morning, service: Service) -> Bool {
-  (every problem in @problems { problem.fits(kitchen) })
-    and every relocation in @relocations { relocation.fits(kitchen, morning, service) }
+spec fn Job.fits(self, stage: Stage) -> Bool {
+  (every problem in @problems { problem.fits(stage.kitchen) })
+    and every relocation in @relocations { relocation.fits(stage) }
 }
 
 pub spec fn are_steps(events: [Event], kitchen: Kitchen) -> Bool {
@@ -54,12 +54,12 @@ spec fn is_gain(earlier: [Bool], restores: [Size], menu: [Bool]) -> Bool {
   }
 }
 
-// Whether it can come next in a plan that has got as far as `before`.
-spec fn Scored.follows(self, kitchen: Kitchen, morning: Morning, before: Service) -> Bool {
-  @job.fits(kitchen, morning, before)
-    and @trial.fits(kitchen)
-    and @service.is_of(kitchen, @trial.morning)
-    and is_gain(before.is_available, @restores, @service.is_available)
+// Whether it can come next in a plan that has got this far.
+spec fn Scored.follows(self, stage: Stage) -> Bool {
+  @job.fits(stage)
+    and @trial.fits(stage.kitchen)
+    and @service.is_of(stage.kitchen, @trial.morning)
+    and is_gain(stage.service.is_available, @restores, @service.is_available)
 }
 
 // What a job leaves no worse than it found it.
