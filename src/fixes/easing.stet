@@ -1,7 +1,15 @@
-// Makes a fix as easy as it can be, while it restores the same dishes.
+// Makes a fix as easy as it can be, while it restores the same dishes. There are three ways to:
+//
+// 1. `trimmed` drops the problems that the dishes can do without.
+// 2. `with_backup_storage` takes food to a backup, in place of mending its unit.
+// 3. `with_unit_read` reads one unit's checks, in place of repairing another.
+//
+// `eased` takes them in that order, and repeats the last two for as long as a reading saves a
+// repair. Those two only add to the job. It's trimming the longer job that finds which work has
+// become needless. A change is tried out in full, and kept only if ranking.stet finds it easier.
 part of fixes
 
-// Restores the same dishes, if not more, with less work where it can.
+// The result may restore more dishes too.
 fn Stage.eased(self, whole: Scored) -> Scored {
   proved require whole.follows(self)
   claim result.follows(self), result.restores_all(whole.restores)
@@ -11,7 +19,7 @@ fn Stage.eased(self, whole: Scored) -> Scored {
   var best = @with_backup_storage(lean)
 
   // Once one repair is gone, a backup may be all that another needs.
-  while @with_backup_read(best) is some(easier) {
+  while @with_unit_read(best) is some(easier) {
     decreases best.trial.repairs()
 
     best = @with_backup_storage(easier)
@@ -58,7 +66,15 @@ fn Job.without(self, morning: Morning, problem: Problem) -> Job {
   Job { ..self, problems }
 }
 
+// Food takes the first of a job's relocations that's approved for it, so their order matters.
+type Priority = last | first
+
 // Where the fix mends a unit just for the food in it, taking the food elsewhere may be easier.
+//
+// Each relocation is tried after those that the job has, if the fix so far still mends its unit. A
+// repair that covers several units may only be needless once other food has gone, or with another
+// backup than the first that would do. So if one is left, each relocation is tried again ahead of
+// the others, for every unit that the fix mended to begin with.
 fn Stage.with_backup_storage(self, fix: Scored) -> Scored {
   proved require fix.follows(self)
   claim result.follows(self), result.restores_all(fix.restores)
@@ -68,21 +84,18 @@ fn Stage.with_backup_storage(self, fix: Scored) -> Scored {
   units = @gaps.items_behind(@kitchen, fix.restores).filter_map(food => @morning.place(food))
   choices = @relocations().keys().filter(it => units.has(it.from))
   prove every it in choices { it.fits(self) }
-  for relocation in choices {
-    if not can_store(@kitchen, best.trial.morning, best.service, relocation.from) { continue }
-    var job = copy best.job
-    job.relocations.push(relocation)
-    best = @easier_of(best, job, fix.restores)
-  }
+  for priority in Priority.all {
+    if priority == :first and not best.trial.has_shared_repair(@kitchen) { break }
+    for relocation in choices {
+      mending = if priority == :last { best } else { fix }
+      if not can_store(@kitchen, mending.trial.morning, mending.service, relocation.from) {
+        continue
+      }
 
-  // A repair that covers several units may only be needless now that other food has gone, or with
-  // another backup than the first that would do.
-  if not best.trial.has_shared_repair(@kitchen) { return best }
-  for relocation in choices {
-    if not can_store(@kitchen, fix.trial.morning, fix.service, relocation.from) { continue }
-    var job = copy best.job
-    job.relocations.insert(0, relocation)
-    best = @easier_of(best, job, fix.restores)
+      var job = copy best.job
+      job.relocations.insert(if priority == :last { job.relocations.size } else { 0 }, relocation)
+      best = @easier_of(best, job, fix.restores)
+    }
   }
 
   best
@@ -103,6 +116,7 @@ fn Trial.has_shared_repair(self, kitchen: Kitchen) -> Bool {
   false
 }
 
+// The job once it's trimmed, if that's an easier way than `fix` to restore these dishes.
 fn Stage.easier_of(self, take fix: Scored, job: Job, dishes: [Size]) -> Scored {
   proved require fix.follows(self)
   proved require job.fits(self), fix.restores_all(dishes)
@@ -116,7 +130,7 @@ fn Stage.easier_of(self, take fix: Scored, job: Job, dishes: [Size]) -> Scored {
 }
 
 // The fix with fewer repairs, if reading the skipped or expired checks of one unit allows that.
-fn Stage.with_backup_read(self, fix: Scored) -> Scored? {
+fn Stage.with_unit_read(self, fix: Scored) -> Scored? {
   proved require fix.follows(self)
   claim if result is some(easier) {
     easier.follows(self)

@@ -11,6 +11,7 @@ type Problem =
 // unit is that it's exposing food, what's still usable stays, since moving it restores no dish.
 data Relocation { from: ItemId, to: ItemId, takes_usable_food: Bool }
 
+// What a fix sets out to do. Its steps are worked out when it's tried.
 data Job { problems: List<Problem> = [], relocations: List<Relocation> = [] }
 
 // Each problem by itself, each blocked dish's problems together, as some dishes need more than one

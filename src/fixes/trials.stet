@@ -5,6 +5,7 @@ part of fixes
 // A job that's been carried out on a copy of the morning.
 type Trial { morning: Morning, events: List<Event> = [] }
 
+// A trial, with what's in service after it and the dishes that it restores.
 data Scored { job: Job, trial: Trial, service: Service, restores: List<Size>, problem_count: Size }
 
 fn Scored.restores_all(self, dishes: [Size]) -> Bool { dishes.all(dish => @restores.has(dish)) }
