@@ -1,5 +1,5 @@
 // Replays the morning's events, to find where each check stands and which food is usable.
-import ./chain { Name }
+import ./chain
 import ./checks { Failure, Outcome, Status, Value, stops_service }
 import ./clock { Minute, Time }
 import ./decision { Ignored, WhyIgnored }

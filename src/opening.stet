@@ -1,6 +1,6 @@
 // The library's entry point: turns the chain's rules and the morning's log into a decision. The
 // claims here are what's proved of that decision, and results.stet builds its parts.
-import ./chain { Ingredient, Name, Rules }
+import ./chain { Name, Rules }
 import ./clock { Minute, Time }
 import ./decision {
   Backup, Cause, CheckResult, CheckStatus, Decision, Exposure, Fix, Ignored, Impact, Listing,
@@ -201,7 +201,6 @@ pub fn decide(rules: Rules, log: [Entry], now: Time?) -> Decision {
   service = assess(kitchen, morning)
 
   spec judged = history.standing(log, amended.withdrawn)
-  prove history.runs_forward(judged, minute)
   prove morning.now == minute and morning.agrees_with(kitchen, judged)
   proof if harms.is_good_morning(rules, log, minute) {
     safety.good_morning_is_sound(rules, log, minute)

@@ -1,5 +1,5 @@
 // Checks that say they spoil food, and are of equipment that the food's storage needs.
-import ./chain { Check, Dish, Equipment, Ingredient, Name, Rules, Station }
+import ./chain { Check, Dish, Equipment, Ingredient, Rules, Station }
 import ./checks { Level, Spoilage }
 import ./decision { Reason }
 import ./journal { Entry, Reading }

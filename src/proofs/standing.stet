@@ -45,8 +45,6 @@ proof fn fails_as_long(rules: Rules, check: Check, log: [Entry], fewer: [Entry],
   if end > 0 {
     fails_as_long(rules, check, log, fewer, end - 1)
     logs.step_corrected(check, log, end - 1)
-    logs.step_exposing(check, log, end - 1)
-    logs.step_exposing(check, fewer, end - 1)
   }
 }
 
