@@ -6,7 +6,8 @@ import ./checks { Status }
 import ./journal { Event }
 import ./kitchen { CheckId, ItemId, Kitchen, Need, are_before, only_equipment_covers }
 import ./morning {
-  Morning, Ruling, is_spoiling_unit, is_stopping, is_unusable, place_of, status_of,
+  Morning, Ruling, has_current_pass, is_spoiling_unit, is_stopping, is_unusable, place_of,
+  status_of,
 }
 import ./service {
   Fault, Service, are_met, assess, fault_has_a_cause, has_all, holds_back, is_ready, is_served_by,

@@ -196,7 +196,8 @@ fn Trial.pass(edit self, kitchen: Kitchen, check: CheckId) {
   proved require @fits(kitchen), Int(check) < kitchen.checks.size
   claim @fits(kitchen), checks_are_no_worse(kitchen, old @morning, @morning)
   claim @morning.stocks.items == (old @morning).stocks.items
-  claim is_clear(kitchen, @morning, check) or status_of(old @morning, check) is :failed(_, _)
+  claim has_current_pass(kitchen, @morning, check)
+    or status_of(old @morning, check) is :failed(_, _)
   claim if status_of(old @morning, check) == :skipped {
     status_of(@morning, check) == :passed(@morning.now)
   }

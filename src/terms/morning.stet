@@ -41,6 +41,10 @@ pub spec fn overdue_since_of(kitchen: Kitchen, morning: Morning, check: CheckId)
   status_of(morning, check).overdue_since(kitchen.checks.get(Int(check))?.good_for, morning.now)
 }
 
+pub spec fn has_current_pass(kitchen: Kitchen, morning: Morning, check: CheckId) -> Bool {
+  status_of(morning, check) is :passed(_) and overdue_since_of(kitchen, morning, check) is none
+}
+
 pub spec fn is_stopping(kitchen: Kitchen, morning: Morning, check: CheckId) -> Bool {
   is_overdue = overdue_since_of(kitchen, morning, check) is not none
   kitchen.checks.get(Int(check)) is some(rule)
